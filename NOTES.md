@@ -1,0 +1,46 @@
+# Notes
+
+## Open questions
+The brief is silent on these. Each has the answer that the app gives today.
+
+- **Who is a deal's most important contact?** The one whose leaving would drop it the most stages. In a tie it's the one who alone backs more facts, and then the one who was added first. If no single departure would move the deal, nobody is named.
+- **Does a departure affect other deals with the same customer?** Yes, whichever rep has them. Contacts belong to the customer.
+- **Is closing a deal "setting a stage by hand"?** Won and lost aren't stages. They take a deal out of the pipeline, and it can be won only from the last stage.
+- **Does a confirmation survive when its fact is reworded?** Yes, and it shows the words that the buyer confirmed. To ask for something different, a manager removes the fact and adds another.
+- **What if someone was marked as gone by mistake?** That can be undone, and their confirmations stand again.
+- **Do confirmations expire?** No.
+
+## Rules that always hold
+### Stages
+1. A deal reaches a stage only when every fact of that stage, and of all earlier ones, is confirmed by a contact who hasn't left. It's always at the furthest such stage.
+2. Nobody sets a stage by hand, not even a manager.
+3. Every stage requires at least one fact, so a deal gets nowhere without a buyer's word.
+4. A departure never moves a deal forward, and a confirmation never moves it back.
+5. The fall that's shown for a contact is the fall that happens when they leave, and nobody's is greater than the key contact's.
+6. A deal can be closed as won only while it's at the last stage.
+
+### Confirmations
+7. Only the deal's rep can add or withdraw a confirmation, and only while the deal is open.
+8. A new confirmation names a current contact at the deal's own customer, and a day that has come.
+9. A confirmation is never edited, and a deal's history is never rewritten.
+
+### People
+10. Only a manager changes the stages and their facts.
+11. A deal starts with the person who opened it. Only a manager can hand it over, and never to themselves.
+12. Only a deal's rep and the managers can see it or change it.
+13. Only a manager, or a rep who has a deal with a customer, can see or change that customer's contacts.
+
+| | Rep | Manager | Admin |
+|-|-|-|-|
+| Read the playbook, and customers' names | Yes | Yes | Yes |
+| Open a deal, and so be its rep | Yes | Yes | Yes |
+| See, edit, close and reopen a deal | Their own | All | All |
+| Add or withdraw a confirmation | On their own deals | On their own deals | On their own deals |
+| Add contacts, and mark who has left | At their customers | Anywhere | Anywhere |
+| Change the playbook, hand deals over, invite and disable reps | No | Yes | Yes |
+| Give roles | No | No | Yes |
+
+A visitor sees only the sign-in form.
+
+## Other rules
+- People join only by invitation.
