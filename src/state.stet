@@ -4,6 +4,7 @@ import server/members
 import server/saved_state
 import server/store
 import ../share/stages { Stage }
+import ../share/standing
 import ./roles { Role }
 
 // A form shows the message that follows each `where`.

@@ -1,0 +1,100 @@
+// Works out where a deal stands. A stage is never saved, so there's nothing for anyone to set.
+//
+// A deal's *level* is how many stages it has reached: 0 is none, and 1 is the first stage.
+import ./stages { Stage }
+
+pub data Statement { fact_id: Text, contact_id: Text }
+
+// All that a deal's stage depends on: who is still at the customer, and who has confirmed what.
+pub data Evidence { current_contacts: List<Text>, statements: List<Statement> }
+
+pub fn Evidence.confirms(self, fact_id: Str) -> Bool {
+  @statements.any(it => it.fact_id == fact_id and @current_contacts.has(it.contact_id))
+}
+
+// The brief's "fully confirmed by current contacts", written apart from the code that it checks.
+pub spec fn is_fully_confirmed(stage: Stage, evidence: Evidence) -> Bool {
+  every fact in stage.facts {
+    any said in evidence.statements {
+      said.fact_id == fact.id and evidence.current_contacts.has(said.contact_id)
+    }
+  }
+}
+
+pub fn level(playbook: [Stage], evidence: Evidence) -> Size {
+  claim result <= playbook.size
+  claim every i in 0..result { is_fully_confirmed(playbook[i], evidence) }
+  claim result == playbook.size or not is_fully_confirmed(playbook[result], evidence)
+
+  for index, stage in playbook {
+    if not stage.facts.all(fact => evidence.confirms(fact.id)) { return index }
+  }
+
+  playbook.size
+}
+
+// The evidence as it would be if this contact left.
+pub fn Evidence.without(self, contact_id: Str) -> Evidence {
+  claim result.statements == @statements
+  claim every id: Text {
+    result.current_contacts.has(id) == (@current_contacts.has(id) and id != contact_id)
+  }
+
+  Evidence {
+    current_contacts: @current_contacts.filter(id => id != contact_id),
+    statements: @statements,
+  }
+}
+
+pub fn level_without(playbook: [Stage], evidence: Evidence, contact_id: Str) -> Size {
+  // A departure never moves a deal forward.
+  claim result <= level(playbook, evidence)
+
+  level(playbook, evidence.without(contact_id))
+}
+
+// How many facts have this contact as their only current witness.
+pub fn facts_resting_on(playbook: [Stage], evidence: Evidence, contact_id: Str) -> Int {
+  remaining = evidence.without(contact_id)
+  playbook
+    .flat_map(stage => stage.facts)
+    .count(fact => evidence.confirms(fact.id) and not remaining.confirms(fact.id))
+}
+
+// The contact whose leaving would drop the deal furthest, or none if nobody's would move it. A tie
+// goes to whoever alone backs more facts, and then to the first.
+pub fn key_contact(playbook: [Stage], evidence: Evidence) -> Text? {
+  claim if result is some(chosen) {
+    evidence.current_contacts.has(chosen)
+      and level_without(playbook, evidence, chosen) < level(playbook, evidence)
+      and every id in evidence.current_contacts {
+        level_without(playbook, evidence, chosen) <= level_without(playbook, evidence, id)
+      }
+  } else {
+    every id in evidence.current_contacts {
+      level_without(playbook, evidence, id) == level(playbook, evidence)
+    }
+  }
+
+  contacts = evidence.current_contacts
+  lowest = try contacts.map(id => level_without(playbook, evidence, id)).min()
+  if lowest == level(playbook, evidence) { return none }
+
+  tied = contacts.filter(id => level_without(playbook, evidence, id) == lowest)
+  tied.min_by(id => -facts_resting_on(playbook, evidence, id))
+}
+
+// ## Harm that must never happen
+
+// Recording what a buyer said never costs a rep a stage.
+pub proof fn confirming_never_sets_back(playbook: [Stage], before: Evidence, after: Evidence) {
+  require after.current_contacts == before.current_contacts
+  require every said in before.statements { after.statements.has(said) }
+  claim level(playbook, after) >= level(playbook, before)
+}
+
+// A deal whose witnesses have all gone isn't at any stage, however the playbook is written.
+pub proof fn no_stage_on_nobodys_word(playbook: [Stage], evidence: Evidence) {
+  require every said in evidence.statements { not evidence.current_contacts.has(said.contact_id) }
+  claim level(playbook, evidence) == 0
+}

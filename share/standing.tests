@@ -1,0 +1,44 @@
+import ./stages { Fact }
+
+fn stage_of(fact_ids: [Str]) -> Stage {
+  Stage { id: fact_ids[0], name: "A stage", facts: fact_ids.map(id => Fact { id, text: "A fact" }) }
+}
+
+fn three_stages() -> List<Stage> {
+  [stage_of(["need"]), stage_of(["budget", "signer"]), stage_of(["date"])]
+}
+
+fn evidence_of(current: [Str], said: [(Str, Str)]) -> Evidence {
+  Evidence {
+    current_contacts: current.map(id => Text(id)),
+    statements: said.map(((contact_id, fact_id)) => Statement { fact_id, contact_id }),
+  }
+}
+
+test "a later stage counts for nothing while an earlier one has a gap" {
+  evidence = evidence_of(["di"], [("di", "need"), ("di", "budget"), ("di", "date")])
+  expect level(three_stages(), evidence) == 1
+}
+
+test "a fact stands for as long as any of its witnesses stays" {
+  evidence = evidence_of(["di", "ed"], [("di", "need"), ("ed", "need")])
+  expect level(three_stages(), evidence.without("di")) == 1
+  expect level(three_stages(), evidence.without("di").without("ed")) == 0
+  expect key_contact(three_stages(), evidence) is none
+}
+
+test "the key contact is the one who'd cost the most stages, and not the one who said the most" {
+  said = [("di", "budget"), ("di", "signer"), ("di", "date"), ("ed", "need")]
+  expect key_contact(three_stages(), evidence_of(["di", "ed"], said)) == "ed"
+}
+
+test "a tie goes to whoever alone backs more facts, and then to the first" {
+  said = [("di", "need"), ("ed", "need"), ("di", "budget"), ("ed", "signer"), ("ed", "date")]
+  expect key_contact(three_stages(), evidence_of(["di", "ed"], said)) == "ed"
+  expect key_contact(three_stages(), evidence_of(["di", "ed"], said[..4])) == "di"
+}
+
+test "with no stages or no contacts, a deal is nowhere and has no key contact" {
+  expect level([], evidence_of(["di"], [("di", "need")])) == 0
+  expect key_contact(three_stages(), evidence_of([], [])) is none
+}
