@@ -44,3 +44,4 @@ A visitor sees only the sign-in form.
 
 ## Other rules
 - People join only by invitation.
+- A playbook has up to ten stages, no two with the same name. A change to it applies to every open deal at once.

@@ -1,6 +1,121 @@
 // The stages and their facts. Everyone reads them, and managers change them.
-import server/backend { User }
-import ../share/stages { Stage }
+import calls { Edit, Seen }
+import unicode
+import server/backend { Staff, Tx, User }
+import ../share/stages { Fact, FactText, Stage, StageName }
 import ./state { State }
 
+// A board with more columns than this can't be read.
+const max_stages = 10
+
 export query list(_user: User, db: State) -> List<Stage> { db.playbook }
+
+// ## Stages
+
+export mutation add_stage(
+  _: Staff,
+  edit db: State,
+  edit tx: Tx,
+  name: StageName,
+  first_fact: FactText,
+) {
+  if db.playbook.size >= max_stages {
+    fail calls.invalid("A playbook can have up to {max_stages} stages.")
+  }
+
+  stage = Stage { id: tx.new_id(), name, facts: [Fact { id: tx.new_id(), text: first_fact }] }
+  check_name_is_free(db.playbook, stage.id, name)
+  db.playbook.push(stage)
+}
+
+export mutation rename_stage(
+  _: Staff,
+  edit db: State,
+  id: Text,
+  name: Edit<StageName>,
+) -> StageName {
+  index = find_stage(db.playbook, id)
+  new_name = name.over(db.playbook[index].name)
+  check_name_is_free(db.playbook, id, new_name)
+  db.playbook[index].name = new_name
+  new_name
+}
+
+// Puts a stage just before another, or last.
+export mutation move_stage(_: Staff, edit db: State, id: Text, before: Text?) {
+  if before == id { return }
+  stage = db.playbook.remove(find_stage(db.playbook, id))
+  index = if before is some(next) { find_stage(db.playbook, next) } else { db.playbook.size }
+  db.playbook.insert(index, stage)
+}
+
+// allow(mass-assignment): the stage that's sent is only compared.
+export mutation remove_stage(_: Staff, edit db: State, seen: Seen<Stage>) {
+  index = find_stage(db.playbook, seen.value.id)
+  seen.check_unchanged(db.playbook[index])
+  _ = db.playbook.remove(index)
+}
+
+fn find_stage(playbook: [Stage], id: Str) -> Size {
+  playbook.find_where(stage => stage.id == id)
+    else fail calls.not_found("That stage has been removed.")
+}
+
+fn check_name_is_free(playbook: [Stage], id: Str, name: Str) {
+  key = unicode.name_key(name)
+  if playbook.any(stage => stage.id != id and unicode.name_key(stage.name) == key) {
+    fail calls.invalid("Another stage has that name.")
+  }
+}
+
+// ## Facts
+
+export mutation add_fact(_: Staff, edit db: State, edit tx: Tx, stage_id: Text, text: FactText) {
+  index = find_stage(db.playbook, stage_id)
+  db.playbook[index].facts.push(Fact { id: tx.new_id(), text })
+}
+
+export mutation reword_fact(_: Staff, edit db: State, id: Text, text: Edit<FactText>) -> FactText {
+  (stage, fact) = find_fact(db.playbook, id)
+  new_text = text.over(db.playbook[stage].facts[fact].text)
+  db.playbook[stage].facts[fact].text = new_text
+  new_text
+}
+
+// allow(mass-assignment): the fact that's sent is only compared.
+export mutation remove_fact(_: Staff, edit db: State, seen: Seen<Fact>) {
+  (stage, fact) = find_fact(db.playbook, seen.value.id)
+  seen.check_unchanged(db.playbook[stage].facts[fact])
+  if db.playbook[stage].facts.size == 1 {
+    fail calls.invalid("A stage needs at least one fact. Add another first, or remove the stage.")
+  }
+
+  _ = db.playbook[stage].facts.remove(fact)
+}
+
+// Returns the position of the fact's stage, and of the fact within it.
+pub fn find_fact(playbook: [Stage], id: Str) -> (Size, Size) {
+  for stage_index, stage in playbook {
+    if stage.facts.find_where(fact => fact.id == id) is some(index) { return (stage_index, index) }
+  }
+
+  fail calls.not_found("That fact is no longer in the playbook.")
+}
+
+// ## A place to start
+
+const suggested: List<(StageName, List<FactText>)> = [
+  ("Qualified", ["They agree that they have the need", "Someone there owns the problem"]),
+  ("Funded", ["A budget is set aside", "We know who signs"]),
+  ("Chosen", ["Our product does what they need", "We're their first choice"]),
+  ("Committed", ["The price and terms are agreed", "A signing date is set"]),
+]
+
+export mutation use_suggested(_: Staff, edit db: State, edit tx: Tx) {
+  if not db.playbook.is_empty() { fail calls.invalid("The playbook already has stages.") }
+
+  for (name, texts) in suggested {
+    facts = texts.map(text => Fact { id: tx.new_id(), text })
+    db.playbook.push(Stage { id: tx.new_id(), name, facts })
+  }
+}
