@@ -3,13 +3,13 @@ import server/backend { Password, Session, User }
 import ./roles { Role }
 import ./state { database, State }
 
-pub type UserName = state.UserName
+pub type UserName = state.Name
 
 pub fn name_of(db: State, user_id: Str) -> Text { db.names.get(user_id) else "" }
 
 export query my_name(user: User, db: State) -> Text { name_of(db, user.id) }
 
-export query is_manager(user: User) -> Bool { user.role >= Role.manager.rank() }
+export query is_manager(user: User) -> Bool { roles.is_manager(user.role) }
 export query is_admin(user: User) -> Bool { user.role >= Role.admin.rank() }
 
 export mutation sign_in(edit session: Session, email: Text, password: Password) by anyone {

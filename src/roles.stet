@@ -15,6 +15,13 @@ pub fn with_rank(rank: Int) -> Role {
   Role.all.filter(role => role.rank() <= rank).max_by(role => role.rank()) else :rep
 }
 
+// An admin counts as a manager.
+pub fn is_manager(rank: Int) -> Bool {
+  claim if rank == Role.rep.rank() { not result }
+
+  rank >= Role.manager.rank()
+}
+
 pub fn check_at_least(rank: Int, least: Role) {
   if rank < least.rank() { fail calls.forbidden("You aren't allowed to do that.") }
 }

@@ -3,8 +3,11 @@ import server/backend
 import server/http
 import ./account
 import ./account_mail
-import ./playbook
+import ./customers
+import ./deals
 import ./people
+import ./pipeline
+import ./playbook
 import ./reset
 import ./state { database }
 
@@ -18,8 +21,11 @@ pub fn config() -> http.Config {
 // A file's add_routes serves its queries and mutations.
 pub fn add(edit router: backend.Router) {
   account.add_routes(edit router)
-  playbook.add_routes(edit router)
+  customers.add_routes(edit router)
+  deals.add_routes(edit router)
   people.add_routes(edit router)
+  pipeline.add_routes(edit router)
+  playbook.add_routes(edit router)
   reset.add_routes(edit router)
   backend.add_sign_out(edit router, database)
   router.background(() => account_mail.send_links(database))

@@ -1,20 +1,49 @@
 // What the server saves, and the rules that it follows. Rows are held in memory, and each change is
 // synced to a log on disk before the reply is sent.
+import unicode
 import server/members
+import server/private_rows { Private }
 import server/saved_state
 import server/store
 import ../share/stages { Stage }
-import ../share/standing
-import ./roles { Role }
+import ./roles { Role, is_manager }
 
 // A form shows the message that follows each `where`.
-pub type UserName = Text
+pub type Name = Text
   where not it.is_blank() and it.char_count() <= 100, "Enter a name of up to 100 characters."
+
+pub type Dollars = Int
+  where 0 <= it <= 1_000_000_000, "Enter a whole number of dollars, up to a billion."
+
+pub data Customer { name: Name }
+
+pub data CustomerIndexes { name: store.Index<Text> }
+
+pub CustomerIndexes is store.Indexes<Text, Customer> {
+  fn add_keys(edit self, _id: Text, customer: Customer) {
+    @name.add_unique(unicode.name_key(customer.name))
+  }
+}
+
+pub type Status = open | won | lost
+
+// There's no field for a stage, which share/standing.stet works out each time that it's needed.
+pub data Deal { customer_id: Text, title: Name, value: Dollars, status: Status = :open }
+
+pub data DealIndexes { rep: store.Index<Text> }
+
+pub DealIndexes is store.Indexes<Text, Private<Deal>> {
+  fn add_keys(edit self, _id: Text, stored: Private<Deal>) { @rep.add(stored.owner) }
+}
 
 pub type State {
   // By user id. Show these to others, and not email addresses.
-  pub names: store.Table<Text, UserName> = store.Table(),
+  pub names: store.Table<Text, Name> = store.Table(),
   pub playbook: List<Stage> = [],
+  pub customers: store.Table<Text, Customer, store.InMemory, CustomerIndexes> = store.Table(),
+
+  // A deal's owner is its rep.
+  pub deals: store.Table<Text, Private<Deal>, store.InMemory, DealIndexes> = store.Table(),
 }
 
 pub State is store.Tables
@@ -41,18 +70,35 @@ pub State is saved_state.Stored {
   // nothing is saved. state.tests breaks each on purpose.
   fn rules(before: State, after: State, edit tx: saved_state.Tx) {
     // A new table won't compile until it's listed here. Give it a rule, or write `name: _`.
-    State { names, playbook } = after
+    State { names, playbook, customers, deals } = after
+    by_manager = is_manager(tx.role)
 
     only_own_name = names.all_changes(before.names, (member_id, _, _) => member_id == tx.user_id)
-    tx.guard_rule(
-      "only a manager can set someone else's name",
-      only_own_name or tx.role >= Role.manager.rank(),
-    )
+    tx.guard_rule("only a manager can set someone else's name", only_own_name or by_manager)
 
     kept_playbook = tx.keeps_rule(
       "only a manager changes the playbook",
-      playbook == before.playbook or tx.role >= Role.manager.rank(),
+      playbook == before.playbook or by_manager,
     )
     proved require kept_playbook
+
+    customers_stay = customers.all_changes(before.customers, (_, _, row) => row is not none)
+    tx.guard_rule("a customer is never removed", customers_stay)
+
+    only_own_deals = deals.all_old_rows(before.deals, row => row.owner == tx.user_id or by_manager)
+    kept_deals = tx.keeps_rule("only its rep or a manager changes a deal", only_own_deals)
+    proved require kept_deals
+
+    reps_are_fair = deals.all_changes(before.deals, (_, old_row, new_row) => {
+      rep_id = new_row?.owner else return false
+      previous = old_row?.owner else return rep_id == tx.user_id
+      rep_id == previous or (by_manager and rep_id != tx.user_id)
+    })
+
+    kept_reps = tx.keeps_rule(
+      "a deal stays with whoever opened it until a manager hands it to someone else",
+      reps_are_fair,
+    )
+    proved require kept_reps
   }
 }

@@ -1,9 +1,20 @@
 // These tests break each rule in `State.rules` on purpose. The mutations never do, so nothing else
 // would notice if a rule were weakened or removed.
 
+const manager = Role.manager.rank()
+const anvils = Deal { customer_id: "acme", title: "Anvils", value: 500 }
+
+// Ann has one deal, with Acme.
+fn sample_state() -> State {
+  var sample = State {}
+  sample.customers.insert("acme", Customer { name: "Acme" })
+  sample.deals.insert("anvils", Private("ann", anvils))
+  sample
+}
+
 // Returns whether the rules let `user_id` make this edit.
 fn is_allowed(user_id: Str, role: Int = 0, make_edit: fn(edit State)) -> Bool {
-  before = State {}
+  before = sample_state()
   var after = copy before, tx = saved_state.fake_tx(user_id, Moment.epoch(), role)
   make_edit(edit after)
   saved_state.run_rules(before, after, edit tx)
@@ -13,11 +24,30 @@ fn is_allowed(user_id: Str, role: Int = 0, make_edit: fn(edit State)) -> Bool {
 test "only a manager can set someone else's name" {
   expect is_allowed("ann", current => current.names.put("ann", "Ann"))
   expect not is_allowed("bo", current => current.names.put("ann", "Ann"))
-  expect is_allowed("bo", Role.manager.rank(), current => current.names.put("ann", "Ann"))
+  expect is_allowed("bo", manager, current => current.names.put("ann", "Ann"))
 }
 
 test "only a manager changes the playbook" {
   stage = Stage { id: "s", name: "Won", facts: [stages.Fact { id: "f", text: "They said hello" }] }
   expect not is_allowed("ann", current => current.playbook.push(stage))
-  expect is_allowed("meg", Role.manager.rank(), current => current.playbook.push(stage))
+  expect is_allowed("meg", manager, current => current.playbook.push(stage))
+}
+
+test "a customer is never removed" {
+  expect not is_allowed("meg", manager, db => db.customers.remove("acme"))
+}
+
+test "only its rep or a manager changes a deal" {
+  cheaper = Private("ann", Deal { ..anvils, value: 1 })
+  expect is_allowed("ann", db => db.deals.put("anvils", cheaper))
+  expect is_allowed("meg", manager, db => db.deals.put("anvils", cheaper))
+  expect not is_allowed("bo", db => db.deals.put("anvils", cheaper))
+}
+
+test "a deal stays with whoever opened it until a manager hands it to someone else" {
+  expect is_allowed("bo", db => db.deals.put("new", Private("bo", anvils)))
+  expect not is_allowed("ann", db => db.deals.put(each("new", "anvils"), Private("bo", anvils)))
+  expect is_allowed("meg", manager, db => db.deals.put("anvils", Private("bo", anvils)))
+  expect not is_allowed("meg", manager, db => db.deals.put("anvils", Private("meg", anvils)))
+  expect not is_allowed("meg", manager, db => db.deals.remove("anvils"))
 }

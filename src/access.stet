@@ -1,0 +1,55 @@
+// Who may see and do what. Queries and mutations get their rows from these functions, and don't
+// test the user themselves.
+import calls
+import server/backend { User }
+import server/private_rows { Reader }
+import ./roles { is_manager }
+import ./state { Deal, State }
+
+// A deal that the user may see. Only `find_deal` makes one.
+pub check DealFile { pub readonly id: Text, pub readonly rep_id: Text, pub readonly deal: Deal }
+
+pub fn find_deal(db: State, user: User, id: Str) -> DealFile? {
+  // A deal opens for its rep and for managers, and for nobody else.
+  claim (result is not none)
+    == (db.deals.row(id) is some(row) and (row.owner == user.id or is_manager(user.role)))
+
+  stored = try db.deals.get(id)
+  if stored.owner != user.id and not is_manager(user.role) { return none }
+
+  deal = try stored.read(private_rows.read_as(stored.owner))
+  DealFile { id, rep_id: stored.owner, deal }
+}
+
+pub fn visible_deals(db: State, user: User) -> List<DealFile> {
+  ids = if is_manager(user.role) {
+    db.deals.all().keys()
+  } else {
+    db.deals.all_with_key(it => it.rep, user.id).keys()
+  }
+
+  ids.filter_map(id => find_deal(db, user, id))
+}
+
+pub type DealAction = read | change
+
+// Returns why `user` may not do `action` to a deal that they can see, or none if they may. The
+// page is sent these answers, so it offers only what the server would allow.
+pub fn deal_refusal(user: User, file: DealFile, action: DealAction) -> Str? {
+  deal_rules(action, is_rep: file.rep_id == user.id, is_open: file.deal.status is :open)
+}
+
+// The first row that matches wins.
+table deal_rules(action: DealAction, is_rep: Bool, is_open: Bool) -> Str? {
+  :read | _ | _     => none
+  _     | _ | false => "This deal has been closed. Reopen it first."
+  _     | _ | true  => none
+}
+
+// Returns the deal if `user` may do `action` to it. Otherwise the page shows why they may not.
+pub fn deal(db: State, user: User, id: Str, action: DealAction) -> DealFile {
+  file = find_deal(db, user, id)
+    else fail calls.not_found("That deal doesn't exist, or it belongs to another rep.")
+  if deal_refusal(user, file, action) is some(reason) { fail calls.forbidden(reason) }
+  file
+}
