@@ -47,3 +47,5 @@ A visitor sees only the sign-in form.
 - A playbook has up to ten stages, no two with the same name. A change to it applies to every open deal at once.
 - A deal's value is in whole US dollars, up to a billion.
 - Customers' names that differ only in case or outer spaces are the same customer.
+- No two contacts at a customer have the same name, and a contact is never deleted.
+- A day has come once it has begun in any time zone. Days before 2000 are refused as typing mistakes.

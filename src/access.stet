@@ -31,7 +31,7 @@ pub fn visible_deals(db: State, user: User) -> List<DealFile> {
   ids.filter_map(id => find_deal(db, user, id))
 }
 
-pub type DealAction = read | change
+pub type DealAction = read | keep_contacts | change
 
 // Returns why `user` may not do `action` to a deal that they can see, or none if they may. The
 // page is sent these answers, so it offers only what the server would allow.
@@ -41,9 +41,9 @@ pub fn deal_refusal(user: User, file: DealFile, action: DealAction) -> Str? {
 
 // The first row that matches wins.
 table deal_rules(action: DealAction, is_rep: Bool, is_open: Bool) -> Str? {
-  :read | _ | _     => none
-  _     | _ | false => "This deal has been closed. Reopen it first."
-  _     | _ | true  => none
+  :read or :keep_contacts | _ | _     => none
+  _                       | _ | false => "This deal has been closed. Reopen it first."
+  _                       | _ | true  => none
 }
 
 // Returns the deal if `user` may do `action` to it. Otherwise the page shows why they may not.

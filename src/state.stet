@@ -1,5 +1,6 @@
 // What the server saves, and the rules that it follows. Rows are held in memory, and each change is
 // synced to a log on disk before the reply is sent.
+import time
 import unicode
 import server/members
 import server/private_rows { Private }
@@ -15,6 +16,8 @@ pub type Name = Text
 pub type Dollars = Int
   where 0 <= it <= 1_000_000_000, "Enter a whole number of dollars, up to a billion."
 
+pub type Job = Text where it.char_count() <= 100, "Keep the job title to 100 characters."
+
 pub data Customer { name: Name }
 
 pub data CustomerIndexes { name: store.Index<Text> }
@@ -25,15 +28,21 @@ pub CustomerIndexes is store.Indexes<Text, Customer> {
   }
 }
 
+pub data Contact { name: Name, job: Job, left_on: time.Date? = none }
+
 pub type Status = open | won | lost
 
 // There's no field for a stage, which share/standing.stet works out each time that it's needed.
 pub data Deal { customer_id: Text, title: Name, value: Dollars, status: Status = :open }
 
-pub data DealIndexes { rep: store.Index<Text> }
+pub data DealIndexes { rep: store.Index<Text>, rep_and_customer: store.Index<(Text, Text)> }
 
 pub DealIndexes is store.Indexes<Text, Private<Deal>> {
-  fn add_keys(edit self, _id: Text, stored: Private<Deal>) { @rep.add(stored.owner) }
+  fn add_keys(edit self, _id: Text, stored: Private<Deal>) {
+    customer_id = stored.read_for_index(@rep_and_customer).customer_id
+    @rep.add(stored.owner)
+    @rep_and_customer.add((stored.owner, customer_id))
+  }
 }
 
 pub type State {
@@ -41,6 +50,7 @@ pub type State {
   pub names: store.Table<Text, Name> = store.Table(),
   pub playbook: List<Stage> = [],
   pub customers: store.Table<Text, Customer, store.InMemory, CustomerIndexes> = store.Table(),
+  pub contacts: store.Table<(Text, Text), Contact> = store.Table(),  // by customer and id
 
   // A deal's owner is its rep.
   pub deals: store.Table<Text, Private<Deal>, store.InMemory, DealIndexes> = store.Table(),
@@ -70,7 +80,7 @@ pub State is saved_state.Stored {
   // nothing is saved. state.tests breaks each on purpose.
   fn rules(before: State, after: State, edit tx: saved_state.Tx) {
     // A new table won't compile until it's listed here. Give it a rule, or write `name: _`.
-    State { names, playbook, customers, deals } = after
+    State { names, playbook, customers, contacts, deals } = after
     by_manager = is_manager(tx.role)
 
     only_own_name = names.all_changes(before.names, (member_id, _, _) => member_id == tx.user_id)
@@ -84,6 +94,17 @@ pub State is saved_state.Stored {
 
     customers_stay = customers.all_changes(before.customers, (_, _, row) => row is not none)
     tx.guard_rule("a customer is never removed", customers_stay)
+
+    only_sellers = contacts.all_changes(before.contacts, (key, _, row) => {
+      row is not none
+        and (by_manager or deals.count_by(it => it.rep_and_customer, (tx.user_id, key.0)) > 0)
+    })
+
+    kept_contacts = tx.keeps_rule(
+      "only a manager or one of the customer's reps changes a contact, and nobody removes one",
+      only_sellers,
+    )
+    proved require kept_contacts
 
     only_own_deals = deals.all_old_rows(before.deals, row => row.owner == tx.user_id or by_manager)
     kept_deals = tx.keeps_rule("only its rep or a manager changes a deal", only_own_deals)

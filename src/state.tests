@@ -1,21 +1,25 @@
 // These tests break each rule in `State.rules` on purpose. The mutations never do, so nothing else
 // would notice if a rule were weakened or removed.
+import ./days { february, march }
 
 const manager = Role.manager.rank()
 const anvils = Deal { customer_id: "acme", title: "Anvils", value: 500 }
 
-// Ann has one deal, with Acme.
+// Ann has one deal, with Acme. Dana works there, Gus has left, and Hal works somewhere else.
 fn sample_state() -> State {
   var sample = State {}
   sample.customers.insert("acme", Customer { name: "Acme" })
   sample.deals.insert("anvils", Private("ann", anvils))
+  sample.contacts.insert(("acme", "dana"), Contact { name: "Dana", job: "" })
+  sample.contacts.insert(("acme", "gus"), Contact { name: "Gus", job: "", left_on: february(1) })
+  sample.contacts.insert(("globex", "hal"), Contact { name: "Hal", job: "" })
   sample
 }
 
 // Returns whether the rules let `user_id` make this edit.
 fn is_allowed(user_id: Str, role: Int = 0, make_edit: fn(edit State)) -> Bool {
   before = sample_state()
-  var after = copy before, tx = saved_state.fake_tx(user_id, Moment.epoch(), role)
+  var after = copy before, tx = saved_state.fake_tx(user_id, march(1).start_of_day(), role)
   make_edit(edit after)
   saved_state.run_rules(before, after, edit tx)
   tx.broken_rule is none  // It's an Error, whose text() is the rule's message, or else its name.
@@ -50,4 +54,13 @@ test "a deal stays with whoever opened it until a manager hands it to someone el
   expect is_allowed("meg", manager, db => db.deals.put("anvils", Private("bo", anvils)))
   expect not is_allowed("meg", manager, db => db.deals.put("anvils", Private("meg", anvils)))
   expect not is_allowed("meg", manager, db => db.deals.remove("anvils"))
+}
+
+test "only a manager or one of the customer's reps changes a contact, and nobody removes one" {
+  gone = Contact { name: "Dana", job: "", left_on: february(2) }
+  expect is_allowed("ann", db => db.contacts.put(("acme", "dana"), gone))
+  expect is_allowed("meg", manager, db => db.contacts.put(("acme", "dana"), gone))
+  expect not is_allowed("bo", db => db.contacts.put(("acme", "dana"), gone))
+  expect not is_allowed("ann", db => db.contacts.put(("globex", "hal"), gone))
+  expect not is_allowed("meg", manager, db => db.contacts.remove(("acme", "dana")))
 }

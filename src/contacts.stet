@@ -1,0 +1,102 @@
+// The people at a customer. They're reached through a deal, but all of that customer's deals share
+// them.
+import calls { Edit, Seen }
+import time
+import unicode
+import server/backend { Tx, User }
+import ./access { DealFile }
+import ./days
+import ./state { State }
+
+pub type ContactName = state.Name
+pub type Job = state.Job
+
+pub data Profile { name: ContactName, job: Job }
+pub data Contact { key id: Text, profile: Profile, left_on: time.Date? }
+
+fn shown(id: Str, saved: state.Contact) -> Contact {
+  Contact { id, profile: Profile { name: saved.name, job: saved.job }, left_on: saved.left_on }
+}
+
+// Everyone at the deal's customer, past and present, in the order that they were added.
+pub fn all_for(db: State, file: DealFile) -> List<Contact> {
+  db.contacts.all().under(file.deal.customer_id).map(row => shown(row.key().1, row.value()))
+}
+
+pub fn find(db: State, file: DealFile, id: Str) -> Contact {
+  saved = db.contacts.get((file.deal.customer_id, id))
+    else fail calls.not_found("That person isn't a contact at this customer.")
+  shown(id, saved)
+}
+
+export mutation add(
+  user: User,
+  edit db: State,
+  edit tx: Tx,
+  deal_id: Text,
+  profile: Profile,
+) -> Text {
+  file = access.deal(db, user, deal_id, :keep_contacts)
+  contact = Contact { id: tx.new_id(), profile, left_on: none }
+  save(edit db, file, contact)
+  contact.id
+}
+
+export mutation update(
+  user: User,
+  edit db: State,
+  deal_id: Text,
+  id: Text,
+  change: Edit<Profile>,
+) -> Profile {
+  file = access.deal(db, user, deal_id, :keep_contacts)
+  contact = find(db, file, id)
+  profile = change.over(contact.profile)
+  save(edit db, file, Contact { ..contact, profile })
+  profile
+}
+
+export mutation mark_left(
+  user: User,
+  edit db: State,
+  edit tx: Tx,
+  deal_id: Text,
+  seen: Seen<Contact>,
+  day: time.Date,
+) {
+  file = access.deal(db, user, deal_id, :keep_contacts)
+  contact = find(db, file, seen.value.id)
+  name = contact.profile.name
+  if contact.left_on is not none {
+    fail calls.invalid("{name} is already marked as having left.")
+  }
+
+  seen.check_unchanged(contact)
+  days.check_is_past(day, tx.now)
+  save(edit db, file, Contact { ..contact, left_on: day })
+}
+
+export mutation mark_present(user: User, edit db: State, deal_id: Text, seen: Seen<Contact>) {
+  file = access.deal(db, user, deal_id, :keep_contacts)
+  contact = find(db, file, seen.value.id)
+  if contact.left_on is none { return }
+  seen.check_unchanged(contact)
+  save(edit db, file, Contact { ..contact, left_on: none })
+}
+
+fn save(edit db: State, file: DealFile, contact: Contact) {
+  check_name_is_free(db, file, contact)
+  Profile { name, job } = contact.profile
+  row = state.Contact { name, job, left_on: contact.left_on }
+  db.contacts.put((file.deal.customer_id, contact.id), row)
+}
+
+// Someone who was listed twice would pass for two witnesses, and only one of them would leave.
+fn check_name_is_free(db: State, file: DealFile, contact: Contact) {
+  key = unicode.name_key(contact.profile.name)
+  for other in all_for(db, file) {
+    if other.id != contact.id and unicode.name_key(other.profile.name) == key {
+      fail calls.invalid("{other.profile.name} is already listed at this customer.")
+    }
+  }
+}

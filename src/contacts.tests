@@ -1,0 +1,48 @@
+import server/scenarios { TestClient }
+import ./account { joined }
+import ./days { february, march }
+import ./deals
+import ./main { play }
+
+with scenarios
+
+pub fn add_contact(rep: TestClient, deal_id: Str, name: Str) -> Contact {
+  profile = Profile { name, job: "Buyer" }
+  Contact { id: rep.send(Server.contacts.add(deal_id, profile)), profile, left_on: none }
+}
+
+test "two reps who sell to one customer share its contacts, and a third can't touch them" {
+  play(() => {
+    (ann, bo, cy) = (joined("Ann"), joined("Bo"), joined("Cy"))
+    anvils = ann.send(Server.deals.open("Acme", "Anvils", 1))
+    rockets = bo.send(Server.deals.open("Acme", "Rockets", 1))
+    elsewhere = cy.send(Server.deals.open("Globex", "Gears", 1))
+    dana = add_contact(ann, anvils, "Dana")
+    expect add_contact(bo, rockets, "dana ") fails e
+      and e.message == "Dana is already listed at this customer."
+
+    for deal_id in [copy anvils, elsewhere] {
+      expect cy.send(Server.contacts.mark_left(deal_id, Seen.of(dana), february(9))) fails e
+        and e.kind is :not_found
+    }
+
+    bo.send(Server.contacts.mark_left(rockets, Seen.of(dana), february(9)))
+    expect ann.send(Server.contacts.mark_left(anvils, Seen.of(dana), february(8))) fails e
+      and e.message == "Dana is already marked as having left."
+  })
+}
+
+test "a departure isn't saved for a day to come, or for a contact who has since been renamed" {
+  play(() => {
+    ann = joined("Ann")
+    anvils = ann.send(Server.deals.open("Acme", "Anvils", 1))
+    dana = add_contact(ann, anvils, "Dana")
+    expect ann.send(Server.contacts.mark_left(anvils, Seen.of(dana), march(3))) fails e
+      and e.message == "That day hasn't come yet."
+
+    renaming = Edit.of(dana.profile, Profile { name: "Eli", job: "" })
+    _ = ann.send(Server.contacts.update(anvils, dana.id, renaming))
+    expect ann.send(Server.contacts.mark_left(anvils, Seen.of(dana), march(1))) fails e
+      and e.code == "changed_elsewhere"
+  })
+}
