@@ -49,3 +49,4 @@ A visitor sees only the sign-in form.
 - Customers' names that differ only in case or outer spaces are the same customer.
 - No two contacts at a customer have the same name, and a contact is never deleted.
 - A day has come once it has begun in any time zone. Days before 2000 are refused as typing mistakes.
+- Several contacts can confirm one fact, each of them once for each deal.

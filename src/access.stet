@@ -3,11 +3,17 @@
 import calls
 import server/backend { User }
 import server/private_rows { Reader }
+import ../share/standing { Evidence }
 import ./roles { is_manager }
-import ./state { Deal, State }
+import ./state { Confirmation, Deal, State }
 
 // A deal that the user may see. Only `find_deal` makes one.
-pub check DealFile { pub readonly id: Text, pub readonly rep_id: Text, pub readonly deal: Deal }
+pub check DealFile {
+  pub readonly id: Text,
+  pub readonly rep_id: Text,
+  pub readonly deal: Deal,
+  reader: Reader,
+}
 
 pub fn find_deal(db: State, user: User, id: Str) -> DealFile? {
   // A deal opens for its rep and for managers, and for nobody else.
@@ -18,8 +24,14 @@ pub fn find_deal(db: State, user: User, id: Str) -> DealFile? {
   if stored.owner != user.id and not is_manager(user.role) { return none }
 
   deal = try stored.read(private_rows.read_as(stored.owner))
-  DealFile { id, rep_id: stored.owner, deal }
+  DealFile { id, rep_id: stored.owner, deal, reader: private_rows.read_as(id) }
 }
+
+pub fn DealFile.confirmations(self, db: State) -> Map<Text, Confirmation> {
+  db.confirmations_for(@reader)
+}
+
+pub fn DealFile.evidence(self, db: State) -> Evidence { db.evidence_for(@deal, @reader) }
 
 pub fn visible_deals(db: State, user: User) -> List<DealFile> {
   ids = if is_manager(user.role) {
@@ -31,7 +43,7 @@ pub fn visible_deals(db: State, user: User) -> List<DealFile> {
   ids.filter_map(id => find_deal(db, user, id))
 }
 
-pub type DealAction = read | keep_contacts | change
+pub type DealAction = read | keep_contacts | change | confirm
 
 // Returns why `user` may not do `action` to a deal that they can see, or none if they may. The
 // page is sent these answers, so it offers only what the server would allow.
@@ -41,9 +53,10 @@ pub fn deal_refusal(user: User, file: DealFile, action: DealAction) -> Str? {
 
 // The first row that matches wins.
 table deal_rules(action: DealAction, is_rep: Bool, is_open: Bool) -> Str? {
-  :read or :keep_contacts | _ | _     => none
-  _                       | _ | false => "This deal has been closed. Reopen it first."
-  _                       | _ | true  => none
+  :read or :keep_contacts | _     | _     => none
+  :confirm                | false | _     => "Only the deal's rep can add or withdraw its confirmations."
+  :change or :confirm     | _     | false => "This deal has been closed. Reopen it first."
+  :change or :confirm     | _     | true  => none
 }
 
 // Returns the deal if `user` may do `action` to it. Otherwise the page shows why they may not.

@@ -1,16 +1,20 @@
+import calls { Edit }
 import server/access_test { Customer }
-import server/scenarios { anonymous }
+import server/scenarios { TestClient, anonymous }
 import server/two_worlds
 import ./account { joined, signed_in }
 import ./main { play }
 import ./people { invited }
+import ./confirmations { confirm, leaving }
+import ./contacts { Contact, Profile, add_contact }
 import ./deals
+import ./playbook { stage_at }
 
 // This fails if a user can see or change what's another's, or use what's only for staff. It finds
 // each export by itself. What the whole team shares is listed here.
 test "each route keeps users apart" with scenarios {
   set_time_limit(5m)
-  access_test.run(play, set_up_users, [
+  access_test.run(play_with_playbook, set_up_users, [
     :shared("/_calls/reset/*"),
     :shared("/_calls/playbook/list"),
     :shared("/_calls/customers/names"),
@@ -39,6 +43,13 @@ const only_for_admins = """
   /_calls/people/set_disabled
   """
 
+fn play_with_playbook(scene: fn()) {
+  play(() => {
+    signed_in("admin").send(Server.playbook.use_suggested())
+    scene()
+  })
+}
+
 // This is called for each of two users, on one server. If the test can't make an export work, it
 // prints a line to add here, and a release waits for that.
 fn set_up_users(name: Str) -> Customer {
@@ -46,7 +57,9 @@ fn set_up_users(name: Str) -> Customer {
   expect signed_out.post("/_calls/sign_out", "").status() == 204
   ((clerk, _), (leaver, leaver_id)) =
     (invited("clerk-{name}", :manager), invited("left-{name}", :manager))
-  _ = user.send(Server.deals.open("{name} Inc", "{name} deal", 500))
+  admin.send(Server.playbook.move_stage(stage_at(admin, 3).id, stage_at(admin, 2).id))
+  _ = work_a_deal(user, name)
+  _ = work_a_deal(leaver, "left-{name}")
   Customer {
     people: [user],
     staff: [copy admin, copy clerk],  // They may see every user's data.
@@ -54,4 +67,16 @@ fn set_up_users(name: Str) -> Customer {
     refused: [(signed_out, "/_calls/account/my_name"), (clerk, only_for_admins)],
     leavers: [(leaver, admin.new_call(Server.people.set_disabled(leaver_id, true)))],
   }
+}
+
+// Sends the calls whose arguments have to agree, which the test can't make up. Returns the deal's
+// id.
+fn work_a_deal(rep: TestClient, name: Str) -> Text {
+  id = rep.send(Server.deals.open("{name} Inc", "{name} deal", 500))
+  (stayer, mover) = (add_contact(rep, id, "{name} stayer"), add_contact(rep, id, "{name} mover"))
+  confirm(rep, id, stayer, [0])
+  profile = Profile { ..mover.profile, job: "{name} job" }
+  _ = rep.send(Server.contacts.update(id, mover.id, Edit.of(mover.profile, profile)))
+  rep.send(leaving(id, Contact { ..mover, profile }))
+  id
 }

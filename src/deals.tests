@@ -7,12 +7,12 @@ import ./playbook { manager_with_playbook }
 with scenarios
 
 pub fn summary_of(client: TestClient, id: Str) -> Summary {
-  listed = client.send(Server.pipeline.list())
+  listed = client.send(Server.pipeline.list()).deals
   copy (listed.first_where(it => it.heading.id == id) else panic("the deal isn't listed"))
 }
 
 fn titles(client: TestClient) -> List<Text> {
-  client.send(Server.pipeline.list()).map(it => Text(it.heading.details.title))
+  client.send(Server.pipeline.list()).deals.map(it => Text(it.heading.details.title))
 }
 
 test "a rep sees their own deals, and a manager sees everyone's" {

@@ -17,8 +17,8 @@ import ./people
 import ./routes
 import ./state { database }
 
-// Only these can look inside a saved deal.
-claim never uses private_rows.read_as except [access.find_deal]
+// Only these can look inside a saved deal or its confirmations.
+claim never uses private_rows.read_as except [access.find_deal, state.State.rules]
 
 fn main() {
   system.private_file_modes()  // so that this machine's other users can't read what it saves

@@ -93,8 +93,13 @@ export mutation remove_fact(_: Staff, edit db: State, seen: Seen<Fact>) {
   _ = db.playbook[stage].facts.remove(fact)
 }
 
+pub fn fact_with_id(db: State, id: Str) -> Fact {
+  (stage, fact) = find_fact(db.playbook, id)
+  db.playbook[stage].facts[fact]
+}
+
 // Returns the position of the fact's stage, and of the fact within it.
-pub fn find_fact(playbook: [Stage], id: Str) -> (Size, Size) {
+fn find_fact(playbook: [Stage], id: Str) -> (Size, Size) {
   for stage_index, stage in playbook {
     if stage.facts.find_where(fact => fact.id == id) is some(index) { return (stage_index, index) }
   }

@@ -3,6 +3,7 @@ import server/backend
 import server/http
 import ./account
 import ./account_mail
+import ./confirmations
 import ./contacts
 import ./customers
 import ./deals
@@ -22,6 +23,7 @@ pub fn config() -> http.Config {
 // A file's add_routes serves its queries and mutations.
 pub fn add(edit router: backend.Router) {
   account.add_routes(edit router)
+  confirmations.add_routes(edit router)
   contacts.add_routes(edit router)
   customers.add_routes(edit router)
   deals.add_routes(edit router)

@@ -3,10 +3,12 @@
 import time
 import unicode
 import server/members
-import server/private_rows { Private }
+import server/private_rows { Private, Reader }
 import server/saved_state
 import server/store
-import ../share/stages { Stage }
+import ../share/stages { FactText, Stage }
+import ../share/standing { Evidence, Statement }
+import ./days
 import ./roles { Role, is_manager }
 
 // A form shows the message that follows each `where`.
@@ -17,6 +19,7 @@ pub type Dollars = Int
   where 0 <= it <= 1_000_000_000, "Enter a whole number of dollars, up to a billion."
 
 pub type Job = Text where it.char_count() <= 100, "Keep the job title to 100 characters."
+pub type Note = Text where it.char_count() <= 500, "Keep the note to 500 characters."
 
 pub data Customer { name: Name }
 
@@ -45,6 +48,15 @@ pub DealIndexes is store.Indexes<Text, Private<Deal>> {
   }
 }
 
+pub data Confirmation {
+  fact_id: Text,
+  wording: FactText,  // the fact as it read at the time
+  contact_id: Text,
+  day: time.Date,
+  note: Note,
+  recorded_by: Text,
+}
+
 pub type State {
   // By user id. Show these to others, and not email addresses.
   pub names: store.Table<Text, Name> = store.Table(),
@@ -54,6 +66,9 @@ pub type State {
 
   // A deal's owner is its rep.
   pub deals: store.Table<Text, Private<Deal>, store.InMemory, DealIndexes> = store.Table(),
+
+  // By deal and id. Their owner is the deal, so they go with it when it's handed over.
+  pub confirmations: store.Table<(Text, Text), Private<Confirmation>> = store.Table(),
 }
 
 pub State is store.Tables
@@ -80,7 +95,7 @@ pub State is saved_state.Stored {
   // nothing is saved. state.tests breaks each on purpose.
   fn rules(before: State, after: State, edit tx: saved_state.Tx) {
     // A new table won't compile until it's listed here. Give it a rule, or write `name: _`.
-    State { names, playbook, customers, contacts, deals } = after
+    State { names, playbook, customers, contacts, deals, confirmations } = after
     by_manager = is_manager(tx.role)
 
     only_own_name = names.all_changes(before.names, (member_id, _, _) => member_id == tx.user_id)
@@ -121,5 +136,56 @@ pub State is saved_state.Stored {
       reps_are_fair,
     )
     proved require kept_reps
+
+    only_by_rep = confirmations.all_changes(before.confirmations, (key, _, _) => {
+      stored = before.deals.get(key.0) else return false
+      stored.read(private_rows.read_as(tx.user_id))?.status == :open
+    })
+
+    kept_confirmers =
+      tx.keeps_rule("only an open deal's rep changes its confirmations", only_by_rep)
+    proved require kept_confirmers
+
+    are_sound = confirmations.all_changes(before.confirmations, (key, old_row, new_row) => {
+      added = new_row else return true
+      stored = deals.get(key.0) else return false
+      deal = stored.read(private_rows.read_as(stored.owner)) else return false
+      confirmation = added.read(private_rows.read_as(key.0)) else return false
+      contact = contacts.get((deal.customer_id, confirmation.contact_id)) else return false
+      old_row is none and contact.left_on is none and days.has_come(confirmation.day, tx.now)
+    })
+
+    kept_sound = tx.keeps_rule(
+      "a confirmation names a current contact and a day that has come, and is never edited",
+      are_sound,
+    )
+    proved require kept_sound
+  }
+}
+
+// The confirmations of the deal that `reader` is for, by id.
+pub fn State.confirmations_for(self, reader: Reader) -> Map<Text, Confirmation> {
+  var found = Map<Text, Confirmation>()
+  for (key, stored) in @confirmations.all().under(reader.owner).to_list() {
+    found[key.1] = stored.read(reader) else panic("a confirmation's owner is the deal it's under")
+  }
+
+  found
+}
+
+pub fn State.evidence_for(self, deal: Deal, reader: Reader) -> Evidence {
+  // Nobody counts as a current contact if they've left, or are at another customer.
+  claim every id in result.current_contacts {
+    @contacts.row((deal.customer_id, id)) is some(contact) and contact.left_on is none
+  }
+
+  everyone = @contacts.all().under(deal.customer_id).to_list()
+  Evidence {
+    current_contacts: everyone
+      .filter(((_, contact)) => contact.left_on is none)
+      .map(((key, _)) => key.1),
+    statements: @confirmations_for(reader)
+      .values()
+      .map(it => Statement { fact_id: it.fact_id, contact_id: it.contact_id }),
   }
 }

@@ -13,7 +13,21 @@ fn sample_state() -> State {
   sample.contacts.insert(("acme", "dana"), Contact { name: "Dana", job: "" })
   sample.contacts.insert(("acme", "gus"), Contact { name: "Gus", job: "", left_on: february(1) })
   sample.contacts.insert(("globex", "hal"), Contact { name: "Hal", job: "" })
+  sample.confirmations.insert(("anvils", "first"), word_of("dana"))
   sample
+}
+
+fn word_of(contact_id: Str, day: time.Date = february(1)) -> Private<Confirmation> {
+  confirmation = Confirmation {
+    fact_id: "need",
+    wording: "A need",
+    contact_id,
+    day,
+    note: "",
+    recorded_by: "ann",
+  }
+
+  Private("anvils", confirmation)
 }
 
 // Returns whether the rules let `user_id` make this edit.
@@ -63,4 +77,22 @@ test "only a manager or one of the customer's reps changes a contact, and nobody
   expect not is_allowed("bo", db => db.contacts.put(("acme", "dana"), gone))
   expect not is_allowed("ann", db => db.contacts.put(("globex", "hal"), gone))
   expect not is_allowed("meg", manager, db => db.contacts.remove(("acme", "dana")))
+}
+
+test "only the deal's rep changes its confirmations, whatever anyone's role" {
+  first = ("anvils", "first")
+  second = ("anvils", "second")
+  expect is_allowed("ann", db => db.confirmations.put(second, word_of("dana")))
+  expect is_allowed("ann", db => db.confirmations.remove(first))
+  for role in Role.all {
+    expect not is_allowed("bo", role.rank(), db => db.confirmations.put(second, word_of("dana")))
+    expect not is_allowed("bo", role.rank(), db => db.confirmations.remove(first))
+  }
+}
+
+test "a confirmation names a current contact and a day that has come, and is never edited" {
+  unsound = each(word_of("gus"), word_of("hal"), word_of("nobody"), word_of("dana", march(2)))
+  expect not is_allowed("ann", db => db.confirmations.put(("anvils", "second"), unsound))
+  redated = word_of("dana", february(2))
+  expect not is_allowed("ann", db => db.confirmations.put(("anvils", "first"), redated))
 }

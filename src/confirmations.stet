@@ -1,0 +1,60 @@
+// Who at the customer confirmed which fact, and when.
+import calls { Seen }
+import time
+import server/backend { Tx, User }
+import server/private_rows { Private }
+import ../share/stages { Fact }
+import ./access
+import ./contacts
+import ./days
+import ./playbook
+import ./state { Confirmation, State }
+
+pub type Note = state.Note
+
+// allow(mass-assignment): the fact that's sent is only compared.
+export mutation add(
+  user: User,
+  edit db: State,
+  edit tx: Tx,
+  deal_id: Text,
+  seen: Seen<Fact>,
+  contact_id: Text,
+  day: time.Date,
+  note: Note,
+) {
+  file = access.deal(db, user, deal_id, :confirm)
+  fact = playbook.fact_with_id(db, seen.value.id)
+  seen.check_unchanged(
+    fact,
+    message: "That fact has been reworded. Check that it's what they said.",
+  )
+  days.check_is_past(day, tx.now)
+
+  contact = contacts.find(db, file, contact_id)
+  name = contact.profile.name
+  if contact.left_on is not none {
+    fail calls.invalid("{name} has left, so their word no longer counts.")
+  }
+
+  if file.confirmations(db).any((_, it) => it.fact_id == fact.id and it.contact_id == contact_id) {
+    fail calls.invalid("{name} has already confirmed this.")
+  }
+
+  confirmation = Confirmation {
+    fact_id: fact.id,
+    wording: fact.text,
+    contact_id,
+    day,
+    note,
+    recorded_by: user.id,
+  }
+
+  db.confirmations.insert((deal_id, tx.new_id()), Private(deal_id, confirmation))
+}
+
+// A confirmation is never edited, so its id says all that the rep saw.
+export mutation withdraw(user: User, edit db: State, deal_id: Text, id: Text) {
+  _ = access.deal(db, user, deal_id, :confirm)
+  db.confirmations.remove((deal_id, id))
+}

@@ -1,0 +1,117 @@
+import calls { Edit, ExportCall }
+import tasks
+import server/scenarios { TestClient, kill, start }
+import ./account { joined, signed_in }
+import ./contacts { Contact, add_contact }
+import ./days { february, march }
+import ./deals { summary_of }
+import ./main { play }
+import ./playbook { manager_with_playbook, stage_at }
+
+with scenarios
+
+// Meg is the manager. Ann has a deal for anvils with Acme, where Dana and Eli work.
+pub data Scene { meg: TestClient, ann: TestClient, anvils: Text, dana: Contact, eli: Contact }
+
+pub fn set_scene() -> Scene {
+  (meg, ann) = (manager_with_playbook(), joined("Ann"))
+  anvils = ann.send(Server.deals.open("Acme", "Anvils", 50_000))
+  (dana, eli) = (add_contact(ann, anvils, "Dana"), add_contact(ann, anvils, "Eli"))
+  Scene { meg, ann, anvils, dana, eli }
+}
+
+// Facts are numbered through the whole playbook, so 0 and 1 are the first stage's.
+pub fn fact_at(client: TestClient, number: Int) -> Fact {
+  copy client.send(Server.playbook.list()).flat_map(stage => stage.facts)[number]
+}
+
+pub fn confirming(deal_id: Str, fact: Fact, contact: Contact) -> ExportCall<()> {
+  Server.confirmations.add(deal_id, Seen.of(fact), contact.id, february(10), "")
+}
+
+pub fn confirm(rep: TestClient, deal_id: Str, contact: Contact, facts: [Int]) {
+  for number in facts { rep.send(confirming(deal_id, fact_at(rep, number), contact)) }
+}
+
+pub fn leaving(deal_id: Str, contact: Contact) -> ExportCall<()> {
+  Server.contacts.mark_left(deal_id, Seen.of(contact), february(20))
+}
+
+test "a deal climbs on confirmations, slips at a departure, and recovers on another's word" {
+  play(() => {
+    Scene { ann, anvils, dana, eli, .. } = set_scene()
+    confirm(ann, anvils, eli, [0, 1, 3, 4, 5])
+    expect summary_of(ann, anvils).level == 1
+    confirm(ann, anvils, dana, [0, 1, 2, 3])
+    warned = summary_of(ann, anvils)
+    expect warned.level == 3
+      and warned.key_contact == dana
+      and warned.level_without_key_contact == 1
+
+    ann.send(leaving(anvils, dana))
+    kill()
+    start([])
+    slipped = summary_of(ann, anvils)
+    expect slipped.level == 1 and slipped.level_had_nobody_left == 3
+    expect slipped.missing == [fact_at(ann, 2)]
+
+    confirm(ann, anvils, eli, [2])
+    expect summary_of(ann, anvils).level == 3
+  })
+}
+
+test "nobody but the deal's rep can add a confirmation" {
+  play(() => {
+    Scene { meg, anvils, dana, .. } = set_scene()
+    expect confirm(joined("Bo"), anvils, dana, [0]) fails e and e.kind is :not_found
+    for boss in [meg, signed_in("admin")] {
+      expect confirm(boss, anvils, dana, [0]) fails e and e.message.contains("Only the deal's rep")
+    }
+  })
+}
+
+test "a confirmation needs a current contact at this customer, a past day and today's wording" {
+  play(() => {
+    Scene { meg, ann, anvils, dana, eli } = set_scene()
+    outsider = add_contact(ann, ann.send(Server.deals.open("Globex", "Gears", 1)), "Hal")
+    expect confirm(ann, anvils, outsider, [0]) fails e and e.message.contains("isn't a contact")
+    expect confirm(ann, anvils, eli, [1, 1]) fails e and e.message.contains("already confirmed")
+    ann.send(leaving(anvils, dana))
+    expect confirm(ann, anvils, dana, [0]) fails e and e.message.contains("Dana has left")
+
+    fact = fact_at(ann, 0)
+    expect ann.send(Server.confirmations.add(anvils, Seen.of(fact), eli.id, march(3), "")) fails e
+      and e.message == "That day hasn't come yet."
+    _ = meg.send(Server.playbook.reword_fact(fact.id, Edit.of(fact.text, "They've signed")))
+    expect ann.send(confirming(anvils, fact, eli)) fails e and e.message.contains("reworded")
+    meg.send(Server.playbook.remove_fact(Seen.of(fact_at(meg, 0))))
+    expect ann.send(confirming(anvils, fact, eli)) fails e and e.message.contains("no longer in")
+  })
+}
+
+test "a departure sets back another rep's deal, though a confirmation counts for only one" {
+  play(() => {
+    Scene { ann, anvils, dana, .. } = set_scene()
+    bo = joined("Bo")
+    rockets = bo.send(Server.deals.open("Acme", "Rockets", 1))
+    confirm(bo, rockets, dana, [0, 1])
+    expect summary_of(bo, rockets).level == 1 and summary_of(ann, anvils).level == 0
+    ann.send(leaving(anvils, dana))
+    expect summary_of(bo, rockets).level == 0
+  })
+}
+
+test "a confirmation that races its witness's departure doesn't count, whichever comes first" {
+  play(() => {
+    Scene { meg, ann, anvils, dana, eli } = set_scene()
+    confirm(ann, anvils, eli, [0])
+    racing = [(copy ann, confirming(anvils, fact_at(ann, 1), dana)), (meg, leaving(anvils, dana))]
+    simulate(only: [], () => {
+      replies = tasks.map_index(2, i => racing[i].0.post_call(racing[i].1))
+      expect replies[0].status() == 200 or replies[0].contains("Dana has left")
+      expect replies[1].status() == 200
+    })
+
+    expect summary_of(ann, anvils).level == 0
+  })
+}
