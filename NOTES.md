@@ -4,7 +4,7 @@
 The brief is silent on these. Each has the answer that the app gives today.
 
 - **Who is a deal's most important contact?** The one whose leaving would drop it the most stages. In a tie it's the one who alone backs more facts, and then the one who was added first. If no single departure would move the deal, nobody is named.
-- **Does a departure affect other deals with the same customer?** Yes, whichever rep has them. Contacts belong to the customer.
+- **Does a departure affect other deals with the same customer?** Yes, whichever rep has them. Contacts belong to the customer, so any rep who opens a deal there can see and change them.
 - **Is closing a deal "setting a stage by hand"?** Won and lost aren't stages. They take a deal out of the pipeline, and it can be won only from the last stage.
 - **Does a confirmation survive when its fact is reworded?** Yes, and it shows the words that the buyer confirmed. To ask for something different, a manager removes the fact and adds another.
 - **What if someone was marked as gone by mistake?** That can be undone, and their confirmations stand again.
@@ -50,3 +50,5 @@ A visitor sees only the sign-in form.
 - No two contacts at a customer have the same name, and a contact is never deleted.
 - A day has come once it has begun in any time zone. Days before 2000 are refused as typing mistakes.
 - Several contacts can confirm one fact, each of them once for each deal.
+- A deal is never deleted. A closed one can be reopened, at whatever stage its confirmations then give.
+- A won deal stays won if its contacts leave afterward.

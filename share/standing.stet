@@ -33,6 +33,13 @@ pub fn level(playbook: [Stage], evidence: Evidence) -> Size {
   playbook.size
 }
 
+pub fn is_at_last_stage(playbook: [Stage], evidence: Evidence) -> Bool {
+  claim result
+    == (playbook.size > 0 and every stage in playbook { is_fully_confirmed(stage, evidence) })
+
+  not playbook.is_empty() and level(playbook, evidence) == playbook.size
+}
+
 // The evidence as it would be if this contact left.
 pub fn Evidence.without(self, contact_id: Str) -> Evidence {
   claim result.statements == @statements

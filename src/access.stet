@@ -43,20 +43,31 @@ pub fn visible_deals(db: State, user: User) -> List<DealFile> {
   ids.filter_map(id => find_deal(db, user, id))
 }
 
-pub type DealAction = read | keep_contacts | change | confirm
+pub type DealAction = read | keep_contacts | change | confirm | reopen | hand_over
 
 // Returns why `user` may not do `action` to a deal that they can see, or none if they may. The
 // page is sent these answers, so it offers only what the server would allow.
 pub fn deal_refusal(user: User, file: DealFile, action: DealAction) -> Str? {
-  deal_rules(action, is_rep: file.rep_id == user.id, is_open: file.deal.status is :open)
+  // No role lets someone speak for another rep's buyers.
+  claim if action is :confirm and file.rep_id != user.id { result is not none }
+
+  deal_rules(
+    action,
+    is_rep: file.rep_id == user.id,
+    manages: is_manager(user.role),
+    is_open: file.deal.status is :open,
+  )
 }
 
 // The first row that matches wins.
-table deal_rules(action: DealAction, is_rep: Bool, is_open: Bool) -> Str? {
-  :read or :keep_contacts | _     | _     => none
-  :confirm                | false | _     => "Only the deal's rep can add or withdraw its confirmations."
-  :change or :confirm     | _     | false => "This deal has been closed. Reopen it first."
-  :change or :confirm     | _     | true  => none
+table deal_rules(action: DealAction, is_rep: Bool, manages: Bool, is_open: Bool) -> Str? {
+  :read or :keep_contacts           | _     | _     | _     => none
+  :confirm                          | false | _     | _     => "Only the deal's rep can add or withdraw its confirmations."
+  :hand_over                        | _     | false | _     => "Only a manager can hand a deal over."
+  :reopen                           | _     | _     | true  => "This deal is already open."
+  :reopen                           | _     | _     | false => none
+  _                                 | _     | _     | false => "This deal has been closed. Reopen it first."
+  :change or :confirm or :hand_over | _     | _     | true  => none
 }
 
 // Returns the deal if `user` may do `action` to it. Otherwise the page shows why they may not.
@@ -65,4 +76,9 @@ pub fn deal(db: State, user: User, id: Str, action: DealAction) -> DealFile {
     else fail calls.not_found("That deal doesn't exist, or it belongs to another rep.")
   if deal_refusal(user, file, action) is some(reason) { fail calls.forbidden(reason) }
   file
+}
+
+// A manager who could take a deal could then confirm it to any stage that they liked.
+pub fn check_new_rep(user: User, rep_id: Str) {
+  if rep_id == user.id { fail calls.forbidden("You can't hand a deal to yourself.") }
 }

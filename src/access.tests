@@ -7,7 +7,7 @@ import ./main { play }
 import ./people { invited }
 import ./confirmations { confirm, leaving }
 import ./contacts { Contact, Profile, add_contact }
-import ./deals
+import ./deals { seen_by }
 import ./playbook { stage_at }
 
 // This fails if a user can see or change what's another's, or use what's only for staff. It finds
@@ -58,25 +58,31 @@ fn set_up_users(name: Str) -> Customer {
   ((clerk, _), (leaver, leaver_id)) =
     (invited("clerk-{name}", :manager), invited("left-{name}", :manager))
   admin.send(Server.playbook.move_stage(stage_at(admin, 3).id, stage_at(admin, 2).id))
-  _ = work_a_deal(user, name)
-  _ = work_a_deal(leaver, "left-{name}")
+  spare = admin.send(Server.deals.open("{name} Ltd", "{name} spare", 1))
+  admin.send(Server.deals.hand_over(seen_by(admin, spare), leaver_id))
+  work_a_deal(user, name)
+  work_a_deal(leaver, "left-{name}")
   Customer {
     people: [user],
-    staff: [copy admin, copy clerk],  // They may see every user's data.
-    staff_only: ["/_calls/people/*", "/_calls/playbook/* except /_calls/playbook/list"],
+    staff: [copy admin, copy clerk, copy leaver],  // They may see every user's data.
+    staff_only: [
+      "/_calls/people/*",
+      "/_calls/playbook/* except /_calls/playbook/list",
+      "/_calls/deals/hand_over",
+    ],
     refused: [(signed_out, "/_calls/account/my_name"), (clerk, only_for_admins)],
     leavers: [(leaver, admin.new_call(Server.people.set_disabled(leaver_id, true)))],
   }
 }
 
-// Sends the calls whose arguments have to agree, which the test can't make up. Returns the deal's
-// id.
-fn work_a_deal(rep: TestClient, name: Str) -> Text {
+// Sends the calls whose arguments have to agree, which the test can't make up.
+fn work_a_deal(rep: TestClient, name: Str) {
   id = rep.send(Server.deals.open("{name} Inc", "{name} deal", 500))
   (stayer, mover) = (add_contact(rep, id, "{name} stayer"), add_contact(rep, id, "{name} mover"))
   confirm(rep, id, stayer, [0])
   profile = Profile { ..mover.profile, job: "{name} job" }
   _ = rep.send(Server.contacts.update(id, mover.id, Edit.of(mover.profile, profile)))
   rep.send(leaving(id, Contact { ..mover, profile }))
-  id
+  rep.send(Server.deals.close(seen_by(rep, id), :lost))
+  rep.send(Server.deals.reopen(seen_by(rep, id)))
 }

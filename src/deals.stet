@@ -1,7 +1,8 @@
-// Opening and changing a deal. Nothing here has a say in its stage.
-import calls { Edit }
+// Opening, changing and closing a deal. Nothing here has a say in its stage.
+import calls { Edit, Seen }
 import server/backend { Tx, User }
 import server/private_rows { Private }
+import ../share/standing
 import ./access { DealFile }
 import ./account
 import ./customers
@@ -54,4 +55,41 @@ export mutation update(user: User, edit db: State, id: Text, change: Edit<Detail
   edited = Deal { ..file.deal, title: details.title, value: details.value }
   db.deals.put(id, Private(file.rep_id, edited))
   details
+}
+
+pub type Outcome = won | lost
+
+export mutation close(user: User, edit db: State, seen: Seen<Heading>, outcome: Outcome) {
+  file = access.deal(db, user, seen.value.id, :change)
+  seen.check_unchanged(heading(db, file))
+  if outcome is :won and not standing.is_at_last_stage(db.playbook, file.evidence(db)) {
+    fail calls.invalid("A deal can be won only while current contacts have confirmed every fact.")
+  }
+
+  status = if outcome is :won { Status.won } else { Status.lost }
+  db.deals.put(file.id, Private(file.rep_id, Deal { ..file.deal, status }))
+}
+
+export mutation reopen(user: User, edit db: State, seen: Seen<Heading>) {
+  file = access.deal(db, user, seen.value.id, :reopen)
+  seen.check_unchanged(heading(db, file))
+  db.deals.put(file.id, Private(file.rep_id, Deal { ..file.deal, status: :open }))
+}
+
+export mutation hand_over(
+  user: User,
+  edit db: State,
+  edit tx: Tx,
+  seen: Seen<Heading>,
+  rep_id: Text,
+) {
+  file = access.deal(db, user, seen.value.id, :hand_over)
+  seen.check_unchanged(heading(db, file))
+  if rep_id == file.rep_id { return }
+
+  access.check_new_rep(user, rep_id)
+  is_active = tx.members.get(rep_id) is some(member) and not member.disabled and not member.invited
+  if not is_active { fail calls.invalid("Choose someone who can sign in.") }
+
+  db.deals.put(file.id, Private(rep_id, file.deal))
 }

@@ -137,6 +137,16 @@ pub State is saved_state.Stored {
     )
     proved require kept_reps
 
+    wins_are_earned = deals.all_changes(before.deals, (id, old_row, new_row) => {
+      stored = new_row else return true
+      deal = stored.read(private_rows.read_as(stored.owner)) else return false
+      deal.status != :won
+        or (old_row is some(row) and row.read(private_rows.read_as(row.owner))?.status == :won)
+        or standing.is_at_last_stage(playbook, after.evidence_for(deal, private_rows.read_as(id)))
+    })
+
+    tx.guard_rule("a deal is won only from the last stage", wins_are_earned)
+
     only_by_rep = confirmations.all_changes(before.confirmations, (key, _, _) => {
       stored = before.deals.get(key.0) else return false
       stored.read(private_rows.read_as(tx.user_id))?.status == :open

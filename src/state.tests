@@ -96,3 +96,17 @@ test "a confirmation names a current contact and a day that has come, and is nev
   redated = word_of("dana", february(2))
   expect not is_allowed("ann", db => db.confirmations.put(("anvils", "first"), redated))
 }
+
+test "a deal is won only from the last stage" {
+  (won, lost) = (Deal { ..anvils, status: :won }, Deal { ..anvils, status: :lost })
+  expect is_allowed("ann", db => db.deals.put("anvils", Private("ann", lost)))
+  expect not is_allowed("ann", db => db.deals.put("anvils", Private("ann", won)))
+
+  fact = stages.Fact { id: each("need", "budget"), text: "A fact" }
+  may_win = is_allowed("meg", manager, db => {
+    db.playbook.push(Stage { id: "only", name: "Only", facts: [fact] })
+    db.deals.put("anvils", Private("ann", won))
+  })
+
+  expect may_win == (fact.id == "need")
+}
