@@ -33,6 +33,10 @@ pub fn level(playbook: [Stage], evidence: Evidence) -> Size {
   playbook.size
 }
 
+pub fn level_name(playbook: [Stage], reached: Size) -> Text {
+  if playbook.get(reached - 1) is some(stage) { stage.name } else { "Unconfirmed" }
+}
+
 pub fn is_at_last_stage(playbook: [Stage], evidence: Evidence) -> Bool {
   claim result
     == (playbook.size > 0 and every stage in playbook { is_fully_confirmed(stage, evidence) })

@@ -5,7 +5,7 @@ import server/backend { User }
 import server/private_rows { Reader }
 import ../share/standing { Evidence }
 import ./roles { is_manager }
-import ./state { Confirmation, Deal, State }
+import ./state { Confirmation, Deal, Entry, State }
 
 // A deal that the user may see. Only `find_deal` makes one.
 pub check DealFile {
@@ -32,6 +32,10 @@ pub fn DealFile.confirmations(self, db: State) -> Map<Text, Confirmation> {
 }
 
 pub fn DealFile.evidence(self, db: State) -> Evidence { db.evidence_for(@deal, @reader) }
+
+pub fn DealFile.history(self, db: State) -> List<Entry> {
+  db.history.all().under(@id).values().filter_map(stored => copy stored.read(@reader))
+}
 
 pub fn visible_deals(db: State, user: User) -> List<DealFile> {
   ids = if is_manager(user.role) {

@@ -5,7 +5,7 @@ import server/two_worlds
 import ./account { joined, signed_in }
 import ./main { play }
 import ./people { invited }
-import ./confirmations { confirm, leaving }
+import ./confirmations { Scene, confirm, confirming, fact_at, leaving, set_scene }
 import ./contacts { Contact, Profile, add_contact }
 import ./deals { seen_by }
 import ./playbook { stage_at }
@@ -34,6 +34,25 @@ test "only staff can tell what a member's email address is" with scenarios {
       () => admin.post_call(Server.people.invite("Ann", "ann@example.com", :rep)),
       () => admin.post_call(Server.people.invite("Ann", "amy@example.com", :rep)),
     )
+  })
+}
+
+// Bo sells to the same customer, and so shares its contacts, which is as close as a rep can get.
+test "a rep can't tell what's in another rep's deal" with scenarios {
+  set_time_limit(5m)
+  two_worlds.run(play, worlds => {
+    Scene { ann, anvils, dana, .. } = set_scene()
+    bo = joined("Bo")
+    rockets = bo.send(Server.deals.open("Acme", "Rockets", 1))
+    confirm(ann, anvils, dana, [0])
+    (decisive, idle) = (fact_at(ann, 1), fact_at(ann, 7))
+    _ = worlds.secretly_either(
+      owner: ann,
+      outsiders: [copy bo, anonymous()],
+      () => ann.post_call(confirming(anvils, decisive, dana)),
+      () => ann.post_call(confirming(anvils, idle, dana)),
+    )
+    bo.send(leaving(rockets, dana))
   })
 }
 

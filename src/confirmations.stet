@@ -7,6 +7,7 @@ import ../share/stages { Fact }
 import ./access
 import ./contacts
 import ./days
+import ./history
 import ./playbook
 import ./state { Confirmation, State }
 
@@ -41,20 +42,21 @@ export mutation add(
     fail calls.invalid("{name} has already confirmed this.")
   }
 
-  confirmation = Confirmation {
-    fact_id: fact.id,
-    wording: fact.text,
-    contact_id,
-    day,
-    note,
-    recorded_by: user.id,
-  }
+  confirmation = Confirmation { fact_id: fact.id, wording: fact.text, contact_id, day, note }
 
+  before = history.mark(db, deal_id)
   db.confirmations.insert((deal_id, tx.new_id()), Private(deal_id, confirmation))
+  history.record(edit db, edit tx, [before], "recorded that {name} confirmed “{fact.text}”")
 }
 
 // A confirmation is never edited, so its id says all that the rep saw.
-export mutation withdraw(user: User, edit db: State, deal_id: Text, id: Text) {
-  _ = access.deal(db, user, deal_id, :confirm)
+export mutation withdraw(user: User, edit db: State, edit tx: Tx, deal_id: Text, id: Text) {
+  file = access.deal(db, user, deal_id, :confirm)
+  saved = file.confirmations(db)
+  Confirmation { contact_id, wording, .. } = saved.get(id) else return
+  name = contacts.find(db, file, contact_id).profile.name
+
+  before = history.mark(db, deal_id)
   db.confirmations.remove((deal_id, id))
+  history.record(edit db, edit tx, [before], "withdrew {name}'s confirmation of “{wording}”")
 }

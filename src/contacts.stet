@@ -6,6 +6,7 @@ import unicode
 import server/backend { Tx, User }
 import ./access { DealFile }
 import ./days
+import ./history
 import ./state { State }
 
 pub type ContactName = state.Name
@@ -38,13 +39,14 @@ export mutation add(
 ) -> Text {
   file = access.deal(db, user, deal_id, :keep_contacts)
   contact = Contact { id: tx.new_id(), profile, left_on: none }
-  save(edit db, file, contact)
+  save(edit db, edit tx, file, contact)
   contact.id
 }
 
 export mutation update(
   user: User,
   edit db: State,
+  edit tx: Tx,
   deal_id: Text,
   id: Text,
   change: Edit<Profile>,
@@ -52,7 +54,7 @@ export mutation update(
   file = access.deal(db, user, deal_id, :keep_contacts)
   contact = find(db, file, id)
   profile = change.over(contact.profile)
-  save(edit db, file, Contact { ..contact, profile })
+  save(edit db, edit tx, file, Contact { ..contact, profile })
   profile
 }
 
@@ -73,22 +75,43 @@ export mutation mark_left(
 
   seen.check_unchanged(contact)
   days.check_is_past(day, tx.now)
-  save(edit db, file, Contact { ..contact, left_on: day })
+  save(edit db, edit tx, file, Contact { ..contact, left_on: day })
 }
 
-export mutation mark_present(user: User, edit db: State, deal_id: Text, seen: Seen<Contact>) {
+export mutation mark_present(
+  user: User,
+  edit db: State,
+  edit tx: Tx,
+  deal_id: Text,
+  seen: Seen<Contact>,
+) {
   file = access.deal(db, user, deal_id, :keep_contacts)
   contact = find(db, file, seen.value.id)
   if contact.left_on is none { return }
   seen.check_unchanged(contact)
-  save(edit db, file, Contact { ..contact, left_on: none })
+  save(edit db, edit tx, file, Contact { ..contact, left_on: none })
 }
 
-fn save(edit db: State, file: DealFile, contact: Contact) {
+fn save(edit db: State, edit tx: Tx, file: DealFile, contact: Contact) {
   check_name_is_free(db, file, contact)
   Profile { name, job } = contact.profile
+  key = (file.deal.customer_id, contact.id)
   row = state.Contact { name, job, left_on: contact.left_on }
-  db.contacts.put((file.deal.customer_id, contact.id), row)
+  news = if db.contacts.get(key) is some(previous) { describe_change(previous, row) } else { none }
+
+  before = history.mark_customers_deals(db, file.deal.customer_id)
+  db.contacts.put(key, row)
+  if news is some(action) { history.record(edit db, edit tx, before, action) }
+}
+
+// A new name is news too, since it changes whose word each of their confirmations seems to be.
+fn describe_change(before: state.Contact, after: state.Contact) -> Text? {
+  match (before.left_on, after.left_on) {
+    (none, some(_)) => "marked {after.name} as having left"
+    (some(_), none) => "marked {after.name} as still there"
+    _ if before.name != after.name => "renamed the contact {before.name} to {after.name}"
+    else => none
+  }
 }
 
 // Someone who was listed twice would pass for two witnesses, and only one of them would leave.

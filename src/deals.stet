@@ -6,6 +6,7 @@ import ../share/standing
 import ./access { DealFile }
 import ./account
 import ./customers
+import ./history
 import ./state { Deal, State }
 
 pub type Name = state.Name
@@ -46,20 +47,38 @@ export mutation open(
   customer_id = customers.find_or_add(edit db, edit tx, customer)
   id = tx.new_id()
   db.deals.insert(id, Private(user.id, Deal { customer_id, title, value }))
+  history.note(edit db, edit tx, id, "opened the deal")
   id
 }
 
-export mutation update(user: User, edit db: State, id: Text, change: Edit<Details>) -> Details {
+export mutation update(
+  user: User,
+  edit db: State,
+  edit tx: Tx,
+  id: Text,
+  change: Edit<Details>,
+) -> Details {
   file = access.deal(db, user, id, :change)
   details = change.over(heading(db, file).details)
   edited = Deal { ..file.deal, title: details.title, value: details.value }
   db.deals.put(id, Private(file.rep_id, edited))
+  if edited.value != file.deal.value {
+    (from, to) = (file.deal.value.with_commas(), edited.value.with_commas())
+    history.note(edit db, edit tx, id, "changed the value from ${from} to ${to}")
+  }
+
   details
 }
 
 pub type Outcome = won | lost
 
-export mutation close(user: User, edit db: State, seen: Seen<Heading>, outcome: Outcome) {
+export mutation close(
+  user: User,
+  edit db: State,
+  edit tx: Tx,
+  seen: Seen<Heading>,
+  outcome: Outcome,
+) {
   file = access.deal(db, user, seen.value.id, :change)
   seen.check_unchanged(heading(db, file))
   if outcome is :won and not standing.is_at_last_stage(db.playbook, file.evidence(db)) {
@@ -68,12 +87,14 @@ export mutation close(user: User, edit db: State, seen: Seen<Heading>, outcome: 
 
   status = if outcome is :won { Status.won } else { Status.lost }
   db.deals.put(file.id, Private(file.rep_id, Deal { ..file.deal, status }))
+  history.note(edit db, edit tx, file.id, "closed the deal as {outcome.name}")
 }
 
-export mutation reopen(user: User, edit db: State, seen: Seen<Heading>) {
+export mutation reopen(user: User, edit db: State, edit tx: Tx, seen: Seen<Heading>) {
   file = access.deal(db, user, seen.value.id, :reopen)
   seen.check_unchanged(heading(db, file))
   db.deals.put(file.id, Private(file.rep_id, Deal { ..file.deal, status: :open }))
+  history.note(edit db, edit tx, file.id, "reopened the deal")
 }
 
 export mutation hand_over(
@@ -92,4 +113,5 @@ export mutation hand_over(
   if not is_active { fail calls.invalid("Choose someone who can sign in.") }
 
   db.deals.put(file.id, Private(rep_id, file.deal))
+  history.note(edit db, edit tx, file.id, "handed the deal to {account.name_of(db, rep_id)}")
 }

@@ -13,12 +13,13 @@ import server/http
 import server/private_rows
 import server/saved_state
 import ./access
+import ./history
 import ./people
 import ./routes
 import ./state { database }
 
-// Only these can look inside a saved deal or its confirmations.
-claim never uses private_rows.read_as except [access.find_deal, state.State.rules]
+// Only these can look inside a saved deal, its confirmations or its history.
+claim never uses private_rows.read_as except [access.find_deal, history.mark, state.State.rules]
 
 fn main() {
   system.private_file_modes()  // so that this machine's other users can't read what it saves

@@ -3,6 +3,7 @@ import calls { Edit, Seen }
 import unicode
 import server/backend { Staff, Tx, User }
 import ../share/stages { Fact, FactText, Stage, StageName }
+import ./history
 import ./state { State }
 
 // A board with more columns than this can't be read.
@@ -42,18 +43,22 @@ export mutation rename_stage(
 }
 
 // Puts a stage just before another, or last.
-export mutation move_stage(_: Staff, edit db: State, id: Text, before: Text?) {
+export mutation move_stage(_: Staff, edit db: State, edit tx: Tx, id: Text, before: Text?) {
   if before == id { return }
+  marks = history.mark_open_deals(db)
   stage = db.playbook.remove(find_stage(db.playbook, id))
   index = if before is some(next) { find_stage(db.playbook, next) } else { db.playbook.size }
   db.playbook.insert(index, stage)
+  history.record_moves(edit db, edit tx, marks, "reordered the stages")
 }
 
 // allow(mass-assignment): the stage that's sent is only compared.
-export mutation remove_stage(_: Staff, edit db: State, seen: Seen<Stage>) {
+export mutation remove_stage(_: Staff, edit db: State, edit tx: Tx, seen: Seen<Stage>) {
   index = find_stage(db.playbook, seen.value.id)
   seen.check_unchanged(db.playbook[index])
-  _ = db.playbook.remove(index)
+  marks = history.mark_open_deals(db)
+  removed = db.playbook.remove(index)
+  history.record_moves(edit db, edit tx, marks, "removed the stage {removed.name}")
 }
 
 fn find_stage(playbook: [Stage], id: Str) -> Size {
@@ -72,7 +77,9 @@ fn check_name_is_free(playbook: [Stage], id: Str, name: Str) {
 
 export mutation add_fact(_: Staff, edit db: State, edit tx: Tx, stage_id: Text, text: FactText) {
   index = find_stage(db.playbook, stage_id)
+  marks = history.mark_open_deals(db)
   db.playbook[index].facts.push(Fact { id: tx.new_id(), text })
+  history.record_moves(edit db, edit tx, marks, "added “{text}” to the playbook")
 }
 
 export mutation reword_fact(_: Staff, edit db: State, id: Text, text: Edit<FactText>) -> FactText {
@@ -83,14 +90,16 @@ export mutation reword_fact(_: Staff, edit db: State, id: Text, text: Edit<FactT
 }
 
 // allow(mass-assignment): the fact that's sent is only compared.
-export mutation remove_fact(_: Staff, edit db: State, seen: Seen<Fact>) {
+export mutation remove_fact(_: Staff, edit db: State, edit tx: Tx, seen: Seen<Fact>) {
   (stage, fact) = find_fact(db.playbook, seen.value.id)
   seen.check_unchanged(db.playbook[stage].facts[fact])
   if db.playbook[stage].facts.size == 1 {
     fail calls.invalid("A stage needs at least one fact. Add another first, or remove the stage.")
   }
 
-  _ = db.playbook[stage].facts.remove(fact)
+  marks = history.mark_open_deals(db)
+  removed = db.playbook[stage].facts.remove(fact)
+  history.record_moves(edit db, edit tx, marks, "removed “{removed.text}” from the playbook")
 }
 
 pub fn fact_with_id(db: State, id: Str) -> Fact {

@@ -7,6 +7,7 @@ import ./confirmations
 import ./contacts
 import ./customers
 import ./deals
+import ./dossier
 import ./people
 import ./pipeline
 import ./playbook
@@ -27,6 +28,7 @@ pub fn add(edit router: backend.Router) {
   contacts.add_routes(edit router)
   customers.add_routes(edit router)
   deals.add_routes(edit router)
+  dossier.add_routes(edit router)
   people.add_routes(edit router)
   pipeline.add_routes(edit router)
   playbook.add_routes(edit router)

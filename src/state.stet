@@ -38,13 +38,18 @@ pub type Status = open | won | lost
 // There's no field for a stage, which share/standing.stet works out each time that it's needed.
 pub data Deal { customer_id: Text, title: Name, value: Dollars, status: Status = :open }
 
-pub data DealIndexes { rep: store.Index<Text>, rep_and_customer: store.Index<(Text, Text)> }
+pub data DealIndexes {
+  rep: store.Index<Text>,
+  rep_and_customer: store.Index<(Text, Text)>,
+  open_with: store.Index<Text>,  // the customer, while the deal is open
+}
 
 pub DealIndexes is store.Indexes<Text, Private<Deal>> {
   fn add_keys(edit self, _id: Text, stored: Private<Deal>) {
-    customer_id = stored.read_for_index(@rep_and_customer).customer_id
+    Deal { customer_id, status, .. } = stored.read_for_index(@rep_and_customer)
     @rep.add(stored.owner)
     @rep_and_customer.add((stored.owner, customer_id))
+    if status is :open { @open_with.add(customer_id) }
   }
 }
 
@@ -54,8 +59,11 @@ pub data Confirmation {
   contact_id: Text,
   day: time.Date,
   note: Note,
-  recorded_by: Text,
 }
+
+// A deal's history keeps names and not ids, so that it reads the same after anything is renamed.
+pub data Move { from: Text, to: Text, is_slip: Bool }
+pub data Entry { at: Moment, user_id: Text, action: Text, move: Move? }
 
 pub type State {
   // By user id. Show these to others, and not email addresses.
@@ -69,6 +77,7 @@ pub type State {
 
   // By deal and id. Their owner is the deal, so they go with it when it's handed over.
   pub confirmations: store.Table<(Text, Text), Private<Confirmation>> = store.Table(),
+  pub history: store.Table<(Text, Text), Private<Entry>> = store.Table(),
 }
 
 pub State is store.Tables
@@ -95,7 +104,7 @@ pub State is saved_state.Stored {
   // nothing is saved. state.tests breaks each on purpose.
   fn rules(before: State, after: State, edit tx: saved_state.Tx) {
     // A new table won't compile until it's listed here. Give it a rule, or write `name: _`.
-    State { names, playbook, customers, contacts, deals, confirmations } = after
+    State { names, playbook, customers, contacts, deals, confirmations, history } = after
     by_manager = is_manager(tx.role)
 
     only_own_name = names.all_changes(before.names, (member_id, _, _) => member_id == tx.user_id)
@@ -170,6 +179,10 @@ pub State is saved_state.Stored {
       are_sound,
     )
     proved require kept_sound
+
+    only_grows = history.all_old_rows(before.history, _ => false)
+    kept_history = tx.keeps_rule("a deal's history is never rewritten", only_grows)
+    proved require kept_history
   }
 }
 

@@ -14,20 +14,18 @@ fn sample_state() -> State {
   sample.contacts.insert(("acme", "gus"), Contact { name: "Gus", job: "", left_on: february(1) })
   sample.contacts.insert(("globex", "hal"), Contact { name: "Hal", job: "" })
   sample.confirmations.insert(("anvils", "first"), word_of("dana"))
+  sample.history.insert(("anvils", "first"), entry("opened the deal"))
   sample
 }
 
 fn word_of(contact_id: Str, day: time.Date = february(1)) -> Private<Confirmation> {
-  confirmation = Confirmation {
-    fact_id: "need",
-    wording: "A need",
-    contact_id,
-    day,
-    note: "",
-    recorded_by: "ann",
-  }
+  confirmation = Confirmation { fact_id: "need", wording: "A need", contact_id, day, note: "" }
 
   Private("anvils", confirmation)
+}
+
+fn entry(action: Str) -> Private<Entry> {
+  Private("anvils", Entry { at: Moment.epoch(), user_id: "ann", action, move: none })
 }
 
 // Returns whether the rules let `user_id` make this edit.
@@ -109,4 +107,10 @@ test "a deal is won only from the last stage" {
   })
 
   expect may_win == (fact.id == "need")
+}
+
+test "a deal's history is never rewritten" {
+  expect is_allowed("ann", db => db.history.put(("anvils", "second"), entry("won")))
+  expect not is_allowed("meg", manager, db => db.history.put(("anvils", "first"), entry("won")))
+  expect not is_allowed("meg", manager, db => db.history.remove(("anvils", "first")))
 }

@@ -1,0 +1,69 @@
+// Everything about one deal.
+import time
+import server/backend { User }
+import ../share/stages { Stage }
+import ../share/standing { Evidence }
+import ./access { DealFile }
+import ./account
+import ./contacts { Contact }
+import ./pipeline { Summary }
+import ./state { State }
+
+pub data Confirmation {
+  key id: Text,
+  fact_id: Text,
+  wording: Text,
+  contact: Contact,
+  day: time.Date,
+  note: Text,
+}
+
+pub data Move { from: Text, to: Text, is_slip: Bool }
+pub data Entry { at: Moment, user: Text, action: Text, move: Move? }
+
+pub data Dossier {
+  summary: Summary,
+  playbook: List<Stage>,
+  evidence: Evidence,
+  contacts: List<Contact>,
+  confirmations: List<Confirmation>,
+  history: List<Entry>,  // newest first
+  may_change: Bool,
+  may_confirm: Bool,
+  may_hand_over: Bool,
+}
+
+export query of_deal(user: User, db: State, id: Text) -> Dossier {
+  file = access.deal(db, user, id, :read)
+  Dossier {
+    summary: pipeline.summarize(db, file),
+    playbook: db.playbook,
+    evidence: file.evidence(db),
+    contacts: contacts.all_for(db, file),
+    confirmations: confirmations_of(db, file),
+    history: history_of(db, file),
+    may_change: access.deal_refusal(user, file, :change) is none,
+    may_confirm: access.deal_refusal(user, file, :confirm) is none,
+    may_hand_over: access.deal_refusal(user, file, :hand_over) is none,
+  }
+}
+
+fn confirmations_of(db: State, file: DealFile) -> List<Confirmation> {
+  file.confirmations(db).map((id, saved) => Confirmation {
+    id,
+    fact_id: saved.fact_id,
+    wording: saved.wording,
+    contact: contacts.find(db, file, saved.contact_id),
+    day: saved.day,
+    note: saved.note,
+  })
+}
+
+fn history_of(db: State, file: DealFile) -> List<Entry> {
+  file.history(db).reversed().map(saved => Entry {
+    at: saved.at,
+    user: account.name_of(db, saved.user_id),
+    action: saved.action,
+    move: saved.move.map(move => Move { from: move.from, to: move.to, is_slip: move.is_slip }),
+  })
+}

@@ -1,0 +1,72 @@
+import calls { Edit, Seen }
+import server/scenarios { TestClient }
+import ./account { joined }
+import ./confirmations { Scene, confirm, confirming, fact_at, leaving, set_scene }
+import ./contacts { Profile }
+import ./deals
+import ./dossier
+import ./main { play }
+import ./playbook { stage_at }
+
+with scenarios
+
+fn history_lines(client: TestClient, deal_id: Str) -> List<Text> {
+  client.send(Server.dossier.of_deal(deal_id)).history.map(entry => {
+    line: Text = "{entry.user} {entry.action}"
+    move = entry.move else return line
+    direction = if move.is_slip { "down" } else { "up" }
+    "{line}: {direction} from {move.from} to {move.to}"
+  })
+}
+
+test "a rep can read who set their deal back, and why" {
+  play(() => {
+    Scene { ann, anvils, dana, eli, .. } = set_scene()
+    bo = joined("Bo")
+    rockets = bo.send(Server.deals.open("Acme", "Rockets", 1))
+    confirm(bo, rockets, dana, [0, 1])
+    ann.send(leaving(anvils, dana))
+    renaming = Edit.of(eli.profile, Profile { name: "Elias", job: "" })
+    _ = ann.send(Server.contacts.update(anvils, eli.id, renaming))
+
+    expect history_lines(bo, rockets) == [
+      "Ann renamed the contact Eli to Elias",
+      "Ann marked Dana as having left: down from Qualified to Unconfirmed",
+      "Bo recorded that Dana confirmed “Someone there owns the problem”: up from Unconfirmed to Qualified",
+      "Bo recorded that Dana confirmed “They agree that they have the need”",
+      "Bo opened the deal",
+    ]
+  })
+}
+
+test "a change to the playbook is in the history of just the deals that it moves" {
+  play(() => {
+    Scene { meg, ann, anvils, dana, .. } = set_scene()
+    confirm(ann, anvils, dana, [0, 1, 2, 3])
+    meg.send(Server.playbook.add_fact(stage_at(meg, 2).id, "A pilot went well"))
+    expect history_lines(ann, anvils).size == 5
+
+    meg.send(Server.playbook.add_fact(stage_at(meg, 1).id, "Finance agrees"))
+    meg.send(Server.playbook.remove_fact(Seen.of(fact_at(meg, 4))))
+    meg.send(Server.playbook.move_stage(stage_at(meg, 3).id, stage_at(meg, 0).id))
+    meg.send(Server.playbook.remove_stage(Seen.of(stage_at(meg, 0))))
+    expect history_lines(ann, anvils)[..4] == [
+      "Meg removed the stage Committed: up from Unconfirmed to Funded",
+      "Meg reordered the stages: down from Funded to Unconfirmed",
+      "Meg removed “Finance agrees” from the playbook: up from Qualified to Funded",
+      "Meg added “Finance agrees” to the playbook: down from Funded to Qualified",
+    ]
+  })
+}
+
+test "a confirmation and its entry are saved once, even if the server crashes or its disk fails" {
+  play(() => {
+    Scene { ann, anvils, dana, .. } = set_scene()
+    call = confirming(anvils, fact_at(ann, 0), dana)
+    same_sender = ann.with_header("idempotency-key", "first-try")
+    _ = simulate(() => same_sender.post_call(call))
+    same_sender.send(call)
+    saved = ann.send(Server.dossier.of_deal(anvils))
+    expect saved.confirmations.size == 1 and saved.history.size == 2
+  })
+}
