@@ -9,3 +9,33 @@
 .sign-in-again[open] { display: grid; gap: 1rem }
 .sign-in-again > .row { order: -1 }
 .sign-in-again::backdrop { background: var(--background) }
+
+:root { --shaky: light-dark(#d98a0b, #e9a93c) }
+
+.form-dialog { width: 30rem; overflow-wrap: anywhere }
+
+/* A rung's footing shows in its pattern as well as its color. */
+.ladder { display: flex; gap: 3px; min-width: 7rem }
+.rung { display: block; flex: 1; height: 0.5rem; border-radius: 2px; background: var(--border) }
+.rung.firm { background: var(--primary) }
+.rung.lost { background: none; border: 1.5px dashed var(--destructive) }
+
+.rung.shaky {
+  background: repeating-linear-gradient(
+    -45deg,
+    var(--shaky) 0 4px,
+    color-mix(in srgb, var(--shaky) 40%, transparent) 4px 7px
+  );
+}
+
+.ladder-key {
+  display: flex;
+  flex-wrap: wrap;
+  gap: 0.25rem 1.25rem;
+  padding: 0;
+  color: var(--muted-foreground);
+  font-size: 0.8125rem;
+}
+
+.ladder-key li { display: flex; align-items: center; gap: 0.5rem; margin: 0 }
+.ladder-key .rung { flex: none; width: 1.5rem }

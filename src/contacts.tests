@@ -6,8 +6,8 @@ import ./main { play }
 
 with scenarios
 
-pub fn add_contact(rep: TestClient, deal_id: Str, name: Str) -> Contact {
-  profile = Profile { name, job: "Buyer" }
+pub fn add_contact(rep: TestClient, deal_id: Str, name: Str, job: Str = "Buyer") -> Contact {
+  profile = Profile { name, job }
   Contact { id: rep.send(Server.contacts.add(deal_id, profile)), profile, left_on: none }
 }
 

@@ -4,8 +4,9 @@ import calls { CallError }
 import site
 import ./layout { Layout }
 import ./account_screen
-import ./playbook_screen
+import ./board_screen
 import ./people_screen
+import ./playbook_screen
 import ./reset_screens
 import ./sign_in { SignInForm }
 

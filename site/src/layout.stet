@@ -5,6 +5,7 @@ import router
 import widgets/dialog
 import widgets/menus
 import widgets/toasts
+import widgets/tooltips
 import ../../src/account
 import ./sign_in { SignInAgain }
 
@@ -31,7 +32,8 @@ pub view Shell(children: view()) in Layout {
     <header>
       <a class="brand" href="/"><Icon name={icons.message_square_quote}/>"Says Who"</a>
       <nav>
-        <NavLink section=""><Icon name={icons.list_checks}/>"Playbook"</NavLink>
+        <NavLink section=""><Icon name={icons.kanban}/>"Pipeline"</NavLink>
+        <NavLink section="playbook"><Icon name={icons.list_checks}/>"Playbook"</NavLink>
         if @is_manager {
           <NavLink section="people"><Icon name={icons.users}/>"Team"</NavLink>
         }
@@ -50,6 +52,7 @@ pub view Shell(children: view()) in Layout {
   </div>
   <dialog.ConfirmDialog/>
   <toasts.ToastList/>
+  <tooltips.Tooltips/>
 }
 
 view NavLink(section: Str, children: view()) {

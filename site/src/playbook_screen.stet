@@ -2,7 +2,7 @@
 import ../../src/playbook
 import ./layout { Shell }
 
-view PlaybookScreen() at "/" in Shell {
+view PlaybookScreen() at "/playbook" in Shell {
   live stages = await Server.playbook.list()
 
   <main class="flow narrow">

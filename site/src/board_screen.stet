@@ -1,0 +1,108 @@
+// The open deals, in a column for each stage. The cards can't be dragged, which is the point.
+import icons { Icon }
+import ../../share/stages { Stage }
+import ../../share/standing { level_name }
+import ../../src/pipeline { Summary }
+import ./deal_forms { NewDealButton }
+import ./deal_parts {
+  Ladder, LadderKey, Stat, count_deals, count_stages, dollars, only_open, stages_at_risk,
+  stages_lost, total_value,
+}
+import ./layout { Shell }
+
+view BoardScreen(edit rep: Text = "") at "/" in Shell {
+  live listed = await Server.pipeline.list()
+  live playbook = @listed.playbook
+  live open_deals = only_open(@listed.deals)
+  live reps = Map.of(@open_deals, deal => (deal.heading.rep_id, deal.heading.rep))
+  live deals = @open_deals.filter(deal => @rep.is_empty() or deal.heading.rep_id == @rep)
+
+  <title>"Pipeline · Says Who"</title>
+  <main class="flow">
+    <header>
+      <hgroup>
+        <h1>"Pipeline"</h1>
+        <p>"Every deal is where its buyers say it is."</p>
+      </hgroup>
+      if @reps.size > 1 or not @rep.is_empty() {
+        <select class="rep-filter" aria-label="Rep" value={edit @rep}>
+          <option value="">"All reps"</option>
+          for id, name in @reps { <option value={id}>{name}</option> }
+        </select>
+      }
+      <NewDealButton/>
+    </header>
+    if @playbook.is_empty() {
+      <p class="alert primary">
+        <span>
+          "There are no stages yet. A manager lists them in "
+          <a href="/playbook">"the playbook"</a> "."
+        </span>
+      </p>
+    }
+    <dl class="stats">
+      <Stat label="Open pipeline" deals={@deals}/>
+      <Stat
+        label="Fully confirmed"
+        deals={@deals.filter(deal => deal.level > 0 and deal.level == @playbook.size)}
+      />
+      <Stat label="Resting on one person" deals={@deals.filter(deal => stages_at_risk(deal) > 0)}/>
+      <Stat label="Set back by departures" deals={@deals.filter(deal => stages_lost(deal) > 0)}/>
+    </dl>
+    <div class="board">
+      for level in 0..=@playbook.size {
+        <Column
+          playbook={@playbook}
+          level={level}
+          deals={@deals.filter(deal => deal.level == level)}
+        />
+      }
+    </div>
+    <LadderKey/>
+  </main>
+}
+
+view Column(playbook: List<Stage>, level: Size, deals: List<Summary>) {
+  <div class="column level-{level}">
+    <header>
+      <h2>{level_name(playbook, level)}</h2>
+      <p class="muted">"{dollars(total_value(deals))} · {count_deals(deals)}"</p>
+    </header>
+    for deal in deals.sorted_by(it => -it.heading.details.value) key deal.heading.id {
+      <DealCard playbook={playbook} deal={deal}/>
+    }
+  </div>
+}
+
+view DealCard(playbook: List<Stage>, deal: Summary) {
+  heading = deal.heading
+
+  <article class="card deal">
+    <div>
+      <h3><a href="/deals/{heading.id}">{heading.details.title}</a></h3>
+      <p class="muted">{heading.customer}</p>
+    </div>
+    <p class="row">
+      <strong>{dollars(heading.details.value)}</strong>
+      <small class="muted end">{heading.rep}</small>
+    </p>
+    <Ladder playbook={playbook} deal={deal}/>
+    <ul class="signals">
+      if stages_lost(deal) > 0 {
+        <li class="danger">
+          <Icon name={icons.user_x}/>"Set back {count_stages(stages_lost(deal))}"
+        </li>
+      }
+      if deal.key_contact is some(contact) {
+        <li class="warning">
+          <Icon name={icons.trending_down}/>
+          "Falls {count_stages(stages_at_risk(deal))} without {contact.profile.name}"
+        </li>
+      }
+      if deal.missing.first() is some(fact) {
+        more = if deal.missing.size > 1 { " (+{deal.missing.size - 1} more)" } else { "" }
+        <li class="muted"><Icon name={icons.circle_dashed}/>"Next: {fact.text}{more}"</li>
+      }
+    </ul>
+  </article>
+}

@@ -1,0 +1,58 @@
+// The ways of showing a deal that several screens share.
+import locale
+import ../../share/stages { Stage }
+import ../../share/standing { level_name }
+import ../../src/pipeline { Summary }
+
+pub fn dollars(amount: Int) -> Text { locale.money(amount, "USD", decimals: 0) }
+
+pub fn total_value(deals: [Summary]) -> Int { deals.sum(deal => deal.heading.details.value) }
+pub fn count_deals(deals: [Summary]) -> Text { deals.size.with_noun("deal", "deals") }
+pub fn count_stages(count: Int) -> Text { count.with_noun("stage", "stages") }
+
+pub fn only_open(deals: [Summary]) -> List<Summary> {
+  deals.filter(deal => deal.heading.status is :open)
+}
+
+pub fn stages_lost(deal: Summary) -> Int { deal.level_had_nobody_left - deal.level }
+pub fn stages_at_risk(deal: Summary) -> Int { deal.level - deal.level_without_key_contact }
+
+// How firmly a deal holds one stage.
+pub table Footing | label: Str {
+  firm            | "Reached"
+  shaky           | "Rests on the key contact"
+  lost            | "Lost to a departure"
+  ahead           | "Not reached"
+}
+
+pub fn footing(deal: Summary, stage_index: Int) -> Footing {
+  if stage_index < deal.level_without_key_contact { return :firm }
+  if stage_index < deal.level { return :shaky }
+  if stage_index < deal.level_had_nobody_left { :lost } else { :ahead }
+}
+
+// A small drawing of a deal, with a rung for each stage.
+pub view Ladder(playbook: List<Stage>, deal: Summary) {
+  <span class="ladder" role="img" aria-label="At {level_name(playbook, deal.level)}">
+    for index, stage in playbook {
+      hold = footing(deal, index)
+      <span class="rung {hold.name}" data-tip="{stage.name}: {hold.label}"></span>
+    }
+  </span>
+}
+
+pub view LadderKey() {
+  <ul class="ladder-key" aria-label="Key">
+    for hold in Footing.all {
+      <li><span class="rung {hold.name}"></span>{hold.label}</li>
+    }
+  </ul>
+}
+
+pub view Stat(label: Str, deals: List<Summary>) {
+  <div>
+    <dt>{label}</dt>
+    <dd>{dollars(total_value(deals))}</dd>
+    <dd>{count_deals(deals)}</dd>
+  </div>
+}
