@@ -53,7 +53,7 @@ pub fn Evidence.without(self, contact_id: Str) -> Evidence {
 
   Evidence {
     current_contacts: @current_contacts.filter(id => id != contact_id),
-    statements: @statements,
+    statements: copy @statements,
   }
 }
 

@@ -5,6 +5,7 @@ import site
 import ./layout { Layout }
 import ./account_screen
 import ./board_screen
+import ./deal/screen
 import ./people_screen
 import ./playbook_screen
 import ./reset_screens

@@ -1,0 +1,77 @@
+// The people at a deal's customer, and how much of the deal rests on each.
+import avatar { Avatar }
+import locale
+import ../../../share/standing
+import ../../../src/contacts { Contact }
+import ../../../src/dossier { Dossier }
+import ../deal_parts { count_stages }
+
+pub view ContactList(deal: Dossier, edit imagined_ids: List<Text>) {
+  fn toggle(id: Str) {
+    if @imagined_ids.has(id) {
+      @imagined_ids.retain(it => it != id)
+    } else {
+      @imagined_ids.push(id)
+    }
+  }
+
+  <section>
+    <header>
+      <h2>"Contacts"</h2>
+    </header>
+    if deal.contacts.is_empty() {
+      <p class="empty">"Add the people you're talking to at {deal.summary.heading.customer}."</p>
+    }
+    <ul class="list contacts">
+      for contact in deal.contacts.sorted_by(it => it.left_on is not none) {
+        <ContactRow
+          deal={deal}
+          contact={contact}
+          is_imagined={@imagined_ids.has(contact.id)}
+          on.imagine={toggle(contact.id)}
+        />
+      }
+    </ul>
+  </section>
+}
+
+view ContactRow(deal: Dossier, contact: Contact, is_imagined: Bool, on.imagine) {
+  live name = contact.profile.name
+  live is_open = deal.summary.heading.status is :open
+
+  <li>
+    <Avatar name={@name}/>
+    <div>
+      <b>{@name}</b>
+      if @is_open and deal.summary.key_contact == contact {
+        " " <span class="badge warning">"Key"</span>
+      }
+      <small>{contact.profile.job}</small>
+      if contact.left_on is some(day) {
+        <p class="weight danger">"Left on {locale.date(day)}"</p>
+      } else if @is_open {
+        <Weight deal={deal} contact={contact}/>
+      }
+    </div>
+    if @is_open and contact.left_on is none {
+      <button
+        class="small"
+        aria-label="What if {@name} left?"
+        aria-pressed={is_imagined}
+        on.click={on.imagine()}
+      >
+        "What if"
+      </button>
+    }
+  </li>
+}
+
+view Weight(deal: Dossier, contact: Contact) {
+  fall = deal.summary.level - standing.level_without(deal.playbook, deal.evidence, contact.id)
+
+  if fall > 0 {
+    <p class="weight warning">"Leaving would cost {count_stages(fall)}"</p>
+  } else {
+    <p class="weight muted">"Leaving would cost no stage"</p>
+  }
+}

@@ -1,0 +1,72 @@
+// A stage's facts, and who has confirmed each.
+import icons { Icon }
+import locale
+import ../../../share/stages { Fact, Stage }
+import ../../../share/standing { Evidence }
+import ../../../src/dossier { Confirmation, Dossier }
+
+pub view StageFacts(deal: Dossier, index: Int, stage: Stage, evidence: Evidence) {
+  confirmed = stage.facts.count(fact => evidence.confirms(fact.id))
+  level = standing.level(deal.playbook, evidence)
+
+  <div class="card stage">
+    <div class="row">
+      <h3>{stage.name}</h3>
+      if index < level {
+        <span class="badge success end">"Reached"</span>
+      } else if confirmed == stage.facts.size {
+        <span class="badge warning end">"Waiting on {deal.playbook.get(level)?.name else ""}"</span>
+      } else {
+        <span class="badge end">"{confirmed} of {stage.facts.size} confirmed"</span>
+      }
+    </div>
+    for fact in stage.facts { <FactRow deal={deal} fact={fact} evidence={evidence}/> }
+  </div>
+}
+
+view FactRow(deal: Dossier, fact: Fact, evidence: Evidence) {
+  live given = deal.confirmations.filter(it => it.fact_id == fact.id)
+
+  <div class="fact">
+    if evidence.confirms(fact.id) {
+      <span class="success" role="img" aria-label="Confirmed">
+        <Icon name={icons.circle_check}/>
+      </span>
+    } else if @given.is_empty() {
+      <span class="muted" role="img" aria-label="Not confirmed">
+        <Icon name={icons.circle_dashed}/>
+      </span>
+    } else {
+      <span class="danger" role="img" aria-label="No longer confirmed">
+        <Icon name={icons.circle_alert}/>
+      </span>
+    }
+    <div class="fact-body">
+      <h4>{fact.text}</h4>
+      if @given.is_empty() { <small class="muted">"Nobody has said so yet."</small> }
+      for confirmation in @given {
+        stands = evidence.current_contacts.has(confirmation.contact.id)
+        <div class="testimony" class.fallen={not stands}>
+          <Testimony confirmation={confirmation} fact={fact}/>
+        </div>
+      }
+    </div>
+  </div>
+}
+
+view Testimony(confirmation: Confirmation, fact: Fact) {
+  contact = confirmation.contact
+
+  <div>
+    <p class="says">
+      <span class="witness">
+        "Says " <b>{contact.profile.name}</b> ", {locale.date(confirmation.day)}"
+      </span>
+      if contact.left_on is not none { " " <span class="badge danger">"Has left"</span> }
+    </p>
+    if not confirmation.note.is_blank() { <p class="note">{confirmation.note}</p> }
+    if confirmation.wording != fact.text {
+      <p class="warning">"Confirmed when it read “{confirmation.wording}”"</p>
+    }
+  </div>
+}

@@ -1,0 +1,59 @@
+// One deal: where it stands, on whose word, and what a departure would do to it.
+import ../../../share/standing { Evidence }
+import ../../../src/contacts { Contact }
+import ../../../src/dossier
+import ../deal_parts { dollars }
+import ../layout { Shell }
+import ./contact_list { ContactList }
+import ./facts { StageFacts }
+import ./timeline { Timeline }
+import ./verdict { Verdict, WhatIf }
+
+view DealScreen(id: Text) at "/deals/{id}" in Shell {
+  live deal = await Server.dossier.of_deal(id)
+  live heading = @deal.summary.heading
+
+  // The contacts whom the user is imagining gone. That changes only this screen.
+  var imagined_ids: List<Text> = []
+  live imagined = @deal.contacts.filter(it => it.left_on is none and @imagined_ids.has(it.id))
+  live evidence = without_all(@deal.evidence, @imagined)
+
+  <title>"{@heading.details.title} · Says Who"</title>
+  <main class="flow">
+    <header>
+      <hgroup>
+        <h1>{@heading.details.title}</h1>
+        <p>"{@heading.customer} · {dollars(@heading.details.value)} · {@heading.rep}'s deal"</p>
+      </hgroup>
+    </header>
+    if @imagined.is_empty() {
+      <Verdict deal={@deal}/>
+    } else {
+      <WhatIf deal={@deal} leavers={@imagined} evidence={@evidence} on.end={@imagined_ids = []}/>
+    }
+    <div class="deal-body">
+      <section>
+        <h2>"What they've confirmed"</h2>
+        if @heading.status is :open and not @deal.may_confirm {
+          <p class="muted">"Only {@heading.rep} can add confirmations to this deal."</p>
+        }
+        if @deal.playbook.is_empty() {
+          <p class="empty">"There's nothing to confirm until a manager writes the playbook."</p>
+        }
+        for index, stage in @deal.playbook {
+          <StageFacts deal={@deal} index={index} stage={stage} evidence={@evidence}/>
+        }
+      </section>
+      <div class="stack">
+        <ContactList deal={@deal} imagined_ids={edit @imagined_ids}/>
+        <Timeline entries={@deal.history}/>
+      </div>
+    </div>
+  </main>
+}
+
+fn without_all(evidence: Evidence, leavers: [Contact]) -> Evidence {
+  var remaining = evidence
+  for contact in leavers { remaining = remaining.without(contact.id) }
+  remaining
+}

@@ -1,0 +1,31 @@
+// What has happened to a deal, newest first.
+import locale
+import ../../../src/dossier { Entry }
+
+const recent_count = 5
+
+pub view Timeline(entries: List<Entry>) {
+  var shows_all = false
+
+  <section>
+    <h2>"History"</h2>
+    <ol class="list timeline">
+      for index, entry in entries if @shows_all or index < recent_count key index {
+        <li>
+          <div>
+            <p>"{entry.user} {entry.action}"</p>
+            if entry.move is some(move) {
+              <span class="badge" class.danger={move.is_slip} class.success={not move.is_slip}>
+                "{move.from} → {move.to}"
+              </span>
+            }
+            <small>{locale.date_time(entry.at)}</small>
+          </div>
+        </li>
+      }
+    </ol>
+    if not @shows_all and entries.size > recent_count {
+      <button class="link" on.click={@shows_all = true}>"Show all {entries.size} entries"</button>
+    }
+  </section>
+}

@@ -1,0 +1,75 @@
+// A deal's stage, as a drawing and in words.
+import icons { Icon }
+import locale
+import ../../../share/stages { Stage }
+import ../../../share/standing { Evidence, level_name }
+import ../../../src/contacts { Contact }
+import ../../../src/dossier { Dossier }
+import ../../../src/pipeline { Summary }
+import ../deal_parts { count_stages, footing, stages_at_risk, stages_lost }
+
+pub view Verdict(deal: Dossier) {
+  <Track playbook={deal.playbook} summary={deal.summary}/>
+  match deal.summary.heading.status {
+    :open => <div class="row"><Warnings playbook={deal.playbook} summary={deal.summary}/></div>
+    :won => <p class="alert success"><Icon name={icons.trophy}/>"This deal was won."</p>
+    :lost => <p class="alert"><Icon name={icons.archive}/>"This deal was lost."</p>
+  }
+}
+
+view Warnings(playbook: List<Stage>, summary: Summary) {
+  if stages_lost(summary) > 0 {
+    otherwise = level_name(playbook, summary.level_had_nobody_left)
+    <p class="alert danger">
+      <Icon name={icons.user_x}/>
+      "Set back {count_stages(stages_lost(summary))}. Had nobody left, this deal would be at {otherwise}."
+    </p>
+  }
+  if summary.key_contact is some(contact) {
+    landing = level_name(playbook, summary.level_without_key_contact)
+    <p class="alert warning">
+      <Icon name={icons.trending_down}/>
+      "If {contact.profile.name} left, it would fall {count_stages(stages_at_risk(summary))}, to {landing}."
+    </p>
+  } else if summary.level > 0 {
+    <p class="alert success">
+      <Icon name={icons.shield_check}/>
+      "No single departure would set this deal back."
+    </p>
+  }
+}
+
+pub view WhatIf(deal: Dossier, leavers: List<Contact>, evidence: Evidence, on.end) {
+  level = standing.level(deal.playbook, evidence)
+  names = locale.list(leavers.map(contact => Text(contact.profile.name)))
+  verb = if level < deal.summary.level { "fall to" } else { "stay at" }
+
+  <Track
+    playbook={deal.playbook}
+    summary={Summary { ..deal.summary, level, level_without_key_contact: level }}
+  />
+  <p class="alert primary" role="status">
+    <Icon name={icons.flask_conical}/>
+    <span>
+      "Just supposing: without {names}, it would {verb} {level_name(deal.playbook, level)}. "
+      <button class="link" on.click={on.end()}>"Back to today"</button>
+    </span>
+  </p>
+}
+
+view Track(playbook: List<Stage>, summary: Summary) {
+  <ol class="track" aria-label="Stages">
+    for index, stage in playbook {
+      hold = footing(summary, index)
+      is_current = index + 1 == summary.level and summary.heading.status is :open
+      <li aria-current={if is_current { "step" }}>
+        <span class="rung {hold.name}"></span>
+        <div class="row">
+          <strong>{stage.name}</strong>
+          if is_current { <span class="badge primary">"Here"</span> }
+        </div>
+        <small class="muted">{hold.label}</small>
+      </li>
+    }
+  </ol>
+}

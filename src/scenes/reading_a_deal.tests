@@ -1,0 +1,70 @@
+import calls { Edit }
+import test_tabs { css }
+import server/scenarios
+import ../confirmations { fact_at }
+import ../main { play }
+import ../playbook
+import ./team { Team, set_up_team }
+
+with scenarios, test_tabs
+
+test "a deal that has slipped shows which facts fell, who took them, and who it rests on now" {
+  play(() => {
+    Team { meg, portal, .. } = set_up_team()
+    tab = meg.open_tab("/deals/{portal}")
+    expect tab.is_visible("Halcyon Health · $85,000 · Ann's deal")
+    expect tab.texts(css("[aria-current=step] strong")) == ["Qualified"]
+    expect tab.texts(css(".track small"))
+      == ["Rests on the key contact", "Lost to a departure", "Lost to a departure", "Not reached"]
+    expect tab.texts(css(".alert")) == [
+      "Set back 2 stages. Had nobody left, this deal would be at Chosen.",
+      "If Tom Becker left, it would fall 1 stage, to Unconfirmed.",
+    ]
+    expect tab.texts(css(".stage > .row .badge"))
+      == ["Reached", "0 of 2 confirmed", "Waiting on Funded", "0 of 2 confirmed"]
+    expect tab.count(css(".fact > .success")) == 4 and tab.count(css(".fact > .danger")) == 2
+    expect tab.count(css(".fallen .says", text: "Says Ruth Alvarez, Feb 10, 2027 Has left")) == 3
+    expect tab.texts(css(".weight")) == ["Leaving would cost 1 stage", "Left on Feb 20, 2027"]
+
+    expect tab.texts(css(".timeline p"))[0] == "Ann marked Ruth Alvarez as having left"
+    tab.click("Show all 9 entries")
+    expect tab.texts(css(".timeline .danger")) == ["Chosen → Qualified"]
+    expect tab.texts(css(".timeline .success")) == ["Qualified → Chosen", "Unconfirmed → Qualified"]
+  })
+}
+
+test "supposing that people leave shows the fall, and saves nothing" {
+  play(() => {
+    Team { bo, rollout, .. } = set_up_team()
+    tab = bo.open_tab("/deals/{rollout}")
+    expect tab.texts(css(".weight"))
+      == ["Leaving would cost no stage", "Leaving would cost 1 stage"]
+    tab.click("What if Lena Fischer left?")
+    expect tab.has_text(css(".alert"), "without Lena Fischer, it would stay at Committed.")
+    tab.click("What if Omar Haddad left?")
+    expect tab.has_text(
+      css(".alert"),
+      "Lena Fischer and Omar Haddad, it would fall to Unconfirmed.",
+    )
+    expect tab.count(css(".fallen")) == 14 and tab.count(css(".track .lost")) == 4
+    tab.click("Back to today")
+    expect tab.texts(css("[aria-current=step] strong")) == ["Committed"]
+  })
+}
+
+test "a confirmation keeps the words that the buyer confirmed" {
+  play(() => {
+    Team { meg, ann, fleet, .. } = set_up_team()
+    fact = fact_at(meg, 3)
+    _ = meg.send(Server.playbook.reword_fact(fact.id, Edit.of(fact.text, "We've met the signer")))
+    expect ann.open_tab("/deals/{fleet}").is_visible("Confirmed when it read “We know who signs”")
+  })
+}
+
+test "a link to another rep's deal shows nothing of it" {
+  play(() => {
+    Team { bo, fleet, .. } = set_up_team()
+    tab = bo.open_tab("/deals/{fleet}")
+    expect tab.is_visible("That deal doesn't exist, or it belongs to another rep.")
+  })
+}
