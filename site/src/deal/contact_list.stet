@@ -5,8 +5,11 @@ import ../../../share/standing
 import ../../../src/contacts { Contact }
 import ../../../src/dossier { Dossier }
 import ../deal_parts { count_stages }
+import ./contact_forms { ContactMenu, NewContactDialog }
 
 pub view ContactList(deal: Dossier, edit imagined_ids: List<Text>) {
+  var is_adding = false
+
   fn toggle(id: Str) {
     if @imagined_ids.has(id) {
       @imagined_ids.retain(it => it != id)
@@ -18,7 +21,11 @@ pub view ContactList(deal: Dossier, edit imagined_ids: List<Text>) {
   <section>
     <header>
       <h2>"Contacts"</h2>
+      <button class="small" on.click={@is_adding = true}>"Add contact"</button>
     </header>
+    if @is_adding {
+      <NewContactDialog deal={deal} on.close={@is_adding = false}/>
+    }
     if deal.contacts.is_empty() {
       <p class="empty">"Add the people you're talking to at {deal.summary.heading.customer}."</p>
     }
@@ -63,6 +70,7 @@ view ContactRow(deal: Dossier, contact: Contact, is_imagined: Bool, on.imagine) 
         "What if"
       </button>
     }
+    <ContactMenu deal={deal} contact={contact}/>
   </li>
 }
 

@@ -4,6 +4,7 @@ import locale
 import ../../../share/stages { Fact, Stage }
 import ../../../share/standing { Evidence }
 import ../../../src/dossier { Confirmation, Dossier }
+import ./confirming { ConfirmButton, WithdrawButton }
 
 pub view StageFacts(deal: Dossier, index: Int, stage: Stage, evidence: Evidence) {
   confirmed = stage.facts.count(fact => evidence.confirms(fact.id))
@@ -48,9 +49,13 @@ view FactRow(deal: Dossier, fact: Fact, evidence: Evidence) {
         stands = evidence.current_contacts.has(confirmation.contact.id)
         <div class="testimony" class.fallen={not stands}>
           <Testimony confirmation={confirmation} fact={fact}/>
+          if deal.may_confirm {
+            <WithdrawButton deal_id={deal.summary.heading.id} confirmation={confirmation}/>
+          }
         </div>
       }
     </div>
+    if deal.may_confirm { <ConfirmButton deal={deal} fact={fact}/> }
   </div>
 }
 

@@ -1,0 +1,91 @@
+// A rep's buttons for recording a confirmation and withdrawing one.
+import calls
+import icons { Icon }
+import widgets/dialog
+import ../../../share/stages { Fact }
+import ../../../src/confirmations
+import ../../../src/contacts { Contact }
+import ../../../src/dossier { Confirmation, Dossier }
+import ../forms { Buttons, DayField, FormDialog }
+import ./contact_forms { NewContactDialog }
+
+pub view ConfirmButton(deal: Dossier, fact: Fact) {
+  live is_confirmed = deal.evidence.confirms(fact.id)
+  live label = if @is_confirmed { "Who else?" } else { "Says who?" }
+  var is_open = false
+
+  <button
+    class="small"
+    class.ghost={@is_confirmed}
+    aria-label="{@label} {fact.text}"
+    on.click={@is_open = true}
+  >
+    {@label}
+  </button>
+  if @is_open {
+    <ConfirmationDialog deal={deal} fact={fact} on.close={@is_open = false}/>
+  }
+}
+
+fn could_confirm(deal: Dossier, fact: Fact, contact: Contact) -> Bool {
+  contact.left_on is none
+    and not deal.confirmations.any(it => it.fact_id == fact.id and it.contact.id == contact.id)
+}
+
+view ConfirmationDialog(deal: Dossier, fact: Fact, on.close) {
+  live decision = calls.deciding_on(fact)
+  var contact_id = ""
+  var is_adding = false
+
+  <FormDialog title="“{fact.text}”" on.close={on.close()}>
+    <form
+      on.submit={
+        await Server.confirmations.add(deal.summary.heading.id, @decision.seen, @contact_id, form)
+        on.close()
+      }
+    >
+      <div>
+        <label>
+          "Who confirmed it"
+          <select required value={edit @contact_id}>
+            <option value="">"Choose a contact"</option>
+            for contact in deal.contacts if could_confirm(deal, fact, contact) {
+              <option value={contact.id}>{contact.profile.name}</option>
+            }
+          </select>
+        </label>
+        <button type="button" class="link" on.click={@is_adding = true}>"Add someone new"</button>
+      </div>
+      <DayField label="When"/>
+      <div>
+        <label>
+          "Note"
+          <textarea name="note" placeholder="What they said, and where (optional)"></textarea>
+        </label>
+      </div>
+      <Buttons submit="Record it" on.cancel={on.close()}/>
+    </form>
+  </FormDialog>
+  if @is_adding {
+    <NewContactDialog deal={deal} on.add={@contact_id = value} on.close={@is_adding = false}/>
+  }
+}
+
+pub view WithdrawButton(deal_id: Str, confirmation: Confirmation) {
+  live name = confirmation.contact.profile.name
+
+  <button
+    class="ghost icon small withdraw"
+    aria-label="Withdraw {@name}: {confirmation.wording}"
+    data-tip="Withdraw"
+    on.click={
+      question: Text = "Withdraw {@name}'s confirmation?"
+      detail = "The deal may fall back. Its history will keep a record."
+      if await dialog.confirm(question, detail: detail, accept: "Withdraw", is_destructive: true) {
+        await Server.confirmations.withdraw(deal_id, confirmation.id)
+      }
+    }
+  >
+    <Icon name={icons.x}/>
+  </button>
+}
