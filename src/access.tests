@@ -59,7 +59,7 @@ test "a rep can't tell what's in another rep's deal" with scenarios {
 // List what a lower role may use after `except`, so that a route that's added later is refused too.
 const only_for_admins = """
   /_calls/people/* except /_calls/people/list /_calls/people/invite /_calls/people/withdraw
-  /_calls/people/set_disabled
+  /_calls/people/set_disabled /_calls/people/colleagues
   """
 
 fn play_with_playbook(scene: fn()) {

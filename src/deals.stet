@@ -7,6 +7,7 @@ import ./access { DealFile }
 import ./account
 import ./customers
 import ./history
+import ./people
 import ./state { Deal, State }
 
 pub type Name = state.Name
@@ -109,7 +110,7 @@ export mutation hand_over(
   if rep_id == file.rep_id { return }
 
   access.check_new_rep(user, rep_id)
-  is_active = tx.members.get(rep_id) is some(member) and not member.disabled and not member.invited
+  is_active = tx.members.get(rep_id) is some(member) and people.can_sign_in(member)
   if not is_active { fail calls.invalid("Choose someone who can sign in.") }
 
   db.deals.put(file.id, Private(rep_id, file.deal))

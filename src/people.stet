@@ -49,6 +49,16 @@ export query list(staff: Staff) -> List<Person> {
   })
 }
 
+pub data Colleague { key id: Text, name: Text }
+
+// Everyone else who can sign in, and so could be handed a deal.
+export query colleagues(staff: Staff) -> List<Colleague> {
+  others = database.members().list().items.filter(it => it.id != staff.id and can_sign_in(it))
+  others.map(it => Colleague { id: it.id, name: account.name_of(database.state(), it.id) })
+}
+
+pub fn can_sign_in(member: members.Member) -> Bool { not member.disabled and not member.invited }
+
 // Adds a member, and mails them a link. Until they've used it, inviting them again sends a new one.
 // Checking the mail settings needs a port, which a transaction can't use. So this returns `After`,
 // and Invitation's `save` is the transaction.

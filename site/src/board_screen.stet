@@ -3,12 +3,12 @@ import icons { Icon }
 import ../../share/stages { Stage }
 import ../../share/standing { level_name }
 import ../../src/pipeline { Summary }
-import ./deal_forms { NewDealButton }
 import ./deal_parts {
   Ladder, LadderKey, Stat, count_deals, count_stages, dollars, only_open, stages_at_risk,
   stages_lost, total_value,
 }
 import ./layout { Shell }
+import ./new_deal { NewDealButton }
 
 view BoardScreen(edit rep: Text = "") at "/" in Shell {
   live listed = await Server.pipeline.list()

@@ -49,7 +49,8 @@ view ConfirmationDialog(deal: Dossier, fact: Fact, on.close) {
           "Who confirmed it"
           <select required value={edit @contact_id}>
             <option value="">"Choose a contact"</option>
-            for contact in deal.contacts if could_confirm(deal, fact, contact) {
+            for contact in deal.contacts
+                if contact.id == @contact_id or could_confirm(deal, fact, contact) {
               <option value={contact.id}>{contact.profile.name}</option>
             }
           </select>

@@ -6,14 +6,14 @@ import ../../../share/standing { Evidence }
 import ../../../src/dossier { Confirmation, Dossier }
 import ./confirming { ConfirmButton, WithdrawButton }
 
-pub view StageFacts(deal: Dossier, index: Int, stage: Stage, evidence: Evidence) {
+pub view StageFacts(deal: Dossier, stage: Stage, evidence: Evidence) {
   confirmed = stage.facts.count(fact => evidence.confirms(fact.id))
   level = standing.level(deal.playbook, evidence)
 
   <div class="card stage">
     <div class="row">
       <h3>{stage.name}</h3>
-      if index < level {
+      if deal.playbook[..level].has(stage) {
         <span class="badge success end">"Reached"</span>
       } else if confirmed == stage.facts.size {
         <span class="badge warning end">"Waiting on {deal.playbook.get(level)?.name else ""}"</span>

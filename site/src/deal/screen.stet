@@ -4,6 +4,7 @@ import ../../../src/contacts { Contact }
 import ../../../src/dossier
 import ../deal_parts { dollars }
 import ../layout { Shell }
+import ./actions { DealActions }
 import ./contact_list { ContactList }
 import ./facts { StageFacts }
 import ./timeline { Timeline }
@@ -25,6 +26,7 @@ view DealScreen(id: Text) at "/deals/{id}" in Shell {
         <h1>{@heading.details.title}</h1>
         <p>"{@heading.customer} · {dollars(@heading.details.value)} · {@heading.rep}'s deal"</p>
       </hgroup>
+      <DealActions deal={@deal}/>
     </header>
     if @imagined.is_empty() {
       <Verdict deal={@deal}/>
@@ -40,8 +42,8 @@ view DealScreen(id: Text) at "/deals/{id}" in Shell {
         if @deal.playbook.is_empty() {
           <p class="empty">"There's nothing to confirm until a manager writes the playbook."</p>
         }
-        for index, stage in @deal.playbook {
-          <StageFacts deal={@deal} index={index} stage={stage} evidence={@evidence}/>
+        for stage in @deal.playbook {
+          <StageFacts deal={@deal} stage={stage} evidence={@evidence}/>
         }
       </section>
       <div class="stack">

@@ -1,4 +1,4 @@
-// The forms that open and change a deal.
+// The button and the form that open a deal.
 import icons { Icon }
 import router
 import text_search
