@@ -1,14 +1,41 @@
-// The stages, and the facts that each requires.
+// The stages, and the facts that each requires. Managers get the editor.
+import ../../share/stages { Stage }
+import ../../src/account
 import ../../src/playbook
 import ./layout { Shell }
+import ./playbook_editor { PlaybookEditor }
+import ./playbook_forms { NewStageButton }
 
 view PlaybookScreen() at "/playbook" in Shell {
-  live stages = await Server.playbook.list()
+  live listed = await Server.playbook.list()
+  live is_manager = await Server.account.is_manager()
 
+  <title>"Playbook · Says Who"</title>
   <main class="flow narrow">
-    <h1>"Playbook"</h1>
-    <ol>
-      for stage in @stages { <li>{stage.name}</li> }
-    </ol>
+    <header>
+      <h1>"Playbook"</h1>
+      if @is_manager { <NewStageButton/> }
+    </header>
+    <p class="muted">
+      "A deal reaches a stage when current contacts have confirmed all of its facts, and all of those above it."
+      if @is_manager { " A change here applies to every open deal at once." }
+    </p>
+    if @is_manager {
+      <PlaybookEditor saved={@listed}/>
+    } else {
+      if @listed.is_empty() {
+        <p class="empty">"Your manager hasn't listed any stages yet."</p>
+      }
+      for stage in @listed { <StageCard stage={stage}/> }
+    }
   </main>
+}
+
+view StageCard(stage: Stage) {
+  <div class="card">
+    <h2>{stage.name}</h2>
+    <ul>
+      for fact in stage.facts { <li>{fact.text}</li> }
+    </ul>
+  </div>
 }

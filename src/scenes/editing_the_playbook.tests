@@ -1,0 +1,52 @@
+import test_tabs { css }
+import server/scenarios { becomes_true }
+import ../account { joined, signed_in }
+import ../confirmations { Scene, confirm, set_scene }
+import ../main { play }
+import ./confirming { stage_shown }
+
+with scenarios, test_tabs
+
+test "a manager writes the playbook, and a rep can only read it" {
+  play(() => {
+    tab = signed_in("admin").open_tab("/playbook")
+    tab.click("Use the suggested stages")
+    tab.click("New stage")
+    tab.type("Name", "Legal")
+    tab.type("A fact that it requires", "Lawyers agree")
+    tab.click("Add stage")
+    expect tab.is_disabled("Remove Lawyers agree")
+    tab.click("Edit Legal")
+    tab.type("Name", "Cleared")
+    tab.click("Save")
+    tab.click("Edit Lawyers agree")
+    tab.type("Fact", "Their lawyers agree")
+    tab.click("Save")
+    tab.click("Remove Chosen")
+    tab.click("Remove")
+
+    reader = joined("Ann").open_tab("/playbook")
+    expect reader.texts(css("h2")) == ["Qualified", "Funded", "Committed", "Cleared"]
+    expect reader.is_visible("Their lawyers agree") and reader.count(css("main button")) == 0
+  })
+}
+
+test "a rep's open deal follows a new fact, its removal, and a new order of stages" {
+  play(() => {
+    Scene { meg, ann, anvils, dana, .. } = set_scene()
+    confirm(ann, anvils, dana, [0, 1, 2, 3])
+    (office, desk) = (meg.open_tab("/playbook"), ann.open_tab("/deals/{anvils}"))
+    office.type("New fact for Funded", "Finance agrees")
+    office.click("Add to Funded")
+    expect becomes_true(15s, () => stage_shown(desk) == "Qualified")
+    office.click("Remove Finance agrees")
+    office.click("Remove")
+    expect becomes_true(15s, () => stage_shown(desk) == "Funded")
+
+    office.press_in("Move Chosen", "enter")
+    office.press("up")
+    office.press("enter")
+    expect office.texts(css("h2")) == ["Qualified", "Chosen", "Funded", "Committed"]
+    expect becomes_true(15s, () => stage_shown(desk) == "Qualified")
+  })
+}
