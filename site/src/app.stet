@@ -9,6 +9,7 @@ import ./deal/screen
 import ./people_screen
 import ./playbook_screen
 import ./reset_screens
+import ./risk_screen
 import ./sign_in { SignInForm }
 
 // The page's settings, which an ordinary app leaves as they are.

@@ -33,6 +33,7 @@ pub view Shell(children: view()) in Layout {
       <a class="brand" href="/"><Icon name={icons.message_square_quote}/>"Says Who"</a>
       <nav>
         <NavLink section=""><Icon name={icons.kanban}/>"Pipeline"</NavLink>
+        <NavLink section="risk"><Icon name={icons.trending_down}/>"Risk"</NavLink>
         <NavLink section="playbook"><Icon name={icons.list_checks}/>"Playbook"</NavLink>
         if @is_manager {
           <NavLink section="people"><Icon name={icons.users}/>"Team"</NavLink>

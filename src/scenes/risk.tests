@@ -1,0 +1,51 @@
+import test_tabs { css }
+import server/scenarios
+import ../account { joined }
+import ../main { play }
+import ./team { set_up_team }
+
+with scenarios, test_tabs
+
+test "open deals are ranked by how far they'd fall, and then by value" {
+  play(() => {
+    tab = set_up_team().meg.open_tab("/risk")
+    expect tab.texts(css("tbody td")).chunks(6).map(cells => cells[..5].join(" | ")) == [
+      "Fleet tracking Northwind Freight | $120,000 | Dana Okafor | 3 stages | Chosen → Unconfirmed",
+      "Branch rollout Kestrel Bank | $210,000 | Omar Haddad | 1 stage | Committed → Chosen",
+      "Patient portal Halcyon Health | $85,000 | Tom Becker | 1 stage | Qualified → Unconfirmed",
+      "Warehouse scanners Northwind Freight | $40,000 | Dana Okafor | 1 stage | Funded → Qualified",
+      "District license Juniper Schools | $96,000 |  |  | Stays at Qualified",
+      "Cold chain pilot Brightwater Foods | $24,000 |  |  | Stays at Unconfirmed",
+    ]
+  })
+}
+
+test "the bars and the key people add up" {
+  play(() => {
+    tab = set_up_team().meg.open_tab("/risk")
+    expect tab.texts(css(".bars dt"))
+      == ["Committed", "Chosen", "Funded", "Qualified", "Unconfirmed"]
+    expect tab.texts(css(".bars dd")).chunks(2).map(pair => pair.join(" to ")) == [
+      "$210,000 to $0",
+      "$120,000 to $210,000",
+      "$40,000 to $0",
+      "$181,000 to $136,000",
+      "$24,000 to $229,000",
+    ]
+
+    // $210,000 is 36.5% of the open pipeline's $575,000.
+    expect tab.count(css(`.bars .rung[style*="36.5"]`)) == 2
+
+    expect tab.texts(css(".key-people b")) == ["Omar Haddad", "Dana Okafor", "Tom Becker"]
+    expect tab.texts(css(".key-people .number")) == ["$210,000", "$160,000", "$85,000"]
+    expect tab.is_visible("Northwind Freight · key to 2 deals")
+  })
+}
+
+test "with no deals, the screen says so" {
+  play(() => {
+    tab = joined("Ann").open_tab("/risk")
+    expect tab.is_visible("No deal rests on one person.")
+      and tab.is_visible("There are no open deals.")
+  })
+}
