@@ -6,6 +6,7 @@ import ./layout { Layout }
 import ./account_screen
 import ./board_screen
 import ./deal/screen
+import ./deals_screen
 import ./people_screen
 import ./playbook_screen
 import ./reset_screens

@@ -34,6 +34,7 @@ pub view Shell(children: view()) in Layout {
       <nav>
         <NavLink section=""><Icon name={icons.kanban}/>"Pipeline"</NavLink>
         <NavLink section="risk"><Icon name={icons.trending_down}/>"Risk"</NavLink>
+        <NavLink section="deals"><Icon name={icons.handshake}/>"Deals"</NavLink>
         <NavLink section="playbook"><Icon name={icons.list_checks}/>"Playbook"</NavLink>
         if @is_manager {
           <NavLink section="people"><Icon name={icons.users}/>"Team"</NavLink>
