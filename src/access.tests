@@ -7,6 +7,7 @@ import ./main { play }
 import ./people { invited }
 import ./confirmations { Scene, confirm, confirming, fact_at, leaving, set_scene }
 import ./contacts { Contact, Profile, add_contact }
+import ./customers
 import ./deals { seen_by }
 import ./playbook { stage_at }
 
@@ -98,6 +99,7 @@ fn set_up_users(name: Str) -> Customer {
 fn work_a_deal(rep: TestClient, name: Str) {
   id = rep.send(Server.deals.open("{name} Inc", "{name} deal", 500))
   (stayer, mover) = (add_contact(rep, id, "{name} stayer"), add_contact(rep, id, "{name} mover"))
+  _ = rep.send(Server.customers.rename(id, Edit.of("{name} Inc", "{name} Corp")))
   confirm(rep, id, stayer, [0])
   profile = Profile { ..mover.profile, job: "{name} job" }
   _ = rep.send(Server.contacts.update(id, mover.id, Edit.of(mover.profile, profile)))

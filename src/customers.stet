@@ -1,11 +1,30 @@
 // The companies that the team sells to. Everyone sees their names, so that two reps who sell to one
 // company share its contacts.
+import calls { Edit }
 import unicode
 import server/backend { Tx, User }
-import ./state { Customer, Name, State }
+import ./access
+import ./state { Customer, State }
+
+pub type Name = state.Name
 
 export query names(_user: User, db: State) -> List<Text> {
   db.customers.all_by(it => it.name).map(row => Text(row.value().name))
+}
+
+export mutation rename(user: User, edit db: State, deal_id: Text, name: Edit<Name>) -> Name {
+  id = access.deal(db, user, deal_id, :change).deal.customer_id
+  new_name = name.over(name_of(db, id))
+  if id_with_name(db, new_name) is some(holder) and holder != id {
+    fail calls.invalid("Another customer has that name.")
+  }
+
+  db.customers.put(id, Customer { name: new_name })
+  new_name
+}
+
+fn id_with_name(db: State, name: Str) -> Text? {
+  db.customers.find(it => it.name, unicode.name_key(name))?.0
 }
 
 pub fn name_of(db: State, id: Str) -> Name {
@@ -14,7 +33,7 @@ pub fn name_of(db: State, id: Str) -> Name {
 
 // Returns the id of the customer with this name, who is added if there's none.
 pub fn find_or_add(edit db: State, edit tx: Tx, name: Name) -> Text {
-  if db.customers.find(it => it.name, unicode.name_key(name)) is some(found) { return found.0 }
+  if id_with_name(db, name) is some(found) { return found }
 
   id = tx.new_id()
   db.customers.insert(id, Customer { name })

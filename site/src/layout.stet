@@ -45,7 +45,7 @@ pub view Shell(children: view()) in Layout {
           view label() {
             <Avatar name={@name}/> <span class="wide-only">{@name}</span>
           }
-          <menus.MenuLink href="/account">"Change your password"</menus.MenuLink>
+          <menus.MenuLink href="/account">"Name and password"</menus.MenuLink>
           <menus.MenuItem on.click={Server.sign_out("/")}>"Sign out"</menus.MenuItem>
         </menus.Menu>
       </div>

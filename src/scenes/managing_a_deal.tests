@@ -49,3 +49,18 @@ test "a deal that's handed over leaves its old rep's open screen" {
     expect becomes_true(15s, () => desk.has_text(css("main"), "belongs to another rep"))
   })
 }
+
+test "a customer's name can be corrected, but not to another customer's" {
+  play(() => {
+    Team { ann, bo, fleet, .. } = set_up_team()
+    tab = ann.open_tab("/deals/{fleet}")
+    tab.click("Manage")
+    tab.click("Rename the customer")
+    tab.type("Name", "kestrel bank")
+    tab.click("Save")
+    expect tab.is_visible("Another customer has that name.")
+    tab.type("Name", "NorthWind Freight")
+    tab.click("Save")
+    expect bo.open_tab("/").is_visible("NorthWind Freight")
+  })
+}

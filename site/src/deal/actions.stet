@@ -6,6 +6,7 @@ import widgets/dialog
 import widgets/menus
 import widgets/toasts
 import ../../../share/standing
+import ../../../src/customers
 import ../../../src/deals { Heading, Outcome }
 import ../../../src/dossier { Dossier }
 import ../../../src/people
@@ -16,6 +17,7 @@ pub view DealActions(deal: Dossier) {
   live heading = deal.summary.heading
   live decision = calls.deciding_on(@heading)
   var is_editing = false
+  var is_renaming = false
   var is_handing_over = false
 
   fn close_as(outcome: Outcome) {
@@ -38,6 +40,7 @@ pub view DealActions(deal: Dossier) {
     <menus.Menu>
       view label() { "Manage" <Icon name={icons.chevron_down}/> }
       <menus.MenuItem on.click={@is_editing = true}>"Edit name or value"</menus.MenuItem>
+      <menus.MenuItem on.click={@is_renaming = true}>"Rename the customer"</menus.MenuItem>
       if deal.may_hand_over {
         <menus.MenuItem on.click={@is_handing_over = true}>"Hand to another rep"</menus.MenuItem>
       }
@@ -48,6 +51,9 @@ pub view DealActions(deal: Dossier) {
   }
   if @is_editing {
     <DealEditor heading={@heading} on.close={@is_editing = false}/>
+  }
+  if @is_renaming {
+    <CustomerEditor heading={@heading} on.close={@is_renaming = false}/>
   }
   if @is_handing_over {
     <HandOverDialog heading={@heading} on.close={@is_handing_over = false}/>
@@ -68,6 +74,25 @@ view DealEditor(heading: Heading, on.close) {
     >
       <Field label="What they'd buy" value={edit @draft.title} required/>
       <Field label="Value in dollars" value={edit @draft.value} inputmode="numeric" required/>
+      <Buttons submit="Save" on.cancel={on.close()}/>
+    </form>
+  </FormDialog>
+}
+
+view CustomerEditor(heading: Heading, on.close) {
+  var draft = Draft.of(heading.customer)
+
+  <FormDialog title="Rename the customer" on.close={on.close()}>
+    <p class="muted">"The new name will show on all of their deals."</p>
+    <form
+      edits={edit @draft}
+      key={heading.id}
+      on.submit={
+        await Server.customers.rename(heading.id, form)
+        on.close()
+      }
+    >
+      <Field label="Name" value={edit @draft} required/>
       <Buttons submit="Save" on.cancel={on.close()}/>
     </form>
   </FormDialog>
