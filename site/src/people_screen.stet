@@ -9,7 +9,7 @@ view PeopleScreen() at "/people" in Shell {
   live is_admin = await Server.account.is_admin()
 
   <title>"Team"</title>
-  <main class="flow">
+  <main class="flow narrow">
     <h1>"Team"</h1>
     <ul class="list">
       for person in @everyone { <PersonRow person={person} is_admin={@is_admin}/> }

@@ -20,7 +20,7 @@ view RiskScreen() at "/risk" in Shell {
       <hgroup>
         <h1>"What if they left?"</h1>
         <p>
-          "A deal's key contact is the one whose leaving would drop it furthest. A second witness is the cure."
+          "A deal's key contact is the one whose leaving would drop it furthest. Ask someone else to confirm what they said."
         </p>
       </hgroup>
     </header>
@@ -98,7 +98,7 @@ view KeyPeople(deals: List<Summary>) {
   live people = key_people(deals)
 
   <section>
-    <h2>"Who the most rests on"</h2>
+    <h2>"The people who matter most"</h2>
     if @people.is_empty() { <p class="empty">"No deal rests on one person."</p> }
     <ul class="list key-people">
       for person in @people {
