@@ -89,3 +89,16 @@ test "a manager can correct a contact, but is offered no way to confirm or withd
     expect tab.texts(css(".says")) == ["Says Dana Lee, Feb 10, 2027"]
   })
 }
+
+test "what was typed for one fact doesn't turn up under another" {
+  play(() => {
+    Scene { ann, anvils, .. } = set_scene()
+    tab = ann.open_tab("/deals/{anvils}")
+    tab.click("Says who? A budget is set aside")
+    tab.type("Who confirmed it", "Dana")
+    tab.type("Note", "About the budget")
+    if each(true, false) { tab.reload() } else { tab.click("Cancel") }
+    tab.click("Says who? A signing date is set")
+    expect tab.value("Note") == "" and tab.value("Who confirmed it") == ""
+  })
+}

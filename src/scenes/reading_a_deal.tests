@@ -39,7 +39,9 @@ test "supposing that people leave shows the fall, and saves nothing" {
     tab = bo.open_tab("/deals/{rollout}")
     expect tab.texts(css(".weight"))
       == ["Leaving would cost no stage", "Leaving would cost 1 stage"]
+    expect tab.count(css(".lone")) == 2
     tab.click("What if Lena Fischer left?")
+    expect tab.count(css(".lone")) == 8
     expect tab.has_text(css(".alert"), "without Lena Fischer, it would stay at Committed.")
     tab.click("What if Omar Haddad left?")
     expect tab.has_text(
@@ -66,5 +68,16 @@ test "a link to another rep's deal shows nothing of it" {
     Team { bo, fleet, .. } = set_up_team()
     tab = bo.open_tab("/deals/{fleet}")
     expect tab.is_visible("That deal doesn't exist, or it belongs to another rep.")
+  })
+}
+
+test "a deal with no key contact says whether it's safe or hasn't started" {
+  play(() => {
+    tab = set_up_team().meg.open_tab("/")
+    tab.click("District license")
+    expect tab.texts(css(".alert")) == ["No single departure would set this deal back."]
+    tab.back()
+    tab.click("Cold chain pilot")
+    expect tab.texts(css(".alert")) == ["No stage yet. Qualified needs 2 more facts confirmed."]
   })
 }

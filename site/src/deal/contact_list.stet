@@ -65,6 +65,7 @@ view ContactRow(deal: Dossier, contact: Contact, is_imagined: Bool, on.imagine) 
         class="small"
         aria-label="What if {@name} left?"
         aria-pressed={is_imagined}
+        class.primary={is_imagined}
         on.click={on.imagine()}
       >
         "What if"

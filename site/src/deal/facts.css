@@ -18,3 +18,4 @@ h4 { font-size: inherit; font-weight: 500 }
 
 .fallen .witness { text-decoration: line-through }
 .note { padding-inline-start: 0.5rem; border-inline-start: 2px solid var(--border); white-space: pre-line }
+.lone, time { font-weight: 400; white-space: nowrap }

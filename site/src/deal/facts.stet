@@ -27,6 +27,7 @@ pub view StageFacts(deal: Dossier, stage: Stage, evidence: Evidence) {
 
 view FactRow(deal: Dossier, fact: Fact, evidence: Evidence) {
   live given = deal.confirmations.filter(it => it.fact_id == fact.id)
+  live witnesses = @given.count(it => evidence.current_contacts.has(it.contact.id))
 
   <div class="fact">
     if evidence.confirms(fact.id) {
@@ -43,7 +44,12 @@ view FactRow(deal: Dossier, fact: Fact, evidence: Evidence) {
       </span>
     }
     <div class="fact-body">
-      <h4>{fact.text}</h4>
+      <h4>
+        {fact.text}
+        if @witnesses == 1 {
+          " " <small class="warning lone">"· one person's word"</small>
+        }
+      </h4>
       if @given.is_empty() { <small class="muted">"Nobody has said so yet."</small> }
       for confirmation in @given {
         stands = evidence.current_contacts.has(confirmation.contact.id)
@@ -65,7 +71,7 @@ view Testimony(confirmation: Confirmation, fact: Fact) {
   <div>
     <p class="says">
       <span class="witness">
-        "Says " <b>{contact.profile.name}</b> ", {locale.date(confirmation.day)}"
+        "Says " <b>{contact.profile.name}</b> ", " <time>{locale.date(confirmation.day)}</time>
       </span>
       if contact.left_on is not none { " " <span class="badge danger">"Has left"</span> }
     </p>

@@ -9,9 +9,11 @@ import ../../../src/pipeline { Summary }
 import ../deal_parts { count_stages, footing, stages_at_risk, stages_lost }
 
 pub view Verdict(deal: Dossier) {
-  <Track playbook={deal.playbook} summary={deal.summary}/>
   match deal.summary.heading.status {
-    :open => <div class="row"><Warnings playbook={deal.playbook} summary={deal.summary}/></div>
+    :open => {
+      <Track playbook={deal.playbook} summary={deal.summary}/>
+      <div class="row"><Warnings playbook={deal.playbook} summary={deal.summary}/></div>
+    }
     :won => <p class="alert success"><Icon name={icons.trophy}/>"This deal was won."</p>
     :lost => <p class="alert"><Icon name={icons.archive}/>"This deal was lost."</p>
   }
@@ -35,6 +37,11 @@ view Warnings(playbook: List<Stage>, summary: Summary) {
     <p class="alert success">
       <Icon name={icons.shield_check}/>
       "No single departure would set this deal back."
+    </p>
+  } else if playbook.first() is some(first) {
+    <p class="alert">
+      <Icon name={icons.circle_dashed}/>
+      "No stage yet. {first.name} needs {summary.missing.size.with_noun("more fact", "more facts")} confirmed."
     </p>
   }
 }
@@ -61,7 +68,7 @@ view Track(playbook: List<Stage>, summary: Summary) {
   <ol class="track" aria-label="Stages">
     for index, stage in playbook {
       hold = footing(summary, index)
-      is_current = index + 1 == summary.level and summary.heading.status is :open
+      is_current = index + 1 == summary.level
       <li aria-current={if is_current { "step" }}>
         <span class="rung {hold.name}"></span>
         <div class="row">
