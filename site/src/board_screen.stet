@@ -27,6 +27,9 @@ view BoardScreen(edit rep: Text = "") at "/" in Shell {
       if @reps.size > 1 or not @rep.is_empty() {
         <select class="rep-filter" aria-label="Rep" value={edit @rep}>
           <option value="">"All reps"</option>
+          if not @rep.is_empty() and not @reps.has(@rep) {
+            <option value={@rep}>"A rep with no open deals"</option>
+          }
           for id, name in @reps { <option value={id}>{name}</option> }
         </select>
       }

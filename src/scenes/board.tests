@@ -67,3 +67,12 @@ test "a deal is opened once, whatever the network does, even before there are st
     expect figures(tab) == "$5,000, 1 deal, $0, 0 deals, $0, 0 deals, $0, 0 deals"
   })
 }
+
+test "a rep who is disabled leaves their deals for a manager to find" {
+  play(() => {
+    tab = set_up_team().meg.open_tab("/people")
+    tab.click("Disable ann@example.com")
+    tab.click("Ann's deals")
+    expect tab.texts(css("h3")) == ["Cold chain pilot", "Patient portal", "Fleet tracking"]
+  })
+}
