@@ -1,5 +1,7 @@
 // What the server saves, and the rules that it follows. Rows are held in memory, and each change is
 // synced to a log on disk before the reply is sent.
+part rules
+
 import time
 import unicode
 import server/members
@@ -103,8 +105,9 @@ pub State is saved_state.Stored {
   // This runs after every change, whichever mutation, job or sign-up made it. If a rule is broken,
   // nothing is saved. state.tests breaks each on purpose.
   fn rules(before: State, after: State, edit tx: saved_state.Tx) {
-    // A new table won't compile until it's listed here. Give it a rule, or write `name: _`.
-    State { names, playbook, customers, contacts, deals, confirmations, history } = after
+    // A new table won't compile until it's listed here. The functions in rules.stet test
+    // the two that aren't named.
+    State { names, playbook, customers, contacts: _, deals, confirmations: _, history } = after
     by_manager = is_manager(tx.role)
 
     only_own_name = names.all_changes(before.names, (member_id, _, _) => member_id == tx.user_id)
@@ -119,14 +122,9 @@ pub State is saved_state.Stored {
     customers_stay = customers.all_changes(before.customers, (_, _, row) => row is not none)
     tx.guard_rule("a customer is never removed", customers_stay)
 
-    only_sellers = contacts.all_changes(before.contacts, (key, _, row) => {
-      row is not none
-        and (by_manager or deals.count_by(it => it.rep_and_customer, (tx.user_id, key.0)) > 0)
-    })
-
     kept_contacts = tx.keeps_rule(
       "only a manager or one of the customer's reps changes a contact, and nobody removes one",
-      only_sellers,
+      only_sellers_change_contacts(before, after, tx.user_id, by_manager),
     )
     proved require kept_contacts
 
@@ -134,49 +132,23 @@ pub State is saved_state.Stored {
     kept_deals = tx.keeps_rule("only its rep or a manager changes a deal", only_own_deals)
     proved require kept_deals
 
-    reps_are_fair = deals.all_changes(before.deals, (_, old_row, new_row) => {
-      rep_id = new_row?.owner else return false
-      previous = old_row?.owner else return rep_id == tx.user_id
-      rep_id == previous or (by_manager and rep_id != tx.user_id)
-    })
-
     kept_reps = tx.keeps_rule(
       "a deal stays with whoever opened it until a manager hands it to someone else",
-      reps_are_fair,
+      deals_keep_their_reps(before, after, tx.user_id, by_manager),
     )
     proved require kept_reps
 
-    wins_are_earned = deals.all_changes(before.deals, (id, old_row, new_row) => {
-      stored = new_row else return true
-      deal = stored.read(private_rows.read_as(stored.owner)) else return false
-      deal.status != :won
-        or (old_row is some(row) and row.read(private_rows.read_as(row.owner))?.status == :won)
-        or standing.is_at_last_stage(playbook, after.evidence_for(deal, private_rows.read_as(id)))
-    })
+    tx.guard_rule("a deal is won only from the last stage", wins_are_earned(before, after))
 
-    tx.guard_rule("a deal is won only from the last stage", wins_are_earned)
-
-    only_by_rep = confirmations.all_changes(before.confirmations, (key, _, _) => {
-      stored = before.deals.get(key.0) else return false
-      stored.read(private_rows.read_as(tx.user_id))?.status == :open
-    })
-
-    kept_confirmers =
-      tx.keeps_rule("only an open deal's rep changes its confirmations", only_by_rep)
+    kept_confirmers = tx.keeps_rule(
+      "only an open deal's rep changes its confirmations",
+      only_reps_confirm(before, after, tx.user_id),
+    )
     proved require kept_confirmers
-
-    are_sound = confirmations.all_changes(before.confirmations, (key, old_row, new_row) => {
-      added = new_row else return true
-      stored = deals.get(key.0) else return false
-      deal = stored.read(private_rows.read_as(stored.owner)) else return false
-      confirmation = added.read(private_rows.read_as(key.0)) else return false
-      contact = contacts.get((deal.customer_id, confirmation.contact_id)) else return false
-      old_row is none and contact.left_on is none and days.has_come(confirmation.day, tx.now)
-    })
 
     kept_sound = tx.keeps_rule(
       "a confirmation names a current contact and a day that has come, and is never edited",
-      are_sound,
+      confirmations_are_sound(before, after, tx.now),
     )
     proved require kept_sound
 

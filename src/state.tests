@@ -5,11 +5,13 @@ import ./days { february, march }
 const manager = Role.manager.rank()
 const anvils = Deal { customer_id: "acme", title: "Anvils", value: 500 }
 
-// Ann has one deal, with Acme. Dana works there, Gus has left, and Hal works somewhere else.
+// Ann has an open deal and a closed one with Acme. Dana works there, Gus has left, and Hal works
+// somewhere else.
 fn sample_state() -> State {
   var sample = State {}
   sample.customers.insert("acme", Customer { name: "Acme" })
   sample.deals.insert("anvils", Private("ann", anvils))
+  sample.deals.insert("closed", Private("ann", Deal { ..anvils, status: :lost }))
   sample.contacts.insert(("acme", "dana"), Contact { name: "Dana", job: "" })
   sample.contacts.insert(("acme", "gus"), Contact { name: "Gus", job: "", left_on: february(1) })
   sample.contacts.insert(("globex", "hal"), Contact { name: "Hal", job: "" })
@@ -18,10 +20,14 @@ fn sample_state() -> State {
   sample
 }
 
-fn word_of(contact_id: Str, day: time.Date = february(1)) -> Private<Confirmation> {
+fn word_of(
+  contact_id: Str,
+  day: time.Date = february(1),
+  deal_id: Str = "anvils",
+) -> Private<Confirmation> {
   confirmation = Confirmation { fact_id: "need", wording: "A need", contact_id, day, note: "" }
 
-  Private("anvils", confirmation)
+  Private(deal_id, confirmation)
 }
 
 fn entry(action: Str) -> Private<Entry> {
@@ -86,6 +92,11 @@ test "only the deal's rep changes its confirmations, whatever anyone's role" {
     expect not is_allowed("bo", role.rank(), db => db.confirmations.put(second, word_of("dana")))
     expect not is_allowed("bo", role.rank(), db => db.confirmations.remove(first))
   }
+}
+
+test "a closed deal's confirmations don't change, even for its rep" {
+  late = word_of("dana", deal_id: "closed")
+  expect not is_allowed("ann", db => db.confirmations.put(("closed", "late"), late))
 }
 
 test "a confirmation names a current contact and a day that has come, and is never edited" {

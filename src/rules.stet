@@ -1,0 +1,53 @@
+// The tests behind `State.rules`. They can look inside anyone's deal, so none of them is public.
+part of state
+
+fn deal_in(stored: Private<Deal>?) -> Deal? {
+  row = try stored
+  row.read(private_rows.read_as(row.owner))
+}
+
+fn only_sellers_change_contacts(
+  before: State,
+  after: State,
+  user_id: Str,
+  by_manager: Bool,
+) -> Bool {
+  after.contacts.all_changes(before.contacts, (key, _, row) => {
+    sells_to_them = after.deals.count_by(it => it.rep_and_customer, (user_id, key.0)) > 0
+    row is not none and (by_manager or sells_to_them)
+  })
+}
+
+fn deals_keep_their_reps(before: State, after: State, user_id: Str, by_manager: Bool) -> Bool {
+  after.deals.all_changes(before.deals, (_, old_row, new_row) => {
+    rep_id = new_row?.owner else return false
+    previous = old_row?.owner else return rep_id == user_id
+    rep_id == previous or (by_manager and rep_id != user_id)
+  })
+}
+
+fn wins_are_earned(before: State, after: State) -> Bool {
+  after.deals.all_changes(before.deals, (id, old_row, new_row) => {
+    deal = deal_in(new_row) else return true
+    if deal.status != :won or deal_in(old_row)?.status == :won { return true }
+
+    standing.is_at_last_stage(after.playbook, after.evidence_for(deal, private_rows.read_as(id)))
+  })
+}
+
+fn only_reps_confirm(before: State, after: State, user_id: Str) -> Bool {
+  after.confirmations.all_changes(before.confirmations, (key, _, _) => {
+    stored = before.deals.get(key.0)
+    stored?.owner == user_id and deal_in(stored)?.status == :open
+  })
+}
+
+fn confirmations_are_sound(before: State, after: State, now: Moment) -> Bool {
+  after.confirmations.all_changes(before.confirmations, (key, old_row, new_row) => {
+    added = new_row else return true
+    deal = deal_in(after.deals.get(key.0)) else return false
+    confirmation = added.read(private_rows.read_as(key.0)) else return false
+    contact = after.contacts.get((deal.customer_id, confirmation.contact_id)) else return false
+    old_row is none and contact.left_on is none and days.has_come(confirmation.day, now)
+  })
+}
