@@ -1,0 +1,67 @@
+#!/usr/bin/env python3
+"""Fills the built server with a large team's deals, and checks the pipeline before and after a restart."""
+import collections
+import contextlib
+import http.cookiejar
+import json
+import os
+import subprocess
+import time
+import urllib.request
+import uuid
+
+URL = os.environ["URL"]
+DEALS = 1000
+ADMIN = {"email": "admin@example.com", "password": "a-long-test-password"}
+browser = urllib.request.build_opener(urllib.request.HTTPCookieProcessor(http.cookiejar.CookieJar()))
+
+
+def call(export, **arguments):
+    headers = {"content-type": "application/json", "origin": URL, "idempotency-key": uuid.uuid4().hex}
+    request = urllib.request.Request(f"{URL}/_calls/{export}", json.dumps(arguments).encode(), headers)
+    with browser.open(request, timeout=30) as reply:
+        return json.loads(reply.read() or "null")
+
+
+@contextlib.contextmanager
+def server():
+    settings = {**os.environ, "ADMIN_EMAIL": ADMIN["email"], "ADMIN_PASSWORD": ADMIN["password"]}
+    process = subprocess.Popen([os.environ["PROGRAM"]], env=settings, stderr=subprocess.DEVNULL)
+    try:
+        for _ in range(300):
+            with contextlib.suppress(OSError):
+                browser.open(f"{URL}/healthz").close()
+                break
+            time.sleep(0.1)
+        call("account/sign_in", **ADMIN)
+        yield
+    finally:
+        process.terminate()
+        process.wait()
+
+
+def add_deal(number, facts):
+    """Adds a deal with its own contact, at a customer that has ten such deals."""
+    deal = call("deals/open", customer=f"Customer {number // 10}", title="A deal", value=1_000_000_000)
+    contact = call("contacts/add", deal_id=deal, profile={"name": f"Buyer {number}", "job": ""})
+    for fact in facts:
+        call("confirmations/add", deal_id=deal, seen=fact, contact_id=contact, day="2020-01-01", note="")
+
+
+def deals_at_each_level():
+    began = time.monotonic()
+    deals = call("pipeline/list")["deals"]
+    print(f"listed {len(deals)} deals in {time.monotonic() - began:.2f} s")
+    return collections.Counter(deal["level"] for deal in deals)
+
+
+with server():
+    call("playbook/use_suggested")
+    stages = call("playbook/list")
+    for number in range(DEALS):
+        add_deal(number, [fact for stage in stages[: number % 5] for fact in stage["facts"]])
+    assert deals_at_each_level() == {level: DEALS // 5 for level in range(5)}
+    call("playbook/add_fact", stage_id=stages[1]["id"], text="Finance agrees")
+
+with server():
+    assert deals_at_each_level() == {0: DEALS // 5, 1: DEALS * 4 // 5}
