@@ -44,6 +44,7 @@ A visitor sees only the sign-in form.
 
 ## Other rules
 - People join only by invitation.
+- A deal that has reached no stage is "Unconfirmed". No stage can be called that, "Won" or "Lost".
 - A playbook has up to ten stages, no two with the same name. A change to it applies to every open deal at once.
 - A deal's value is in whole US dollars, up to a billion.
 - Customers' names that differ only in case or outer spaces are the same customer.

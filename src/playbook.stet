@@ -68,6 +68,10 @@ fn find_stage(playbook: [Stage], id: Str) -> Size {
 
 fn check_name_is_free(playbook: [Stage], id: Str, name: Str) {
   key = unicode.name_key(name)
+  if key == "unconfirmed" or key == "won" or key == "lost" {
+    fail calls.invalid("That name is kept for deals that aren't at a stage. Choose another.")
+  }
+
   if playbook.any(stage => stage.id != id and unicode.name_key(stage.name) == key) {
     fail calls.invalid("Another stage has that name.")
   }

@@ -70,3 +70,10 @@ test "a stage keeps its last fact, and isn't removed if it has changed since it 
       and e.code == "changed_elsewhere"
   })
 }
+
+test "a stage can't pass for a closed deal, or for no stage" {
+  play(() => {
+    adding = Server.playbook.add_stage(each("Won", "lost", "Unconfirmed"), "A fact")
+    expect manager_with_playbook().send(adding) fails e and e.message.contains("That name is kept")
+  })
+}
