@@ -3,7 +3,7 @@ import server/scenarios { TestClient }
 import ./account { joined }
 import ./confirmations { Scene, confirm, confirming, fact_at, leaving, set_scene }
 import ./contacts { Profile }
-import ./deals
+import ./deals { seen_by }
 import ./dossier
 import ./main { play }
 import ./playbook { stage_at }
@@ -68,5 +68,32 @@ test "a confirmation and its entry are saved once, even if the server crashes or
     same_sender.send(call)
     saved = ann.send(Server.dossier.of_deal(anvils))
     expect saved.confirmations.size == 1 and saved.history.size == 2
+  })
+}
+
+test "a deal hasn't slipped just because an earlier stage was removed" {
+  play(() => {
+    Scene { meg, ann, anvils, dana, .. } = set_scene()
+    confirm(ann, anvils, dana, [0, 1, 2, 3])
+    before = history_lines(ann, anvils)
+    meg.send(Server.playbook.remove_stage(Seen.of(stage_at(meg, 0))))
+    expect history_lines(ann, anvils) == before
+  })
+}
+
+test "a deal hears nothing while it's closed, and reopens at the stage that it has by then" {
+  play(() => {
+    Scene { meg, ann, anvils, dana, .. } = set_scene()
+    confirm(ann, anvils, dana, [0, 1])
+    ann.send(Server.deals.close(seen_by(ann, anvils), :lost))
+    meg.send(leaving(anvils, dana))
+    ann.send(Server.deals.reopen(seen_by(ann, anvils)))
+    departed = copy ann.send(Server.dossier.of_deal(anvils)).contacts[0]
+    ann.send(Server.contacts.mark_present(anvils, Seen.of(departed)))
+    expect history_lines(ann, anvils)[..3] == [
+      "Ann marked Dana as still there: up from Unconfirmed to Qualified",
+      "Ann reopened the deal",
+      "Ann closed the deal as lost",
+    ]
   })
 }

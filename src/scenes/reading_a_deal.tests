@@ -39,6 +39,7 @@ test "supposing that people leave shows the fall, and saves nothing" {
     tab = bo.open_tab("/deals/{rollout}")
     expect tab.texts(css(".weight"))
       == ["Leaving would cost no stage", "Leaving would cost 1 stage"]
+    expect tab.texts(css(".contacts li:has(.badge) b")) == ["Omar Haddad"]
     expect tab.count(css(".lone")) == 2
     tab.click("What if Lena Fischer left?")
     expect tab.count(css(".lone")) == 8
