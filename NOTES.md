@@ -8,6 +8,7 @@ The brief is silent on these. Each has the answer that the app gives today.
 - **Is closing a deal "setting a stage by hand"?** Won and lost aren't stages. They take a deal out of the pipeline, and it can be won only from the last stage.
 - **Does a confirmation survive when its fact is reworded?** Yes, and it shows the words that the buyer confirmed. To ask for something different, a manager removes the fact and adds another.
 - **What if someone was marked as gone by mistake?** That can be undone, and their confirmations stand again.
+- **Can a manager get around the rep?** Not by taking the deal. But they can hand it to any other account, including one that they invited, and the deal's history then says so.
 - **Do confirmations expire?** No.
 
 ## Rules that always hold
