@@ -58,6 +58,9 @@ pub fn Evidence.without(self, contact_id: Str) -> Evidence {
 }
 
 pub fn level_without(playbook: [Stage], evidence: Evidence, contact_id: Str) -> Size {
+  // The claims about the key contact rest on this one.
+  claim result == level(playbook, evidence.without(contact_id))
+
   // A departure never moves a deal forward.
   claim result <= level(playbook, evidence)
 

@@ -18,6 +18,7 @@ pub fn with_rank(rank: Int) -> Role {
 // An admin counts as a manager.
 pub fn is_manager(rank: Int) -> Bool {
   claim if rank == Role.rep.rank() { not result }
+  claim if rank == Role.manager.rank() or rank == Role.admin.rank() { result }
 
   rank >= Role.manager.rank()
 }
