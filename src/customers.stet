@@ -13,7 +13,12 @@ export query names(_user: User, db: State) -> List<Text> {
 }
 
 export mutation rename(user: User, edit db: State, deal_id: Text, name: Edit<Name>) -> Name {
-  id = access.deal(db, user, deal_id, :change).deal.customer_id
+  file = access.deal(db, user, deal_id, :change)
+  id = file.deal.customer_id
+
+  // The store's rule about renaming looks for this deal in the index.
+  prove db.deals.count_by(it => it.rep_and_customer, (file.rep_id, id)) > 0
+
   new_name = name.over(name_of(db, id))
   if id_with_name(db, new_name) is some(holder) and holder != id {
     fail calls.invalid("Another customer has that name.")

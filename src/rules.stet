@@ -6,6 +6,21 @@ fn deal_in(stored: Private<Deal>?) -> Deal? {
   row.read(private_rows.read_as(row.owner))
 }
 
+fn State.sells_to(self, user_id: Str, customer_id: Str) -> Bool {
+  @deals.count_by(it => it.rep_and_customer, (user_id, customer_id)) > 0
+}
+
+fn only_sellers_rename_customers(
+  before: State,
+  after: State,
+  user_id: Str,
+  by_manager: Bool,
+) -> Bool {
+  after.customers.all_changes(before.customers, (id, old_row, new_row) => {
+    new_row is not none and (old_row is none or by_manager or after.sells_to(user_id, id))
+  })
+}
+
 fn only_sellers_change_contacts(
   before: State,
   after: State,
@@ -13,8 +28,7 @@ fn only_sellers_change_contacts(
   by_manager: Bool,
 ) -> Bool {
   after.contacts.all_changes(before.contacts, (key, _, row) => {
-    sells_to_them = after.deals.count_by(it => it.rep_and_customer, (user_id, key.0)) > 0
-    row is not none and (by_manager or sells_to_them)
+    row is not none and (by_manager or after.sells_to(user_id, key.0))
   })
 }
 
@@ -23,6 +37,22 @@ fn deals_keep_their_reps(before: State, after: State, user_id: Str, by_manager: 
     rep_id = new_row?.owner else return false
     previous = old_row?.owner else return rep_id == user_id
     rep_id == previous or (by_manager and rep_id != user_id)
+  })
+}
+
+fn deals_keep_their_customers(before: State, after: State) -> Bool {
+  after.deals.all_changes(before.deals, (_, old_row, new_row) => {
+    previous = deal_in(old_row) else return true
+    deal_in(new_row)?.customer_id == previous.customer_id
+  })
+}
+
+fn closed_deals_only_reopen(before: State, after: State) -> Bool {
+  after.deals.all_changes(before.deals, (_, old_row, new_row) => {
+    previous = deal_in(old_row) else return true
+    if previous.status is :open { return true }
+
+    deal_in(new_row) == Deal { ..previous, status: :open } and new_row?.owner == old_row?.owner
   })
 }
 

@@ -106,8 +106,8 @@ pub State is saved_state.Stored {
   // nothing is saved. state.tests breaks each on purpose.
   fn rules(before: State, after: State, edit tx: saved_state.Tx) {
     // A new table won't compile until it's listed here. The functions in rules.stet test
-    // the two that aren't named.
-    State { names, playbook, customers, contacts: _, deals, confirmations: _, history } = after
+    // those that aren't named.
+    State { names, playbook, customers: _, contacts: _, deals, confirmations: _, history } = after
     by_manager = is_manager(tx.role)
 
     only_own_name = names.all_changes(before.names, (member_id, _, _) => member_id == tx.user_id)
@@ -119,8 +119,11 @@ pub State is saved_state.Stored {
     )
     proved require kept_playbook
 
-    customers_stay = customers.all_changes(before.customers, (_, _, row) => row is not none)
-    tx.guard_rule("a customer is never removed", customers_stay)
+    kept_customers = tx.keeps_rule(
+      "only a manager or one of its reps renames a customer, and nobody removes one",
+      only_sellers_rename_customers(before, after, tx.user_id, by_manager),
+    )
+    proved require kept_customers
 
     kept_contacts = tx.keeps_rule(
       "only a manager or one of the customer's reps changes a contact, and nobody removes one",
@@ -137,6 +140,16 @@ pub State is saved_state.Stored {
       deals_keep_their_reps(before, after, tx.user_id, by_manager),
     )
     proved require kept_reps
+
+    kept_buyers =
+      tx.keeps_rule("a deal keeps its customer", deals_keep_their_customers(before, after))
+    proved require kept_buyers
+
+    kept_closed = tx.keeps_rule(
+      "a closed deal changes only by being reopened",
+      closed_deals_only_reopen(before, after),
+    )
+    proved require kept_closed
 
     tx.guard_rule("a deal is won only from the last stage", wins_are_earned(before, after))
 

@@ -59,6 +59,32 @@ test "a customer is never removed" {
   expect not is_allowed("meg", manager, db => db.customers.remove("acme"))
 }
 
+test "only a manager or one of its reps renames a customer" {
+  apex = Customer { name: "Apex" }
+  expect is_allowed("ann", db => db.customers.put("acme", apex))
+  expect is_allowed("meg", manager, db => db.customers.put("acme", apex))
+  expect not is_allowed("bo", db => db.customers.put("acme", apex))
+  expect is_allowed("bo", db => db.customers.put("new", apex))
+}
+
+test "a deal keeps its customer" {
+  moved = Private("ann", Deal { ..anvils, customer_id: "globex" })
+  expect not is_allowed("ann", each(0, manager), db => db.deals.put("anvils", moved))
+}
+
+test "a closed deal changes only by being reopened" {
+  expect is_allowed("ann", db => db.deals.put("closed", Private("ann", anvils)))
+
+  deal = Deal { ..anvils, status: each(Status.lost, :open) }
+  changed = each(
+    Private("ann", Deal { ..deal, title: "Hammers" }),
+    Private("ann", Deal { ..deal, value: 1 }),
+    Private("bo", deal),
+  )
+
+  expect not is_allowed("meg", manager, db => db.deals.put("closed", changed))
+}
+
 test "only its rep or a manager changes a deal" {
   cheaper = Private("ann", Deal { ..anvils, value: 1 })
   expect is_allowed("ann", db => db.deals.put("anvils", cheaper))
