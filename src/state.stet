@@ -1,5 +1,6 @@
 // What the server saves, and the rules that it follows. Rows are held in memory, and each change is
 // synced to a log on disk before the reply is sent.
+part evidence
 part rules
 
 import time
@@ -168,32 +169,5 @@ pub State is saved_state.Stored {
     only_grows = history.all_old_rows(before.history, _ => false)
     kept_history = tx.keeps_rule("a deal's history is never rewritten", only_grows)
     proved require kept_history
-  }
-}
-
-// The confirmations of the deal that `reader` is for, by id.
-pub fn State.confirmations_for(self, reader: Reader) -> Map<Text, Confirmation> {
-  var found = Map<Text, Confirmation>()
-  for (key, stored) in @confirmations.all().under(reader.owner).to_list() {
-    found[key.1] = stored.read(reader) else panic("a confirmation's owner is the deal it's under")
-  }
-
-  found
-}
-
-pub fn State.evidence_for(self, deal: Deal, reader: Reader) -> Evidence {
-  // Nobody counts as a current contact if they've left, or are at another customer.
-  claim every id in result.current_contacts {
-    @contacts.row((deal.customer_id, id)) is some(contact) and contact.left_on is none
-  }
-
-  everyone = @contacts.all().under(deal.customer_id).to_list()
-  Evidence {
-    current_contacts: everyone
-      .filter(((_, contact)) => contact.left_on is none)
-      .map(((key, _)) => key.1),
-    statements: @confirmations_for(reader)
-      .values()
-      .map(it => Statement { fact_id: it.fact_id, contact_id: it.contact_id }),
   }
 }

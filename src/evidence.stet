@@ -1,0 +1,92 @@
+// Reads a deal's evidence from the store. The spec functions say what the saved rows mean, apart
+// from the code that gathers them, and the server's claims about stages are in their terms.
+part of state
+
+// Whether this person is at that customer, and hasn't left.
+pub spec fn State.is_current(self, customer_id: Str, contact_id: Str) -> Bool {
+  @contacts.row((customer_id, contact_id)) is some(contact) and contact.left_on is none
+}
+
+pub spec fn State.confirmation(self, deal_id: Str, id: Str) -> Confirmation? {
+  stored = try @confirmations.row((deal_id, id))
+  stored.read(private_rows.read_as(deal_id))
+}
+
+// Whether the deal has a saved confirmation of that fact by that contact.
+pub spec fn State.was_said(self, deal_id: Str, said: Statement) -> Bool {
+  any id: Text {
+    @confirmation(deal_id, id) is some(saved)
+      and saved.fact_id == said.fact_id
+      and saved.contact_id == said.contact_id
+  }
+}
+
+// The confirmations of the deal that `reader` is for, by id.
+pub fn State.confirmations_for(self, reader: Reader) -> Map<Text, Confirmation> {
+  claim every id: Text { result.get(id) == @confirmation(reader.owner, id) }
+
+  var found = Map<Text, Confirmation>()
+  rows = @confirmations.all().under(reader.owner).to_list()
+  prove every (key, _) in rows { key.0 == reader.owner }
+  prove every (key, stored) in rows { identical(@confirmations.row(key), some(stored)) }
+  prove every id: Text {
+    if @confirmations.row((reader.owner, id)) is not none {
+      rows.map(row => row.0).has((reader.owner, id))
+    }
+  }
+
+  for done, (key, stored) in rows {
+    invariant every id, saved in found { @confirmation(reader.owner, id) == saved }
+    invariant every i in 0..done { found.has(rows[i].0.1) }
+
+    found[key.1] = stored.read(reader) else panic("a confirmation's owner is the deal it's under")
+  }
+
+  found
+}
+
+pub fn State.evidence_for(self, deal: Deal, reader: Reader) -> Evidence {
+  // No current contact or saved confirmation is left out, and none is made up.
+  claim every id: Text {
+    result.current_contacts.has(id) == @is_current(deal.customer_id, id)
+  }
+
+  claim every said: Statement { result.statements.has(said) == @was_said(reader.owner, said) }
+
+  Evidence {
+    current_contacts: @current_contacts(deal.customer_id),
+    statements: @statements_for(reader),
+  }
+}
+
+fn State.current_contacts(self, customer_id: Str) -> List<Text> {
+  claim every id: Text { result.has(id) == @is_current(customer_id, id) }
+
+  everyone = @contacts.all().under(customer_id).to_list()
+  prove every (key, _) in everyone { key.0 == customer_id }
+  prove every (key, contact) in everyone { identical(@contacts.row(key), some(contact)) }
+  prove every id: Text {
+    if @contacts.row((customer_id, id)) is not none {
+      everyone.map(row => row.0).has((customer_id, id))
+    }
+  }
+
+  var found = List<Text>()
+  for done, (key, contact) in everyone {
+    invariant every id in found { @is_current(customer_id, id) }
+    invariant every i in 0..done {
+      if everyone[i].1.left_on is none { found.has(everyone[i].0.1) }
+    }
+
+    if contact.left_on is none { found.push(key.1) }
+  }
+
+  found
+}
+
+fn State.statements_for(self, reader: Reader) -> List<Statement> {
+  claim every said: Statement { result.has(said) == @was_said(reader.owner, said) }
+
+  saved = @confirmations_for(reader)
+  saved.values().map(it => Statement { fact_id: it.fact_id, contact_id: it.contact_id })
+}
