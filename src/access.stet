@@ -15,10 +15,19 @@ pub check DealFile {
   reader: Reader,
 }
 
+// Whether the file has the deal as it's saved in `db`.
+pub spec fn DealFile.is_from(self, db: State) -> Bool {
+  db.deal(@id) == @deal and db.deals.row(@id)?.owner == @rep_id and @reader.owner == @id
+}
+
+// A deal opens for its rep and for managers, and for nobody else.
+pub spec fn may_see(db: State, user: User, id: Str) -> Bool {
+  db.deals.row(id) is some(row) and (row.owner == user.id or is_manager(user.role))
+}
+
 pub fn find_deal(db: State, user: User, id: Str) -> DealFile? {
-  // A deal opens for its rep and for managers, and for nobody else.
-  claim (result is not none)
-    == (db.deals.row(id) is some(row) and (row.owner == user.id or is_manager(user.role)))
+  claim (result is not none) == may_see(db, user, id)
+  claim if result is some(file) { file.id == id and file.is_from(db) }
 
   stored = try db.deals.get(id)
   if stored.owner != user.id and not is_manager(user.role) { return none }
@@ -31,13 +40,24 @@ pub fn DealFile.confirmations(self, db: State) -> Map<Text, Confirmation> {
   db.confirmations_for(@reader)
 }
 
-pub fn DealFile.evidence(self, db: State) -> Evidence { db.evidence_for(@deal, @reader) }
+pub fn DealFile.evidence(self, db: State) -> Evidence {
+  claim if @is_from(db) { db.is_evidence(@id, :current, result) }
+
+  db.evidence_for(@deal, @reader)
+}
 
 pub fn DealFile.history(self, db: State) -> List<Entry> {
   db.history.all().under(@id).values().filter_map(stored => copy stored.read(@reader))
 }
 
 pub fn visible_deals(db: State, user: User) -> List<DealFile> {
+  claim every file in result { file.is_from(db) and may_see(db, user, file.id) }
+  claim every id: Text {
+    if may_see(db, user, id) {
+      any file in result { file.id == id }
+    }
+  }
+
   ids = if is_manager(user.role) {
     db.deals.all().keys()
   } else {

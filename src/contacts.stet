@@ -24,6 +24,20 @@ pub fn all_for(db: State, file: DealFile) -> List<Contact> {
   db.contacts.all().under(file.deal.customer_id).map(row => shown(row.key().1, row.value()))
 }
 
+pub fn ids_at(db: State, customer_id: Str) -> List<Text> {
+  claim every id: Text {
+    result.has(id) == db.counts(customer_id, id, :past_and_present)
+  }
+
+  keys = db.contacts.all().under(customer_id).keys()
+  prove every key in keys { key.0 == customer_id and db.contacts.row(key) is not none }
+  prove every id: Text {
+    keys.has((customer_id, id)) == (db.contacts.row((customer_id, id)) is not none)
+  }
+
+  keys.map(key => key.1)
+}
+
 pub fn find(db: State, file: DealFile, id: Str) -> Contact {
   saved = db.contacts.get((file.deal.customer_id, id))
     else fail calls.not_found("That person isn't a contact at this customer.")

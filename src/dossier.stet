@@ -34,6 +34,16 @@ pub data Dossier {
 }
 
 export query of_deal(user: User, db: State, id: Text) -> Dossier {
+  claim if succeeds { access.may_see(db, user, id) }
+  claim if succeeds {
+    result.summary.heading.id == id and result.summary.is_true_of(db)
+  }
+
+  // The page works out each contact's fall from these two.
+  claim if succeeds {
+    identical(result.playbook, db.playbook) and db.is_evidence(id, :current, result.evidence)
+  }
+
   file = access.deal(db, user, id, :read)
   Dossier {
     summary: pipeline.summarize(db, file),

@@ -2,6 +2,10 @@
 // from the code that gathers them, and the server's claims about stages are in their terms.
 part of state
 
+// ## What the rows mean
+
+pub spec fn State.deal(self, id: Str) -> Deal? { deal_in(@deals.row(id)) }
+
 // Whether this person is at that customer, and hasn't left.
 pub spec fn State.is_current(self, customer_id: Str, contact_id: Str) -> Bool {
   @contacts.row((customer_id, contact_id)) is some(contact) and contact.left_on is none
@@ -20,6 +24,95 @@ pub spec fn State.was_said(self, deal_id: Str, said: Statement) -> Bool {
       and saved.contact_id == said.contact_id
   }
 }
+
+// Whose word counts. It's really the current contacts', and the other two are suppositions.
+pub type Witnesses = current | current_but(Text) | past_and_present
+
+pub spec fn State.counts(self, customer_id: Str, contact_id: Str, witnesses: Witnesses) -> Bool {
+  match witnesses {
+    :current => @is_current(customer_id, contact_id)
+    :current_but(leaver) => @is_current(customer_id, contact_id) and contact_id != leaver
+    :past_and_present => @contacts.row((customer_id, contact_id)) is not none
+  }
+}
+
+// Whether one of the witnesses at the deal's own customer has confirmed this fact for it.
+pub spec fn State.stands(self, deal_id: Str, fact_id: Str, witnesses: Witnesses) -> Bool {
+  deal = @deal(deal_id) else return false
+  any id: Text {
+    @confirmation(deal_id, id) is some(saved)
+      and saved.fact_id == fact_id
+      and @counts(deal.customer_id, saved.contact_id, witnesses)
+  }
+}
+
+pub spec fn State.is_met(self, deal_id: Str, stage: Stage, witnesses: Witnesses) -> Bool {
+  every fact in stage.facts { @stands(deal_id, fact.id, witnesses) }
+}
+
+// How many stages the saved rows give this deal.
+pub spec fn State.level(self, deal_id: Str, witnesses: Witnesses) -> Int {
+  opaque
+
+  claim 0 <= result <= @playbook.size
+  claim every i in 0..result { @is_met(deal_id, @playbook[i], witnesses) }
+  claim result == @playbook.size or not @is_met(deal_id, @playbook[result], witnesses)
+
+  @playbook.find_where(stage => not @is_met(deal_id, stage, witnesses)) else @playbook.size
+}
+
+// Whether `evidence` has just those witnesses, and just the deal's saved confirmations.
+pub spec fn State.is_evidence(
+  self,
+  deal_id: Str,
+  witnesses: Witnesses,
+  evidence: Evidence,
+) -> Bool {
+  deal = @deal(deal_id) else return false
+  (every id: Text {
+    evidence.current_contacts.has(id) == @counts(deal.customer_id, id, witnesses)
+  }) and every said: Statement { evidence.statements.has(said) == @was_said(deal_id, said) }
+}
+
+// share/standing.stet gets from a deal's evidence just what its saved rows give.
+pub proof fn evidence_agrees(db: State, deal_id: Str, witnesses: Witnesses, evidence: Evidence) {
+  require db.is_evidence(deal_id, witnesses, evidence)
+  claim every fact_id: Text {
+    evidence.confirms(fact_id) == db.stands(deal_id, fact_id, witnesses)
+  }
+
+  claim every stage in db.playbook {
+    standing.is_fully_confirmed(stage, evidence) == db.is_met(deal_id, stage, witnesses)
+  }
+
+  claim standing.level(db.playbook, evidence) == db.level(deal_id, witnesses)
+
+  prove every id: Text {
+    if db.confirmation(deal_id, id) is some(saved) {
+      evidence.statements.has(Statement { fact_id: saved.fact_id, contact_id: saved.contact_id })
+    }
+  }
+}
+
+// The same goes for the deal as it would be without any one person.
+pub proof fn falls_agree(db: State, deal_id: Str, evidence: Evidence) {
+  require db.is_evidence(deal_id, :current, evidence)
+  claim every leaver: Text {
+    standing.level_without(db.playbook, evidence, leaver) == db.level(deal_id, :current_but(leaver))
+  } by {
+    evidence_agrees(db, deal_id, :current_but(leaver), evidence.without(leaver))
+  }
+
+  claim every leaver: Text {
+    if not evidence.current_contacts.has(leaver) {
+      standing.level(db.playbook, evidence) == db.level(deal_id, :current_but(leaver))
+    }
+  } by {
+    evidence_agrees(db, deal_id, :current_but(leaver), evidence)
+  }
+}
+
+// ## Reading them
 
 // The confirmations of the deal that `reader` is for, by id.
 pub fn State.confirmations_for(self, reader: Reader) -> Map<Text, Confirmation> {

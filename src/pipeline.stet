@@ -19,26 +19,74 @@ pub data Summary {
 // The playbook comes too, since a level means nothing beside a different one.
 pub data Pipeline { playbook: List<Stage>, deals: List<Summary> }
 
+// Whether all that the summary says about stages is what its deal's saved rows give.
+pub spec fn Summary.is_true_of(self, db: State) -> Bool {
+  id = @heading.id
+  @level == db.level(id, :current)
+    and @level_had_nobody_left == db.level(id, :past_and_present)
+    and @has_the_worst_fall(db)
+    and @lists_what_is_missing(db)
+}
+
+spec fn Summary.lists_what_is_missing(self, db: State) -> Bool {
+  next = db.playbook.get(@level) else return @missing.is_empty()
+  every fact: Fact {
+    @missing.has(fact) == (next.facts.has(fact) and not db.stands(@heading.id, fact.id, :current))
+  }
+}
+
+// Nobody's leaving would drop the deal further than is shown, and the key contact's would drop it
+// just that far.
+spec fn Summary.has_the_worst_fall(self, db: State) -> Bool {
+  (id, landing) = (@heading.id, @level_without_key_contact)
+  is_reached = match @key_contact {
+    some(contact) => landing == db.level(id, :current_but(contact.id)) and landing < @level
+    none => landing == @level
+  }
+
+  is_reached and every leaver: Text { landing <= db.level(id, :current_but(leaver)) }
+}
+
 export query list(user: User, db: State) -> Pipeline {
+  claim succeeds and result.playbook == db.playbook
+  claim succeeds and every summary in result.deals {
+    summary.is_true_of(db) and access.may_see(db, user, summary.heading.id)
+  }
+
+  // No deal goes missing from the pipeline of someone who may see it.
+  claim succeeds and every id: Text {
+    if access.may_see(db, user, id) {
+      any summary in result.deals { summary.heading.id == id }
+    }
+  }
+
   summaries = access.visible_deals(db, user).map(file => summarize(db, file))
   Pipeline { playbook: db.playbook, deals: summaries }
 }
 
 pub fn summarize(db: State, file: DealFile) -> Summary {
+  proved require file.is_from(db)
+  claim succeeds and result.heading.id == file.id and result.is_true_of(db)
+
   evidence = file.evidence(db)
   level = standing.level(db.playbook, evidence)
   next_facts = db.playbook.get(level)?.facts else []
-  everyone = contacts.all_for(db, file).map(contact => contact.id)
+  had_nobody_left = Evidence {
+    ..evidence,
+    current_contacts: contacts.ids_at(db, file.deal.customer_id),
+  }
+
   key_id = standing.key_contact(db.playbook, evidence)
+
+  proof state.evidence_agrees(db, file.id, :current, evidence)
+  proof state.evidence_agrees(db, file.id, :past_and_present, had_nobody_left)
+  proof state.falls_agree(db, file.id, evidence)
 
   Summary {
     heading: deals.heading(db, file),
     level,
     missing: next_facts.filter(fact => not evidence.confirms(fact.id)),
-    level_had_nobody_left: standing.level(db.playbook, Evidence {
-      ..evidence,
-      current_contacts: everyone,
-    }),
+    level_had_nobody_left: standing.level(db.playbook, had_nobody_left),
     key_contact: key_id.map(id => contacts.find(db, file, id)),
     level_without_key_contact: key_id.map(id => standing.level_without(db.playbook, evidence, id))
       else level,
