@@ -4,6 +4,7 @@ import calls { Edit, Seen }
 import time
 import unicode
 import server/backend { Tx, User }
+import ../share/standing { Evidence }
 import ./access { DealFile }
 import ./days
 import ./history
@@ -80,6 +81,30 @@ export mutation mark_left(
   seen: Seen<Contact>,
   day: time.Date,
 ) {
+  spec leaver = seen.value.id
+
+  // What a deal's screen supposes with `without` is the evidence that the deal then has.
+  claim every id: Text {
+    every evidence: Evidence {
+      if succeeds
+          and share_a_customer(old db, id, deal_id)
+          and (old db).is_evidence(id, :current, evidence) {
+        db.is_evidence(id, :current, evidence.without(leaver))
+      }
+    }
+  }
+
+  // Each of the customer's deals falls as far as its summary would say, and no other deal moves.
+  claim every id: Text {
+    if succeeds {
+      if share_a_customer(old db, id, deal_id) {
+        db.level(id, :current) == (old db).level(id, :current_but(leaver))
+      } else {
+        db.level(id, :current) == (old db).level(id, :current)
+      }
+    }
+  }
+
   file = access.deal(db, user, deal_id, :keep_contacts)
   contact = find(db, file, seen.value.id)
   name = contact.profile.name
@@ -90,6 +115,10 @@ export mutation mark_left(
   seen.check_unchanged(contact)
   days.check_is_past(day, tx.now)
   save(edit db, edit tx, file, Contact { ..contact, left_on: day })
+}
+
+spec fn share_a_customer(db: State, deal_id: Str, other_id: Str) -> Bool {
+  db.deal(deal_id)?.customer_id == db.deal(other_id)?.customer_id
 }
 
 export mutation mark_present(
