@@ -82,13 +82,19 @@ export mutation close(
 ) {
   file = access.deal(db, user, seen.value.id, :change)
   seen.check_unchanged(heading(db, file))
-  if outcome is :won and not standing.is_at_last_stage(db.playbook, file.evidence(db)) {
+  evidence = file.evidence(db)
+  if outcome is :won and not standing.is_at_last_stage(db.playbook, evidence) {
     fail calls.invalid("A deal can be won only while current contacts have confirmed every fact.")
   }
 
   status = if outcome is :won { Status.won } else { Status.lost }
   db.deals.put(file.id, Private(file.rep_id, Deal { ..file.deal, status }))
   history.note(edit db, edit tx, file.id, "closed the deal as {outcome.name}")
+
+  // The store's rule about wins reads the evidence afresh, and finds the same.
+  prove if outcome is :won { db.level(seen.value.id, :current) == db.playbook.size } by {
+    state.evidence_agrees(db, seen.value.id, :current, evidence)
+  }
 }
 
 export mutation reopen(user: User, edit db: State, edit tx: Tx, seen: Seen<Heading>) {

@@ -58,11 +58,19 @@ fn closed_deals_only_reopen(before: State, after: State) -> Bool {
 
 fn wins_are_earned(before: State, after: State) -> Bool {
   after.deals.all_changes(before.deals, (id, old_row, new_row) => {
-    deal = deal_in(new_row) else return true
-    if deal.status != :won or deal_in(old_row)?.status == :won { return true }
+    if deal_in(new_row)?.status != :won or deal_in(old_row)?.status == :won { return true }
 
-    standing.is_at_last_stage(after.playbook, after.evidence_for(deal, private_rows.read_as(id)))
+    not after.playbook.is_empty() and level_of(after, id) == after.playbook.size
   })
+}
+
+fn level_of(db: State, deal_id: Str) -> Size {
+  claim result == db.level(deal_id, :current)
+
+  deal = deal_in(db.deals.get(deal_id)) else return 0
+  evidence = db.evidence_for(deal, private_rows.read_as(deal_id))
+  proof evidence_agrees(db, deal_id, :current, evidence)
+  standing.level(db.playbook, evidence)
 }
 
 fn only_reps_confirm(before: State, after: State, user_id: Str) -> Bool {

@@ -152,7 +152,9 @@ pub State is saved_state.Stored {
     )
     proved require kept_closed
 
-    tx.guard_rule("a deal is won only from the last stage", wins_are_earned(before, after))
+    kept_wins =
+      tx.keeps_rule("a deal is won only from the last stage", wins_are_earned(before, after))
+    proved require kept_wins
 
     kept_confirmers = tx.keeps_rule(
       "only an open deal's rep changes its confirmations",
