@@ -34,46 +34,49 @@ fn entry(action: Str) -> Private<Entry> {
   Private("anvils", Entry { at: Moment.epoch(), user_id: "ann", action, move: none })
 }
 
-// Returns whether the rules let `user_id` make this edit.
-fn is_allowed(user_id: Str, role: Int = 0, make_edit: fn(edit State)) -> Bool {
+// Returns the name of the first rule that `user_id` would break by making this edit. The tests
+// compare names, so that one rule can't cover for another that has been weakened.
+fn broken_by(user_id: Str, role: Int = 0, make_edit: fn(edit State)) -> Text? {
   before = sample_state()
   var after = copy before, tx = saved_state.fake_tx(user_id, march(1).start_of_day(), role)
   make_edit(edit after)
   saved_state.run_rules(before, after, edit tx)
-  tx.broken_rule is none  // It's an Error, whose text() is the rule's message, or else its name.
+  tx.broken_rule.map(rule => "{rule}")
 }
 
 test "only a manager can set someone else's name" {
-  expect is_allowed("ann", current => current.names.put("ann", "Ann"))
-  expect not is_allowed("bo", current => current.names.put("ann", "Ann"))
-  expect is_allowed("bo", manager, current => current.names.put("ann", "Ann"))
+  rule = "only a manager can set someone else's name"
+  expect broken_by("ann", current => current.names.put("ann", "Ann")) is none
+  expect broken_by("bo", current => current.names.put("ann", "Ann")) == rule
+  expect broken_by("bo", manager, current => current.names.put("ann", "Ann")) is none
 }
 
 test "only a manager changes the playbook" {
+  rule = "only a manager changes the playbook"
   stage = Stage { id: "s", name: "Won", facts: [stages.Fact { id: "f", text: "They said hello" }] }
-  expect not is_allowed("ann", current => current.playbook.push(stage))
-  expect is_allowed("meg", manager, current => current.playbook.push(stage))
+  expect broken_by("ann", current => current.playbook.push(stage)) == rule
+  expect broken_by("meg", manager, current => current.playbook.push(stage)) is none
 }
 
-test "a customer is never removed" {
-  expect not is_allowed("meg", manager, db => db.customers.remove("acme"))
-}
-
-test "only a manager or one of its reps renames a customer" {
+test "only a manager or one of its reps renames a customer, and nobody removes one" {
+  rule = "only a manager or one of its reps renames a customer, and nobody removes one"
   apex = Customer { name: "Apex" }
-  expect is_allowed("ann", db => db.customers.put("acme", apex))
-  expect is_allowed("meg", manager, db => db.customers.put("acme", apex))
-  expect not is_allowed("bo", db => db.customers.put("acme", apex))
-  expect is_allowed("bo", db => db.customers.put("new", apex))
+  expect broken_by("ann", db => db.customers.put("acme", apex)) is none
+  expect broken_by("meg", manager, db => db.customers.put("acme", apex)) is none
+  expect broken_by("bo", db => db.customers.put("acme", apex)) == rule
+  expect broken_by("bo", db => db.customers.put("new", apex)) is none
+  expect broken_by("meg", manager, db => db.customers.remove("acme")) == rule
 }
 
 test "a deal keeps its customer" {
+  rule = "a deal keeps its customer"
   moved = Private("ann", Deal { ..anvils, customer_id: "globex" })
-  expect not is_allowed("ann", each(0, manager), db => db.deals.put("anvils", moved))
+  expect broken_by("ann", each(0, manager), db => db.deals.put("anvils", moved)) == rule
 }
 
 test "a closed deal changes only by being reopened" {
-  expect is_allowed("ann", db => db.deals.put("closed", Private("ann", anvils)))
+  rule = "a closed deal changes only by being reopened"
+  expect broken_by("ann", db => db.deals.put("closed", Private("ann", anvils))) is none
 
   deal = Deal { ..anvils, status: each(Status.lost, :open) }
   changed = each(
@@ -82,72 +85,80 @@ test "a closed deal changes only by being reopened" {
     Private("bo", deal),
   )
 
-  expect not is_allowed("meg", manager, db => db.deals.put("closed", changed))
+  expect broken_by("meg", manager, db => db.deals.put("closed", changed)) == rule
 }
 
 test "only its rep or a manager changes a deal" {
+  rule = "only its rep or a manager changes a deal"
   cheaper = Private("ann", Deal { ..anvils, value: 1 })
-  expect is_allowed("ann", db => db.deals.put("anvils", cheaper))
-  expect is_allowed("meg", manager, db => db.deals.put("anvils", cheaper))
-  expect not is_allowed("bo", db => db.deals.put("anvils", cheaper))
+  expect broken_by("ann", db => db.deals.put("anvils", cheaper)) is none
+  expect broken_by("meg", manager, db => db.deals.put("anvils", cheaper)) is none
+  expect broken_by("bo", db => db.deals.put("anvils", cheaper)) == rule
 }
 
 test "a deal stays with whoever opened it until a manager hands it to someone else" {
-  expect is_allowed("bo", db => db.deals.put("new", Private("bo", anvils)))
-  expect not is_allowed("ann", db => db.deals.put(each("new", "anvils"), Private("bo", anvils)))
-  expect is_allowed("meg", manager, db => db.deals.put("anvils", Private("bo", anvils)))
-  expect not is_allowed("meg", manager, db => db.deals.put("anvils", Private("meg", anvils)))
-  expect not is_allowed("meg", manager, db => db.deals.remove("anvils"))
+  rule = "a deal stays with whoever opened it until a manager hands it to someone else"
+  expect broken_by("bo", db => db.deals.put("new", Private("bo", anvils))) is none
+  expect broken_by("ann", db => db.deals.put(each("new", "anvils"), Private("bo", anvils))) == rule
+  expect broken_by("meg", manager, db => db.deals.put("anvils", Private("bo", anvils))) is none
+  expect broken_by("meg", manager, db => db.deals.put("anvils", Private("meg", anvils))) == rule
+  expect broken_by("meg", manager, db => db.deals.remove("anvils")) == rule
 }
 
 test "only a manager or one of the customer's reps changes a contact, and nobody removes one" {
+  rule = "only a manager or one of the customer's reps changes a contact, and nobody removes one"
   gone = Contact { name: "Dana", job: "", left_on: february(2) }
-  expect is_allowed("ann", db => db.contacts.put(("acme", "dana"), gone))
-  expect is_allowed("meg", manager, db => db.contacts.put(("acme", "dana"), gone))
-  expect not is_allowed("bo", db => db.contacts.put(("acme", "dana"), gone))
-  expect not is_allowed("ann", db => db.contacts.put(("globex", "hal"), gone))
-  expect not is_allowed("meg", manager, db => db.contacts.remove(("acme", "dana")))
+  expect broken_by("ann", db => db.contacts.put(("acme", "dana"), gone)) is none
+  expect broken_by("meg", manager, db => db.contacts.put(("acme", "dana"), gone)) is none
+  expect broken_by("bo", db => db.contacts.put(("acme", "dana"), gone)) == rule
+  expect broken_by("ann", db => db.contacts.put(("globex", "hal"), gone)) == rule
+  expect broken_by("meg", manager, db => db.contacts.remove(("acme", "dana"))) == rule
 }
 
 test "only the deal's rep changes its confirmations, whatever anyone's role" {
+  rule = "only an open deal's rep changes its confirmations"
   first = ("anvils", "first")
   second = ("anvils", "second")
-  expect is_allowed("ann", db => db.confirmations.put(second, word_of("dana")))
-  expect is_allowed("ann", db => db.confirmations.remove(first))
+  expect broken_by("ann", db => db.confirmations.put(second, word_of("dana"))) is none
+  expect broken_by("ann", db => db.confirmations.remove(first)) is none
   for role in Role.all {
-    expect not is_allowed("bo", role.rank(), db => db.confirmations.put(second, word_of("dana")))
-    expect not is_allowed("bo", role.rank(), db => db.confirmations.remove(first))
+    expect broken_by("bo", role.rank(), db => db.confirmations.put(second, word_of("dana"))) == rule
+    expect broken_by("bo", role.rank(), db => db.confirmations.remove(first)) == rule
   }
 }
 
 test "a closed deal's confirmations don't change, even for its rep" {
+  rule = "only an open deal's rep changes its confirmations"
   late = word_of("dana", deal_id: "closed")
-  expect not is_allowed("ann", db => db.confirmations.put(("closed", "late"), late))
+  expect broken_by("ann", db => db.confirmations.put(("closed", "late"), late)) == rule
 }
 
 test "a confirmation names a current contact and a day that has come, and is never edited" {
+  rule = "a confirmation names a current contact and a day that has come, and is never edited"
   unsound = each(word_of("gus"), word_of("hal"), word_of("nobody"), word_of("dana", march(2)))
-  expect not is_allowed("ann", db => db.confirmations.put(("anvils", "second"), unsound))
+  expect broken_by("ann", db => db.confirmations.put(("anvils", "second"), unsound)) == rule
   redated = word_of("dana", february(2))
-  expect not is_allowed("ann", db => db.confirmations.put(("anvils", "first"), redated))
+  expect broken_by("ann", db => db.confirmations.put(("anvils", "first"), redated)) == rule
 }
 
 test "a deal is won only from the last stage" {
+  rule = "a deal is won only from the last stage"
   (won, lost) = (Deal { ..anvils, status: :won }, Deal { ..anvils, status: :lost })
-  expect is_allowed("ann", db => db.deals.put("anvils", Private("ann", lost)))
-  expect not is_allowed("ann", db => db.deals.put("anvils", Private("ann", won)))
+  expect broken_by("ann", db => db.deals.put("anvils", Private("ann", lost))) is none
+  expect broken_by("ann", db => db.deals.put("anvils", Private("ann", won))) == rule
 
   fact = stages.Fact { id: each("need", "budget"), text: "A fact" }
-  may_win = is_allowed("meg", manager, db => {
+  broken = broken_by("meg", manager, db => {
     db.playbook.push(Stage { id: "only", name: "Only", facts: [fact] })
     db.deals.put("anvils", Private("ann", won))
   })
 
-  expect may_win == (fact.id == "need")
+  expect if fact.id == "need" { broken is none } else { broken == rule }
 }
 
 test "a deal's history is never rewritten" {
-  expect is_allowed("ann", db => db.history.put(("anvils", "second"), entry("won")))
-  expect not is_allowed("meg", manager, db => db.history.put(("anvils", "first"), entry("won")))
-  expect not is_allowed("meg", manager, db => db.history.remove(("anvils", "first")))
+  rule = "a deal's history is never rewritten"
+  expect broken_by("ann", db => db.history.put(("anvils", "second"), entry("won"))) is none
+  expect broken_by("meg", manager, db => db.history.put(("anvils", "first"), entry("won"))) == rule
+  expect broken_by("meg", manager, db => db.history.remove(("anvils", "first"))) == rule
 }
