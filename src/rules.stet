@@ -89,3 +89,34 @@ fn confirmations_are_sound(before: State, after: State, now: Moment) -> Bool {
     old_row is none and contact.left_on is none and days.has_come(confirmation.day, now)
   })
 }
+
+fn confirmations_quote_the_playbook(before: State, after: State) -> Bool {
+  after.confirmations.all_changes(before.confirmations, (key, _, new_row) => {
+    added = new_row else return true
+    confirmation = added.read(private_rows.read_as(key.0)) else return false
+    after.playbook.any(stage => {
+      stage.facts.any(fact => fact.id == confirmation.fact_id and fact.text == confirmation.wording)
+    })
+  })
+}
+
+fn confirmations_are_not_repeated(before: State, after: State) -> Bool {
+  after.confirmations.all_changes(
+    before.confirmations,
+    (key, _, _) => not is_repeated(after, key.0, key.1),
+  )
+}
+
+fn is_repeated(db: State, deal_id: Str, id: Str) -> Bool {
+  claim result
+    == (db.confirmation(deal_id, id) is some(this) and any other: Text {
+      other != id
+        and db.confirmation(deal_id, other) is some(that)
+        and that.fact_id == this.fact_id
+        and that.contact_id == this.contact_id
+    })
+
+  saved = db.confirmations_for(private_rows.read_as(deal_id))
+  Confirmation { fact_id, contact_id, .. } = saved.get(id) else return false
+  saved.any((other, it) => other != id and it.fact_id == fact_id and it.contact_id == contact_id)
+}

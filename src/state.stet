@@ -168,6 +168,18 @@ pub State is saved_state.Stored {
     )
     proved require kept_sound
 
+    kept_wording = tx.keeps_rule(
+      "a new confirmation is of a fact in the playbook, as it's worded",
+      confirmations_quote_the_playbook(before, after),
+    )
+    proved require kept_wording
+
+    kept_single = tx.keeps_rule(
+      "a contact confirms a fact only once for each deal",
+      confirmations_are_not_repeated(before, after),
+    )
+    proved require kept_single
+
     only_grows = history.all_old_rows(before.history, _ => false)
     kept_history = tx.keeps_rule("a deal's history is never rewritten", only_grows)
     proved require kept_history

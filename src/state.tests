@@ -5,14 +5,15 @@ import ./days { february, march }
 const manager = Role.manager.rank()
 const anvils = Deal { customer_id: "acme", title: "Anvils", value: 500 }
 
-// Ann has an open deal and a closed one with Acme. Dana works there, Gus has left, and Hal works
-// somewhere else.
+// Ann has an open deal and a closed one with Acme. Dana and Eli work there, Gus has left, and Hal
+// works somewhere else. Dana has confirmed the open deal's need, but not its budget.
 fn sample_state() -> State {
-  var sample = State {}
+  var sample = State { playbook: [stage_needing("need"), stage_needing("budget")] }
   sample.customers.insert("acme", Customer { name: "Acme" })
   sample.deals.insert("anvils", Private("ann", anvils))
   sample.deals.insert("closed", Private("ann", Deal { ..anvils, status: :lost }))
   sample.contacts.insert(("acme", "dana"), Contact { name: "Dana", job: "" })
+  sample.contacts.insert(("acme", "eli"), Contact { name: "Eli", job: "" })
   sample.contacts.insert(("acme", "gus"), Contact { name: "Gus", job: "", left_on: february(1) })
   sample.contacts.insert(("globex", "hal"), Contact { name: "Hal", job: "" })
   sample.confirmations.insert(("anvils", "first"), word_of("dana"))
@@ -20,14 +21,18 @@ fn sample_state() -> State {
   sample
 }
 
+fn stage_needing(id: Str) -> Stage {
+  Stage { id: "{id} stage", name: "Has a {id}", facts: [stages.Fact { id, text: "A {id}" }] }
+}
+
 fn word_of(
   contact_id: Str,
   day: time.Date = february(1),
   deal_id: Str = "anvils",
+  fact_id: Str = "need",
+  wording: Str = "A need",
 ) -> Private<Confirmation> {
-  confirmation = Confirmation { fact_id: "need", wording: "A need", contact_id, day, note: "" }
-
-  Private(deal_id, confirmation)
+  Private(deal_id, Confirmation { fact_id, wording, contact_id, day, note: "" })
 }
 
 fn entry(action: Str) -> Private<Entry> {
@@ -53,7 +58,7 @@ test "only a manager can set someone else's name" {
 
 test "only a manager changes the playbook" {
   rule = "only a manager changes the playbook"
-  stage = Stage { id: "s", name: "Won", facts: [stages.Fact { id: "f", text: "They said hello" }] }
+  stage = stage_needing("date")
   expect broken_by("ann", current => current.playbook.push(stage)) == rule
   expect broken_by("meg", manager, current => current.playbook.push(stage)) is none
 }
@@ -119,10 +124,10 @@ test "only the deal's rep changes its confirmations, whatever anyone's role" {
   rule = "only an open deal's rep changes its confirmations"
   first = ("anvils", "first")
   second = ("anvils", "second")
-  expect broken_by("ann", db => db.confirmations.put(second, word_of("dana"))) is none
+  expect broken_by("ann", db => db.confirmations.put(second, word_of("eli"))) is none
   expect broken_by("ann", db => db.confirmations.remove(first)) is none
   for role in Role.all {
-    expect broken_by("bo", role.rank(), db => db.confirmations.put(second, word_of("dana"))) == rule
+    expect broken_by("bo", role.rank(), db => db.confirmations.put(second, word_of("eli"))) == rule
     expect broken_by("bo", role.rank(), db => db.confirmations.remove(first)) == rule
   }
 }
@@ -135,10 +140,27 @@ test "a closed deal's confirmations don't change, even for its rep" {
 
 test "a confirmation names a current contact and a day that has come, and is never edited" {
   rule = "a confirmation names a current contact and a day that has come, and is never edited"
-  unsound = each(word_of("gus"), word_of("hal"), word_of("nobody"), word_of("dana", march(2)))
+  unsound = each(word_of("gus"), word_of("hal"), word_of("nobody"), word_of("eli", march(2)))
   expect broken_by("ann", db => db.confirmations.put(("anvils", "second"), unsound)) == rule
   redated = word_of("dana", february(2))
   expect broken_by("ann", db => db.confirmations.put(("anvils", "first"), redated)) == rule
+}
+
+fn broken_by_adding(word: Private<Confirmation>) -> Text? {
+  broken_by("ann", db => db.confirmations.put(("anvils", "second"), word))
+}
+
+test "a new confirmation is of a fact in the playbook, as it's worded" {
+  rule = "a new confirmation is of a fact in the playbook, as it's worded"
+  expect broken_by_adding(word_of("eli")) is none
+  expect broken_by_adding(word_of("eli", fact_id: "date")) == rule
+  expect broken_by_adding(word_of("eli", wording: each("They've signed", "A budget"))) == rule
+}
+
+test "a contact confirms a fact only once for each deal" {
+  rule = "a contact confirms a fact only once for each deal"
+  expect broken_by_adding(word_of("dana", february(2))) == rule
+  expect broken_by_adding(word_of("dana", fact_id: "budget", wording: "A budget")) is none
 }
 
 test "a deal is won only from the last stage" {
@@ -147,13 +169,22 @@ test "a deal is won only from the last stage" {
   expect broken_by("ann", db => db.deals.put("anvils", Private("ann", lost))) is none
   expect broken_by("ann", db => db.deals.put("anvils", Private("ann", won))) == rule
 
-  fact = stages.Fact { id: each("need", "budget"), text: "A fact" }
+  fact_id = each("need", "budget")
   broken = broken_by("meg", manager, db => {
-    db.playbook.push(Stage { id: "only", name: "Only", facts: [fact] })
+    db.playbook = [stage_needing(fact_id)]
     db.deals.put("anvils", Private("ann", won))
   })
 
-  expect if fact.id == "need" { broken is none } else { broken == rule }
+  expect if fact_id == "need" { broken is none } else { broken == rule }
+}
+
+test "no deal is won while there are no stages" {
+  broken = broken_by("meg", manager, db => {
+    db.playbook.clear()
+    db.deals.put("anvils", Private("ann", Deal { ..anvils, status: :won }))
+  })
+
+  expect broken == "a deal is won only from the last stage"
 }
 
 test "a deal's history is never rewritten" {
