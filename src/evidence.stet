@@ -16,6 +16,11 @@ pub spec fn State.confirmation(self, deal_id: Str, id: Str) -> Confirmation? {
   stored.read(private_rows.read_as(deal_id))
 }
 
+pub spec fn State.entry(self, deal_id: Str, id: Str) -> Entry? {
+  stored = try @history.row((deal_id, id))
+  stored.read(private_rows.read_as(deal_id))
+}
+
 // Whether the deal has a saved confirmation of that fact by that contact.
 pub spec fn State.was_said(self, deal_id: Str, said: Statement) -> Bool {
   any id: Text {

@@ -32,6 +32,14 @@ pub fn mark_open_deals(db: State) -> List<Mark> {
 // deal".
 pub fn record(edit db: State, edit tx: Tx, marks: [Mark], action: Str) {
   for before in marks {
+    invariant tx.user_id == old tx.user_id and tx.now == old tx.now
+    invariant every key: (Text, Text) {
+      identical(db.history.row(key), (old db).history.row(key))
+        or (db.entry(key.0, key.1) is some(entry)
+          and entry.user_id == tx.user_id
+          and entry.at == tx.now)
+    }
+
     add_entry(edit db, edit tx, before.deal_id, action, move_since(db, before))
   }
 }

@@ -120,3 +120,12 @@ fn is_repeated(db: State, deal_id: Str, id: Str) -> Bool {
   Confirmation { fact_id, contact_id, .. } = saved.get(id) else return false
   saved.any((other, it) => other != id and it.fact_id == fact_id and it.contact_id == contact_id)
 }
+
+// An entry that isn't its deal's own would never be shown, so that's refused too.
+fn entries_are_signed(before: State, after: State, user_id: Str, now: Moment) -> Bool {
+  after.history.all_changes(before.history, (key, _, new_row) => {
+    added = new_row else return true
+    entry = added.read(private_rows.read_as(key.0)) else return false
+    entry.user_id == user_id and entry.at == now
+  })
+}

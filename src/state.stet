@@ -183,5 +183,11 @@ pub State is saved_state.Stored {
     only_grows = history.all_old_rows(before.history, _ => false)
     kept_history = tx.keeps_rule("a deal's history is never rewritten", only_grows)
     proved require kept_history
+
+    kept_authors = tx.keeps_rule(
+      "a new entry in a deal's history says who really acted, and when",
+      entries_are_signed(before, after, tx.user_id, tx.now),
+    )
+    proved require kept_authors
   }
 }

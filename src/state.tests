@@ -35,8 +35,8 @@ fn word_of(
   Private(deal_id, Confirmation { fact_id, wording, contact_id, day, note: "" })
 }
 
-fn entry(action: Str) -> Private<Entry> {
-  Private("anvils", Entry { at: Moment.epoch(), user_id: "ann", action, move: none })
+fn entry(action: Str, day: time.Date = march(1), deal_id: Str = "anvils") -> Private<Entry> {
+  Private(deal_id, Entry { at: day.start_of_day(), user_id: "ann", action, move: none })
 }
 
 // Returns the name of the first rule that `user_id` would break by making this edit. The tests
@@ -192,4 +192,13 @@ test "a deal's history is never rewritten" {
   expect broken_by("ann", db => db.history.put(("anvils", "second"), entry("won"))) is none
   expect broken_by("meg", manager, db => db.history.put(("anvils", "first"), entry("won"))) == rule
   expect broken_by("meg", manager, db => db.history.remove(("anvils", "first"))) == rule
+}
+
+test "a new entry in a deal's history says who really acted, and when" {
+  rule = "a new entry in a deal's history says who really acted, and when"
+  second = ("anvils", "second")
+  expect broken_by("meg", manager, db => db.history.put(second, entry("won"))) == rule
+
+  misfiled = each(entry("won", february(1)), entry("won", deal_id: "closed"))
+  expect broken_by("ann", db => db.history.put(second, misfiled)) == rule
 }
