@@ -142,9 +142,18 @@ fn save(edit db: State, edit tx: Tx, file: DealFile, contact: Contact) {
   row = state.Contact { name, job, left_on: contact.left_on }
   news = if db.contacts.get(key) is some(previous) { describe_change(previous, row) } else { none }
 
+  // The store's rule about contacts looks for this deal in the index.
+  prove if file.is_from(db) {
+    db.deals.count_by(it => it.rep_and_customer, (file.rep_id, file.deal.customer_id)) > 0
+  }
+
   before = history.mark_customers_deals(db, file.deal.customer_id)
   db.contacts.put(key, row)
-  if news is some(action) { history.record(edit db, edit tx, before, action) }
+  match news {
+    some(action) => history.record(edit db, edit tx, before, action)
+    // Nothing moves here unless a new id has been used before, which a proof can't rule out.
+    none => history.record_moves(edit db, edit tx, before, "saved the contact {name}")
+  }
 }
 
 // A new name is news too, since it changes whose word each of their confirmations seems to be.

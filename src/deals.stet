@@ -90,9 +90,10 @@ export mutation close(
   status = if outcome is :won { Status.won } else { Status.lost }
   db.deals.put(file.id, Private(file.rep_id, Deal { ..file.deal, status }))
   history.note(edit db, edit tx, file.id, "closed the deal as {outcome.name}")
+  proof state.no_deal_moves(old db, db)
 
   // The store's rule about wins reads the evidence afresh, and finds the same.
-  prove if outcome is :won { db.level(seen.value.id, :current) == db.playbook.size } by {
+  prove if outcome is :won { db.is_at_last_stage(seen.value.id) } by {
     state.evidence_agrees(db, seen.value.id, :current, evidence)
   }
 }
@@ -121,4 +122,5 @@ export mutation hand_over(
 
   db.deals.put(file.id, Private(rep_id, file.deal))
   history.note(edit db, edit tx, file.id, "handed the deal to {account.name_of(db, rep_id)}")
+  proof state.no_deal_moves(old db, db)
 }

@@ -66,6 +66,19 @@ pub spec fn State.level(self, deal_id: Str, witnesses: Witnesses) -> Int {
   @playbook.find_where(stage => not @is_met(deal_id, stage, witnesses)) else @playbook.size
 }
 
+// The furthest stage that the deal has reached.
+pub spec fn State.stage(self, deal_id: Str) -> Stage? {
+  @playbook.get(@level(deal_id, :current) - 1)
+}
+
+pub spec fn State.is_at_last_stage(self, deal_id: Str) -> Bool {
+  @playbook.size > 0 and @level(deal_id, :current) == @playbook.size
+}
+
+pub spec fn State.stage_name(self, deal_id: Str) -> Text {
+  if @stage(deal_id) is some(stage) { stage.name } else { "Unconfirmed" }
+}
+
 // Whether `evidence` has just those witnesses, and just the deal's saved confirmations.
 pub spec fn State.is_evidence(
   self,

@@ -8,10 +8,20 @@ import ./state { Entry, Move, State }
 // are private, and all that a caller can do with a Mark is pass it to `record`.
 pub type Mark { deal_id: Text, level: Size, stage_id: Text?, stage_name: Text }
 
+spec fn Mark.is_from(self, db: State) -> Bool {
+  @level == db.level(@deal_id, :current)
+    and @stage_id == db.stage(@deal_id)?.id
+    and @stage_name == db.stage_name(@deal_id)
+}
+
 pub fn mark(db: State, deal_id: Str) -> Mark {
+  claim result.deal_id == deal_id and result.is_from(db)
+
   stored = db.deals.get(deal_id) else panic("a deal is never removed")
   deal = stored.read(private_rows.read_as(stored.owner)) else never
-  level = standing.level(db.playbook, db.evidence_for(deal, private_rows.read_as(deal_id)))
+  evidence = db.evidence_for(deal, private_rows.read_as(deal_id))
+  level = standing.level(db.playbook, evidence)
+  proof state.evidence_agrees(db, deal_id, :current, evidence)
   Mark {
     deal_id,
     level,
@@ -21,32 +31,72 @@ pub fn mark(db: State, deal_id: Str) -> Mark {
 }
 
 pub fn mark_customers_deals(db: State, customer_id: Str) -> List<Mark> {
+  claim every found in result { found.is_from(db) }
+  claim every id: Text {
+    if db.deal(id) is some(deal) and deal.status is :open and deal.customer_id == customer_id {
+      any found in result { found.deal_id == id }
+    }
+  }
+
   db.deals.all_with_key(it => it.open_with, customer_id).keys().map(id => mark(db, id))
 }
 
 pub fn mark_open_deals(db: State) -> List<Mark> {
+  claim every found in result { found.is_from(db) }
+  claim every id: Text {
+    if db.deal(id)?.status == :open {
+      any found in result { found.deal_id == id }
+    }
+  }
+
   db.deals.all_by(it => it.open_with).keys().map(id => mark(db, id))
 }
 
 // Adds an entry to each marked deal's history. `action` follows the user's name, as in "opened the
 // deal".
 pub fn record(edit db: State, edit tx: Tx, marks: [Mark], action: Str) {
-  for before in marks {
-    invariant tx.user_id == old tx.user_id and tx.now == old tx.now
-    invariant every key: (Text, Text) {
-      identical(db.history.row(key), (old db).history.row(key))
-        or (db.entry(key.0, key.1) is some(entry)
-          and entry.user_id == tx.user_id
-          and entry.at == tx.now)
-    }
-
-    add_entry(edit db, edit tx, before.deal_id, action, move_since(db, before))
-  }
+  add_entries(edit db, edit tx, marks, action, only_moves: false)
 }
 
 // The same, for only those deals whose stage has moved.
 pub fn record_moves(edit db: State, edit tx: Tx, marks: [Mark], action: Str) {
-  record(edit db, edit tx, marks.filter(before => move_since(db, before) is not none), action)
+  add_entries(edit db, edit tx, marks, action, only_moves: true)
+}
+
+spec fn Mark.is_recorded(self, earlier: State, db: State) -> Bool {
+  @stage_id == earlier.stage(@deal_id)?.id or any id: Text {
+    earlier.history.row((@deal_id, id)) is none
+      and db.entry(@deal_id, id)?.move is some(move)
+      and @leads_to(earlier, move)
+  }
+}
+
+spec fn Mark.leads_to(self, db: State, move: Move) -> Bool {
+  move.from == @stage_name
+    and move.to == db.stage_name(@deal_id)
+    and move.is_slip == (db.level(@deal_id, :current) < @level)
+}
+
+fn add_entries(edit db: State, edit tx: Tx, marks: [Mark], action: Str, only_moves: Bool) {
+  moves = marks.map(before => move_since(db, before))
+  for done, move in moves {
+    invariant tx.user_id == old tx.user_id and tx.now == old tx.now
+    invariant every key: (Text, Text) {
+      identical(db.history.row(key), (old db).history.row(key))
+        or ((old db).history.row(key) is none
+          and db.entry(key.0, key.1) is some(entry)
+          and entry.user_id == tx.user_id
+          and entry.at == tx.now)
+    }
+
+    invariant every i in 0..done { marks[i].is_recorded(old db, db) }
+
+    if move is not none or not only_moves {
+      add_entry(edit db, edit tx, marks[done].deal_id, action, move)
+    }
+  }
+
+  prove every id: Text { db.level(id, :current) == (old db).level(id, :current) }
 }
 
 // Adds an entry for something that can't move a deal's stage.
@@ -56,6 +106,9 @@ pub fn note(edit db: State, edit tx: Tx, deal_id: Str, action: Str) {
 
 // A deal hasn't moved if its stage was only renamed or renumbered.
 fn move_since(db: State, before: Mark) -> Move? {
+  claim (result is none) == (before.stage_id == db.stage(before.deal_id)?.id)
+  claim if result is some(move) { before.leads_to(db, move) }
+
   after = mark(db, before.deal_id)
   if after.stage_id == before.stage_id { return none }
   Move { from: before.stage_name, to: after.stage_name, is_slip: after.level < before.level }

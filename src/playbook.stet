@@ -26,7 +26,11 @@ export mutation add_stage(
 
   stage = Stage { id: tx.new_id(), name, facts: [Fact { id: tx.new_id(), text: first_fact }] }
   check_name_is_free(db.playbook, stage.id, name)
+
+  // No deal has confirmed a new fact, but a proof can't know that its id has never been used.
+  marks = history.mark_open_deals(db)
   db.playbook.push(stage)
+  history.record_moves(edit db, edit tx, marks, "added the stage {name}")
 }
 
 export mutation rename_stage(
@@ -132,8 +136,11 @@ const suggested: List<(StageName, List<FactText>)> = [
 export mutation use_suggested(_: Staff, edit db: State, edit tx: Tx) {
   if not db.playbook.is_empty() { fail calls.invalid("The playbook already has stages.") }
 
+  marks = history.mark_open_deals(db)
   for (name, texts) in suggested {
     facts = texts.map(text => Fact { id: tx.new_id(), text })
     db.playbook.push(Stage { id: tx.new_id(), name, facts })
   }
+
+  history.record_moves(edit db, edit tx, marks, "added the suggested stages")
 }

@@ -58,19 +58,18 @@ fn closed_deals_only_reopen(before: State, after: State) -> Bool {
 
 fn wins_are_earned(before: State, after: State) -> Bool {
   after.deals.all_changes(before.deals, (id, old_row, new_row) => {
-    if deal_in(new_row)?.status != :won or deal_in(old_row)?.status == :won { return true }
-
-    not after.playbook.is_empty() and level_of(after, id) == after.playbook.size
+    is_win = deal_in(new_row)?.status == :won and deal_in(old_row)?.status != :won
+    not is_win or may_be_won(after, id)
   })
 }
 
-fn level_of(db: State, deal_id: Str) -> Size {
-  claim result == db.level(deal_id, :current)
+fn may_be_won(db: State, deal_id: Str) -> Bool {
+  claim result == db.is_at_last_stage(deal_id)
 
-  deal = deal_in(db.deals.get(deal_id)) else return 0
+  deal = deal_in(db.deals.get(deal_id)) else return false
   evidence = db.evidence_for(deal, private_rows.read_as(deal_id))
   proof evidence_agrees(db, deal_id, :current, evidence)
-  standing.level(db.playbook, evidence)
+  standing.is_at_last_stage(db.playbook, evidence)
 }
 
 fn only_reps_confirm(before: State, after: State, user_id: Str) -> Bool {

@@ -1,6 +1,7 @@
 // What the server saves, and the rules that it follows. Rows are held in memory, and each change is
 // synced to a log on disk before the reply is sent.
 part evidence
+part moves
 part rules
 
 import time
@@ -189,5 +190,12 @@ pub State is saved_state.Stored {
       entries_are_signed(before, after, tx.user_id, tx.now),
     )
     proved require kept_authors
+
+    // Each move of an open deal's stage gets an entry. This one is proved and never runs, since it
+    // would have to work out every deal's stage twice.
+    if not tx.skips_proof {
+      proof untouched_deals_stay(before, after)
+      proved require every deal_id: Text { is_any_move_recorded(before, after, deal_id) }
+    }
   }
 }
