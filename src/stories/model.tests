@@ -1,0 +1,242 @@
+// A plain model of a whole team's pipeline, written from SPEC.md and NOTES.md. It imports nothing
+// from the server, so that they can't share a mistake.
+
+// Meg is the manager.
+pub type Person = ann | bo | meg
+
+// A position in a list, which wraps around.
+pub type Pick = Int where 0 <= it <= 5
+
+pub fn picked<T>(items: [T], pick: Pick) -> Int { pick % items.size }
+
+// Half of the steps on a deal are its rep's, or most would be refused.
+pub type Actor = its_rep | named(Person)
+
+pub type DealStep =
+  | confirm(buyer: Pick, fact: Pick)
+  | withdraw(word: Pick)
+  | mark_left_or_back(buyer: Pick)
+  | add_contact
+  | rename_customer
+  | raise_value
+  | hand_to(Person)
+  | win
+  | lose
+  | reopen
+
+// Each of these is done to one stage, or to its first fact.
+pub type StageStep =
+  add_fact | reword_fact | remove_fact | rename | move_before(Pick) | move_last | remove
+
+pub type Step =
+  | open(Person, customer: Pick)
+  | on_deal(Actor, deal: Pick, DealStep)
+  | add_stage(Person)
+  | on_stage(Person, stage: Pick, StageStep)
+
+// A name or a text changes, but a number doesn't.
+pub data Fact { number: Int, text: Text }
+pub data Stage { number: Int, name: Text, facts: List<Fact> }
+pub data Buyer { name: Text, has_left: Bool = false }
+pub data Customer { name: Text, buyers: List<Buyer> = [] }
+pub data Word { buyer: Text, fact: Fact }
+
+pub data Deal {
+  rep: Person,
+  customer: Int,
+  value: Int = 100,
+  status: Text = "open",
+  words: List<Word> = [],
+  history: List<Text> = [],
+}
+
+pub data Model {
+  playbook: List<Stage> = [],
+  customers: List<Customer> = [Customer { name: "Acme" }, Customer { name: "Globex" }],
+  deals: List<Deal> = [],
+  step_count: Int = 0,
+}
+
+// ## Where a deal stands
+
+fn Model.present(self, deal: Deal) -> List<Text> {
+  @customers[deal.customer].buyers.filter(it => not it.has_left).map(it => it.name)
+}
+
+fn Model.departed(self, deal: Deal) -> List<Buyer> {
+  @customers[deal.customer].buyers.filter(it => it.has_left)
+}
+
+fn Deal.lacks(self, stage: Stage, witnesses: [Text]) -> List<Fact> {
+  stage.facts.filter(fact => {
+    not @words.any(word => word.fact.number == fact.number and witnesses.has(word.buyer))
+  })
+}
+
+fn Model.level(self, deal: Deal, witnesses: [Text]) -> Int {
+  var reached = 0
+  while reached < @playbook.size and deal.lacks(@playbook[reached], witnesses).is_empty() {
+    reached += 1
+  }
+
+  reached
+}
+
+// All that the model says someone should be shown of a deal.
+pub data Shown {
+  heading: Text,
+  level: Int,
+  missing: List<Text>,
+  level_had_nobody_left: Int,
+  key_contact: Text?,
+  level_without_key_contact: Int,
+}
+
+pub fn Model.shown(self, deal: Deal) -> Shown {
+  (customer, present) = (@customers[deal.customer], @present(deal))
+  level = @level(deal, present)
+
+  var key_contact: Text? = none, worst = (level, 0)
+  for leaver in present {
+    others = present.filter(it => it != leaver)
+    harm = (@level(deal, others), -@playbook.sum(stage => Int(deal.lacks(stage, others).size)))
+    if harm.0 < level and harm < worst { (key_contact, worst) = (some(leaver), harm) }
+  }
+
+  Shown {
+    heading: "{customer.name}, ${deal.value}, {deal.rep.name}, {deal.status}",
+    level,
+    missing: @playbook.get(level).map(next => deal.lacks(next, present).map(it => it.text)) else [],
+    level_had_nobody_left: @level(deal, customer.buyers.map(it => it.name)),
+    key_contact,
+    level_without_key_contact: worst.0,
+  }
+}
+
+// ## Taking a step
+
+pub fn Model.actor(self, step: Step) -> Person {
+  match step {
+    :on_deal(:its_rep, deal, _) => @deals[picked(@deals, deal)].rep
+    :on_deal(:named(who), _, _) | :open(who, _) | :add_stage(who) | :on_stage(who, _, _) => who
+  }
+}
+
+// The name for whatever the next step adds or renames.
+pub fn Model.new_name(self) -> Text { "Name {@step_count}" }
+
+fn Model.new_fact(self) -> Fact { Fact { number: @step_count, text: @new_name() } }
+
+// Returns false, and changes nothing, if the step should be refused.
+pub fn Model.take_step(edit self, step: Step) -> Bool {
+  (before, who) = (copy self, @actor(step))
+  match step {
+    :open(_, customer) => @deals.push(Deal { rep: who, customer: picked(@customers, customer) })
+    :on_deal(_, deal, change) => {
+      index = picked(@deals, deal)
+      if not @allows(who, @deals[index], change) { return false }
+      @change_deal(index, change)
+    }
+    :add_stage(_) => {
+      if who != :meg or @playbook.size == 10 { return false }
+      @playbook.push(Stage { number: @step_count, name: @new_name(), facts: [@new_fact()] })
+    }
+    :on_stage(_, stage, change) => {
+      index = picked(@playbook, stage)
+      if who != :meg or (change is :remove_fact and @playbook[index].facts.size == 1) { return false }
+      @change_stage(index, change)
+    }
+  }
+
+  for index in 0..@deals.size {
+    if @news(before, index) is some(news) { @deals[index].history.push("{who.name}{news}") }
+  }
+
+  @step_count += 1
+  true
+}
+
+fn Model.word(self, deal: Deal, buyer: Pick, fact: Pick) -> Word {
+  (buyers, facts) = (@customers[deal.customer].buyers, @playbook.flat_map(it => it.facts))
+  Word { buyer: buyers[picked(buyers, buyer)].name, fact: facts[picked(facts, fact)] }
+}
+
+fn Model.allows(self, who: Person, deal: Deal, change: DealStep) -> Bool {
+  if who != deal.rep and who != :meg { return false }
+
+  match change {
+    :mark_left_or_back(_) | :add_contact => true
+    :reopen => deal.status != "open"
+    _ if deal.status != "open" => false
+    :confirm(buyer, fact) => {
+      word = @word(deal, buyer, fact)
+      is_repeat = deal.words.any(it => it.buyer == word.buyer and it.fact.number == word.fact.number)
+      who == deal.rep and @present(deal).has(word.buyer) and not is_repeat
+    }
+    :withdraw(_) => who == deal.rep
+    :hand_to(rep) => who is :meg and (rep != who or rep == deal.rep)
+    :win => @playbook.size > 0 and @level(deal, @present(deal)) == @playbook.size
+    :rename_customer | :raise_value | :lose => true
+  }
+}
+
+fn Model.change_deal(edit self, index: Int, change: DealStep) {
+  var deal = @deals[index]
+  var customer = @customers[deal.customer]
+  match change {
+    :confirm(buyer, fact) => deal.words.push(@word(deal, buyer, fact))
+    :withdraw(word) => deal.words.remove(picked(deal.words, word))
+    :mark_left_or_back(pick) => {
+      edit buyer = customer.buyers[picked(customer.buyers, pick)]
+      buyer.has_left = not buyer.has_left
+    }
+    :add_contact => customer.buyers.push(Buyer { name: @new_name() })
+    :rename_customer => customer.name = @new_name()
+    :raise_value => deal.value += 1
+    :hand_to(rep) => deal.rep = rep
+    :win => deal.status = "won"
+    :lose => deal.status = "lost"
+    :reopen => deal.status = "open"
+  }
+
+  @customers[deal.customer] = customer
+  @deals[index] = deal
+}
+
+fn Model.change_stage(edit self, index: Int, change: StageStep) {
+  match change {
+    :add_fact => @playbook[index].facts.push(@new_fact())
+    :reword_fact => @playbook[index].facts[0].text = @new_name()
+    :remove_fact => @playbook[index].facts.remove(0)
+    :rename => @playbook[index].name = @new_name()
+    :move_before(pick) => {
+      next = picked(@playbook, pick)
+      stage = @playbook.remove(index)
+      @playbook.insert(if next > index { next - 1 } else { next }, stage)
+    }
+    :move_last => {
+      stage = @playbook.remove(index)
+      @playbook.push(stage)
+    }
+    :remove => @playbook.remove(index)
+  }
+}
+
+// What follows the actor's name in the deal's new entry, or none if it doesn't get one.
+fn Model.news(self, before: Model, index: Int) -> Text? {
+  deal = @deals[index]
+  earlier = before.deals.get(index) else return ""
+  if earlier.status != "open" { return if deal == earlier { none } else { "" } }
+
+  (from, to) = (before.level(earlier, before.present(earlier)), @level(deal, @present(deal)))
+  (left, reached) = (before.playbook.get(from - 1), @playbook.get(to - 1))
+  if left?.number != reached?.number {
+    return describe_move(left?.name else "Unconfirmed", reached?.name else "Unconfirmed", to < from)
+  }
+
+  if deal == earlier and @departed(deal) == before.departed(earlier) { none } else { "" }
+}
+
+pub fn describe_move(from: Str, to: Str, is_slip: Bool) -> Text {
+  ": {if is_slip { "down" } else { "up" }} from {from} to {to}"
+}

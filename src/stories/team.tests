@@ -1,0 +1,226 @@
+// Plays a whole team's stories against the server and the model. After each step, they have to
+// agree on whether it was allowed, on what each person is shown, and on each deal's history.
+import calls { Edit, Seen }
+import server/scenarios { TestClient }
+import ../confirmations { confirming, leaving }
+import ../contacts { add_contact }
+import ../customers
+import ../deals { Details }
+import ../dossier { Dossier }
+import ../main { play }
+import ../people { invited }
+import ../pipeline { Summary }
+import ../playbook
+import ./model { DealStep, Model, Person, Pick, Shown, StageStep, Step, describe_move, picked }
+
+with scenarios
+
+// `people` has each Person's client and id.
+type Story { people: List<(TestClient, Text)>, model: Model = Model {}, deal_ids: List<Text> = [] }
+
+// Ann and Bo share Acme, where Ann's deal is at the last of three stages and Bo's at the second.
+// Bo's deal with Globex is at the first.
+const opening: List<Step> = [
+  :add_stage(:meg), :add_stage(:meg), :add_stage(:meg),
+  :open(:ann, 0), :open(:bo, 0), :open(:bo, 1),
+  :on_deal(:its_rep, 0, :add_contact), :on_deal(:its_rep, 1, :add_contact),
+  :on_deal(:its_rep, 2, :add_contact),
+  :on_deal(:its_rep, 0, :confirm(0, 0)), :on_deal(:its_rep, 0, :confirm(1, 0)),
+  :on_deal(:its_rep, 0, :confirm(0, 1)), :on_deal(:its_rep, 0, :confirm(1, 2)),
+  :on_deal(:its_rep, 1, :confirm(1, 0)), :on_deal(:its_rep, 1, :confirm(0, 1)),
+  :on_deal(:its_rep, 2, :confirm(0, 0)),
+]
+
+fn begin_story() -> Story {
+  var story = Story { people: [invited("ann"), invited("bo"), invited("meg", :manager)] }
+  for step in opening { expect story.take_step(step) }
+  story
+}
+
+// A step can't pick from an empty list.
+fn Story.can_try(self, step: Step) -> Bool {
+  :on_deal(_, pick, change) =
+    step else return step is not :on_stage(_, _, _) or @model.playbook.size > 0
+  match change {
+    :confirm(_, _) => @model.playbook.size > 0
+    :withdraw(_) => @model.deals[picked(@model.deals, pick)].words.size > 0
+    else => true
+  }
+}
+
+// Returns whether the step was allowed.
+fn Story.take_step(edit self, step: Step) -> Bool {
+  var is_accepted = true
+  @send(step) catch e {
+    // Any other kind would mean that the mutation had left it to the store's rules, or panicked.
+    expect e.kind is :invalid | :forbidden | :not_found
+    is_accepted = false
+  }
+
+  is_allowed = @model.take_step(step)
+  expect is_accepted == is_allowed
+  is_allowed
+}
+
+fn Story.send(edit self, step: Step) {
+  (client, name) = (copy @people[Int(@model.actor(step))].0, @model.new_name())
+  match step {
+    :open(_, pick) => {
+      customer = @model.customers[picked(@model.customers, pick)]
+      @deal_ids.push(client.send(Server.deals.open(customer.name, name, 100)))
+    }
+    :on_deal(_, pick, change) => @change_deal(client, @dossier(picked(@deal_ids, pick)), change)
+    :add_stage(_) => client.send(Server.playbook.add_stage(name, name))
+    :on_stage(_, pick, change) => change_stage(client, pick, change, name)
+  }
+}
+
+fn Story.dossier(self, index: Int) -> Dossier {
+  @people[Int(Person.meg)].0.send(Server.dossier.of_deal(@deal_ids[index]))
+}
+
+fn Story.change_deal(self, client: TestClient, deal: Dossier, change: DealStep) {
+  (heading, name) = (deal.summary.heading, @model.new_name())
+  (id, seen) = (heading.id, Seen.of(heading))
+  match change {
+    :confirm(buyer, fact) => {
+      facts = deal.playbook.flat_map(stage => stage.facts)
+      contact = deal.contacts[picked(deal.contacts, buyer)]
+      client.send(confirming(id, facts[picked(facts, fact)], contact))
+    }
+    :withdraw(word) => {
+      confirmation = deal.confirmations[picked(deal.confirmations, word)]
+      client.send(Server.confirmations.withdraw(id, confirmation.id))
+    }
+    :mark_left_or_back(buyer) => {
+      contact = deal.contacts[picked(deal.contacts, buyer)]
+      returning = Server.contacts.mark_present(id, Seen.of(contact))
+      client.send(if contact.left_on is none { leaving(id, contact) } else { returning })
+    }
+    :add_contact => _ = add_contact(client, id, name)
+    :rename_customer =>
+      _ = client.send(Server.customers.rename(id, Edit.of(heading.customer, name)))
+    :raise_value => {
+      raised = Details { ..heading.details, value: heading.details.value + 1 }
+      _ = client.send(Server.deals.update(id, Edit.of(heading.details, raised)))
+    }
+    :hand_to(rep) => client.send(Server.deals.hand_over(seen, @people[Int(rep)].1))
+    :win => client.send(Server.deals.close(seen, :won))
+    :lose => client.send(Server.deals.close(seen, :lost))
+    :reopen => client.send(Server.deals.reopen(seen))
+  }
+}
+
+fn change_stage(client: TestClient, pick: Pick, change: StageStep, name: Str) {
+  stages = client.send(Server.playbook.list())
+  stage = stages[picked(stages, pick)]
+  fact = stage.facts[0]
+  match change {
+    :add_fact => client.send(Server.playbook.add_fact(stage.id, name))
+    :reword_fact => _ = client.send(Server.playbook.reword_fact(fact.id, Edit.of(fact.text, name)))
+    :remove_fact => client.send(Server.playbook.remove_fact(Seen.of(fact)))
+    :rename => _ = client.send(Server.playbook.rename_stage(stage.id, Edit.of(stage.name, name)))
+    :move_before(next) =>
+      client.send(Server.playbook.move_stage(stage.id, stages[picked(stages, next)].id))
+    :move_last => client.send(Server.playbook.move_stage(stage.id, none))
+    :remove => client.send(Server.playbook.remove_stage(Seen.of(stage)))
+  }
+}
+
+fn Story.expect_agreement(self) {
+  for person in Person.all {
+    listed = @people[Int(person)].0.send(Server.pipeline.list())
+    theirs = @model.deals.filter(deal => deal.rep == person or person is :meg)
+    expect listed.deals.map(shown) == theirs.map(deal => @model.shown(deal))
+    expect listed.playbook.map(it => (Text(it.name), it.facts.map(fact => Text(fact.text))))
+      == @model.playbook.map(it => (it.name, it.facts.map(fact => fact.text)))
+  }
+
+  for index, deal in @model.deals {
+    Dossier { summary, confirmations, history, .. } = @dossier(index)
+    expect shown(summary) == @model.shown(deal)
+    expect confirmations.map(it => "{it.contact.profile.name}: {it.wording}")
+      == deal.words.map(it => "{it.buyer}: {it.fact.text}")
+    expect history.reversed().map(entry_line) == deal.history
+  }
+}
+
+fn shown(summary: Summary) -> Shown {
+  heading = summary.heading
+  Shown {
+    heading: "{heading.customer}, ${heading.details.value}, {heading.rep}, {heading.status.name}",
+    level: summary.level,
+    missing: summary.missing.map(fact => Text(fact.text)),
+    level_had_nobody_left: summary.level_had_nobody_left,
+    key_contact: summary.key_contact.map(contact => Text(contact.profile.name)),
+    level_without_key_contact: summary.level_without_key_contact,
+  }
+}
+
+fn entry_line(entry: dossier.Entry) -> Text {
+  move = entry.move else return entry.user
+  entry.user + describe_move(move.from, move.to, move.is_slip)
+}
+
+// If steps were drawn evenly, few would be on a deal, and most on the playbook would be refused.
+data Round {
+  on_deals: [(model.Actor, Pick, DealStep); 3],
+  by_manager: (Pick, StageStep)?,
+  any_step: Step,
+}
+
+type Rounds = List<Round> where 3 <= it.size <= 6
+
+fn Round.steps(self) -> List<Step> {
+  var steps = @on_deals.map(((actor, deal, change)) => Step.on_deal(actor, deal, change))
+  if @by_manager is some((stage, change)) { steps.push(:on_stage(:meg, stage, change)) }
+  steps + [@any_step]
+}
+
+test "whatever a team does, the server agrees with the model" (rounds: Rounds) {
+  set_time_limit(5m)
+  play(() => {
+    var story = begin_story()
+    for step in rounds.flat_map(round => round.steps()) {
+      if not story.can_try(step) { continue }
+      _ = story.take_step(step)
+      story.expect_agreement()
+    }
+  })
+}
+
+// A model and a server that both refused too much would agree, so each of these has to go through.
+const full_story: List<Step> = [
+  :on_deal(:its_rep, 0, :win),
+  :on_deal(:its_rep, 1, :mark_left_or_back(0)),
+  :on_stage(:meg, 2, :move_before(0)),
+  :on_deal(:named(:meg), 0, :reopen),
+  :on_deal(:named(:meg), 0, :hand_to(:bo)),
+  :on_stage(:meg, 2, :reword_fact),
+  :on_deal(:named(:bo), 0, :confirm(1, 2)),
+  :on_stage(:meg, 0, :move_last),
+  :on_deal(:named(:meg), 1, :mark_left_or_back(0)),
+  :on_stage(:meg, 1, :rename),
+  :on_stage(:meg, 1, :add_fact),
+  :on_deal(:its_rep, 1, :confirm(0, 2)),
+  :on_deal(:named(:bo), 0, :withdraw(0)),
+  :on_stage(:meg, 1, :remove_fact),
+  :on_deal(:its_rep, 2, :rename_customer),
+  :open(:meg, 1),
+  :on_deal(:named(:meg), 3, :confirm(0, 0)),
+  :on_deal(:named(:meg), 2, :raise_value),
+  :on_deal(:its_rep, 2, :lose),
+  :on_stage(:meg, 0, :remove),
+  :on_stage(:meg, 0, :remove),
+  :add_stage(:meg),
+]
+
+test "a story with every kind of step goes through, and agrees with the model" {
+  play(() => {
+    var story = begin_story()
+    for step in full_story {
+      expect story.take_step(step)
+      story.expect_agreement()
+    }
+  })
+}
