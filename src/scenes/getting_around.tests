@@ -1,0 +1,22 @@
+import test_tabs { css }
+import server/scenarios
+import ../main { play }
+import ../playbook { manager_with_playbook }
+
+with scenarios, test_tabs
+
+test "each link in the header leads to its screen, and is then the current one" {
+  play(() => {
+    tab = manager_with_playbook().open_tab("/account")
+    links = [
+      ("Pipeline", "/"), ("Risk", "/risk"), ("Deals", "/deals"), ("Playbook", "/playbook"),
+      ("Team", "/people"),
+    ]
+
+    for (label, address) in links {
+      tab.click(label)
+      expect tab.address() == address
+      expect tab.texts(css("nav [aria-current]")) == [label]
+    }
+  })
+}
