@@ -5,6 +5,7 @@ import ./account { joined, signed_in }
 import ./contacts { Contact, add_contact }
 import ./days { february, march }
 import ./deals { summary_of }
+import ./dossier
 import ./main { play }
 import ./playbook { manager_with_playbook, stage_at }
 
@@ -113,5 +114,19 @@ test "a confirmation that races its witness's departure doesn't count, whichever
     })
 
     expect summary_of(ann, anvils).level == 0
+  })
+}
+
+test "of two tabs that record the same confirmation at once, just one is saved" {
+  play(() => {
+    Scene { ann, anvils, dana, .. } = set_scene()
+    call = confirming(anvils, fact_at(ann, 0), dana)
+    simulate(only: [], () => {
+      replies = tasks.map_index(2, _ => ann.post_call(call))
+      expect replies.count(reply => reply.status() == 200) == 1
+      expect replies.count(reply => reply.contains("already confirmed")) == 1
+    })
+
+    expect ann.send(Server.dossier.of_deal(anvils)).confirmations.size == 1
   })
 }

@@ -1,4 +1,5 @@
 import calls { Edit, Seen }
+import tasks
 import server/scenarios { TestClient }
 import ./account { joined }
 import ./confirmations { Scene, confirm, confirming, fact_at, leaving, set_scene }
@@ -95,5 +96,21 @@ test "a deal hears nothing while it's closed, and reopens at the stage that it h
       "Ann reopened the deal",
       "Ann closed the deal as lost",
     ]
+  })
+}
+
+test "a win that races a departure either comes first, or is refused after the deal has slipped" {
+  play(() => {
+    Scene { meg, ann, anvils, dana, .. } = set_scene()
+    confirm(ann, anvils, dana, [0, 1, 2, 3, 4, 5, 6, 7])
+    winning = Server.deals.close(seen_by(ann, anvils), :won)
+    racing = [(copy ann, winning), (meg, leaving(anvils, dana))]
+    replies = simulate(only: [], () => tasks.map_index(2, i => racing[i].0.post_call(racing[i].1)))
+    is_won = replies[0].status() == 200
+    expect (is_won or replies[0].contains("confirmed every fact")) and replies[1].status() == 200
+
+    lines = history_lines(ann, anvils)
+    slip = "Meg marked Dana as having left: down from Committed to Unconfirmed"
+    expect lines.size == 10 and lines[0] == if is_won { "Ann closed the deal as won" } else { slip }
   })
 }
