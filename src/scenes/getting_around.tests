@@ -20,3 +20,18 @@ test "each link in the header leads to its screen, and is then the current one" 
     }
   })
 }
+
+test "the account menu leads to the account, and signs out" {
+  play(() => {
+    meg = manager_with_playbook()
+    tab = meg.open_tab("/")
+    tab.click("Your account")
+    tab.click("Name and password")
+    expect tab.address() == "/account"
+
+    tab.click("Your account")
+    tab.click("Sign out")
+    expect tab.is_visible("Forgot your password?")
+    expect meg.send(Server.playbook.list()) fails e and e.kind is :signed_out
+  })
+}

@@ -64,3 +64,14 @@ test "a customer's name can be corrected, but not to another customer's" {
     expect bo.open_tab("/").is_visible("NorthWind Freight")
   })
 }
+
+test "a contact who is added from a deal's screen is listed there" {
+  play(() => {
+    Team { ann, fleet, .. } = set_up_team()
+    tab = ann.open_tab("/deals/{fleet}")
+    tab.click("Add contact")
+    tab.type("Name", "Ivo Lund")
+    tab.click("Add")
+    expect tab.is_visible("More for Ivo Lund") and stage_shown(tab) == "Chosen"
+  })
+}
