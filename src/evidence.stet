@@ -125,8 +125,6 @@ pub proof fn falls_agree(db: State, deal_id: Str, evidence: Evidence) {
     if not evidence.current_contacts.has(leaver) {
       standing.level(db.playbook, evidence) == db.level(deal_id, :current_but(leaver))
     }
-  } by {
-    evidence_agrees(db, deal_id, :current_but(leaver), evidence)
   }
 }
 
@@ -139,7 +137,6 @@ pub fn State.confirmations_for(self, reader: Reader) -> Map<Text, Confirmation> 
   var found = Map<Text, Confirmation>()
   rows = @confirmations.all().under(reader.owner).to_list()
   prove every (key, _) in rows { key.0 == reader.owner }
-  prove every (key, stored) in rows { identical(@confirmations.row(key), some(stored)) }
   prove every id: Text {
     if @confirmations.row((reader.owner, id)) is not none {
       rows.map(row => row.0).has((reader.owner, id))
@@ -175,7 +172,6 @@ fn State.current_contacts(self, customer_id: Str) -> List<Text> {
 
   everyone = @contacts.all().under(customer_id).to_list()
   prove every (key, _) in everyone { key.0 == customer_id }
-  prove every (key, contact) in everyone { identical(@contacts.row(key), some(contact)) }
   prove every id: Text {
     if @contacts.row((customer_id, id)) is not none {
       everyone.map(row => row.0).has((customer_id, id))
@@ -184,6 +180,7 @@ fn State.current_contacts(self, customer_id: Str) -> List<Text> {
 
   var found = List<Text>()
   for done, (key, contact) in everyone {
+    // Nobody has been made up so far, and nobody left out.
     invariant every id in found { @is_current(customer_id, id) }
     invariant every i in 0..done {
       if everyone[i].1.left_on is none { found.has(everyone[i].0.1) }

@@ -63,6 +63,7 @@ pub fn record_moves(edit db: State, edit tx: Tx, marks: [Mark], action: Str) {
   add_entries(edit db, edit tx, marks, action, only_moves: true)
 }
 
+// If the deal had moved from this mark by `earlier`, then `db` has since gained an entry for that.
 spec fn Mark.is_recorded(self, earlier: State, db: State) -> Bool {
   @stage_id == earlier.stage(@deal_id)?.id or any id: Text {
     earlier.history.row((@deal_id, id)) is none
@@ -96,6 +97,7 @@ fn add_entries(edit db: State, edit tx: Tx, marks: [Mark], action: Str, only_mov
     }
   }
 
+  // Writing the history moves no deal.
   prove every id: Text { db.level(id, :current) == (old db).level(id, :current) }
 }
 

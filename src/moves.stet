@@ -44,6 +44,4 @@ pub proof fn no_deal_moves(before: State, after: State) {
   require identical(before.confirmations, after.confirmations)
   require every id: Text { after.deal(id)?.customer_id == before.deal(id)?.customer_id }
   claim every id: Text { is_any_move_recorded(before, after, id) }
-
-  untouched_deals_stay(before, after)
 }

@@ -26,7 +26,13 @@ pub type DealStep =
 
 // Each of these is done to one stage, or to its first fact.
 pub type StageStep =
-  add_fact | reword_fact | remove_fact | rename | move_before(Pick) | move_last | remove
+  | add_fact
+  | reword_fact
+  | remove_fact
+  | rename
+  | move_before(Pick)
+  | move_last
+  | remove
 
 pub type Step =
   | open(Person, customer: Pick)
@@ -143,7 +149,10 @@ pub fn Model.take_step(edit self, step: Step) -> Bool {
     }
     :on_stage(_, stage, change) => {
       index = picked(@playbook, stage)
-      if who != :meg or (change is :remove_fact and @playbook[index].facts.size == 1) { return false }
+      if who != :meg or (change is :remove_fact and @playbook[index].facts.size == 1) {
+        return false
+      }
+
       @change_stage(index, change)
     }
   }
@@ -170,7 +179,8 @@ fn Model.allows(self, who: Person, deal: Deal, change: DealStep) -> Bool {
     _ if deal.status != "open" => false
     :confirm(buyer, fact) => {
       word = @word(deal, buyer, fact)
-      is_repeat = deal.words.any(it => it.buyer == word.buyer and it.fact.number == word.fact.number)
+      is_repeat =
+        deal.words.any(it => it.buyer == word.buyer and it.fact.number == word.fact.number)
       who == deal.rep and @present(deal).has(word.buyer) and not is_repeat
     }
     :withdraw(_) => who == deal.rep
@@ -226,7 +236,9 @@ fn Model.change_stage(edit self, index: Int, change: StageStep) {
 fn Model.news(self, before: Model, index: Int) -> Text? {
   deal = @deals[index]
   earlier = before.deals.get(index) else return ""
-  if earlier.status != "open" { return if deal == earlier { none } else { "" } }
+  if earlier.status != "open" {
+    return if deal == earlier { none } else { "" }
+  }
 
   (from, to) = (before.level(earlier, before.present(earlier)), @level(deal, @present(deal)))
   (left, reached) = (before.playbook.get(from - 1), @playbook.get(to - 1))
