@@ -9,6 +9,7 @@ The brief is silent on these. Each has the answer that the app gives today.
 - **Does a confirmation survive when its fact is reworded?** Yes, and it shows the words that the buyer confirmed. To ask for something different, a manager removes the fact and adds another.
 - **What if someone was marked as gone by mistake?** That can be undone, and their confirmations stand again.
 - **Can a manager get around the rep?** Not by taking the deal. But they can hand it to any other account, including one that they invited, and the deal's history then says so.
+- **Can two people on the team have the same name?** Yes, and anyone can change their own. A history entry keeps the account that acted, but shows only its name today, so a rep could pass for a colleague there.
 - **Do confirmations expire?** No.
 
 ## Rules that always hold
@@ -22,14 +23,14 @@ The brief is silent on these. Each has the answer that the app gives today.
 
 ### Confirmations
 7. Only the deal's rep can add or withdraw a confirmation, and only while the deal is open.
-8. A new confirmation names a current contact at the deal's own customer, and a day that has come.
-9. A confirmation is never edited, and a deal's history is never rewritten.
+8. A new confirmation names a current contact at the deal's own customer, a day that has come, and a fact in the playbook as it's then worded.
+9. A confirmation is never edited. Several contacts can confirm one fact, each of them once for each deal.
 
 ### People
 10. Only a manager changes the stages and their facts.
 11. A deal starts with the person who opened it. Only a manager can hand it over, and never to themselves.
 12. Only a deal's rep and the managers can see it or change it.
-13. Only a manager, or a rep who has a deal with a customer, can see or change that customer's contacts.
+13. Only a manager, or a rep who has a deal with a customer, can rename that customer, or see or change its contacts.
 
 | | Rep | Manager | Admin |
 |-|-|-|-|
@@ -43,6 +44,11 @@ The brief is silent on these. Each has the answer that the app gives today.
 
 A visitor sees only the sign-in form.
 
+### Deals and their history
+14. A deal keeps its customer. A closed deal's title, value and rep don't change until it's reopened.
+15. Each move of an open deal's stage gets an entry in its history.
+16. An entry says who really acted and when, and is never rewritten.
+
 ## Other rules
 - People join only by invitation.
 - A deal that has reached no stage is "Unconfirmed". No stage can be called that, "Won" or "Lost".
@@ -51,6 +57,7 @@ A visitor sees only the sign-in form.
 - Customers' names that differ only in case or outer spaces are the same customer.
 - No two contacts at a customer have the same name, and a contact is never deleted.
 - A day has come once it has begun in any time zone. Days before 2000 are refused as typing mistakes.
-- Several contacts can confirm one fact, each of them once for each deal.
+- A deal hasn't moved if its stage was only renamed or renumbered. A closed deal's history records no moves, even when it's reopened.
+- A customer is renamed from one of its open deals.
 - A deal is never deleted. A closed one can be reopened, at whatever stage its confirmations then give.
 - A won deal stays won if its contacts leave afterward.
