@@ -42,3 +42,10 @@ test "with no stages or no contacts, a deal is nowhere and has no key contact" {
   expect level([], evidence_of(["di"], [("di", "need")])) == 0
   expect key_contact(three_stages(), evidence_of([], [])) is none
 }
+
+// This runs out of time if each contact's departure is tried in turn.
+test "a customer with a great many contacts doesn't hold up the search for the key one" {
+  var evidence = evidence_of(["di"], [("di", "need")])
+  evidence.current_contacts.append(List.filled_by(100_000, number => "bystander {number}"))
+  expect key_contact(three_stages(), evidence) == "di"
+}
