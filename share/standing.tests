@@ -49,3 +49,19 @@ test "a customer with a great many contacts doesn't hold up the search for the k
   evidence.current_contacts.append(List.filled_by(100_000, number => "bystander {number}"))
   expect key_contact(three_stages(), evidence) == "di"
 }
+
+type Crowd = bystanders | witnesses | departed_witnesses
+
+// Nothing limits how many people a deal knows of. The time limit is ample for a few passes over
+// them, and far too short for a pass for each of them.
+test "the key contact is found promptly among any kind of crowd" {
+  (crowd, fact_id) = (each(Crowd.all), each("need", "date", "a removed fact"))
+  var evidence = evidence_of(["di"], [("di", "need"), ("di", "budget"), ("di", "signer")])
+  for number in 0..50_000 {
+    contact_id: Text = "contact {number}"
+    if crowd is not :departed_witnesses { evidence.current_contacts.push(contact_id) }
+    if crowd is not :bystanders { evidence.statements.push(Statement { fact_id, contact_id }) }
+  }
+
+  expect key_contact(three_stages(), evidence) == "di"
+}
