@@ -75,6 +75,26 @@ pub fn facts_resting_on(playbook: [Stage], evidence: Evidence, contact_id: Str) 
     .count(fact => evidence.confirms(fact.id) and not remaining.confirms(fact.id))
 }
 
+fn Evidence.first_witness(self, fact_id: Str) -> Text? {
+  said = try @statements.first_where(
+    it => it.fact_id == fact_id and @current_contacts.has(it.contact_id)
+  )
+  said.contact_id
+}
+
+// A fact stands for as long as its first current witness stays, so nobody else's leaving can move
+// the deal. That leaves at most one contact to try for each fact, however many the customer has.
+fn first_witnesses(playbook: [Stage], evidence: Evidence) -> List<Text> {
+  claim every id in result { evidence.current_contacts.has(id) }
+  claim every id in evidence.current_contacts {
+    result.has(id) or level_without(playbook, evidence, id) == level(playbook, evidence)
+  }
+
+  facts = playbook.flat_map(stage => stage.facts)
+  found = facts.filter_map(fact => evidence.first_witness(fact.id))
+  evidence.current_contacts.filter(id => found.has(id))
+}
+
 // The contact whose leaving would drop the deal furthest, or none if nobody's would move it. A tie
 // goes to whoever alone backs more facts, and then to the first.
 pub fn key_contact(playbook: [Stage], evidence: Evidence) -> Text? {
@@ -90,7 +110,7 @@ pub fn key_contact(playbook: [Stage], evidence: Evidence) -> Text? {
     }
   }
 
-  contacts = evidence.current_contacts
+  contacts = first_witnesses(playbook, evidence)
   lowest = try contacts.map(id => level_without(playbook, evidence, id)).min()
   if lowest == level(playbook, evidence) { return none }
 
