@@ -1,5 +1,6 @@
 import server/scenarios { TestClient }
 import ./account { joined }
+import ./customers
 import ./days { february, march }
 import ./deals
 import ./main { play }
@@ -44,5 +45,16 @@ test "a departure isn't saved for a day to come, or for a contact who has since 
     _ = ann.send(Server.contacts.update(anvils, dana.id, renaming))
     expect ann.send(Server.contacts.mark_left(anvils, Seen.of(dana), march(1))) fails e
       and e.code == "changed_elsewhere"
+  })
+}
+
+test "a stray space makes neither a second customer nor a second witness" {
+  play(() => {
+    (ann, bo) = (joined("Ann"), joined("Bo"))
+    _ = add_contact(ann, ann.send(Server.deals.open("Acme Corp", "Anvils", 1)), "Dana Lee")
+    rockets = bo.send(Server.deals.open("Acme  Corp", "Rockets", 1))
+    expect bo.send(Server.customers.names()) == ["Acme Corp"]
+    expect add_contact(bo, rockets, "Dana\u{a0}Lee") fails e
+      and e.message == "Dana Lee is already listed at this customer."
   })
 }
