@@ -54,7 +54,7 @@ A visitor sees only the sign-in form.
 - A deal that has reached no stage is "Unconfirmed". No stage can be called that, "Won" or "Lost".
 - A playbook has up to ten stages, no two with the same name. A change to it applies to every open deal at once.
 - A deal's value is in whole US dollars, up to a billion.
-- Customers' names that differ only in case or outer spaces are the same customer.
+- Two names are the same if they differ only in case, spacing or invisible characters, and a name can't consist of those alone. Customers with the same name are one customer.
 - No two contacts at a customer have the same name, and a contact is never deleted.
 - A day has come once it has begun in any time zone. Days before 2000 are refused as typing mistakes.
 - A deal hasn't moved if its stage was only renamed or renumbered. A closed deal's history records no moves, even when it's reopened.

@@ -2,12 +2,12 @@
 // them.
 import calls { Edit, Seen }
 import time
-import unicode
 import server/backend { Tx, User }
 import ../share/standing { Evidence }
 import ./access { DealFile }
 import ./days
 import ./history
+import ./naming
 import ./state { State }
 
 pub type ContactName = state.Name
@@ -54,6 +54,7 @@ export mutation add(
 ) -> Text {
   file = access.deal(db, user, deal_id, :keep_contacts)
   contact = Contact { id: tx.new_id(), profile, left_on: none }
+  check_name_is_free(db, file, contact)
   save(edit db, edit tx, file, contact)
   contact.id
 }
@@ -69,7 +70,9 @@ export mutation update(
   file = access.deal(db, user, deal_id, :keep_contacts)
   contact = find(db, file, id)
   profile = change.over(contact.profile)
-  save(edit db, edit tx, file, Contact { ..contact, profile })
+  edited = Contact { ..contact, profile }
+  if profile.name != contact.profile.name { check_name_is_free(db, file, edited) }
+  save(edit db, edit tx, file, edited)
   profile
 }
 
@@ -136,7 +139,6 @@ export mutation mark_present(
 }
 
 fn save(edit db: State, edit tx: Tx, file: DealFile, contact: Contact) {
-  check_name_is_free(db, file, contact)
   Profile { name, job } = contact.profile
   key = (file.deal.customer_id, contact.id)
   row = state.Contact { name, job, left_on: contact.left_on }
@@ -168,9 +170,10 @@ fn describe_change(before: state.Contact, after: state.Contact) -> Text? {
 
 // Someone who was listed twice would pass for two witnesses, and only one of them would leave.
 fn check_name_is_free(db: State, file: DealFile, contact: Contact) {
-  key = unicode.name_key(contact.profile.name)
+  naming.check_is_readable(contact.profile.name)
+  key = naming.key(contact.profile.name)
   for other in all_for(db, file) {
-    if other.id != contact.id and unicode.name_key(other.profile.name) == key {
+    if other.id != contact.id and naming.key(other.profile.name) == key {
       fail calls.invalid("{other.profile.name} is already listed at this customer.")
     }
   }

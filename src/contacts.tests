@@ -1,3 +1,4 @@
+import server/saved_state
 import server/scenarios { TestClient }
 import ./account { joined }
 import ./customers
@@ -57,4 +58,16 @@ test "a stray space makes neither a second customer nor a second witness" {
     expect add_contact(bo, rockets, "Dana\u{a0}Lee") fails e
       and e.message == "Dana Lee is already listed at this customer."
   })
+}
+
+test "someone whom an earlier release listed twice can still be marked as gone" {
+  var db = State {}, tx = saved_state.fake_tx("ann", march(1).start_of_day(), 0)
+  ann = backend.fake_user("ann")
+  anvils = deals.open(ann, edit db, edit tx, "Acme", "Anvils", 1)
+  acme = customers.find_or_add(edit db, edit tx, "Acme")
+  twin = state.Contact { name: "Dana  Lee", job: "" }
+  db.contacts.insert((acme, "dana"), state.Contact { name: "Dana Lee", job: "" })
+  db.contacts.insert((acme, "twin"), twin)
+  mark_left(ann, edit db, edit tx, anvils, Seen.of(shown("twin", twin)), february(9))
+  expect db.contacts.get((acme, "twin"))?.left_on == february(9)
 }

@@ -4,6 +4,7 @@ import calls { Edit }
 import unicode
 import server/backend { Tx, User }
 import ./access
+import ./naming
 import ./state { Customer, State }
 
 pub type Name = state.Name
@@ -20,6 +21,7 @@ export mutation rename(user: User, edit db: State, deal_id: Text, name: Edit<Nam
   prove db.deals.count_by(it => it.rep_and_customer, (file.rep_id, id)) > 0
 
   new_name = name.over(name_of(db, id))
+  naming.check_is_readable(new_name)
   if id_with_name(db, new_name) is some(holder) and holder != id {
     fail calls.invalid("Another customer has that name.")
   }
@@ -29,7 +31,8 @@ export mutation rename(user: User, edit db: State, deal_id: Text, name: Edit<Nam
 }
 
 fn id_with_name(db: State, name: Str) -> Text? {
-  db.customers.find(it => it.name, unicode.name_key(name))?.0
+  if db.customers.find(it => it.name, unicode.name_key(name)) is some((id, _)) { return id }
+  db.customers.all_with_key(it => it.look, naming.key(name)).keys().first()
 }
 
 pub fn name_of(db: State, id: Str) -> Name {
@@ -38,6 +41,7 @@ pub fn name_of(db: State, id: Str) -> Name {
 
 // Returns the id of the customer with this name, who is added if there's none.
 pub fn find_or_add(edit db: State, edit tx: Tx, name: Name) -> Text {
+  naming.check_is_readable(name)
   if id_with_name(db, name) is some(found) { return found }
 
   id = tx.new_id()

@@ -1,9 +1,9 @@
 // The stages and their facts. Everyone reads them, and managers change them.
 import calls { Edit, Seen }
-import unicode
 import server/backend { Staff, Tx, User }
 import ../share/stages { Fact, FactText, Stage, StageName }
 import ./history
+import ./naming
 import ./state { State }
 
 // A board with more columns than this can't be read.
@@ -71,12 +71,13 @@ fn find_stage(playbook: [Stage], id: Str) -> Size {
 }
 
 fn check_name_is_free(playbook: [Stage], id: Str, name: Str) {
-  key = unicode.name_key(name)
+  naming.check_is_readable(name)
+  key = naming.key(name)
   if key == "unconfirmed" or key == "won" or key == "lost" {
     fail calls.invalid("That name is kept for deals that aren't at a stage. Choose another.")
   }
 
-  if playbook.any(stage => stage.id != id and unicode.name_key(stage.name) == key) {
+  if playbook.any(stage => stage.id != id and naming.key(stage.name) == key) {
     fail calls.invalid("Another stage has that name.")
   }
 }

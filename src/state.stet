@@ -13,6 +13,7 @@ import server/store
 import ../share/stages { FactText, Stage }
 import ../share/standing { Evidence, Statement }
 import ./days
+import ./naming
 import ./roles { Role, is_manager }
 
 // A form shows the message that follows each `where`.
@@ -27,11 +28,15 @@ pub type Note = Text where it.char_count() <= 500, "Keep the note to 500 charact
 
 pub data Customer { name: Name }
 
-pub data CustomerIndexes { name: store.Index<Text> }
+pub data CustomerIndexes {
+  name: store.Index<Text>,
+  look: store.Index<Text>,  // not unique, since an earlier release could save two that look alike
+}
 
 pub CustomerIndexes is store.Indexes<Text, Customer> {
   fn add_keys(edit self, _id: Text, customer: Customer) {
     @name.add_unique(unicode.name_key(customer.name))
+    @look.add(naming.key(customer.name))
   }
 }
 
