@@ -1,3 +1,4 @@
+import calls { Edit }
 import test_tabs { open_tab }
 import server/scenarios { TestClient, anonymous, checkpoint }
 import ./account { email_of, mailed_code, signed_in }
@@ -56,5 +57,14 @@ test "an admin can disable another, even the first, but not themselves" with sce
     ann.send(Server.people.set_disabled(id_of(ann, "admin"), true))
     expect first.send(Server.people.list()) fails e and e.kind is :signed_out
     expect ann.send(Server.people.set_disabled(ann_id, true)) fails e and e.kind is :forbidden
+  })
+}
+
+test "a rep can't pass for the manager, nor the manager's second account for a rep" with scenarios {
+  play(() => {
+    ((meg, _), (ann, _)) = (invited("Meg", :manager), invited("Ann"))
+    expect ann.send(Server.account.rename(Edit.of("Ann", "Meg"))) fails e and e.kind is :invalid
+    expect meg.send(Server.people.invite("Ann", "meg2@example.com", :rep)) fails e
+      and e.kind is :invalid
   })
 }
