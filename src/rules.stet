@@ -6,6 +6,16 @@ fn deal_in(stored: Private<Deal>?) -> Deal? {
   row.read(private_rows.read_as(row.owner))
 }
 
+fn new_names_are_free(before: State, after: State) -> Bool {
+  after.names.all_new_values(
+    before.names,
+    name => naming.key(name),
+    key => {
+      after.names.all().values().count(name => naming.key(name) == key) == 1
+    },
+  )
+}
+
 fn State.sells_to(self, user_id: Str, customer_id: Str) -> Bool {
   @deals.count_by(it => it.rep_and_customer, (user_id, customer_id)) > 0
 }

@@ -119,6 +119,7 @@ pub State is saved_state.Stored {
 
     only_own_name = names.all_changes(before.names, (member_id, _, _) => member_id == tx.user_id)
     tx.guard_rule("only a manager can set someone else's name", only_own_name or by_manager)
+    tx.guard_rule("nobody is given a colleague's name", new_names_are_free(before, after))
 
     kept_playbook = tx.keeps_rule(
       "only a manager changes the playbook",

@@ -9,6 +9,7 @@ const anvils = Deal { customer_id: "acme", title: "Anvils", value: 500 }
 // works somewhere else. Dana has confirmed the open deal's need, but not its budget.
 fn sample_state() -> State {
   var sample = State { playbook: [stage_needing("need"), stage_needing("budget")] }
+  sample.names.insert("meg", "Meg Ito")
   sample.customers.insert("acme", Customer { name: "Acme" })
   sample.deals.insert("anvils", Private("ann", anvils))
   sample.deals.insert("closed", Private("ann", Deal { ..anvils, status: :lost }))
@@ -54,6 +55,13 @@ test "only a manager can set someone else's name" {
   expect broken_by("ann", current => current.names.put("ann", "Ann")) is none
   expect broken_by("bo", current => current.names.put("ann", "Ann")) == rule
   expect broken_by("bo", manager, current => current.names.put("ann", "Ann")) is none
+}
+
+test "nobody is given a colleague's name" {
+  rule = "nobody is given a colleague's name"
+  name: Name = each("Meg Ito", "meg  ito", "Meg\u{a0}Ito\u{200b}")
+  expect broken_by("ann", each(0, manager), db => db.names.put("ann", name)) == rule
+  expect broken_by("meg", manager, db => db.names.put("meg", name)) is none
 }
 
 test "only a manager changes the playbook" {
