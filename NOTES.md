@@ -9,7 +9,7 @@ The brief is silent on these. Each has the answer that the app gives today.
 - **Does a confirmation survive when its fact is reworded?** Yes, and it shows the words that the buyer confirmed. To ask for something different, a manager removes the fact and adds another.
 - **What if someone was marked as gone by mistake?** That can be undone, and their confirmations stand again.
 - **Can a manager get around the rep?** Not by taking the deal. But they can hand it to any other account, including one that they invited, and the deal's history then says so.
-- **Can two people on the team have the same name?** Yes, and anyone can change their own. A history entry keeps the account that acted, but shows only its name today, so a rep could pass for a colleague there.
+- **Can two people on the team have the same name?** No, since a deal's history shows people only by the names that they have today. But anyone can change their own, and a near miss is allowed, such as a colleague's name with one letter from another alphabet. To close that, the history would have to show email addresses, which reps can't see today.
 - **Do confirmations expire?** No.
 
 ## Rules that always hold
@@ -47,7 +47,7 @@ A visitor sees only the sign-in form.
 ### Deals and their history
 14. A deal keeps its customer. A closed deal's title, value and rep don't change until it's reopened.
 15. Each move of an open deal's stage gets an entry in its history.
-16. An entry says who really acted and when, and is never rewritten.
+16. An entry says who really acted and when, and is never rewritten. Nobody is given a name that a colleague has.
 
 ## Other rules
 - People join only by invitation.

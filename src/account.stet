@@ -1,6 +1,7 @@
 // Signing in, and a user's own account. People join by invitation, in people.stet.
 import calls { Edit }
 import server/backend { Password, Session, User }
+import ./naming
 import ./roles { Role }
 import ./state { database, State }
 
@@ -8,13 +9,28 @@ pub type UserName = state.Name
 
 pub fn name_of(db: State, user_id: Str) -> Text { db.names.get(user_id) else "" }
 
+pub fn is_anothers_name(db: State, user_id: Str, name: Str) -> Bool {
+  key = naming.key(name)
+  db.names.all().to_list().any(((id, other)) => id != user_id and naming.key(other) == key)
+}
+
+// A deal's history shows people only by name, so two with one name could pass for each other.
+pub fn set_name(edit db: State, user_id: Str, name: UserName) {
+  naming.check_is_readable(name)
+  if is_anothers_name(db, user_id, name) {
+    fail calls.invalid("Someone else on the team has that name.")
+  }
+
+  db.names.put(user_id, name)
+}
+
 export query my_name(user: User, db: State) -> UserName {
   db.names.get(user.id) else panic("an account is saved with a name")
 }
 
 export mutation rename(user: User, edit db: State, name: Edit<UserName>) -> UserName {
   new_name = name.over(my_name(user, db))
-  db.names.put(user.id, new_name)
+  set_name(edit db, user.id, new_name)
   new_name
 }
 

@@ -22,8 +22,19 @@ pub fn add_first_admin() {
     "ADMIN_PASSWORD",
     database,
     Role.admin.rank(),
-    (draft, admin) => { draft.state.names.insert(admin.id, "Admin") },
+    (draft, admin) => name_admin(edit draft.state, admin.id),
   )
+}
+
+// Anyone may have taken the name Admin, and that mustn't keep the server from starting.
+fn name_admin(edit db: State, id: Str) {
+  var name: UserName = "Admin", number = 1
+  while account.is_anothers_name(db, id, name) {
+    number += 1
+    name = "Admin {number}"
+  }
+
+  db.names.insert(id, name)
 }
 
 pub data Person {
@@ -74,7 +85,7 @@ Invitation is backend.Change {
     if @role is not :rep { roles.check_at_least(staff.role, :admin) }
     member = password_reset.invite(edit tx, @email, members.as_staff(staff), database)
     members.set_role(edit tx, member.id, @role.rank(), members.as_staff(staff), database)
-    db.names.put(member.id, @name)
+    account.set_name(edit db, member.id, @name)
   }
 }
 

@@ -1,6 +1,6 @@
 import calls { Edit }
 import test_tabs { open_tab }
-import server/scenarios { TestClient, anonymous, checkpoint }
+import server/scenarios { TestClient, anonymous, checkpoint, start }
 import ./account { email_of, mailed_code, signed_in }
 import ./main { play }
 import ./people
@@ -66,5 +66,20 @@ test "a rep can't pass for the manager, nor the manager's second account for a r
     expect ann.send(Server.account.rename(Edit.of("Ann", "Meg"))) fails e and e.kind is :invalid
     expect meg.send(Server.people.invite("Ann", "meg2@example.com", :rep)) fails e
       and e.kind is :invalid
+  })
+}
+
+test "someone who is invited again keeps their name" with scenarios {
+  play(() => {
+    signed_in("admin").send(Server.people.invite("Ann", email_of("Ann"), :rep))
+    expect invited("Ann").0.send(Server.account.my_name()) == "Ann"
+  })
+}
+
+test "an admin who is added at a later start gets a name of their own" with scenarios {
+  play(() => {
+    _ = invited("Ann").0.send(Server.account.rename(Edit.of("Ann", "admin 2")))
+    start(["ADMIN_EMAIL=bo@example.com"])
+    expect signed_in("bo").send(Server.account.my_name()) == "Admin 3"
   })
 }
