@@ -4,6 +4,7 @@ import server/scenarios { TestClient }
 import ./account { joined }
 import ./confirmations { Scene, confirm, confirming, fact_at, leaving, set_scene }
 import ./contacts { Profile }
+import ./customers
 import ./deals { seen_by }
 import ./dossier
 import ./main { play }
@@ -95,6 +96,39 @@ test "a deal hears nothing while it's closed, and reopens at the stage that it h
       "Ann marked Dana as still there: up from Unconfirmed to Qualified",
       "Ann reopened the deal",
       "Ann closed the deal as lost",
+    ]
+  })
+}
+
+test "a manager can't hide that they brought a witness back by closing the deal first" {
+  play(() => {
+    Scene { meg, ann, anvils, dana, .. } = set_scene()
+    confirm(ann, anvils, dana, [0, 1])
+    ann.send(leaving(anvils, dana))
+    departed = copy meg.send(Server.dossier.of_deal(anvils)).contacts[0]
+    meg.send(Server.deals.close(seen_by(meg, anvils), :lost))
+    meg.send(Server.contacts.mark_present(anvils, Seen.of(departed)))
+    meg.send(Server.deals.reopen(seen_by(meg, anvils)))
+    expect history_lines(ann, anvils)[..3]
+      == ["Meg reopened the deal", "Meg marked Dana as still there", "Meg closed the deal as lost"]
+  })
+}
+
+test "a won deal's history tells who renamed its witness or its customer" {
+  play(() => {
+    Scene { ann, anvils, dana, .. } = set_scene()
+    confirm(ann, anvils, dana, [0, 1, 2, 3, 4, 5, 6, 7])
+    ann.send(Server.deals.close(seen_by(ann, anvils), :won))
+    bo = joined("Bo")
+    rockets = bo.send(Server.deals.open("Acme", "Rockets", 1))
+    renaming = Edit.of(dana.profile, Profile { name: "The CEO", job: "" })
+    _ = bo.send(Server.contacts.update(rockets, dana.id, renaming))
+    _ = bo.send(Server.customers.rename(rockets, Edit.of("Acme", "Globex")))
+    _ = bo.send(Server.customers.rename(rockets, Edit.of("Globex", "Globex")))
+    expect history_lines(ann, anvils)[..3] == [
+      "Bo renamed the customer Acme to Globex",
+      "Bo renamed the contact Dana to The CEO",
+      "Ann closed the deal as won",
     ]
   })
 }
