@@ -1,4 +1,5 @@
-// What `State.rules` asks of the history when a deal's stage moves. All of this is for proofs.
+// What `State.rules` asks of the history when a deal's stage moves, or its buyers change. All of
+// this is for proofs.
 part of state
 
 // If the deal was open and is now at another stage, a new entry says from where to where.
@@ -12,6 +13,25 @@ pub spec fn is_any_move_recorded(before: State, after: State, deal_id: Str) -> B
       and move.from == before.stage_name(deal_id)
       and move.to == after.stage_name(deal_id)
       and move.is_slip == (after.level(deal_id, :current) < before.level(deal_id, :current))
+  }
+}
+
+// Other people's deals share a deal's customer and contacts. So whether it's open or closed, it
+// gets an entry when one of them is renamed, leaves or comes back.
+spec fn is_any_buyer_change_recorded(before: State, after: State, deal_id: Str) -> Bool {
+  deal = before.deal(deal_id) else return true
+  not have_buyers_changed(before, after, deal.customer_id) or any id: Text {
+    before.history.row((deal_id, id)) is none and after.entry(deal_id, id) is not none
+  }
+}
+
+spec fn have_buyers_changed(before: State, after: State, customer_id: Str) -> Bool {
+  is_renamed = before.customers.row(customer_id) is some(customer)
+    and after.customers.row(customer_id)?.name != customer.name
+  is_renamed or any id: Text {
+    before.contacts.row((customer_id, id)) is some(was)
+      and after.contacts.row((customer_id, id)) is some(now)
+      and (was.name != now.name or (was.left_on is none) != (now.left_on is none))
   }
 }
 

@@ -197,11 +197,12 @@ pub State is saved_state.Stored {
     )
     proved require kept_authors
 
-    // Each move of an open deal's stage gets an entry. This one is proved and never runs, since it
-    // would have to work out every deal's stage twice.
+    // Each move of an open deal's stage gets an entry, and so does each change to any deal's
+    // buyers. These are proved and never run, since they would have to look at every deal.
     if not tx.skips_proof {
       proof untouched_deals_stay(before, after)
       proved require every deal_id: Text { is_any_move_recorded(before, after, deal_id) }
+      proved require every deal_id: Text { is_any_buyer_change_recorded(before, after, deal_id) }
     }
   }
 }
