@@ -46,7 +46,7 @@ A visitor sees only the sign-in form.
 
 ### Deals and their history
 14. A deal keeps its customer. A closed deal's title, value and rep don't change until it's reopened.
-15. Each move of an open deal's stage gets an entry in its history.
+15. Each move of an open deal's stage gets an entry in its history. Every deal, open or closed, gets one when its customer is renamed, or one of their contacts is renamed, leaves or comes back.
 16. An entry says who really acted and when, and is never rewritten. Nobody is given a name that a colleague has.
 
 ## Other rules

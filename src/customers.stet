@@ -4,6 +4,7 @@ import calls { Edit }
 import unicode
 import server/backend { Tx, User }
 import ./access
+import ./history
 import ./naming
 import ./state { Customer, State }
 
@@ -13,20 +14,31 @@ export query names(_user: User, db: State) -> List<Text> {
   db.customers.all_by(it => it.name).map(row => Text(row.value().name))
 }
 
-export mutation rename(user: User, edit db: State, deal_id: Text, name: Edit<Name>) -> Name {
+export mutation rename(
+  user: User,
+  edit db: State,
+  edit tx: Tx,
+  deal_id: Text,
+  name: Edit<Name>,
+) -> Name {
   file = access.deal(db, user, deal_id, :change)
   id = file.deal.customer_id
 
   // The store's rule about renaming looks for this deal in the index.
   prove db.deals.count_by(it => it.rep_and_customer, (file.rep_id, id)) > 0
 
-  new_name = name.over(name_of(db, id))
+  old_name = name_of(db, id)
+  new_name = name.over(old_name)
+  if new_name == old_name { return new_name }
+
   naming.check_is_readable(new_name)
   if id_with_name(db, new_name) is some(holder) and holder != id {
     fail calls.invalid("Another customer has that name.")
   }
 
+  before = history.mark_customers_deals(db, id)
   db.customers.put(id, Customer { name: new_name })
+  history.record(edit db, edit tx, before, "renamed the customer {old_name} to {new_name}")
   new_name
 }
 

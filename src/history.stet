@@ -6,10 +6,11 @@ import ./state { Entry, Move, State }
 
 // Where a deal stood just before a change. One rep's change can move another's deal, so the fields
 // are private, and all that a caller can do with a Mark is pass it to `record`.
-pub type Mark { deal_id: Text, level: Size, stage_id: Text?, stage_name: Text }
+pub type Mark { deal_id: Text, is_open: Bool, level: Size, stage_id: Text?, stage_name: Text }
 
 spec fn Mark.is_from(self, db: State) -> Bool {
-  @level == db.level(@deal_id, :current)
+  @is_open == (db.deal(@deal_id)?.status == :open)
+    and @level == db.level(@deal_id, :current)
     and @stage_id == db.stage(@deal_id)?.id
     and @stage_name == db.stage_name(@deal_id)
 }
@@ -24,6 +25,7 @@ pub fn mark(db: State, deal_id: Str) -> Mark {
   proof state.evidence_agrees(db, deal_id, :current, evidence)
   Mark {
     deal_id,
+    is_open: deal.status is :open,
     level,
     stage_id: db.playbook.get(level - 1)?.id,
     stage_name: standing.level_name(db.playbook, level),
@@ -33,12 +35,12 @@ pub fn mark(db: State, deal_id: Str) -> Mark {
 pub fn mark_customers_deals(db: State, customer_id: Str) -> List<Mark> {
   claim every found in result { found.is_from(db) }
   claim every id: Text {
-    if db.deal(id) is some(deal) and deal.status is :open and deal.customer_id == customer_id {
+    if db.deal(id) is some(deal) and deal.customer_id == customer_id {
       any found in result { found.deal_id == id }
     }
   }
 
-  db.deals.all_with_key(it => it.open_with, customer_id).keys().map(id => mark(db, id))
+  db.deals.all_with_key(it => it.customer, customer_id).keys().map(id => mark(db, id))
 }
 
 pub fn mark_open_deals(db: State) -> List<Mark> {
@@ -63,9 +65,11 @@ pub fn record_moves(edit db: State, edit tx: Tx, marks: [Mark], action: Str) {
   add_entries(edit db, edit tx, marks, action, only_moves: true)
 }
 
+spec fn Mark.has_moved(self, db: State) -> Bool { @is_open and @stage_id != db.stage(@deal_id)?.id }
+
 // If the deal had moved from this mark by `earlier`, then `db` has since gained an entry for that.
 spec fn Mark.is_recorded(self, earlier: State, db: State) -> Bool {
-  @stage_id == earlier.stage(@deal_id)?.id or any id: Text {
+  not @has_moved(earlier) or any id: Text {
     earlier.history.row((@deal_id, id)) is none
       and db.entry(@deal_id, id)?.move is some(move)
       and @leads_to(earlier, move)
@@ -78,27 +82,37 @@ spec fn Mark.leads_to(self, db: State, move: Move) -> Bool {
     and move.is_slip == (db.level(@deal_id, :current) < @level)
 }
 
+// Whether all that's new in the history is entries that this user made at this time.
+spec fn has_only_gained_entries(before: State, after: State, user_id: Str, now: Moment) -> Bool {
+  every key: (Text, Text) {
+    identical(after.history.row(key), before.history.row(key))
+      or (before.history.row(key) is none
+        and after.entry(key.0, key.1) is some(entry)
+        and entry.user_id == user_id
+        and entry.at == now)
+  }
+}
+
 fn add_entries(edit db: State, edit tx: Tx, marks: [Mark], action: Str, only_moves: Bool) {
+  claim tx.user_id == old tx.user_id and tx.now == old tx.now
+  claim has_only_gained_entries(old db, db, tx.user_id, tx.now)
+  claim every before in marks { before.is_recorded(old db, db) }
+  claim only_moves or every before in marks { state.has_new_entry(old db, db, before.deal_id) }
+
+  // Writing the history moves no deal.
+  claim every id: Text { db.level(id, :current) == (old db).level(id, :current) }
+
   moves = marks.map(before => move_since(db, before))
   for done, move in moves {
     invariant tx.user_id == old tx.user_id and tx.now == old tx.now
-    invariant every key: (Text, Text) {
-      identical(db.history.row(key), (old db).history.row(key))
-        or ((old db).history.row(key) is none
-          and db.entry(key.0, key.1) is some(entry)
-          and entry.user_id == tx.user_id
-          and entry.at == tx.now)
-    }
-
+    invariant has_only_gained_entries(old db, db, tx.user_id, tx.now)
     invariant every i in 0..done { marks[i].is_recorded(old db, db) }
+    invariant only_moves or every i in 0..done { state.has_new_entry(old db, db, marks[i].deal_id) }
 
     if move is not none or not only_moves {
       add_entry(edit db, edit tx, marks[done].deal_id, action, move)
     }
   }
-
-  // Writing the history moves no deal.
-  prove every id: Text { db.level(id, :current) == (old db).level(id, :current) }
 }
 
 // Adds an entry for something that can't move a deal's stage.
@@ -106,10 +120,12 @@ pub fn note(edit db: State, edit tx: Tx, deal_id: Str, action: Str) {
   add_entry(edit db, edit tx, deal_id, action, none)
 }
 
-// A deal hasn't moved if its stage was only renamed or renumbered.
+// A deal hasn't moved if it's closed, or if its stage was only renamed or renumbered.
 fn move_since(db: State, before: Mark) -> Move? {
-  claim (result is none) == (before.stage_id == db.stage(before.deal_id)?.id)
+  claim (result is not none) == before.has_moved(db)
   claim if result is some(move) { before.leads_to(db, move) }
+
+  if not before.is_open { return none }
 
   after = mark(db, before.deal_id)
   if after.stage_id == before.stage_id { return none }

@@ -83,7 +83,7 @@ test "a deal hasn't slipped just because an earlier stage was removed" {
   })
 }
 
-test "a deal hears nothing while it's closed, and reopens at the stage that it has by then" {
+test "a deal has no moves while it's closed, and reopens at the stage that it has by then" {
   play(() => {
     Scene { meg, ann, anvils, dana, .. } = set_scene()
     confirm(ann, anvils, dana, [0, 1])
@@ -92,9 +92,10 @@ test "a deal hears nothing while it's closed, and reopens at the stage that it h
     ann.send(Server.deals.reopen(seen_by(ann, anvils)))
     departed = copy ann.send(Server.dossier.of_deal(anvils)).contacts[0]
     ann.send(Server.contacts.mark_present(anvils, Seen.of(departed)))
-    expect history_lines(ann, anvils)[..3] == [
+    expect history_lines(ann, anvils)[..4] == [
       "Ann marked Dana as still there: up from Unconfirmed to Qualified",
       "Ann reopened the deal",
+      "Meg marked Dana as having left",
       "Ann closed the deal as lost",
     ]
   })
@@ -144,7 +145,11 @@ test "a win that races a departure either comes first, or is refused after the d
     expect (is_won or replies[0].contains("confirmed every fact")) and replies[1].status() == 200
 
     lines = history_lines(ann, anvils)
-    slip = "Meg marked Dana as having left: down from Committed to Unconfirmed"
-    expect lines.size == 10 and lines[0] == if is_won { "Ann closed the deal as won" } else { slip }
+    departure = "Meg marked Dana as having left"
+    if is_won {
+      expect lines.size == 11 and lines[..2] == [departure, "Ann closed the deal as won"]
+    } else {
+      expect lines.size == 10 and lines[0] == "{departure}: down from Committed to Unconfirmed"
+    }
   })
 }

@@ -20,7 +20,11 @@ pub spec fn is_any_move_recorded(before: State, after: State, deal_id: Str) -> B
 // gets an entry when one of them is renamed, leaves or comes back.
 spec fn is_any_buyer_change_recorded(before: State, after: State, deal_id: Str) -> Bool {
   deal = before.deal(deal_id) else return true
-  not have_buyers_changed(before, after, deal.customer_id) or any id: Text {
+  not have_buyers_changed(before, after, deal.customer_id) or has_new_entry(before, after, deal_id)
+}
+
+pub spec fn has_new_entry(before: State, after: State, deal_id: Str) -> Bool {
+  any id: Text {
     before.history.row((deal_id, id)) is none and after.entry(deal_id, id) is not none
   }
 }

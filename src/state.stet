@@ -49,6 +49,7 @@ pub data Deal { customer_id: Text, title: Name, value: Dollars, status: Status =
 
 pub data DealIndexes {
   rep: store.Index<Text>,
+  customer: store.Index<Text>,
   rep_and_customer: store.Index<(Text, Text)>,
   open_with: store.Index<Text>,  // the customer, while the deal is open
 }
@@ -57,6 +58,7 @@ pub DealIndexes is store.Indexes<Text, Private<Deal>> {
   fn add_keys(edit self, _id: Text, stored: Private<Deal>) {
     Deal { customer_id, status, .. } = stored.read_for_index(@rep_and_customer)
     @rep.add(stored.owner)
+    @customer.add(customer_id)
     @rep_and_customer.add((stored.owner, customer_id))
     if status is :open { @open_with.add(customer_id) }
   }

@@ -69,10 +69,6 @@ fn Model.present(self, deal: Deal) -> List<Text> {
   @customers[deal.customer].buyers.filter(it => not it.has_left).map(it => it.name)
 }
 
-fn Model.departed(self, deal: Deal) -> List<Buyer> {
-  @customers[deal.customer].buyers.filter(it => it.has_left)
-}
-
 fn Deal.lacks(self, stage: Stage, witnesses: [Text]) -> List<Fact> {
   stage.facts.filter(fact => {
     not @words.any(word => word.fact.number == fact.number and witnesses.has(word.buyer))
@@ -236,17 +232,16 @@ fn Model.change_stage(edit self, index: Int, change: StageStep) {
 fn Model.news(self, before: Model, index: Int) -> Text? {
   deal = @deals[index]
   earlier = before.deals.get(index) else return ""
-  if earlier.status != "open" {
-    return if deal == earlier { none } else { "" }
-  }
-
   (from, to) = (before.level(earlier, before.present(earlier)), @level(deal, @present(deal)))
   (left, reached) = (before.playbook.get(from - 1), @playbook.get(to - 1))
-  if left?.number != reached?.number {
+  if earlier.status == "open" and left?.number != reached?.number {
     return describe_move(left?.name else "Unconfirmed", reached?.name else "Unconfirmed", to < from)
   }
 
-  if deal == earlier and @departed(deal) == before.departed(earlier) { none } else { "" }
+  // A new contact isn't news, but any other change to the customer is.
+  (was, now) = (before.customers[deal.customer], @customers[deal.customer])
+  is_same_customer = now.name == was.name and now.buyers[..was.buyers.size] == was.buyers
+  if deal == earlier and is_same_customer { none } else { "" }
 }
 
 pub fn describe_move(from: Str, to: Str, is_slip: Bool) -> Text {
