@@ -67,6 +67,13 @@ export mutation update(
   id: Text,
   change: Edit<Profile>,
 ) -> Profile {
+  // Correcting a name or a job neither brings anyone back nor has them leave.
+  claim every customer_id: Text {
+    every contact_id: Text {
+      db.is_current(customer_id, contact_id) == (old db).is_current(customer_id, contact_id)
+    }
+  }
+
   file = access.deal(db, user, deal_id, :keep_contacts)
   contact = find(db, file, id)
   profile = change.over(contact.profile)

@@ -17,6 +17,7 @@ pub type DealStep =
   | withdraw(word: Pick)
   | mark_left_or_back(buyer: Pick)
   | add_contact
+  | rename_contact(buyer: Pick)
   | rename_customer
   | raise_value
   | hand_to(Person)
@@ -43,9 +44,9 @@ pub type Step =
 // A name or a text changes, but a number doesn't.
 pub data Fact { number: Int, text: Text }
 pub data Stage { number: Int, name: Text, facts: List<Fact> }
-pub data Buyer { name: Text, has_left: Bool = false }
+pub data Buyer { number: Int, name: Text, has_left: Bool = false }
 pub data Customer { name: Text, buyers: List<Buyer> = [] }
-pub data Word { buyer: Text, fact: Fact }
+pub data Word { buyer: Int, fact: Fact }
 
 pub data Deal {
   rep: Person,
@@ -65,17 +66,22 @@ pub data Model {
 
 // ## Where a deal stands
 
-fn Model.present(self, deal: Deal) -> List<Text> {
-  @customers[deal.customer].buyers.filter(it => not it.has_left).map(it => it.name)
+fn Model.present(self, deal: Deal) -> List<Int> {
+  @customers[deal.customer].buyers.filter(it => not it.has_left).map(it => it.number)
 }
 
-fn Deal.lacks(self, stage: Stage, witnesses: [Text]) -> List<Fact> {
+pub fn Model.buyer_name(self, deal: Deal, number: Int) -> Text {
+  @customers[deal.customer].buyers.first_where(it => it.number == number)?.name
+    else panic("a buyer is never removed")
+}
+
+fn Deal.lacks(self, stage: Stage, witnesses: [Int]) -> List<Fact> {
   stage.facts.filter(fact => {
     not @words.any(word => word.fact.number == fact.number and witnesses.has(word.buyer))
   })
 }
 
-fn Model.level(self, deal: Deal, witnesses: [Text]) -> Int {
+fn Model.level(self, deal: Deal, witnesses: [Int]) -> Int {
   var reached = 0
   while reached < @playbook.size and deal.lacks(@playbook[reached], witnesses).is_empty() {
     reached += 1
@@ -98,7 +104,7 @@ pub fn Model.shown(self, deal: Deal) -> Shown {
   (customer, present) = (@customers[deal.customer], @present(deal))
   level = @level(deal, present)
 
-  var key_contact: Text? = none, worst = (level, 0)
+  var key_contact: Int? = none, worst = (level, 0)
   for leaver in present {
     others = present.filter(it => it != leaver)
     harm = (@level(deal, others), -@playbook.sum(stage => Int(deal.lacks(stage, others).size)))
@@ -109,8 +115,8 @@ pub fn Model.shown(self, deal: Deal) -> Shown {
     heading: "{customer.name}, ${deal.value}, {deal.rep.name}, {deal.status}",
     level,
     missing: @playbook.get(level).map(next => deal.lacks(next, present).map(it => it.text)) else [],
-    level_had_nobody_left: @level(deal, customer.buyers.map(it => it.name)),
-    key_contact,
+    level_had_nobody_left: @level(deal, customer.buyers.map(it => it.number)),
+    key_contact: key_contact.map(number => @buyer_name(deal, number)),
     level_without_key_contact: worst.0,
   }
 }
@@ -163,14 +169,14 @@ pub fn Model.take_step(edit self, step: Step) -> Bool {
 
 fn Model.word(self, deal: Deal, buyer: Pick, fact: Pick) -> Word {
   (buyers, facts) = (@customers[deal.customer].buyers, @playbook.flat_map(it => it.facts))
-  Word { buyer: buyers[picked(buyers, buyer)].name, fact: facts[picked(facts, fact)] }
+  Word { buyer: buyers[picked(buyers, buyer)].number, fact: facts[picked(facts, fact)] }
 }
 
 fn Model.allows(self, who: Person, deal: Deal, change: DealStep) -> Bool {
   if who != deal.rep and who != :meg { return false }
 
   match change {
-    :mark_left_or_back(_) | :add_contact => true
+    :mark_left_or_back(_) | :add_contact | :rename_contact(_) => true
     :reopen => deal.status != "open"
     _ if deal.status != "open" => false
     :confirm(buyer, fact) => {
@@ -196,7 +202,8 @@ fn Model.change_deal(edit self, index: Int, change: DealStep) {
       edit buyer = customer.buyers[picked(customer.buyers, pick)]
       buyer.has_left = not buyer.has_left
     }
-    :add_contact => customer.buyers.push(Buyer { name: @new_name() })
+    :add_contact => customer.buyers.push(Buyer { number: @step_count, name: @new_name() })
+    :rename_contact(pick) => customer.buyers[picked(customer.buyers, pick)].name = @new_name()
     :rename_customer => customer.name = @new_name()
     :raise_value => deal.value += 1
     :hand_to(rep) => deal.rep = rep

@@ -3,7 +3,7 @@
 import calls { Edit, Seen }
 import server/scenarios { TestClient }
 import ../confirmations { confirming, leaving }
-import ../contacts { add_contact }
+import ../contacts { Profile, add_contact }
 import ../customers
 import ../deals { Details }
 import ../dossier { Dossier }
@@ -98,6 +98,11 @@ fn Story.change_deal(self, client: TestClient, deal: Dossier, change: DealStep) 
       client.send(if contact.left_on is none { leaving(id, contact) } else { returning })
     }
     :add_contact => _ = add_contact(client, id, name)
+    :rename_contact(buyer) => {
+      contact = deal.contacts[picked(deal.contacts, buyer)]
+      renaming = Edit.of(contact.profile, Profile { ..contact.profile, name })
+      _ = client.send(Server.contacts.update(id, contact.id, renaming))
+    }
     :rename_customer =>
       _ = client.send(Server.customers.rename(id, Edit.of(heading.customer, name)))
     :raise_value => {
@@ -140,7 +145,7 @@ fn Story.expect_agreement(self) {
     Dossier { summary, confirmations, history, .. } = @dossier(index)
     expect shown(summary) == @model.shown(deal)
     expect confirmations.map(it => "{it.contact.profile.name}: {it.wording}")
-      == deal.words.map(it => "{it.buyer}: {it.fact.text}")
+      == deal.words.map(it => "{@model.buyer_name(deal, it.buyer)}: {it.fact.text}")
     expect history.reversed().map(entry_line) == deal.history
   }
 }
@@ -193,6 +198,7 @@ test "whatever a team does, the server agrees with the model" (rounds: Rounds) {
 const full_story: List<Step> = [
   :on_deal(:its_rep, 0, :win),
   :on_deal(:its_rep, 1, :mark_left_or_back(0)),
+  :on_deal(:its_rep, 1, :rename_contact(0)),
   :on_stage(:meg, 2, :move_before(0)),
   :on_deal(:named(:meg), 0, :reopen),
   :on_deal(:named(:meg), 0, :hand_to(:bo)),
