@@ -34,7 +34,7 @@ pub fn level(playbook: [Stage], evidence: Evidence) -> Size {
 }
 
 pub fn level_name(playbook: [Stage], reached: Size) -> Text {
-  if playbook.get(reached - 1) is some(stage) { stage.name } else { "Unconfirmed" }
+  if reached == 0 { "Unconfirmed" } else { playbook[reached - 1].name }
 }
 
 pub fn is_at_last_stage(playbook: [Stage], evidence: Evidence) -> Bool {

@@ -47,7 +47,9 @@ pub fn DealFile.evidence(self, db: State) -> Evidence {
 }
 
 pub fn DealFile.history(self, db: State) -> List<Entry> {
-  db.history.all().under(@id).values().filter_map(stored => copy stored.read(@reader))
+  db.history.all().under(@id).values().map(stored => {
+    copy (stored.read(@reader) else panic("an entry's owner is the deal it's under"))
+  })
 }
 
 pub fn visible_deals(db: State, user: User) -> List<DealFile> {

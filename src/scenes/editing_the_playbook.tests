@@ -1,9 +1,12 @@
+import calls { Seen }
 import test_tabs { css }
 import server/scenarios { becomes_true }
 import ../account { joined, signed_in }
 import ../confirmations { Scene, confirm, set_scene }
 import ../main { play }
+import ../playbook { stage_at }
 import ./confirming { stage_shown }
+import ./team { Team, set_up_team }
 
 with scenarios, test_tabs
 
@@ -48,5 +51,19 @@ test "a rep's open deal follows a new fact, its removal, and a new order of stag
     office.press("enter")
     expect office.texts(css("h2")) == ["Qualified", "Chosen", "Funded", "Committed"]
     expect becomes_true(15s, () => stage_shown(desk) == "Qualified")
+  })
+}
+
+test "a screen that's open follows when its deal's stage is removed" {
+  play(() => {
+    Team { meg, bo, rollout, .. } = set_up_team()
+    tab = bo.open_tab(each("/", "/risk", "/deals", "/deals/{rollout}"))
+    expect tab.is_visible("Committed")
+    meg.send(Server.playbook.remove_stage(Seen.of(stage_at(meg, 3))))
+    expect becomes_true(15s, () => {
+      tab.is_visible("Meg removed the stage Committed") or not tab.is_visible("Committed")
+    })
+
+    expect tab.is_visible("Branch rollout") and tab.is_visible("Chosen")
   })
 }
