@@ -27,7 +27,7 @@ For any saved data (src/evidence.stet says what its rows mean):
 
 - A deal's evidence is exactly its saved confirmations and its customer's current contacts. None is lost, and none is made up.
 - The stage that the server sends for a deal is the one that those give. So are the facts that it needs next, its stage had nobody left, and its fall without its key contact (src/pipeline.stet and src/dossier.stet).
-- When a contact is marked as gone, each of that customer's deals falls just as far as was worked out beforehand, and no other deal moves (src/contacts.stet).
+- When a contact is marked as gone, each of that customer's deals falls just as far as was worked out beforehand, and no other deal moves. Editing a contact's name or job changes nothing about who has left (src/contacts.stet).
 - The pipeline has all of a rep's own deals and no others, and a manager's has every deal. Nobody else is sent a deal's dossier. The compiler checks that only `access.find_deal`, the store's rules and `history.mark` can get the right to read a deal.
 
 For every change that the server can save (src/state.stet, src/rules.stet and src/moves.stet):
@@ -36,31 +36,36 @@ For every change that the server can save (src/state.stet, src/rules.stet and sr
 - A new confirmation names a current contact at that customer, and a fact in the playbook as it's then worded. It doesn't repeat that contact's word on that fact for that deal, and it's never edited.
 - A deal is won only from the last stage. It keeps its customer, and once it's closed, its title, value and rep stay as they are until it has been reopened.
 - Only a manager changes the playbook or hands a deal over, and never to themselves.
-- Only its rep or a manager changes a deal. Only a manager or a rep with a deal there renames a customer or changes its contacts. No deal, customer or contact is removed.
-- Each move of an open deal's stage gets an entry in its history, which says from where to where. Every new entry has the account that acted and the time, and none is edited or removed.
+- Only its rep or a manager changes a deal. Only a manager or a rep with a deal there renames a customer or changes its contacts, though any rep can open a deal there. No deal, customer or contact is removed.
+- Each move of an open deal's stage gets an entry in its history, which says from where to where.
+- Every deal, open or closed, gets an entry when its customer is renamed, or one of their contacts is renamed, leaves or comes back.
+- Every new entry has the account that acted and the time, and none is edited or removed.
 
-Those say what can't be saved. All of them are checked on each save too, apart from the one that a move gets an entry.
+Those say what can't be saved. All of them are checked on each save too, apart from the two that say when a deal gets an entry.
 
 ### Where the proofs stop
 
 - They end at what a query returns. Sending it, and all that the page does with it, is only tested.
 - They say nothing of a request that panics, which saves nothing.
 - They take the word of Stet's libraries for what the store does, and for who is signed in.
+- They're about accounts and rows, and not people. One person may have two accounts, or be listed under two names. NOTES.md begins with what that allows.
 - The rules about changes don't cover rows that another release saved.
 
 ## What's only checked at run time
 
 - Only a manager sets someone else's name.
-- No two customers have the same name.
+- Nobody is given a name that a colleague has.
+- No two customers' names differ only in case or outer spaces.
 
 ## What's only tested
 
-- The right people's changes do go through.
+- The right people's changes do go through, and save what was asked for.
 - The server agrees with two plain models on generated stories. One follows a single deal (src/pipeline.tests). In the other, a team shares a customer, changes the playbook, and hands over, closes and reopens deals (src/stories/).
 - A deal is listed only once, with the right names, value and status. Its dossier lists the right contacts, confirmations and entries.
 - No reply tells a rep what's been confirmed in another rep's deal, or shows them the contacts of a customer that they have no deal with.
 - How an entry is worded, and that none tells of a move that didn't happen.
-- Which days and names are accepted, and who wins a tie for key contact.
+- Which days and names are accepted, which names count as the same, and who wins a tie for key contact.
+- A key contact is found promptly among 50,000 people.
 - Out-of-date screens, two people acting at once, lost replies, crashes and restarts.
 - The page, whose figures are compared with ones worked out by hand in src/scenes/.
 - The built server, and a manager's pages, with 1,000 deals. The tests check the figures and not the speed. Measured by hand, the server lists them in 0.04 s. In Chromium with no GPU, the board first draws in about 2 s, and Risk and Deals in under half a second. The board draws every card, and more deals haven't been tried.
