@@ -115,6 +115,11 @@ export mutation mark_left(
     }
   }
 
+  // The store's rule about moves needs this spelled out.
+  claim every id: Text {
+    if succeeds { state.is_any_move_recorded(old db, db, id) }
+  }
+
   file = access.deal(db, user, deal_id, :keep_contacts)
   contact = find(db, file, seen.value.id)
   name = contact.profile.name
@@ -163,6 +168,10 @@ fn save(edit db: State, edit tx: Tx, file: DealFile, contact: Contact) {
     // Nothing moves here unless a new id has been used before, which a proof can't rule out.
     none => history.record_moves(edit db, edit tx, before, "saved the contact {name}")
   }
+
+  // This customer's deals were all marked, and no other deal has been touched.
+  proof state.untouched_deals_stay(old db, db)
+  prove every id: Text { state.is_any_move_recorded(old db, db, id) }
 }
 
 // A new name is news too, since it changes whose word each of their confirmations seems to be.

@@ -55,7 +55,7 @@ spec fn is_untouched(before: State, after: State, deal_id: Str) -> Bool {
 }
 
 // Nothing moves a deal but the playbook, its own confirmations and its own customer's contacts.
-proof fn untouched_deals_stay(before: State, after: State) {
+pub proof fn untouched_deals_stay(before: State, after: State) {
   claim every id: Text {
     if is_untouched(before, after, id) { before.level(id, :current) == after.level(id, :current) }
   }
