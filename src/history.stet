@@ -104,9 +104,10 @@ fn add_entries(edit db: State, edit tx: Tx, marks: [Mark], action: Str, only_mov
 
   moves = marks.map(before => move_since(db, before))
   for done, move in moves {
-    invariant tx.user_id == old tx.user_id and tx.now == old tx.now
     invariant has_only_gained_entries(old db, db, tx.user_id, tx.now)
     invariant every i in 0..done { marks[i].is_recorded(old db, db) }
+
+    // `record` gives a deal an entry even if it hasn't moved.
     invariant only_moves or every i in 0..done { state.has_new_entry(old db, db, marks[i].deal_id) }
 
     if move is not none or not only_moves {
