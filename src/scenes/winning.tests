@@ -1,0 +1,67 @@
+import calls { Seen }
+import test_tabs
+import server/scenarios
+import ../account { signed_in }
+import ../confirmations { confirm, leaving }
+import ../contacts
+import ../deals { seen_by, summary_of }
+import ../dossier
+import ../main { play }
+import ../people { id_of }
+import ./confirming { stage_shown }
+import ./northwind { Northwind, all_facts, set_up_northwind }
+
+with scenarios, test_tabs
+
+test "a manager who brings a buyer back can't win the deal, but its rep can" {
+  play(() => {
+    Northwind { meg, ann, fleet, dana, .. } = set_up_northwind()
+    confirm(ann, fleet, dana, all_facts)
+    ann.send(leaving(fleet, dana))
+    departed = copy meg.send(Server.dossier.of_deal(fleet)).contacts[0]
+    meg.send(Server.contacts.mark_present(fleet, Seen.of(departed)))
+
+    before = ann.send(Server.dossier.of_deal(fleet))
+    for boss in [copy meg, signed_in("admin")] {
+      expect boss.send(Server.deals.close(seen_by(boss, fleet), :won)) fails e
+        and e.message == "Only the deal's rep can close it as won."
+      office = boss.open_tab("/deals/{fleet}")
+      expect stage_shown(office) == "Committed" and not office.is_visible("Close as won")
+    }
+
+    expect ann.send(Server.dossier.of_deal(fleet)) == before
+
+    desk = ann.open_tab("/deals/{fleet}")
+    desk.click("Close as won")
+    desk.click("Close it")
+    expect desk.is_visible("This deal was won.")
+
+    meg.send(Server.deals.reopen(seen_by(meg, fleet)))
+    meg.send(Server.deals.close(seen_by(meg, fleet), :lost))
+    expect summary_of(ann, fleet).heading.status is :lost
+  })
+}
+
+test "the right to win a deal goes with it when it's handed over" {
+  play(() => {
+    Northwind { meg, ann, bo, fleet, dana, .. } = set_up_northwind()
+    confirm(ann, fleet, dana, all_facts)
+    from_old_screen = Server.deals.close(seen_by(ann, fleet), :won)
+    meg.send(Server.deals.hand_over(seen_by(meg, fleet), id_of(meg, "Bo")))
+    expect ann.send(from_old_screen) fails e and e.kind is :not_found
+    bo.send(Server.deals.close(seen_by(bo, fleet), :won))
+    expect summary_of(bo, fleet).heading.status is :won
+  })
+}
+
+test "a manager can win a deal of their own" {
+  play(() => {
+    Northwind { meg, dana, .. } = set_up_northwind()
+    depots = meg.send(Server.deals.open("Northwind", "Depots", 1))
+    confirm(meg, depots, dana, all_facts)
+    tab = meg.open_tab("/deals/{depots}")
+    tab.click("Close as won")
+    tab.click("Close it")
+    expect tab.is_visible("This deal was won.")
+  })
+}
