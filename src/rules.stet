@@ -66,10 +66,19 @@ fn closed_deals_only_reopen(before: State, after: State) -> Bool {
   })
 }
 
+fn is_win(old_row: Private<Deal>?, new_row: Private<Deal>?) -> Bool {
+  deal_in(new_row)?.status == :won and deal_in(old_row)?.status != :won
+}
+
+fn only_reps_win(before: State, after: State, user_id: Str) -> Bool {
+  after.deals.all_changes(before.deals, (_, old_row, new_row) => {
+    not is_win(old_row, new_row) or (old_row?.owner == user_id and new_row?.owner == user_id)
+  })
+}
+
 fn wins_are_earned(before: State, after: State) -> Bool {
   after.deals.all_changes(before.deals, (id, old_row, new_row) => {
-    is_win = deal_in(new_row)?.status == :won and deal_in(old_row)?.status != :won
-    not is_win or may_be_won(after, id)
+    not is_win(old_row, new_row) or may_be_won(after, id)
   })
 }
 

@@ -165,6 +165,10 @@ pub State is saved_state.Stored {
       tx.keeps_rule("a deal is won only from the last stage", wins_are_earned(before, after))
     proved require kept_wins
 
+    kept_winners =
+      tx.keeps_rule("only its rep closes a deal as won", only_reps_win(before, after, tx.user_id))
+    proved require kept_winners
+
     kept_confirmers = tx.keeps_rule(
       "only an open deal's rep changes its confirmations",
       only_reps_confirm(before, after, tx.user_id),

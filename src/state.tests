@@ -178,7 +178,7 @@ test "a deal is won only from the last stage" {
   expect broken_by("ann", db => db.deals.put("anvils", Private("ann", won))) == rule
 
   fact_id = each("need", "budget")
-  broken = broken_by("meg", manager, db => {
+  broken = broken_by("ann", manager, db => {
     db.playbook = [stage_needing(fact_id)]
     db.deals.put("anvils", Private("ann", won))
   })
@@ -186,8 +186,20 @@ test "a deal is won only from the last stage" {
   expect if fact_id == "need" { broken is none } else { broken == rule }
 }
 
+test "only its rep closes a deal as won, whatever anyone's role" {
+  user_id = each("ann", "meg")
+  rep_id = each("ann", "bo")
+  broken = broken_by(user_id, each(manager, Role.admin.rank()), db => {
+    db.playbook = [stage_needing("need")]
+    db.deals.put("anvils", Private(rep_id, Deal { ..anvils, status: :won }))
+  })
+
+  is_own_win = user_id == "ann" and rep_id == "ann"
+  expect if is_own_win { broken is none } else { broken == "only its rep closes a deal as won" }
+}
+
 test "no deal is won while there are no stages" {
-  broken = broken_by("meg", manager, db => {
+  broken = broken_by("ann", manager, db => {
     db.playbook.clear()
     db.deals.put("anvils", Private("ann", Deal { ..anvils, status: :won }))
   })
