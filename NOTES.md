@@ -26,7 +26,7 @@ Each of these lets someone on the team do harm.
 3. Every stage requires at least one fact, so a deal gets nowhere without a buyer's word.
 4. A departure never moves a deal forward, and a confirmation never moves it back.
 5. The fall that's shown for a contact is the fall that happens when they leave, and nobody's is greater than the key contact's.
-6. A deal can be closed as won only while it's at the last stage.
+6. Nobody but its rep closes a deal as won, and only while it's at the last stage.
 
 ### Confirmations
 7. Only the deal's rep can add or withdraw a confirmation, and only while the deal is open.
@@ -43,8 +43,8 @@ Each of these lets someone on the team do harm.
 |-|-|-|-|
 | Read the playbook, and customers' names | Yes | Yes | Yes |
 | Open a deal, and so be its rep | Yes | Yes | Yes |
-| See, edit, close and reopen a deal | Their own | All | All |
-| Add or withdraw a confirmation | On their own deals | On their own deals | On their own deals |
+| See or edit a deal, close it as lost, or reopen it | Their own | All | All |
+| Add or withdraw a confirmation, or close a deal as won | On their own deals | On their own deals | On their own deals |
 | Add contacts, and mark who has left | At their customers | Anywhere | Anywhere |
 | Change the playbook, hand deals over, invite and disable reps | No | Yes | Yes |
 | Give roles | No | No | Yes |

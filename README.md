@@ -34,7 +34,7 @@ For every change that the server can save (src/state.stet, src/rules.stet and sr
 
 - Only a deal's rep adds or withdraws its confirmations, and only while it's open.
 - A new confirmation names a current contact at that customer, and a fact in the playbook as it's then worded. It doesn't repeat that contact's word on that fact for that deal, and it's never edited.
-- A deal is won only from the last stage. It keeps its customer, and once it's closed, its title, value and rep stay as they are until it has been reopened.
+- A deal is closed as won only by its rep, and only from the last stage. It keeps its customer, and once it's closed, its title, value and rep stay as they are until it has been reopened.
 - Only a manager changes the playbook or hands a deal over, and never to themselves.
 - Only its rep or a manager changes a deal. Only a manager or a rep with a deal there renames a customer or changes its contacts, though any rep can open a deal there. No deal, customer or contact is removed.
 - Each move of an open deal's stage gets an entry in its history, which says from where to where.

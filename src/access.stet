@@ -69,13 +69,13 @@ pub fn visible_deals(db: State, user: User) -> List<DealFile> {
   ids.filter_map(id => find_deal(db, user, id))
 }
 
-pub type DealAction = read | keep_contacts | change | confirm | reopen | hand_over
+pub type DealAction = read | keep_contacts | change | confirm | win | reopen | hand_over
 
 // Returns why `user` may not do `action` to a deal that they can see, or none if they may. The
 // page is sent these answers, so it offers only what the server would allow.
 pub fn deal_refusal(user: User, file: DealFile, action: DealAction) -> Str? {
-  // No role lets someone speak for another rep's buyers.
-  claim if action is :confirm and file.rep_id != user.id { result is not none }
+  // No role lets someone speak for another rep's buyers, or say that they've bought.
+  claim if action is :confirm | :win and file.rep_id != user.id { result is not none }
 
   deal_rules(
     action,
@@ -87,13 +87,14 @@ pub fn deal_refusal(user: User, file: DealFile, action: DealAction) -> Str? {
 
 // The first row that matches wins.
 table deal_rules(action: DealAction, is_rep: Bool, manages: Bool, is_open: Bool) -> Str? {
-  :read or :keep_contacts           | _     | _     | _     => none
-  :confirm                          | false | _     | _     => "Only the deal's rep can add or withdraw its confirmations."
-  :hand_over                        | _     | false | _     => "Only a manager can hand a deal over."
-  :reopen                           | _     | _     | true  => "This deal is already open."
-  :reopen                           | _     | _     | false => none
-  _                                 | _     | _     | false => "This deal has been closed. Reopen it first."
-  :change or :confirm or :hand_over | _     | _     | true  => none
+  :read or :keep_contacts                   | _     | _     | _     => none
+  :confirm                                  | false | _     | _     => "Only the deal's rep can add or withdraw its confirmations."
+  :win                                      | false | _     | _     => "Only the deal's rep can close it as won."
+  :hand_over                                | _     | false | _     => "Only a manager can hand a deal over."
+  :reopen                                   | _     | _     | true  => "This deal is already open."
+  :reopen                                   | _     | _     | false => none
+  _                                         | _     | _     | false => "This deal has been closed. Reopen it first."
+  :change or :confirm or :win or :hand_over | _     | _     | true  => none
 }
 
 // Returns the deal if `user` may do `action` to it. Otherwise the page shows why they may not.

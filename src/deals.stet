@@ -80,7 +80,7 @@ export mutation close(
   seen: Seen<Heading>,
   outcome: Outcome,
 ) {
-  file = access.deal(db, user, seen.value.id, :change)
+  file = access.deal(db, user, seen.value.id, if outcome is :won { :win } else { :change })
   seen.check_unchanged(heading(db, file))
   evidence = file.evidence(db)
   if outcome is :won and not standing.is_at_last_stage(db.playbook, evidence) {

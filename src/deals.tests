@@ -52,11 +52,11 @@ test "a deal that has slipped can't be won from a screen that still shows the la
     Scene { meg, ann, anvils, dana, eli } = set_scene()
     confirm(ann, anvils, eli, [0, 1, 2, 3, 4, 5, 6])
     confirm(ann, anvils, dana, [7])
-    winning = Server.deals.close(seen_by(meg, anvils), :won)
-    ann.send(leaving(anvils, dana))
-    expect meg.send(winning) fails e and e.message.contains("confirmed every fact")
+    winning = Server.deals.close(seen_by(ann, anvils), :won)
+    meg.send(leaving(anvils, dana))
+    expect ann.send(winning) fails e and e.message.contains("confirmed every fact")
     confirm(ann, anvils, eli, [7])
-    meg.send(winning)
+    ann.send(winning)
     expect summary_of(ann, anvils).heading.status is :won
   })
 }

@@ -30,6 +30,7 @@ pub data Dossier {
   history: List<Entry>,  // newest first
   may_change: Bool,
   may_confirm: Bool,
+  may_win: Bool,  // once the deal is at the last stage
   may_hand_over: Bool,
 }
 
@@ -54,6 +55,7 @@ export query of_deal(user: User, db: State, id: Text) -> Dossier {
     history: history_of(db, file),
     may_change: access.deal_refusal(user, file, :change) is none,
     may_confirm: access.deal_refusal(user, file, :confirm) is none,
+    may_win: access.deal_refusal(user, file, :win) is none,
     may_hand_over: access.deal_refusal(user, file, :hand_over) is none,
   }
 }

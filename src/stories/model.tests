@@ -187,7 +187,8 @@ fn Model.allows(self, who: Person, deal: Deal, change: DealStep) -> Bool {
     }
     :withdraw(_) => who == deal.rep
     :hand_to(rep) => who is :meg and (rep != who or rep == deal.rep)
-    :win => who == deal.rep and @playbook.size > 0 and @level(deal, @present(deal)) == @playbook.size
+    :win =>
+      who == deal.rep and @playbook.size > 0 and @level(deal, @present(deal)) == @playbook.size
     :rename_customer | :raise_value | :lose => true
   }
 }

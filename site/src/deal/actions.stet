@@ -32,7 +32,7 @@ pub view DealActions(deal: Dossier) {
   }
 
   if deal.may_change {
-    if standing.is_at_last_stage(deal.playbook, deal.evidence) {
+    if deal.may_win and standing.is_at_last_stage(deal.playbook, deal.evidence) {
       <button class="primary" on.click={await close_as(:won)}>
         <Icon name={icons.trophy}/>"Close as won"
       </button>
