@@ -54,7 +54,7 @@ A visitor sees only the sign-in form.
 ### Deals and their history
 14. A deal keeps its customer. A closed deal's title, value and rep don't change until it's reopened.
 15. Each move of an open deal's stage gets an entry in its history. Every deal, open or closed, gets one when its customer is renamed, or one of their contacts is renamed, leaves or comes back.
-16. An entry says who really acted and when, and is never rewritten. Nobody is given a name that a colleague has.
+16. An entry says who really acted and when, and is never rewritten. It shows that account's email address beside its name, even if the account is now disabled. Nobody is given a name that a colleague has.
 
 ## Other rules
 - People join only by invitation. An admin who is added by the settings is called Admin, or Admin 2 and so on if that's taken.
@@ -65,6 +65,7 @@ A visitor sees only the sign-in form.
 - No two contacts at a customer have the same name, and a contact is never deleted.
 - A day has come once it has begun in any time zone. Days before 2000 are refused as typing mistakes.
 - A deal hasn't moved if its stage was only renamed or renumbered. A closed deal's history records no moves, even when it's reopened.
+- A handover's entry gives the new rep's address too, unless an earlier release saved it. Reps see addresses only in the histories that they may read.
 - A deal's history doesn't tell of a change to its title, or to a contact's job.
 - A customer is renamed from one of its open deals.
 - A deal is never deleted. A closed one can be reopened, at whatever stage its confirmations then give.

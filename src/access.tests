@@ -1,8 +1,8 @@
 import calls { Edit }
 import server/access_test { Customer }
-import server/scenarios { TestClient, anonymous }
+import server/scenarios { TestClient, anonymous, as_user, checkpoint }
 import server/two_worlds
-import ./account { joined, signed_in }
+import ./account { email_of, joined, mailed_code, signed_in }
 import ./main { play }
 import ./people { invited }
 import ./confirmations { Scene, confirm, confirming, fact_at, leaving, set_scene }
@@ -10,6 +10,7 @@ import ./contacts { Contact, Profile, add_contact }
 import ./customers
 import ./deals { seen_by }
 import ./playbook { stage_at }
+import ./reset
 
 // This fails if a user can see or change what's another's, or use what's only for staff. It finds
 // each export by itself. What the whole team shares is listed here.
@@ -25,7 +26,7 @@ test "each route keeps users apart" with scenarios {
 // The test above lets a `:shared` route send anything. This one plays a scene twice, changing only
 // a secret, and fails if any route then sends an outsider something different. Copy it for each
 // thing that your app hides, such as a private title or a bid.
-test "only staff can tell what a member's email address is" with scenarios {
+test "only staff can tell what an invited member's email address is" with scenarios {
   set_time_limit(5m)
   two_worlds.run(play, worlds => {
     (admin, (bo, _)) = (signed_in("admin"), invited("bo"))
@@ -36,6 +37,33 @@ test "only staff can tell what a member's email address is" with scenarios {
       () => admin.post_call(Server.people.invite("Ann", "amy@example.com", :rep)),
     )
   })
+}
+
+test "a rep can't tell the address of someone who is only in other reps' histories" with scenarios {
+  set_time_limit(5m)
+  two_worlds.run(
+    play,
+    worlds => {
+      (admin, bo, since) = (signed_in("admin"), joined("Bo"), checkpoint())
+      _ = bo.send(Server.deals.open("Acme", "Rockets", 1))
+      _ = worlds.secretly_either(
+        owner: admin,
+        outsiders: [bo, anonymous()],
+        () => admin.post_call(Server.people.invite("Ann", "ann@example.com", :rep)),
+        () => admin.post_call(Server.people.invite("Ann", "amy@example.com", :rep)),
+      )
+
+      is_ann = admin.send(Server.people.list()).any(it => it.email == "ann@example.com")
+      login = if is_ann { "ann" } else { "amy" }
+      anonymous().send(Server.reset.set_password(mailed_code(login, since), "a-password"))
+
+      // The test's random numbers follow its client's name, so that's the same in both worlds.
+      signing_in = Server.account.sign_in(email_of(login), "a-password")
+      ann = as_user("Ann").with_login(anonymous().post_call(signing_in))
+      _ = add_contact(ann, ann.send(Server.deals.open("Acme", "Anvils", 1)), "Dana")
+    },
+    except: ["POST /_calls/account/sign_in"],  // Bo would be sending Ann's own password.
+  )
 }
 
 // Bo sells to the same customer, and so shares its contacts, which is as close as a rep can get.

@@ -1,6 +1,7 @@
 // Signing in, and a user's own account. People join by invitation, in people.stet.
 import calls { Edit }
 import server/backend { Password, Session, User }
+import server/members { Members }
 import ./naming
 import ./roles { Role }
 import ./state { database, State }
@@ -9,12 +10,17 @@ pub type UserName = state.Name
 
 pub fn name_of(db: State, user_id: Str) -> Text { db.names.get(user_id) else "" }
 
+// Anyone can take a name that looks like a colleague's, but nobody can change their address.
+pub fn address_of(accounts: Members, user_id: Str) -> Text {
+  accounts.get(user_id)?.name else panic("only an unused invitation is ever removed")
+}
+
 pub fn is_anothers_name(db: State, user_id: Str, name: Str) -> Bool {
   key = naming.key(name)
   db.names.all().to_list().any(((id, other)) => id != user_id and naming.key(other) == key)
 }
 
-// A deal's history shows people only by name, so two with one name could pass for each other.
+// Most screens show people only by name, so two with one name could pass for each other.
 pub fn set_name(edit db: State, user_id: Str, name: UserName) {
   naming.check_is_readable(name)
   if is_anothers_name(db, user_id, name) {

@@ -121,6 +121,7 @@ export mutation hand_over(
   if not is_active { fail calls.invalid("Choose someone who can sign in.") }
 
   db.deals.put(file.id, Private(rep_id, file.deal))
-  history.note(edit db, edit tx, file.id, "handed the deal to {account.name_of(db, rep_id)}")
+  (name, address) = (account.name_of(db, rep_id), account.address_of(tx.members, rep_id))
+  history.note(edit db, edit tx, file.id, "handed the deal to {name} ({address})")
   proof state.no_deal_moves(old db, db)
 }

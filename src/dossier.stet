@@ -1,13 +1,14 @@
 // Everything about one deal.
 import time
-import server/backend { User }
+import server/backend { Request, User }
+import server/members { Members }
 import ../share/stages { Stage }
 import ../share/standing { Evidence }
 import ./access { DealFile }
 import ./account
 import ./contacts { Contact }
 import ./pipeline { Summary }
-import ./state { State }
+import ./state { database, State }
 
 pub data Confirmation {
   key id: Text,
@@ -19,7 +20,7 @@ pub data Confirmation {
 }
 
 pub data Move { from: Text, to: Text, is_slip: Bool }
-pub data Entry { at: Moment, user: Text, action: Text, move: Move? }
+pub data Entry { at: Moment, user: Text, address: Text, action: Text, move: Move? }
 
 pub data Dossier {
   summary: Summary,
@@ -34,7 +35,13 @@ pub data Dossier {
   may_hand_over: Bool,
 }
 
-export query of_deal(user: User, db: State, id: Text) -> Dossier {
+// The addresses are in the accounts, which a query that takes the State can't read.
+export query of_deal(request: Request, user: User, id: Text) -> Dossier {
+  accounts = database.members()
+  database.read(request, db => compile(db, accounts, user, id))
+}
+
+fn compile(db: State, accounts: Members, user: User, id: Str) -> Dossier {
   claim if succeeds { access.may_see(db, user, id) }
   claim if succeeds {
     result.summary.heading.id == id and result.summary.is_true_of(db)
@@ -52,7 +59,7 @@ export query of_deal(user: User, db: State, id: Text) -> Dossier {
     evidence: file.evidence(db),
     contacts: contacts.all_for(db, file),
     confirmations: confirmations_of(db, file),
-    history: history_of(db, file),
+    history: history_of(db, accounts, file),
     may_change: access.deal_refusal(user, file, :change) is none,
     may_confirm: access.deal_refusal(user, file, :confirm) is none,
     may_win: access.deal_refusal(user, file, :win) is none,
@@ -71,10 +78,11 @@ fn confirmations_of(db: State, file: DealFile) -> List<Confirmation> {
   })
 }
 
-fn history_of(db: State, file: DealFile) -> List<Entry> {
+fn history_of(db: State, accounts: Members, file: DealFile) -> List<Entry> {
   file.history(db).reversed().map(saved => Entry {
     at: saved.at,
     user: account.name_of(db, saved.user_id),
+    address: account.address_of(accounts, saved.user_id),
     action: saved.action,
     move: saved.move.map(move => Move { from: move.from, to: move.to, is_slip: move.is_slip }),
   })

@@ -83,3 +83,13 @@ test "an admin who is added at a later start gets a name of their own" with scen
     expect signed_in("bo").send(Server.account.my_name()) == "Admin 3"
   })
 }
+
+test "an account that has been used keeps its address, even once it's disabled" with scenarios {
+  play(() => {
+    ((_, bo_id), admin) = (invited("Bo"), signed_in("admin"))
+    admin.send(Server.people.set_disabled(bo_id, each(false, true)))
+    expect admin.send(Server.people.invite("Cy", email_of("Bo"), :rep)) fails e
+      and e.code == "taken"
+    expect admin.send(Server.people.withdraw(bo_id)) fails e and e.code == "in_use"
+  })
+}

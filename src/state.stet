@@ -77,7 +77,7 @@ pub data Move { from: Text, to: Text, is_slip: Bool }
 pub data Entry { at: Moment, user_id: Text, action: Text, move: Move? }
 
 pub type State {
-  // By user id. Show these to others, and not email addresses.
+  // By user id. Show these to others. A rep sees email addresses only in a history.
   pub names: store.Table<Text, Name> = store.Table(),
   pub playbook: List<Stage> = [],
   pub customers: store.Table<Text, Customer, store.InMemory, CustomerIndexes> = store.Table(),

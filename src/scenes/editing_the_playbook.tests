@@ -61,7 +61,8 @@ test "a screen that's open follows when its deal's stage is removed" {
     expect tab.is_visible("Committed")
     meg.send(Server.playbook.remove_stage(Seen.of(stage_at(meg, 3))))
     expect becomes_true(15s, () => {
-      tab.is_visible("Meg removed the stage Committed") or not tab.is_visible("Committed")
+      tab.is_visible("Meg (meg@example.com) removed the stage Committed")
+        or not tab.is_visible("Committed")
     })
 
     expect tab.is_visible("Branch rollout") and tab.is_visible("Chosen")

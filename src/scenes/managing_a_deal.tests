@@ -14,7 +14,7 @@ test "a rep reprices a fully confirmed deal, wins it and reopens it" {
     tab.click("Edit name or value")
     tab.type("Value in dollars", "199000")
     tab.click("Save")
-    expect tab.is_visible("Bo changed the value from $210,000 to $199,000")
+    expect tab.is_visible("Bo (bo@example.com) changed the value from $210,000 to $199,000")
 
     tab.click("Close as won")
     tab.click("Close it")
@@ -45,7 +45,8 @@ test "a deal that's handed over leaves its old rep's open screen" {
     expect office.texts(css("option")) == ["Choose someone", "Admin", "Bo"]
     office.type("New rep", "Bo")
     office.click("Hand over")
-    expect office.is_visible("Meg handed the deal to Bo") and stage_shown(office) == "Chosen"
+    expect office.is_visible("Meg (meg@example.com) handed the deal to Bo (bo@example.com)")
+    expect stage_shown(office) == "Chosen"
     expect becomes_true(15s, () => desk.has_text(css("main"), "belongs to another rep"))
   })
 }

@@ -26,7 +26,8 @@ test "a deal that has slipped shows which facts fell, who took them, and who it 
     expect tab.count(css(".fallen .says", text: "Says Ruth Alvarez, Feb 10, 2027 Has left")) == 3
     expect tab.texts(css(".weight")) == ["Leaving would cost 1 stage", "Left on Feb 20, 2027"]
 
-    expect tab.texts(css(".timeline p"))[0] == "Ann marked Ruth Alvarez as having left"
+    expect tab.texts(css(".timeline p"))[0]
+      == "Ann (ann@example.com) marked Ruth Alvarez as having left"
     tab.click("Show all 9 entries")
     expect tab.texts(css(".timeline .danger")) == ["Chosen → Qualified"]
     expect tab.texts(css(".timeline .success")) == ["Qualified → Chosen", "Unconfirmed → Qualified"]

@@ -160,12 +160,14 @@ pub fn Model.take_step(edit self, step: Step) -> Bool {
   }
 
   for index in 0..@deals.size {
-    if @news(before, index) is some(news) { @deals[index].history.push("{who.name}{news}") }
+    if @news(before, index) is some(news) { @deals[index].history.push("{signature(who)}{news}") }
   }
 
   @step_count += 1
   true
 }
+
+fn signature(who: Person) -> Text { "{who.name} ({who.name}@example.com)" }
 
 fn Model.word(self, deal: Deal, buyer: Pick, fact: Pick) -> Word {
   (buyers, facts) = (@customers[deal.customer].buyers, @playbook.flat_map(it => it.facts))
@@ -236,7 +238,7 @@ fn Model.change_stage(edit self, index: Int, change: StageStep) {
   }
 }
 
-// What follows the actor's name in the deal's new entry, or none if it doesn't get one.
+// What follows the signature in the deal's new entry, or none if it doesn't get one.
 fn Model.news(self, before: Model, index: Int) -> Text? {
   deal = @deals[index]
   earlier = before.deals.get(index) else return ""

@@ -163,8 +163,9 @@ fn shown(summary: Summary) -> Shown {
 }
 
 fn entry_line(entry: dossier.Entry) -> Text {
-  move = entry.move else return entry.user
-  entry.user + describe_move(move.from, move.to, move.is_slip)
+  signature: Text = "{entry.user} ({entry.address})"
+  move = entry.move else return signature
+  signature + describe_move(move.from, move.to, move.is_slip)
 }
 
 // If steps were drawn evenly, few would be on a deal, and most on the playbook would be refused.

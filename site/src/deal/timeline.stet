@@ -13,7 +13,11 @@ pub view Timeline(entries: List<Entry>) {
       for index, entry in entries if @shows_all or index < recent_count key index {
         <li>
           <div>
-            <p>"{entry.user} {entry.action}"</p>
+            <p>
+              <b>{entry.user}</b> " "
+              <span class="address">"({entry.address})"</span>
+              " {entry.action}"
+            </p>
             if entry.move is some(move) {
               <span class="badge" class.danger={move.is_slip} class.success={not move.is_slip}>
                 "{move.from} → {move.to}"
