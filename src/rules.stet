@@ -16,6 +16,18 @@ fn new_names_are_free(before: State, after: State) -> Bool {
   )
 }
 
+fn playbook_changes_are_recorded(before: State, after: State) -> Bool {
+  gained = after.playbook_history.size() - before.playbook_history.size()
+  gained == if after.playbook == before.playbook { 0 } else { 1 }
+}
+
+fn playbook_entries_are_signed(before: State, after: State, user_id: Str, now: Moment) -> Bool {
+  after.playbook_history.all_changes(before.playbook_history, (_, _, new_row) => {
+    entry = new_row else return true
+    entry.user_id == user_id and entry.at == now
+  })
+}
+
 fn State.sells_to(self, user_id: Str, customer_id: Str) -> Bool {
   @deals.count_by(it => it.rep_and_customer, (user_id, customer_id)) > 0
 }

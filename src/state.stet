@@ -76,10 +76,14 @@ pub data Confirmation {
 pub data Move { from: Text, to: Text, is_slip: Bool }
 pub data Entry { at: Moment, user_id: Text, action: Text, move: Move? }
 
+// The whole team reads these, so they say nothing of any deal.
+pub data PlaybookEntry { at: Moment, user_id: Text, action: Text }
+
 pub type State {
   // By user id. Show these to others. A rep sees email addresses only in a history.
   pub names: store.Table<Text, Name> = store.Table(),
   pub playbook: List<Stage> = [],
+  pub playbook_history: store.Table<Text, PlaybookEntry> = store.Table(),
   pub customers: store.Table<Text, Customer, store.InMemory, CustomerIndexes> = store.Table(),
   pub contacts: store.Table<(Text, Text), Contact> = store.Table(),  // by customer and id
 
@@ -116,7 +120,17 @@ pub State is saved_state.Stored {
   fn rules(before: State, after: State, edit tx: saved_state.Tx) {
     // A new table won't compile until it's listed here. The functions in rules.stet test
     // those that aren't named.
-    State { names, playbook, customers: _, contacts: _, deals, confirmations: _, history } = after
+    State {
+      names,
+      playbook,
+      playbook_history,
+      customers: _,
+      contacts: _,
+      deals,
+      confirmations: _,
+      history,
+    } = after
+
     by_manager = is_manager(tx.role)
 
     only_own_name = names.all_changes(before.names, (member_id, _, _) => member_id == tx.user_id)
@@ -128,6 +142,24 @@ pub State is saved_state.Stored {
       playbook == before.playbook or by_manager,
     )
     proved require kept_playbook
+
+    kept_playbook_history = tx.keeps_rule(
+      "the playbook's history is never rewritten",
+      playbook_history.all_old_rows(before.playbook_history, _ => false),
+    )
+    proved require kept_playbook_history
+
+    kept_playbook_entries = tx.keeps_rule(
+      "the playbook's history gains one entry if the playbook changes, and otherwise none",
+      playbook_changes_are_recorded(before, after),
+    )
+    proved require kept_playbook_entries
+
+    kept_playbook_authors = tx.keeps_rule(
+      "a new entry in the playbook's history says who really acted, and when",
+      playbook_entries_are_signed(before, after, tx.user_id, tx.now),
+    )
+    proved require kept_playbook_authors
 
     kept_customers = tx.keeps_rule(
       "only a manager or one of its reps renames a customer, and nobody removes one",

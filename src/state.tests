@@ -9,6 +9,7 @@ const anvils = Deal { customer_id: "acme", title: "Anvils", value: 500 }
 // works somewhere else. Dana has confirmed the open deal's need, but not its budget.
 fn sample_state() -> State {
   var sample = State { playbook: [stage_needing("need"), stage_needing("budget")] }
+  sample.playbook_history.insert("first", playbook_entry("meg"))
   sample.names.insert("meg", "Meg Ito")
   sample.customers.insert("acme", Customer { name: "Acme" })
   sample.deals.insert("anvils", Private("ann", anvils))
@@ -40,6 +41,15 @@ fn entry(action: Str, day: time.Date = march(1), deal_id: Str = "anvils") -> Pri
   Private(deal_id, Entry { at: day.start_of_day(), user_id: "ann", action, move: none })
 }
 
+fn playbook_entry(user_id: Str, day: time.Date = march(1)) -> PlaybookEntry {
+  PlaybookEntry { at: day.start_of_day(), user_id, action: "changed the stages" }
+}
+
+fn set_playbook(edit db: State, user_id: Str, playbook: [Stage]) {
+  db.playbook = playbook
+  db.playbook_history.put("second", playbook_entry(user_id))
+}
+
 // Returns the name of the first rule that `user_id` would break by making this edit. The tests
 // compare names, so that one rule can't cover for another that has been weakened.
 fn broken_by(user_id: Str, role: Int = 0, make_edit: fn(edit State)) -> Text? {
@@ -67,8 +77,48 @@ test "nobody is given a colleague's name" {
 test "only a manager changes the playbook" {
   rule = "only a manager changes the playbook"
   stage = stage_needing("date")
-  expect broken_by("ann", current => current.playbook.push(stage)) == rule
-  expect broken_by("meg", manager, current => current.playbook.push(stage)) is none
+  expect broken_by("ann", db => set_playbook(edit db, "ann", [stage])) == rule
+  expect broken_by("meg", manager, db => set_playbook(edit db, "meg", [stage])) is none
+}
+
+test "the playbook's history is never rewritten" {
+  rule = "the playbook's history is never rewritten"
+  reworded = PlaybookEntry { ..playbook_entry("meg"), action: "did nothing" }
+  expect broken_by("meg", manager, db => db.playbook_history.put("first", reworded)) == rule
+  expect broken_by("meg", manager, db => db.playbook_history.remove("first")) == rule
+}
+
+test "the playbook's history gains one entry if the playbook changes, and otherwise none" {
+  rule = "the playbook's history gains one entry if the playbook changes, and otherwise none"
+  change = each("none", "rename", "reword", "reorder", "add", "remove")
+  entry_count = each(0..=2)
+  broken = broken_by("meg", manager, db => {
+    match change {
+      "rename" => db.playbook[0].name = "HAS A NEED"
+      "reword" => db.playbook[0].facts[0].text = "A want"
+      "reorder" => db.playbook.reverse()
+      "add" => db.playbook.push(stage_needing("date"))
+      "remove" => db.playbook.truncate(1)
+      else => {}
+    }
+
+    for number in 0..entry_count {
+      db.playbook_history.put("new {number}", playbook_entry("meg"))
+    }
+  })
+
+  is_right = entry_count == if change == "none" { 0 } else { 1 }
+  expect if is_right { broken is none } else { broken == rule }
+}
+
+test "a new entry in the playbook's history says who really acted, and when" {
+  forged = each(playbook_entry("ann"), playbook_entry("meg", february(1)))
+  broken = broken_by("meg", manager, db => {
+    db.playbook.clear()
+    db.playbook_history.put("second", forged)
+  })
+
+  expect broken == "a new entry in the playbook's history says who really acted, and when"
 }
 
 test "only a manager or one of its reps renames a customer, and nobody removes one" {
@@ -179,7 +229,7 @@ test "a deal is won only from the last stage" {
 
   fact_id = each("need", "budget")
   broken = broken_by("ann", manager, db => {
-    db.playbook = [stage_needing(fact_id)]
+    set_playbook(edit db, "ann", [stage_needing(fact_id)])
     db.deals.put("anvils", Private("ann", won))
   })
 
@@ -190,7 +240,7 @@ test "only its rep closes a deal as won, whatever anyone's role" {
   user_id = each("ann", "meg")
   rep_id = each("ann", "bo")
   broken = broken_by(user_id, each(manager, Role.admin.rank()), db => {
-    db.playbook = [stage_needing("need")]
+    set_playbook(edit db, user_id, [stage_needing("need")])
     db.deals.put("anvils", Private(rep_id, Deal { ..anvils, status: :won }))
   })
 
@@ -200,7 +250,7 @@ test "only its rep closes a deal as won, whatever anyone's role" {
 
 test "no deal is won while there are no stages" {
   broken = broken_by("ann", manager, db => {
-    db.playbook.clear()
+    set_playbook(edit db, "ann", [])
     db.deals.put("anvils", Private("ann", Deal { ..anvils, status: :won }))
   })
 
