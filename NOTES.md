@@ -41,7 +41,7 @@ Each of these lets someone on the team do harm.
 
 | | Rep | Manager | Admin |
 |-|-|-|-|
-| Read the playbook, and customers' names | Yes | Yes | Yes |
+| Read the playbook, its history, and customers' names | Yes | Yes | Yes |
 | Open a deal, and so be its rep | Yes | Yes | Yes |
 | See or edit a deal, close it as lost, or reopen it | Their own | All | All |
 | Add or withdraw a confirmation, or close a deal as won | On their own deals | On their own deals | On their own deals |
@@ -51,15 +51,17 @@ Each of these lets someone on the team do harm.
 
 A visitor sees only the sign-in form.
 
-### Deals and their history
+### Deals and histories
 14. A deal keeps its customer. A closed deal's title, value and rep don't change until it's reopened.
 15. Each move of an open deal's stage gets an entry in its history. Every deal, open or closed, gets one when its customer is renamed, or one of their contacts is renamed, leaves or comes back.
 16. An entry says who really acted and when, and is never rewritten. It shows that account's email address beside its name, even if the account is now disabled. Nobody is given a name that a colleague has.
+17. Every change to the playbook gets exactly one entry in the playbook's own history, under rule 16, and nothing else gets one. The entry says nothing of any deal.
 
 ## Other rules
 - People join only by invitation. An admin who is added by the settings is called Admin, or Admin 2 and so on if that's taken.
 - A deal that has reached no stage is "Unconfirmed". No stage can be called that, "Won" or "Lost".
 - A playbook has up to ten stages, no two with the same name. A change to it applies to every open deal at once.
+- An entry in the playbook's history names the stage or fact, with both the old and new words for a renaming or a rewording. Even a change of case or spacing gets one. Changes that an earlier release saved have none.
 - A deal's value is in whole US dollars, up to a billion.
 - Two names are the same if they differ only in case, spacing or invisible characters, and a name can't consist of those alone. Customers with the same name are one customer. Look-alikes that an earlier release saved stay until they're renamed.
 - No two contacts at a customer have the same name, and a contact is never deleted.
@@ -69,4 +71,5 @@ A visitor sees only the sign-in form.
 - A deal's history doesn't tell of a change to its title, or to a contact's job.
 - A customer is renamed from one of its open deals.
 - A deal is never deleted. A closed one can be reopened, at whatever stage its confirmations then give.
+- A win's entry names the stage that it was won at, as it was then called, unless an earlier release saved it.
 - A won deal stays won if its contacts leave afterward.

@@ -19,6 +19,7 @@ test "each route keeps users apart" with scenarios {
   access_test.run(play_with_playbook, set_up_users, [
     :shared("/_calls/reset/*"),
     :shared("/_calls/playbook/list"),
+    :shared("/_calls/playbook/changes"),
     :shared("/_calls/customers/names"),
   ])
 }
@@ -115,7 +116,7 @@ fn set_up_users(name: Str) -> Customer {
     staff: [copy admin, copy clerk, copy leaver],  // They may see every user's data.
     staff_only: [
       "/_calls/people/*",
-      "/_calls/playbook/* except /_calls/playbook/list",
+      "/_calls/playbook/* except /_calls/playbook/list /_calls/playbook/changes",
       "/_calls/deals/hand_over",
     ],
     refused: [(signed_out, "/_calls/account/my_name"), (clerk, only_for_admins)],

@@ -87,9 +87,13 @@ export mutation close(
     fail calls.invalid("A deal can be won only while current contacts have confirmed every fact.")
   }
 
-  status = if outcome is :won { Status.won } else { Status.lost }
+  (status, ending) = match outcome {
+    :won => (Status.won, Text("won, at {db.playbook[db.playbook.size - 1].name}"))
+    :lost => (Status.lost, Text("lost"))
+  }
+
   db.deals.put(file.id, Private(file.rep_id, Deal { ..file.deal, status }))
-  history.note(edit db, edit tx, file.id, "closed the deal as {outcome.name}")
+  history.note(edit db, edit tx, file.id, "closed the deal as {ending}")
   proof state.no_deal_moves(old db, db)
 
   // The store's rule about wins reads the evidence afresh, and finds the same.

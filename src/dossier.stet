@@ -5,10 +5,10 @@ import server/members { Members }
 import ../share/stages { Stage }
 import ../share/standing { Evidence }
 import ./access { DealFile }
-import ./account
 import ./contacts { Contact }
 import ./pipeline { Summary }
 import ./state { database, State }
+import ./timeline { Entry }
 
 pub data Confirmation {
   key id: Text,
@@ -18,9 +18,6 @@ pub data Confirmation {
   day: time.Date,
   note: Text,
 }
-
-pub data Move { from: Text, to: Text, is_slip: Bool }
-pub data Entry { at: Moment, user: Text, address: Text, action: Text, move: Move? }
 
 pub data Dossier {
   summary: Summary,
@@ -59,7 +56,7 @@ fn compile(db: State, accounts: Members, user: User, id: Str) -> Dossier {
     evidence: file.evidence(db),
     contacts: contacts.all_for(db, file),
     confirmations: confirmations_of(db, file),
-    history: history_of(db, accounts, file),
+    history: timeline.of_deal(db, accounts, file),
     may_change: access.deal_refusal(user, file, :change) is none,
     may_confirm: access.deal_refusal(user, file, :confirm) is none,
     may_win: access.deal_refusal(user, file, :win) is none,
@@ -75,15 +72,5 @@ fn confirmations_of(db: State, file: DealFile) -> List<Confirmation> {
     contact: contacts.find(db, file, saved.contact_id),
     day: saved.day,
     note: saved.note,
-  })
-}
-
-fn history_of(db: State, accounts: Members, file: DealFile) -> List<Entry> {
-  file.history(db).reversed().map(saved => Entry {
-    at: saved.at,
-    user: account.name_of(db, saved.user_id),
-    address: account.address_of(accounts, saved.user_id),
-    action: saved.action,
-    move: saved.move.map(move => Move { from: move.from, to: move.to, is_slip: move.is_slip }),
   })
 }

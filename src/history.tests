@@ -129,7 +129,7 @@ test "a won deal's history tells who renamed its witness or its customer" {
     expect history_lines(ann, anvils)[..3] == [
       "Bo renamed the customer Acme to Globex",
       "Bo renamed the contact Dana to The CEO",
-      "Ann closed the deal as won",
+      "Ann closed the deal as won, at Committed",
     ]
   })
 }
@@ -147,7 +147,8 @@ test "a win that races a departure either comes first, or is refused after the d
     lines = history_lines(ann, anvils)
     departure = "Meg marked Dana as having left"
     if is_won {
-      expect lines.size == 11 and lines[..2] == [departure, "Ann closed the deal as won"]
+      expect lines.size == 11
+        and lines[..2] == [departure, "Ann closed the deal as won, at Committed"]
     } else {
       expect lines.size == 10 and lines[0] == "{departure}: down from Committed to Unconfirmed"
     }

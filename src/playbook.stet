@@ -1,15 +1,26 @@
 // The stages and their facts. Everyone reads them, and managers change them.
 import calls { Edit, Seen }
-import server/backend { Staff, Tx, User }
+import server/backend { Request, Staff, Tx, User }
 import ../share/stages { Fact, FactText, Stage, StageName }
 import ./history
 import ./naming
-import ./state { State }
+import ./state { database, PlaybookEntry, State }
+import ./timeline { Entry }
 
 // A board with more columns than this can't be read.
 const max_stages = 10
 
 export query list(_user: User, db: State) -> List<Stage> { db.playbook }
+
+export query changes(request: Request, _user: User) -> List<Entry> {
+  accounts = database.members()
+  database.read(request, db => timeline.of_playbook(db, accounts))
+}
+
+// Adds an entry to the playbook's own history. `action` follows the user's name.
+fn record(edit db: State, edit tx: Tx, action: Str) {
+  db.playbook_history.insert(tx.new_id(), PlaybookEntry { at: tx.now, user_id: tx.user_id, action })
+}
 
 // ## Stages
 
@@ -30,29 +41,46 @@ export mutation add_stage(
   // No deal has confirmed a new fact, but a proof can't know that its id has never been used.
   marks = history.mark_open_deals(db)
   db.playbook.push(stage)
+  record(edit db, edit tx, "added the stage {name}, which requires “{first_fact}”")
   history.record_moves(edit db, edit tx, marks, "added the stage {name}")
 }
 
 export mutation rename_stage(
   _: Staff,
   edit db: State,
+  edit tx: Tx,
   id: Text,
   name: Edit<StageName>,
 ) -> StageName {
   index = find_stage(db.playbook, id)
-  new_name = name.over(db.playbook[index].name)
+  old_name = db.playbook[index].name
+  new_name = name.over(old_name)
   check_name_is_free(db.playbook, id, new_name)
+  if new_name == old_name { return new_name }
+
   db.playbook[index].name = new_name
+  record(edit db, edit tx, "renamed the stage {old_name} to {new_name}")
   new_name
 }
 
 // Puts a stage just before another, or last.
 export mutation move_stage(_: Staff, edit db: State, edit tx: Tx, id: Text, before: Text?) {
   if before == id { return }
+  var reordered = db.playbook
+  stage = reordered.remove(find_stage(reordered, id))
+  index = if before is some(next) { find_stage(reordered, next) } else { reordered.size }
+  place: Text = if reordered.get(index) is some(next) {
+    "just before {next.name}"
+  } else {
+    "the end"
+  }
+
+  reordered.insert(index, stage)
+  if reordered == db.playbook { return }
+
   marks = history.mark_open_deals(db)
-  stage = db.playbook.remove(find_stage(db.playbook, id))
-  index = if before is some(next) { find_stage(db.playbook, next) } else { db.playbook.size }
-  db.playbook.insert(index, stage)
+  db.playbook = reordered
+  record(edit db, edit tx, "moved the stage {stage.name} to {place}")
   history.record_moves(edit db, edit tx, marks, "reordered the stages")
 }
 
@@ -62,6 +90,7 @@ export mutation remove_stage(_: Staff, edit db: State, edit tx: Tx, seen: Seen<S
   seen.check_unchanged(db.playbook[index])
   marks = history.mark_open_deals(db)
   removed = db.playbook.remove(index)
+  record(edit db, edit tx, "removed the stage {removed.name}")
   history.record_moves(edit db, edit tx, marks, "removed the stage {removed.name}")
 }
 
@@ -88,13 +117,24 @@ export mutation add_fact(_: Staff, edit db: State, edit tx: Tx, stage_id: Text, 
   index = find_stage(db.playbook, stage_id)
   marks = history.mark_open_deals(db)
   db.playbook[index].facts.push(Fact { id: tx.new_id(), text })
+  record(edit db, edit tx, "added “{text}” to {db.playbook[index].name}")
   history.record_moves(edit db, edit tx, marks, "added “{text}” to the playbook")
 }
 
-export mutation reword_fact(_: Staff, edit db: State, id: Text, text: Edit<FactText>) -> FactText {
+export mutation reword_fact(
+  _: Staff,
+  edit db: State,
+  edit tx: Tx,
+  id: Text,
+  text: Edit<FactText>,
+) -> FactText {
   (stage, fact) = find_fact(db.playbook, id)
-  new_text = text.over(db.playbook[stage].facts[fact].text)
+  old_text = db.playbook[stage].facts[fact].text
+  new_text = text.over(old_text)
+  if new_text == old_text { return new_text }
+
   db.playbook[stage].facts[fact].text = new_text
+  record(edit db, edit tx, "reworded “{old_text}” to “{new_text}”, in {db.playbook[stage].name}")
   new_text
 }
 
@@ -108,6 +148,7 @@ export mutation remove_fact(_: Staff, edit db: State, edit tx: Tx, seen: Seen<Fa
 
   marks = history.mark_open_deals(db)
   removed = db.playbook[stage].facts.remove(fact)
+  record(edit db, edit tx, "removed “{removed.text}” from {db.playbook[stage].name}")
   history.record_moves(edit db, edit tx, marks, "removed “{removed.text}” from the playbook")
 }
 
@@ -143,5 +184,6 @@ export mutation use_suggested(_: Staff, edit db: State, edit tx: Tx) {
     db.playbook.push(Stage { id: tx.new_id(), name, facts })
   }
 
+  record(edit db, edit tx, "added the suggested stages")
   history.record_moves(edit db, edit tx, marks, "added the suggested stages")
 }

@@ -1,5 +1,6 @@
+import tasks
 import server/scenarios { TestClient, anonymous }
-import ./account { joined }
+import ./account { joined, signed_in }
 import ./main { play }
 import ./people { invited }
 
@@ -20,9 +21,12 @@ fn stage_names(client: TestClient) -> Text {
   client.send(Server.playbook.list()).map(stage => Text(stage.name)).join(" ")
 }
 
-test "a new server has no stages, and a visitor can't ask for them" {
+test "a new server has no stages or history, and a visitor can't ask for either" {
   play(() => {
-    expect joined("ann").send(Server.playbook.list()).is_empty()
+    ann = joined("ann")
+    expect ann.send(Server.playbook.list()).is_empty()
+    expect ann.send(Server.playbook.changes()).is_empty()
+    expect anonymous().send(Server.playbook.changes()) fails e and e.kind is :signed_out
     expect anonymous().send(Server.playbook.list()) fails e and e.kind is :signed_out
   })
 }
@@ -75,5 +79,37 @@ test "a stage can't pass for a closed deal, or for no stage" {
   play(() => {
     adding = Server.playbook.add_stage(each("Won", "lost", "Unconfirmed"), "A fact")
     expect manager_with_playbook().send(adding) fails e and e.message.contains("That name is kept")
+  })
+}
+
+fn history_lines(client: TestClient) -> List<Text> {
+  client.send(Server.playbook.changes()).map(entry => Text("{entry.address} {entry.action}"))
+}
+
+test "of two managers who make the same move at once, just one gets an entry" {
+  play(() => {
+    managers = [manager_with_playbook(), signed_in("admin")]
+    moving = Server.playbook.move_stage(stage_at(managers[0], 0).id, none)
+    simulate(only: [], () => {
+      expect tasks.map_index(2, i => managers[i].post_call(moving).status()) == [200, 200]
+    })
+
+    lines = history_lines(managers[0])
+    expect lines.size == 2 and lines[0].ends_with("moved the stage Qualified to the end")
+  })
+}
+
+test "a change and its entry are saved once, even if the server crashes or its disk fails" {
+  play(() => {
+    meg = manager_with_playbook()
+    call = Server.playbook.add_fact(stage_at(meg, 1).id, "Finance agrees")
+    same_sender = meg.with_header("idempotency-key", "first-try")
+    _ = simulate(() => same_sender.post_call(call))
+    same_sender.send(call)
+    expect stage_at(meg, 1).facts.size == 3
+    expect history_lines(meg) == [
+      "meg@example.com added “Finance agrees” to Funded",
+      "meg@example.com added the suggested stages",
+    ]
   })
 }

@@ -5,9 +5,11 @@ import ../../src/playbook
 import ./layout { Shell }
 import ./playbook_editor { PlaybookEditor }
 import ./playbook_forms { NewStageButton }
+import ./timeline { Timeline }
 
 view PlaybookScreen() at "/playbook" in Shell {
   live listed = await Server.playbook.list()
+  live changes = await Server.playbook.changes()
   live is_manager = await Server.account.is_manager()
 
   <title>"Playbook · Says Who"</title>
@@ -28,6 +30,7 @@ view PlaybookScreen() at "/playbook" in Shell {
       }
       for stage in @listed { <StageCard stage={stage}/> }
     }
+    <Timeline entries={@changes}/>
   </main>
 }
 

@@ -13,6 +13,7 @@ with scenarios, test_tabs
 test "a manager writes the playbook, and a rep can only read it" {
   play(() => {
     tab = signed_in("admin").open_tab("/playbook")
+    expect tab.is_visible("No changes have been recorded yet.")
     tab.click("Use the suggested stages")
     tab.click("New stage")
     tab.type("Name", "Legal")
@@ -29,7 +30,7 @@ test "a manager writes the playbook, and a rep can only read it" {
     tab.click("Remove")
 
     reader = joined("Ann").open_tab("/playbook")
-    expect reader.texts(css("h2")) == ["Qualified", "Funded", "Committed", "Cleared"]
+    expect reader.texts(css("h2")) == ["Qualified", "Funded", "Committed", "Cleared", "History"]
     expect reader.is_visible("Their lawyers agree") and reader.count(css("main button")) == 0
   })
 }
@@ -49,7 +50,7 @@ test "a rep's open deal follows a new fact, its removal, and a new order of stag
     office.press_in("Move Chosen", "enter")
     office.press("up")
     office.press("enter")
-    expect office.texts(css("h2")) == ["Qualified", "Chosen", "Funded", "Committed"]
+    expect office.texts(css("h2")) == ["Qualified", "Chosen", "Funded", "Committed", "History"]
     expect becomes_true(15s, () => stage_shown(desk) == "Qualified")
   })
 }

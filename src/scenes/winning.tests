@@ -35,6 +35,7 @@ test "a manager who brings a buyer back can't win the deal, but its rep can" {
     desk.click("Close as won")
     desk.click("Close it")
     expect desk.is_visible("This deal was won.")
+    expect desk.is_visible("Ann (ann@example.com) closed the deal as won, at Committed")
 
     meg.send(Server.deals.reopen(seen_by(meg, fleet)))
     meg.send(Server.deals.close(seen_by(meg, fleet), :lost))

@@ -59,6 +59,7 @@ pub data Deal {
 
 pub data Model {
   playbook: List<Stage> = [],
+  playbook_history: List<Text> = [],
   customers: List<Customer> = [Customer { name: "Acme" }, Customer { name: "Globex" }],
   deals: List<Deal> = [],
   step_count: Int = 0,
@@ -159,6 +160,10 @@ pub fn Model.take_step(edit self, step: Step) -> Bool {
     }
   }
 
+  if @playbook != before.playbook {
+    @playbook_history.push("{signature(who)} {before.playbook_news(step)}")
+  }
+
   for index in 0..@deals.size {
     if @news(before, index) is some(news) { @deals[index].history.push("{signature(who)}{news}") }
   }
@@ -235,6 +240,24 @@ fn Model.change_stage(edit self, index: Int, change: StageStep) {
       @playbook.push(stage)
     }
     :remove => @playbook.remove(index)
+  }
+}
+
+// What the playbook's history says of a step that's about to change it.
+fn Model.playbook_news(self, step: Step) -> Text {
+  new = @new_name()
+  :on_stage(_, pick, change) = step else return "added the stage {new}, which requires “{new}”"
+  stage = @playbook[picked(@playbook, pick)]
+  (name, fact) = (stage.name, stage.facts[0].text)
+  match change {
+    :add_fact => "added “{new}” to {name}"
+    :reword_fact => "reworded “{fact}” to “{new}”, in {name}"
+    :remove_fact => "removed “{fact}” from {name}"
+    :rename => "renamed the stage {name} to {new}"
+    :move_before(next) =>
+      "moved the stage {name} to just before {@playbook[picked(@playbook, next)].name}"
+    :move_last => "moved the stage {name} to the end"
+    :remove => "removed the stage {name}"
   }
 }
 

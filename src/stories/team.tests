@@ -1,5 +1,5 @@
 // Plays a whole team's stories against the server and the model. After each step, they have to
-// agree on whether it was allowed, on what each person is shown, and on each deal's history.
+// agree on whether it was allowed, on what each person is shown, and on every history.
 import calls { Edit, Seen }
 import server/scenarios { TestClient }
 import ../confirmations { confirming, leaving }
@@ -11,6 +11,7 @@ import ../main { play }
 import ../people { invited }
 import ../pipeline { Summary }
 import ../playbook
+import ../timeline
 import ./model { DealStep, Model, Person, Pick, Shown, StageStep, Step, describe_move, picked }
 
 with scenarios
@@ -141,6 +142,10 @@ fn Story.expect_agreement(self) {
       == @model.playbook.map(it => (it.name, it.facts.map(fact => fact.text)))
   }
 
+  changes = @people[Int(Person.ann)].0.send(Server.playbook.changes())
+  expect changes.reversed().map(it => Text("{entry_line(it)} {it.action}"))
+    == @model.playbook_history
+
   for index, deal in @model.deals {
     Dossier { summary, confirmations, history, .. } = @dossier(index)
     expect shown(summary) == @model.shown(deal)
@@ -162,7 +167,7 @@ fn shown(summary: Summary) -> Shown {
   }
 }
 
-fn entry_line(entry: dossier.Entry) -> Text {
+fn entry_line(entry: timeline.Entry) -> Text {
   signature: Text = "{entry.user} ({entry.address})"
   move = entry.move else return signature
   signature + describe_move(move.from, move.to, move.is_slip)

@@ -4,10 +4,10 @@ import ../../../src/contacts { Contact }
 import ../../../src/dossier
 import ../deal_parts { dollars }
 import ../layout { Shell }
+import ../timeline { Timeline }
 import ./actions { DealActions }
 import ./contact_list { ContactList }
 import ./facts { StageFacts }
-import ./timeline { Timeline }
 import ./verdict { Verdict, WhatIf }
 
 view DealScreen(id: Text) at "/deals/{id}" in Shell {

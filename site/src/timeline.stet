@@ -1,6 +1,6 @@
-// What has happened to a deal, newest first.
+// What has happened to a deal or to the playbook, newest first.
 import locale
-import ../../../src/dossier { Entry }
+import ../../src/timeline { Entry }
 
 const recent_count = 5
 
@@ -9,6 +9,7 @@ pub view Timeline(entries: List<Entry>) {
 
   <section>
     <h2>"History"</h2>
+    if entries.is_empty() { <p class="empty">"No changes have been recorded yet."</p> }
     <ol class="list timeline">
       for index, entry in entries if @shows_all or index < recent_count key index {
         <li>
