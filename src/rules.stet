@@ -130,6 +130,16 @@ fn confirmations_quote_the_playbook(before: State, after: State) -> Bool {
   })
 }
 
+fn confirmations_hold_their_contacts_names(before: State, after: State) -> Bool {
+  after.confirmations.all_changes(before.confirmations, (key, _, new_row) => {
+    added = new_row else return true
+    deal = deal_in(after.deals.get(key.0)) else return false
+    confirmation = added.read(private_rows.read_as(key.0)) else return false
+    contact = after.contacts.get((deal.customer_id, confirmation.contact_id)) else return false
+    confirmation.contact_name == contact.name
+  })
+}
+
 fn confirmations_are_not_repeated(before: State, after: State) -> Bool {
   after.confirmations.all_changes(
     before.confirmations,

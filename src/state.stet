@@ -68,6 +68,7 @@ pub data Confirmation {
   fact_id: Text,
   wording: FactText,  // the fact as it read at the time
   contact_id: Text,
+  contact_name: Name? = none,  // their name at the time, which earlier releases didn't save
   day: time.Date,
   note: Note,
 }
@@ -218,6 +219,12 @@ pub State is saved_state.Stored {
       confirmations_quote_the_playbook(before, after),
     )
     proved require kept_wording
+
+    kept_witness_names = tx.keeps_rule(
+      "a new confirmation holds its contact's name",
+      confirmations_hold_their_contacts_names(before, after),
+    )
+    proved require kept_witness_names
 
     kept_single = tx.keeps_rule(
       "a contact confirms a fact only once for each deal",

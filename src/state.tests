@@ -34,7 +34,8 @@ fn word_of(
   fact_id: Str = "need",
   wording: Str = "A need",
 ) -> Private<Confirmation> {
-  Private(deal_id, Confirmation { fact_id, wording, contact_id, day, note: "" })
+  contact_name = Name.of(contact_id[..1].upper_ascii() + contact_id[1..])
+  Private(deal_id, Confirmation { fact_id, wording, contact_id, contact_name, day, note: "" })
 }
 
 fn entry(action: Str, day: time.Date = march(1), deal_id: Str = "anvils") -> Private<Entry> {
@@ -213,6 +214,32 @@ test "a new confirmation is of a fact in the playbook, as it's worded" {
   expect broken_by_adding(word_of("eli")) is none
   expect broken_by_adding(word_of("eli", fact_id: "date")) == rule
   expect broken_by_adding(word_of("eli", wording: each("They've signed", "A budget"))) == rule
+}
+
+fn word_under(contact_id: Str, contact_name: Name?) -> Private<Confirmation> {
+  Private("anvils", Confirmation {
+    fact_id: "need",
+    wording: "A need",
+    contact_id,
+    contact_name,
+    day: february(1),
+    note: "",
+  })
+}
+
+test "a new confirmation holds its contact's name, and keeps it" {
+  expect broken_by_adding(word_under("eli", "Eli")) is none
+
+  wrong: Name? = each(none, some("Gus"), some("ELI"))
+  expect broken_by_adding(word_under("eli", wrong)) == "a new confirmation holds its contact's name"
+
+  broken = broken_by("ann", db => {
+    db.contacts.put(("acme", "dana"), Contact { name: "Flo", job: "" })
+    db.confirmations.put(("anvils", "first"), word_under("dana", "Flo"))
+  })
+
+  expect broken
+    == "a confirmation names a current contact and a day that has come, and is never edited"
 }
 
 test "a contact confirms a fact only once for each deal" {
