@@ -30,7 +30,7 @@ Each of these lets someone on the team do harm.
 
 ### Confirmations
 7. Only the deal's rep can add or withdraw a confirmation, and only while the deal is open.
-8. A new confirmation names a current contact at the deal's own customer, a day that has come, and a fact in the playbook as it's then worded.
+8. A new confirmation names a current contact at the deal's own customer, a day that has come, and a fact in the playbook as it's then worded. It holds the contact's name as it was when it was saved, whatever is renamed later.
 9. A confirmation is never edited. Several contacts can confirm one fact, each of them once for each deal.
 
 ### People
@@ -65,6 +65,7 @@ A visitor sees only the sign-in form.
 - A deal's value is in whole US dollars, up to a billion.
 - Two names are the same if they differ only in case, spacing or invisible characters, and a name can't consist of those alone. Customers with the same name are one customer. Look-alikes that an earlier release saved stay until they're renamed.
 - No two contacts at a customer have the same name, and a contact is never deleted.
+- A confirmation still counts after its fact is reworded or its contact is renamed. It then shows the words that were confirmed, or "Recorded under the name …" for as long as today's isn't the same name.
 - A day has come once it has begun in any time zone. Days before 2000 are refused as typing mistakes.
 - A deal hasn't moved if its stage was only renamed or renumbered. A closed deal's history records no moves, even when it's reopened.
 - A handover's entry gives the new rep's address too, unless an earlier release saved it. Reps see addresses only in the histories that they may read.

@@ -42,7 +42,14 @@ export mutation add(
     fail calls.invalid("{name} has already confirmed this.")
   }
 
-  confirmation = Confirmation { fact_id: fact.id, wording: fact.text, contact_id, day, note }
+  confirmation = Confirmation {
+    fact_id: fact.id,
+    wording: fact.text,
+    contact_id,
+    contact_name: name,
+    day,
+    note,
+  }
 
   before = history.mark(db, deal_id)
   db.confirmations.insert((deal_id, tx.new_id()), Private(deal_id, confirmation))

@@ -2,7 +2,7 @@ import calls { Edit, ExportCall }
 import tasks
 import server/scenarios { TestClient, kill, start }
 import ./account { joined, signed_in }
-import ./contacts { Contact, add_contact }
+import ./contacts { Contact, Profile, add_contact }
 import ./days { february, march }
 import ./deals { summary_of }
 import ./dossier
@@ -114,6 +114,29 @@ test "a confirmation that races its witness's departure doesn't count, whichever
     })
 
     expect summary_of(ann, anvils).level == 0
+  })
+}
+
+test "a confirmation that races its witness's renaming holds the name that its entry gives" {
+  play(() => {
+    Scene { meg, ann, anvils, dana, .. } = set_scene()
+    renaming = Edit.of(dana.profile, Profile { name: "Flo", job: "" })
+    racing = [
+      ann.new_call(confirming(anvils, fact_at(ann, 0), dana)),
+      meg.new_call(Server.contacts.update(anvils, dana.id, renaming)),
+    ]
+
+    simulate(only: [], () => {
+      expect tasks.map_index(2, i => racing[i].send().status()) == [200, 200]
+    })
+
+    saved = ann.send(Server.dossier.of_deal(anvils))
+    if saved.history[0].action.starts_with("recorded that Flo") {
+      expect saved.confirmations[0].former_name is none
+    } else {
+      expect saved.history[1].action.starts_with("recorded that Dana")
+      expect saved.confirmations[0].former_name == "Dana"
+    }
   })
 }
 

@@ -6,6 +6,7 @@ import ../share/stages { Stage }
 import ../share/standing { Evidence }
 import ./access { DealFile }
 import ./contacts { Contact }
+import ./naming
 import ./pipeline { Summary }
 import ./state { database, State }
 import ./timeline { Entry }
@@ -15,6 +16,7 @@ pub data Confirmation {
   fact_id: Text,
   wording: Text,
   contact: Contact,
+  former_name: Text?,  // the name that it was recorded under, if the contact now has another
   day: time.Date,
   note: Text,
 }
@@ -65,12 +67,21 @@ fn compile(db: State, accounts: Members, user: User, id: Str) -> Dossier {
 }
 
 fn confirmations_of(db: State, file: DealFile) -> List<Confirmation> {
-  file.confirmations(db).map((id, saved) => Confirmation {
-    id,
-    fact_id: saved.fact_id,
-    wording: saved.wording,
-    contact: contacts.find(db, file, saved.contact_id),
-    day: saved.day,
-    note: saved.note,
+  file.confirmations(db).map((id, saved) => {
+    contact = contacts.find(db, file, saved.contact_id)
+    Confirmation {
+      id,
+      fact_id: saved.fact_id,
+      wording: saved.wording,
+      former_name: former_name(saved, contact),
+      contact,
+      day: saved.day,
+      note: saved.note,
+    }
   })
+}
+
+fn former_name(saved: state.Confirmation, contact: Contact) -> Text? {
+  recorded = try saved.contact_name
+  if naming.key(recorded) == naming.key(contact.profile.name) { none } else { Text(recorded) }
 }

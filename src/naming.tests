@@ -2,10 +2,11 @@
 // page.
 import calls { Edit }
 import server/scenarios
-import ./confirmations { Scene, set_scene }
+import ./confirmations { Scene, confirm, set_scene }
 import ./contacts { Profile, add_contact }
 import ./customers
 import ./deals
+import ./dossier
 import ./main { play }
 import ./playbook { stage_at }
 
@@ -62,6 +63,17 @@ test "a disguised name is refused for any contact but its holder" (disguise: Dis
     expect ann.send(Server.contacts.update(anvils, eli.id, Edit.of(eli.profile, profile))) fails e
       and e.message == refusal
     _ = ann.send(Server.contacts.update(anvils, flo.id, Edit.of(flo.profile, profile)))
+  })
+}
+
+test "a witness whose name is only disguised has no former name" (disguise: Disguise) {
+  play(() => {
+    Scene { ann, anvils, .. } = set_scene()
+    flo = add_contact(ann, anvils, "Flo Lee")
+    confirm(ann, anvils, flo, [0])
+    profile = Profile { name: disguise.apply("Flo Lee"), job: "" }
+    _ = ann.send(Server.contacts.update(anvils, flo.id, Edit.of(flo.profile, profile)))
+    expect ann.send(Server.dossier.of_deal(anvils)).confirmations[0].former_name is none
   })
 }
 

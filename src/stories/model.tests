@@ -46,7 +46,7 @@ pub data Fact { number: Int, text: Text }
 pub data Stage { number: Int, name: Text, facts: List<Fact> }
 pub data Buyer { number: Int, name: Text, has_left: Bool = false }
 pub data Customer { name: Text, buyers: List<Buyer> = [] }
-pub data Word { buyer: Int, fact: Fact }
+pub data Word { buyer: Int, buyer_name: Text, fact: Fact }
 
 pub data Deal {
   rep: Person,
@@ -71,9 +71,17 @@ fn Model.present(self, deal: Deal) -> List<Int> {
   @customers[deal.customer].buyers.filter(it => not it.has_left).map(it => it.number)
 }
 
-pub fn Model.buyer_name(self, deal: Deal, number: Int) -> Text {
+fn Model.buyer_name(self, deal: Deal, number: Int) -> Text {
   @customers[deal.customer].buyers.first_where(it => it.number == number)?.name
     else panic("a buyer is never removed")
+}
+
+// Who a confirmation is shown under, who it was recorded under if that's another name, and its
+// words.
+pub fn Model.testimony(self, deal: Deal, word: Word) -> (Text, Text?, Text) {
+  name = @buyer_name(deal, word.buyer)
+  former_name = if name == word.buyer_name { none } else { some(word.buyer_name) }
+  (name, former_name, word.fact.text)
 }
 
 fn Deal.lacks(self, stage: Stage, witnesses: [Int]) -> List<Fact> {
@@ -176,7 +184,8 @@ fn signature(who: Person) -> Text { "{who.name} ({who.name}@example.com)" }
 
 fn Model.word(self, deal: Deal, buyer: Pick, fact: Pick) -> Word {
   (buyers, facts) = (@customers[deal.customer].buyers, @playbook.flat_map(it => it.facts))
-  Word { buyer: buyers[picked(buyers, buyer)].number, fact: facts[picked(facts, fact)] }
+  speaker = buyers[picked(buyers, buyer)]
+  Word { buyer: speaker.number, buyer_name: speaker.name, fact: facts[picked(facts, fact)] }
 }
 
 fn Model.allows(self, who: Person, deal: Deal, change: DealStep) -> Bool {

@@ -149,8 +149,8 @@ fn Story.expect_agreement(self) {
   for index, deal in @model.deals {
     Dossier { summary, confirmations, history, .. } = @dossier(index)
     expect shown(summary) == @model.shown(deal)
-    expect confirmations.map(it => "{it.contact.profile.name}: {it.wording}")
-      == deal.words.map(it => "{@model.buyer_name(deal, it.buyer)}: {it.fact.text}")
+    expect confirmations.map(it => (Text(it.contact.profile.name), it.former_name, it.wording))
+      == deal.words.map(word => @model.testimony(deal, word))
     expect history.reversed().map(entry_line) == deal.history
   }
 }

@@ -75,6 +75,9 @@ view Testimony(confirmation: Confirmation, fact: Fact) {
       </span>
       if contact.left_on is not none { " " <span class="badge danger">"Has left"</span> }
     </p>
+    if confirmation.former_name is some(name) {
+      <p class="warning">"Recorded under the name {name}"</p>
+    }
     if not confirmation.note.is_blank() { <p class="note">{confirmation.note}</p> }
     if confirmation.wording != fact.text {
       <p class="warning">"Confirmed when it read “{confirmation.wording}”"</p>
