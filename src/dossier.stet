@@ -36,6 +36,8 @@ pub data Dossier {
 
 // The addresses are in the accounts, which a query that takes the State can't read.
 export query of_deal(request: Request, user: User, id: Text) -> Dossier {
+  claim if succeeds { compile(_, _, user, id) returned result }
+
   accounts = database.members()
   database.read(request, db => compile(db, accounts, user, id))
 }
