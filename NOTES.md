@@ -1,23 +1,7 @@
 # Notes
 
 ## Open questions
-The brief is silent on these. Each has the answer that the app gives today.
-
-### To settle before a release
-Each of these lets someone on the team do harm.
-
-- **Should a rep need leave to sell to a customer?** They don't. Any rep can open a deal with any customer, even for $0, and from then on read its contacts, rename them and mark them as gone, which sets back other reps' deals. Those deals' histories say who did it. The alternative is for a manager to admit a second rep.
-- **Who may say that a buyer is still there, or rename one?** A manager, or any rep at that customer, so that mistakes can be undone. The buyer's confirmations then stand again, or show under the new name, so someone other than its rep can raise a deal or change whose word it rests on. Its history says so. The alternative is for each deal's rep to record those confirmations afresh.
-- **Can a manager get around the rep?** Yes. They can invite a second account of their own, hand it a deal, add confirmations and hand it back. The history shows each step, but not whose account it is. The alternative is for only an admin to invite people, or for the rep to agree to a handover.
-- **Can a manager move a deal by changing the playbook?** Yes, along with every other deal. They can remove the facts that one lacks, close it as won, and add them back. They can also rename a stage or reword a fact, and no history tells of that. A confirmation survives a rewording, and shows the words that the buyer confirmed. The alternative is for each deal to keep the playbook that it began with.
-- **Should there be a limit on what one person saves?** There's none, and nothing is deleted. Each renaming of a contact adds an entry to all of that customer's deals, so with 1,000 deals there, a script filled a 1 GB server in 640 calls. It then refuses what people add until it has more memory. The alternative is a limit on deals and contacts for each customer, and on changes each day.
-
-### Others
-- **Who is a deal's most important contact?** The one whose leaving would drop it the most stages. In a tie it's the one who alone backs more facts, and then the one who was added first. If no single departure would move the deal, nobody is named.
-- **Does a departure affect other deals with the same customer?** Yes, whichever rep has them. Contacts belong to the customer. Two customers that turn out to be one can't be merged, and nor can two contacts.
-- **Is closing a deal "setting a stage by hand"?** Won and lost aren't stages. They take a deal out of the pipeline, and it can be won only from the last stage.
-- **Can two people on the team have the same name?** No, since a deal's history shows people only by the names that they have today. But anyone can change their own, and a near miss is allowed, such as a colleague's name with one letter from another alphabet. To close that, the history would have to show email addresses, which reps can't see today.
-- **Do confirmations expire?** No.
+- **Do confirmations expire?** The brief is silent. Today they don't.
 
 ## Rules that always hold
 ### Stages
@@ -58,9 +42,24 @@ A visitor sees only the sign-in form.
 17. Every change to the playbook gets exactly one entry in the playbook's own history, under rule 16, and nothing else gets one. The entry says nothing of any deal.
 
 ## Other rules
+### Decided by the owner
+Colleagues may affect each other's deals, if the record shows who did what.
+
+- Any rep may open a deal with any customer, and so read and change its contacts.
+- A manager, or any rep at that customer, can undo a departure or rename a contact.
+- Managers invite reps, even though such an account could be a second one of their own.
+- A change to the playbook applies to every open deal at once.
+- There's no limit on what one person saves.
+- A deal's key contact is the one whose leaving would drop it the most stages. In a tie it's the one who alone backs more facts, and then the one who was added first. If no single departure would move the deal, nobody is named.
+- Contacts belong to the customer, so a departure affects all of its deals, whichever rep has them. Two customers can't be merged, and nor can two contacts.
+- Won and lost aren't stages, so closing a deal isn't setting one by hand.
+- Anyone can change their own name. A near miss of a colleague's is allowed, such as one with a letter from another alphabet.
+- The board isn't paged.
+
+### The rest
 - People join only by invitation. An admin who is added by the settings is called Admin, or Admin 2 and so on if that's taken.
 - A deal that has reached no stage is "Unconfirmed". No stage can be called that, "Won" or "Lost".
-- A playbook has up to ten stages, no two with the same name. A change to it applies to every open deal at once.
+- A playbook has up to ten stages, no two with the same name.
 - An entry in the playbook's history names the stage or fact, with both the old and new words for a renaming or a rewording. Even a change of case or spacing gets one. Changes that an earlier release saved have none.
 - A deal's value is in whole US dollars, up to a billion.
 - Two names are the same if they differ only in case, spacing or invisible characters, and a name can't consist of those alone. Customers with the same name are one customer. Look-alikes that an earlier release saved stay until they're renamed.

@@ -5,7 +5,9 @@ A sales pipeline in which nobody sets a stage. A manager lists the facts that ea
 - **Pipeline** is a board of the open deals, with what each needs next.
 - **A deal** shows who said what, what would happen if any of them left, and its history.
 - **Risk** ranks the deals by how far they'd fall without their key contact.
-- **Playbook** has the stages and their facts.
+- **Playbook** has the stages and their facts, and the history of their changes.
+
+Each entry in a history shows the email address of the account that acted, since anyone can change their name.
 
 ## Starting it
 
@@ -14,6 +16,12 @@ A sales pipeline in which nobody sets a stage. A manager lists the facts that ea
 Open http://127.0.0.1:8080 and sign in. Write the playbook, or take the suggested one, and invite people from Team. With no mail settings, each invitation's link is printed in the terminal. The server also starts with no settings at all, but nobody can sign in until it has an admin. Admins give roles, and can demote or disable each other.
 
 To check it, run `stet prove --thorough` and `stet test --thorough --scripts`. The tests need Node 22.15 or later, Chromium and Python 3.
+
+## Limits
+
+- **Nothing limits what one person saves,** and nothing is deleted. Each renaming of a contact adds an entry to all of that customer's deals, so with 1,000 deals there, a script filled a 1 GB server in 640 calls. It then refuses what people add until it has more memory. Invite only people whom you trust.
+- **Confirmations from before names were kept never show "Recorded under the name …".** If their contact is renamed, they show only the new name, and only the deal's history tells of it.
+- The playbook's history starts empty on data from an earlier release. Once this release has saved a confirmation or a change to the playbook, that one refuses the data, so back it up before you upgrade.
 
 ## What's proved
 
@@ -33,13 +41,14 @@ For any saved data (src/evidence.stet says what its rows mean):
 For every change that the server can save (src/state.stet, src/rules.stet and src/moves.stet):
 
 - Only a deal's rep adds or withdraws its confirmations, and only while it's open.
-- A new confirmation names a current contact at that customer, and a fact in the playbook as it's then worded. It doesn't repeat that contact's word on that fact for that deal, and it's never edited.
+- A new confirmation names a current contact at that customer, and a fact in the playbook as it's then worded. It holds that contact's name as it then is. It doesn't repeat that contact's word on that fact for that deal, and it's never edited.
 - A deal is closed as won only by its rep, and only from the last stage. It keeps its customer, and once it's closed, its title, value and rep stay as they are until it has been reopened.
 - Only a manager changes the playbook or hands a deal over, and never to themselves.
 - Only its rep or a manager changes a deal. Only a manager or a rep with a deal there renames a customer or changes its contacts, though any rep can open a deal there. No deal, customer or contact is removed.
 - Each move of an open deal's stage gets an entry in its history, which says from where to where.
 - Every deal, open or closed, gets an entry when its customer is renamed, or one of their contacts is renamed, leaves or comes back.
-- Every new entry has the account that acted and the time, and none is edited or removed.
+- The playbook's history gains exactly one entry when the playbook changes, and none otherwise.
+- Every new entry, in a deal's history or the playbook's, has the account that acted and the time, and none is edited or removed.
 
 Those say what can't be saved. All of them are checked on each save too, apart from the two that say when a deal gets an entry.
 
@@ -48,7 +57,7 @@ Those say what can't be saved. All of them are checked on each save too, apart f
 - They end at what a query returns. Sending it, and all that the page does with it, is only tested.
 - They say nothing of a request that panics, which saves nothing.
 - They take the word of Stet's libraries for what the store does, and for who is signed in.
-- They're about accounts and rows, and not people. One person may have two accounts, or be listed under two names. NOTES.md begins with what that allows.
+- They're about accounts and rows, and not people. One person may have two accounts, or be listed under two names. A manager who invites a second account of their own can hand it a deal, and confirm and win it from there. The history then shows that account's address, which they chose.
 - The rules about changes don't cover rows that another release saved.
 
 ## What's only checked at run time
@@ -63,12 +72,15 @@ Those say what can't be saved. All of them are checked on each save too, apart f
 - The server agrees with two plain models on generated stories. One follows a single deal (src/pipeline.tests). In the other, a team shares a customer, changes the playbook, and hands over, closes and reopens deals (src/stories/).
 - A deal is listed only once, with the right names, value and status. Its dossier lists the right contacts, confirmations and entries.
 - No reply tells a rep what's been confirmed in another rep's deal, or shows them the contacts of a customer that they have no deal with.
-- How an entry is worded, and that none tells of a move that didn't happen.
+- How an entry is worded, including the stage of a win and a new rep's address. No entry tells of a move that didn't happen, and none in the playbook's history tells of a deal.
+- The name and address beside an entry are those of the account that's saved in it. A rep isn't told the address of someone who is only in other reps' histories.
+- When a confirmation shows the name that it was recorded under.
+- Data that the previous release saved opens with its deals and entries as they were (test/earlier_release.py).
 - Which days and names are accepted, which names count as the same, and who wins a tie for key contact.
 - A key contact is found promptly among 50,000 people.
 - Out-of-date screens, two people acting at once, lost replies, crashes and restarts.
 - The page, whose figures are compared with ones worked out by hand in src/scenes/.
-- The built server, and a manager's pages, with 1,000 deals. The tests check the figures and not the speed. Measured by hand, the server lists them in 0.04 s. In Chromium with no GPU, the board first draws in about 2 s, and Risk and Deals in under half a second. The board draws every card, and more deals haven't been tried.
+- The built server, and a manager's pages, with 1,000 deals. The tests check the figures and not the speed. Measured by hand, the server lists them in 0.04 s. In Chromium with no GPU, the board first draws in about 2 s, and Risk and Deals in under half a second. The board draws every card, and more deals haven't been tried. A history is sent whole, which takes 0.1 s for a playbook with 20,000 entries.
 
 ## Stet's parts
 
