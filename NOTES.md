@@ -1,11 +1,11 @@
 # Notes
 
 ## Open questions
-- **Do confirmations expire?** The brief is silent. Today they don't.
+- **Should a clock that's put back undo an expiry?** Today it doesn't, since that would move a deal forward and let it slip twice. So if the server's clock runs ahead by mistake while any fact has a lifetime, deals stay as they'd be on that later day until it comes.
 
 ## Rules that always hold
 ### Stages
-1. A deal reaches a stage only when every fact of that stage, and of all earlier ones, is confirmed by a contact who hasn't left. It's always at the furthest such stage.
+1. A deal reaches a stage only when every fact of that stage, and of all earlier ones, has an unexpired confirmation by a contact who hasn't left. It's always at the furthest such stage.
 2. Nobody sets a stage by hand, not even a manager.
 3. Every stage requires at least one fact, so a deal gets nowhere without a buyer's word.
 4. A departure never moves a deal forward, and a confirmation never moves it back.
@@ -15,10 +15,10 @@
 ### Confirmations
 7. Only the deal's rep can add or withdraw a confirmation, and only while the deal is open.
 8. A new confirmation names a current contact at the deal's own customer, a day that has come, and a fact in the playbook as it's then worded. It holds the contact's name as it was when it was saved, whatever is renamed later.
-9. A confirmation is never edited. Several contacts can confirm one fact, each of them once for each deal.
+9. A confirmation is never edited. Several contacts can confirm one fact. A contact can confirm it again for a deal, but only on a later day than all of their confirmations of it there.
 
 ### People
-10. Only a manager changes the stages and their facts.
+10. Only a manager changes the stages, their facts and the facts' lifetimes.
 11. A deal starts with the person who opened it. Only a manager can hand it over, and never to themselves.
 12. Only a deal's rep and the managers can see it or change it.
 13. Only a manager, or a rep who has a deal with a customer, can rename that customer, or see or change its contacts.
@@ -38,8 +38,14 @@ A visitor sees only the sign-in form.
 ### Deals and histories
 14. A deal keeps its customer. A closed deal's title, value and rep don't change until it's reopened.
 15. Each move of an open deal's stage gets an entry in its history. Every deal, open or closed, gets one when its customer is renamed, or one of their contacts is renamed, leaves or comes back.
-16. An entry says who really acted and when, and is never rewritten. It shows that account's email address beside its name, even if the account is now disabled. Nobody is given a name that a colleague has.
+16. An entry is never rewritten. Unless it's for a slip by time alone, it says who really acted and when. It shows that account's email address beside its name, even if the account is now disabled. Nobody is given a name that a colleague has.
 17. Every change to the playbook gets exactly one entry in the playbook's own history, under rule 16, and nothing else gets one. The entry says nothing of any deal.
+
+### Expiry
+18. A fact has a lifetime of 1 to 730 whole days, or none. A confirmation expires at 00:00 UTC on its own day plus its fact's present lifetime.
+19. An expired confirmation never holds a deal at a stage or lets it be won, and time alone never moves a deal forward.
+20. If nothing else changes, a deal slips on just the day, and to just the stage, that it showed.
+21. Every slip of an open deal by time alone is in its history exactly once, and is never put down to a person. It's dated at the moment of expiry, and comes before the entry of any later change.
 
 ## Other rules
 ### Decided by the owner
@@ -72,4 +78,15 @@ Colleagues may affect each other's deals, if the record shows who did what.
 - A customer is renamed from one of its open deals.
 - A deal is never deleted. A closed one can be reopened, at whatever stage its confirmations then give.
 - A win's entry names the stage that it was won at, as it was then called, unless an earlier release saved it.
-- A won deal stays won if its contacts leave afterward.
+- A won deal stays won if its contacts leave or its confirmations expire afterward.
+
+### About expiry
+- A fact starts with no lifetime, and keeps its lifetime when it's reworded. Changing one is a change to the playbook, so the moves that it causes are in the manager's name.
+- A confirmation that has already expired can be recorded. A change of lifetime doesn't stop one that a rep is filling in.
+- "Ask again" is on a current contact's latest confirmation of a fact, whether or not the fact has a lifetime. Their earlier ones stay in view, less prominent. "Who else?" and "Says who?" offer a contact again once their word has expired.
+- A contact is one person's word, however often they've confirmed a fact. One whose word has expired isn't counted.
+- The facts behind a slip are those in the deal's reached stages that stopped standing on that day. Its entry has the stages' names and the facts' words as they were then.
+- An expiry that moves nothing gets no entry, and nor does one while the deal is closed, even when it's reopened.
+- A slip is "soon" if it's at most 14 days after today in UTC. It's then on the deal's card and in "Ask again soon", which is soonest first, and then by greater value.
+- Whom to ask again about a fact is the current contact whose word on it lasts longest. In a tie it's the contact who was added first.
+- "Had nobody left" leaves out expired confirmations, and "had nothing expired" leaves out contacts who have left. So a deal that would need both to be further on shows neither.
