@@ -8,7 +8,10 @@ pub type StageName = Text
 pub type FactText = Text
   where not it.is_blank() and it.char_count() <= 120, "State the fact in up to 120 characters."
 
-pub data Fact { key id: Text, text: FactText }
+// For how many days a confirmation counts.
+pub type Lifetime = Int where 1 <= it <= 730, "Enter a whole number of days, from 1 to 730."
+
+pub data Fact { key id: Text, text: FactText, lifetime: Lifetime? = none }
 
 // A stage with no facts would be reached on nobody's word.
 pub data Stage { key id: Text, name: StageName, facts: List<Fact> } where facts.size >= 1

@@ -26,8 +26,10 @@ export mutation add(
 ) {
   file = access.deal(db, user, deal_id, :confirm)
   fact = playbook.fact_with_id(db, seen.value.id)
+
+  // What the buyer said doesn't depend on how long it will count.
   seen.check_unchanged(
-    fact,
+    Fact { ..fact, lifetime: seen.value.lifetime },
     message: "That fact has been reworded. Check that it's what they said.",
   )
   days.check_is_past(day, tx.now)

@@ -1,7 +1,7 @@
 // The stages and their facts. Everyone reads them, and managers change them.
 import calls { Edit, Seen }
 import server/backend { Request, Staff, Tx, User }
-import ../share/stages { Fact, FactText, Stage, StageName }
+import ../share/stages { Fact, FactText, Lifetime, Stage, StageName }
 import ./history
 import ./naming
 import ./state { database, PlaybookEntry, State }
@@ -136,6 +136,31 @@ export mutation reword_fact(
   db.playbook[stage].facts[fact].text = new_text
   record(edit db, edit tx, "reworded “{old_text}” to “{new_text}”, in {db.playbook[stage].name}")
   new_text
+}
+
+export mutation set_lifetime(
+  _: Staff,
+  edit db: State,
+  edit tx: Tx,
+  id: Text,
+  lifetime: Edit<Lifetime?>,
+) -> Lifetime? {
+  (stage, index) = find_fact(db.playbook, id)
+  fact = copy db.playbook[stage].facts[index]
+  new_lifetime = lifetime.over(fact.lifetime)
+  if new_lifetime == fact.lifetime { return new_lifetime }
+
+  (from, to) = (in_words(fact.lifetime), in_words(new_lifetime))
+  action: Text = "changed the lifetime of “{fact.text}” from {from} to {to}"
+  marks = history.mark_open_deals(db)
+  db.playbook[stage].facts[index].lifetime = new_lifetime
+  record(edit db, edit tx, "{action}, in {db.playbook[stage].name}")
+  history.record_moves(edit db, edit tx, marks, action)
+  new_lifetime
+}
+
+fn in_words(lifetime: Lifetime?) -> Text {
+  if lifetime is some(count) { count.with_noun("day", "days") } else { "none" }
 }
 
 // allow(mass-assignment): the fact that's sent is only compared.

@@ -1,6 +1,7 @@
 import tasks
 import server/scenarios { TestClient, anonymous }
 import ./account { joined, signed_in }
+import ./confirmations { Scene, confirming, fact_at, set_scene }
 import ./main { play }
 import ./people { invited }
 
@@ -15,6 +16,11 @@ pub fn manager_with_playbook() -> TestClient {
 
 pub fn stage_at(client: TestClient, index: Size) -> Stage {
   copy client.send(Server.playbook.list())[index]
+}
+
+pub fn give_lifetime(manager: TestClient, number: Int, lifetime: Lifetime?) {
+  fact = fact_at(manager, number)
+  _ = manager.send(Server.playbook.set_lifetime(fact.id, Edit.of(fact.lifetime, lifetime)))
 }
 
 fn stage_names(client: TestClient) -> Text {
@@ -111,5 +117,50 @@ test "a change and its entry are saved once, even if the server crashes or its d
       "meg@example.com added “Finance agrees” to Funded",
       "meg@example.com added the suggested stages",
     ]
+  })
+}
+
+test "only a manager sets a lifetime, and only to 1 to 730 whole days" {
+  play(() => {
+    Scene { meg, ann, .. } = set_scene()
+    expect give_lifetime(ann, 2, 30) fails e and e.kind is :forbidden
+
+    id = fact_at(meg, 2).id
+    (typed, saved): (Str, Lifetime?) = each(
+      ("1", some(1)),
+      ("730", some(730)),
+      ("0", none),
+      ("731", none),
+      ("1.5", none),
+      ("-1", none),
+    )
+    body: Text = "\{\"id\": \"{id}\", \"lifetime\": \{\"was\": null, \"now\": {typed}}}"
+    reply = meg.post("/_calls/playbook/set_lifetime", body)
+    expect reply.status() == if saved is none { 400 } else { 200 }
+    expect fact_at(ann, 2).lifetime == saved
+  })
+}
+
+test "of two managers who set a lifetime at once, the second is told that it has changed" {
+  play(() => {
+    managers = [manager_with_playbook(), signed_in("admin")]
+    (id, lifetimes): (Text, List<Lifetime?>) = (fact_at(managers[0], 2).id, [10, 20])
+    replies = simulate(only: [], () => tasks.map_index(2, i => {
+      managers[i].post_call(Server.playbook.set_lifetime(id, Edit.of(none, lifetimes[i])))
+    }))
+
+    winner = replies.find_where(reply => reply.status() == 200) else panic("both were refused")
+    expect replies[1 - winner].contains("changed_elsewhere")
+    expect fact_at(managers[0], 2).lifetime == lifetimes[winner]
+    expect history_lines(managers[0]).size == 2
+  })
+}
+
+test "a change of lifetime doesn't stop a confirmation that a rep is filling in" {
+  play(() => {
+    Scene { meg, ann, anvils, dana, .. } = set_scene()
+    from_old_screen = confirming(anvils, fact_at(ann, 2), dana)
+    give_lifetime(meg, 2, 30)
+    ann.send(from_old_screen)
   })
 }

@@ -5,7 +5,8 @@ import extra/sortable { Sortable }
 import widgets/dialog
 import ../../share/stages { Fact, Stage }
 import ../../src/playbook
-import ./playbook_forms { RenameDialog, RewordDialog }
+import ./fact_line { FactLine }
+import ./playbook_forms { LifetimeDialog, RenameDialog, RewordDialog }
 
 pub view PlaybookEditor(saved: List<Stage>) {
   // A stage that has been dropped shows in its new place while the move is being saved.
@@ -87,9 +88,18 @@ view StageEditor(stage: Stage) {
 view FactEditor(fact: Fact, may_remove: Bool) {
   live decision = calls.deciding_on(fact)
   var is_rewording = false
+  var is_setting_lifetime = false
 
   <div class="line fact">
-    <p>{fact.text}</p>
+    <p><FactLine fact={fact}/></p>
+    <button
+      class="ghost icon small"
+      aria-label="Set the lifetime of {fact.text}"
+      data-tip="Lifetime"
+      on.click={@is_setting_lifetime = true}
+    >
+      <Icon name={icons.hourglass}/>
+    </button>
     <LineButtons
       name={fact.text}
       may_remove={may_remove}
@@ -99,6 +109,9 @@ view FactEditor(fact: Fact, may_remove: Bool) {
   </div>
   if @is_rewording {
     <RewordDialog fact={fact} on.close={@is_rewording = false}/>
+  }
+  if @is_setting_lifetime {
+    <LifetimeDialog fact={fact} on.close={@is_setting_lifetime = false}/>
   }
 }
 

@@ -1,4 +1,4 @@
-// The dialogs that add a stage, rename one and reword a fact.
+// The dialogs that add a stage, rename one, reword a fact and set its lifetime.
 import editing { Draft }
 import icons { Icon }
 import ../../share/stages { Fact, Stage }
@@ -60,6 +60,27 @@ pub view RewordDialog(fact: Fact, on.close) {
       }
     >
       <Field label="Fact" value={edit @draft} required/>
+      <Buttons submit="Save" on.cancel={on.close()}/>
+    </form>
+  </FormDialog>
+}
+
+pub view LifetimeDialog(fact: Fact, on.close) {
+  var draft = Draft.of(fact.lifetime)
+
+  <FormDialog title="How long does “{fact.text}” last?" on.close={on.close()}>
+    <p class="muted">
+      "A confirmation expires this many days after it was given, or never if you leave this blank. That goes for the ones already recorded too, so deals may move."
+    </p>
+    <form
+      edits={edit @draft}
+      key={fact.id}
+      on.submit={
+        await Server.playbook.set_lifetime(fact.id, form)
+        on.close()
+      }
+    >
+      <Field label="Lifetime in days" value={edit @draft} inputmode="numeric"/>
       <Buttons submit="Save" on.cancel={on.close()}/>
     </form>
   </FormDialog>

@@ -2,6 +2,7 @@
 import ../../share/stages { Stage }
 import ../../src/account
 import ../../src/playbook
+import ./fact_line { FactLine }
 import ./layout { Shell }
 import ./playbook_editor { PlaybookEditor }
 import ./playbook_forms { NewStageButton }
@@ -38,7 +39,7 @@ view StageCard(stage: Stage) {
   <div class="card">
     <h2>{stage.name}</h2>
     <ul>
-      for fact in stage.facts { <li>{fact.text}</li> }
+      for fact in stage.facts { <li><FactLine fact={fact}/></li> }
     </ul>
   </div>
 }

@@ -69,3 +69,31 @@ test "a screen that's open follows when its deal's stage is removed" {
     expect tab.is_visible("Branch rollout") and tab.is_visible("Chosen")
   })
 }
+
+test "a manager sets and clears a lifetime, and everyone sees it" {
+  play(() => {
+    Scene { meg, ann, .. } = set_scene()
+    (office, desk) = (meg.open_tab("/playbook"), ann.open_tab("/playbook"))
+    expect office.count(css(".lifetime")) == 0
+
+    office.click("Set the lifetime of A budget is set aside")
+    office.type("Lifetime in days", each("0", "731", "1.5"))
+    office.click("Save")
+    expect office.has_text(css("dialog"), "Enter a whole number")
+    office.type("Lifetime in days", "30")
+    office.click("Save")
+    expect office.is_visible("A budget is set aside Lasts 30 days")
+    expect becomes_true(15s, () => desk.is_visible("A budget is set aside Lasts 30 days"))
+    expect desk.count(css(".lifetime")) == 1
+
+    office.click("Set the lifetime of A budget is set aside")
+    expect office.value("Lifetime in days") == "30"
+    office.type("Lifetime in days", "")
+    office.click("Save")
+    expect office.count(css(".lifetime")) == 0
+    expect office.texts(css(".timeline p"))[..2] == [
+      "Meg (meg@example.com) changed the lifetime of “A budget is set aside” from 30 days to none, in Funded",
+      "Meg (meg@example.com) changed the lifetime of “A budget is set aside” from none to 30 days, in Funded",
+    ]
+  })
+}
