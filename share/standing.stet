@@ -1,22 +1,34 @@
 // Works out where a deal stands. A stage is never saved, so there's nothing for anyone to set.
 //
 // A deal's *level* is how many stages it has reached: 0 is none, and 1 is the first stage.
-import ./stages { Stage }
+import ./expiry { Day }
+import ./stages { Fact, Stage }
 
-pub data Statement { fact_id: Text, contact_id: Text }
+pub data Statement { fact_id: Text, contact_id: Text, day: Day }
 
-// All that a deal's stage depends on: who is still at the customer, and who has confirmed what.
-pub data Evidence { current_contacts: List<Text>, statements: List<Statement> }
+// All that a deal's stage depends on: who is still at the customer, who has confirmed what and
+// when, and what day it is.
+pub data Evidence { current_contacts: List<Text>, statements: List<Statement>, today: Day }
 
-pub fn Evidence.confirms(self, fact_id: Str) -> Bool {
-  @statements.any(it => it.fact_id == fact_id and @current_contacts.has(it.contact_id))
+// Whether this statement is of the fact, and still counts.
+pub fn Evidence.backs(self, fact: Fact, said: Statement) -> Bool {
+  said.fact_id == fact.id
+    and not expiry.has_expired(fact, said.day, @today)
+    and @current_contacts.has(said.contact_id)
 }
+
+pub fn Evidence.confirms(self, fact: Fact) -> Bool { @statements.any(said => @backs(fact, said)) }
+
+// The evidence as it would be on another day.
+pub fn Evidence.as_of(self, day: Day) -> Evidence { Evidence { ..self, today: day } }
 
 // The brief's "fully confirmed by current contacts", written apart from the code that it checks.
 pub spec fn is_fully_confirmed(stage: Stage, evidence: Evidence) -> Bool {
   every fact in stage.facts {
     any said in evidence.statements {
-      said.fact_id == fact.id and evidence.current_contacts.has(said.contact_id)
+      said.fact_id == fact.id
+        and evidence.current_contacts.has(said.contact_id)
+        and not (fact.lifetime is some(lifetime) and said.day + lifetime <= evidence.today)
     }
   }
 }
@@ -27,7 +39,7 @@ pub fn level(playbook: [Stage], evidence: Evidence) -> Size {
   claim result == playbook.size or not is_fully_confirmed(playbook[result], evidence)
 
   for index, stage in playbook {
-    if not stage.facts.all(fact => evidence.confirms(fact.id)) { return index }
+    if not stage.facts.all(fact => evidence.confirms(fact)) { return index }
   }
 
   playbook.size
@@ -46,15 +58,12 @@ pub fn is_at_last_stage(playbook: [Stage], evidence: Evidence) -> Bool {
 
 // The evidence as it would be if this contact left.
 pub fn Evidence.without(self, contact_id: Str) -> Evidence {
-  claim result.statements == @statements
+  claim result.statements == @statements and result.today == @today
   claim every id: Text {
     result.current_contacts.has(id) == (@current_contacts.has(id) and id != contact_id)
   }
 
-  Evidence {
-    current_contacts: @current_contacts.filter(id => id != contact_id),
-    statements: copy @statements,
-  }
+  Evidence { ..self, current_contacts: @current_contacts.filter(id => id != contact_id) }
 }
 
 pub fn level_without(playbook: [Stage], evidence: Evidence, contact_id: Str) -> Size {
@@ -72,13 +81,11 @@ pub fn facts_resting_on(playbook: [Stage], evidence: Evidence, contact_id: Str) 
   remaining = evidence.without(contact_id)
   playbook
     .flat_map(stage => stage.facts)
-    .count(fact => evidence.confirms(fact.id) and not remaining.confirms(fact.id))
+    .count(fact => evidence.confirms(fact) and not remaining.confirms(fact))
 }
 
-fn Evidence.first_witness(self, fact_id: Str) -> Text? {
-  said = try @statements.first_where(
-    it => it.fact_id == fact_id and @current_contacts.has(it.contact_id)
-  )
+fn Evidence.first_witness(self, fact: Fact) -> Text? {
+  said = try @statements.first_where(it => @backs(fact, it))
   said.contact_id
 }
 
@@ -91,7 +98,7 @@ fn first_witnesses(playbook: [Stage], evidence: Evidence) -> List<Text> {
   }
 
   facts = playbook.flat_map(stage => stage.facts)
-  found = facts.filter_map(fact => evidence.first_witness(fact.id))
+  found = facts.filter_map(fact => evidence.first_witness(fact))
   evidence.current_contacts.filter(id => found.has(id))
 }
 
@@ -122,7 +129,7 @@ pub fn key_contact(playbook: [Stage], evidence: Evidence) -> Text? {
 
 // Recording what a buyer said never costs a rep a stage.
 pub proof fn confirming_never_sets_back(playbook: [Stage], before: Evidence, after: Evidence) {
-  require after.current_contacts == before.current_contacts
+  require after.current_contacts == before.current_contacts and after.today == before.today
   require every said in before.statements { after.statements.has(said) }
   claim level(playbook, after) >= level(playbook, before)
 }
@@ -131,4 +138,29 @@ pub proof fn confirming_never_sets_back(playbook: [Stage], before: Evidence, aft
 pub proof fn no_stage_on_nobodys_word(playbook: [Stage], evidence: Evidence) {
   require every said in evidence.statements { not evidence.current_contacts.has(said.contact_id) }
   claim level(playbook, evidence) == 0
+}
+
+// Waiting never gains a deal a stage.
+pub proof fn time_never_moves_forward(playbook: [Stage], evidence: Evidence, later: Day) {
+  require later >= evidence.today
+  claim level(playbook, evidence.as_of(later)) <= level(playbook, evidence)
+}
+
+// A deal would be just where it is if its expired confirmations had never been recorded.
+pub proof fn expired_words_count_for_nothing(
+  playbook: [Stage],
+  evidence: Evidence,
+  rest: Evidence,
+) {
+  require rest.current_contacts == evidence.current_contacts and rest.today == evidence.today
+  require every said in rest.statements { evidence.statements.has(said) }
+  require every said in evidence.statements {
+    rest.statements.has(said) or every stage in playbook {
+      every fact in stage.facts {
+        fact.id != said.fact_id or expiry.has_expired(fact, said.day, evidence.today)
+      }
+    }
+  }
+
+  claim level(playbook, rest) == level(playbook, evidence)
 }

@@ -1,5 +1,3 @@
-import ./stages { Fact }
-
 fn stage_of(fact_ids: [Str]) -> Stage {
   Stage { id: fact_ids[0], name: "A stage", facts: fact_ids.map(id => Fact { id, text: "A fact" }) }
 }
@@ -11,7 +9,8 @@ fn three_stages() -> List<Stage> {
 fn evidence_of(current: [Str], said: [(Str, Str)]) -> Evidence {
   Evidence {
     current_contacts: current.map(id => Text(id)),
-    statements: said.map(((contact_id, fact_id)) => Statement { fact_id, contact_id }),
+    statements: said.map(((contact_id, fact_id)) => Statement { fact_id, contact_id, day: 0 }),
+    today: 0,
   }
 }
 
@@ -43,6 +42,25 @@ test "with no stages or no contacts, a deal is nowhere and has no key contact" {
   expect key_contact(three_stages(), evidence_of([], [])) is none
 }
 
+test "a word counts until its lifetime is up, and then for nothing" {
+  var playbook = three_stages()
+  playbook[1].facts[0].lifetime = 30
+  var evidence = evidence_of(["di", "ed"], [("di", "budget"), ("di", "signer")])
+  evidence.statements.push(Statement { fact_id: "need", contact_id: "ed", day: 0 })
+  expect level(playbook, evidence.as_of(29)) == 2 and level(playbook, evidence.as_of(30)) == 1
+  expect level(playbook, evidence.as_of(1_000_000)) == 1
+  expect level(playbook, evidence.as_of(expiry.first_day)) == 2
+}
+
+test "an expired word doesn't hide that a fact rests on someone else" {
+  var playbook = three_stages()
+  playbook[0].facts[0].lifetime = 30
+  var evidence = evidence_of(["di", "ed"], [("di", "need")])
+  evidence.statements.push(Statement { fact_id: "need", contact_id: "ed", day: 10 })
+  expect key_contact(playbook, evidence.as_of(29)) is none
+  expect key_contact(playbook, evidence.as_of(30)) == "ed"
+}
+
 // This runs out of time if each contact's departure is tried in turn.
 test "a customer with a great many contacts doesn't hold up the search for the key one" {
   var evidence = evidence_of(["di"], [("di", "need")])
@@ -60,7 +78,9 @@ test "the key contact is found promptly among any kind of crowd" {
   for number in 0..50_000 {
     contact_id: Text = "contact {number}"
     if crowd is not :departed_witnesses { evidence.current_contacts.push(contact_id) }
-    if crowd is not :bystanders { evidence.statements.push(Statement { fact_id, contact_id }) }
+    if crowd is not :bystanders {
+      evidence.statements.push(Statement { fact_id, contact_id, day: 0 })
+    }
   }
 
   expect key_contact(three_stages(), evidence) == "di"

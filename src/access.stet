@@ -3,6 +3,7 @@
 import calls
 import server/backend { User }
 import server/private_rows { Reader }
+import ../share/expiry { Day }
 import ../share/standing { Evidence }
 import ./roles { is_manager }
 import ./state { Confirmation, Deal, Entry, State }
@@ -40,10 +41,11 @@ pub fn DealFile.confirmations(self, db: State) -> Map<Text, Confirmation> {
   db.confirmations_for(@reader)
 }
 
-pub fn DealFile.evidence(self, db: State) -> Evidence {
+pub fn DealFile.evidence(self, db: State, today: Day) -> Evidence {
+  claim result.today == today
   claim if @is_from(db) { db.is_evidence(@id, :current, result) }
 
-  db.evidence_for(@deal, @reader)
+  db.evidence_for(@deal, @reader, today)
 }
 
 pub fn DealFile.history(self, db: State) -> List<Entry> {

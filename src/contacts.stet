@@ -3,6 +3,7 @@
 import calls { Edit, Seen }
 import time
 import server/backend { Tx, User }
+import ../share/expiry
 import ../share/standing { Evidence }
 import ./access { DealFile }
 import ./days
@@ -92,6 +93,7 @@ export mutation mark_left(
   day: time.Date,
 ) {
   spec leaver = seen.value.id
+  spec today = expiry.day_of(old tx.now)
 
   // What a deal's screen supposes with `without` is the evidence that the deal then has.
   claim every id: Text {
@@ -108,16 +110,16 @@ export mutation mark_left(
   claim every id: Text {
     if succeeds {
       if share_a_customer(old db, id, deal_id) {
-        db.level(id, :current) == (old db).level(id, :current_but(leaver))
+        db.level(id, :current, today) == (old db).level(id, :current_but(leaver), today)
       } else {
-        db.level(id, :current) == (old db).level(id, :current)
+        db.level(id, :current, today) == (old db).level(id, :current, today)
       }
     }
   }
 
   // The store's rule about moves needs this spelled out.
   claim every id: Text {
-    if succeeds { state.is_any_move_recorded(old db, db, id) }
+    if succeeds { state.is_any_move_recorded(old db, db, id, today) }
   }
 
   file = access.deal(db, user, deal_id, :keep_contacts)
@@ -161,7 +163,8 @@ fn save(edit db: State, edit tx: Tx, file: DealFile, contact: Contact) {
     db.deals.count_by(it => it.rep_and_customer, (file.rep_id, file.deal.customer_id)) > 0
   }
 
-  before = history.mark_customers_deals(db, file.deal.customer_id)
+  today = expiry.day_of(tx.now)
+  before = history.mark_customers_deals(db, file.deal.customer_id, today)
   db.contacts.put(key, row)
   match news {
     some(action) => history.record(edit db, edit tx, before, action)
@@ -170,8 +173,8 @@ fn save(edit db: State, edit tx: Tx, file: DealFile, contact: Contact) {
   }
 
   // This customer's deals were all marked, and no other deal has been touched.
-  proof state.untouched_deals_stay(old db, db)
-  prove every id: Text { state.is_any_move_recorded(old db, db, id) }
+  proof state.untouched_deals_stay(old db, db, today)
+  prove every id: Text { state.is_any_move_recorded(old db, db, id, today) }
 }
 
 // A new name is news too, since it changes whose word each of their confirmations seems to be.

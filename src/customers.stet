@@ -3,6 +3,7 @@
 import calls { Edit }
 import unicode
 import server/backend { Tx, User }
+import ../share/expiry
 import ./access
 import ./history
 import ./naming
@@ -36,7 +37,7 @@ export mutation rename(
     fail calls.invalid("Another customer has that name.")
   }
 
-  before = history.mark_customers_deals(db, id)
+  before = history.mark_customers_deals(db, id, expiry.day_of(tx.now))
   db.customers.put(id, Customer { name: new_name })
   history.record(edit db, edit tx, before, "renamed the customer {old_name} to {new_name}")
   new_name

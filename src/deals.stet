@@ -2,6 +2,7 @@
 import calls { Edit, Seen }
 import server/backend { Tx, User }
 import server/private_rows { Private }
+import ../share/expiry
 import ../share/standing
 import ./access { DealFile }
 import ./account
@@ -82,9 +83,12 @@ export mutation close(
 ) {
   file = access.deal(db, user, seen.value.id, if outcome is :won { :win } else { :change })
   seen.check_unchanged(heading(db, file))
-  evidence = file.evidence(db)
+  today = expiry.day_of(tx.now)
+  evidence = file.evidence(db, today)
   if outcome is :won and not standing.is_at_last_stage(db.playbook, evidence) {
-    fail calls.invalid("A deal can be won only while current contacts have confirmed every fact.")
+    fail calls.invalid(
+      "A deal can be won only while current contacts have confirmed every fact, and their word hasn't expired."
+    )
   }
 
   (status, ending) = match outcome {
@@ -94,10 +98,10 @@ export mutation close(
 
   db.deals.put(file.id, Private(file.rep_id, Deal { ..file.deal, status }))
   history.note(edit db, edit tx, file.id, "closed the deal as {ending}")
-  proof state.no_deal_moves(old db, db)
+  proof state.no_deal_moves(old db, db, today)
 
   // The store's rule about wins reads the evidence afresh, and finds the same.
-  prove if outcome is :won { db.is_at_last_stage(seen.value.id) } by {
+  prove if outcome is :won { db.is_at_last_stage(seen.value.id, today) } by {
     state.evidence_agrees(db, seen.value.id, :current, evidence)
   }
 }
@@ -127,5 +131,5 @@ export mutation hand_over(
   db.deals.put(file.id, Private(rep_id, file.deal))
   (name, address) = (account.name_of(db, rep_id), account.address_of(tx.members, rep_id))
   history.note(edit db, edit tx, file.id, "handed the deal to {name} ({address})")
-  proof state.no_deal_moves(old db, db)
+  proof state.no_deal_moves(old db, db, expiry.day_of(tx.now))
 }

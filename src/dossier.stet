@@ -1,7 +1,8 @@
 // Everything about one deal.
 import time
-import server/backend { Request, User }
+import server/backend { Now, Request, User }
 import server/members { Members }
+import ../share/expiry
 import ../share/stages { Stage }
 import ../share/standing { Evidence }
 import ./access { DealFile }
@@ -35,29 +36,32 @@ pub data Dossier {
 }
 
 // The addresses are in the accounts, which a query that takes the State can't read.
-export query of_deal(request: Request, user: User, id: Text) -> Dossier {
-  claim if succeeds { compile(_, _, user, id) returned result }
+export query of_deal(request: Request, user: User, now: Now, id: Text) -> Dossier {
+  claim if succeeds { compile(_, _, user, now, id) returned result }
 
   accounts = database.members()
-  database.read(request, db => compile(db, accounts, user, id))
+  database.read(request, db => compile(db, accounts, user, now, id))
 }
 
-fn compile(db: State, accounts: Members, user: User, id: Str) -> Dossier {
+fn compile(db: State, accounts: Members, user: User, now: Moment, id: Str) -> Dossier {
   claim if succeeds { access.may_see(db, user, id) }
   claim if succeeds {
-    result.summary.heading.id == id and result.summary.is_true_of(db)
+    result.summary.heading.id == id and result.summary.is_true_of(db, expiry.day_of(now))
   }
 
   // The page works out each contact's fall from these two.
   claim if succeeds {
-    identical(result.playbook, db.playbook) and db.is_evidence(id, :current, result.evidence)
+    identical(result.playbook, db.playbook)
+      and db.is_evidence(id, :current, result.evidence)
+      and result.evidence.today == expiry.day_of(now)
   }
 
   file = access.deal(db, user, id, :read)
+  today = expiry.day_of(now)
   Dossier {
-    summary: pipeline.summarize(db, file),
+    summary: pipeline.summarize(db, file, today),
     playbook: db.playbook,
-    evidence: file.evidence(db),
+    evidence: file.evidence(db, today),
     contacts: contacts.all_for(db, file),
     confirmations: confirmations_of(db, file),
     history: timeline.of_deal(db, accounts, file),

@@ -21,12 +21,13 @@ pub spec fn State.entry(self, deal_id: Str, id: Str) -> Entry? {
   stored.read(private_rows.read_as(deal_id))
 }
 
-// Whether the deal has a saved confirmation of that fact by that contact.
+// Whether the deal has a saved confirmation of that fact by that contact on that day.
 pub spec fn State.was_said(self, deal_id: Str, said: Statement) -> Bool {
   any id: Text {
     @confirmation(deal_id, id) is some(saved)
       and saved.fact_id == said.fact_id
       and saved.contact_id == said.contact_id
+      and saved.day.day_number() == said.day
   }
 }
 
@@ -41,42 +42,50 @@ pub spec fn State.counts(self, customer_id: Str, contact_id: Str, witnesses: Wit
   }
 }
 
-// Whether one of the witnesses at the deal's own customer has confirmed this fact for it.
-pub spec fn State.stands(self, deal_id: Str, fact_id: Str, witnesses: Witnesses) -> Bool {
+// Whether one of the witnesses at the deal's own customer has confirmed this fact for it, and their
+// word hasn't expired.
+pub spec fn State.stands(self, deal_id: Str, fact: Fact, witnesses: Witnesses, today: Day) -> Bool {
   deal = @deal(deal_id) else return false
   any id: Text {
     @confirmation(deal_id, id) is some(saved)
-      and saved.fact_id == fact_id
+      and saved.fact_id == fact.id
       and @counts(deal.customer_id, saved.contact_id, witnesses)
+      and not (fact.lifetime is some(lifetime) and saved.day.day_number() + lifetime <= today)
   }
 }
 
-pub spec fn State.is_met(self, deal_id: Str, stage: Stage, witnesses: Witnesses) -> Bool {
-  every fact in stage.facts { @stands(deal_id, fact.id, witnesses) }
+pub spec fn State.is_met(
+  self,
+  deal_id: Str,
+  stage: Stage,
+  witnesses: Witnesses,
+  today: Day,
+) -> Bool {
+  every fact in stage.facts { @stands(deal_id, fact, witnesses, today) }
 }
 
-// How many stages the saved rows give this deal.
-pub spec fn State.level(self, deal_id: Str, witnesses: Witnesses) -> Int {
+// How many stages the saved rows give this deal on that day.
+pub spec fn State.level(self, deal_id: Str, witnesses: Witnesses, today: Day) -> Int {
   opaque
 
   claim 0 <= result <= @playbook.size
-  claim every i in 0..result { @is_met(deal_id, @playbook[i], witnesses) }
-  claim result == @playbook.size or not @is_met(deal_id, @playbook[result], witnesses)
+  claim every i in 0..result { @is_met(deal_id, @playbook[i], witnesses, today) }
+  claim result == @playbook.size or not @is_met(deal_id, @playbook[result], witnesses, today)
 
-  @playbook.find_where(stage => not @is_met(deal_id, stage, witnesses)) else @playbook.size
+  @playbook.find_where(stage => not @is_met(deal_id, stage, witnesses, today)) else @playbook.size
 }
 
 // The furthest stage that the deal has reached.
-pub spec fn State.stage(self, deal_id: Str) -> Stage? {
-  @playbook.get(@level(deal_id, :current) - 1)
+pub spec fn State.stage(self, deal_id: Str, today: Day) -> Stage? {
+  @playbook.get(@level(deal_id, :current, today) - 1)
 }
 
-pub spec fn State.is_at_last_stage(self, deal_id: Str) -> Bool {
-  @playbook.size > 0 and @level(deal_id, :current) == @playbook.size
+pub spec fn State.is_at_last_stage(self, deal_id: Str, today: Day) -> Bool {
+  @playbook.size > 0 and @level(deal_id, :current, today) == @playbook.size
 }
 
-pub spec fn State.stage_name(self, deal_id: Str) -> Text {
-  if @stage(deal_id) is some(stage) { stage.name } else { "Unconfirmed" }
+pub spec fn State.stage_name(self, deal_id: Str, today: Day) -> Text {
+  if @stage(deal_id, today) is some(stage) { stage.name } else { "Unconfirmed" }
 }
 
 // Whether `evidence` has just those witnesses, and just the deal's saved confirmations.
@@ -95,19 +104,24 @@ pub spec fn State.is_evidence(
 // share/standing.stet gets from a deal's evidence just what its saved rows give.
 pub proof fn evidence_agrees(db: State, deal_id: Str, witnesses: Witnesses, evidence: Evidence) {
   require db.is_evidence(deal_id, witnesses, evidence)
-  claim every fact_id: Text {
-    evidence.confirms(fact_id) == db.stands(deal_id, fact_id, witnesses)
+  claim every fact: Fact {
+    evidence.confirms(fact) == db.stands(deal_id, fact, witnesses, evidence.today)
   }
 
   claim every stage in db.playbook {
-    standing.is_fully_confirmed(stage, evidence) == db.is_met(deal_id, stage, witnesses)
+    standing.is_fully_confirmed(stage, evidence)
+      == db.is_met(deal_id, stage, witnesses, evidence.today)
   }
 
-  claim standing.level(db.playbook, evidence) == db.level(deal_id, witnesses)
+  claim standing.level(db.playbook, evidence) == db.level(deal_id, witnesses, evidence.today)
 
   prove every id: Text {
     if db.confirmation(deal_id, id) is some(saved) {
-      evidence.statements.has(Statement { fact_id: saved.fact_id, contact_id: saved.contact_id })
+      evidence.statements.has(Statement {
+        fact_id: saved.fact_id,
+        contact_id: saved.contact_id,
+        day: saved.day.day_number(),
+      })
     }
   }
 }
@@ -116,14 +130,16 @@ pub proof fn evidence_agrees(db: State, deal_id: Str, witnesses: Witnesses, evid
 pub proof fn falls_agree(db: State, deal_id: Str, evidence: Evidence) {
   require db.is_evidence(deal_id, :current, evidence)
   claim every leaver: Text {
-    standing.level_without(db.playbook, evidence, leaver) == db.level(deal_id, :current_but(leaver))
+    standing.level_without(db.playbook, evidence, leaver)
+      == db.level(deal_id, :current_but(leaver), evidence.today)
   } by {
     evidence_agrees(db, deal_id, :current_but(leaver), evidence.without(leaver))
   }
 
   claim every leaver: Text {
     if not evidence.current_contacts.has(leaver) {
-      standing.level(db.playbook, evidence) == db.level(deal_id, :current_but(leaver))
+      standing.level(db.playbook, evidence)
+        == db.level(deal_id, :current_but(leaver), evidence.today)
     }
   }
 }
@@ -153,7 +169,9 @@ pub fn State.confirmations_for(self, reader: Reader) -> Map<Text, Confirmation> 
   found
 }
 
-pub fn State.evidence_for(self, deal: Deal, reader: Reader) -> Evidence {
+pub fn State.evidence_for(self, deal: Deal, reader: Reader, today: Day) -> Evidence {
+  claim result.today == today
+
   // No current contact or saved confirmation is left out, and none is made up.
   claim every id: Text {
     result.current_contacts.has(id) == @is_current(deal.customer_id, id)
@@ -164,6 +182,7 @@ pub fn State.evidence_for(self, deal: Deal, reader: Reader) -> Evidence {
   Evidence {
     current_contacts: @current_contacts(deal.customer_id),
     statements: @statements_for(reader),
+    today,
   }
 }
 
@@ -196,5 +215,9 @@ fn State.statements_for(self, reader: Reader) -> List<Statement> {
   claim every said: Statement { result.has(said) == @was_said(reader.owner, said) }
 
   saved = @confirmations_for(reader)
-  saved.values().map(it => Statement { fact_id: it.fact_id, contact_id: it.contact_id })
+  saved.values().map(it => Statement {
+    fact_id: it.fact_id,
+    contact_id: it.contact_id,
+    day: it.day.day_number(),
+  })
 }

@@ -1,30 +1,39 @@
 // What has happened to each deal, and how that moved its stage.
 import server/backend { Tx }
 import server/private_rows { Private }
+import ../share/expiry { Day }
 import ../share/standing
 import ./state { Entry, Move, State }
 
 // Where a deal stood just before a change. One rep's change can move another's deal, so the fields
 // are private, and all that a caller can do with a Mark is pass it to `record`.
-pub type Mark { deal_id: Text, is_open: Bool, level: Size, stage_id: Text?, stage_name: Text }
+pub type Mark {
+  deal_id: Text,
+  today: Day,
+  is_open: Bool,
+  level: Size,
+  stage_id: Text?,
+  stage_name: Text,
+}
 
 spec fn Mark.is_from(self, db: State) -> Bool {
   @is_open == (db.deal(@deal_id)?.status == :open)
-    and @level == db.level(@deal_id, :current)
-    and @stage_id == db.stage(@deal_id)?.id
-    and @stage_name == db.stage_name(@deal_id)
+    and @level == db.level(@deal_id, :current, @today)
+    and @stage_id == db.stage(@deal_id, @today)?.id
+    and @stage_name == db.stage_name(@deal_id, @today)
 }
 
-pub fn mark(db: State, deal_id: Str) -> Mark {
-  claim result.deal_id == deal_id and result.is_from(db)
+pub fn mark(db: State, deal_id: Str, today: Day) -> Mark {
+  claim result.deal_id == deal_id and result.today == today and result.is_from(db)
 
   stored = db.deals.get(deal_id) else panic("a deal is never removed")
   deal = stored.read(private_rows.read_as(stored.owner)) else never
-  evidence = db.evidence_for(deal, private_rows.read_as(deal_id))
+  evidence = db.evidence_for(deal, private_rows.read_as(deal_id), today)
   level = standing.level(db.playbook, evidence)
   proof state.evidence_agrees(db, deal_id, :current, evidence)
   Mark {
     deal_id,
+    today,
     is_open: deal.status is :open,
     level,
     stage_id: db.playbook.get(level - 1)?.id,
@@ -32,26 +41,26 @@ pub fn mark(db: State, deal_id: Str) -> Mark {
   }
 }
 
-pub fn mark_customers_deals(db: State, customer_id: Str) -> List<Mark> {
-  claim every found in result { found.is_from(db) }
+pub fn mark_customers_deals(db: State, customer_id: Str, today: Day) -> List<Mark> {
+  claim every found in result { found.today == today and found.is_from(db) }
   claim every id: Text {
     if db.deal(id) is some(deal) and deal.customer_id == customer_id {
       any found in result { found.deal_id == id }
     }
   }
 
-  db.deals.all_with_key(it => it.customer, customer_id).keys().map(id => mark(db, id))
+  db.deals.all_with_key(it => it.customer, customer_id).keys().map(id => mark(db, id, today))
 }
 
-pub fn mark_open_deals(db: State) -> List<Mark> {
-  claim every found in result { found.is_from(db) }
+pub fn mark_open_deals(db: State, today: Day) -> List<Mark> {
+  claim every found in result { found.today == today and found.is_from(db) }
   claim every id: Text {
     if db.deal(id)?.status == :open {
       any found in result { found.deal_id == id }
     }
   }
 
-  db.deals.all_by(it => it.open_with).keys().map(id => mark(db, id))
+  db.deals.all_by(it => it.open_with).keys().map(id => mark(db, id, today))
 }
 
 // Adds an entry to each marked deal's history. `action` follows the user's name, as in "opened the
@@ -65,7 +74,9 @@ pub fn record_moves(edit db: State, edit tx: Tx, marks: [Mark], action: Str) {
   add_entries(edit db, edit tx, marks, action, only_moves: true)
 }
 
-spec fn Mark.has_moved(self, db: State) -> Bool { @is_open and @stage_id != db.stage(@deal_id)?.id }
+spec fn Mark.has_moved(self, db: State) -> Bool {
+  @is_open and @stage_id != db.stage(@deal_id, @today)?.id
+}
 
 // If the deal had moved from this mark by `earlier`, then `db` has since gained an entry for that.
 spec fn Mark.is_recorded(self, earlier: State, db: State) -> Bool {
@@ -78,8 +89,8 @@ spec fn Mark.is_recorded(self, earlier: State, db: State) -> Bool {
 
 spec fn Mark.leads_to(self, db: State, move: Move) -> Bool {
   move.from == @stage_name
-    and move.to == db.stage_name(@deal_id)
-    and move.is_slip == (db.level(@deal_id, :current) < @level)
+    and move.to == db.stage_name(@deal_id, @today)
+    and move.is_slip == (db.level(@deal_id, :current, @today) < @level)
 }
 
 // Whether all that's new in the history is entries that this user made at this time.
@@ -100,7 +111,11 @@ fn add_entries(edit db: State, edit tx: Tx, marks: [Mark], action: Str, only_mov
   claim only_moves or every before in marks { state.has_new_entry(old db, db, before.deal_id) }
 
   // Writing the history moves no deal.
-  claim every id: Text { db.level(id, :current) == (old db).level(id, :current) }
+  claim every id: Text {
+    every day: Day {
+      db.level(id, :current, day) == (old db).level(id, :current, day)
+    }
+  }
 
   moves = marks.map(before => move_since(db, before))
   for done, move in moves {
@@ -128,7 +143,7 @@ fn move_since(db: State, before: Mark) -> Move? {
 
   if not before.is_open { return none }
 
-  after = mark(db, before.deal_id)
+  after = mark(db, before.deal_id, before.today)
   if after.stage_id == before.stage_id { return none }
   Move { from: before.stage_name, to: after.stage_name, is_slip: after.level < before.level }
 }

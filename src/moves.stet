@@ -3,16 +3,17 @@
 part of state
 
 // If the deal was open and is now at another stage, a new entry says from where to where.
-pub spec fn is_any_move_recorded(before: State, after: State, deal_id: Str) -> Bool {
+pub spec fn is_any_move_recorded(before: State, after: State, deal_id: Str, today: Day) -> Bool {
   if before.deal(deal_id)?.status != :open { return true }
-  if before.stage(deal_id)?.id == after.stage(deal_id)?.id { return true }
+  if before.stage(deal_id, today)?.id == after.stage(deal_id, today)?.id { return true }
 
   any id: Text {
     before.history.row((deal_id, id)) is none
       and after.entry(deal_id, id)?.move is some(move)
-      and move.from == before.stage_name(deal_id)
-      and move.to == after.stage_name(deal_id)
-      and move.is_slip == (after.level(deal_id, :current) < before.level(deal_id, :current))
+      and move.from == before.stage_name(deal_id, today)
+      and move.to == after.stage_name(deal_id, today)
+      and move.is_slip
+        == (after.level(deal_id, :current, today) < before.level(deal_id, :current, today))
   }
 }
 
@@ -54,18 +55,21 @@ spec fn is_untouched(before: State, after: State, deal_id: Str) -> Bool {
     }
 }
 
-// Nothing moves a deal but the playbook, its own confirmations and its own customer's contacts.
-pub proof fn untouched_deals_stay(before: State, after: State) {
+// On any one day, nothing moves a deal but the playbook, its own confirmations and its own
+// customer's contacts.
+pub proof fn untouched_deals_stay(before: State, after: State, today: Day) {
   claim every id: Text {
-    if is_untouched(before, after, id) { before.level(id, :current) == after.level(id, :current) }
+    if is_untouched(before, after, id) {
+      before.level(id, :current, today) == after.level(id, :current, today)
+    }
   }
 }
 
 // For the end of a mutation that edits none of those.
-pub proof fn no_deal_moves(before: State, after: State) {
+pub proof fn no_deal_moves(before: State, after: State, today: Day) {
   require identical(before.playbook, after.playbook)
   require identical(before.contacts, after.contacts)
   require identical(before.confirmations, after.confirmations)
   require every id: Text { after.deal(id)?.customer_id == before.deal(id)?.customer_id }
-  claim every id: Text { is_any_move_recorded(before, after, id) }
+  claim every id: Text { is_any_move_recorded(before, after, id, today) }
 }

@@ -1,5 +1,6 @@
 // Every deal that the user may see, and where each stands.
-import server/backend { User }
+import server/backend { Now, User }
+import ../share/expiry { Day }
 import ../share/stages { Fact, Stage }
 import ../share/standing { Evidence }
 import ./access { DealFile }
@@ -12,6 +13,7 @@ pub data Summary {
   level: Size,
   missing: List<Fact>,  // what the next stage still needs
   level_had_nobody_left: Size,
+  level_had_nothing_expired: Size,
   key_contact: Contact?,
   level_without_key_contact: Size,
 }
@@ -19,38 +21,40 @@ pub data Summary {
 // The playbook comes too, since a level means nothing beside a different one.
 pub data Pipeline { playbook: List<Stage>, deals: List<Summary> }
 
-// Whether all that the summary says about stages is what its deal's saved rows give.
-pub spec fn Summary.is_true_of(self, db: State) -> Bool {
+// Whether all that the summary says about stages is what its deal's saved rows give on that day.
+pub spec fn Summary.is_true_of(self, db: State, today: Day) -> Bool {
   id = @heading.id
-  @level == db.level(id, :current)
-    and @level_had_nobody_left == db.level(id, :past_and_present)
-    and @has_the_worst_fall(db)
-    and @lists_what_is_missing(db)
+  @level == db.level(id, :current, today)
+    and @level_had_nobody_left == db.level(id, :past_and_present, today)
+    and @level_had_nothing_expired == db.level(id, :current, expiry.first_day)
+    and @has_the_worst_fall(db, today)
+    and @lists_what_is_missing(db, today)
 }
 
-spec fn Summary.lists_what_is_missing(self, db: State) -> Bool {
+spec fn Summary.lists_what_is_missing(self, db: State, today: Day) -> Bool {
   next = db.playbook.get(@level) else return @missing.is_empty()
   every fact: Fact {
-    @missing.has(fact) == (next.facts.has(fact) and not db.stands(@heading.id, fact.id, :current))
+    @missing.has(fact)
+      == (next.facts.has(fact) and not db.stands(@heading.id, fact, :current, today))
   }
 }
 
 // Nobody's leaving would drop the deal further than is shown, and the key contact's would drop it
 // just that far.
-spec fn Summary.has_the_worst_fall(self, db: State) -> Bool {
+spec fn Summary.has_the_worst_fall(self, db: State, today: Day) -> Bool {
   (id, landing) = (@heading.id, @level_without_key_contact)
   is_reached = match @key_contact {
-    some(contact) => landing == db.level(id, :current_but(contact.id)) and landing < @level
+    some(contact) => landing == db.level(id, :current_but(contact.id), today) and landing < @level
     none => landing == @level
   }
 
-  is_reached and every leaver: Text { landing <= db.level(id, :current_but(leaver)) }
+  is_reached and every leaver: Text { landing <= db.level(id, :current_but(leaver), today) }
 }
 
-export query list(user: User, db: State) -> Pipeline {
+export query list(user: User, db: State, now: Now) -> Pipeline {
   claim succeeds and result.playbook == db.playbook
   claim succeeds and every summary in result.deals {
-    summary.is_true_of(db) and access.may_see(db, user, summary.heading.id)
+    summary.is_true_of(db, expiry.day_of(now)) and access.may_see(db, user, summary.heading.id)
   }
 
   // No deal goes missing from the pipeline of someone who may see it.
@@ -60,15 +64,16 @@ export query list(user: User, db: State) -> Pipeline {
     }
   }
 
-  summaries = access.visible_deals(db, user).map(file => summarize(db, file))
+  today = expiry.day_of(now)
+  summaries = access.visible_deals(db, user).map(file => summarize(db, file, today))
   Pipeline { playbook: db.playbook, deals: summaries }
 }
 
-pub fn summarize(db: State, file: DealFile) -> Summary {
+pub fn summarize(db: State, file: DealFile, today: Day) -> Summary {
   proved require file.is_from(db)
-  claim succeeds and result.heading.id == file.id and result.is_true_of(db)
+  claim succeeds and result.heading.id == file.id and result.is_true_of(db, today)
 
-  evidence = file.evidence(db)
+  evidence = file.evidence(db, today)
   level = standing.level(db.playbook, evidence)
   next_facts = db.playbook.get(level)?.facts else []
   had_nobody_left = Evidence {
@@ -76,17 +81,20 @@ pub fn summarize(db: State, file: DealFile) -> Summary {
     current_contacts: contacts.ids_at(db, file.deal.customer_id),
   }
 
+  had_nothing_expired = evidence.as_of(expiry.first_day)
   key_id = standing.key_contact(db.playbook, evidence)
 
   proof state.evidence_agrees(db, file.id, :current, evidence)
   proof state.evidence_agrees(db, file.id, :past_and_present, had_nobody_left)
+  proof state.evidence_agrees(db, file.id, :current, had_nothing_expired)
   proof state.falls_agree(db, file.id, evidence)
 
   Summary {
     heading: deals.heading(db, file),
     level,
-    missing: next_facts.filter(fact => not evidence.confirms(fact.id)),
+    missing: next_facts.filter(fact => not evidence.confirms(fact)),
     level_had_nobody_left: standing.level(db.playbook, had_nobody_left),
+    level_had_nothing_expired: standing.level(db.playbook, had_nothing_expired),
     key_contact: key_id.map(id => contacts.find(db, file, id)),
     level_without_key_contact: key_id.map(id => standing.level_without(db.playbook, evidence, id))
       else level,

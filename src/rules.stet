@@ -88,17 +88,17 @@ fn only_reps_win(before: State, after: State, user_id: Str) -> Bool {
   })
 }
 
-fn wins_are_earned(before: State, after: State) -> Bool {
+fn wins_are_earned(before: State, after: State, today: Day) -> Bool {
   after.deals.all_changes(before.deals, (id, old_row, new_row) => {
-    not is_win(old_row, new_row) or may_be_won(after, id)
+    not is_win(old_row, new_row) or may_be_won(after, id, today)
   })
 }
 
-fn may_be_won(db: State, deal_id: Str) -> Bool {
-  claim result == db.is_at_last_stage(deal_id)
+fn may_be_won(db: State, deal_id: Str, today: Day) -> Bool {
+  claim result == db.is_at_last_stage(deal_id, today)
 
   deal = deal_in(db.deals.get(deal_id)) else return false
-  evidence = db.evidence_for(deal, private_rows.read_as(deal_id))
+  evidence = db.evidence_for(deal, private_rows.read_as(deal_id), today)
   proof evidence_agrees(db, deal_id, :current, evidence)
   standing.is_at_last_stage(db.playbook, evidence)
 }

@@ -10,7 +10,8 @@ import server/members
 import server/private_rows { Private, Reader }
 import server/saved_state
 import server/store
-import ../share/stages { FactText, Stage }
+import ../share/expiry { Day }
+import ../share/stages { Fact, FactText, Stage }
 import ../share/standing { Evidence, Statement }
 import ./days
 import ./naming
@@ -132,7 +133,7 @@ pub State is saved_state.Stored {
       history,
     } = after
 
-    by_manager = is_manager(tx.role)
+    (by_manager, today) = (is_manager(tx.role), expiry.day_of(tx.now))
 
     only_own_name = names.all_changes(before.names, (member_id, _, _) => member_id == tx.user_id)
     tx.guard_rule("only a manager can set someone else's name", only_own_name or by_manager)
@@ -195,7 +196,7 @@ pub State is saved_state.Stored {
     proved require kept_closed
 
     kept_wins =
-      tx.keeps_rule("a deal is won only from the last stage", wins_are_earned(before, after))
+      tx.keeps_rule("a deal is won only from the last stage", wins_are_earned(before, after, today))
     proved require kept_wins
 
     kept_winners =
@@ -245,8 +246,8 @@ pub State is saved_state.Stored {
     // Each move of an open deal's stage gets an entry, and so does each change to any deal's
     // buyers. These are proved and never run, since they would have to look at every deal.
     if not tx.skips_proof {
-      proof untouched_deals_stay(before, after)
-      proved require every deal_id: Text { is_any_move_recorded(before, after, deal_id) }
+      proof untouched_deals_stay(before, after, today)
+      proved require every deal_id: Text { is_any_move_recorded(before, after, deal_id, today) }
       proved require every deal_id: Text { is_any_buyer_change_recorded(before, after, deal_id) }
     }
   }

@@ -263,6 +263,23 @@ test "a deal is won only from the last stage" {
   expect if fact_id == "need" { broken is none } else { broken == rule }
 }
 
+test "a deal isn't won on a word that has expired" {
+  // Dana confirmed the need on February 1, which is 28 days ago.
+  lifetime: stages.Lifetime = each(28, 29)
+  var stage = stage_needing("need")
+  stage.facts[0].lifetime = lifetime
+  broken = broken_by("ann", manager, db => {
+    set_playbook(edit db, "ann", [stage])
+    db.deals.put("anvils", Private("ann", Deal { ..anvils, status: :won }))
+  })
+
+  expect if lifetime == 29 {
+    broken is none
+  } else {
+    broken == "a deal is won only from the last stage"
+  }
+}
+
 test "only its rep closes a deal as won, whatever anyone's role" {
   user_id = each("ann", "meg")
   rep_id = each("ann", "bo")

@@ -5,7 +5,7 @@ import ../../share/standing { level_name }
 import ../../src/pipeline { Summary }
 import ./deal_parts {
   Ladder, LadderKey, Stat, count_deals, count_stages, dollars, only_open, stages_at_risk,
-  stages_lost, total_value,
+  stages_expired, stages_lost, total_value,
 }
 import ./layout { Shell }
 import ./new_deal { NewDealButton }
@@ -94,6 +94,12 @@ view DealCard(playbook: List<Stage>, deal: Summary) {
       if stages_lost(deal) > 0 {
         <li class="danger">
           <Icon name={icons.user_x}/>"Set back {count_stages(stages_lost(deal))}"
+        </li>
+      }
+      if stages_expired(deal) > 0 {
+        otherwise = level_name(playbook, deal.level_had_nothing_expired)
+        <li class="danger">
+          <Icon name={icons.timer_off}/>"Would be at {otherwise} had nothing expired"
         </li>
       }
       if deal.key_contact is some(contact) {

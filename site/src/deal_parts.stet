@@ -1,10 +1,14 @@
 // The ways of showing a deal that several screens share.
 import locale
+import time
+import ../../share/expiry { Day }
 import ../../share/stages { Stage }
 import ../../share/standing { level_name }
 import ../../src/pipeline { Summary }
 
 pub fn dollars(amount: Int) -> Text { locale.money(amount, "USD", decimals: 0) }
+
+pub fn day_name(day: Day) -> Text { locale.date(time.Date.from_day_number(day)) }
 
 pub fn total_value(deals: [Summary]) -> Int { deals.sum(deal => deal.heading.details.value) }
 pub fn count_deals(deals: [Summary]) -> Text { deals.size.with_noun("deal", "deals") }
@@ -15,6 +19,7 @@ pub fn only_open(deals: [Summary]) -> List<Summary> {
 }
 
 pub fn stages_lost(deal: Summary) -> Int { deal.level_had_nobody_left - deal.level }
+pub fn stages_expired(deal: Summary) -> Int { deal.level_had_nothing_expired - deal.level }
 pub fn stages_at_risk(deal: Summary) -> Int { deal.level - deal.level_without_key_contact }
 
 // How firmly a deal holds one stage.

@@ -21,6 +21,7 @@ view PlaybookScreen() at "/playbook" in Shell {
     </header>
     <p class="muted">
       "A deal reaches a stage when current contacts have confirmed all of its facts, and all of those above it."
+      " If a fact has a lifetime, each confirmation of it expires after that many days."
       if @is_manager { " A change here applies to every open deal at once." }
     </p>
     if @is_manager {

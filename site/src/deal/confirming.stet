@@ -10,7 +10,7 @@ import ../forms { Buttons, DayField, FormDialog }
 import ./contact_forms { NewContactDialog }
 
 pub view ConfirmButton(deal: Dossier, fact: Fact) {
-  live is_confirmed = deal.evidence.confirms(fact.id)
+  live is_confirmed = deal.evidence.confirms(fact)
   live label = if @is_confirmed { "Who else?" } else { "Says who?" }
   var is_open = false
 

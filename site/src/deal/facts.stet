@@ -1,13 +1,15 @@
 // A stage's facts, and who has confirmed each.
 import icons { Icon }
 import locale
+import ../../../share/expiry { Day }
 import ../../../share/stages { Fact, Stage }
 import ../../../share/standing { Evidence }
 import ../../../src/dossier { Confirmation, Dossier }
+import ../deal_parts { day_name }
 import ./confirming { ConfirmButton, WithdrawButton }
 
 pub view StageFacts(deal: Dossier, stage: Stage, evidence: Evidence) {
-  confirmed = stage.facts.count(fact => evidence.confirms(fact.id))
+  confirmed = stage.facts.count(fact => evidence.confirms(fact))
   level = standing.level(deal.playbook, evidence)
 
   <div class="card stage">
@@ -27,10 +29,10 @@ pub view StageFacts(deal: Dossier, stage: Stage, evidence: Evidence) {
 
 view FactRow(deal: Dossier, fact: Fact, evidence: Evidence) {
   live given = deal.confirmations.filter(it => it.fact_id == fact.id)
-  live witnesses = @given.count(it => evidence.current_contacts.has(it.contact.id))
+  live witnesses = evidence.statements.count(said => evidence.backs(fact, said))
 
   <div class="fact">
-    if evidence.confirms(fact.id) {
+    if evidence.confirms(fact) {
       <span class="success" role="img" aria-label="Confirmed">
         <Icon name={icons.circle_check}/>
       </span>
@@ -53,8 +55,9 @@ view FactRow(deal: Dossier, fact: Fact, evidence: Evidence) {
       if @given.is_empty() { <small class="muted">"Nobody has said so yet."</small> }
       for confirmation in @given {
         stands = evidence.current_contacts.has(confirmation.contact.id)
+          and not expiry.has_expired(fact, confirmation.day.day_number(), evidence.today)
         <div class="testimony" class.fallen={not stands}>
-          <Testimony confirmation={confirmation} fact={fact}/>
+          <Testimony confirmation={confirmation} fact={fact} today={evidence.today}/>
           if deal.may_confirm {
             <WithdrawButton deal_id={deal.summary.heading.id} confirmation={confirmation}/>
           }
@@ -65,8 +68,8 @@ view FactRow(deal: Dossier, fact: Fact, evidence: Evidence) {
   </div>
 }
 
-view Testimony(confirmation: Confirmation, fact: Fact) {
-  contact = confirmation.contact
+view Testimony(confirmation: Confirmation, fact: Fact, today: Day) {
+  (contact, given) = (confirmation.contact, confirmation.day.day_number())
 
   <div>
     <p class="says">
@@ -75,6 +78,13 @@ view Testimony(confirmation: Confirmation, fact: Fact) {
       </span>
       if contact.left_on is not none { " " <span class="badge danger">"Has left"</span> }
     </p>
+    if expiry.expires_on(fact, given) is some(day) {
+      if expiry.has_expired(fact, given, today) {
+        <p class="expiry danger">"Expired on {day_name(day)}"</p>
+      } else {
+        <p class="expiry">"Expires on {day_name(day)}"</p>
+      }
+    }
     if confirmation.former_name is some(name) {
       <p class="warning">"Recorded under the name {name}"</p>
     }

@@ -6,7 +6,7 @@ import ../../../share/standing { Evidence, level_name }
 import ../../../src/contacts { Contact }
 import ../../../src/dossier { Dossier }
 import ../../../src/pipeline { Summary }
-import ../deal_parts { count_stages, footing, stages_at_risk, stages_lost }
+import ../deal_parts { count_stages, footing, stages_at_risk, stages_expired, stages_lost }
 
 pub view Verdict(deal: Dossier) {
   match deal.summary.heading.status {
@@ -25,6 +25,13 @@ view Warnings(playbook: List<Stage>, summary: Summary) {
     <p class="alert danger">
       <Icon name={icons.user_x}/>
       "Set back {count_stages(stages_lost(summary))}. Had nobody left, this deal would be at {otherwise}."
+    </p>
+  }
+  if stages_expired(summary) > 0 {
+    otherwise = level_name(playbook, summary.level_had_nothing_expired)
+    <p class="alert danger">
+      <Icon name={icons.timer_off}/>
+      "Had nothing expired, this deal would be at {otherwise}."
     </p>
   }
   if summary.key_contact is some(contact) {
