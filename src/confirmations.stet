@@ -41,8 +41,11 @@ export mutation add(
     fail calls.invalid("{name} has left, so their word no longer counts.")
   }
 
-  if file.confirmations(db).any((_, it) => it.fact_id == fact.id and it.contact_id == contact_id) {
-    fail calls.invalid("{name} has already confirmed this.")
+  if latest_day(file.confirmations(db), fact.id, contact_id) is some(latest) and day <= latest {
+    fail calls.invalid(
+      "{name} already confirmed this on {days.name(latest)}. Choose a later day.",
+      field: "day",
+    )
   }
 
   confirmation = Confirmation {
@@ -57,6 +60,11 @@ export mutation add(
   before = history.mark(db, deal_id, expiry.day_of(tx.now))
   db.confirmations.insert((deal_id, tx.new_id()), Private(deal_id, confirmation))
   history.record(edit db, edit tx, [before], "recorded that {name} confirmed “{fact.text}”")
+}
+
+fn latest_day(saved: Map<Text, Confirmation>, fact_id: Str, contact_id: Str) -> time.Date? {
+  theirs = saved.values().filter(it => it.fact_id == fact_id and it.contact_id == contact_id)
+  theirs.map(it => it.day).max()
 }
 
 // A confirmation is never edited, so its id says all that the rep saw.

@@ -2,6 +2,10 @@
 import calls
 import time
 
+pub fn name(day: time.Date) -> Text {
+  "{time.month_names[day.month - 1][..3]} {day.day}, {day.year}"
+}
+
 // The server doesn't know the user's time zone, so a day has come once it has begun anywhere.
 pub fn has_come(day: time.Date, now: Moment) -> Bool { day.start_of_day() <= now + 14h }
 

@@ -147,6 +147,8 @@ fn confirmations_are_not_repeated(before: State, after: State) -> Bool {
   )
 }
 
+// Whether the deal has another confirmation of that fact by that contact, which is at least as
+// recent.
 fn is_repeated(db: State, deal_id: Str, id: Str) -> Bool {
   claim result
     == (db.confirmation(deal_id, id) is some(this) and any other: Text {
@@ -154,11 +156,14 @@ fn is_repeated(db: State, deal_id: Str, id: Str) -> Bool {
         and db.confirmation(deal_id, other) is some(that)
         and that.fact_id == this.fact_id
         and that.contact_id == this.contact_id
+        and that.day >= this.day
     })
 
   saved = db.confirmations_for(private_rows.read_as(deal_id))
-  Confirmation { fact_id, contact_id, .. } = saved.get(id) else return false
-  saved.any((other, it) => other != id and it.fact_id == fact_id and it.contact_id == contact_id)
+  Confirmation { fact_id, contact_id, day, .. } = saved.get(id) else return false
+  saved.any((other, it) => {
+    other != id and it.fact_id == fact_id and it.contact_id == contact_id and it.day >= day
+  })
 }
 
 // An entry that isn't its deal's own would never be shown, so that's refused too.

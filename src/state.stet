@@ -227,11 +227,11 @@ pub State is saved_state.Stored {
     )
     proved require kept_witness_names
 
-    kept_single = tx.keeps_rule(
-      "a contact confirms a fact only once for each deal",
+    kept_later = tx.keeps_rule(
+      "a contact confirms a fact again for a deal only on a later day",
       confirmations_are_not_repeated(before, after),
     )
-    proved require kept_single
+    proved require kept_later
 
     only_grows = history.all_old_rows(before.history, _ => false)
     kept_history = tx.keeps_rule("a deal's history is never rewritten", only_grows)

@@ -242,9 +242,11 @@ test "a new confirmation holds its contact's name, and keeps it" {
     == "a confirmation names a current contact and a day that has come, and is never edited"
 }
 
-test "a contact confirms a fact only once for each deal" {
-  rule = "a contact confirms a fact only once for each deal"
-  expect broken_by_adding(word_of("dana", february(2))) == rule
+test "a contact confirms a fact again for a deal only on a later day" {
+  rule = "a contact confirms a fact again for a deal only on a later day"
+  day_before = february(1).plus_days(-1) else never
+  expect broken_by_adding(word_of("dana", each(february(1), day_before))) == rule
+  expect broken_by_adding(word_of("dana", february(2))) is none
   expect broken_by_adding(word_of("dana", fact_id: "budget", wording: "A budget")) is none
 }
 

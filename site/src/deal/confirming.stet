@@ -1,6 +1,7 @@
-// A rep's buttons for recording a confirmation and withdrawing one.
+// A rep's buttons for recording a confirmation, asking for it again and withdrawing it.
 import calls
 import icons { Icon }
+import locale
 import widgets/dialog
 import ../../../share/stages { Fact }
 import ../../../src/confirmations
@@ -27,14 +28,32 @@ pub view ConfirmButton(deal: Dossier, fact: Fact) {
   }
 }
 
-fn could_confirm(deal: Dossier, fact: Fact, contact: Contact) -> Bool {
-  contact.left_on is none
-    and not deal.confirmations.any(it => it.fact_id == fact.id and it.contact.id == contact.id)
+pub view AskAgainButton(deal: Dossier, fact: Fact, contact: Contact) {
+  var is_open = false
+
+  <button
+    class="link ask-again"
+    aria-label="Ask again: {contact.profile.name}, {fact.text}"
+    on.click={@is_open = true}
+  >
+    "Ask again"
+  </button>
+  if @is_open {
+    <ConfirmationDialog deal={deal} fact={fact} asked_id={contact.id} on.close={@is_open = false}/>
+  }
 }
 
-view ConfirmationDialog(deal: Dossier, fact: Fact, on.close) {
+// Whether this contact's word would be one more than the fact has now.
+fn could_confirm(deal: Dossier, fact: Fact, contact: Contact) -> Bool {
+  evidence = deal.evidence
+  contact.left_on is none
+    and not evidence.statements.any(it => it.contact_id == contact.id and evidence.backs(fact, it))
+}
+
+// `asked_id` is the contact who is chosen to begin with.
+view ConfirmationDialog(deal: Dossier, fact: Fact, asked_id: Str = "", on.close) {
   live decision = calls.deciding_on(fact)
-  var contact_id = ""
+  var contact_id = Text(asked_id)
   var is_adding = false
 
   <FormDialog title="“{fact.text}”" on.close={on.close()}>
@@ -50,7 +69,9 @@ view ConfirmationDialog(deal: Dossier, fact: Fact, on.close) {
           <select required value={edit @contact_id}>
             <option value="">"Choose a contact"</option>
             for contact in deal.contacts
-                if contact.id == @contact_id or could_confirm(deal, fact, contact) {
+                if contact.id == @contact_id
+                  or contact.id == asked_id
+                  or could_confirm(deal, fact, contact) {
               <option value={contact.id}>{contact.profile.name}</option>
             }
           </select>
@@ -72,15 +93,16 @@ view ConfirmationDialog(deal: Dossier, fact: Fact, on.close) {
   }
 }
 
-pub view WithdrawButton(deal_id: Str, confirmation: Confirmation) {
+pub view WithdrawButton(deal_id: Str, confirmation: Confirmation, is_latest: Bool) {
   live name = confirmation.contact.profile.name
+  live which: Text = if is_latest { "" } else { " of {locale.date(confirmation.day)}" }
 
   <button
     class="ghost icon small withdraw"
-    aria-label="Withdraw {@name}: {confirmation.wording}"
+    aria-label="Withdraw {@name}: {confirmation.wording}{@which}"
     data-tip="Withdraw"
     on.click={
-      question: Text = "Withdraw {@name}'s confirmation?"
+      question: Text = "Withdraw {@name}'s confirmation{@which}?"
       detail = "The deal may fall back. Its history will keep a record."
       if await dialog.confirm(question, detail: detail, accept: "Withdraw", is_destructive: true) {
         await Server.confirmations.withdraw(deal_id, confirmation.id)

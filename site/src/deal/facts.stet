@@ -6,7 +6,7 @@ import ../../../share/stages { Fact, Stage }
 import ../../../share/standing { Evidence }
 import ../../../src/dossier { Confirmation, Dossier }
 import ../deal_parts { day_name }
-import ./confirming { ConfirmButton, WithdrawButton }
+import ./confirming { AskAgainButton, ConfirmButton, WithdrawButton }
 
 pub view StageFacts(deal: Dossier, stage: Stage, evidence: Evidence) {
   confirmed = stage.facts.count(fact => evidence.confirms(fact))
@@ -29,7 +29,11 @@ pub view StageFacts(deal: Dossier, stage: Stage, evidence: Evidence) {
 
 view FactRow(deal: Dossier, fact: Fact, evidence: Evidence) {
   live given = deal.confirmations.filter(it => it.fact_id == fact.id)
-  live witnesses = evidence.statements.count(said => evidence.backs(fact, said))
+  live backing = evidence.statements.filter(said => evidence.backs(fact, said))
+  live witnesses = Set.of(@backing.map(said => said.contact_id)).size
+
+  // A contact's confirmations of a fact are recorded in the order of their days.
+  live latest_ids = Map.of(@given, it => (it.contact.id, it.id))
 
   <div class="fact">
     if evidence.confirms(fact) {
@@ -56,10 +60,18 @@ view FactRow(deal: Dossier, fact: Fact, evidence: Evidence) {
       for confirmation in @given {
         stands = evidence.current_contacts.has(confirmation.contact.id)
           and not expiry.has_expired(fact, confirmation.day.day_number(), evidence.today)
-        <div class="testimony" class.fallen={not stands}>
+        is_latest = @latest_ids.get(confirmation.contact.id) == confirmation.id
+        <div class="testimony" class.fallen={not stands} class.earlier={not is_latest}>
           <Testimony confirmation={confirmation} fact={fact} today={evidence.today}/>
           if deal.may_confirm {
-            <WithdrawButton deal_id={deal.summary.heading.id} confirmation={confirmation}/>
+            if is_latest and confirmation.contact.left_on is none {
+              <AskAgainButton deal={deal} fact={fact} contact={confirmation.contact}/>
+            }
+            <WithdrawButton
+              deal_id={deal.summary.heading.id}
+              confirmation={confirmation}
+              is_latest={is_latest}
+            />
           }
         </div>
       }
