@@ -1,12 +1,19 @@
 // Every deal that the user may see, and where each stands.
 import server/backend { Now, User }
 import ../share/expiry { Day }
+import ../share/slips
 import ../share/stages { Fact, Stage }
 import ../share/standing { Evidence }
 import ./access { DealFile }
 import ./contacts { Contact }
 import ./deals { Heading }
 import ./state { State }
+
+const warning_days = 14
+
+// The day on which a deal will slip if nothing more is recorded, and the level that it will slip
+// to.
+pub data Forecast { day: Day, level: Size, is_soon: Bool }
 
 pub data Summary {
   heading: Heading,
@@ -16,6 +23,7 @@ pub data Summary {
   level_had_nothing_expired: Size,
   key_contact: Contact?,
   level_without_key_contact: Size,
+  forecast: Forecast?,  // none once the deal is closed
 }
 
 // The playbook comes too, since a level means nothing beside a different one.
@@ -29,6 +37,27 @@ pub spec fn Summary.is_true_of(self, db: State, today: Day) -> Bool {
     and @level_had_nothing_expired == db.level(id, :current, expiry.first_day)
     and @has_the_worst_fall(db, today)
     and @lists_what_is_missing(db, today)
+    and @foretells_the_slip(db, today)
+}
+
+// An open deal stays where it is until the day that's shown, or for good if none is, and then falls
+// to the level that's shown.
+spec fn Summary.foretells_the_slip(self, db: State, today: Day) -> Bool {
+  id = @heading.id
+  if db.deal(id)?.status != :open { return @forecast is none }
+
+  stays = every day: Day {
+    if day >= today and not (@forecast is some(slip) and slip.day <= day) {
+      db.level(id, :current, day) == @level
+    }
+  }
+
+  slip = @forecast else return stays
+  stays
+    and slip.day > today
+    and slip.level == db.level(id, :current, slip.day)
+    and slip.level < @level
+    and slip.is_soon == (slip.day <= today + 14)
 }
 
 spec fn Summary.lists_what_is_missing(self, db: State, today: Day) -> Bool {
@@ -98,5 +127,13 @@ pub fn summarize(db: State, file: DealFile, today: Day) -> Summary {
     key_contact: key_id.map(id => contacts.find(db, file, id)),
     level_without_key_contact: key_id.map(id => standing.level_without(db.playbook, evidence, id))
       else level,
+    forecast: forecast(db, file, evidence),
   }
+}
+
+fn forecast(db: State, file: DealFile, evidence: Evidence) -> Forecast? {
+  if file.deal.status is not :open { return none }
+
+  slip = try slips.next(db.playbook, evidence)
+  Forecast { day: slip.day, level: slip.to, is_soon: slip.day - evidence.today <= warning_days }
 }

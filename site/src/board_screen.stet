@@ -4,8 +4,8 @@ import ../../share/stages { Stage }
 import ../../share/standing { level_name }
 import ../../src/pipeline { Summary }
 import ./deal_parts {
-  Ladder, LadderKey, Stat, count_deals, count_stages, dollars, only_open, stages_at_risk,
-  stages_expired, stages_lost, total_value,
+  Ladder, LadderKey, Stat, count_deals, count_stages, dollars, only_open, slip_warning,
+  stages_at_risk, stages_expired, stages_lost, total_value,
 }
 import ./layout { Shell }
 import ./new_deal { NewDealButton }
@@ -101,6 +101,9 @@ view DealCard(playbook: List<Stage>, deal: Summary) {
         <li class="danger">
           <Icon name={icons.timer_off}/>"Would be at {otherwise} had nothing expired"
         </li>
+      }
+      if deal.forecast is some(slip) and slip.is_soon {
+        <li class="warning slip"><Icon name={icons.hourglass}/>{slip_warning(playbook, slip)}</li>
       }
       if deal.key_contact is some(contact) {
         <li class="warning">

@@ -4,7 +4,7 @@ import time
 import ../../share/expiry { Day }
 import ../../share/stages { Stage }
 import ../../share/standing { level_name }
-import ../../src/pipeline { Summary }
+import ../../src/pipeline { Forecast, Summary }
 
 pub fn dollars(amount: Int) -> Text { locale.money(amount, "USD", decimals: 0) }
 
@@ -21,6 +21,10 @@ pub fn only_open(deals: [Summary]) -> List<Summary> {
 pub fn stages_lost(deal: Summary) -> Int { deal.level_had_nobody_left - deal.level }
 pub fn stages_expired(deal: Summary) -> Int { deal.level_had_nothing_expired - deal.level }
 pub fn stages_at_risk(deal: Summary) -> Int { deal.level - deal.level_without_key_contact }
+
+pub fn slip_warning(playbook: [Stage], slip: Forecast) -> Text {
+  "Slips to {level_name(playbook, slip.level)} on {day_name(slip.day)}"
+}
 
 // How firmly a deal holds one stage.
 pub table Footing | label: Str {

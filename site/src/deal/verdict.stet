@@ -6,7 +6,9 @@ import ../../../share/standing { Evidence, level_name }
 import ../../../src/contacts { Contact }
 import ../../../src/dossier { Dossier }
 import ../../../src/pipeline { Summary }
-import ../deal_parts { count_stages, footing, stages_at_risk, stages_expired, stages_lost }
+import ../deal_parts {
+  count_stages, footing, slip_warning, stages_at_risk, stages_expired, stages_lost,
+}
 
 pub view Verdict(deal: Dossier) {
   match deal.summary.heading.status {
@@ -32,6 +34,11 @@ view Warnings(playbook: List<Stage>, summary: Summary) {
     <p class="alert danger">
       <Icon name={icons.timer_off}/>
       "Had nothing expired, this deal would be at {otherwise}."
+    </p>
+  }
+  if summary.forecast is some(slip) {
+    <p class="alert slip" class.warning={slip.is_soon}>
+      <Icon name={icons.hourglass}/>{slip_warning(playbook, slip)}
     </p>
   }
   if summary.key_contact is some(contact) {
