@@ -57,3 +57,11 @@ pub fn next(playbook: [Stage], evidence: Evidence) -> Slip? {
     facts: reached.filter(fact => not then.confirms(fact)),
   }
 }
+
+// The current contact whose word on a fact lasts longest. A tie goes to the first contact.
+pub fn whom_to_ask(evidence: Evidence, fact: Fact) -> Text? {
+  day = try latest_word(evidence, fact)
+  latest = evidence.statements.filter(said => said.fact_id == fact.id and said.day == day)
+  tied = Set.of(latest.map(said => said.contact_id))
+  evidence.current_contacts.first_where(id => tied.has(id))
+}

@@ -44,3 +44,28 @@ test "a fact lasts as long as its latest word by someone who is still there" {
 
   expect next(playbook, evidence)?.day == 39
 }
+
+test "the one to ask is whoever's word lasts longest, and then the first contact" {
+  fact = Fact { id: "0", text: "A fact", lifetime: 30 }
+  var evidence = all_confirmed()
+  for (contact_id, asked) in [("gone", "di"), ("ed", "ed"), ("di", "di")] {
+    evidence.statements.push(Statement { fact_id: "0", contact_id, day: 5 })
+    expect whom_to_ask(evidence, fact) == asked
+  }
+
+  expect whom_to_ask(evidence.as_of(35), fact) is none
+}
+
+// This runs out of time if each witness is looked for among all the contacts.
+test "a slip and the one to ask are found promptly among a crowd of witnesses" {
+  playbook = playbook_with([30, none, none, none, none, none])
+  var evidence = all_confirmed()
+  for number in 0..50_000 {
+    contact_id: Text = "contact {number}"
+    evidence.current_contacts.push(contact_id)
+    evidence.statements.push(Statement { fact_id: "0", contact_id, day: 1 })
+  }
+
+  expect next(playbook, evidence)?.day == 31
+  expect whom_to_ask(evidence, playbook[0].facts[0]) == "contact 0"
+}

@@ -13,7 +13,10 @@ const warning_days = 14
 
 // The day on which a deal will slip if nothing more is recorded, and the level that it will slip
 // to.
-pub data Forecast { day: Day, level: Size, is_soon: Bool }
+pub data Forecast { day: Day, level: Size, is_soon: Bool, causes: List<Cause> }
+
+// A fact behind a slip, and whom to ask about it again.
+pub data Cause { fact: Fact, contact: Contact }
 
 pub data Summary {
   heading: Heading,
@@ -135,5 +138,15 @@ fn forecast(db: State, file: DealFile, evidence: Evidence) -> Forecast? {
   if file.deal.status is not :open { return none }
 
   slip = try slips.next(db.playbook, evidence)
-  Forecast { day: slip.day, level: slip.to, is_soon: slip.day - evidence.today <= warning_days }
+  causes = slip.facts.map(fact => {
+    id = slips.whom_to_ask(evidence, fact) else panic("a fact behind a slip stands until then")
+    Cause { fact, contact: contacts.find(db, file, id) }
+  })
+
+  Forecast {
+    day: slip.day,
+    level: slip.to,
+    is_soon: slip.day - evidence.today <= warning_days,
+    causes,
+  }
 }

@@ -1,10 +1,11 @@
-// How far each open deal would fall if its key contact left.
+// How far each open deal would fall if its key contact left, and which will soon slip anyway.
 import avatar { Avatar }
 import fields
 import extra/data_table
 import ../../share/stages { Stage }
 import ../../share/standing { level_name }
 import ../../src/pipeline { Summary }
+import ./ask_again { AskAgainSoon }
 import ./deal_parts {
   Ladder, LadderKey, count_deals, count_stages, dollars, only_open, stages_at_risk, total_value,
 }
@@ -28,6 +29,7 @@ view RiskScreen() at "/risk" in Shell {
       <ValueByStage playbook={@listed.playbook} deals={@deals}/>
       <KeyPeople deals={@deals}/>
     </div>
+    <AskAgainSoon playbook={@listed.playbook} deals={@deals}/>
     <Falls playbook={@listed.playbook} deals={@deals}/>
   </main>
 }

@@ -1,10 +1,12 @@
 import test_tabs { css }
 import server/scenarios { TestClient }
+import ../account { joined }
+import ../confirmations { leaving }
 import ../days { february, march }
 import ../deals { seen_by, summary_of }
 import ../main { play }
 import ../playbook { give_lifetime }
-import ./budget { Budgeted, budget, confirm_on, set_up_budget, signing_date, skip_to }
+import ./budget { Budgeted, budget, confirm_on, first_choice, set_up_budget, signing_date, skip_to }
 
 with scenarios, test_tabs
 
@@ -13,7 +15,7 @@ fn warnings(client: TestClient, deal_id: Str) -> (Text, Text) {
   tab = client.open_tab("/deals/{deal_id}")
   on_screen = tab.texts(css(".slip")).join("")
   tab.visit("/")
-  on_card = tab.texts(css(".slip")).join("")
+  on_card = tab.texts(css(".deal:has(a[href$='{deal_id}']) .slip")).join("")
   tab.close()
   (on_screen, on_card)
 }
@@ -55,5 +57,71 @@ test "a closed deal has no day to slip" {
     Budgeted { ann, fleet, .. } = set_up_budget()
     ann.send(Server.deals.close(seen_by(ann, fleet), each(:won, :lost)))
     expect summary_of(ann, fleet).forecast is none
+  })
+}
+
+// The rows of "Ask again soon", and then its total.
+fn to_ask(client: TestClient) -> List<Text> {
+  tab = client.open_tab("/risk")
+  rows = tab.texts(css(".ask-again-soon tbody td")).chunks(6).map(cells => cells.join(" | "))
+  total = tab.texts(css(".total b"))
+  expect rows.is_empty() == tab.has_text(css(".ask-again-soon"), "No deal will slip")
+  tab.close()
+  rows + total
+}
+
+test "the list is soonest first and then by value, and has just the deals that its reader may see" {
+  play(() => {
+    Budgeted { meg, ann, dana, .. } = set_up_budget()
+    bo = joined("Bo")
+    for (title, value, day) in [
+      ("Vans", 70_000, 14), ("Cranes", 50_000, 13), ("Depots", 200_000, 10),
+    ] {
+      id = bo.send(Server.deals.open("Northwind", title, value))
+      confirm_on(february(day), bo, id, dana, [0, 1, 2, 3])
+    }
+
+    unconfirmed = bo.send(Server.deals.open("Northwind", "Pallets", 9_000))
+    confirm_on(february(10), bo, unconfirmed, dana, [budget])
+    expect summary_of(bo, unconfirmed).level == 0 and warnings(bo, unconfirmed) == ("", "")
+
+    ask = "→ Qualified | Dana: A budget is set aside"
+    depots: Text = "Depots Northwind | Bo | $200,000 | Mar 12, 2027 | Funded {ask}"
+    fleet: Text = "Fleet tracking Northwind | Ann | $120,000 | Mar 12, 2027 | Committed {ask}"
+    cranes: Text = "Cranes Northwind | Bo | $50,000 | Mar 15, 2027 | Funded {ask}"
+    vans: Text = "Vans Northwind | Bo | $70,000 | Mar 16, 2027 | Funded {ask}"
+    expect to_ask(meg) == [depots, fleet, cranes, "$370,000"]
+    expect to_ask(ann) == [fleet, "$120,000"]
+    expect to_ask(bo) == [depots, cranes, "$250,000"]
+
+    skip_to(march(2))
+    expect to_ask(meg) == [depots, fleet, cranes, vans, "$440,000"]
+    expect to_ask(ann) == [fleet, "$120,000"]
+    expect to_ask(bo) == [depots, cranes, vans, "$320,000"]
+  })
+}
+
+test "the list names a current contact for each fact, and drops a deal whose slip is put off" {
+  play(() => {
+    Budgeted { meg, ann, fleet, dana, eli } = set_up_budget()
+    give_lifetime(meg, first_choice, 40)
+    confirm_on(february(10), ann, fleet, eli, [first_choice])
+    confirm_on(february(20), ann, fleet, eli, [budget])
+    expect to_ask(ann).is_empty()
+
+    skip_to(march(12))
+    tab = ann.open_tab("/risk")
+    expect tab.texts(css(".causes li"))
+      == ["Eli: A budget is set aside", "Dana: We're their first choice"]
+
+    confirm_on(march(12), ann, fleet, dana, [budget])
+    confirm_on(march(12), ann, fleet, eli, [first_choice])
+    expect to_ask(ann).is_empty()
+
+    ann.send(leaving(fleet, eli))
+    expect to_ask(ann) == [
+      "Fleet tracking Northwind | Ann | $120,000 | Mar 22, 2027 | Committed → Funded | Dana: We're their first choice",
+      "$120,000",
+    ]
   })
 }
