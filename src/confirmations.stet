@@ -3,7 +3,6 @@ import calls { Seen }
 import time
 import server/backend { Tx, User }
 import server/private_rows { Private }
-import ../share/expiry
 import ../share/stages { Fact }
 import ./access
 import ./contacts
@@ -57,7 +56,7 @@ export mutation add(
     note,
   }
 
-  before = history.mark(db, deal_id, expiry.day_of(tx.now))
+  before = history.mark(db, deal_id, db.today(tx.now))
   db.confirmations.insert((deal_id, tx.new_id()), Private(deal_id, confirmation))
   history.record(edit db, edit tx, [before], "recorded that {name} confirmed “{fact.text}”")
 }
@@ -74,7 +73,7 @@ export mutation withdraw(user: User, edit db: State, edit tx: Tx, deal_id: Text,
   Confirmation { contact_id, wording, .. } = saved.get(id) else return
   name = contacts.find(db, file, contact_id).profile.name
 
-  before = history.mark(db, deal_id, expiry.day_of(tx.now))
+  before = history.mark(db, deal_id, db.today(tx.now))
   db.confirmations.remove((deal_id, id))
   history.record(edit db, edit tx, [before], "withdrew {name}'s confirmation of “{wording}”")
 }

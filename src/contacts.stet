@@ -3,7 +3,6 @@
 import calls { Edit, Seen }
 import time
 import server/backend { Tx, User }
-import ../share/expiry
 import ../share/standing { Evidence }
 import ./access { DealFile }
 import ./days
@@ -93,7 +92,7 @@ export mutation mark_left(
   day: time.Date,
 ) {
   spec leaver = seen.value.id
-  spec today = expiry.day_of(old tx.now)
+  spec today = (old db).today(old tx.now)
 
   // What a deal's screen supposes with `without` is the evidence that the deal then has.
   claim every id: Text {
@@ -163,7 +162,7 @@ fn save(edit db: State, edit tx: Tx, file: DealFile, contact: Contact) {
     db.deals.count_by(it => it.rep_and_customer, (file.rep_id, file.deal.customer_id)) > 0
   }
 
-  today = expiry.day_of(tx.now)
+  today = db.today(tx.now)
   before = history.mark_customers_deals(db, file.deal.customer_id, today)
   db.contacts.put(key, row)
   match news {

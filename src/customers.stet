@@ -3,7 +3,6 @@
 import calls { Edit }
 import unicode
 import server/backend { Tx, User }
-import ../share/expiry
 import ./access
 import ./history
 import ./naming
@@ -37,7 +36,7 @@ export mutation rename(
     fail calls.invalid("Another customer has that name.")
   }
 
-  before = history.mark_customers_deals(db, id, expiry.day_of(tx.now))
+  before = history.mark_customers_deals(db, id, db.today(tx.now))
   db.customers.put(id, Customer { name: new_name })
   history.record(edit db, edit tx, before, "renamed the customer {old_name} to {new_name}")
   new_name

@@ -2,7 +2,6 @@
 import calls { Edit, Seen }
 import server/backend { Tx, User }
 import server/private_rows { Private }
-import ../share/expiry
 import ../share/standing
 import ./access { DealFile }
 import ./account
@@ -83,7 +82,7 @@ export mutation close(
 ) {
   file = access.deal(db, user, seen.value.id, if outcome is :won { :win } else { :change })
   seen.check_unchanged(heading(db, file))
-  today = expiry.day_of(tx.now)
+  today = db.today(tx.now)
   evidence = file.evidence(db, today)
   if outcome is :won and not standing.is_at_last_stage(db.playbook, evidence) {
     fail calls.invalid(
@@ -131,5 +130,5 @@ export mutation hand_over(
   db.deals.put(file.id, Private(rep_id, file.deal))
   (name, address) = (account.name_of(db, rep_id), account.address_of(tx.members, rep_id))
   history.note(edit db, edit tx, file.id, "handed the deal to {name} ({address})")
-  proof state.no_deal_moves(old db, db, expiry.day_of(tx.now))
+  proof state.no_deal_moves(old db, db, db.today(tx.now))
 }

@@ -2,7 +2,6 @@
 import time
 import server/backend { Now, Request, User }
 import server/members { Members }
-import ../share/expiry
 import ../share/stages { Stage }
 import ../share/standing { Evidence }
 import ./access { DealFile }
@@ -46,18 +45,18 @@ export query of_deal(request: Request, user: User, now: Now, id: Text) -> Dossie
 fn compile(db: State, accounts: Members, user: User, now: Moment, id: Str) -> Dossier {
   claim if succeeds { access.may_see(db, user, id) }
   claim if succeeds {
-    result.summary.heading.id == id and result.summary.is_true_of(db, expiry.day_of(now))
+    result.summary.heading.id == id and result.summary.is_true_of(db, db.today(now))
   }
 
   // The page works out each contact's fall from these two.
   claim if succeeds {
     identical(result.playbook, db.playbook)
       and db.is_evidence(id, :current, result.evidence)
-      and result.evidence.today == expiry.day_of(now)
+      and result.evidence.today == db.today(now)
   }
 
   file = access.deal(db, user, id, :read)
-  today = expiry.day_of(now)
+  today = db.today(now)
   Dossier {
     summary: pipeline.summarize(db, file, today),
     playbook: db.playbook,

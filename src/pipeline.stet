@@ -86,7 +86,7 @@ spec fn Summary.has_the_worst_fall(self, db: State, today: Day) -> Bool {
 export query list(user: User, db: State, now: Now) -> Pipeline {
   claim succeeds and result.playbook == db.playbook
   claim succeeds and every summary in result.deals {
-    summary.is_true_of(db, expiry.day_of(now)) and access.may_see(db, user, summary.heading.id)
+    summary.is_true_of(db, db.today(now)) and access.may_see(db, user, summary.heading.id)
   }
 
   // No deal goes missing from the pipeline of someone who may see it.
@@ -96,7 +96,7 @@ export query list(user: User, db: State, now: Now) -> Pipeline {
     }
   }
 
-  today = expiry.day_of(now)
+  today = db.today(now)
   summaries = access.visible_deals(db, user).map(file => summarize(db, file, today))
   Pipeline { playbook: db.playbook, deals: summaries }
 }

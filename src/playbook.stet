@@ -1,7 +1,6 @@
 // The stages and their facts. Everyone reads them, and managers change them.
 import calls { Edit, Seen }
 import server/backend { Request, Staff, Tx, User }
-import ../share/expiry
 import ../share/stages { Fact, FactText, Lifetime, Stage, StageName }
 import ./history
 import ./naming
@@ -40,7 +39,7 @@ export mutation add_stage(
   check_name_is_free(db.playbook, stage.id, name)
 
   // No deal has confirmed a new fact, but a proof can't know that its id has never been used.
-  marks = history.mark_open_deals(db, expiry.day_of(tx.now))
+  marks = history.mark_open_deals(db, db.today(tx.now))
   db.playbook.push(stage)
   record(edit db, edit tx, "added the stage {name}, which requires “{first_fact}”")
   history.record_moves(edit db, edit tx, marks, "added the stage {name}")
@@ -79,7 +78,7 @@ export mutation move_stage(_: Staff, edit db: State, edit tx: Tx, id: Text, befo
   reordered.insert(index, stage)
   if reordered == db.playbook { return }
 
-  marks = history.mark_open_deals(db, expiry.day_of(tx.now))
+  marks = history.mark_open_deals(db, db.today(tx.now))
   db.playbook = reordered
   record(edit db, edit tx, "moved the stage {stage.name} to {place}")
   history.record_moves(edit db, edit tx, marks, "reordered the stages")
@@ -89,7 +88,7 @@ export mutation move_stage(_: Staff, edit db: State, edit tx: Tx, id: Text, befo
 export mutation remove_stage(_: Staff, edit db: State, edit tx: Tx, seen: Seen<Stage>) {
   index = find_stage(db.playbook, seen.value.id)
   seen.check_unchanged(db.playbook[index])
-  marks = history.mark_open_deals(db, expiry.day_of(tx.now))
+  marks = history.mark_open_deals(db, db.today(tx.now))
   removed = db.playbook.remove(index)
   record(edit db, edit tx, "removed the stage {removed.name}")
   history.record_moves(edit db, edit tx, marks, "removed the stage {removed.name}")
@@ -116,7 +115,7 @@ fn check_name_is_free(playbook: [Stage], id: Str, name: Str) {
 
 export mutation add_fact(_: Staff, edit db: State, edit tx: Tx, stage_id: Text, text: FactText) {
   index = find_stage(db.playbook, stage_id)
-  marks = history.mark_open_deals(db, expiry.day_of(tx.now))
+  marks = history.mark_open_deals(db, db.today(tx.now))
   db.playbook[index].facts.push(Fact { id: tx.new_id(), text })
   record(edit db, edit tx, "added “{text}” to {db.playbook[index].name}")
   history.record_moves(edit db, edit tx, marks, "added “{text}” to the playbook")
@@ -153,7 +152,7 @@ export mutation set_lifetime(
 
   (from, to) = (in_words(fact.lifetime), in_words(new_lifetime))
   action: Text = "changed the lifetime of “{fact.text}” from {from} to {to}"
-  marks = history.mark_open_deals(db, expiry.day_of(tx.now))
+  marks = history.mark_open_deals(db, db.today(tx.now))
   db.playbook[stage].facts[index].lifetime = new_lifetime
   record(edit db, edit tx, "{action}, in {db.playbook[stage].name}")
   history.record_moves(edit db, edit tx, marks, action)
@@ -172,7 +171,7 @@ export mutation remove_fact(_: Staff, edit db: State, edit tx: Tx, seen: Seen<Fa
     fail calls.invalid("A stage needs at least one fact. Add another first, or remove the stage.")
   }
 
-  marks = history.mark_open_deals(db, expiry.day_of(tx.now))
+  marks = history.mark_open_deals(db, db.today(tx.now))
   removed = db.playbook[stage].facts.remove(fact)
   record(edit db, edit tx, "removed “{removed.text}” from {db.playbook[stage].name}")
   history.record_moves(edit db, edit tx, marks, "removed “{removed.text}” from the playbook")
@@ -204,7 +203,7 @@ const suggested: List<(StageName, List<FactText>)> = [
 export mutation use_suggested(_: Staff, edit db: State, edit tx: Tx) {
   if not db.playbook.is_empty() { fail calls.invalid("The playbook already has stages.") }
 
-  marks = history.mark_open_deals(db, expiry.day_of(tx.now))
+  marks = history.mark_open_deals(db, db.today(tx.now))
   for (name, texts) in suggested {
     facts = texts.map(text => Fact { id: tx.new_id(), text })
     db.playbook.push(Stage { id: tx.new_id(), name, facts })

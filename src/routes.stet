@@ -1,6 +1,7 @@
 // The server's routes.
 import server/backend
 import server/http
+import server/jobs
 import ./account
 import ./account_mail
 import ./confirmations
@@ -35,6 +36,9 @@ pub fn add(edit router: backend.Router) {
   reset.add_routes(edit router)
   backend.add_sign_out(edit router, database)
   router.background(() => account_mail.send_links(database))
+
+  // Any change catches up with the calendar, so this empty one does that at each midnight in UTC.
+  router.background(() => jobs.every(database, "catch up", 24h, (_, _) => {}))
 }
 
 // Says who sent each request.

@@ -174,3 +174,9 @@ fn entries_are_signed(before: State, after: State, user_id: Str, now: Moment) ->
     entry.user_id == user_id and entry.at == now
   })
 }
+
+fn day_keeps_up(before: State, after: State, today: Day) -> Bool {
+  can_expire = before.has_lifetimes() or after.has_lifetimes()
+  after.caught_up_to >= before.caught_up_to
+    and after.caught_up_to == if can_expire { today } else { before.caught_up_to }
+}

@@ -2,6 +2,7 @@
 // synced to a log on disk before the reply is sent.
 part evidence
 part moves
+part passing_time
 part rules
 
 import time
@@ -95,6 +96,9 @@ pub type State {
   // By deal and id. Their owner is the deal, so they go with it when it's handed over.
   pub confirmations: store.Table<(Text, Text), Private<Confirmation>> = store.Table(),
   pub history: store.Table<(Text, Text), Private<Entry>> = store.Table(),
+
+  // The day of the latest change that was saved while any fact had a lifetime.
+  pub caught_up_to: Day = expiry.first_day,
 }
 
 pub State is store.Tables
@@ -117,6 +121,10 @@ pub State is saved_state.Stored {
   keeps_jobs = true
   staff_role = Role.manager.rank()  // The lowest rank for an export that takes `Staff`.
 
+  fn add_to_change(before: State, edit after: State, edit tx: saved_state.Tx) {
+    catch_up(before, edit after, tx.now)
+  }
+
   // This runs after every change, whichever mutation, job or sign-up made it. If a rule is broken,
   // nothing is saved. state.tests breaks each on purpose.
   fn rules(before: State, after: State, edit tx: saved_state.Tx) {
@@ -131,9 +139,10 @@ pub State is saved_state.Stored {
       deals,
       confirmations: _,
       history,
+      caught_up_to: _,
     } = after
 
-    (by_manager, today) = (is_manager(tx.role), expiry.day_of(tx.now))
+    (by_manager, today) = (is_manager(tx.role), before.today(tx.now))
 
     only_own_name = names.all_changes(before.names, (member_id, _, _) => member_id == tx.user_id)
     tx.guard_rule("only a manager can set someone else's name", only_own_name or by_manager)
@@ -242,6 +251,12 @@ pub State is saved_state.Stored {
       entries_are_signed(before, after, tx.user_id, tx.now),
     )
     proved require kept_authors
+
+    kept_day = tx.keeps_rule(
+      "the saved day never goes back, and is today's while anything can expire",
+      day_keeps_up(before, after, today),
+    )
+    proved require kept_day
 
     // Each move of an open deal's stage gets an entry, and so does each change to any deal's
     // buyers. These are proved and never run, since they would have to look at every deal.

@@ -318,3 +318,25 @@ test "a new entry in a deal's history says who really acted, and when" {
   misfiled = each(entry("won", february(1)), entry("won", deal_id: "closed"))
   expect broken_by("ann", db => db.history.put(second, misfiled)) == rule
 }
+
+test "the saved day never goes back, and is today's while anything can expire" {
+  rule = "the saved day never goes back, and is today's while anything can expire"
+  (yesterday, today) = (february(28).day_number(), march(1).day_number())
+  expect broken_by("ann", db => db.caught_up_to = today) == rule
+
+  // `run_rules` catches up first, which would mend most of these.
+  (lifetime, was, is_now, is_right): (stages.Lifetime?, Day, Day, Bool) = each(
+    (some(730), yesterday, today, true),
+    (some(730), yesterday, yesterday, false),
+    (some(730), yesterday, today + 1, false),
+    (some(730), today + 1, today + 1, true),
+    (some(730), today + 1, today, false),
+    (none, yesterday, yesterday, true),
+    (none, yesterday, yesterday - 1, false),
+  )
+
+  var before = State { ..sample_state(), caught_up_to: was }
+  before.playbook[0].facts[0].lifetime = lifetime
+  after = State { ..copy before, caught_up_to: is_now }
+  expect day_keeps_up(before, after, before.today(march(1).start_of_day())) == is_right
+}

@@ -1,9 +1,10 @@
 import test_tabs { BrowserTab, css }
-import server/scenarios { becomes_true, wait }
-import ../confirmations { fact_at, leaving }
+import server/scenarios { becomes_true, kill, start, wait }
+import ../confirmations { Scene, confirm, fact_at, leaving, set_scene }
 import ../days { february, march }
 import ../deals { seen_by, summary_of }
 import ../main { play }
+import ../playbook { give_lifetime }
 import ./budget { Budgeted, budget, confirm_on, set_clock, set_up_budget, skip_to }
 import ./confirming { stage_shown }
 import ./northwind { all_facts }
@@ -83,5 +84,29 @@ test "expiry changes who a deal rests on, and is told apart from a departure" {
     board.reload()
     expect not desk.is_visible(had_nobody_left) and desk.is_visible(had_nothing_expired)
     expect set_back_by_departures(board) == ["$0", "0 deals"]
+  })
+}
+
+test "a clock that's put back doesn't bring a word back, even if nobody was there at midnight" {
+  play(() => {
+    Budgeted { ann, fleet, .. } = set_up_budget()
+    set_clock(march(12).start_of_day() - 1m)
+    wait(2m)
+    kill()
+    skip_to(march(11))
+    start([])
+    expect summary_of(ann, fleet).level == 1
+    expect ann.send(Server.deals.close(seen_by(ann, fleet), :won)) fails e and e.kind is :invalid
+  })
+}
+
+test "a clock that ran ahead while nothing could expire leaves no trace" {
+  play(() => {
+    Scene { meg, ann, anvils, dana, .. } = set_scene()
+    skip_to(march(20))
+    confirm(ann, anvils, dana, all_facts)
+    skip_to(march(2))
+    give_lifetime(meg, budget, 30)
+    expect summary_of(ann, anvils).level == 4
   })
 }
