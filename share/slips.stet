@@ -58,6 +58,17 @@ pub fn next(playbook: [Stage], evidence: Evidence) -> Slip? {
   }
 }
 
+// Every slip after the evidence's own day, up to and including `last`, in order.
+pub fn through(playbook: [Stage], evidence: Evidence, last: Day) -> List<Slip> {
+  var found = List<Slip>(), day = evidence.today
+  while next(playbook, evidence.as_of(day)) is some(slip) and slip.day <= last {
+    day = slip.day
+    found.push(slip)
+  }
+
+  found
+}
+
 // The current contact whose word on a fact lasts longest. A tie goes to the first contact.
 pub fn whom_to_ask(evidence: Evidence, fact: Fact) -> Text? {
   day = try latest_word(evidence, fact)

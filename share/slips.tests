@@ -30,6 +30,14 @@ test "a slip names every fact in a reached stage that stops standing on its day"
   expect next(playbook, all_confirmed().as_of(40)) is none
 }
 
+test "slips on different days come in order, and an expiry that moves nothing isn't one" {
+  playbook = playbook_with([40, none, 30, 35, 25, 30])
+  all: List<Text> = ["day 25, 3 to 2, for 4", "day 30, 2 to 1, for 2", "day 40, 1 to 0, for 0"]
+  (last, count) = each((24, 0), (25, 1), (39, 2), (40, 3), (9_000, 3))
+  expect through(playbook, all_confirmed(), last).map(told) == all[..count]
+  expect through(playbook, all_confirmed().as_of(25), 40).map(told) == all[1..]
+}
+
 test "a deal doesn't slip with no lifetimes or no stages" {
   expect next(playbook_with([none, none, none, none, none, none]), all_confirmed()) is none
   expect next([], all_confirmed()) is none

@@ -6,7 +6,7 @@ import server/private_rows { Reader }
 import ../share/expiry { Day }
 import ../share/standing { Evidence }
 import ./roles { is_manager }
-import ./state { Confirmation, Deal, Entry, State }
+import ./state { Confirmation, Deal, Entry, SlipEntry, State }
 
 // A deal that the user may see. Only `find_deal` makes one.
 pub check DealFile {
@@ -52,6 +52,10 @@ pub fn DealFile.history(self, db: State) -> List<Entry> {
   db.history.all().under(@id).values().map(stored => {
     copy (stored.read(@reader) else panic("an entry's owner is the deal it's under"))
   })
+}
+
+pub fn DealFile.slips(self, db: State, today: Day) -> List<(Day, SlipEntry)> {
+  db.slips_for(@deal, @reader, today)
 }
 
 pub fn visible_deals(db: State, user: User) -> List<DealFile> {

@@ -63,7 +63,7 @@ fn compile(db: State, accounts: Members, user: User, now: Moment, id: Str) -> Do
     evidence: file.evidence(db, today),
     contacts: contacts.all_for(db, file),
     confirmations: confirmations_of(db, file),
-    history: timeline.of_deal(db, accounts, file),
+    history: timeline.of_deal(db, accounts, file, today),
     may_change: access.deal_refusal(user, file, :change) is none,
     may_confirm: access.deal_refusal(user, file, :confirm) is none,
     may_win: access.deal_refusal(user, file, :win) is none,

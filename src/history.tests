@@ -14,7 +14,7 @@ with scenarios
 
 fn history_lines(client: TestClient, deal_id: Str) -> List<Text> {
   client.send(Server.dossier.of_deal(deal_id)).history.map(entry => {
-    line: Text = "{entry.user} {entry.action}"
+    line: Text = "{entry.actor?.name else "Nobody"} {entry.action}"
     move = entry.move else return line
     direction = if move.is_slip { "down" } else { "up" }
     "{line}: {direction} from {move.from} to {move.to}"

@@ -19,7 +19,12 @@ import ./routes
 import ./state { database }
 
 // Only these can look inside a saved deal, its confirmations or its history.
-claim never uses private_rows.read_as except [access.find_deal, history.mark, state.State.rules]
+claim never uses private_rows.read_as except [
+  access.find_deal,
+  history.mark,
+  state.State.add_to_change,
+  state.State.rules,
+]
 
 fn main() {
   system.private_file_modes()  // so that this machine's other users can't read what it saves

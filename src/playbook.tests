@@ -89,7 +89,8 @@ test "a stage can't pass for a closed deal, or for no stage" {
 }
 
 fn history_lines(client: TestClient) -> List<Text> {
-  client.send(Server.playbook.changes()).map(entry => Text("{entry.address} {entry.action}"))
+  client.send(Server.playbook.changes())
+    .map(entry => Text("{entry.actor?.address else "Nobody"} {entry.action}"))
 }
 
 test "of two managers who make the same move at once, just one gets an entry" {

@@ -12,6 +12,7 @@ import server/private_rows { Private, Reader }
 import server/saved_state
 import server/store
 import ../share/expiry { Day }
+import ../share/slips
 import ../share/stages { Fact, FactText, Stage }
 import ../share/standing { Evidence, Statement }
 import ./days
@@ -79,6 +80,10 @@ pub data Confirmation {
 pub data Move { from: Text, to: Text, is_slip: Bool }
 pub data Entry { at: Moment, user_id: Text, action: Text, move: Move? }
 
+// A deal's fall by time alone. Nobody acted, so there's no field for an account. `entries_before`
+// is its place among the deal's other entries.
+pub data SlipEntry { entries_before: Int, move: Move, facts: List<FactText> }
+
 // The whole team reads these, so they say nothing of any deal.
 pub data PlaybookEntry { at: Moment, user_id: Text, action: Text }
 
@@ -96,6 +101,9 @@ pub type State {
   // By deal and id. Their owner is the deal, so they go with it when it's handed over.
   pub confirmations: store.Table<(Text, Text), Private<Confirmation>> = store.Table(),
   pub history: store.Table<(Text, Text), Private<Entry>> = store.Table(),
+
+  // By deal and day, so that none is there twice. Their owner is the deal too.
+  pub slips: store.Table<(Text, Day), Private<SlipEntry>> = store.Table(),
 
   // The day of the latest change that was saved while any fact had a lifetime.
   pub caught_up_to: Day = expiry.first_day,
@@ -139,6 +147,7 @@ pub State is saved_state.Stored {
       deals,
       confirmations: _,
       history,
+      slips: _,
       caught_up_to: _,
     } = after
 
@@ -243,6 +252,7 @@ pub State is saved_state.Stored {
     proved require kept_later
 
     only_grows = history.all_old_rows(before.history, _ => false)
+      and after.slips.all_old_rows(before.slips, _ => false)
     kept_history = tx.keeps_rule("a deal's history is never rewritten", only_grows)
     proved require kept_history
 

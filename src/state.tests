@@ -20,6 +20,7 @@ fn sample_state() -> State {
   sample.contacts.insert(("globex", "hal"), Contact { name: "Hal", job: "" })
   sample.confirmations.insert(("anvils", "first"), word_of("dana"))
   sample.history.insert(("anvils", "first"), entry("opened the deal"))
+  sample.slips.insert(("anvils", 0), slip_for("A budget"))
   sample
 }
 
@@ -40,6 +41,11 @@ fn word_of(
 
 fn entry(action: Str, day: time.Date = march(1), deal_id: Str = "anvils") -> Private<Entry> {
   Private(deal_id, Entry { at: day.start_of_day(), user_id: "ann", action, move: none })
+}
+
+fn slip_for(fact: FactText) -> Private<SlipEntry> {
+  move = Move { from: "Has a budget", to: "Has a need", is_slip: true }
+  Private("anvils", SlipEntry { entries_before: 1, move, facts: [fact] })
 }
 
 fn playbook_entry(user_id: Str, day: time.Date = march(1)) -> PlaybookEntry {
@@ -308,6 +314,8 @@ test "a deal's history is never rewritten" {
   expect broken_by("ann", db => db.history.put(("anvils", "second"), entry("won"))) is none
   expect broken_by("meg", manager, db => db.history.put(("anvils", "first"), entry("won"))) == rule
   expect broken_by("meg", manager, db => db.history.remove(("anvils", "first"))) == rule
+  expect broken_by("meg", manager, db => db.slips.put(("anvils", 0), slip_for("A need"))) == rule
+  expect broken_by("meg", manager, db => db.slips.remove(("anvils", 0))) == rule
 }
 
 test "a new entry in a deal's history says who really acted, and when" {

@@ -16,7 +16,7 @@ with tarfile.open(pathlib.Path(__file__).with_suffix(".tar.gz")) as saved:
 
 def newest_entry(deal_id):
     entry = call("dossier/of_deal", id=deal_id)["history"][0]
-    return entry["user"], entry["address"], entry["action"]
+    return entry["actor"]["name"], entry["actor"]["address"], entry["action"]
 
 
 with server():

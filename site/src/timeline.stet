@@ -1,5 +1,6 @@
 // What has happened to a deal or to the playbook, newest first.
 import locale
+import time
 import ../../src/timeline { Entry }
 
 const recent_count = 5
@@ -15,16 +16,18 @@ pub view Timeline(entries: List<Entry>) {
         <li>
           <div>
             <p>
-              <b>{entry.user}</b> " "
-              <span class="address">"({entry.address})"</span>
-              " {entry.action}"
+              if entry.actor is some(actor) {
+                <b>{actor.name}</b> " "
+                <span class="address">"({actor.address})"</span> " "
+              }
+              {entry.action}
             </p>
             if entry.move is some(move) {
               <span class="badge" class.danger={move.is_slip} class.success={not move.is_slip}>
                 "{move.from} → {move.to}"
               </span>
             }
-            <small>{locale.date_time(entry.at)}</small>
+            <small>{when(entry)}</small>
           </div>
         </li>
       }
@@ -33,4 +36,11 @@ pub view Timeline(entries: List<Entry>) {
       <button class="link" on.click={@shows_all = true}>"Show all {entries.size} entries"</button>
     }
   </section>
+}
+
+// West of Greenwich, the reader's own time would put a slip on the day before the one they were
+// shown.
+fn when(entry: Entry) -> Text {
+  if entry.actor is not none { return locale.date_time(entry.at) }
+  "{locale.date(time.date(entry.at))}, 00:00 UTC"
 }

@@ -168,7 +168,11 @@ fn shown(summary: Summary) -> Shown {
 }
 
 fn entry_line(entry: timeline.Entry) -> Text {
-  signature: Text = "{entry.user} ({entry.address})"
+  signature: Text = match entry.actor {
+    some(actor) => "{actor.name} ({actor.address})"
+    none => "{entry.at} {entry.action}"
+  }
+
   move = entry.move else return signature
   signature + describe_move(move.from, move.to, move.is_slip)
 }
