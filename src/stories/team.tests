@@ -1,8 +1,10 @@
 // Plays a whole team's stories against the server and the model. After each step, they have to
 // agree on whether it was allowed, on what each person is shown, and on every history.
 import calls { Edit, Seen }
-import server/scenarios { TestClient }
-import ../confirmations { confirming, leaving }
+import time
+import server/scenarios { TestClient, move_clock }
+import ../../share/stages { Lifetime }
+import ../confirmations { leaving }
 import ../contacts { Profile, add_contact }
 import ../customers
 import ../deals { Details }
@@ -12,7 +14,10 @@ import ../people { invited }
 import ../pipeline { Summary }
 import ../playbook
 import ../timeline
-import ./model { DealStep, Model, Person, Pick, Shown, StageStep, Step, describe_move, picked }
+import ./model {
+  Days, DealStep, Model, Person, Pick, Shown, StageStep, Step, date_of, describe_forecast,
+  describe_move, picked,
+}
 
 with scenarios
 
@@ -20,16 +25,17 @@ with scenarios
 type Story { people: List<(TestClient, Text)>, model: Model = Model {}, deal_ids: List<Text> = [] }
 
 // Ann and Bo share Acme, where Ann's deal is at the last of three stages and Bo's at the second.
-// Bo's deal with Globex is at the first.
+// Bo's deal with Globex is at the first. The second and third stages will soon be lost to expiry.
 const opening: List<Step> = [
   :add_stage(:meg), :add_stage(:meg), :add_stage(:meg),
   :open(:ann, 0), :open(:bo, 0), :open(:bo, 1),
   :on_deal(:its_rep, 0, :add_contact), :on_deal(:its_rep, 1, :add_contact),
   :on_deal(:its_rep, 2, :add_contact),
-  :on_deal(:its_rep, 0, :confirm(0, 0)), :on_deal(:its_rep, 0, :confirm(1, 0)),
-  :on_deal(:its_rep, 0, :confirm(0, 1)), :on_deal(:its_rep, 0, :confirm(1, 2)),
-  :on_deal(:its_rep, 1, :confirm(1, 0)), :on_deal(:its_rep, 1, :confirm(0, 1)),
-  :on_deal(:its_rep, 2, :confirm(0, 0)),
+  :on_deal(:its_rep, 0, :confirm(0, 0, 1)), :on_deal(:its_rep, 0, :confirm(1, 0, 1)),
+  :on_deal(:its_rep, 0, :confirm(0, 1, 1)), :on_deal(:its_rep, 0, :confirm(1, 2, 1)),
+  :on_deal(:its_rep, 1, :confirm(1, 0, 1)), :on_deal(:its_rep, 1, :confirm(0, 1, 1)),
+  :on_deal(:its_rep, 2, :confirm(0, 0, 1)),
+  :on_stage(:meg, 1, :set_lifetime(5)), :on_stage(:meg, 2, :set_lifetime(3)),
 ]
 
 fn begin_story() -> Story {
@@ -38,12 +44,13 @@ fn begin_story() -> Story {
   story
 }
 
-// A step can't pick from an empty list.
+// A step can't pick from an empty list, and a story ends before its people's sessions do.
 fn Story.can_try(self, step: Step) -> Bool {
+  if step is :wait(days) { return @model.today + days < 30 }
   :on_deal(_, pick, change) =
     step else return step is not :on_stage(_, _, _) or @model.playbook.size > 0
   match change {
-    :confirm(_, _) => @model.playbook.size > 0
+    :confirm(_, _, _) => @model.playbook.size > 0
     :withdraw(_) => @model.deals[picked(@model.deals, pick)].words.size > 0
     else => true
   }
@@ -64,8 +71,11 @@ fn Story.take_step(edit self, step: Step) -> Bool {
 }
 
 fn Story.send(edit self, step: Step) {
+  if step is :wait(days) { return move_clock(24h * days) }
+
   (client, name) = (copy @people[Int(@model.actor(step))].0, @model.new_name())
   match step {
+    :wait(_) => never
     :open(_, pick) => {
       customer = @model.customers[picked(@model.customers, pick)]
       @deal_ids.push(client.send(Server.deals.open(customer.name, name, 100)))
@@ -84,10 +94,11 @@ fn Story.change_deal(self, client: TestClient, deal: Dossier, change: DealStep) 
   (heading, name) = (deal.summary.heading, @model.new_name())
   (id, seen) = (heading.id, Seen.of(heading))
   match change {
-    :confirm(buyer, fact) => {
+    :confirm(buyer, fact, ago) => {
       facts = deal.playbook.flat_map(stage => stage.facts)
       contact = deal.contacts[picked(deal.contacts, buyer)]
-      client.send(confirming(id, facts[picked(facts, fact)], contact))
+      (said, day) = (Seen.of(facts[picked(facts, fact)]), date_of(@model.today - ago))
+      client.send(Server.confirmations.add(id, said, contact.id, day, ""))
     }
     :withdraw(word) => {
       confirmation = deal.confirmations[picked(deal.confirmations, word)]
@@ -124,6 +135,10 @@ fn change_stage(client: TestClient, pick: Pick, change: StageStep, name: Str) {
   match change {
     :add_fact => client.send(Server.playbook.add_fact(stage.id, name))
     :reword_fact => _ = client.send(Server.playbook.reword_fact(fact.id, Edit.of(fact.text, name)))
+    :set_lifetime(days) => {
+      lifetime = Edit.of(fact.lifetime, days.map(it => Lifetime(it)))
+      _ = client.send(Server.playbook.set_lifetime(fact.id, lifetime))
+    }
     :remove_fact => client.send(Server.playbook.remove_fact(Seen.of(fact)))
     :rename => _ = client.send(Server.playbook.rename_stage(stage.id, Edit.of(stage.name, name)))
     :move_before(next) =>
@@ -162,8 +177,13 @@ fn shown(summary: Summary) -> Shown {
     level: summary.level,
     missing: summary.missing.map(fact => Text(fact.text)),
     level_had_nobody_left: summary.level_had_nobody_left,
+    level_had_nothing_expired: summary.level_had_nothing_expired,
     key_contact: summary.key_contact.map(contact => Text(contact.profile.name)),
     level_without_key_contact: summary.level_without_key_contact,
+    forecast: summary.forecast.map(slip => {
+      causes = slip.causes.map(it => (Text(it.fact.text), Text(it.contact.profile.name)))
+      describe_forecast(time.Date.from_day_number(slip.day), slip.level, causes)
+    }),
   }
 }
 
@@ -181,6 +201,8 @@ fn entry_line(entry: timeline.Entry) -> Text {
 data Round {
   on_deals: [(model.Actor, Pick, DealStep); 3],
   by_manager: (Pick, StageStep)?,
+  new_lifetime: (Pick, Days)?,
+  pause: Days?,
   any_step: Step,
 }
 
@@ -189,6 +211,11 @@ type Rounds = List<Round> where 3 <= it.size <= 6
 fn Round.steps(self) -> List<Step> {
   var steps = @on_deals.map(((actor, deal, change)) => Step.on_deal(actor, deal, change))
   if @by_manager is some((stage, change)) { steps.push(:on_stage(:meg, stage, change)) }
+  if @new_lifetime is some((stage, days)) {
+    steps.push(:on_stage(:meg, stage, :set_lifetime(days)))
+  }
+
+  if @pause is some(days) { steps.push(:wait(days)) }
   steps + [@any_step]
 }
 
@@ -206,24 +233,30 @@ test "whatever a team does, the server agrees with the model" (rounds: Rounds) {
 
 // A model and a server that both refused too much would agree, so each of these has to go through.
 const full_story: List<Step> = [
+  :wait(4),
+  :on_deal(:its_rep, 0, :confirm(0, 1, 0)),
+  :on_deal(:its_rep, 0, :confirm(1, 2, 3)),
+  :on_deal(:its_rep, 0, :confirm(1, 2, 2)),
+  :on_stage(:meg, 1, :set_lifetime(none)),
   :on_deal(:its_rep, 0, :win),
+  :wait(1),
   :on_deal(:its_rep, 1, :mark_left_or_back(0)),
   :on_deal(:its_rep, 1, :rename_contact(0)),
   :on_stage(:meg, 2, :move_before(0)),
   :on_deal(:named(:meg), 0, :reopen),
   :on_deal(:named(:meg), 0, :hand_to(:bo)),
   :on_stage(:meg, 2, :reword_fact),
-  :on_deal(:named(:bo), 0, :confirm(1, 2)),
+  :on_deal(:named(:bo), 0, :confirm(1, 2, 1)),
   :on_stage(:meg, 0, :move_last),
   :on_deal(:named(:meg), 1, :mark_left_or_back(0)),
   :on_stage(:meg, 1, :rename),
   :on_stage(:meg, 1, :add_fact),
-  :on_deal(:its_rep, 1, :confirm(0, 2)),
+  :on_deal(:its_rep, 1, :confirm(0, 2, 1)),
   :on_deal(:named(:bo), 0, :withdraw(0)),
   :on_stage(:meg, 1, :remove_fact),
   :on_deal(:its_rep, 2, :rename_customer),
   :open(:meg, 1),
-  :on_deal(:named(:meg), 3, :confirm(0, 0)),
+  :on_deal(:named(:meg), 3, :confirm(0, 0, 1)),
   :on_deal(:named(:meg), 2, :raise_value),
   :on_deal(:its_rep, 2, :lose),
   :on_stage(:meg, 0, :remove),
