@@ -63,7 +63,11 @@ pub fn Evidence.without(self, contact_id: Str) -> Evidence {
     result.current_contacts.has(id) == (@current_contacts.has(id) and id != contact_id)
   }
 
-  Evidence { ..self, current_contacts: @current_contacts.filter(id => id != contact_id) }
+  Evidence {
+    current_contacts: @current_contacts.filter(id => id != contact_id),
+    statements: copy @statements,
+    today: @today,
+  }
 }
 
 pub fn level_without(playbook: [Stage], evidence: Evidence, contact_id: Str) -> Size {
