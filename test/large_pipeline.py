@@ -1,11 +1,13 @@
 #!/usr/bin/env python3
 """Fills the built server with a large team's deals, and checks the pipeline before and after a restart."""
 import collections
+import datetime
 import time
 
 from built_server import call, server
 
 DEALS = 1000
+CONFIRMED_ON = datetime.date.today() - datetime.timedelta(days=10)
 
 
 def add_deal(number, facts):
@@ -13,7 +15,7 @@ def add_deal(number, facts):
     deal = call("deals/open", customer=f"Customer {number // 10}", title="A deal", value=1_000_000_000)
     contact = call("contacts/add", deal_id=deal, profile={"name": f"Buyer {number}", "job": ""})
     for fact in facts:
-        call("confirmations/add", deal_id=deal, seen=fact, contact_id=contact, day="2020-01-01", note="")
+        call("confirmations/add", deal_id=deal, seen=fact, contact_id=contact, day=str(CONFIRMED_ON), note="")
 
 
 def deals_at_each_level():
@@ -29,6 +31,13 @@ with server():
     for number in range(DEALS):
         add_deal(number, [fact for stage in stages[: number % 5] for fact in stage["facts"]])
     assert deals_at_each_level() == {level: DEALS // 5 for level in range(5)}
+
+    for fact in (fact for stage in stages for fact in stage["facts"]):
+        call("playbook/set_lifetime", id=fact["id"], lifetime={"was": None, "now": 20})
+    assert deals_at_each_level() == {level: DEALS // 5 for level in range(5)}
+    for deal in call("pipeline/list")["deals"]:
+        assert len(deal.get("forecast", {"causes": []})["causes"]) == 2 * deal["level"], deal
+
     call("playbook/add_fact", stage_id=stages[1]["id"], text="Finance agrees")
 
 with server():

@@ -1,12 +1,14 @@
 import test_tabs { BrowserTab, css }
-import server/scenarios { TestClient, becomes_true }
+import server/scenarios { TestClient, becomes_true, stored_rows }
 import ../account { joined }
 import ../confirmations { confirming, leaving }
 import ../contacts { add_contact }
+import ../days { march }
 import ../deals
 import ../dossier
 import ../main { play }
-import ../playbook { manager_with_playbook, stage_at }
+import ../playbook { give_lifetime, manager_with_playbook, stage_at }
+import ./budget { need, skip_to }
 
 with scenarios, test_tabs
 
@@ -53,6 +55,13 @@ test "a manager's pages have the right figures for 1,000 deals, and follow chang
 
     meg.send(Server.playbook.add_fact(stage_at(meg, 1).id, "Finance agrees"))
     expect becomes_true(15s, () => cards_in_each_column(tab) == [208, 792, 0, 0, 0])
+
+    give_lifetime(meg, need, 30)
+    read_whom_to_ask(tab)
+    skip_to(march(12))
+    expect becomes_true(15s, () => stored_rows("slips").size == 792)
+    tab.click("Pipeline")
+    expect cards_in_each_column(tab) == [1_000, 0, 0, 0, 0]
   })
 }
 
@@ -79,6 +88,13 @@ fn read_the_risks(tab: BrowserTab) {
     == ["Buyer 99", "Buyer 98", "Buyer 97", "Buyer 96", "Buyer 95"]
   expect tab.texts(css(".key-people .number"))[..2] == ["$7,960,000", "$7,880,000"]
   expect tab.texts(css(".row-link")) == List.filled_by(25, row => Text("Deal {999 - 5 * row}"))
+}
+
+// The deals that are at a stage are worth $400,000,000, less the $7,960,000 that was set back.
+fn read_whom_to_ask(tab: BrowserTab) {
+  tab.click("Risk")
+  expect tab.has_text(css(".total"), "$392,040,000 in 792 deals")
+  expect tab.texts(css(".ask-again-soon .row-link"))[..2] == ["Deal 989", "Deal 988"]
 }
 
 fn find_a_deal(tab: BrowserTab) {
