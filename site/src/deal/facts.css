@@ -16,7 +16,7 @@ h4 { font-size: inherit; font-weight: 500 }
   font-size: 0.8125rem;
 }
 
-.earlier { font-size: 0.75rem }
+.earlier { font-size: 0.75rem; font-style: italic }
 .earlier b, .earlier .expiry { color: inherit; font-weight: 400 }
 .fallen .witness { text-decoration: line-through }
 .note { padding-inline-start: 0.5rem; border-inline-start: 2px solid var(--border); white-space: pre-line }

@@ -62,11 +62,12 @@ view FactRow(deal: Dossier, fact: Fact, evidence: Evidence) {
           and not expiry.has_expired(fact, confirmation.day.day_number(), evidence.today)
         is_latest = @latest_ids.get(confirmation.contact.id) == confirmation.id
         <div class="testimony" class.fallen={not stands} class.earlier={not is_latest}>
-          <Testimony confirmation={confirmation} fact={fact} today={evidence.today}/>
-          if deal.may_confirm {
-            if is_latest and confirmation.contact.left_on is none {
+          <Testimony confirmation={confirmation} fact={fact} today={evidence.today}>
+            if deal.may_confirm and is_latest and confirmation.contact.left_on is none {
               <AskAgainButton deal={deal} fact={fact} contact={confirmation.contact}/>
             }
+          </Testimony>
+          if deal.may_confirm {
             <WithdrawButton
               deal_id={deal.summary.heading.id}
               confirmation={confirmation}
@@ -80,7 +81,7 @@ view FactRow(deal: Dossier, fact: Fact, evidence: Evidence) {
   </div>
 }
 
-view Testimony(confirmation: Confirmation, fact: Fact, today: Day) {
+view Testimony(confirmation: Confirmation, fact: Fact, today: Day, children: view()) {
   (contact, given) = (confirmation.contact, confirmation.day.day_number())
 
   <div>
@@ -104,5 +105,6 @@ view Testimony(confirmation: Confirmation, fact: Fact, today: Day) {
     if confirmation.wording != fact.text {
       <p class="warning">"Confirmed when it read “{confirmation.wording}”"</p>
     }
+    children()
   </div>
 }
