@@ -7,7 +7,7 @@ limits src/main.stet
   may read $BACKUP_SENT
   // `including` lets an operator link a subfolder to another disk, which they name in MORE_DATA.
   may edit ($DATA or data) including $MORE_DATA
-  // Two of the store's rules are only proved, so nothing would check a change that skipped them.
+  // Three of the store's rules are only proved, so nothing would check a change that skipped them.
   nobody may use saved_state.Tx.skip_proof
 
 // The sites that the page may load from or send to. It checks each address against this as it runs (stet doc NEEDS, Pages).

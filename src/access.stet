@@ -55,6 +55,8 @@ pub fn DealFile.history(self, db: State) -> List<Entry> {
 }
 
 pub fn DealFile.slips(self, db: State, today: Day) -> List<(Day, SlipEntry)> {
+  proved require @is_from(db)
+
   db.slips_for(@deal, @reader, today)
 }
 

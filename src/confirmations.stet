@@ -57,11 +57,34 @@ export mutation add(
   }
 
   before = history.mark(db, deal_id, db.today(tx.now))
-  db.confirmations.insert((deal_id, tx.new_id()), Private(deal_id, confirmation))
+  insert(edit db, (deal_id, tx.new_id()), confirmation)
   history.record(edit db, edit tx, [before], "recorded that {name} confirmed “{fact.text}”")
 }
 
+// The store's rule about asking again needs this spelled out.
+fn insert(edit db: State, key: (Text, Text), confirmation: Confirmation) {
+  proved require every id: Text {
+    if db.confirmation(key.0, id) is some(it)
+        and it.fact_id == confirmation.fact_id
+        and it.contact_id == confirmation.contact_id {
+      it.day < confirmation.day
+    }
+  }
+
+  claim (old db).confirmations.row(key) is none and db.confirmation(key.0, key.1) == confirmation
+  claim db.confirmations.differs_only_at((old db).confirmations, key)
+  claim state.has_no_new_repeats(old db, db)
+
+  db.confirmations.insert(key, Private(key.0, confirmation))
+}
+
 fn latest_day(saved: Map<Text, Confirmation>, fact_id: Str, contact_id: Str) -> time.Date? {
+  claim every _, it in saved {
+    if it.fact_id == fact_id and it.contact_id == contact_id {
+      result is some(day) and it.day <= day
+    }
+  }
+
   theirs = saved.values().filter(it => it.fact_id == fact_id and it.contact_id == contact_id)
   theirs.map(it => it.day).max()
 }

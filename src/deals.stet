@@ -68,6 +68,7 @@ export mutation update(
     history.note(edit db, edit tx, id, "changed the value from ${from} to ${to}")
   }
 
+  proof state.no_deal_moves(old db, db, db.today(tx.now))
   details
 }
 
@@ -103,6 +104,8 @@ export mutation close(
   prove if outcome is :won { db.is_at_last_stage(seen.value.id, today) } by {
     state.evidence_agrees(db, seen.value.id, :current, evidence)
   }
+
+  prove state.are_wins_from_the_last_stage(old db, db, today)
 }
 
 export mutation reopen(user: User, edit db: State, edit tx: Tx, seen: Seen<Heading>) {
@@ -130,5 +133,8 @@ export mutation hand_over(
   db.deals.put(file.id, Private(rep_id, file.deal))
   (name, address) = (account.name_of(db, rep_id), account.address_of(tx.members, rep_id))
   history.note(edit db, edit tx, file.id, "handed the deal to {name} ({address})")
+
+  // The store's rules about wins need to be told that this is none.
+  prove every id: Text { db.deal(id)?.status == (old db).deal(id)?.status }
   proof state.no_deal_moves(old db, db, db.today(tx.now))
 }

@@ -21,6 +21,11 @@ pub spec fn State.entry(self, deal_id: Str, id: Str) -> Entry? {
   stored.read(private_rows.read_as(deal_id))
 }
 
+spec fn slip_in(saved: SlipTable, key: (Text, Day)) -> SlipEntry? {
+  stored = try saved.row(key)
+  stored.read(private_rows.read_as(key.0))
+}
+
 // Whether the deal has a saved confirmation of that fact by that contact on that day.
 pub spec fn State.was_said(self, deal_id: Str, said: Statement) -> Bool {
   any id: Text {
@@ -28,6 +33,18 @@ pub spec fn State.was_said(self, deal_id: Str, said: Statement) -> Bool {
       and saved.fact_id == said.fact_id
       and saved.contact_id == said.contact_id
       and saved.day.day_number() == said.day
+  }
+}
+
+// Whether the deal has another confirmation of that fact by that contact, which is at least as
+// recent.
+pub spec fn State.is_repeat(self, deal_id: Str, id: Str) -> Bool {
+  @confirmation(deal_id, id) is some(this) and any other: Text {
+    other != id
+      and @confirmation(deal_id, other) is some(that)
+      and that.fact_id == this.fact_id
+      and that.contact_id == this.contact_id
+      and that.day >= this.day
   }
 }
 
@@ -64,8 +81,20 @@ pub spec fn State.is_met(
   every fact in stage.facts { @stands(deal_id, fact, witnesses, today) }
 }
 
-// How many stages the saved rows give this deal on that day.
+// How many stages the saved rows give this deal on that day. Only these four fields have a say,
+// and naming them shows a proof at once that a change to any other moves no deal.
 pub spec fn State.level(self, deal_id: Str, witnesses: Witnesses, today: Day) -> Int {
+  rows = State {
+    playbook: @playbook,
+    contacts: @contacts,
+    deals: @deals,
+    confirmations: @confirmations,
+  }
+
+  rows.stages_met(deal_id, witnesses, today)
+}
+
+spec fn State.stages_met(self, deal_id: Str, witnesses: Witnesses, today: Day) -> Int {
   opaque
 
   claim 0 <= result <= @playbook.size
@@ -126,7 +155,17 @@ pub proof fn evidence_agrees(db: State, deal_id: Str, witnesses: Witnesses, evid
   }
 }
 
-// The same goes for the deal as it would be without any one person.
+// The same goes for the deal on any other day.
+pub proof fn days_agree(db: State, deal_id: Str, evidence: Evidence) {
+  require db.is_evidence(deal_id, :current, evidence)
+  claim every day: Day {
+    standing.level(db.playbook, evidence.as_of(day)) == db.level(deal_id, :current, day)
+  } by {
+    evidence_agrees(db, deal_id, :current, evidence.as_of(day))
+  }
+}
+
+// And for the deal as it would be without any one person.
 pub proof fn falls_agree(db: State, deal_id: Str, evidence: Evidence) {
   require db.is_evidence(deal_id, :current, evidence)
   claim every leaver: Text {

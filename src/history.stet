@@ -110,13 +110,6 @@ fn add_entries(edit db: State, edit tx: Tx, marks: [Mark], action: Str, only_mov
   claim every before in marks { before.is_recorded(old db, db) }
   claim only_moves or every before in marks { state.has_new_entry(old db, db, before.deal_id) }
 
-  // Writing the history moves no deal.
-  claim every id: Text {
-    every day: Day {
-      db.level(id, :current, day) == (old db).level(id, :current, day)
-    }
-  }
-
   moves = marks.map(before => move_since(db, before))
   for done, move in moves {
     invariant has_only_gained_entries(old db, db, tx.user_id, tx.now)

@@ -17,6 +17,38 @@ pub spec fn is_any_move_recorded(before: State, after: State, deal_id: Str, toda
   }
 }
 
+// Whether time alone takes this open deal to an earlier stage on that day, which is one of those
+// that have begun since the last change.
+pub spec fn State.is_slip_due(self, deal_id: Str, day: Day, today: Day) -> Bool {
+  @deal(deal_id)?.status == :open
+    and @caught_up_to < day <= today
+    and @level(deal_id, :current, day) < @level(deal_id, :current, day - 1)
+}
+
+// Whether the entry gives that day's move, and comes after just the entries that the deal has now.
+pub spec fn State.is_slip_entry(self, deal_id: Str, day: Day, entry: SlipEntry) -> Bool {
+  day > expiry.first_day
+    and entry.move.from == @stage_name(deal_id, day - 1)
+    and entry.move.to == @stage_name(deal_id, day)
+    and entry.move.is_slip
+    and entry.entries_before == @history.count_in(:under(deal_id))
+}
+
+// Each slip that was due has gained its entry, and nothing else has.
+spec fn are_slips_recorded(before: State, saved: SlipTable, today: Day) -> Bool {
+  opaque
+
+  every key: (Text, Day) {
+    if before.is_slip_due(key.0, key.1, today) {
+      before.slips.row(key) is none
+        and slip_in(saved, key) is some(entry)
+        and before.is_slip_entry(key.0, key.1, entry)
+    } else {
+      identical(saved.row(key), before.slips.row(key))
+    }
+  }
+}
+
 // Other people's deals share a deal's customer and contacts. So whether it's open or closed, it
 // gets an entry when one of them is renamed, leaves or comes back.
 spec fn is_any_buyer_change_recorded(before: State, after: State, deal_id: Str) -> Bool {

@@ -120,6 +120,7 @@ pub fn summarize(db: State, file: DealFile, today: Day) -> Summary {
   proof state.evidence_agrees(db, file.id, :past_and_present, had_nobody_left)
   proof state.evidence_agrees(db, file.id, :current, had_nothing_expired)
   proof state.falls_agree(db, file.id, evidence)
+  proof state.days_agree(db, file.id, evidence)
 
   Summary {
     heading: deals.heading(db, file),

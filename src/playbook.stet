@@ -178,6 +178,10 @@ export mutation remove_fact(_: Staff, edit db: State, edit tx: Tx, seen: Seen<Fa
 }
 
 pub fn fact_with_id(db: State, id: Str) -> Fact {
+  claim if succeeds {
+    result.id == id and any stage in db.playbook { stage.facts.has(result) }
+  }
+
   (stage, fact) = find_fact(db.playbook, id)
   db.playbook[stage].facts[fact]
 }

@@ -1,4 +1,5 @@
-// The tests behind `State.rules`. They can look inside anyone's deal, so none of them is public.
+// The tests behind `State.rules`. They can look inside anyone's deal, so none of them is public,
+// apart from the specs, which never run.
 part of state
 
 fn deal_in(stored: Private<Deal>?) -> Deal? {
@@ -88,7 +89,15 @@ fn only_reps_win(before: State, after: State, user_id: Str) -> Bool {
   })
 }
 
+pub spec fn are_wins_from_the_last_stage(before: State, after: State, today: Day) -> Bool {
+  every id: Text {
+    if is_win(before.deals.row(id), after.deals.row(id)) { after.is_at_last_stage(id, today) }
+  }
+}
+
 fn wins_are_earned(before: State, after: State, today: Day) -> Bool {
+  claim if are_wins_from_the_last_stage(before, after, today) { result }
+
   after.deals.all_changes(before.deals, (id, old_row, new_row) => {
     not is_win(old_row, new_row) or may_be_won(after, id, today)
   })
@@ -140,24 +149,24 @@ fn confirmations_hold_their_contacts_names(before: State, after: State) -> Bool 
   })
 }
 
+pub spec fn has_no_new_repeats(before: State, after: State) -> Bool {
+  every key: (Text, Text) {
+    identical(after.confirmations.row(key), before.confirmations.row(key))
+      or not after.is_repeat(key.0, key.1)
+  }
+}
+
 fn confirmations_are_not_repeated(before: State, after: State) -> Bool {
+  claim if has_no_new_repeats(before, after) { result }
+
   after.confirmations.all_changes(
     before.confirmations,
     (key, _, _) => not is_repeated(after, key.0, key.1),
   )
 }
 
-// Whether the deal has another confirmation of that fact by that contact, which is at least as
-// recent.
 fn is_repeated(db: State, deal_id: Str, id: Str) -> Bool {
-  claim result
-    == (db.confirmation(deal_id, id) is some(this) and any other: Text {
-      other != id
-        and db.confirmation(deal_id, other) is some(that)
-        and that.fact_id == this.fact_id
-        and that.contact_id == this.contact_id
-        and that.day >= this.day
-    })
+  claim result == db.is_repeat(deal_id, id)
 
   saved = db.confirmations_for(private_rows.read_as(deal_id))
   Confirmation { fact_id, contact_id, day, .. } = saved.get(id) else return false
@@ -176,7 +185,7 @@ fn entries_are_signed(before: State, after: State, user_id: Str, now: Moment) ->
 }
 
 fn day_keeps_up(before: State, after: State, today: Day) -> Bool {
-  can_expire = before.has_lifetimes() or after.has_lifetimes()
+  is_saved = before.has_lifetimes() or after.has_lifetimes()
   after.caught_up_to >= before.caught_up_to
-    and after.caught_up_to == if can_expire { today } else { before.caught_up_to }
+    and after.caught_up_to == if is_saved { today } else { before.caught_up_to }
 }

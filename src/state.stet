@@ -84,6 +84,9 @@ pub data Entry { at: Moment, user_id: Text, action: Text, move: Move? }
 // is its place among the deal's other entries.
 pub data SlipEntry { entries_before: Int, move: Move, facts: List<FactText> }
 
+// By deal and day, so that none is there twice.
+pub type SlipTable = store.Table<(Text, Day), Private<SlipEntry>>
+
 // The whole team reads these, so they say nothing of any deal.
 pub data PlaybookEntry { at: Moment, user_id: Text, action: Text }
 
@@ -101,9 +104,7 @@ pub type State {
   // By deal and id. Their owner is the deal, so they go with it when it's handed over.
   pub confirmations: store.Table<(Text, Text), Private<Confirmation>> = store.Table(),
   pub history: store.Table<(Text, Text), Private<Entry>> = store.Table(),
-
-  // By deal and day, so that none is there twice. Their owner is the deal too.
-  pub slips: store.Table<(Text, Day), Private<SlipEntry>> = store.Table(),
+  pub slips: SlipTable = store.Table(),
 
   // The day of the latest change that was saved while any fact had a lifetime.
   pub caught_up_to: Day = expiry.first_day,
@@ -129,6 +130,7 @@ pub State is saved_state.Stored {
   keeps_jobs = true
   staff_role = Role.manager.rank()  // The lowest rank for an export that takes `Staff`.
 
+  // This runs as part of every change, just before the rules.
   fn add_to_change(before: State, edit after: State, edit tx: saved_state.Tx) {
     catch_up(before, edit after, tx.now)
   }
@@ -269,11 +271,14 @@ pub State is saved_state.Stored {
     proved require kept_day
 
     // Each move of an open deal's stage gets an entry, and so does each change to any deal's
-    // buyers. These are proved and never run, since they would have to look at every deal.
+    // buyers. A move that time had already brought gets a slip's entry, and isn't the actor's,
+    // whose moves are judged on today alone. These are proved and never run, since they would have
+    // to look at every deal.
     if not tx.skips_proof {
       proof untouched_deals_stay(before, after, today)
       proved require every deal_id: Text { is_any_move_recorded(before, after, deal_id, today) }
       proved require every deal_id: Text { is_any_buyer_change_recorded(before, after, deal_id) }
+      proved require are_slips_recorded(before, after.slips, today)
     }
   }
 }

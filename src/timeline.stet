@@ -14,6 +14,8 @@ pub data Move { from: Text, to: Text, is_slip: Bool }
 pub data Entry { at: Moment, actor: Actor?, action: Text, move: Move? }
 
 pub fn of_deal(db: State, accounts: Members, file: DealFile, today: Day) -> List<Entry> {
+  proved require file.is_from(db)
+
   var entries = file.history(db).map(saved => Entry {
     at: saved.at,
     actor: actor(db, accounts, saved.user_id),
