@@ -1,7 +1,7 @@
 import tasks
 import server/scenarios { TestClient, anonymous }
 import ./account { joined, signed_in }
-import ./confirmations { Scene, confirming, fact_at, set_scene }
+import ./confirmations { Scene, fact_at, set_scene }
 import ./main { play }
 import ./people { invited }
 
@@ -154,14 +154,5 @@ test "of two managers who set a lifetime at once, the second is told that it has
     expect replies[1 - winner].contains("changed_elsewhere")
     expect fact_at(managers[0], 2).lifetime == lifetimes[winner]
     expect history_lines(managers[0]).size == 2
-  })
-}
-
-test "a change of lifetime doesn't stop a confirmation that a rep is filling in" {
-  play(() => {
-    Scene { meg, ann, anvils, dana, .. } = set_scene()
-    from_old_screen = confirming(anvils, fact_at(ann, 2), dana)
-    give_lifetime(meg, 2, 30)
-    ann.send(from_old_screen)
   })
 }

@@ -3,6 +3,7 @@ import server/scenarios { becomes_true, wait }
 import ../confirmations { Scene, confirm, leaving, set_scene }
 import ../dossier
 import ../main { play }
+import ../playbook { give_lifetime }
 
 with scenarios, test_tabs
 
@@ -100,5 +101,25 @@ test "what was typed for one fact doesn't turn up under another" {
     if each(true, false) { tab.reload() } else { tab.click("Cancel") }
     tab.click("Says who? A signing date is set")
     expect tab.value("Note") == "" and tab.value("Who confirmed it") == ""
+  })
+}
+
+test "a change of lifetime doesn't stop a confirmation that a rep is filling in" {
+  play(() => {
+    Scene { meg, ann, anvils, .. } = set_scene()
+    tab = ann.open_tab("/deals/{anvils}")
+    tab.click("Says who? A budget is set aside")
+    tab.type("Who confirmed it", "Dana")
+    if each(true, false) {
+      give_lifetime(meg, 2, 30)
+      wait(5s)
+      tab.click("Record it")
+    } else {
+      tab.set_network(:late_request(2s))
+      tab.click("Record it")
+      give_lifetime(meg, 2, 30)
+    }
+
+    expect becomes_true(15s, () => tab.is_visible("Expires on Mar 31, 2027"))
   })
 }

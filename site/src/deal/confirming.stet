@@ -52,7 +52,8 @@ fn could_confirm(deal: Dossier, fact: Fact, contact: Contact) -> Bool {
 
 // `asked_id` is the contact who is chosen to begin with.
 view ConfirmationDialog(deal: Dossier, fact: Fact, asked_id: Str = "", on.close) {
-  live decision = calls.deciding_on(fact)
+  // The rep is vouching for the fact's words, and not for its lifetime.
+  live decision = calls.deciding_on(Fact { ..fact, lifetime: none })
   var contact_id = Text(asked_id)
   var is_adding = false
 
