@@ -1,13 +1,15 @@
 # Says Who
 
-A sales pipeline in which nobody sets a stage. A manager lists the facts that each stage requires, and reps record which buyer confirmed each one. A deal is wherever those confirmations put it, and slips back when the buyers leave. [NOTES.md](NOTES.md) has the rules.
+A sales pipeline in which nobody sets a stage. A manager lists the facts that each stage requires, and reps record which buyer confirmed each one. A deal is wherever those confirmations put it, and slips back when the buyers leave or their word expires. [NOTES.md](NOTES.md) has the rules.
 
 - **Pipeline** is a board of the open deals, with what each needs next.
-- **A deal** shows who said what, what would happen if any of them left, and its history.
-- **Risk** ranks the deals by how far they'd fall without their key contact.
-- **Playbook** has the stages and their facts, and the history of their changes.
+- **A deal** shows who said what, what would happen if any of them left, when it will slip, and its history.
+- **Risk** ranks the deals by how far they'd fall without their key contact, and lists whom to ask again soon.
+- **Playbook** has the stages, their facts and the facts' lifetimes, and the history of their changes.
 
-Each entry in a history shows the email address of the account that acted, since anyone can change their name.
+A manager can give a fact a lifetime of 1 to 730 days. **A confirmation expires at 00:00 UTC on its own day plus its fact's present lifetime,** wherever its reader is. So with 30 days, one dated February 10, 2027 counts through March 11 in UTC. A fact with no lifetime never expires.
+
+Each entry in a history shows the email address of the account that acted, since anyone can change their name. A slip by time alone names nobody.
 
 ## Starting it
 
@@ -21,42 +23,48 @@ To check it, run `stet prove --thorough` and `stet test --thorough --scripts`. T
 
 - **Nothing limits what one person saves,** and nothing is deleted. Each renaming of a contact adds an entry to all of that customer's deals, so with 1,000 deals there, a script filled a 1 GB server in 640 calls. It then refuses what people add until it has more memory. Invite only people whom you trust.
 - **Confirmations from before names were kept never show "Recorded under the name …".** If their contact is renamed, they show only the new name, and only the deal's history tells of it.
-- The playbook's history starts empty on data from an earlier release. Once this release has saved a confirmation or a change to the playbook, that one refuses the data, so back it up before you upgrade.
+- **Keep the server's clock right.** An expiry isn't undone when the clock is put back. So if it runs ahead while any fact has a lifetime, deals stay as they'd be on that later day until it comes, or until you restore a backup.
+- The playbook's history starts empty on data from before it was kept. An earlier release refuses data that this one has added to, as by giving a fact a lifetime, so back it up before you upgrade.
 
 ## What's proved
 
-For any playbook and any confirmations (share/standing.stet):
+For any playbook and any confirmations (share/standing.stet and share/slips.stet):
 
-- A deal is at the furthest stage for which that stage and all earlier ones are fully confirmed by current contacts.
+- A deal is at the furthest stage for which that stage and all earlier ones are fully confirmed by current contacts, whose word hasn't expired.
+- A deal would be just where it is without its expired confirmations, and a later day never moves it forward.
 - A departure never moves a deal forward, and a confirmation never moves it back. A deal whose witnesses have all gone has no stage.
 - Nobody's departure would drop a deal further than its key contact's. It has no key contact only if no single departure would move it.
+- The facts behind a deal's next slip are just those in its reached stages that no longer stand on that day. The one to ask again about a fact is a current contact whose word on it lasts longest.
 
 For any saved data (src/evidence.stet says what its rows mean):
 
 - A deal's evidence is exactly its saved confirmations and its customer's current contacts. None is lost, and none is made up.
-- The stage that the server sends for a deal is the one that those give. So are the facts that it needs next, its stage had nobody left, and its fall without its key contact (src/pipeline.stet and src/dossier.stet).
+- The stage that the server sends for a deal is the one that those give on that day. So are the facts that it needs next, its stage had nobody left, its stage had nothing expired, and its fall without its key contact (src/pipeline.stet and src/dossier.stet).
+- If nothing else changes, an open deal stays where it is until the day to slip that the server sends, or for good if it sends none. It then falls to just the stage that was sent. That's marked as soon just when it's at most 14 days away.
 - When a contact is marked as gone, each of that customer's deals falls just as far as was worked out beforehand, and no other deal moves. Editing a contact's name or job changes nothing about who has left (src/contacts.stet).
-- The pipeline has all of a rep's own deals and no others, and a manager's has every deal. Nobody else is sent a deal's dossier. The compiler checks that only `access.find_deal`, the store's rules and `history.mark` can get the right to read a deal.
+- The pipeline has all of a rep's own deals and no others, and a manager's has every deal. Nobody else is sent a deal's dossier. The compiler checks that only `access.find_deal`, the store's rules, the saving of slips and `history.mark` can get the right to read a deal.
 
 For every change that the server can save (src/state.stet, src/rules.stet and src/moves.stet):
 
 - Only a deal's rep adds or withdraws its confirmations, and only while it's open.
-- A new confirmation names a current contact at that customer, and a fact in the playbook as it's then worded. It holds that contact's name as it then is. It doesn't repeat that contact's word on that fact for that deal, and it's never edited.
-- A deal is closed as won only by its rep, and only from the last stage. It keeps its customer, and once it's closed, its title, value and rep stay as they are until it has been reopened.
+- A new confirmation names a current contact at that customer, and a fact in the playbook as it's then worded. It holds that contact's name as it then is. Its day is later than all of that contact's others of that fact on that deal, and it's never edited.
+- A deal is closed as won only by its rep, and only from the last stage as it stands that day. It keeps its customer, and once it's closed, its title, value and rep stay as they are until it has been reopened.
 - Only a manager changes the playbook or hands a deal over, and never to themselves.
 - Only its rep or a manager changes a deal. Only a manager or a rep with a deal there renames a customer or changes its contacts, though any rep can open a deal there. No deal, customer or contact is removed.
-- Each move of an open deal's stage gets an entry in its history, which says from where to where.
+- Each move that a change makes to an open deal's stage gets an entry in its history, which says from where to where.
+- Each slip of an open deal by time alone since the last change is saved once, under its day, with its move and its place after the deal's earlier entries. Nothing else is saved as a slip, and a slip has no field for an account.
+- The day on which deals are judged never goes back past a change that was saved while any fact had a lifetime.
 - Every deal, open or closed, gets an entry when its customer is renamed, or one of their contacts is renamed, leaves or comes back.
 - The playbook's history gains exactly one entry when the playbook changes, and none otherwise.
-- Every new entry, in a deal's history or the playbook's, has the account that acted and the time, and none is edited or removed.
+- Every other new entry, in a deal's history or the playbook's, has the account that acted and the time. No entry or slip is edited or removed.
 
-Those say what can't be saved. All of them are checked on each save too, apart from the two that say when a deal gets an entry.
+Those say what can't be saved. All of them are checked on each save too, apart from the three that say when a deal gets an entry or a slip.
 
 ### Where the proofs stop
 
 - They end at what a query returns. Sending it, and all that the page does with it, is only tested.
 - They say nothing of a request that panics, which saves nothing.
-- They take the word of Stet's libraries for what the store does, and for who is signed in.
+- They take the word of Stet's libraries for what the store does, for who is signed in, and for which day a moment falls on.
 - They're about accounts and rows, and not people. One person may have two accounts, or be listed under two names. A manager who invites a second account of their own can hand it a deal, and confirm and win it from there. The history then shows that account's address, which they chose.
 - The rules about changes don't cover rows that another release saved.
 
@@ -69,18 +77,20 @@ Those say what can't be saved. All of them are checked on each save too, apart f
 ## What's only tested
 
 - The right people's changes do go through, and save what was asked for.
-- The server agrees with two plain models on generated stories. One follows a single deal (src/pipeline.tests). In the other, a team shares a customer, changes the playbook, and hands over, closes and reopens deals (src/stories/).
+- The server agrees with two plain models on generated stories. One follows a single deal (src/pipeline.tests). In the other, a team shares a customer, changes the playbook, and hands over, closes and reopens deals, while days pass (src/stories/).
 - A deal is listed only once, with the right names, value and status. Its dossier lists the right contacts, confirmations and entries.
 - No reply tells a rep what's been confirmed in another rep's deal, or shows them the contacts of a customer that they have no deal with.
-- How an entry is worded, including the stage of a win and a new rep's address. No entry tells of a move that didn't happen, and none in the playbook's history tells of a deal.
+- A history shows each slip once, in its place and dated at midnight in UTC, even before it has been saved. The server saves them at midnight if nobody acts.
+- The facts that a slip's entry names, and the facts and contacts that are sent with a warning, are the ones that were worked out.
+- How an entry is worded, including the stage of a win and a new rep's address. No person's entry tells of a move that they didn't make, and none in the playbook's history tells of a deal.
 - The name and address beside an entry are those of the account that's saved in it. A rep isn't told the address of someone who is only in other reps' histories.
 - When a confirmation shows the name that it was recorded under.
-- Data that the previous release saved opens with its deals and entries as they were (test/earlier_release.py).
-- Which days and names are accepted, which names count as the same, and who wins a tie for key contact.
-- A key contact is found promptly among 50,000 people.
-- Out-of-date screens, two people acting at once, lost replies, crashes and restarts.
+- Data that the two previous releases saved opens with its deals and entries as they were (test/before_expiry.py and test/earlier_release.py).
+- Which days and names are accepted, which names count as the same, and who wins a tie for key contact or for whom to ask.
+- A key contact, a slip and whom to ask are found promptly among 50,000 people.
+- Out-of-date screens, two people acting at once, lost replies, crashes, restarts and a clock that's put back.
 - The page, whose figures are compared with ones worked out by hand in src/scenes/.
-- The built server, and a manager's pages, with 1,000 deals. The tests check the figures and not the speed. Measured by hand, the server lists them in 0.04 s. In Chromium with no GPU, the board first draws in about 2 s, and Risk and Deals in under half a second. The board draws every card, and more deals haven't been tried. A history is sent whole, which takes 0.1 s for a playbook with 20,000 entries.
+- The built server, and a manager's pages, with 1,000 deals. The tests check the figures and not the speed. Measured by hand, the server lists them in 0.04 s, or 0.05 s if every fact has a lifetime. It does that every 2 seconds for each visible page that shows them, so as to follow the clock. Saving 800 slips at once takes about 0.01 s. In Chromium with no GPU, the board first draws in about 2 s, and Risk and Deals in under half a second. The board draws every card, and more deals haven't been tried. A history is sent whole, which takes 0.1 s for a playbook with 20,000 entries.
 
 ## Stet's parts
 
