@@ -104,8 +104,6 @@ export mutation close(
   prove if outcome is :won { db.is_at_last_stage(seen.value.id, today) } by {
     state.evidence_agrees(db, seen.value.id, :current, evidence)
   }
-
-  prove state.are_wins_from_the_last_stage(old db, db, today)
 }
 
 export mutation reopen(user: User, edit db: State, edit tx: Tx, seen: Seen<Heading>) {

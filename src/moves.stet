@@ -4,6 +4,8 @@ part of state
 
 // If the deal was open and is now at another stage, a new entry says from where to where.
 pub spec fn is_any_move_recorded(before: State, after: State, deal_id: Str, today: Day) -> Bool {
+  opaque
+
   if before.deal(deal_id)?.status != :open { return true }
   if before.stage(deal_id, today)?.id == after.stage(deal_id, today)?.id { return true }
 

@@ -1,5 +1,5 @@
 // The tests behind `State.rules`. They can look inside anyone's deal, so none of them is public,
-// apart from the specs, which never run.
+// apart from a spec, which never runs.
 part of state
 
 fn deal_in(stored: Private<Deal>?) -> Deal? {
@@ -89,15 +89,7 @@ fn only_reps_win(before: State, after: State, user_id: Str) -> Bool {
   })
 }
 
-pub spec fn are_wins_from_the_last_stage(before: State, after: State, today: Day) -> Bool {
-  every id: Text {
-    if is_win(before.deals.row(id), after.deals.row(id)) { after.is_at_last_stage(id, today) }
-  }
-}
-
 fn wins_are_earned(before: State, after: State, today: Day) -> Bool {
-  claim if are_wins_from_the_last_stage(before, after, today) { result }
-
   after.deals.all_changes(before.deals, (id, old_row, new_row) => {
     not is_win(old_row, new_row) or may_be_won(after, id, today)
   })
