@@ -209,7 +209,9 @@ test "a slip is there once, even if the server crashes or its disk fails as it's
     asking =
       Server.confirmations.add(fleet, calls.Seen.of(fact_at(ann, budget)), dana.id, march(12), "")
     same_sender = ann.with_header("idempotency-key", "first-try")
-    skip_to(march(12))
+
+    // At noon, a small jump of the clock doesn't change the day.
+    set_clock(march(12).start_of_day() + 12h)
     _ = simulate(() => same_sender.post_call(asking))
     same_sender.send(asking)
     power_loss()
