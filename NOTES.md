@@ -1,7 +1,7 @@
 # Notes
 
 ## Open questions
-- **Should a clock that's put back undo an expiry?** Today it doesn't, since that would move a deal forward and let it slip twice. So if the server's clock runs ahead by mistake while any fact has a lifetime, deals stay as they'd be on that later day until it comes.
+None.
 
 ## Rules that always hold
 ### Stages
@@ -47,6 +47,10 @@ A visitor sees only the sign-in form.
 20. If nothing else changes, a deal slips on just the day, and to just the stage, that it showed.
 21. Every slip of an open deal by time alone is in its history exactly once, and is never put down to a person. It's dated at the moment of expiry, and comes before the entry of any later change.
 
+### "Still holds"
+22. It changes no other deal, and records nothing for another contact or an unticked fact.
+23. A call that's saved has exactly one entry in the deal's history, and one that's refused leaves no trace.
+
 ## Other rules
 ### Decided by the owner
 Colleagues may affect each other's deals, if the record shows who did what.
@@ -61,6 +65,7 @@ Colleagues may affect each other's deals, if the record shows who did what.
 - Won and lost aren't stages, so closing a deal isn't setting one by hand.
 - Anyone can change their own name. A near miss of a colleague's is allowed, such as one with a letter from another alphabet.
 - The board isn't paged.
+- Putting the server's clock back doesn't undo an expiry.
 
 ### The rest
 - People join only by invitation. An admin who is added by the settings is called Admin, or Admin 2 and so on if that's taken.
@@ -90,3 +95,10 @@ Colleagues may affect each other's deals, if the record shows who did what.
 - A slip is "soon" if it's at most 14 days after today in UTC. It's then on the deal's card and in "Ask again soon", which is soonest first, and then by greater value.
 - Whom to ask again about a fact is the current contact whose word on it lasts longest. In a tie it's the contact who was added first.
 - "Had nobody left" leaves out expired confirmations, and "had nothing expired" leaves out contacts who have left. So a deal that would need both to be further on shows neither.
+- A stage that the deal would have reached had nothing expired reads "Lost to expiry", on every ladder. "Lost to a departure" wins where both apply, and a stage that would need both reads "Not reached". "What if" shows them as they'd read if those contacts had left.
+
+### About "Still holds"
+- The rep of an open deal has it beside each current contact who has confirmed, on that deal, a fact that's still in the playbook.
+- It lists those facts once each, in the playbook's order and in today's words, whether expired or not. Those that have a lifetime when it opens start ticked.
+- Saving gives each ticked fact an ordinary confirmation, all with one day and one note. The entry names the contact and those facts in the playbook's order, with the deal's move from start to end.
+- A call is saved whole or not at all. It's refused if nothing is ticked, or if any ticked fact would break rule 8 or 9, as when that contact has already confirmed it on that day or a later one. It's also refused if they no longer have a confirmation of a ticked fact there. The dialog then says why, and stays filled in.
