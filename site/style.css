@@ -20,6 +20,12 @@
 .rung.firm { background: var(--primary) }
 .rung.lost { background: none; border: 1.5px dashed var(--destructive) }
 
+.rung.expired {
+  background:
+    radial-gradient(circle, var(--destructive) 1.5px, transparent 2px) 0 0 / 8px 100% round,
+    color-mix(in srgb, var(--destructive) 15%, transparent);
+}
+
 .rung.shaky {
   background: repeating-linear-gradient(
     -45deg,

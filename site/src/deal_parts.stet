@@ -31,13 +31,15 @@ pub table Footing | label: Str {
   firm            | "Reached"
   shaky           | "Rests on the key contact"
   lost            | "Lost to a departure"
+  expired         | "Lost to expiry"
   ahead           | "Not reached"
 }
 
 pub fn footing(deal: Summary, stage_index: Int) -> Footing {
   if stage_index < deal.level_without_key_contact { return :firm }
   if stage_index < deal.level { return :shaky }
-  if stage_index < deal.level_had_nobody_left { :lost } else { :ahead }
+  if stage_index < deal.level_had_nobody_left { return :lost }
+  if stage_index < deal.level_had_nothing_expired { :expired } else { :ahead }
 }
 
 // A small drawing of a deal, with a rung for each stage.

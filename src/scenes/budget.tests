@@ -27,6 +27,13 @@ pub fn set_up_budget() -> Budgeted {
   Budgeted { meg, ann, fleet, dana, eli }
 }
 
+// The signing date lasts 25 days too, so the deal slips to Chosen on March 7.
+pub fn set_up_two_lifetimes() -> Budgeted {
+  scene = set_up_budget()
+  give_lifetime(scene.meg, signing_date, 25)
+  scene
+}
+
 pub fn confirm_on(day: time.Date, rep: TestClient, deal_id: Str, contact: Contact, facts: [Int]) {
   for number in facts {
     rep.send(Server.confirmations.add(deal_id, Seen.of(fact_at(rep, number)), contact.id, day, ""))

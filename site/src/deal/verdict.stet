@@ -1,6 +1,7 @@
 // A deal's stage, as a drawing and in words.
 import icons { Icon }
 import locale
+import ../../../share/expiry
 import ../../../share/stages { Stage }
 import ../../../share/standing { Evidence, level_name }
 import ../../../src/contacts { Contact }
@@ -64,11 +65,14 @@ pub view WhatIf(deal: Dossier, leavers: List<Contact>, evidence: Evidence, on.en
   level = standing.level(deal.playbook, evidence)
   names = locale.list(leavers.map(contact => Text(contact.profile.name)))
   verb = if level < deal.summary.level { "fall to" } else { "stay at" }
+  supposed = Summary {
+    ..deal.summary,
+    level,
+    level_without_key_contact: level,
+    level_had_nothing_expired: standing.level(deal.playbook, evidence.as_of(expiry.first_day)),
+  }
 
-  <Track
-    playbook={deal.playbook}
-    summary={Summary { ..deal.summary, level, level_without_key_contact: level }}
-  />
+  <Track playbook={deal.playbook} summary={supposed}/>
   <p class="alert primary" role="status">
     <Icon name={icons.flask_conical}/>
     <span>

@@ -1,0 +1,71 @@
+// What a ladder says of the stages that a deal doesn't hold.
+import test_tabs { BrowserTab, css }
+import server/scenarios
+import ../confirmations { leaving }
+import ../days { february, march }
+import ../dossier
+import ../main { play }
+import ./budget { Budgeted, confirm_on, set_up_two_lifetimes, signing_date, skip_to }
+import ./confirming { stage_shown }
+import ./northwind { all_facts }
+
+with scenarios, test_tabs
+
+pub const to_expiry = "Lost to expiry"
+const to_departure = "Lost to a departure"
+
+// What the deal's screen says under Funded, Chosen and Committed.
+pub fn later_stages(tab: BrowserTab) -> List<Text> { tab.texts(css(".track small"))[1..] }
+
+test "a stage that's lost to expiry says so on every ladder, and in the key" {
+  play(() => {
+    Budgeted { ann, fleet, .. } = set_up_two_lifetimes()
+    skip_to(march(15))
+    tab = ann.open_tab("/deals/{fleet}")
+    expect stage_shown(tab) == "Qualified"
+    expect later_stages(tab) == [to_expiry, to_expiry, to_expiry]
+    expect tab.count(css(".track .expired")) == 3
+
+    for screen in ["Pipeline", "Risk"] {
+      tab.click(screen)
+      expect tab.count(css(".ladder .expired")) == 3
+      expect tab.count(css(".ladder [data-tip='Funded: Lost to expiry']")) == 1
+      expect tab.texts(css(".ladder-key li:has(.expired)")) == [to_expiry]
+    }
+  })
+}
+
+test "a departure wins where a stage is lost to both" {
+  play(() => {
+    Budgeted { ann, fleet, eli, .. } = set_up_two_lifetimes()
+    confirm_on(february(20), ann, fleet, eli, all_facts)
+    skip_to(march(12))
+    ann.send(leaving(fleet, eli))
+    tab = ann.open_tab("/deals/{fleet}")
+    expect stage_shown(tab) == "Qualified"
+    expect later_stages(tab) == [to_departure, to_departure, to_departure]
+
+    skip_to(march(17))
+    tab.reload()
+    expect later_stages(tab) == [to_departure, to_departure, to_expiry]
+  })
+}
+
+test "supposing that someone left shows the ladder that their leaving then gives" {
+  play(() => {
+    Budgeted { ann, fleet, eli, .. } = set_up_two_lifetimes()
+    danas = ann.send(Server.dossier.of_deal(fleet)).confirmations
+    ann.send(Server.confirmations.withdraw(fleet, danas[signing_date].id))
+    confirm_on(february(20), ann, fleet, eli, all_facts)
+    skip_to(march(17))
+    tab = ann.open_tab("/deals/{fleet}")
+    expect later_stages(tab)[2] == to_expiry
+
+    // Only Eli gave a signing date, so without him no lifetime would make the deal Committed.
+    tab.click("What if Eli left?")
+    expect later_stages(tab) == [to_departure, to_departure, "Not reached"]
+    ann.send(leaving(fleet, eli))
+    tab.reload()
+    expect later_stages(tab) == [to_departure, to_departure, "Not reached"]
+  })
+}
