@@ -5,9 +5,10 @@ import server/two_worlds
 import ./account { email_of, joined, mailed_code, signed_in }
 import ./main { play }
 import ./people { invited }
-import ./confirmations { Scene, confirm, confirming, fact_at, leaving, set_scene }
+import ./confirmations { Scene, confirm, confirming, fact_at, leaving, renewing, set_scene }
 import ./contacts { Contact, Profile, add_contact }
 import ./customers
+import ./days { february }
 import ./deals { seen_by }
 import ./playbook { stage_at }
 import ./reset
@@ -82,6 +83,10 @@ test "a rep can't tell what's in another rep's deal" with scenarios {
       () => ann.post_call(confirming(anvils, decisive, dana)),
       () => ann.post_call(confirming(anvils, idle, dana)),
     )
+    for id in [anvils, rockets] {
+      _ = bo.post_call(renewing(id, dana, [decisive], february(10)))
+    }
+
     bo.send(leaving(rockets, dana))
   })
 }
@@ -130,6 +135,7 @@ fn work_a_deal(rep: TestClient, name: Str) {
   (stayer, mover) = (add_contact(rep, id, "{name} stayer"), add_contact(rep, id, "{name} mover"))
   _ = rep.send(Server.customers.rename(id, Edit.of("{name} Inc", "{name} Corp")))
   confirm(rep, id, stayer, [0])
+  rep.send(renewing(id, stayer, [fact_at(rep, 0)], february(11)))
   profile = Profile { ..mover.profile, job: "{name} job" }
   _ = rep.send(Server.contacts.update(id, mover.id, Edit.of(mover.profile, profile)))
   rep.send(leaving(id, Contact { ..mover, profile }))

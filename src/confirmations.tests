@@ -34,6 +34,15 @@ pub fn confirm(rep: TestClient, deal_id: Str, contact: Contact, facts: [Int]) {
   for number in facts { rep.send(confirming(deal_id, fact_at(rep, number), contact)) }
 }
 
+pub fn renewing(
+  deal_id: Str,
+  contact: Contact,
+  facts: List<Fact>,
+  day: time.Date,
+) -> ExportCall<()> {
+  Server.confirmations.renew(deal_id, contact.id, Seen.of(facts), day, "")
+}
+
 pub fn leaving(deal_id: Str, contact: Contact) -> ExportCall<()> {
   Server.contacts.mark_left(deal_id, Seen.of(contact), february(20))
 }

@@ -14,11 +14,24 @@ pub fn picked<T>(items: [T], pick: Pick) -> Int { pick % items.size }
 pub type Days = Int where 1 <= it <= 5
 pub type DaysAgo = Int where 0 <= it <= 3
 
+// Which of the facts in "Still holds" are ticked. The pattern repeats down a longer list.
+pub type Ticks = [Bool; 3]
+
+pub fn ticked<T: Copy>(listed: [T], ticks: Ticks) -> List<T> {
+  var found = List<T>()
+  for index, item in listed {
+    if ticks[index % 3] { found.push(item) }
+  }
+
+  found
+}
+
 // Half of the steps on a deal are its rep's, or most would be refused.
 pub type Actor = its_rep | named(Person)
 
 pub type DealStep =
   | confirm(buyer: Pick, fact: Pick, ago: DaysAgo)
+  | still_holds(word: Pick, ticks: Ticks, ago: DaysAgo)  // for whoever gave that word
   | withdraw(word: Pick)
   | mark_left_or_back(buyer: Pick)
   | add_contact
@@ -278,6 +291,24 @@ fn Model.word(self, deal: Deal, buyer: Pick, fact: Pick, ago: DaysAgo) -> Word {
   }
 }
 
+// The words that "Still holds" would add.
+fn Model.words_again(self, deal: Deal, pick: Pick, ticks: Ticks, ago: DaysAgo) -> List<Word> {
+  buyer = deal.words[picked(deal.words, pick)].buyer
+  listed = @playbook
+    .flat_map(it => it.facts)
+    .filter(fact => deal.words.any(it => it.buyer == buyer and it.fact.number == fact.number))
+  ticked(listed, ticks).map(fact => {
+    Word { buyer, buyer_name: @buyer_name(deal, buyer), fact, day: @today - ago }
+  })
+}
+
+fn Model.may_add(self, deal: Deal, word: Word) -> Bool {
+  is_repeat = deal.words.any(
+    it => it.buyer == word.buyer and it.fact.number == word.fact.number and it.day >= word.day
+  )
+  @present(deal).has(word.buyer) and not is_repeat
+}
+
 fn Model.allows(self, who: Person, deal: Deal, change: DealStep) -> Bool {
   if who != deal.rep and who != :meg { return false }
 
@@ -285,12 +316,10 @@ fn Model.allows(self, who: Person, deal: Deal, change: DealStep) -> Bool {
     :mark_left_or_back(_) | :add_contact | :rename_contact(_) => true
     :reopen => deal.status != "open"
     _ if deal.status != "open" => false
-    :confirm(buyer, fact, ago) => {
-      word = @word(deal, buyer, fact, ago)
-      is_repeat = deal.words.any(
-        it => it.buyer == word.buyer and it.fact.number == word.fact.number and it.day >= word.day
-      )
-      who == deal.rep and @present(deal).has(word.buyer) and not is_repeat
+    :confirm(buyer, fact, ago) => who == deal.rep and @may_add(deal, @word(deal, buyer, fact, ago))
+    :still_holds(word, ticks, ago) => {
+      words = @words_again(deal, word, ticks, ago)
+      who == deal.rep and words.size > 0 and words.all(it => @may_add(deal, it))
     }
     :withdraw(_) => who == deal.rep
     :hand_to(rep) => who is :meg and (rep != who or rep == deal.rep)
@@ -305,6 +334,7 @@ fn Model.change_deal(edit self, index: Int, change: DealStep) {
   var customer = @customers[deal.customer]
   match change {
     :confirm(buyer, fact, ago) => deal.words.push(@word(deal, buyer, fact, ago))
+    :still_holds(word, ticks, ago) => deal.words.append(@words_again(deal, word, ticks, ago))
     :withdraw(word) => deal.words.remove(picked(deal.words, word))
     :mark_left_or_back(pick) => {
       edit buyer = customer.buyers[picked(customer.buyers, pick)]

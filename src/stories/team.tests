@@ -4,7 +4,7 @@ import calls { Edit, Seen }
 import time
 import server/scenarios { TestClient, move_clock }
 import ../../share/stages { Lifetime }
-import ../confirmations { leaving }
+import ../confirmations { leaving, renewing }
 import ../contacts { Profile, add_contact }
 import ../customers
 import ../deals { Details }
@@ -16,7 +16,7 @@ import ../playbook
 import ../timeline
 import ./model {
   Days, DealStep, Model, Person, Pick, Shown, StageStep, Step, date_of, describe_forecast,
-  describe_move, picked,
+  describe_move, picked, ticked,
 }
 
 with scenarios
@@ -51,7 +51,7 @@ fn Story.can_try(self, step: Step) -> Bool {
     step else return step is not :on_stage(_, _, _) or @model.playbook.size > 0
   match change {
     :confirm(_, _, _) => @model.playbook.size > 0
-    :withdraw(_) => @model.deals[picked(@model.deals, pick)].words.size > 0
+    :still_holds(_, _, _) | :withdraw(_) => @model.deals[picked(@model.deals, pick)].words.size > 0
     else => true
   }
 }
@@ -99,6 +99,12 @@ fn Story.change_deal(self, client: TestClient, deal: Dossier, change: DealStep) 
       contact = deal.contacts[picked(deal.contacts, buyer)]
       (said, day) = (Seen.of(facts[picked(facts, fact)]), date_of(@model.today - ago))
       client.send(Server.confirmations.add(id, said, contact.id, day, ""))
+    }
+    :still_holds(word, ticks, ago) => {
+      contact = deal.confirmations[picked(deal.confirmations, word)].contact
+      theirs = deal.confirmations.filter(it => it.contact == contact).map(it => it.fact_id)
+      listed = deal.playbook.flat_map(stage => stage.facts).filter(fact => theirs.has(fact.id))
+      client.send(renewing(id, contact, ticked(listed, ticks), date_of(@model.today - ago)))
     }
     :withdraw(word) => {
       confirmation = deal.confirmations[picked(deal.confirmations, word)]
@@ -234,6 +240,8 @@ test "whatever a team does, the server agrees with the model" (rounds: Rounds) {
 // A model and a server that both refused too much would agree, so each of these has to go through.
 const full_story: List<Step> = [
   :wait(4),
+  :on_deal(:its_rep, 0, :still_holds(0, [true, true, true], 1)),
+  :on_deal(:its_rep, 1, :still_holds(1, [true, false, false], 0)),
   :on_deal(:its_rep, 0, :confirm(0, 1, 0)),
   :on_deal(:its_rep, 0, :confirm(1, 2, 3)),
   :on_deal(:its_rep, 0, :confirm(1, 2, 2)),

@@ -1,0 +1,151 @@
+// What the server does with "Still holds", whatever a page sends it.
+import calls { Edit, Seen }
+import tasks
+import server/scenarios { TestClient, power_loss, start }
+import ../../share/stages { Fact }
+import ../account { joined, signed_in }
+import ../confirmations { confirm, fact_at, leaving, renewing }
+import ../contacts { add_contact }
+import ../days { february, march }
+import ../deals { seen_by }
+import ../dossier { Dossier }
+import ../main { play }
+import ../people { invited }
+import ../playbook { give_lifetime }
+import ./budget { Budgeted, budget, confirm_on, need, set_up_two_lifetimes, signing_date }
+
+with scenarios
+
+pub fn dossier_of(client: TestClient, id: Str) -> Dossier {
+  client.send(Server.dossier.of_deal(id))
+}
+
+fn facts_at(client: TestClient, numbers: [Int]) -> List<Fact> {
+  numbers.map(number => fact_at(client, number))
+}
+
+test "facts are recorded once each and in the playbook's order, however they're sent" {
+  play(() => {
+    Budgeted { ann, fleet, dana, .. } = set_up_two_lifetimes()
+    ann.send(renewing(fleet, dana, facts_at(ann, [signing_date, need, budget, need]), march(1)))
+    deal = dossier_of(ann, fleet)
+    expect deal.confirmations[8..].map(it => it.fact_id)
+      == facts_at(ann, [need, budget, signing_date]).map(it => it.id)
+    expect deal.history.size == 10
+    expect deal.history[0].action
+      == "recorded that Dana's word still holds on “They agree that they have the need”, “A budget is set aside” and “A signing date is set”"
+  })
+}
+
+test "only an open deal's rep can record that a word still holds" {
+  play(() => {
+    Budgeted { meg, ann, fleet, dana, .. } = set_up_two_lifetimes()
+    call = renewing(fleet, dana, facts_at(ann, [budget]), march(1))
+    expect joined("Bo").send(call) fails e and e.kind is :not_found
+    for boss in [meg, signed_in("admin")] {
+      expect boss.send(call) fails e and e.message.contains("Only the deal's rep")
+    }
+
+    ann.send(Server.deals.close(seen_by(ann, fleet), each(:won, :lost)))
+    expect ann.send(call) fails e and e.message.contains("has been closed")
+  })
+}
+
+test "a rep who has been disabled can't record that a word still holds" {
+  play(() => {
+    Budgeted { meg, dana, .. } = set_up_two_lifetimes()
+    (bo, bo_id) = invited("bo")
+    vans = bo.send(Server.deals.open("Northwind", "Vans", 1))
+    confirm(bo, vans, dana, [budget])
+    call = renewing(vans, dana, facts_at(bo, [budget]), march(1))
+    meg.send(Server.people.set_disabled(bo_id, true))
+    expect bo.post_call(call).status() == 401
+    expect dossier_of(meg, vans).confirmations.size == 1
+  })
+}
+
+test "a call is refused whole if its last fact can't be recorded" {
+  play(() => {
+    Budgeted { meg, ann, fleet, dana, eli } = set_up_two_lifetimes()
+    last = fact_at(ann, signing_date)
+    call = renewing(fleet, dana, [fact_at(ann, budget), last], february(28))
+    reason = match each("same day", "later day", "withdrawn", "reworded", "removed") {
+      "same day" => {
+        confirm_on(february(28), ann, fleet, dana, [signing_date])
+        "Dana already confirmed “A signing date is set” on Feb 28, 2027. Untick it, or choose a later day."
+      }
+      "later day" => {
+        confirm_on(march(1), ann, fleet, dana, [signing_date])
+        "Dana already confirmed “A signing date is set” on Mar 1, 2027. Untick it, or choose a later day."
+      }
+      "withdrawn" => {
+        // Neither another contact's word will do, nor hers on another deal.
+        confirm(ann, fleet, eli, [signing_date])
+        confirm(ann, ann.send(Server.deals.open("Northwind", "Vans", 1)), dana, [signing_date])
+        hers = dossier_of(ann, fleet).confirmations[signing_date].id
+        ann.send(Server.confirmations.withdraw(fleet, hers))
+        "Dana has no confirmation of “A signing date is set” on this deal."
+      }
+      "reworded" => {
+        _ = meg.send(Server.playbook.reword_fact(last.id, Edit.of(last.text, "They've signed")))
+        "A ticked fact has been reworded. Check that it's what they said."
+      }
+      else => {
+        meg.send(Server.playbook.remove_fact(Seen.of(last)))
+        "That fact is no longer in the playbook."
+      }
+    }
+
+    before = dossier_of(ann, fleet)
+    expect ann.send(call) fails e and e.message == reason
+    expect dossier_of(ann, fleet) == before
+  })
+}
+
+test "the contact has to be at this customer still, but a lifetime may have changed" {
+  play(() => {
+    Budgeted { meg, ann, fleet, dana, .. } = set_up_two_lifetimes()
+    facts = facts_at(ann, [budget])
+    outsider = add_contact(ann, ann.send(Server.deals.open("Globex", "Gears", 1)), "Hal")
+    expect ann.send(renewing(fleet, outsider, facts, march(1))) fails e
+      and e.message.contains("isn't a contact")
+
+    give_lifetime(meg, budget, 60)
+    ann.send(renewing(fleet, dana, facts, february(28)))
+    ann.send(leaving(fleet, dana))
+    expect ann.send(renewing(fleet, dana, facts, march(1))) fails e
+      and e.message.contains("Dana has left")
+  })
+}
+
+test "of two calls at once that share a fact, one is saved whole and the other not at all" {
+  play(() => {
+    Budgeted { ann, fleet, dana, .. } = set_up_two_lifetimes()
+    racing = [need, budget].map(number => {
+      renewing(fleet, dana, facts_at(ann, [number, signing_date]), march(1))
+    })
+
+    simulate(only: [], () => {
+      replies = tasks.map_index(2, i => ann.post_call(racing[i]))
+      expect replies.count(reply => reply.status() == 200) == 1
+      expect replies.count(reply => reply.contains("already confirmed")) == 1
+    })
+
+    deal = dossier_of(ann, fleet)
+    expect deal.confirmations.size == 10 and deal.history.size == 10
+  })
+}
+
+test "a call is saved once and whole, even if the server crashes or its disk fails" {
+  play(() => {
+    Budgeted { ann, fleet, dana, .. } = set_up_two_lifetimes()
+    call = renewing(fleet, dana, facts_at(ann, [budget, signing_date]), february(28))
+    same_sender = ann.with_header("idempotency-key", "first-try")
+    _ = simulate(() => same_sender.post_call(call))
+    same_sender.send(call)
+    power_loss()
+    start([])
+    deal = dossier_of(ann, fleet)
+    expect deal.confirmations.size == 10 and deal.history.size == 10
+  })
+}
