@@ -25,3 +25,12 @@ pub view DayField(label: Str) {
 
   <Field label={label} name="day" type="date" value={@today} required/>
 }
+
+pub view NoteField() {
+  <div>
+    <label>
+      "Note"
+      <textarea name="note" placeholder="What they said, and where (optional)"></textarea>
+    </label>
+  </div>
+}

@@ -61,7 +61,7 @@ test "a closed deal has no day to slip" {
 }
 
 // The rows of "Ask again soon", and then its total.
-fn to_ask(client: TestClient) -> List<Text> {
+pub fn to_ask(client: TestClient) -> List<Text> {
   tab = client.open_tab("/risk")
   rows = tab.texts(css(".ask-again-soon tbody td")).chunks(6).map(cells => cells.join(" | "))
   total = tab.texts(css(".total b"))

@@ -7,7 +7,7 @@ import ../../../share/stages { Fact }
 import ../../../src/confirmations
 import ../../../src/contacts { Contact }
 import ../../../src/dossier { Confirmation, Dossier }
-import ../forms { Buttons, DayField, FormDialog }
+import ../forms { Buttons, DayField, FormDialog, NoteField }
 import ./contact_forms { NewContactDialog }
 
 pub view ConfirmButton(deal: Dossier, fact: Fact) {
@@ -80,12 +80,7 @@ view ConfirmationDialog(deal: Dossier, fact: Fact, asked_id: Str = "", on.close)
         <button type="button" class="link" on.click={@is_adding = true}>"Add someone new"</button>
       </div>
       <DayField label="When"/>
-      <div>
-        <label>
-          "Note"
-          <textarea name="note" placeholder="What they said, and where (optional)"></textarea>
-        </label>
-      </div>
+      <NoteField/>
       <Buttons submit="Record it" on.cancel={on.close()}/>
     </form>
   </FormDialog>

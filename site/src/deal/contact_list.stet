@@ -6,9 +6,11 @@ import ../../../src/contacts { Contact }
 import ../../../src/dossier { Dossier }
 import ../deal_parts { count_stages }
 import ./contact_forms { ContactMenu, NewContactDialog }
+import ./still_holds { StillHoldsButton, StillHoldsDialog }
 
 pub view ContactList(deal: Dossier, edit imagined_ids: List<Text>) {
   var is_adding = false
+  var renewing_id: Text? = none
 
   fn toggle(id: Str) {
     if @imagined_ids.has(id) {
@@ -36,13 +38,19 @@ pub view ContactList(deal: Dossier, edit imagined_ids: List<Text>) {
           contact={contact}
           is_imagined={@imagined_ids.has(contact.id)}
           on.imagine={toggle(contact.id)}
+          on.renew={@renewing_id = contact.id}
         />
       }
     </ul>
+
+    // Inside the list, its small print would be cut to one line.
+    for contact in deal.contacts if contact.id == @renewing_id {
+      <StillHoldsDialog deal={deal} contact={contact} on.close={@renewing_id = none}/>
+    }
   </section>
 }
 
-view ContactRow(deal: Dossier, contact: Contact, is_imagined: Bool, on.imagine) {
+view ContactRow(deal: Dossier, contact: Contact, is_imagined: Bool, on.imagine, on.renew) {
   live name = contact.profile.name
   live is_open = deal.summary.heading.status is :open
 
@@ -59,6 +67,7 @@ view ContactRow(deal: Dossier, contact: Contact, is_imagined: Bool, on.imagine) 
       } else if @is_open {
         <Weight deal={deal} contact={contact}/>
       }
+      <StillHoldsButton deal={deal} contact={contact} on.press={on.renew()}/>
     </div>
     if @is_open and contact.left_on is none {
       <button
