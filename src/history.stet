@@ -74,6 +74,26 @@ pub fn record_moves(edit db: State, edit tx: Tx, marks: [Mark], action: Str) {
   add_entries(edit db, edit tx, marks, action, only_moves: true)
 }
 
+// The same as `record`, for just one deal.
+pub fn record_one(edit db: State, edit tx: Tx, before: Mark, action: Str) {
+  claim tx.user_id == old tx.user_id and tx.now == old tx.now
+  claim has_gained_one_entry(old db, db, before.deal_id)
+  claim has_only_gained_entries(old db, db, tx.user_id, tx.now)
+  claim before.is_recorded(old db, db)
+
+  move = move_since(db, before)
+  add_entry(edit db, edit tx, before.deal_id, action, move)
+}
+
+// Whether all that's new in anyone's history is one entry for this deal.
+pub spec fn has_gained_one_entry(before: State, after: State, deal_id: Str) -> Bool {
+  any id: Text {
+    before.history.row((deal_id, id)) is none
+      and after.entry(deal_id, id) is not none
+      and after.history.differs_only_at(before.history, (deal_id, id))
+  }
+}
+
 spec fn Mark.has_moved(self, db: State) -> Bool {
   @is_open and @stage_id != db.stage(@deal_id, @today)?.id
 }
