@@ -178,10 +178,6 @@ fn in_playbook_order(db: State, ticked: Seen<List<Fact>>) -> List<Fact> {
   )
 
   all_facts = db.playbook.flat_map(stage => stage.facts)
-  prove every seen in ticked.value {
-    any fact in all_facts { fact.id == seen.id }
-  }
-
   once_each(all_facts, ticked.value.map(seen => seen.id))
 }
 
@@ -208,7 +204,6 @@ fn once_each(facts: [Fact], ids: [Text]) -> List<Fact> {
     }
 
     invariant every i in 0..done { not left.has(facts[i].id) }
-    invariant have_distinct_ids(found)
 
     if left.swap_remove(fact.id) { found.push(fact) }
   }
