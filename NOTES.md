@@ -99,6 +99,6 @@ Colleagues may affect each other's deals, if the record shows who did what.
 
 ### About "Still holds"
 - The rep of an open deal has it beside each current contact who has confirmed, on that deal, a fact that's still in the playbook.
-- It lists those facts once each, in the playbook's order and in today's words, whether expired or not. Those that have a lifetime when it opens start ticked.
+- It lists those facts once each, in the playbook's order and in today's words, whether expired or not. Those that have a lifetime when it opens start ticked. One that has been reworded since they last confirmed it also shows the words that they confirmed.
 - Saving gives each ticked fact an ordinary confirmation, all with one day and one note. The entry names the contact and those facts in the playbook's order, with the deal's move from start to end.
 - A call is saved whole or not at all. It's refused if nothing is ticked, or if any ticked fact would break rule 8 or 9, as when that contact has already confirmed it on that day or a later one. It's also refused if they no longer have a confirmation of a ticked fact there. The dialog then says why, and stays filled in.

@@ -3,7 +3,7 @@
 A sales pipeline in which nobody sets a stage. A manager lists the facts that each stage requires, and reps record which buyer confirmed each one. A deal is wherever those confirmations put it, and slips back when the buyers leave or their word expires. [NOTES.md](NOTES.md) has the rules.
 
 - **Pipeline** is a board of the open deals, with what each needs next.
-- **A deal** shows who said what, what would happen if any of them left, when it will slip, and its history.
+- **A deal** shows who said what, what would happen if any of them left, when it will slip, and its history. "Still holds" records one contact's word again on several facts at once.
 - **Risk** ranks the deals by how far they'd fall without their key contact, and lists whom to ask again soon.
 - **Playbook** has the stages, their facts and the facts' lifetimes, and the history of their changes.
 
@@ -42,6 +42,7 @@ For any saved data (src/evidence.stet says what its rows mean):
 - The stage that the server sends for a deal is the one that those give on that day. So are the facts that it needs next, its stage had nobody left, its stage had nothing expired, and its fall without its key contact (src/pipeline.stet and src/dossier.stet).
 - If nothing else changes, an open deal stays where it is until the day to slip that the server sends, or for good if it sends none. It then falls to just the stage that was sent. That's marked as soon just when it's at most 14 days away.
 - When a contact is marked as gone, each of that customer's deals falls just as far as was worked out beforehand, and no other deal moves. Editing a contact's name or job changes nothing about who has left (src/contacts.stet).
+- A "Still holds" call that's saved adds a confirmation of each fact that it was sent, with that contact, day and note, and one entry in that deal's history. It changes nothing else, and one that's refused changes nothing at all. Like any change, it also saves the slips that were already due (src/confirmations.stet).
 - The pipeline has all of a rep's own deals and no others, and a manager's has every deal. Nobody else is sent a deal's dossier. The compiler checks that only `access.find_deal`, the store's rules, the saving of slips and `history.mark` can get the right to read a deal.
 
 For every change that the server can save (src/state.stet, src/rules.stet and src/moves.stet):
@@ -84,6 +85,8 @@ Those say what can't be saved. All of them are checked on each save too, apart f
 - The facts that a slip's entry names, and the facts and contacts that are sent with a warning, are the ones that were worked out.
 - How an entry is worded, including the stage of a win and a new rep's address. No person's entry tells of a move that they didn't make, and none in the playbook's history tells of a deal.
 - The name and address beside an entry are those of the account that's saved in it. A rep isn't told the address of someone who is only in other reps' histories.
+- Which facts "Still holds" lists, ticks and sends, and that it refuses one that has been reworded, or that the contact hasn't confirmed on that deal.
+- What a ladder says of each stage, such as "Lost to expiry".
 - When a confirmation shows the name that it was recorded under.
 - Data that the two previous releases saved opens with its deals and entries as they were (test/before_expiry.py and test/earlier_release.py).
 - Which days and names are accepted, which names count as the same, and who wins a tie for key contact or for whom to ask.
@@ -91,10 +94,11 @@ Those say what can't be saved. All of them are checked on each save too, apart f
 - Out-of-date screens, two people acting at once, lost replies, crashes, restarts and a clock that's put back.
 - The page, whose figures are compared with ones worked out by hand in src/scenes/.
 - The built server, and a manager's pages, with 1,000 deals. The tests check the figures and not the speed. Measured by hand, the server lists them in 0.04 s, or 0.05 s if every fact has a lifetime. It does that every 2 seconds for each visible page that shows them, so as to follow the clock. Saving 800 slips at once takes about 0.01 s. In Chromium with no GPU, the board first draws in about 2 s, and Risk and Deals in under half a second. The board draws every card, and more deals haven't been tried. A history is sent whole, which takes 0.1 s for a playbook with 20,000 entries.
+- "Still holds" with 200 facts (test/large_call.py). Its time grows with the ticked facts times the deal's confirmations, and other changes wait for it. Measured by hand on a deal with about 3,000 confirmations, eight facts take under 0.1 s, 200 take 1 s, and 1,000 take 8 s.
 
 ## Stet's parts
 
-The page uses the starter's look, data_table, sortable, dialog, menus, combobox, toasts, tooltips, avatar and icons. The board doesn't use sortable, since dragging a card would be setting a stage by hand. A deal's screen doesn't use tabs, so that its facts stay in view while you suppose that a contact has left. Team is the starter's list, and the short choices of a contact or a rep are plain selects.
+The page uses the starter's look, data_table, sortable, dialog, menus, combobox, toasts, tooltips, avatar and icons. The board doesn't use sortable, since dragging a card would be setting a stage by hand. A deal's screen doesn't use tabs, so that its facts stay in view while you suppose that a contact has left. Team is the starter's list, and the short choices of a contact or a rep are plain selects. "Still holds" has plain tick boxes and not MultiSelect, so that every fact stays in view.
 
 ## Putting it online
 Stet's pages are experimental, and `stet doc KNOWN.pages` lists their known bugs.
