@@ -32,18 +32,18 @@ For any playbook and any confirmations (share/standing.stet and share/slips.stet
 
 - A deal is at the furthest stage for which that stage and all earlier ones are fully confirmed by current contacts, whose word hasn't expired.
 - A deal would be just where it is without its expired confirmations, and a later day never moves it forward.
-- A departure never moves a deal forward, and a confirmation never moves it back. A deal whose witnesses have all gone has no stage.
+- A departure never moves a deal forward, and a confirmation never moves it back. A deal has no stage once everyone who confirmed anything on it has left.
 - Nobody's departure would drop a deal further than its key contact's. It has no key contact only if no single departure would move it.
 - The facts behind a deal's next slip are just those in its reached stages that no longer stand on that day. The one to ask again about a fact is a current contact whose word on it lasts longest.
 
 For any saved data (src/evidence.stet says what its rows mean):
 
 - A deal's evidence is exactly its saved confirmations and its customer's current contacts. None is lost, and none is made up.
-- The stage that the server sends for a deal is the one that those give on that day. So are the facts that it needs next, its stage had nobody left, its stage had nothing expired, and its fall without its key contact (src/pipeline.stet and src/dossier.stet).
-- If nothing else changes, an open deal stays where it is until the day to slip that the server sends, or for good if it sends none. It then falls to just the stage that was sent. That's marked as soon just when it's at most 14 days away.
+- The server sends the stage that this evidence gives on that day. It's also right about the facts that the deal needs next, where it would be had nobody left or had nothing expired, and how far it would fall without its key contact (src/pipeline.stet and src/dossier.stet).
+- If nothing else changes, an open deal slips on just the day, and to just the stage, that the server warns of. With no warning, it stays where it is. A slip counts as "soon" if it's at most 14 days away, and not otherwise.
 - When a contact is marked as gone, each of that customer's deals falls just as far as was worked out beforehand, and no other deal moves. Editing a contact's name or job changes nothing about who has left (src/contacts.stet).
-- A "Still holds" call that's saved adds a confirmation of each fact that it was sent, with that contact, day and note, and one entry in that deal's history. It changes nothing else, and one that's refused changes nothing at all. Like any change, it also saves the slips that were already due (src/confirmations.stet).
-- The pipeline has all of a rep's own deals and no others, and a manager's has every deal. Nobody else is sent a deal's dossier. The compiler checks that only `access.find_deal`, the store's rules, the saving of slips and `history.mark` can get the right to read a deal.
+- A "Still holds" call that's saved adds a confirmation of each fact that it was sent, with that contact, day and note, and one entry in that deal's history. It changes nothing else, apart from saving the slips that were already due, as any change does. A call that's refused changes nothing at all (src/confirmations.stet).
+- The pipeline has all of a rep's own deals and no others, and a manager's has every deal. Only a deal's rep and the managers are sent its dossier, which is the data behind its screen. The compiler checks that only `access.find_deal`, the store's rules, the saving of slips and `history.mark` can get the right to read a deal.
 
 For every change that the server can save (src/state.stet, src/rules.stet and src/moves.stet):
 
@@ -51,13 +51,15 @@ For every change that the server can save (src/state.stet, src/rules.stet and sr
 - A new confirmation names a current contact at that customer, and a fact in the playbook as it's then worded. It holds that contact's name as it then is. Its day is later than all of that contact's others of that fact on that deal, and it's never edited.
 - A deal is closed as won only by its rep, and only from the last stage as it stands that day. It keeps its customer, and once it's closed, its title, value and rep stay as they are until it has been reopened.
 - Only a manager changes the playbook or hands a deal over, and never to themselves.
-- Only its rep or a manager changes a deal. Only a manager or a rep with a deal there renames a customer or changes its contacts, though any rep can open a deal there. No deal, customer or contact is removed.
-- Each move that a change makes to an open deal's stage gets an entry in its history, which says from where to where.
-- Each slip of an open deal by time alone since the last change is saved once, under its day, with its move and its place after the deal's earlier entries. Nothing else is saved as a slip, and a slip has no field for an account.
-- The day on which deals are judged never goes back past a change that was saved while any fact had a lifetime.
+- Only its rep or a manager edits, closes or reopens a deal. Another rep can still move its stage, by marking that one of the customer's contacts has left or come back.
+- Only a manager, or a rep who has a deal with a customer, renames that customer or changes its contacts. But any rep can open a deal with any customer.
+- No deal, customer or contact is removed.
+- Each move that a change makes to an open deal's stage gets an entry in its history, which says from where to where. That leaves out moves while it's closed, even if it's then reopened.
+- When an open deal slips by time alone, the next change saves that once, with its day and its move, after the deal's earlier entries. Nothing else is saved as such a slip, and it names nobody.
+- Putting the clock back doesn't undo an expiry, once any change has been saved since that expiry.
 - Every deal, open or closed, gets an entry when its customer is renamed, or one of their contacts is renamed, leaves or comes back.
 - The playbook's history gains exactly one entry when the playbook changes, and none otherwise.
-- Every other new entry, in a deal's history or the playbook's, has the account that acted and the time. No entry or slip is edited or removed.
+- Apart from slips by time alone, each new entry in a deal's history or the playbook's has the account that acted and the time. No entry or slip is edited or removed.
 
 Those say what can't be saved. All of them are checked on each save too, apart from the three that say when a deal gets an entry or a slip.
 
@@ -83,6 +85,7 @@ Those say what can't be saved. All of them are checked on each save too, apart f
 - No reply tells a rep what's been confirmed in another rep's deal, or shows them the contacts of a customer that they have no deal with.
 - A history shows each slip once, in its place and dated at midnight in UTC, even before it has been saved. The server saves them at midnight if nobody acts.
 - The facts that a slip's entry names, and the facts and contacts that are sent with a warning, are the ones that were worked out.
+- A deal gets an entry when it's opened, handed over, repriced, closed or reopened. So does a single confirmation or a withdrawal that doesn't move it.
 - How an entry is worded, including the stage of a win and a new rep's address. No person's entry tells of a move that they didn't make, and none in the playbook's history tells of a deal.
 - The name and address beside an entry are those of the account that's saved in it. A rep isn't told the address of someone who is only in other reps' histories.
 - Which facts "Still holds" lists, ticks and sends, and that it refuses one that has been reworded, or that the contact hasn't confirmed on that deal.
