@@ -1,9 +1,19 @@
 // Long words with no space to break at, such as links.
+import calls { Edit, Seen }
 import test_tabs { BoundingBox, BrowserTab, css }
-import server/scenarios
-import ../confirmations { leaving }
+import server/scenarios { TestClient }
+import ../../share/stages { Fact }
+import ../account { signed_in }
+import ../confirmations { confirm, fact_at, leaving }
+import ../contacts { Profile }
+import ../customers
+import ../days { february }
+import ../deals { Details, seen_by }
+import ../dossier
 import ../main { play }
-import ./budget { Budgeted, set_up_two_lifetimes }
+import ../people
+import ../playbook { stage_at }
+import ./budget { Budgeted, budget, set_up_two_lifetimes, signing_date }
 
 with scenarios, test_tabs
 
@@ -49,4 +59,119 @@ test "a link in a note can be read, and leaves its fact's buttons in reach" {
       for fact in renewed { try_button(tab, "Says who? {fact}") }
     }
   })
+}
+
+fn word(initial: Str, limit: Int, percent: Int) -> Text {
+  "{initial}{"W".repeat((limit - 1) * percent / 100)}"
+}
+
+// Makes each thing that can be typed into one word, which takes up this much of its limit.
+fn set_up_words(percent: Int) -> Budgeted {
+  scene = set_up_two_lifetimes()
+  Budgeted { meg, ann, fleet, dana, eli } = scene
+  confirm(ann, fleet, eli, [4, 5])
+
+  // Twice, so that the first round's confirmations show a former name and wording.
+  var profile = dana.profile
+  for round in 1..=2 {
+    renamed = Profile { name: word("{round}", 100, percent), job: word("J", 100, percent) }
+
+    profile = ann.send(Server.contacts.update(fleet, dana.id, Edit.of(profile, renamed)))
+    for number in [budget, signing_date] {
+      fact = fact_at(meg, number)
+      text = word("{number + round}", 120, percent)
+      _ = meg.send(Server.playbook.reword_fact(fact.id, Edit.of(fact.text, text)))
+      (seen, note) = (Seen.of(Fact { ..fact, text }), word("N", 500, percent))
+      ann.send(Server.confirmations.add(fleet, seen, dana.id, february(10 + round), note))
+    }
+  }
+
+  for index in 0..4 {
+    stage = stage_at(meg, index)
+    name = word("{index}", 30, percent)
+    _ = meg.send(Server.playbook.rename_stage(stage.id, Edit.of(stage.name, name)))
+  }
+
+  details = Details { title: word("T", 100, percent), value: 1_000_000_000 }
+  _ = ann.send(Server.deals.update(fleet, Edit.of(seen_by(ann, fleet).value.details, details)))
+  customer = word("C", 100, percent)
+  _ = ann.send(Server.customers.rename(fleet, Edit.of("Northwind", customer)))
+  _ = ann.send(Server.account.rename(Edit.of("Ann", word("A", 100, percent))))
+  _ = meg.send(Server.account.rename(Edit.of("Meg", word("M", 100, percent))))
+  _ = meg.send(Server.deals.open(customer, "Depots", 1))
+  address: Text = "{word("i", 64, percent)}@example.com"
+  meg.send(Server.people.invite(word("I", 100, percent), address, :rep))
+  scene
+}
+
+// Nothing spills out of its box, is cut off by it or has to be scrolled to. That leaves out the
+// board, whose columns scroll, and what's around a table, whose rows reach into the margin.
+fn expect_all_fits(tab: BrowserTab) {
+  frames = "html, header, dialog, form, .card, .column, .floating-panel"
+  texts = "h1, h2, h3, h4, p, li, dl, dt, dd, td, small, label, button, .badge"
+  expect not tab.overflows_horizontally(css("{frames}, {texts}"))
+
+  // The app's name and the sums are never broken across lines to make room.
+  expect tab.bounding_boxes(css(".brand, .stats dd")).all(box => box.height < 50.0)
+
+  // In a window that's only just too wide for cards, a table scrolls whatever is in it.
+  is_tight = 740.0 < tab.bounding_box(css("html")).width < 1100.0
+  if tab.count(css(".data-table")) > 0 and not is_tight {
+    expect not tab.overflows_horizontally(css(".data-table"))
+  }
+}
+
+// Presses each button in turn, and looks at the screen after each.
+fn press(tab: BrowserTab, labels: [Str]) {
+  for label in labels {
+    tab.click(label)
+    expect_all_fits(tab)
+  }
+}
+
+fn open_at(client: TestClient, address: Str, width: Int) -> BrowserTab {
+  tab = client.open_tab(address)
+  tab.resize(width, 800)
+  expect_all_fits(tab)
+  tab
+}
+
+fn look_everywhere(scene: Budgeted, width: Int) {
+  Budgeted { meg, ann, fleet, .. } = scene
+  name = copy ann.send(Server.dossier.of_deal(fleet)).contacts[0].profile.name
+  fact = copy fact_at(ann, budget).text
+
+  desk = open_at(ann, "/deals/{fleet}", width)
+  press(desk, [css("button", showing: "Show all"), "What if {name} left?", "Back to today"])
+  for label in ["Who else? {fact}", "Ask again: {name}, {fact}", "Withdraw {name}: {fact}"] {
+    press(desk, [label, "Cancel"])
+  }
+
+  press(desk, ["Add contact", "Cancel", "Still holds: {name}"])
+  desk.type("When", "2027-02-11")
+  press(desk, ["Record it"])
+  expect desk.has_text(css("dialog"), "already confirmed")
+  press(desk, ["Cancel", "More for {name}", "Edit name or job", "Cancel"])
+  press(desk, ["More for {name}", "They've left", "Cancel", "Close as won", "Cancel"])
+  press(desk, ["Playbook", "Pipeline", "New deal"])
+  desk.type("Customer", "C")
+  expect_all_fits(desk)
+
+  office = open_at(meg, "/deals/{fleet}", width)
+  press(office, [
+    "Manage",
+    "Hand to another rep",
+    "Cancel",
+    "Pipeline",
+    "Risk",
+    "Deals",
+    "Playbook",
+  ])
+  press(office, ["Set the lifetime of {fact}", "Cancel", "Remove {fact}", "Cancel", "Team"])
+  _ = open_at(signed_in("admin"), "/people", width)
+}
+
+test "whatever long words people type, each screen and dialog fits the window" {
+  set_time_limit(3m)
+  play(() => look_everywhere(set_up_words(each(100, 35)), each(360, 800, 1280)))
 }
