@@ -51,6 +51,9 @@ A visitor sees only the sign-in form.
 22. It changes no other deal, and records nothing for another contact or an unticked fact.
 23. A call that's saved has exactly one entry in the deal's history, and one that's refused leaves no trace.
 
+### What's drawn
+24. Nothing that anyone types hides a button or covers other words, in a window of 360 pixels or more.
+
 ## Other rules
 ### Decided by the owner
 Colleagues may affect each other's deals, if the record shows who did what.
@@ -84,6 +87,9 @@ Colleagues may affect each other's deals, if the record shows who did what.
 - A deal is never deleted. A closed one can be reopened, at whatever stage its confirmations then give.
 - A win's entry names the stage that it was won at, as it was then called, unless an earlier release saved it.
 - A won deal stays won if its contacts leave or its confirmations expire afterward.
+
+### About what's drawn
+- A word that's too long for its place breaks across lines. Only the user's own name, in the bar along the top, is cut short instead.
 
 ### About expiry
 - A fact starts with no lifetime, and keeps its lifetime when it's reworded. Changing one is a change to the playbook, so the moves that it causes are in the manager's name.

@@ -12,7 +12,11 @@
 
 :root { --shaky: light-dark(#d98a0b, #e9a93c) }
 
-.form-dialog { width: 30rem; overflow-wrap: anywhere }
+/* People type long words, such as links. They break wherever they have to, and are never cut off. */
+body { overflow-wrap: anywhere }
+.list small, .badge.wrap { max-width: 100%; white-space: normal }
+
+.form-dialog { width: 30rem }
 
 /* A rung's footing shows in its pattern as well as its color. */
 .ladder { display: flex; gap: 3px; min-width: 7rem }

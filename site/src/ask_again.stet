@@ -29,7 +29,7 @@ pub view AskAgainSoon(playbook: List<Stage>, deals: List<Summary>) {
   live rows = @slipping.filter_map(deal => row_of(playbook, deal))
   live columns = [
     data_table.column("title", "Deal", cell_class: "wrap"),
-    data_table.column("rep", "Rep"),
+    data_table.column("rep", "Rep", cell_class: "wrap"),
     data_table.column("value", "Value"),
     data_table.column("day", "Slips on"),
     data_table.column("path", "From and to", sortable: false, cell_class: "wrap"),

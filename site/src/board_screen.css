@@ -1,5 +1,9 @@
 .rep-filter { width: auto }
 
+/* A sum would mislead if it broke across lines, so a long one takes more of the row. */
+.stats { display: flex; flex-wrap: wrap; overflow-wrap: normal }
+.stats > :global(div) { flex: 1 1 9rem; min-width: min-content }
+
 .board {
   display: grid;
   grid-auto-flow: column;
@@ -16,7 +20,6 @@
   padding: 0.5rem;
   border-radius: calc(var(--radius) * 1.5);
   background: var(--muted);
-  overflow-wrap: anywhere;
 }
 
 .column > header { padding: 0.25rem 0.375rem }

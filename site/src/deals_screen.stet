@@ -65,10 +65,14 @@ view DealsScreen() at "/deals" in Shell {
   live columns = [
     data_table.column("title", "Deal", cell_class: "wrap"),
     data_table.column("customer", "Customer", cell_class: "wrap"),
-    data_table.column("rep", "Rep", filter: true),
-    data_table.column("progress", "Stage", options: stage_options(@listed.playbook), also_shows: [
-      "stage",
-    ]),
+    data_table.column("rep", "Rep", filter: true, cell_class: "wrap"),
+    data_table.column(
+      "progress",
+      "Stage",
+      options: stage_options(@listed.playbook),
+      cell_class: "wrap",
+      also_shows: ["stage"],
+    ),
     data_table.column("value", "Value"),
   ]
   live table = data_table.table(@rows, row => row.id, @columns, default_sort: "-progress")
@@ -83,7 +87,7 @@ view DealsScreen() at "/deals" in Shell {
       view cell(row, field) {
         match field {
           "title" => <a class="row-link" href="/deals/{row.id}">{row.title}</a>
-          "progress" => <span class="badge" class.primary={row.progress > 0}>{row.stage}</span>
+          "progress" => <span class="badge wrap" class.primary={row.progress > 0}>{row.stage}</span>
           "value" => "{dollars(row.value)}"
           else => "{@table.cell_text(row, field)}"
         }

@@ -43,7 +43,7 @@ pub view Shell(children: view()) in Layout {
       <div class="row">
         <menus.Menu class="ghost" aria-label="Your account">
           view label() {
-            <Avatar name={@name}/> <span class="wide-only">{@name}</span>
+            <Avatar name={@name}/> <span class="wide-only my-name">{@name}</span>
           }
           <menus.MenuLink href="/account">"Name and password"</menus.MenuLink>
           <menus.MenuItem on.click={Server.sign_out("/")}>"Sign out"</menus.MenuItem>

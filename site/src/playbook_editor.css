@@ -1,4 +1,4 @@
-.stage { flex: 1; min-width: 0; padding: 0.25rem 0.5rem 0.5rem 0; overflow-wrap: anywhere }
+.stage { flex: 1; min-width: 0; padding: 0.25rem 0.5rem 0.5rem 0 }
 .stage > form { margin-top: 0.5rem }
 .line { display: flex; align-items: center; padding-block: 0.25rem }
 .line > :first-child { flex: 1; max-width: none; margin: 0 }

@@ -148,9 +148,9 @@ view Falls(playbook: List<Stage>, deals: List<Summary>) {
   live columns = [
     data_table.column("title", "Deal", cell_class: "wrap"),
     data_table.column("value", "Value"),
-    data_table.column("contact", "Key contact"),
+    data_table.column("contact", "Key contact", cell_class: "wrap"),
     data_table.column("stages", "Would fall"),
-    data_table.column("path", "From and to", sortable: false),
+    data_table.column("path", "From and to", sortable: false, cell_class: "wrap"),
     data_table.column("ladder", "Stages", has_data: false),
   ]
   live falls = deals.map(deal => fall_of(playbook, deal))

@@ -23,7 +23,7 @@ pub view Timeline(entries: List<Entry>) {
               {entry.action}
             </p>
             if entry.move is some(move) {
-              <span class="badge" class.danger={move.is_slip} class.success={not move.is_slip}>
+              <span class="badge wrap" class.danger={move.is_slip} class.success={not move.is_slip}>
                 "{move.from} → {move.to}"
               </span>
             }

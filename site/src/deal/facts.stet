@@ -18,7 +18,9 @@ pub view StageFacts(deal: Dossier, stage: Stage, evidence: Evidence) {
       if deal.playbook[..level].has(stage) {
         <span class="badge success end">"Reached"</span>
       } else if confirmed == stage.facts.size {
-        <span class="badge warning end">"Waiting on {deal.playbook.get(level)?.name else ""}"</span>
+        <span class="badge warning end wrap">
+          "Waiting on {deal.playbook.get(level)?.name else ""}"
+        </span>
       } else {
         <span class="badge end">"{confirmed} of {stage.facts.size} confirmed"</span>
       }
