@@ -2,10 +2,13 @@
 import calls { Edit }
 import test_tabs { css }
 import server/scenarios
+import ../account { joined }
+import ../confirmations { confirm }
 import ../contacts { add_contact }
 import ../days { february }
-import ../deals { Details, seen_by }
+import ../deals { Details, Dollars, seen_by }
 import ../main { play }
+import ../playbook { manager_with_playbook, stage_at }
 import ./budget { Budgeted, confirm_on, set_up_two_lifetimes }
 import ./northwind { all_facts }
 
@@ -32,6 +35,49 @@ test "a million, three quarters and a quarter are drawn as 4 to 3 to 1" {
       lengths = tab.bounding_boxes(css(".bars .rung")).map(box => box.width)
       expect (lengths[1] - lengths[0] * 0.75).abs() <= 2.0
       expect (lengths[9] - lengths[0] * 0.25).abs() <= 2.0
+    }
+  })
+}
+
+type Stages = Int where 0 <= it <= 4
+type NameLength = Int where 1 <= it <= 30
+type Width = Int where 360 <= it <= 1920
+
+// One contact confirms `reached` stages of it, and another `seconded`.
+data Sale { value: Dollars, reached: Stages, seconded: Stages }
+type Sales = List<Sale> where 1 <= it.size <= 3
+
+test "the bars share one scale, and their figures are in view" (
+  sales: Sales,
+  name_length: NameLength,
+  width: Width,
+) {
+  set_time_limit(2m)
+  play(() => {
+    (meg, ann) = (manager_with_playbook(), joined("Ann"))
+    (first, name) = (stage_at(meg, 0), "W".repeat(name_length))
+    _ = meg.send(Server.playbook.rename_stage(first.id, Edit.of(first.name, name)))
+    for number, sale in sales {
+      id = ann.send(Server.deals.open("Customer {number}", "A deal", sale.value))
+      confirm(ann, id, add_contact(ann, id, "Dana"), all_facts[..2 * sale.reached])
+      confirm(ann, id, add_contact(ann, id, "Eli"), all_facts[..2 * sale.seconded])
+    }
+
+    tab = ann.open_tab("/risk")
+    sums = tab.texts(css(".bars dd")).map(it => it[1..].replace(",", "").to_float() else never)
+    largest = sums.find(sums.max() else never) else never
+    for window in [360, Int(width)] {
+      tab.resize(window, 800)
+      expect not tab.overflows_horizontally(css("html, .bars, .bars dt, .bars dd"))
+
+      bars = tab.bounding_boxes(css(".bars .rung"))
+      scale = bars[largest].width / max(sums[largest], 1.0)
+      for index, bar in bars {
+        expect bar.x == bars[0].x and (bar.width - sums[index] * scale).abs() <= 2.0
+      }
+
+      // Bars that were all too short to see would be in proportion too.
+      expect sums[largest] == 0.0 or bars[largest].width >= 20.0
     }
   })
 }
