@@ -53,6 +53,7 @@ A visitor sees only the sign-in form.
 
 ### What's drawn
 24. Nothing that anyone types hides a button or covers other words, in a window of 360 pixels or more.
+25. The bars in Risk's chart are in proportion to their sums, to within two pixels, at every width. Each figure is in full view.
 
 ## Other rules
 ### Decided by the owner

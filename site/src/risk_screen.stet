@@ -63,8 +63,10 @@ view ValueByStage(playbook: List<Stage>, deals: List<Summary>) {
   </section>
 }
 
+// Every row leaves the same room at its end, which is enough for any figure. A bar is a share of
+// the rest.
 view Bar(tone: Literal, label: Str, amount: Int, whole: Int) {
-  <dd>
+  <dd style.padding-inline-end="{dollars(whole).char_count() + 1}ch">
     <span
       class="rung {tone}"
       role="img"

@@ -30,9 +30,10 @@ test "a million, three quarters and a quarter are drawn as 4 to 3 to 1" {
     tab = ann.open_tab("/risk")
     figures = tab.texts(css(".bars dd"))
     expect (figures[0], figures[1], figures[9]) == ("$1,000,000", "$750,000", "$250,000")
-    for width in [360, 390, 768, 1280] {
+    for width in [360, 390, 408, 768, 1280] {
       tab.resize(width, 800)
       lengths = tab.bounding_boxes(css(".bars .rung")).map(box => box.width)
+      expect lengths[0] >= 100.0
       expect (lengths[1] - lengths[0] * 0.75).abs() <= 2.0
       expect (lengths[9] - lengths[0] * 0.25).abs() <= 2.0
     }
