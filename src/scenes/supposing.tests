@@ -1,10 +1,14 @@
 // "What if" on a deal's screen.
 import test_tabs { BrowserTab, css }
 import server/scenarios
-import ../contacts { add_contact }
-import ../days { february }
+import ../account { joined }
+import ../confirmations { leaving }
+import ../contacts { Contact, add_contact }
+import ../days { february, march }
+import ../deals
 import ../main { play }
-import ./budget { Budgeted, confirm_on, set_up_two_lifetimes }
+import ../playbook { give_lifetime, manager_with_playbook }
+import ./budget { Budgeted, budget, confirm_on, set_up_two_lifetimes, skip_to }
 import ./northwind { all_facts }
 import ./renewing { dossier_of }
 
@@ -47,5 +51,65 @@ test "each supposed departure shows who the deal would then rest on" {
     tab.click("Back to today")
     expect footings(tab) == [reached, reached, reached, reached]
     expect dossier_of(ann, fleet) == before
+  })
+}
+
+type FactNumber = Int where 0 <= it <= 7
+type Gaps = List<FactNumber> where it.size <= 3
+type Fate = stays | supposed_gone | gone
+
+// A contact who confirms every fact but their gaps. An early word on the budget has expired.
+data Witness { gaps: Gaps, is_early: Bool, fate: Fate }
+type Witnesses = List<Witness> where 2 <= it.size <= 4
+
+// The words of each stage, and how its rung is drawn.
+fn ladder(tab: BrowserTab) -> List<(Text, Text?)> {
+  List.filled_by(4, index => {
+    step: Text = ".track li:nth-child({index + 1})"
+    (tab.texts(css(step)).join(""), tab.attribute(css("{step} .rung"), "class"))
+  })
+}
+
+test "supposing shows the ladder and the key contact that really leaving then gives" (
+  witnesses: Witnesses,
+  first_supposed: u8,
+) {
+  set_time_limit(2m)
+  play(() => {
+    (meg, ann) = (manager_with_playbook(), joined("Ann"))
+    give_lifetime(meg, budget, 30)
+    fleet = ann.send(Server.deals.open("Northwind", "Fleet tracking", 120_000))
+    var leavers = List<Contact>()
+    for index, witness in witnesses {
+      contact = add_contact(ann, fleet, "Buyer {index}")
+      day = february(if witness.is_early { 10 } else { 20 })
+      confirm_on(
+        day,
+        ann,
+        fleet,
+        contact,
+        all_facts.filter(it => not witness.gaps.any(gap => gap == it)),
+      )
+      if witness.fate is :supposed_gone or index == Int(first_supposed) % witnesses.size {
+        leavers.push(contact)
+      } else if witness.fate is :gone {
+        ann.send(leaving(fleet, contact))
+      }
+    }
+
+    skip_to(march(12))
+    tab = ann.open_tab("/deals/{fleet}")
+    contacts_today = tab.texts(css(".contacts li"))
+    for contact in leavers { tab.click("What if {contact.profile.name} left?") }
+    (supposed, said) = (ladder(tab), message(tab))
+    expect tab.texts(css(".contacts li")) == contacts_today
+
+    for contact in leavers { ann.send(leaving(fleet, contact)) }
+    tab.reload()
+    expect supposed == ladder(tab)
+    match tab.texts(css(".contacts li:has(.badge) b")).first() {
+      some(name) => expect said.contains("Its key contact would be {name}.")
+      none => expect not said.contains("key contact")
+    }
   })
 }
