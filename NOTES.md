@@ -54,6 +54,7 @@ A visitor sees only the sign-in form.
 ### What's drawn
 24. Nothing that anyone types hides a button or covers other words, in a window of 360 pixels or more.
 25. The bars in Risk's chart are in proportion to their sums, to within two pixels, at every width. Each figure is in full view.
+26. "What if" shows the ladder that those departures would really give.
 
 ## Other rules
 ### Decided by the owner
@@ -91,6 +92,7 @@ Colleagues may affect each other's deals, if the record shows who did what.
 
 ### About what's drawn
 - A word that's too long for its place breaks across lines. Only the user's own name, in the bar along the top, is cut short instead.
+- "Just supposing" names the key contact that the deal would then have, if any. The list of contacts goes on telling of today.
 
 ### About expiry
 - A fact starts with no lifetime, and keeps its lifetime when it's reworded. Changing one is a change to the playbook, so the moves that it causes are in the manager's name.
@@ -102,7 +104,7 @@ Colleagues may affect each other's deals, if the record shows who did what.
 - A slip is "soon" if it's at most 14 days after today in UTC. It's then on the deal's card and in "Ask again soon", which is soonest first, and then by greater value.
 - Whom to ask again about a fact is the current contact whose word on it lasts longest. In a tie it's the contact who was added first.
 - "Had nobody left" leaves out expired confirmations, and "had nothing expired" leaves out contacts who have left. So a deal that would need both to be further on shows neither.
-- A stage that the deal would have reached had nothing expired reads "Lost to expiry", on every ladder. "Lost to a departure" wins where both apply, and a stage that would need both reads "Not reached". "What if" shows them as they'd read if those contacts had left.
+- A stage that the deal would have reached had nothing expired reads "Lost to expiry", on every ladder. "Lost to a departure" wins where both apply, and a stage that would need both reads "Not reached".
 
 ### About "Still holds"
 - The rep of an open deal has it beside each current contact who has confirmed, on that deal, a fact that's still in the playbook.

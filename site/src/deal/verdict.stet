@@ -65,10 +65,13 @@ pub view WhatIf(deal: Dossier, leavers: List<Contact>, evidence: Evidence, on.en
   level = standing.level(deal.playbook, evidence)
   names = locale.list(leavers.map(contact => Text(contact.profile.name)))
   verb = if level < deal.summary.level { "fall to" } else { "stay at" }
+  key_id = standing.key_contact(deal.playbook, evidence)
   supposed = Summary {
     ..deal.summary,
     level,
-    level_without_key_contact: level,
+    key_contact: deal.contacts.first_where(contact => contact.id == key_id),
+    level_without_key_contact: key_id.map(id => standing.level_without(deal.playbook, evidence, id))
+      else level,
     level_had_nothing_expired: standing.level(deal.playbook, evidence.as_of(expiry.first_day)),
   }
 
@@ -77,6 +80,7 @@ pub view WhatIf(deal: Dossier, leavers: List<Contact>, evidence: Evidence, on.en
     <Icon name={icons.flask_conical}/>
     <span>
       "Just supposing: without {names}, it would {verb} {level_name(deal.playbook, level)}. "
+      if supposed.key_contact is some(contact) { "Its key contact would be {contact.profile.name}. " }
       <button class="link" on.click={on.end()}>"Back to today"</button>
     </span>
   </p>
