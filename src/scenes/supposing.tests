@@ -1,14 +1,15 @@
 // "What if" on a deal's screen.
 import test_tabs { BrowserTab, css }
-import server/scenarios
+import server/scenarios { becomes_true, wait }
 import ../account { joined }
 import ../confirmations { leaving }
 import ../contacts { Contact, add_contact }
 import ../days { february, march }
-import ../deals
+import ../deals { Outcome, seen_by }
 import ../main { play }
 import ../playbook { give_lifetime, manager_with_playbook }
 import ./budget { Budgeted, budget, confirm_on, set_up_two_lifetimes, skip_to }
+import ./confirming { stage_shown }
 import ./northwind { all_facts }
 import ./renewing { dossier_of }
 
@@ -110,6 +111,33 @@ test "supposing shows the ladder and the key contact that really leaving then gi
     match tab.texts(css(".contacts li:has(.badge) b")).first() {
       some(name) => expect said.contains("Its key contact would be {name}.")
       none => expect not said.contains("key contact")
+    }
+  })
+}
+
+fn expect_no_supposing(tab: BrowserTab) {
+  expect message(tab) == "" and tab.count(css(".fallen, [aria-pressed=true]")) == 0
+}
+
+test "closing a deal ends the supposing on each screen, and reopening doesn't bring it back" {
+  play(() => {
+    Budgeted { meg, ann, fleet, .. } = set_up_two_lifetimes()
+    outcome = each(Outcome.won, Outcome.lost)
+    (desk, office) = (ann.open_tab("/deals/{fleet}"), meg.open_tab("/deals/{fleet}"))
+    for tab in [copy desk, copy office] { tab.click("What if Dana left?") }
+
+    if outcome is :lost { desk.click("Manage") }
+    desk.click("Close as {outcome.name}")
+    desk.click("Close it")
+    for tab in [copy desk, copy office] {
+      expect becomes_true(5s, () => tab.is_visible("This deal was {outcome.name}."))
+      expect_no_supposing(tab)
+    }
+
+    desk.click("Reopen")
+    for tab in [copy desk, copy office] {
+      expect becomes_true(5s, () => stage_shown(tab) == "Committed")
+      expect_no_supposing(tab)
     }
   })
 }
