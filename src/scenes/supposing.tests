@@ -1,11 +1,12 @@
 // "What if" on a deal's screen.
+import calls { Edit }
 import test_tabs { BrowserTab, css }
 import server/scenarios { becomes_true, wait }
 import ../account { joined }
 import ../confirmations { leaving }
 import ../contacts { Contact, add_contact }
 import ../days { february, march }
-import ../deals { Outcome, seen_by }
+import ../deals { Details, Outcome, seen_by }
 import ../main { play }
 import ../playbook { give_lifetime, manager_with_playbook }
 import ./budget { Budgeted, budget, confirm_on, set_up_two_lifetimes, skip_to }
@@ -138,6 +139,59 @@ test "closing a deal ends the supposing on each screen, and reopening doesn't br
     for tab in [copy desk, copy office] {
       expect becomes_true(5s, () => stage_shown(tab) == "Committed")
       expect_no_supposing(tab)
+    }
+  })
+}
+
+// Meg presses "What if" or switches tabs, and Ann does the rest. Two quick changes may reach Meg's
+// screen as one.
+type Step = press | switch_tabs | reprice | close(Outcome) | reopen | close_and_reopen(Outcome)
+type Steps = List<Step> where it.size <= 8
+
+test "a screen supposes just while its deal has stayed open since the button was pressed" (
+  steps: Steps,
+) {
+  set_time_limit(2m)
+  play(() => {
+    Budgeted { meg, ann, fleet, .. } = set_up_two_lifetimes()
+    tab = meg.open_tab("/deals/{fleet}")
+    tab.click("What if Dana left?")
+    var is_supposing = true, is_hidden = false, ending: Outcome? = none
+    for number, step in steps {
+      match step {
+        :press => if ending is none and not is_hidden {
+          tab.click("What if Dana left?")
+          is_supposing = not is_supposing
+        }
+        :switch_tabs => {
+          if is_hidden { tab.show() } else { tab.hide() }
+          is_hidden = not is_hidden
+        }
+        :reprice => if ending is none {
+          was = seen_by(ann, fleet).value.details
+          _ = ann.send(Server.deals.update(fleet, Edit.of(was, Details { ..was, value: number })))
+        }
+        :close(outcome) | :close_and_reopen(outcome) => if ending is none {
+          ann.send(Server.deals.close(seen_by(ann, fleet), outcome))
+          (ending, is_supposing) = (outcome, false)
+        }
+        :reopen => {}
+      }
+
+      if step is :reopen | :close_and_reopen(_) and ending is not none {
+        ann.send(Server.deals.reopen(seen_by(ann, fleet)))
+        ending = none
+      }
+
+      wait(3s)
+      if is_hidden { continue }
+      if is_supposing {
+        expect message(tab).contains("without Dana, it would fall to Unconfirmed.")
+      } else {
+        expect_no_supposing(tab)
+      }
+
+      if ending is some(outcome) { expect tab.is_visible("This deal was {outcome.name}.") }
     }
   })
 }
