@@ -54,7 +54,7 @@ A visitor sees only the sign-in form.
 ### What's drawn
 24. Nothing that anyone types hides a button or covers other words, in a window of 360 pixels or more.
 25. The bars in Risk's chart are in proportion to their sums, to within two pixels, at every width. Each figure is in full view.
-26. "What if" shows the ladder that those departures would really give.
+26. "What if" shows the ladder that those departures would really give, and never shows on a closed deal.
 
 ## Other rules
 ### Decided by the owner
@@ -93,6 +93,7 @@ Colleagues may affect each other's deals, if the record shows who did what.
 ### About what's drawn
 - A word that's too long for its place breaks across lines. Only the user's own name, in the bar along the top, is cut short instead.
 - "Just supposing" names the key contact that the deal would then have, if any. The list of contacts goes on telling of today.
+- Closing a deal ends the supposing on every screen that shows it, even one that's hidden or offline, and reopening doesn't bring it back.
 
 ### About expiry
 - A fact starts with no lifetime, and keeps its lifetime when it's reworded. Changing one is a change to the playbook, so the moves that it causes are in the manager's name.

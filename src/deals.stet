@@ -106,11 +106,14 @@ export mutation close(
   }
 }
 
+// What a deal's history says each time that it's reopened.
+pub const reopening = "reopened the deal"
+
 export mutation reopen(user: User, edit db: State, edit tx: Tx, seen: Seen<Heading>) {
   file = access.deal(db, user, seen.value.id, :reopen)
   seen.check_unchanged(heading(db, file))
   db.deals.put(file.id, Private(file.rep_id, Deal { ..file.deal, status: :open }))
-  history.note(edit db, edit tx, file.id, "reopened the deal")
+  history.note(edit db, edit tx, file.id, reopening)
 }
 
 export mutation hand_over(

@@ -6,6 +6,7 @@ import ../share/stages { Stage }
 import ../share/standing { Evidence }
 import ./access { DealFile }
 import ./contacts { Contact }
+import ./deals
 import ./naming
 import ./pipeline { Summary }
 import ./state { database, State }
@@ -28,6 +29,7 @@ pub data Dossier {
   contacts: List<Contact>,
   confirmations: List<Confirmation>,
   history: List<Entry>,  // newest first
+  times_reopened: Int,   // so that a screen can tell that it has missed a closing
   may_change: Bool,
   may_confirm: Bool,
   may_win: Bool,  // once the deal is at the last stage
@@ -57,13 +59,15 @@ fn compile(db: State, accounts: Members, user: User, now: Moment, id: Str) -> Do
 
   file = access.deal(db, user, id, :read)
   today = db.today(now)
+  history = timeline.of_deal(db, accounts, file, today)
   Dossier {
     summary: pipeline.summarize(db, file, today),
     playbook: db.playbook,
     evidence: file.evidence(db, today),
     contacts: contacts.all_for(db, file),
     confirmations: confirmations_of(db, file),
-    history: timeline.of_deal(db, accounts, file, today),
+    times_reopened: history.count(entry => entry.action == deals.reopening),
+    history,
     may_change: access.deal_refusal(user, file, :change) is none,
     may_confirm: access.deal_refusal(user, file, :confirm) is none,
     may_win: access.deal_refusal(user, file, :win) is none,

@@ -16,8 +16,17 @@ view DealScreen(id: Text) at "/deals/{id}" in Shell {
 
   // The contacts whom the user is imagining gone. That changes only this screen.
   var imagined_ids: List<Text> = []
-  live imagined = @deal.contacts.filter(it => it.left_on is none and @imagined_ids.has(it.id))
+  live is_open = @heading.status is :open
+  live imagined =
+    @deal.contacts.filter(it => @is_open and it.left_on is none and @imagined_ids.has(it.id))
   live evidence = without_all(@deal.evidence, @imagined)
+
+  // Closing the deal ends that, even if it has been reopened by the time that this screen hears.
+  task end_supposing {
+    restart on @is_open, @deal.times_reopened
+
+    @imagined_ids = []
+  }
 
   <title>"{@heading.details.title} · Says Who"</title>
   <main class="flow">
@@ -36,7 +45,7 @@ view DealScreen(id: Text) at "/deals/{id}" in Shell {
     <div class="deal-body">
       <section>
         <h2>"What they've confirmed"</h2>
-        if @heading.status is :open and not @deal.may_confirm {
+        if @is_open and not @deal.may_confirm {
           <p class="muted">"Only {@heading.rep} can add confirmations to this deal."</p>
         }
         if @deal.playbook.is_empty() {

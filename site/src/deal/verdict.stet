@@ -80,7 +80,9 @@ pub view WhatIf(deal: Dossier, leavers: List<Contact>, evidence: Evidence, on.en
     <Icon name={icons.flask_conical}/>
     <span>
       "Just supposing: without {names}, it would {verb} {level_name(deal.playbook, level)}. "
-      if supposed.key_contact is some(contact) { "Its key contact would be {contact.profile.name}. " }
+      if supposed.key_contact is some(contact) {
+        "Its key contact would be {contact.profile.name}. "
+      }
       <button class="link" on.click={on.end()}>"Back to today"</button>
     </span>
   </p>
