@@ -10,7 +10,8 @@ import uuid
 
 URL = os.environ["URL"]
 ADMIN = {"email": "admin@example.com", "password": "a-long-test-password"}
-browser = urllib.request.build_opener(urllib.request.HTTPCookieProcessor(http.cookiejar.CookieJar()))
+cookies = http.cookiejar.CookieJar()
+browser = urllib.request.build_opener(urllib.request.HTTPCookieProcessor(cookies))
 
 
 def call(export, **arguments):
