@@ -20,3 +20,21 @@ function asDrawn(letters) {
   const isSameLine = (a, b) => Math.abs(a.y - b.y) < 8
   return letters.toSorted((a, b) => isSameLine(a, b) ? a.x - b.x : a.y - b.y).map(it => it.text).join("")
 }
+
+// Each paragraph, cell or other block whose letters aren't drawn in the order that they're written.
+function turnedAround() {
+  const isInLine = element => [element, element.parentElement].some(it => getComputedStyle(it).display.startsWith("inline"))
+  const blockOf = element => isInLine(element) ? blockOf(element.parentElement) : element
+
+  // A table puts a heading's place in the sort before its words. Nobody types those.
+  const blocks = Map.groupBy(lettersIn(document.body).filter(it => !it.parent.closest("th")), letter => blockOf(letter.parent))
+  return [...blocks.values()].filter(letters => asDrawn(letters) != letters.map(it => it.text).join("")).map(asDrawn)
+}
+
+// The browser draws the title and a select's options itself, and a tooltip only under the pointer.
+function layOutTheRest() {
+  const all = selector => [...document.querySelectorAll(selector)]
+  for (const text of [document.title, ...all("option").map(it => it.text), ...all("[data-tip]").map(it => it.dataset.tip)]) {
+    document.body.appendChild(document.createElement("p")).append(text)
+  }
+}
