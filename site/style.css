@@ -16,6 +16,13 @@
 body { overflow-wrap: anywhere }
 .list small, .badge.wrap { max-width: 100%; white-space: normal }
 
+/* Enough for a move between two ordinary names. */
+.data-table td:has(.move) { min-width: 12rem }
+
+/* Stet quotes someone else's edit just as it was typed. catalogs/en.json puts that last in its
+   sentence, and this keeps it apart from the buttons that follow. */
+.field-error > span { display: block }
+
 .form-dialog { width: 30rem }
 
 /* A rung's footing shows in its pattern as well as its color. */

@@ -4,6 +4,7 @@ import time
 import server/backend { Tx, User }
 import server/private_rows { Private }
 import ../share/stages { Fact }
+import ../share/typed
 import ./access { DealFile }
 import ./contacts
 import ./days
@@ -37,7 +38,7 @@ export mutation add(
   name = current_contacts_name(db, file, contact_id)
   if latest_day(file.confirmations(db), fact.id, contact_id) is some(latest) and day <= latest {
     fail calls.invalid(
-      "{name} already confirmed this on {days.name(latest)}. Choose a later day.",
+      "{typed.shown(name)} already confirmed this on {days.name(latest)}. Choose a later day.",
       field: "day",
     )
   }
@@ -99,11 +100,12 @@ export mutation renew(
 
   saved = file.confirmations(db)
   for fact in facts {
-    latest = latest_day(saved, fact.id, contact_id)
-      else fail calls.invalid("{name} has no confirmation of “{fact.text}” on this deal.")
+    latest = latest_day(saved, fact.id, contact_id) else fail calls.invalid(
+      "{typed.shown(name)} has no confirmation of “{typed.shown(fact.text)}” on this deal."
+    )
     if day <= latest {
       fail calls.invalid(
-        "{name} already confirmed “{fact.text}” on {days.name(latest)}. Untick it, or choose a later day."
+        "{typed.shown(name)} already confirmed “{typed.shown(fact.text)}” on {days.name(latest)}. Untick it, or choose a later day."
       )
     }
   }
@@ -145,7 +147,7 @@ fn current_contacts_name(db: State, file: DealFile, contact_id: Str) -> Name {
   contact = contacts.find(db, file, contact_id)
   name = contact.profile.name
   if contact.left_on is not none {
-    fail calls.invalid("{name} has left, so their word no longer counts.")
+    fail calls.invalid("{typed.shown(name)} has left, so their word no longer counts.")
   }
 
   name

@@ -4,6 +4,7 @@ import calls { Edit, Seen }
 import time
 import server/backend { Tx, User }
 import ../share/standing { Evidence }
+import ../share/typed
 import ./access { DealFile }
 import ./days
 import ./history
@@ -125,7 +126,7 @@ export mutation mark_left(
   contact = find(db, file, seen.value.id)
   name = contact.profile.name
   if contact.left_on is not none {
-    fail calls.invalid("{name} is already marked as having left.")
+    fail calls.invalid("{typed.shown(name)} is already marked as having left.")
   }
 
   seen.check_unchanged(contact)
@@ -192,7 +193,7 @@ fn check_name_is_free(db: State, file: DealFile, contact: Contact) {
   key = naming.key(contact.profile.name)
   for other in all_for(db, file) {
     if other.id != contact.id and naming.key(other.profile.name) == key {
-      fail calls.invalid("{other.profile.name} is already listed at this customer.")
+      fail calls.invalid("{typed.shown(other.profile.name)} is already listed at this customer.")
     }
   }
 }

@@ -4,10 +4,20 @@ import extra/data_table
 import ../../share/expiry { Day }
 import ../../share/stages { Stage }
 import ../../share/standing { level_name }
+import ../../share/typed { shown }
 import ../../src/pipeline { Summary }
-import ./deal_parts { count_deals, day_name, dollars, total_value }
+import ./deal_parts { Move, count_deals, day_name, dollars, total_value }
 
-data Row { id: Text, title: Text, customer: Text, rep: Text, value: Int, day: Day, path: Text }
+data Row {
+  id: Text,
+  title: Text,
+  customer: Text,
+  rep: Text,
+  value: Int,
+  day: Day,
+  from: Text,
+  to: Text,
+}
 
 Row is fields.Fields
 
@@ -20,7 +30,8 @@ fn row_of(playbook: [Stage], deal: Summary) -> Row? {
     rep: deal.heading.rep,
     value: deal.heading.details.value,
     day: slip.day,
-    path: "{level_name(playbook, deal.level)} → {level_name(playbook, slip.level)}",
+    from: level_name(playbook, deal.level),
+    to: level_name(playbook, slip.level),
   }
 }
 
@@ -32,7 +43,7 @@ pub view AskAgainSoon(playbook: List<Stage>, deals: List<Summary>) {
     data_table.column("rep", "Rep", cell_class: "wrap"),
     data_table.column("value", "Value"),
     data_table.column("day", "Slips on"),
-    data_table.column("path", "From and to", sortable: false, cell_class: "wrap"),
+    data_table.column("path", "From and to", cell_class: "wrap", has_data: false),
     data_table.column("causes", "Whom to ask", cell_class: "wrap", has_data: false),
   ]
   live table = data_table.table(@rows, row => row.id, @columns, default_sort: "day,-value")
@@ -50,15 +61,16 @@ pub view AskAgainSoon(playbook: List<Stage>, deals: List<Summary>) {
         view cell(row, field) {
           match field {
             "title" => {
-              <a class="row-link" href="/deals/{row.id}">{row.title}</a>
-              <small class="muted">" {row.customer}"</small>
+              <a class="row-link" href="/deals/{row.id}">{shown(row.title)}</a>
+              <small class="muted">" {shown(row.customer)}"</small>
             }
             "value" => "{dollars(row.value)}"
             "day" => "{day_name(row.day)}"
+            "path" => <Move from={row.from} to={row.to}/>
             "causes" => if @slipping.first_where(it => it.heading.id == row.id) is some(deal) {
               <Causes deal={deal}/>
             }
-            else => "{@table.cell_text(row, field)}"
+            else => "{shown(@table.cell_text(row, field))}"
           }
         }
       </data_table.Table>
@@ -70,7 +82,7 @@ pub view AskAgainSoon(playbook: List<Stage>, deals: List<Summary>) {
 view Causes(deal: Summary) {
   <ul class="causes">
     for cause in (deal.forecast?.causes else []) key cause.fact.id {
-      <li><b>{cause.contact.profile.name}</b> ": {cause.fact.text}"</li>
+      <li><b>{shown(cause.contact.profile.name)}</b> ": {shown(cause.fact.text)}"</li>
     }
   </ul>
 }

@@ -1,10 +1,10 @@
 // The open deals, in a column for each stage. The cards can't be dragged, which is the point.
 import icons { Icon }
 import ../../share/stages { Stage }
-import ../../share/standing { level_name }
+import ../../share/typed { shown }
 import ../../src/pipeline { Summary }
 import ./deal_parts {
-  Ladder, LadderKey, Stat, count_deals, count_stages, dollars, only_open, slip_warning,
+  Ladder, LadderKey, Stat, count_deals, count_stages, dollars, only_open, slip_warning, stage_name,
   stages_at_risk, stages_expired, stages_lost, total_value,
 }
 import ./layout { Shell }
@@ -30,7 +30,7 @@ view BoardScreen(edit rep: Text = "") at "/" in Shell {
           if not @rep.is_empty() and not @reps.has(@rep) {
             <option value={@rep}>"A rep with no open deals"</option>
           }
-          for id, name in @reps { <option value={id}>{name}</option> }
+          for id, name in @reps { <option value={id}>{shown(name)}</option> }
         </select>
       }
       <NewDealButton/>
@@ -68,7 +68,7 @@ view BoardScreen(edit rep: Text = "") at "/" in Shell {
 view Column(playbook: List<Stage>, level: Size, deals: List<Summary>) {
   <div class="column level-{level}">
     <header>
-      <h2>{level_name(playbook, level)}</h2>
+      <h2>{stage_name(playbook, level)}</h2>
       <p class="muted">"{dollars(total_value(deals))} · {count_deals(deals)}"</p>
     </header>
     for deal in deals.sorted_by(it => -it.heading.details.value) key deal.heading.id {
@@ -82,12 +82,12 @@ view DealCard(playbook: List<Stage>, deal: Summary) {
 
   <article class="card deal">
     <div>
-      <h3><a href="/deals/{heading.id}">{heading.details.title}</a></h3>
-      <p class="muted">{heading.customer}</p>
+      <h3><a href="/deals/{heading.id}">{shown(heading.details.title)}</a></h3>
+      <p class="muted">{shown(heading.customer)}</p>
     </div>
     <p class="row">
       <strong>{dollars(heading.details.value)}</strong>
-      <small class="muted end">{heading.rep}</small>
+      <small class="muted end">{shown(heading.rep)}</small>
     </p>
     <Ladder playbook={playbook} deal={deal}/>
     <ul class="signals">
@@ -97,7 +97,7 @@ view DealCard(playbook: List<Stage>, deal: Summary) {
         </li>
       }
       if stages_expired(deal) > 0 {
-        otherwise = level_name(playbook, deal.level_had_nothing_expired)
+        otherwise = stage_name(playbook, deal.level_had_nothing_expired)
         <li class="danger">
           <Icon name={icons.timer_off}/>"Would be at {otherwise} had nothing expired"
         </li>
@@ -108,12 +108,12 @@ view DealCard(playbook: List<Stage>, deal: Summary) {
       if deal.key_contact is some(contact) {
         <li class="warning">
           <Icon name={icons.trending_down}/>
-          "Falls {count_stages(stages_at_risk(deal))} without {contact.profile.name}"
+          "Falls {count_stages(stages_at_risk(deal))} without {shown(contact.profile.name)}"
         </li>
       }
       if deal.missing.first() is some(fact) {
         more = if deal.missing.size > 1 { " (+{deal.missing.size - 1} more)" } else { "" }
-        <li class="muted"><Icon name={icons.circle_dashed}/>"Next: {fact.text}{more}"</li>
+        <li class="muted"><Icon name={icons.circle_dashed}/>"Next: {shown(fact.text)}{more}"</li>
       }
     </ul>
   </article>

@@ -4,11 +4,14 @@ import time
 import ../../share/expiry { Day }
 import ../../share/stages { Stage }
 import ../../share/standing { level_name }
+import ../../share/typed { shown }
 import ../../src/pipeline { Forecast, Summary }
 
 pub fn dollars(amount: Int) -> Text { locale.money(amount, "USD", decimals: 0) }
 
 pub fn day_name(day: Day) -> Text { locale.date(time.Date.from_day_number(day)) }
+
+pub fn stage_name(playbook: [Stage], level: Size) -> Text { shown(level_name(playbook, level)) }
 
 pub fn total_value(deals: [Summary]) -> Int { deals.sum(deal => deal.heading.details.value) }
 pub fn count_deals(deals: [Summary]) -> Text { deals.size.with_noun("deal", "deals") }
@@ -23,7 +26,7 @@ pub fn stages_expired(deal: Summary) -> Int { deal.level_had_nothing_expired - d
 pub fn stages_at_risk(deal: Summary) -> Int { deal.level - deal.level_without_key_contact }
 
 pub fn slip_warning(playbook: [Stage], slip: Forecast) -> Text {
-  "Slips to {level_name(playbook, slip.level)} on {day_name(slip.day)}"
+  "Slips to {stage_name(playbook, slip.level)} on {day_name(slip.day)}"
 }
 
 // How firmly a deal holds one stage.
@@ -47,9 +50,14 @@ pub view Ladder(playbook: List<Stage>, deal: Summary) {
   <span class="ladder" role="img" aria-label="At {level_name(playbook, deal.level)}">
     for index, stage in playbook {
       hold = footing(deal, index)
-      <span class="rung {hold.name}" data-tip="{stage.name}: {hold.label}"></span>
+      <span class="rung {hold.name}" data-tip="{shown(stage.name)}: {hold.label}"></span>
     }
   </span>
+}
+
+// A deal's move from one stage to another.
+pub view Move(from: Str, to: Str) {
+  <span class="move"><span>{shown(from)}</span> " → " <span>{shown(to)}</span></span>
 }
 
 pub view LadderKey() {

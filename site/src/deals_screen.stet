@@ -2,9 +2,9 @@
 import fields
 import extra/data_table { DataTable }
 import ../../share/stages { Stage }
-import ../../share/standing { level_name }
+import ../../share/typed { shown }
 import ../../src/pipeline { Summary }
-import ./deal_parts { dollars }
+import ./deal_parts { dollars, stage_name }
 import ./layout { Shell }
 import ./new_deal { NewDealButton }
 
@@ -31,7 +31,7 @@ fn progress_of(playbook: [Stage], deal: Summary) -> Int {
 
 fn progress_name(playbook: [Stage], progress: Int) -> Text {
   if progress < 0 { return "Lost" }
-  if progress > playbook.size { "Won" } else { level_name(playbook, progress) }
+  if progress > playbook.size { "Won" } else { stage_name(playbook, progress) }
 }
 
 fn row_of(playbook: [Stage], deal: Summary) -> Row {
@@ -40,7 +40,7 @@ fn row_of(playbook: [Stage], deal: Summary) -> Row {
     id: deal.heading.id,
     title: deal.heading.details.title,
     customer: deal.heading.customer,
-    rep: deal.heading.rep,
+    rep: shown(deal.heading.rep),
     stage: progress_name(playbook, progress),
     progress,
     value: deal.heading.details.value,
@@ -86,10 +86,10 @@ view DealsScreen() at "/deals" in Shell {
     <DataTable table={@table} label="Deals" empty="There are no deals yet.">
       view cell(row, field) {
         match field {
-          "title" => <a class="row-link" href="/deals/{row.id}">{row.title}</a>
+          "title" => <a class="row-link" href="/deals/{row.id}">{shown(row.title)}</a>
           "progress" => <span class="badge wrap" class.primary={row.progress > 0}>{row.stage}</span>
           "value" => "{dollars(row.value)}"
-          else => "{@table.cell_text(row, field)}"
+          else => "{shown(@table.cell_text(row, field))}"
         }
       }
     </DataTable>

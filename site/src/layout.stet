@@ -6,6 +6,7 @@ import widgets/dialog
 import widgets/menus
 import widgets/toasts
 import widgets/tooltips
+import ../../share/typed { shown }
 import ../../src/account
 import ./sign_in { SignInAgain }
 
@@ -43,7 +44,7 @@ pub view Shell(children: view()) in Layout {
       <div class="row">
         <menus.Menu class="ghost" aria-label="Your account">
           view label() {
-            <Avatar name={@name}/> <span class="wide-only my-name">{@name}</span>
+            <Avatar name={@name}/> <span class="wide-only my-name">{shown(@name)}</span>
           }
           <menus.MenuLink href="/account">"Name and password"</menus.MenuLink>
           <menus.MenuItem on.click={Server.sign_out("/")}>"Sign out"</menus.MenuItem>

@@ -3,6 +3,7 @@ import icons { Icon }
 import router
 import text_search
 import widgets/combobox
+import ../../share/typed { shown }
 import ../../src/customers
 import ../../src/deals
 import ./forms { Buttons, FormDialog }
@@ -39,7 +40,7 @@ view NewDealDialog(on.close) {
             on.input={@customer = value}
             on.pick={@customer = value}
           >
-            view row(name) { {name} }
+            view row(name) { {shown(name)} }
           </combobox.Combobox>
         </label>
       </div>

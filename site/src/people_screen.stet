@@ -1,6 +1,7 @@
 // The managers' list of accounts. For anyone else the query is refused, and they get the error
 // page.
 import avatar { Avatar }
+import ../../share/typed { shown }
 import ../../src/account
 import ../../src/people { Person }
 import ../../src/roles { Role }
@@ -46,12 +47,12 @@ view PersonRow(person: Person, is_admin: Bool) {
   <li tabindex="-1">
     <Avatar name={person.name}/>
     <div>
-      <b>"{person.name} "</b>
+      <b>"{shown(person.name)} "</b>
       <span class="badge" class.primary={person.role is not :rep}>{person.role.name}</span>
       if person.is_invited { " " <span class="badge warning">"invited"</span> }
       if person.is_disabled { " " <span class="badge danger">"disabled"</span> }
       <small>
-        "{person.email} · "
+        "{shown(person.email)} · "
         <a href="/?rep={person.id}" aria-label="{person.name}'s deals">"Deals"</a>
       </small>
     </div>

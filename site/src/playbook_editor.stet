@@ -4,6 +4,7 @@ import icons { Icon }
 import extra/sortable { Sortable }
 import widgets/dialog
 import ../../share/stages { Fact, Stage }
+import ../../share/typed { shown }
 import ../../src/playbook
 import ./fact_line { FactLine }
 import ./playbook_forms { LifetimeDialog, RenameDialog, RewordDialog }
@@ -51,7 +52,7 @@ view StageEditor(stage: Stage) {
 
   <div class="stage">
     <div class="line">
-      <h2>{stage.name}</h2>
+      <h2>{shown(stage.name)}</h2>
       <LineButtons
         name={stage.name}
         on.edit={@is_renaming = true}
@@ -127,7 +128,7 @@ view LineButtons(name: Str, may_remove: Bool = true, on.edit, on.remove) {
     on.click={
       detail = "Its confirmations will never count again, even if you add it back. Deals may move."
       if await dialog.confirm(
-        "Remove “{name}”?",
+        "Remove “{shown(name)}”?",
         detail: detail,
         accept: "Remove",
         is_destructive: true,

@@ -2,6 +2,7 @@
 import editing { Draft }
 import icons { Icon }
 import ../../share/stages { Fact, Stage }
+import ../../share/typed { shown }
 import ../../src/playbook
 import ./forms { Buttons, FormDialog }
 import ./layout { Field }
@@ -68,7 +69,7 @@ pub view RewordDialog(fact: Fact, on.close) {
 pub view LifetimeDialog(fact: Fact, on.close) {
   var draft = Draft.of(fact.lifetime)
 
-  <FormDialog title="How long does “{fact.text}” last?" on.close={on.close()}>
+  <FormDialog title="How long does “{shown(fact.text)}” last?" on.close={on.close()}>
     <p class="muted">
       "A confirmation expires this many days after it was given, or never if you leave this blank. That goes for the ones already recorded too, so deals may move."
     </p>

@@ -1,5 +1,6 @@
 // The stages, and the facts that each requires. Managers get the editor.
 import ../../share/stages { Stage }
+import ../../share/typed { shown }
 import ../../src/account
 import ../../src/playbook
 import ./fact_line { FactLine }
@@ -38,7 +39,7 @@ view PlaybookScreen() at "/playbook" in Shell {
 
 view StageCard(stage: Stage) {
   <div class="card">
-    <h2>{stage.name}</h2>
+    <h2>{shown(stage.name)}</h2>
     <ul>
       for fact in stage.facts { <li><FactLine fact={fact}/></li> }
     </ul>

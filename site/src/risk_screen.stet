@@ -4,10 +4,12 @@ import fields
 import extra/data_table
 import ../../share/stages { Stage }
 import ../../share/standing { level_name }
+import ../../share/typed { shown }
 import ../../src/pipeline { Summary }
 import ./ask_again { AskAgainSoon }
 import ./deal_parts {
-  Ladder, LadderKey, count_deals, count_stages, dollars, only_open, stages_at_risk, total_value,
+  Ladder, LadderKey, Move, count_deals, count_stages, dollars, only_open, stage_name,
+  stages_at_risk, total_value,
 }
 import ./layout { Shell }
 
@@ -45,7 +47,7 @@ view ValueByStage(playbook: List<Stage>, deals: List<Summary>) {
     </ul>
     <dl class="bars">
       for level in reverse 0..=playbook.size {
-        <dt>{level_name(playbook, level)}</dt>
+        <dt>{stage_name(playbook, level)}</dt>
         <Bar
           tone="firm"
           label="Today"
@@ -109,8 +111,8 @@ view KeyPeople(deals: List<Summary>) {
         <li>
           <Avatar name={person.name}/>
           <div>
-            <b>{person.name}</b> <small>
-              "{person.customer} · key to {count_deals(person.deals)}"
+            <b>{shown(person.name)}</b> <small>
+              "{shown(person.customer)} · key to {count_deals(person.deals)}"
             </small>
           </div>
           <span class="number">{dollars(total_value(person.deals))}</span>
@@ -127,14 +129,13 @@ data Fall {
   value: Int,
   contact: Text,
   stages: Int,
-  path: Text,
+  from: Text,
+  to: Text,
 }
 
 Fall is fields.Fields
 
 fn fall_of(playbook: [Stage], deal: Summary) -> Fall {
-  (from, to) =
-    (level_name(playbook, deal.level), level_name(playbook, deal.level_without_key_contact))
   Fall {
     id: deal.heading.id,
     title: deal.heading.details.title,
@@ -142,7 +143,8 @@ fn fall_of(playbook: [Stage], deal: Summary) -> Fall {
     value: deal.heading.details.value,
     contact: deal.key_contact.map(it => Text(it.profile.name)) else "",
     stages: stages_at_risk(deal),
-    path: if stages_at_risk(deal) > 0 { "{from} → {to}" } else { "Stays at {from}" },
+    from: level_name(playbook, deal.level),
+    to: level_name(playbook, deal.level_without_key_contact),
   }
 }
 
@@ -152,7 +154,7 @@ view Falls(playbook: List<Stage>, deals: List<Summary>) {
     data_table.column("value", "Value"),
     data_table.column("contact", "Key contact", cell_class: "wrap"),
     data_table.column("stages", "Would fall"),
-    data_table.column("path", "From and to", sortable: false, cell_class: "wrap"),
+    data_table.column("path", "From and to", cell_class: "wrap", has_data: false),
     data_table.column("ladder", "Stages", has_data: false),
   ]
   live falls = deals.map(deal => fall_of(playbook, deal))
@@ -164,15 +166,20 @@ view Falls(playbook: List<Stage>, deals: List<Summary>) {
       view cell(fall, field) {
         match field {
           "title" => {
-            <a class="row-link" href="/deals/{fall.id}">{fall.title}</a>
-            <small class="muted">" {fall.customer}"</small>
+            <a class="row-link" href="/deals/{fall.id}">{shown(fall.title)}</a>
+            <small class="muted">" {shown(fall.customer)}"</small>
           }
           "value" => "{dollars(fall.value)}"
           "stages" => if fall.stages > 0 { {count_stages(fall.stages)} }
+          "path" => if fall.stages > 0 {
+            <Move from={fall.from} to={fall.to}/>
+          } else {
+            "Stays at {shown(fall.from)}"
+          }
           "ladder" => if deals.first_where(it => it.heading.id == fall.id) is some(deal) {
             <Ladder playbook={playbook} deal={deal}/>
           }
-          else => "{@table.cell_text(fall, field)}"
+          else => "{shown(@table.cell_text(fall, field))}"
         }
       }
     </data_table.Table>

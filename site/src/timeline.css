@@ -1,4 +1,3 @@
-/* People choose their own names. A box of its own keeps one from turning the text after it around,
-   and its weight keeps it from passing for an address. */
-b { display: inline-block; font-weight: 600 }
+/* People choose their own names. Its weight keeps one from passing for an address. */
+b { font-weight: 600 }
 .address { color: var(--muted-foreground) }

@@ -1,7 +1,9 @@
 // What has happened to a deal or to the playbook, newest first.
 import locale
 import time
+import ../../share/typed { shown, shown_entry }
 import ../../src/timeline { Entry }
+import ./deal_parts { Move }
 
 const recent_count = 5
 
@@ -17,14 +19,14 @@ pub view Timeline(entries: List<Entry>) {
           <div>
             <p>
               if entry.actor is some(actor) {
-                <b>{actor.name}</b> " "
-                <span class="address">"({actor.address})"</span> " "
+                <b>{shown(actor.name)}</b> " "
+                <span class="address">"({shown(actor.address)})"</span> " "
               }
-              {entry.action}
+              {shown_entry(entry.action)}
             </p>
             if entry.move is some(move) {
               <span class="badge wrap" class.danger={move.is_slip} class.success={not move.is_slip}>
-                "{move.from} → {move.to}"
+                <Move from={move.from} to={move.to}/>
               </span>
             }
             <small>{when(entry)}</small>

@@ -34,7 +34,8 @@ test "a rep names a new contact as a fact's witness, and then withdraws that" {
 
     tab.click("Withdraw Flo: Someone there owns the problem")
     tab.click("Withdraw")
-    expect stage_shown(tab) == "" and tab.is_visible("Qualified → Unconfirmed")
+    expect stage_shown(tab) == ""
+      and tab.texts(css(".timeline .danger")) == ["Qualified → Unconfirmed"]
   })
 }
 

@@ -114,6 +114,12 @@ fn expect_all_fits(tab: BrowserTab) {
   // The app's name and the sums are never broken across lines to make room.
   expect tab.bounding_boxes(css(".brand, .stats dd")).all(box => box.height < 50.0)
 
+  if tab.count(css(".move")) > 0 {
+    for names in tab.bounding_boxes(css(".move > span")).chunks(2) {
+      expect names[0].x + names[0].width < names[1].x
+    }
+  }
+
   // In a window that's only just too wide for cards, a table scrolls whatever is in it.
   is_tight = 740.0 < tab.bounding_box(css("html")).width < 1100.0
   if tab.count(css(".data-table")) > 0 and not is_tight {

@@ -6,6 +6,7 @@ import widgets/dialog
 import widgets/menus
 import widgets/toasts
 import ../../../share/standing
+import ../../../share/typed { shown }
 import ../../../src/customers
 import ../../../src/deals { Heading, Outcome }
 import ../../../src/dossier { Dossier }
@@ -103,7 +104,9 @@ view HandOverDialog(heading: Heading, on.close) {
   live decision = calls.deciding_on(heading)
 
   <FormDialog title="Hand this deal over" on.close={on.close()}>
-    <p>"Its confirmations go with it, and {heading.rep} will no longer be able to add any."</p>
+    <p>
+      "Its confirmations go with it, and {shown(heading.rep)} will no longer be able to add any."
+    </p>
     <form
       on.submit={
         await Server.deals.hand_over(@decision.seen, form)
@@ -116,7 +119,7 @@ view HandOverDialog(heading: Heading, on.close) {
         <select name="rep_id" required>
           <option value="">"Choose someone"</option>
           for person in (@colleagues else []) if person.id != heading.rep_id {
-            <option value={person.id}>{person.name}</option>
+            <option value={person.id}>{shown(person.name)}</option>
           }
         </select>
       </label>

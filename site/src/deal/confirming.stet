@@ -4,6 +4,7 @@ import icons { Icon }
 import locale
 import widgets/dialog
 import ../../../share/stages { Fact }
+import ../../../share/typed { shown }
 import ../../../src/confirmations
 import ../../../src/contacts { Contact }
 import ../../../src/dossier { Confirmation, Dossier }
@@ -57,7 +58,7 @@ view ConfirmationDialog(deal: Dossier, fact: Fact, asked_id: Str = "", on.close)
   var contact_id = Text(asked_id)
   var is_adding = false
 
-  <FormDialog title="“{fact.text}”" on.close={on.close()}>
+  <FormDialog title="“{shown(fact.text)}”" on.close={on.close()}>
     <form
       on.submit={
         await Server.confirmations.add(deal.summary.heading.id, @decision.seen, @contact_id, form)
@@ -73,7 +74,7 @@ view ConfirmationDialog(deal: Dossier, fact: Fact, asked_id: Str = "", on.close)
                 if contact.id == @contact_id
                   or contact.id == asked_id
                   or could_confirm(deal, fact, contact) {
-              <option value={contact.id}>{contact.profile.name}</option>
+              <option value={contact.id}>{shown(contact.profile.name)}</option>
             }
           </select>
         </label>
@@ -98,7 +99,7 @@ pub view WithdrawButton(deal_id: Str, confirmation: Confirmation, is_latest: Boo
     aria-label="Withdraw {@name}: {confirmation.wording}{@which}"
     data-tip="Withdraw"
     on.click={
-      question: Text = "Withdraw {@name}'s confirmation{@which}?"
+      question: Text = "Withdraw {shown(@name)}'s confirmation{@which}?"
       detail = "The deal may fall back. Its history will keep a record."
       if await dialog.confirm(question, detail: detail, accept: "Withdraw", is_destructive: true) {
         await Server.confirmations.withdraw(deal_id, confirmation.id)

@@ -3,15 +3,17 @@ import calls
 import editing { Draft }
 import icons { Icon }
 import widgets/menus
-import ../../../share/standing { level_name }
+import ../../../share/standing
+import ../../../share/typed { shown }
 import ../../../src/contacts { Contact }
 import ../../../src/dossier { Dossier }
+import ../deal_parts { stage_name }
 import ../forms { Buttons, DayField, FormDialog }
 import ../layout { Field }
 
 // `on.add` is given the new contact's id.
 pub view NewContactDialog(deal: Dossier, on.add: Text, on.close) {
-  <FormDialog title="Add a contact at {deal.summary.heading.customer}" on.close={on.close()}>
+  <FormDialog title="Add a contact at {shown(deal.summary.heading.customer)}" on.close={on.close()}>
     <form
       on.submit={
         id = await Server.contacts.add(deal.summary.heading.id, form)
@@ -54,7 +56,7 @@ pub view ContactMenu(deal: Dossier, contact: Contact) {
 view ContactEditor(deal_id: Str, contact: Contact, on.close) {
   var draft = Draft.of(contact.profile)
 
-  <FormDialog title="Edit {contact.profile.name}" on.close={on.close()}>
+  <FormDialog title="Edit {shown(contact.profile.name)}" on.close={on.close()}>
     <p class="muted">"If someone else has taken over their job, add a new contact instead."</p>
     <form
       edits={edit @draft}
@@ -76,10 +78,10 @@ view DepartureDialog(deal: Dossier, contact: Contact, on.close) {
   live decision = calls.deciding_on(contact)
   live level = standing.level_without(deal.playbook, deal.evidence, contact.id)
 
-  <FormDialog title="Has {contact.profile.name} left?" on.close={on.close()}>
-    <p>"Their confirmations will stop counting, in every deal with {@heading.customer}."</p>
+  <FormDialog title="Has {shown(contact.profile.name)} left?" on.close={on.close()}>
+    <p>"Their confirmations will stop counting, in every deal with {shown(@heading.customer)}."</p>
     if @level < deal.summary.level and @heading.status is :open {
-      <p class="alert warning">"This deal will fall to {level_name(deal.playbook, @level)}."</p>
+      <p class="alert warning">"This deal will fall to {stage_name(deal.playbook, @level)}."</p>
     }
     <form
       on.submit={

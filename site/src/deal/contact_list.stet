@@ -2,6 +2,7 @@
 import avatar { Avatar }
 import locale
 import ../../../share/standing
+import ../../../share/typed { shown }
 import ../../../src/contacts { Contact }
 import ../../../src/dossier { Dossier }
 import ../deal_parts { count_stages }
@@ -29,7 +30,9 @@ pub view ContactList(deal: Dossier, edit imagined_ids: List<Text>) {
       <NewContactDialog deal={deal} on.close={@is_adding = false}/>
     }
     if deal.contacts.is_empty() {
-      <p class="empty">"Add the people you're talking to at {deal.summary.heading.customer}."</p>
+      <p class="empty">
+        "Add the people you're talking to at {shown(deal.summary.heading.customer)}."
+      </p>
     }
     <ul class="list contacts">
       for contact in deal.contacts.sorted_by(it => it.left_on is not none) {
@@ -57,11 +60,11 @@ view ContactRow(deal: Dossier, contact: Contact, is_imagined: Bool, on.imagine, 
   <li>
     <Avatar name={@name}/>
     <div>
-      <b>{@name}</b>
+      <b>{shown(@name)}</b>
       if @is_open and deal.summary.key_contact == contact {
         " " <span class="badge warning">"Key"</span>
       }
-      <small>{contact.profile.job}</small>
+      <small>{shown(contact.profile.job)}</small>
       if contact.left_on is some(day) {
         <p class="weight danger">"Left on {locale.date(day)}"</p>
       } else if @is_open {

@@ -4,6 +4,7 @@ import locale
 import ../../../share/expiry { Day }
 import ../../../share/stages { Fact, Stage }
 import ../../../share/standing { Evidence }
+import ../../../share/typed { shown }
 import ../../../src/dossier { Confirmation, Dossier }
 import ../deal_parts { day_name }
 import ./confirming { AskAgainButton, ConfirmButton, WithdrawButton }
@@ -14,12 +15,12 @@ pub view StageFacts(deal: Dossier, stage: Stage, evidence: Evidence) {
 
   <div class="card stage">
     <div class="row">
-      <h3>{stage.name}</h3>
+      <h3>{shown(stage.name)}</h3>
       if deal.playbook[..level].has(stage) {
         <span class="badge success end">"Reached"</span>
       } else if confirmed == stage.facts.size {
         <span class="badge warning end wrap">
-          "Waiting on {deal.playbook.get(level)?.name else ""}"
+          "Waiting on {shown(deal.playbook.get(level)?.name else "")}"
         </span>
       } else {
         <span class="badge end">"{confirmed} of {stage.facts.size} confirmed"</span>
@@ -53,7 +54,7 @@ view FactRow(deal: Dossier, fact: Fact, evidence: Evidence) {
     }
     <div class="fact-body">
       <h4>
-        {fact.text}
+        {shown(fact.text)}
         if @witnesses == 1 {
           " " <small class="warning lone">"· one person's word"</small>
         }
@@ -89,7 +90,9 @@ view Testimony(confirmation: Confirmation, fact: Fact, today: Day, children: vie
   <div>
     <p class="says">
       <span class="witness">
-        "Says " <b>{contact.profile.name}</b> ", " <time>{locale.date(confirmation.day)}</time>
+        "Says "
+        <b>{shown(contact.profile.name)}</b> ", "
+        <time>{locale.date(confirmation.day)}</time>
       </span>
       if contact.left_on is not none { " " <span class="badge danger">"Has left"</span> }
     </p>
@@ -101,11 +104,11 @@ view Testimony(confirmation: Confirmation, fact: Fact, today: Day, children: vie
       }
     }
     if confirmation.former_name is some(name) {
-      <p class="warning">"Recorded under the name {name}"</p>
+      <p class="warning">"Recorded under the name {shown(name)}"</p>
     }
-    if not confirmation.note.is_blank() { <p class="note">{confirmation.note}</p> }
+    if not confirmation.note.is_blank() { <p class="note">{shown(confirmation.note)}</p> }
     if confirmation.wording != fact.text {
-      <p class="warning">"Confirmed when it read “{confirmation.wording}”"</p>
+      <p class="warning">"Confirmed when it read “{shown(confirmation.wording)}”"</p>
     }
     children()
   </div>

@@ -1,5 +1,6 @@
 // One deal: where it stands, on whose word, and what a departure would do to it.
 import ../../../share/standing { Evidence }
+import ../../../share/typed { shown }
 import ../../../src/contacts { Contact }
 import ../../../src/dossier
 import ../deal_parts { dollars }
@@ -28,12 +29,14 @@ view DealScreen(id: Text) at "/deals/{id}" in Shell {
     @imagined_ids = []
   }
 
-  <title>"{@heading.details.title} · Says Who"</title>
+  <title>"{shown(@heading.details.title)} · Says Who"</title>
   <main class="flow">
     <header>
       <hgroup>
-        <h1>{@heading.details.title}</h1>
-        <p>"{@heading.customer} · {dollars(@heading.details.value)} · {@heading.rep}'s deal"</p>
+        <h1>{shown(@heading.details.title)}</h1>
+        <p>
+          "{shown(@heading.customer)} · {dollars(@heading.details.value)} · {shown(@heading.rep)}'s deal"
+        </p>
       </hgroup>
       <DealActions deal={@deal}/>
     </header>
@@ -46,7 +49,7 @@ view DealScreen(id: Text) at "/deals/{id}" in Shell {
       <section>
         <h2>"What they've confirmed"</h2>
         if @is_open and not @deal.may_confirm {
-          <p class="muted">"Only {@heading.rep} can add confirmations to this deal."</p>
+          <p class="muted">"Only {shown(@heading.rep)} can add confirmations to this deal."</p>
         }
         if @deal.playbook.is_empty() {
           <p class="empty">"There's nothing to confirm until a manager writes the playbook."</p>

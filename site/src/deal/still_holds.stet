@@ -1,6 +1,7 @@
 // A rep's way to record, in one go, that a contact's word on several facts still holds.
 import calls
 import ../../../share/stages { Fact }
+import ../../../share/typed { shown }
 import ../../../src/confirmations
 import ../../../src/contacts { Contact }
 import ../../../src/dossier { Dossier }
@@ -38,7 +39,7 @@ pub view StillHoldsDialog(deal: Dossier, contact: Contact, on.close) {
   // The rep is vouching for the facts' words, and not for their lifetimes.
   live decision = calls.deciding_on(@ticked.map(it => Fact { ..it.fact, lifetime: none }))
 
-  <FormDialog title="{contact.profile.name}'s word still holds" on.close={on.close()}>
+  <FormDialog title="{shown(contact.profile.name)}'s word still holds" on.close={on.close()}>
     <form
       on.submit={
         await Server.confirmations.renew(deal.summary.heading.id, contact.id, @decision.seen, form)
@@ -58,10 +59,10 @@ pub view StillHoldsDialog(deal: Dossier, contact: Contact, on.close) {
                   if checked { @ticked_ids.add(fact.id) } else { @ticked_ids.swap_remove(fact.id) }
                 }
               />
-              {fact.text}
+              {shown(fact.text)}
             </label>
             if word.wording != fact.text {
-              <small class="warning">"Confirmed when it read “{word.wording}”"</small>
+              <small class="warning">"Confirmed when it read “{shown(word.wording)}”"</small>
             }
           </div>
         }

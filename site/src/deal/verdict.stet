@@ -3,12 +3,13 @@ import icons { Icon }
 import locale
 import ../../../share/expiry
 import ../../../share/stages { Stage }
-import ../../../share/standing { Evidence, level_name }
+import ../../../share/standing { Evidence }
+import ../../../share/typed { shown }
 import ../../../src/contacts { Contact }
 import ../../../src/dossier { Dossier }
 import ../../../src/pipeline { Summary }
 import ../deal_parts {
-  count_stages, footing, slip_warning, stages_at_risk, stages_expired, stages_lost,
+  count_stages, footing, slip_warning, stage_name, stages_at_risk, stages_expired, stages_lost,
 }
 
 pub view Verdict(deal: Dossier) {
@@ -24,14 +25,14 @@ pub view Verdict(deal: Dossier) {
 
 view Warnings(playbook: List<Stage>, summary: Summary) {
   if stages_lost(summary) > 0 {
-    otherwise = level_name(playbook, summary.level_had_nobody_left)
+    otherwise = stage_name(playbook, summary.level_had_nobody_left)
     <p class="alert danger">
       <Icon name={icons.user_x}/>
       "Set back {count_stages(stages_lost(summary))}. Had nobody left, this deal would be at {otherwise}."
     </p>
   }
   if stages_expired(summary) > 0 {
-    otherwise = level_name(playbook, summary.level_had_nothing_expired)
+    otherwise = stage_name(playbook, summary.level_had_nothing_expired)
     <p class="alert danger">
       <Icon name={icons.timer_off}/>
       "Had nothing expired, this deal would be at {otherwise}."
@@ -43,10 +44,10 @@ view Warnings(playbook: List<Stage>, summary: Summary) {
     </p>
   }
   if summary.key_contact is some(contact) {
-    landing = level_name(playbook, summary.level_without_key_contact)
+    landing = stage_name(playbook, summary.level_without_key_contact)
     <p class="alert warning">
       <Icon name={icons.trending_down}/>
-      "If {contact.profile.name} left, it would fall {count_stages(stages_at_risk(summary))}, to {landing}."
+      "If {shown(contact.profile.name)} left, it would fall {count_stages(stages_at_risk(summary))}, to {landing}."
     </p>
   } else if summary.level > 0 {
     <p class="alert success">
@@ -56,14 +57,14 @@ view Warnings(playbook: List<Stage>, summary: Summary) {
   } else if playbook.first() is some(first) {
     <p class="alert">
       <Icon name={icons.circle_dashed}/>
-      "No stage yet. {first.name} needs {summary.missing.size.with_noun("more fact", "more facts")} confirmed."
+      "No stage yet. {shown(first.name)} needs {summary.missing.size.with_noun("more fact", "more facts")} confirmed."
     </p>
   }
 }
 
 pub view WhatIf(deal: Dossier, leavers: List<Contact>, evidence: Evidence, on.end) {
   level = standing.level(deal.playbook, evidence)
-  names = locale.list(leavers.map(contact => Text(contact.profile.name)))
+  names = locale.list(leavers.map(contact => shown(contact.profile.name)))
   verb = if level < deal.summary.level { "fall to" } else { "stay at" }
   key_id = standing.key_contact(deal.playbook, evidence)
   supposed = Summary {
@@ -79,9 +80,9 @@ pub view WhatIf(deal: Dossier, leavers: List<Contact>, evidence: Evidence, on.en
   <p class="alert primary" role="status">
     <Icon name={icons.flask_conical}/>
     <span>
-      "Just supposing: without {names}, it would {verb} {level_name(deal.playbook, level)}. "
+      "Just supposing: without {names}, it would {verb} {stage_name(deal.playbook, level)}. "
       if supposed.key_contact is some(contact) {
-        "Its key contact would be {contact.profile.name}. "
+        "Its key contact would be {shown(contact.profile.name)}. "
       }
       <button class="link" on.click={on.end()}>"Back to today"</button>
     </span>
@@ -96,7 +97,7 @@ view Track(playbook: List<Stage>, summary: Summary) {
       <li aria-current={if is_current { "step" }}>
         <span class="rung {hold.name}"></span>
         <div class="row">
-          <strong>{stage.name}</strong>
+          <strong>{shown(stage.name)}</strong>
           if is_current { <span class="badge primary">"Here"</span> }
         </div>
         <small class="muted">{hold.label}</small>
