@@ -38,3 +38,14 @@ function layOutTheRest() {
     document.body.appendChild(document.createElement("p")).append(text)
   }
 }
+
+// Each text whose ink is far taller than its line, and isn't cut off, so that it covers other lines.
+function tooTall() {
+  const pen = new OffscreenCanvas(1, 1).getContext("2d")
+  pen.font = `100px ${getComputedStyle(document.body).fontFamily}`
+  const height = ink => ink.actualBoundingBoxAscent + ink.actualBoundingBoxDescent
+  return [...new Set(lettersIn(document.body).map(it => it.parent))]
+    .filter(element => getComputedStyle(element).overflowY == "visible")
+    .flatMap(element => [...element.childNodes].map(node => node.data ?? ""))
+    .filter(text => height(pen.measureText(text)) > 200)
+}

@@ -1,5 +1,5 @@
 #!/usr/bin/env python3
-"""Checks in Chromium that what people type doesn't change how the words around it are drawn."""
+"""Checks in Chromium that what people type doesn't turn other words around or cover them."""
 import datetime
 import itertools
 import json
@@ -47,6 +47,11 @@ def expect_drawn(selector, text):
     assert drawn == text.replace(" ", ""), f"{selector} is drawn as {drawn!a}, and not as {text!a}"
 
 
+def expect_nothing_too_tall():
+    tall = tab.run(f"{LETTERS}; tooTall()")
+    assert not tall, f"{tab.run('location.pathname')} draws these over other lines: {tall!a}"
+
+
 def a_slip_between_hebrew_names_points_at_where_it_ends():
     chosen, committed = "נבחר", "התחייבות סופית"
     for stage, name in zip(call("playbook/list")[2:], [chosen, committed]):
@@ -69,6 +74,12 @@ def an_override_at_the_end_of_a_name_turns_nothing_around():
     expect_drawn(".alert.warning:not(.slip)", "If Dana left, it would fall 4 stages, to Unconfirmed.")
     entry = "recorded that Dana's word still holds on “A budget is set aside” and “A signing date is set”"
     expect_drawn(".timeline p", f"Ann (admin@example.com) {entry}")
+
+
+def a_pile_of_accents_in_a_name_covers_no_other_line():
+    rename_contact(dana(), "Dana" + "\u0301" * 96)
+    tab.visit(f"{URL}/deals/{deal}")
+    expect_nothing_too_tall()
 
 
 # Each style gives a text that's one letter repeated, which reads the same either way. So whatever
@@ -187,6 +198,7 @@ os.environ.update(SMTP="127.0.0.1:1", MAIL_FROM="app@example.com", SITE_URL="htt
 for check in (
     a_slip_between_hebrew_names_points_at_where_it_ends,
     an_override_at_the_end_of_a_name_turns_nothing_around,
+    a_pile_of_accents_in_a_name_covers_no_other_line,
     nothing_typed_turns_other_words_around,
 ):
     os.environ["DATA"] = os.path.abspath(check.__name__)
