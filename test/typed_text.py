@@ -90,6 +90,7 @@ STYLES = [
     (ARABIC, "{0}{0} {0}"),
     (LATIN, "\u2069\u202e{0}{0}\u202e"),  # overrides, after what would also end an isolate
     (LATIN, "\u200f{0}{0}{0}\u200f\u202b\u2067"),  # marks of direction, an embedding and an isolate
+    (LATIN, "{0}" + "\u0301\u0323" * 14 + "{0}"),  # accents, above and below
 ]
 
 
@@ -124,6 +125,7 @@ def type_everything(texts, day):
 def look():
     turned = tab.run(f"{LETTERS}; layOutTheRest(); turnedAround()")
     assert not turned, f"{tab.run('location.pathname')} draws these out of order: {turned!a}"
+    expect_nothing_too_tall()
 
 
 def look_at(*paths):
@@ -180,7 +182,7 @@ def look_at_someone_elses_edit(texts):
     look_in_dialog()
 
 
-def nothing_typed_turns_other_words_around():
+def nothing_typed_disturbs_other_words():
     eli = call("contacts/add", deal_id=deal, profile={"name": "Eli", "job": ""})
     for fact in facts()[:2]:
         call("confirmations/add", deal_id=deal, seen=fact, contact_id=eli, day=days_ago(19), note="")
@@ -199,7 +201,7 @@ for check in (
     a_slip_between_hebrew_names_points_at_where_it_ends,
     an_override_at_the_end_of_a_name_turns_nothing_around,
     a_pile_of_accents_in_a_name_covers_no_other_line,
-    nothing_typed_turns_other_words_around,
+    nothing_typed_disturbs_other_words,
 ):
     os.environ["DATA"] = os.path.abspath(check.__name__)
     with server(), open_tab(URL, cookies) as tab:
