@@ -93,7 +93,7 @@ Colleagues may affect each other's deals, if the record shows who did what.
 ### About what's drawn
 - A word that's too long for its place breaks across lines. Only the user's own name, in the bar along the top, is cut short instead.
 - A move is drawn with where it starts on the left, and its arrow pointing at where it ends, whatever the stages are called.
-- A text may have invisible characters that set the direction of writing, such as U+202E. They're saved, but left out where it's drawn, in old entries too. A field, and the message about someone else's edit of it, show it as it was typed.
+- A text may have invisible characters that set the direction of writing, such as U+202E. They're saved, but left out where it's drawn, in old entries too. So is any accent after the fourth on one letter. A field, and the message about someone else's edit of it, show the text as it was typed.
 - "Just supposing" names the key contact that the deal would then have, if any. The list of contacts goes on telling of today.
 - Closing a deal ends the supposing on every screen that shows it, even one that's hidden or offline, and reopening doesn't bring it back.
 

@@ -8,4 +8,10 @@ test shown {
   "Ann\u{200f}"         => "Ann\u{200f}\u{200e}"
 }
 
+test "ordinary accents are all drawn" {
+  text = each("Nguye\u{302}\u{303}n", "น้ำผึ้ง", "བསྒྲུབས", "श्रीमती", "1\u{fe0f}\u{20e3}")
+  expect shown(text) == text
+}
+
+expect shown("a{"\u{301}".repeat(50)}e\u{301}") == "a{"\u{301}".repeat(4)}e\u{301}"
 expect shown_entry("holds on “א”, “ב” and “C”") == "holds on “א\u{200e}”, “ב” and “C”\u{200e}"

@@ -20,8 +20,8 @@ body { overflow-wrap: anywhere }
 .data-table td:has(.move) { min-width: 12rem }
 
 /* Stet quotes someone else's edit just as it was typed. catalogs/en.json puts that last in its
-   sentence, and this keeps it apart from the buttons that follow. */
-.field-error > span { display: block }
+   sentence, and this keeps it from turning or covering what's around it. */
+.field-error > span { display: block; overflow: clip }
 
 .form-dialog { width: 30rem }
 
