@@ -1,10 +1,13 @@
 // test/typed_text.py checks where each letter is drawn, but only a scene can skip to a slip's day.
 import calls { Edit }
 import test_tabs { css }
-import server/scenarios
+import server/scenarios { anonymous, becomes_true, checkpoint, last_as_reply }
 import ../days { march }
+import ../deals { seen_by }
 import ../main { play }
+import ../people
 import ../playbook { stage_at }
+import ../reset
 import ./budget { Budgeted, set_up_two_lifetimes, skip_to }
 
 with scenarios, test_tabs
@@ -25,5 +28,20 @@ test "a slip between two stages with Hebrew names starts on the left, before and
       skip_to(march(7))
       tab.visit("/deals/{fleet}")
     }
+  })
+}
+
+test "a handover's entry keeps a Hebrew name apart from a Hebrew address" {
+  play(() => {
+    Budgeted { meg, fleet, .. } = set_up_two_lifetimes()
+    (name, address, since) = ("דנה", "דנה@דוגמה.ישראל", checkpoint())
+    meg.send(Server.people.invite(name, address, :rep))
+    expect becomes_true(20s, () => not since.outgoing_calls("MAIL").is_empty())
+    code = Text(last_as_reply(since.outgoing_calls("MAIL")).body.lines()[0].cut('#').1 else never)
+    anonymous().send(Server.reset.set_password(code, "a-password"))
+    rep = meg.send(Server.people.colleagues()).first_where(it => it.name == name) else never
+    meg.send(Server.deals.hand_over(seen_by(meg, fleet), rep.id))
+    expect meg.open_tab("/deals/{fleet}").texts(css(".timeline p"))[0]
+      == "Meg (meg@example.com) handed the deal to {name}\u{200e} ({address})\u{200e}"
   })
 }
