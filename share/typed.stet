@@ -28,8 +28,12 @@ pub fn shown(text: Str) -> Text {
 }
 
 // An entry in a history is saved as a whole sentence. Its own words keep the typed texts in it
-// apart, except in a list of facts.
+// apart, except in a list of facts, and before the address that ends a handover.
 pub fn shown_entry(action: Str) -> Text {
+  if action.starts_with("handed") and action.cut_last(' ') is (start, some(end)) and end.has('@') {
+    return "{shown(start)} {shown(end)}"
+  }
+
   between_facts = "”, “"
   action.split_text(between_facts).list().map(shown).join(between_facts)
 }
