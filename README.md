@@ -24,7 +24,7 @@ To check it, run `stet prove --thorough` and `stet test --thorough --scripts`. T
 - **Nothing limits what one person saves,** and nothing is deleted. Each renaming of a contact adds an entry to all of that customer's deals, so with 1,000 deals there, a script filled a 1 GB server in 640 calls. It then refuses what people add until it has more memory. Invite only people whom you trust.
 - **Confirmations from before names were kept never show "Recorded under the name …".** If their contact is renamed, they show only the new name, and only the deal's history tells of it.
 - **Keep the server's clock right.** An expiry isn't undone when the clock is put back. So if it runs ahead while any fact has a lifetime, deals stay as they'd be on that later day until it comes, or until you restore a backup.
-- In a window from about 770 to 900 pixels wide, Risk's tables may scroll sideways, whatever is in them.
+- In a window from about 770 to 950 pixels wide, Risk's tables may scroll sideways, whatever is in them.
 - The playbook's history starts empty on data from before it was kept. An earlier release refuses data that this one has added to, as by giving a fact a lifetime, so back it up before you upgrade.
 
 ## What's proved

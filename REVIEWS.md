@@ -1,5 +1,7 @@
 # Reviews
 
+The five bugs below have since been fixed, and so has the first review's first question, about "What if".
+
 ## January 8, 2027, at 8b0ce86
 
 Two bugs, both in how the page draws a stage's name. I found no wrong stage, lost data, leak or panic.
