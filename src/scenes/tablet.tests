@@ -1,0 +1,57 @@
+// Risk's tables on a tablet. test/risk_tables.py measures each word in them, at other widths too.
+import test_tabs { BrowserTab, css }
+import server/scenarios
+import ../account { joined }
+import ../confirmations { confirm }
+import ../contacts { add_contact }
+import ../deals
+import ../main { play }
+import ./budget { set_up_two_lifetimes }
+import ./northwind { all_facts }
+
+with scenarios, test_tabs
+
+const to_ask = "table[aria-label='Ask again soon']"
+const falls = "table[aria-label='Falls']"
+
+// Meg's view of Ann's deal and two of Christopher's.
+fn open_risk() -> BrowserTab {
+  (scene, christopher) = (set_up_two_lifetimes(), joined("Christopher"))
+  for (customer, title, value, contact, facts) in [
+    ("Kestrel Bank", "Branch rollout", 12_380_000, "Omar Haddad", 8),
+    ("Halcyon Pharmaceuticals", "Infrastructure modernization", 85_000, "Ruth Alvarez", 4),
+  ] {
+    id = christopher.send(Server.deals.open(customer, title, value))
+    confirm(christopher, id, add_contact(christopher, id, contact), all_facts[..facts])
+  }
+
+  tab = scene.meg.open_tab("/risk")
+  tab.resize(820, 1180)
+  tab
+}
+
+fn rows(tab: BrowserTab, table: Str) -> List<Text> {
+  tab.texts(css("{table} td")).chunks(6).map(cells => cells.join(" | "))
+}
+
+test "on a tablet, Risk has each deal's move, with no stage's name split" {
+  play(() => {
+    tab = open_risk()
+    expect rows(tab, to_ask) == [
+      "Branch rollout Kestrel Bank | Christopher | $12,380,000 | Mar 7, 2027 | Committed → Chosen | Omar Haddad: A signing date is set",
+      "Fleet tracking Northwind | Ann | $120,000 | Mar 7, 2027 | Committed → Chosen | Dana: A signing date is set",
+      "Infrastructure modernization Halcyon Pharmaceuticals | Christopher | $85,000 | Mar 12, 2027 | Funded → Qualified | Ruth Alvarez: A budget is set aside",
+    ]
+    expect rows(tab, falls) == [
+      "Branch rollout Kestrel Bank | $12,380,000 | Omar Haddad | 4 stages | Committed → Unconfirmed | ",
+      "Fleet tracking Northwind | $120,000 | Dana | 4 stages | Committed → Unconfirmed | ",
+      "Infrastructure modernization Halcyon Pharmaceuticals | $85,000 | Ruth Alvarez | 2 stages | Funded → Unconfirmed | ",
+    ]
+
+    // A line is about 20 pixels high.
+    for width in [820, 900, 1050] {
+      tab.resize(width, 1180)
+      expect tab.bounding_boxes(css(".move > span")).all(name => name.height < 30.0)
+    }
+  })
+}
