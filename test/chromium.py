@@ -44,6 +44,10 @@ class Tab:
     def wait_for(self, selector):
         self.wait_until(f"document.querySelector({json.dumps(selector)}) != null")
 
+    def set_cookies(self, url, cookies):
+        for cookie in cookies:
+            self.send("Network.setCookie", name=cookie.name, value=cookie.value, url=url)
+
     def visit(self, url):
         self.run("document.body?.replaceChildren()")
         self.send("Page.navigate", url=url)
@@ -73,8 +77,7 @@ def open_tab(url, cookies):
         with subprocess.Popen(command, stdin=subprocess.PIPE, stdout=subprocess.PIPE, stderr=subprocess.DEVNULL) as process:
             try:
                 tab = Tab(process.stdin, process.stdout)
-                for cookie in cookies:
-                    tab.send("Network.setCookie", name=cookie.name, value=cookie.value, url=url)
+                tab.set_cookies(url, cookies)
                 yield tab
             finally:
                 process.terminate()
