@@ -57,7 +57,9 @@ pub view Ladder(playbook: List<Stage>, deal: Summary) {
 
 // A deal's move from one stage to another.
 pub view Move(from: Str, to: Str) {
-  <span class="move"><span>{shown(from)}</span> " → " <span>{shown(to)}</span></span>
+  <span class="move">
+    <span>{shown(from)}</span> " " <span class="end-of-move">"→ " <span>{shown(to)}</span></span>
+  </span>
 }
 
 pub view LadderKey() {

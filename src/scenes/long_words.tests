@@ -114,9 +114,12 @@ fn expect_all_fits(tab: BrowserTab) {
   // The app's name and the sums are never broken across lines to make room.
   expect tab.bounding_boxes(css(".brand, .stats dd")).all(box => box.height < 50.0)
 
+  // A move starts on the left, or in a table it may start on the line above.
   if tab.count(css(".move")) > 0 {
+    in_table = tab.count(css("td .move")) > 0
     for names in tab.bounding_boxes(css(".move > span")).chunks(2) {
-      expect names[0].x + names[0].width < names[1].x
+      (from, to) = (names[0], names[1])
+      expect from.x + from.width < to.x or (in_table and from.y + from.height <= to.y)
     }
   }
 
