@@ -55,3 +55,13 @@ test "on a tablet, Risk has each deal's move, with no stage's name split" {
     }
   })
 }
+
+test "on a tablet, whom to ask and each whole ladder are in view, with no scrolling sideways" {
+  play(() => {
+    tab = open_risk()
+    expect not tab.overflows_horizontally(css("html, .data-table, td"))
+    boxes = tab.bounding_boxes(css(".causes li, {falls} .rung"))
+    expect boxes.size == 3 + 3 * 4
+    expect boxes.all(box => box.width >= 20.0 and box.x + box.width <= 820.0)
+  })
+}
