@@ -47,10 +47,12 @@ def look_at(width):
     return tab.run("all('th').some(it => it.offsetWidth > 0)")
 
 
-def look_at_each(widths):
+def look_at_each(widths, sort=None):
     tab.visit(f"{URL}/risk")
     tab.wait_until("document.querySelectorAll('table').length == 2")
     tab.run(TABLES)
+    if sort is not None:
+        tab.run(f"sortEachTable({sort})")
     for width in widths:
         look_at(width)
 
@@ -104,7 +106,10 @@ def drawn_deals(seed):
             seconded = facts()[:draw.choice([0, 1, 10])]
             value = draw.choice([0, 12_380_000, 1_000_000_000])
             add_deal(text(100), text(100), value, {text(100): facts(), text(100): seconded})
-        look_at_each([360, *draw.sample(range(361, 1300), 8), 1920])
+
+        # An Australian reads the widest sums, such as "USD 1,000,000,000".
+        tab.send("Emulation.setUserAgentOverride", userAgent="test", acceptLanguage=draw.choice(["en-US", "en-AU"]))
+        look_at_each([360, *draw.sample(range(361, 1300), 8), 1920], sort=draw.randrange(8))
 
 
 with open_tab(URL, cookies) as tab:

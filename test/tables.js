@@ -55,7 +55,28 @@ function crowdedCells() {
   }).map(cell => cell.textContent)
 }
 
+// The page, or each table or cell, if it has to be scrolled sideways or cuts something off.
+function tooWide() {
+  return all("html, .data-table, th, td").filter(it => it.scrollWidth > it.clientWidth).map(it => it.ariaLabel ?? it.tagName)
+}
+
+// Each cell or rung that has been dropped or made smaller to save room. A card leaves out an empty cell.
+function shrunk() {
+  const typeSize = element => parseFloat(getComputedStyle(element).fontSize)
+  const isSmall = cell => wordsIn(cell).length == 0 || typeSize(cell) < typeSize(document.body)
+  const cells = all("td").filter(cell => cell.textContent != "" && isSmall(cell))
+  return [...cells, ...all("td .rung").filter(rung => rung.offsetWidth < 8)].map(it => it.closest("td").dataset.label)
+}
+
 function faults() {
-  return Object.entries({ split: splitWords(), misleading: misleadingMoves(), crowded: crowdedCells() })
-    .filter(([, found]) => found.length > 0)
+  const checks = [splitWords, misleadingMoves, crowdedCells, tooWide, shrunk]
+  return checks.map(check => [check.name, check()]).filter(([, found]) => found.length > 0)
+}
+
+// A column's heading is wider while the table is sorted by it.
+function sortEachTable(choice) {
+  for (const select of all("select[aria-label='Sort by']")) {
+    select.selectedIndex = choice % select.length
+    select.dispatchEvent(new Event("change", { bubbles: true }))
+  }
 }

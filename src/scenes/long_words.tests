@@ -123,11 +123,7 @@ fn expect_all_fits(tab: BrowserTab) {
     }
   }
 
-  // In a window that's only just too wide for cards, a table scrolls whatever is in it.
-  is_tight = 740.0 < tab.bounding_box(css("html")).width < 1100.0
-  if tab.count(css(".data-table")) > 0 and not is_tight {
-    expect not tab.overflows_horizontally(css(".data-table"))
-  }
+  if tab.count(css(".data-table")) > 0 { expect not tab.overflows_horizontally(css(".data-table")) }
 }
 
 // Presses each button in turn, and looks at the screen after each.
