@@ -55,7 +55,7 @@ A visitor sees only the sign-in form.
 24. Nothing that anyone types hides a button, covers other words or changes how the words around it read, in a window of 360 pixels or more.
 25. The bars in Risk's chart are in proportion to their sums, to within two pixels, at every width. Each figure is in full view.
 26. "What if" shows the ladder that those departures would really give, and never shows on a closed deal.
-27. In a window of 360 pixels or more, Risk's tables split no sum, and no word that's at most as wide as "Unconfirmed".
+27. In a window of 360 pixels or more, Risk's tables show all that they hold without scrolling sideways. They split no sum, and no word that's at most as wide as "Unconfirmed".
 
 ## Other rules
 ### Decided by the owner
@@ -94,6 +94,7 @@ Colleagues may affect each other's deals, if the record shows who did what.
 ### About what's drawn
 - A word that's too long for its place breaks across lines. Only the user's own name, in the bar along the top, is cut short instead.
 - A move is drawn with where it starts on the left, and its arrow pointing at where it ends, whatever the stages are called. Where it doesn't fit on one line in Risk's tables, the arrow and where it ends go below.
+- In a window under about 860 pixels wide, Risk's tables list each deal as they do on a phone, and are sorted with "Sort by".
 - A text may have invisible characters that set the direction of writing, such as U+202E. They're saved, but left out where it's drawn, in old entries too. So is any accent after the fourth on one letter. A field, and the message about someone else's edit of it, show the text as it was typed.
 - "Just supposing" names the key contact that the deal would then have, if any. The list of contacts goes on telling of today.
 - Closing a deal ends the supposing on every screen that shows it, even one that's hidden or offline, and reopening doesn't bring it back.

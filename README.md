@@ -24,7 +24,7 @@ To check it, run `stet prove --thorough` and `stet test --thorough --scripts`. T
 - **Nothing limits what one person saves,** and nothing is deleted. Each renaming of a contact adds an entry to all of that customer's deals, so with 1,000 deals there, a script filled a 1 GB server in 640 calls. It then refuses what people add until it has more memory. Invite only people whom you trust.
 - **Confirmations from before names were kept never show "Recorded under the name …".** If their contact is renamed, they show only the new name, and only the deal's history tells of it.
 - **Keep the server's clock right.** An expiry isn't undone when the clock is put back. So if it runs ahead while any fact has a lifetime, deals stay as they'd be on that later day until it comes, or until you restore a backup.
-- In a window from about 770 to 950 pixels wide, Risk's tables may scroll sideways, whatever is in them.
+- In a window about 770 to 800 pixels wide, the table on Deals may scroll sideways by a little if it has a very large sum.
 - The playbook's history starts empty on data from before it was kept. An earlier release refuses data that this one has added to, as by giving a fact a lifetime, so back it up before you upgrade.
 
 ## What's proved
@@ -94,6 +94,7 @@ Those say what can't be saved. All of them are checked on each save too, apart f
 - "What if" shows the ladder and the key contact that those departures then really give, and ends when the deal is closed, even on a screen that missed the closing (src/scenes/supposing.tests).
 - The bars in Risk's chart are in proportion, for generated deals and widths (src/scenes/chart.tests).
 - With long words in everything that can be typed, the screens and dialogs fit windows of 360, 800 and 1280 pixels (src/scenes/long_words.tests).
+- Risk's tables don't scroll sideways, cut anything off or split an everyday word or a sum, for generated playbooks and deals, at widths from 360 to 1920 pixels (test/risk_tables.py).
 - Hebrew, Arabic, invisible characters and piles of accents don't turn other words around or cover them (test/typed_text.py). That and all other layout is measured in Chromium alone.
 - When a confirmation shows the name that it was recorded under.
 - Data that the two previous releases saved opens with its deals and entries as they were (test/before_expiry.py and test/earlier_release.py).

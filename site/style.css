@@ -16,8 +16,13 @@
 body { overflow-wrap: anywhere }
 .list small, .badge.wrap { max-width: 100%; white-space: normal }
 
-/* Enough for a move between two ordinary names. */
-.data-table td:has(.move) { min-width: 12rem }
+/* With `in-pane`, a table lists its rows as cards until it's wider than 48rem. Risk's six columns
+   then fit, with room in each for "Unconfirmed", and for a move's arrow before it. */
+@container data-table (width > 48rem) {
+  .risk-table :is(th, td):not(:first-child) { padding-inline-start: 0.5rem }
+  .risk-table td.wrap { min-width: 7.5rem }
+  .risk-table td.wrap:has(.move) { min-width: 8.25rem }
+}
 
 /* Stet quotes someone else's edit just as it was typed. catalogs/en.json puts that last in its
    sentence, and this keeps it from turning or covering what's around it. */

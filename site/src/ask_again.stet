@@ -57,7 +57,7 @@ pub view AskAgainSoon(playbook: List<Stage>, deals: List<Summary>) {
         <b>{dollars(total_value(@slipping))}</b>
         " in {count_deals(@slipping)} will slip in the next 14 days, unless buyers confirm again."
       </p>
-      <data_table.Table table={@table} label="Ask again soon">
+      <data_table.Table table={@table} label="Ask again soon" class="risk-table in-pane">
         view cell(row, field) {
           match field {
             "title" => {

@@ -65,3 +65,16 @@ test "on a tablet, whom to ask and each whole ladder are in view, with no scroll
     expect boxes.all(box => box.width >= 20.0 and box.x + box.width <= 820.0)
   })
 }
+
+test "on a tablet, the falls can be sorted, and a deal opened from them" {
+  play(() => {
+    tab = open_risk()
+    tab.type(css("[aria-label='Falls'] select"), "Value, ascending")
+    smallest = "Infrastructure modernization"
+    expect tab.texts(css("{falls} .row-link")) == [smallest, "Fleet tracking", "Branch rollout"]
+    expect not tab.overflows_horizontally(css("html, .data-table"))
+
+    tab.click(css("{falls} .row-link", text: smallest))
+    expect tab.texts(css("h1")) == [smallest]
+  })
+}
