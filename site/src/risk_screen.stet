@@ -162,7 +162,12 @@ view Falls(playbook: List<Stage>, deals: List<Summary>) {
 
   <section>
     <h2>"How far each deal would fall"</h2>
-    <data_table.Table table={@table} label="Falls" empty="There are no open deals." class="risk-table in-pane">
+    <data_table.Table
+      table={@table}
+      label="Falls"
+      empty="There are no open deals."
+      class="risk-table in-pane"
+    >
       view cell(fall, field) {
         match field {
           "title" => {
