@@ -2,16 +2,19 @@ import calls { Edit }
 import server/access_test { Customer }
 import server/scenarios { TestClient, anonymous, as_user, checkpoint }
 import server/two_worlds
-import ./account { email_of, joined, mailed_code, signed_in }
-import ./main { play }
-import ./people { invited }
-import ./confirmations { Scene, confirm, confirming, fact_at, leaving, renewing, set_scene }
-import ./contacts { Contact, Profile, add_contact }
+import ./account
+import ./contacts { Contact, Profile }
 import ./customers
-import ./days { february }
-import ./deals { seen_by }
-import ./playbook { stage_at }
+import ./deals
+import ./main { play }
+import ./people
+import ./playbook
 import ./reset
+import ./helpers/accounts { email_of, invited, joined, mailed_code, signed_in }
+import ./helpers/acme { Scene, set_scene }
+import ./helpers/calendar { february }
+import ./helpers/deal_calls { add_contact, confirm, confirming, leaving, renewing, seen_by }
+import ./helpers/playbook_calls { fact_at, stage_at }
 
 // This fails if a user can see or change what's another's, or use what's only for staff. It finds
 // each export by itself. What the whole team shares is listed here.

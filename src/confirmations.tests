@@ -1,51 +1,17 @@
-import calls { Edit, ExportCall }
+import calls { Edit }
 import tasks
-import server/scenarios { TestClient, kill, start }
-import ./account { joined, signed_in }
-import ./contacts { Contact, Profile, add_contact }
-import ./days { february, march }
-import ./deals { summary_of }
+import server/scenarios { kill, start }
+import ./contacts { Profile }
+import ./deals
 import ./dossier
 import ./main { play }
-import ./playbook { manager_with_playbook, stage_at }
+import ./helpers/accounts { joined, signed_in }
+import ./helpers/acme { Scene, set_scene }
+import ./helpers/calendar { march }
+import ./helpers/deal_calls { add_contact, confirm, confirming, leaving, summary_of }
+import ./helpers/playbook_calls { fact_at }
 
 with scenarios
-
-// Meg is the manager. Ann has a deal for anvils with Acme, where Dana and Eli work.
-pub data Scene { meg: TestClient, ann: TestClient, anvils: Text, dana: Contact, eli: Contact }
-
-pub fn set_scene() -> Scene {
-  (meg, ann) = (manager_with_playbook(), joined("Ann"))
-  anvils = ann.send(Server.deals.open("Acme", "Anvils", 50_000))
-  (dana, eli) = (add_contact(ann, anvils, "Dana"), add_contact(ann, anvils, "Eli"))
-  Scene { meg, ann, anvils, dana, eli }
-}
-
-// Facts are numbered through the whole playbook, so 0 and 1 are the first stage's.
-pub fn fact_at(client: TestClient, number: Int) -> Fact {
-  copy client.send(Server.playbook.list()).flat_map(stage => stage.facts)[number]
-}
-
-pub fn confirming(deal_id: Str, fact: Fact, contact: Contact) -> ExportCall<()> {
-  Server.confirmations.add(deal_id, Seen.of(fact), contact.id, february(10), "")
-}
-
-pub fn confirm(rep: TestClient, deal_id: Str, contact: Contact, facts: [Int]) {
-  for number in facts { rep.send(confirming(deal_id, fact_at(rep, number), contact)) }
-}
-
-pub fn renewing(
-  deal_id: Str,
-  contact: Contact,
-  facts: List<Fact>,
-  day: time.Date,
-) -> ExportCall<()> {
-  Server.confirmations.renew(deal_id, contact.id, Seen.of(facts), day, "")
-}
-
-pub fn leaving(deal_id: Str, contact: Contact) -> ExportCall<()> {
-  Server.contacts.mark_left(deal_id, Seen.of(contact), february(20))
-}
 
 test "a deal climbs on confirmations, slips at a departure, and recovers on another's word" {
   play(() => {

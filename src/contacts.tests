@@ -1,17 +1,13 @@
 import server/saved_state
-import server/scenarios { TestClient }
-import ./account { joined }
+import server/scenarios
 import ./customers
-import ./days { february, march }
 import ./deals
 import ./main { play }
+import ./helpers/accounts { joined }
+import ./helpers/calendar { february, march }
+import ./helpers/deal_calls { add_contact }
 
 with scenarios
-
-pub fn add_contact(rep: TestClient, deal_id: Str, name: Str, job: Str = "Buyer") -> Contact {
-  profile = Profile { name, job }
-  Contact { id: rep.send(Server.contacts.add(deal_id, profile)), profile, left_on: none }
-}
 
 test "two reps who sell to one customer share its contacts, and a third can't touch them" {
   play(() => {

@@ -1,7 +1,4 @@
-// Scenes start on March 1, 2027.
-pub fn february(day: Int) -> time.Date { time.Date.of(2027, 2, day) else panic("no such day") }
-pub fn march(day: Int) -> time.Date { time.Date.of(2027, 3, day) else panic("no such day") }
-pub fn april(day: Int) -> time.Date { time.Date.of(2027, 4, day) else panic("no such day") }
+import ./helpers/calendar { february, march }
 
 test "a day has come from the moment that it begins in the earliest time zone" {
   midnight = march(1).start_of_day()

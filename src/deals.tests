@@ -1,21 +1,12 @@
 import server/scenarios { TestClient }
-import ./account { joined }
-import ./confirmations { Scene, confirm, leaving, set_scene }
 import ./main { play }
-import ./people { id_of, invited }
-import ./pipeline { Summary }
-import ./playbook { manager_with_playbook }
+import ./pipeline
+import ./helpers/accounts { id_of, invited, joined }
+import ./helpers/acme { Scene, set_scene }
+import ./helpers/deal_calls { confirm, leaving, seen_by, summary_of }
+import ./helpers/playbook_calls { manager_with_playbook }
 
 with scenarios
-
-pub fn summary_of(client: TestClient, id: Str) -> Summary {
-  listed = client.send(Server.pipeline.list()).deals
-  copy (listed.first_where(it => it.heading.id == id) else panic("the deal isn't listed"))
-}
-
-pub fn seen_by(client: TestClient, id: Str) -> Seen<Heading> {
-  Seen.of(summary_of(client, id).heading)
-}
 
 fn titles(client: TestClient) -> List<Text> {
   client.send(Server.pipeline.list()).deals.map(it => Text(it.heading.details.title))

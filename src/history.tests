@@ -1,14 +1,16 @@
 import calls { Edit, Seen }
 import tasks
 import server/scenarios { TestClient }
-import ./account { joined }
-import ./confirmations { Scene, confirm, confirming, fact_at, leaving, set_scene }
 import ./contacts { Profile }
 import ./customers
-import ./deals { seen_by }
+import ./deals
 import ./dossier
 import ./main { play }
-import ./playbook { stage_at }
+import ./playbook
+import ./helpers/accounts { joined }
+import ./helpers/acme { Scene, set_scene }
+import ./helpers/deal_calls { confirm, confirming, leaving, seen_by }
+import ./helpers/playbook_calls { fact_at, stage_at }
 
 with scenarios
 

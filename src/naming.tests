@@ -2,13 +2,15 @@
 // page.
 import calls { Edit }
 import server/scenarios
-import ./confirmations { Scene, confirm, set_scene }
-import ./contacts { Profile, add_contact }
+import ./contacts { Profile }
 import ./customers
 import ./deals
 import ./dossier
 import ./main { play }
-import ./playbook { stage_at }
+import ./playbook
+import ./helpers/acme { Scene, set_scene }
+import ./helpers/deal_calls { add_contact, confirm }
+import ./helpers/playbook_calls { stage_at }
 
 with scenarios
 

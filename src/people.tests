@@ -1,24 +1,9 @@
 import calls { Edit }
-import test_tabs { open_tab }
-import server/scenarios { TestClient, anonymous, checkpoint, start }
-import ./account { email_of, mailed_code, signed_in }
+import test_tabs
+import server/scenarios { anonymous, checkpoint, start }
 import ./main { play }
-import ./people
 import ./reset
-import ./roles { Role }
-
-// Returns someone whom the admin has invited, and their account's id.
-pub fn invited(name: Str, role: Role = :rep) -> (TestClient, Text) {
-  (admin, since) = (signed_in("admin"), checkpoint())
-  admin.send(Server.people.invite(name, email_of(name), role))
-  anonymous().send(Server.reset.set_password(mailed_code(name, since), "a-password"))
-  (signed_in(name), id_of(admin, name))
-}
-
-pub fn id_of(staff: TestClient, name: Str) -> Text {
-  everyone = staff.send(Server.people.list())
-  copy (everyone.first_where(it => it.email == email_of(name)) else panic("not listed")).id
-}
+import ./helpers/accounts { email_of, id_of, invited, mailed_code, signed_in }
 
 test "an admin invites someone as a manager, demotes them, and disables them"
     with scenarios, test_tabs {

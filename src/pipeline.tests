@@ -2,11 +2,12 @@
 // code with it.
 import calls { Seen }
 import server/scenarios
-import ./confirmations { Scene, confirm, fact_at, leaving, set_scene }
-import ./contacts { add_contact }
-import ./deals { summary_of }
+import ./confirmations
 import ./dossier
 import ./main { play }
+import ./helpers/acme { Scene, set_scene }
+import ./helpers/deal_calls { add_contact, confirm, leaving, summary_of }
+import ./helpers/playbook_calls { fact_at }
 
 type Buyer = Int where 0 <= it <= 2
 type FactNumber = Int where 0 <= it <= 7

@@ -1,27 +1,11 @@
 import tasks
 import server/scenarios { TestClient, anonymous }
-import ./account { joined, signed_in }
-import ./confirmations { Scene, fact_at, set_scene }
 import ./main { play }
-import ./people { invited }
+import ./helpers/accounts { joined, signed_in }
+import ./helpers/acme { Scene, set_scene }
+import ./helpers/playbook_calls { fact_at, give_lifetime, manager_with_playbook, stage_at }
 
 with scenarios
-
-// Returns Meg, a manager who has set up the four suggested stages, of two facts each.
-pub fn manager_with_playbook() -> TestClient {
-  (meg, _) = invited("Meg", :manager)
-  meg.send(Server.playbook.use_suggested())
-  meg
-}
-
-pub fn stage_at(client: TestClient, index: Size) -> Stage {
-  copy client.send(Server.playbook.list())[index]
-}
-
-pub fn give_lifetime(manager: TestClient, number: Int, lifetime: Lifetime?) {
-  fact = fact_at(manager, number)
-  _ = manager.send(Server.playbook.set_lifetime(fact.id, Edit.of(fact.lifetime, lifetime)))
-}
 
 fn stage_names(client: TestClient) -> Text {
   client.send(Server.playbook.list()).map(stage => Text(stage.name)).join(" ")

@@ -1,6 +1,6 @@
 // These tests break each rule in `State.rules` on purpose. The mutations never do, so nothing else
 // would notice if a rule were weakened or removed.
-import ./days { february, march }
+import ./helpers/calendar { february, march }
 
 const manager = Role.manager.rank()
 const anvils = Deal { customer_id: "acme", title: "Anvils", value: 500 }

@@ -1,11 +1,10 @@
 import test_tabs { css }
 import server/scenarios
-import ../confirmations { leaving }
-import ../days { february, march }
-import ../deals { summary_of }
-import ../dossier
 import ../main { play }
-import ./budget { Budgeted, budget, confirm_on, set_up_budget, skip_to }
+import ../helpers/calendar { february, march, skip_to }
+import ../helpers/deal_calls { confirm_on, leaving }
+import ../helpers/lifetimes { Budgeted, set_up_budget }
+import ../helpers/playbook_calls { budget }
 import ./confirming { stage_shown }
 
 with scenarios, test_tabs

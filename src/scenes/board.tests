@@ -1,10 +1,9 @@
 import test_tabs { BrowserTab, css }
 import server/scenarios { becomes_true, wait }
-import ../account { joined }
-import ../confirmations { leaving }
 import ../main { play }
-import ../pipeline
-import ./team { Team, set_up_team }
+import ../helpers/accounts { joined }
+import ../helpers/deal_calls { leaving }
+import ../helpers/team { Team, set_up_team }
 
 with scenarios, test_tabs
 

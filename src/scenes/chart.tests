@@ -2,15 +2,14 @@
 import calls { Edit }
 import test_tabs { css }
 import server/scenarios
-import ../account { joined }
-import ../confirmations { confirm }
-import ../contacts { add_contact }
-import ../days { february }
-import ../deals { Details, Dollars, seen_by }
+import ../deals { Details, Dollars }
 import ../main { play }
-import ../playbook { manager_with_playbook, stage_at }
-import ./budget { Budgeted, confirm_on, set_up_two_lifetimes }
-import ./northwind { all_facts }
+import ../playbook
+import ../helpers/accounts { joined }
+import ../helpers/calendar { february }
+import ../helpers/deal_calls { add_contact, confirm, confirm_on, seen_by }
+import ../helpers/lifetimes { Budgeted, set_up_two_lifetimes }
+import ../helpers/playbook_calls { all_facts, manager_with_playbook, stage_at }
 
 with scenarios, test_tabs
 

@@ -1,9 +1,11 @@
 import test_tabs { BrowserTab, css }
 import server/scenarios { becomes_true, wait }
-import ../confirmations { Scene, confirm, leaving, set_scene }
+import ../confirmations
 import ../dossier
 import ../main { play }
-import ../playbook { give_lifetime }
+import ../helpers/acme { Scene, set_scene }
+import ../helpers/deal_calls { confirm, leaving }
+import ../helpers/playbook_calls { give_lifetime }
 
 with scenarios, test_tabs
 

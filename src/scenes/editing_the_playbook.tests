@@ -1,12 +1,14 @@
 import calls { Seen }
 import test_tabs { css }
 import server/scenarios { becomes_true }
-import ../account { joined, signed_in }
-import ../confirmations { Scene, confirm, set_scene }
 import ../main { play }
-import ../playbook { stage_at }
+import ../playbook
+import ../helpers/accounts { joined, signed_in }
+import ../helpers/acme { Scene, set_scene }
+import ../helpers/deal_calls { confirm }
+import ../helpers/playbook_calls { stage_at }
+import ../helpers/team { Team, set_up_team }
 import ./confirming { stage_shown }
-import ./team { Team, set_up_team }
 
 with scenarios, test_tabs
 

@@ -1,13 +1,13 @@
 import test_tabs { BrowserTab, css }
 import server/scenarios { becomes_true, kill, start, wait }
-import ../confirmations { Scene, confirm, fact_at, leaving, set_scene }
-import ../days { february, march }
-import ../deals { seen_by, summary_of }
+import ../deals
 import ../main { play }
-import ../playbook { give_lifetime }
-import ./budget { Budgeted, budget, confirm_on, set_clock, set_up_budget, skip_to }
+import ../helpers/acme { Scene, set_scene }
+import ../helpers/calendar { february, march, set_clock, skip_to }
+import ../helpers/deal_calls { confirm, confirm_on, leaving, seen_by, summary_of }
+import ../helpers/lifetimes { Budgeted, set_up_budget }
+import ../helpers/playbook_calls { all_facts, budget, fact_at, give_lifetime }
 import ./confirming { stage_shown }
-import ./northwind { all_facts }
 
 with scenarios, test_tabs
 

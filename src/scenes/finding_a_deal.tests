@@ -1,8 +1,9 @@
 import test_tabs { css }
 import server/scenarios { wait }
-import ../deals { seen_by }
+import ../deals
 import ../main { play }
-import ./team { Team, set_up_team }
+import ../helpers/deal_calls { seen_by }
+import ../helpers/team { Team, set_up_team }
 
 with scenarios, test_tabs
 

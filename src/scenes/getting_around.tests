@@ -1,7 +1,8 @@
 import test_tabs { css }
 import server/scenarios
 import ../main { play }
-import ../playbook { manager_with_playbook }
+import ../playbook
+import ../helpers/playbook_calls { manager_with_playbook }
 
 with scenarios, test_tabs
 

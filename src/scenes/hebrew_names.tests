@@ -2,13 +2,15 @@
 import calls { Edit }
 import test_tabs { css }
 import server/scenarios { anonymous, becomes_true, checkpoint, last_as_reply }
-import ../days { march }
-import ../deals { seen_by }
+import ../deals
 import ../main { play }
 import ../people
-import ../playbook { stage_at }
+import ../playbook
 import ../reset
-import ./budget { Budgeted, set_up_two_lifetimes, skip_to }
+import ../helpers/calendar { march, skip_to }
+import ../helpers/deal_calls { seen_by }
+import ../helpers/lifetimes { Budgeted, set_up_two_lifetimes }
+import ../helpers/playbook_calls { stage_at }
 
 with scenarios, test_tabs
 

@@ -1,14 +1,13 @@
 import test_tabs { BrowserTab, css }
 import server/scenarios { TestClient, becomes_true, stored_rows }
-import ../account { joined }
-import ../confirmations { confirming, leaving }
-import ../contacts { add_contact }
-import ../days { march }
 import ../deals
 import ../dossier
 import ../main { play }
-import ../playbook { give_lifetime, manager_with_playbook, stage_at }
-import ./budget { need, skip_to }
+import ../playbook
+import ../helpers/accounts { joined }
+import ../helpers/calendar { march, skip_to }
+import ../helpers/deal_calls { add_contact, confirming, leaving }
+import ../helpers/playbook_calls { give_lifetime, manager_with_playbook, need, stage_at }
 
 with scenarios, test_tabs
 

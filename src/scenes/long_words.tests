@@ -3,17 +3,20 @@ import calls { Edit, Seen }
 import test_tabs { BoundingBox, BrowserTab, css }
 import server/scenarios { TestClient }
 import ../../share/stages { Fact }
-import ../account { signed_in }
-import ../confirmations { confirm, fact_at, leaving }
+import ../account
+import ../confirmations
 import ../contacts { Profile }
 import ../customers
-import ../days { february }
-import ../deals { Details, seen_by }
+import ../deals { Details }
 import ../dossier
 import ../main { play }
 import ../people
-import ../playbook { stage_at }
-import ./budget { Budgeted, budget, set_up_two_lifetimes, signing_date }
+import ../playbook
+import ../helpers/accounts { signed_in }
+import ../helpers/calendar { february }
+import ../helpers/deal_calls { confirm, leaving, seen_by }
+import ../helpers/lifetimes { Budgeted, set_up_two_lifetimes }
+import ../helpers/playbook_calls { budget, fact_at, signing_date, stage_at }
 
 with scenarios, test_tabs
 

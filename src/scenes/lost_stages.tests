@@ -1,13 +1,14 @@
 // What a ladder says of the stages that a deal doesn't hold.
 import test_tabs { BrowserTab, css }
 import server/scenarios
-import ../confirmations { leaving }
-import ../days { february, march }
+import ../confirmations
 import ../dossier
 import ../main { play }
-import ./budget { Budgeted, confirm_on, set_up_two_lifetimes, signing_date, skip_to }
+import ../helpers/calendar { february, march, skip_to }
+import ../helpers/deal_calls { confirm_on, leaving }
+import ../helpers/lifetimes { Budgeted, set_up_two_lifetimes }
+import ../helpers/playbook_calls { all_facts, signing_date }
 import ./confirming { stage_shown }
-import ./northwind { all_facts }
 
 with scenarios, test_tabs
 

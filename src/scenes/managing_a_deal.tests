@@ -1,8 +1,8 @@
 import test_tabs { css }
 import server/scenarios { becomes_true }
 import ../main { play }
+import ../helpers/team { Team, set_up_team }
 import ./confirming { stage_shown }
-import ./team { Team, set_up_team }
 
 with scenarios, test_tabs
 

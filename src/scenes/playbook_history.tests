@@ -1,11 +1,12 @@
 import calls { Edit, Seen }
 import test_tabs { BrowserTab, css }
 import server/scenarios { TestClient, kill, start, wait }
-import ../confirmations { confirm, fact_at }
-import ../deals { seen_by }
+import ../deals
 import ../main { play }
-import ../playbook { stage_at }
-import ./northwind { Northwind, set_up_northwind }
+import ../playbook
+import ../helpers/deal_calls { confirm, seen_by }
+import ../helpers/northwind { Northwind, set_up_northwind }
+import ../helpers/playbook_calls { fact_at, stage_at }
 
 with scenarios, test_tabs
 

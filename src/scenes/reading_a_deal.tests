@@ -1,10 +1,10 @@
 import calls { Edit }
 import test_tabs { css }
 import server/scenarios
-import ../confirmations { fact_at }
 import ../main { play }
 import ../playbook
-import ./team { Team, set_up_team }
+import ../helpers/playbook_calls { fact_at }
+import ../helpers/team { Team, set_up_team }
 
 with scenarios, test_tabs
 

@@ -1,12 +1,12 @@
 import calls { Edit }
 import test_tabs { css }
 import server/scenarios { TestClient }
-import ../confirmations { confirm }
 import ../contacts { Profile }
 import ../dossier
 import ../main { play }
+import ../helpers/deal_calls { confirm }
+import ../helpers/northwind { Northwind, set_up_northwind }
 import ./confirming { stage_shown }
-import ./northwind { Northwind, set_up_northwind }
 
 with scenarios, test_tabs
 

@@ -3,22 +3,20 @@ import calls { Edit, Seen }
 import tasks
 import server/scenarios { TestClient, power_loss, start }
 import ../../share/stages { Fact }
-import ../account { joined, signed_in }
-import ../confirmations { confirm, fact_at, leaving, renewing }
-import ../contacts { add_contact }
-import ../days { february, march }
-import ../deals { seen_by }
-import ../dossier { Dossier }
+import ../confirmations
+import ../deals
 import ../main { play }
-import ../people { invited }
-import ../playbook { give_lifetime }
-import ./budget { Budgeted, budget, confirm_on, need, set_up_two_lifetimes, signing_date }
+import ../people
+import ../playbook
+import ../helpers/accounts { invited, joined, signed_in }
+import ../helpers/calendar { february, march }
+import ../helpers/deal_calls {
+  add_contact, confirm, confirm_on, dossier_of, leaving, renewing, seen_by,
+}
+import ../helpers/lifetimes { Budgeted, set_up_two_lifetimes }
+import ../helpers/playbook_calls { budget, fact_at, give_lifetime, need, signing_date }
 
 with scenarios
-
-pub fn dossier_of(client: TestClient, id: Str) -> Dossier {
-  client.send(Server.dossier.of_deal(id))
-}
 
 fn facts_at(client: TestClient, numbers: [Int]) -> List<Fact> {
   numbers.map(number => fact_at(client, number))

@@ -1,8 +1,8 @@
 import test_tabs { css }
 import server/scenarios
-import ../account { joined }
 import ../main { play }
-import ./team { set_up_team }
+import ../helpers/accounts { joined }
+import ../helpers/team { set_up_team }
 
 with scenarios, test_tabs
 

@@ -4,17 +4,18 @@ import tasks
 import test_tabs { css }
 import time
 import server/scenarios { TestClient, kill, power_loss, start, wait }
-import ../account { signed_in }
-import ../confirmations { fact_at, leaving }
-import ../days { april, february, march }
-import ../deals { seen_by, summary_of }
+import ../confirmations
+import ../deals
 import ../dossier
 import ../main { play }
-import ../playbook { give_lifetime, stage_at }
-import ./budget {
-  Budgeted, budget, confirm_on, first_choice, need, set_clock, set_up_budget, signing_date, skip_to,
+import ../playbook
+import ../helpers/accounts { signed_in }
+import ../helpers/calendar { april, february, march, set_clock, skip_to }
+import ../helpers/deal_calls { confirm_on, leaving, seen_by, summary_of }
+import ../helpers/lifetimes { Budgeted, set_up_budget }
+import ../helpers/playbook_calls {
+  all_facts, budget, fact_at, first_choice, give_lifetime, need, signing_date, stage_at,
 }
-import ./northwind { all_facts }
 
 with scenarios, test_tabs
 

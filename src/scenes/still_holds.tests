@@ -2,20 +2,22 @@
 import calls { Edit, Seen }
 import test_tabs { BrowserTab, css }
 import server/scenarios { TestClient, becomes_true, wait }
-import ../confirmations { confirm, fact_at, leaving }
-import ../days { february, march }
-import ../deals { seen_by }
+import ../confirmations
+import ../deals
 import ../main { play }
-import ../playbook { give_lifetime, stage_at }
-import ./budget { Budgeted, budget, confirm_on, need, set_up_two_lifetimes, signing_date, skip_to }
+import ../playbook
+import ../helpers/calendar { february, march, skip_to }
+import ../helpers/deal_calls { confirm, confirm_on, dossier_of, leaving, seen_by }
+import ../helpers/lifetimes { Budgeted, set_up_two_lifetimes }
+import ../helpers/playbook_calls {
+  budget, fact_at, give_lifetime, need, signer, signing_date, stage_at,
+}
 import ./confirming { stage_shown }
 import ./lost_stages { later_stages, to_expiry }
-import ./renewing { dossier_of }
 import ./warning { to_ask }
 
 with scenarios, test_tabs
 
-const signer = 3
 const budget_text = "A budget is set aside"
 const signer_text = "We know who signs"
 const date_text = "A signing date is set"

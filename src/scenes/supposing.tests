@@ -2,17 +2,15 @@
 import calls { Edit }
 import test_tabs { BrowserTab, css }
 import server/scenarios { becomes_true, wait }
-import ../account { joined }
-import ../confirmations { leaving }
-import ../contacts { Contact, add_contact }
-import ../days { february, march }
-import ../deals { Details, Outcome, seen_by }
+import ../contacts { Contact }
+import ../deals { Details, Outcome }
 import ../main { play }
-import ../playbook { give_lifetime, manager_with_playbook }
-import ./budget { Budgeted, budget, confirm_on, set_up_two_lifetimes, skip_to }
+import ../helpers/accounts { joined }
+import ../helpers/calendar { february, march, skip_to }
+import ../helpers/deal_calls { add_contact, confirm_on, dossier_of, leaving, seen_by }
+import ../helpers/lifetimes { Budgeted, set_up_two_lifetimes }
+import ../helpers/playbook_calls { all_facts, budget, give_lifetime, manager_with_playbook }
 import ./confirming { stage_shown }
-import ./northwind { all_facts }
-import ./renewing { dossier_of }
 
 with scenarios, test_tabs
 

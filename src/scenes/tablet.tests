@@ -1,13 +1,12 @@
 // Risk's tables on a tablet. test/risk_tables.py measures each word in them, at other widths too.
 import test_tabs { BrowserTab, css }
 import server/scenarios
-import ../account { joined }
-import ../confirmations { confirm }
-import ../contacts { add_contact }
 import ../deals
 import ../main { play }
-import ./budget { set_up_two_lifetimes }
-import ./northwind { all_facts }
+import ../helpers/accounts { joined }
+import ../helpers/deal_calls { add_contact, confirm }
+import ../helpers/lifetimes { set_up_two_lifetimes }
+import ../helpers/playbook_calls { all_facts }
 
 with scenarios, test_tabs
 

@@ -1,12 +1,12 @@
 import test_tabs { css }
 import server/scenarios { TestClient }
-import ../account { joined }
-import ../confirmations { leaving }
-import ../days { february, march }
-import ../deals { seen_by, summary_of }
+import ../deals
 import ../main { play }
-import ../playbook { give_lifetime }
-import ./budget { Budgeted, budget, confirm_on, first_choice, set_up_budget, signing_date, skip_to }
+import ../helpers/accounts { joined }
+import ../helpers/calendar { february, march, skip_to }
+import ../helpers/deal_calls { confirm_on, leaving, seen_by, summary_of }
+import ../helpers/lifetimes { Budgeted, set_up_budget }
+import ../helpers/playbook_calls { budget, first_choice, give_lifetime, signing_date }
 
 with scenarios, test_tabs
 

@@ -1,13 +1,15 @@
 import calls { Edit }
 import test_tabs { css }
 import server/scenarios
-import ../account { email_of, signed_in }
-import ../confirmations { confirm, leaving }
+import ../account
 import ../contacts { Profile }
-import ../deals { seen_by }
+import ../deals
 import ../main { play }
-import ../people { id_of }
-import ./northwind { Northwind, all_facts, set_up_northwind }
+import ../people
+import ../helpers/accounts { email_of, id_of, signed_in }
+import ../helpers/deal_calls { confirm, leaving, seen_by }
+import ../helpers/northwind { Northwind, set_up_northwind }
+import ../helpers/playbook_calls { all_facts }
 
 with scenarios, test_tabs
 

@@ -1,15 +1,15 @@
 import calls { Seen }
 import test_tabs
 import server/scenarios
-import ../account { signed_in }
-import ../confirmations { confirm, leaving }
 import ../contacts
-import ../deals { seen_by, summary_of }
+import ../deals
 import ../dossier
 import ../main { play }
-import ../people { id_of }
+import ../helpers/accounts { id_of, signed_in }
+import ../helpers/deal_calls { confirm, leaving, seen_by, summary_of }
+import ../helpers/northwind { Northwind, set_up_northwind }
+import ../helpers/playbook_calls { all_facts }
 import ./confirming { stage_shown }
-import ./northwind { Northwind, all_facts, set_up_northwind }
 
 with scenarios, test_tabs
 

@@ -4,16 +4,17 @@ import calls { Edit, Seen }
 import time
 import server/scenarios { TestClient, move_clock }
 import ../../share/stages { Lifetime }
-import ../confirmations { leaving, renewing }
-import ../contacts { Profile, add_contact }
+import ../confirmations
+import ../contacts { Profile }
 import ../customers
 import ../deals { Details }
 import ../dossier { Dossier }
 import ../main { play }
-import ../people { invited }
 import ../pipeline { Summary }
 import ../playbook
 import ../timeline
+import ../helpers/accounts { invited }
+import ../helpers/deal_calls { add_contact, leaving, renewing }
 import ./model {
   Days, DealStep, Model, Person, Pick, Shown, StageStep, Step, date_of, describe_forecast,
   describe_move, picked, ticked,

@@ -1,11 +1,11 @@
 // A small sales team for the scenes that use the page. Each deal's stage is worked out by hand in
 // the comment above it.
 import server/scenarios { TestClient }
-import ../account { joined }
-import ../confirmations { confirm, leaving }
-import ../contacts { Contact, add_contact }
-import ../deals { seen_by }
-import ../playbook { manager_with_playbook }
+import ../contacts { Contact }
+import ../deals
+import ./accounts { joined }
+import ./deal_calls { add_contact, confirm, leaving, seen_by }
+import ./playbook_calls { manager_with_playbook }
 
 // `fleet`, `portal` and `rollout` are deals' ids.
 pub data Team {

@@ -1,9 +1,10 @@
 // Two reps who share a customer, for the scenes in which one person affects another's deal.
 import server/scenarios { TestClient }
-import ../account { joined }
-import ../contacts { Contact, add_contact }
+import ../contacts { Contact }
 import ../deals
-import ../playbook { manager_with_playbook }
+import ./accounts { joined }
+import ./deal_calls { add_contact }
+import ./playbook_calls { manager_with_playbook }
 
 // Meg is the manager. Ann's deal is `fleet` and Bo's is `scanners`, and nothing is confirmed yet.
 pub data Northwind {
@@ -22,5 +23,3 @@ pub fn set_up_northwind() -> Northwind {
   dana = add_contact(ann, fleet, "Dana Okafor")
   Northwind { meg, ann, bo, fleet, scanners, dana }
 }
-
-pub const all_facts: List<Int> = [0, 1, 2, 3, 4, 5, 6, 7]
