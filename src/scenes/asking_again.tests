@@ -5,7 +5,7 @@ import ../helpers/calendar { february, march, skip_to }
 import ../helpers/deal_calls { confirm_on, leaving }
 import ../helpers/lifetimes { Budgeted, set_up_budget }
 import ../helpers/playbook_calls { budget }
-import ./confirming { stage_shown }
+import ../helpers/screens { stage_shown }
 
 with scenarios, test_tabs
 

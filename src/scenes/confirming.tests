@@ -1,4 +1,4 @@
-import test_tabs { BrowserTab, css }
+import test_tabs { css }
 import server/scenarios { becomes_true, wait }
 import ../confirmations
 import ../dossier
@@ -6,12 +6,9 @@ import ../main { play }
 import ../helpers/acme { Scene, set_scene }
 import ../helpers/deal_calls { confirm, leaving }
 import ../helpers/playbook_calls { give_lifetime }
+import ../helpers/screens { stage_shown }
 
 with scenarios, test_tabs
-
-pub fn stage_shown(tab: BrowserTab) -> Text {
-  tab.texts(css("[aria-current=step] strong")).join("")
-}
 
 test "a rep names a new contact as a fact's witness, and then withdraws that" {
   play(() => {

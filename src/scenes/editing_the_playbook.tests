@@ -7,8 +7,8 @@ import ../helpers/accounts { joined, signed_in }
 import ../helpers/acme { Scene, set_scene }
 import ../helpers/deal_calls { confirm }
 import ../helpers/playbook_calls { stage_at }
+import ../helpers/screens { entries_shown, stage_shown }
 import ../helpers/team { Team, set_up_team }
-import ./confirming { stage_shown }
 
 with scenarios, test_tabs
 
@@ -93,7 +93,7 @@ test "a manager sets and clears a lifetime, and everyone sees it" {
     office.type("Lifetime in days", "")
     office.click("Save")
     expect office.count(css(".lifetime")) == 0
-    expect office.texts(css(".timeline p"))[..2] == [
+    expect entries_shown(office)[..2] == [
       "Meg (meg@example.com) changed the lifetime of “A budget is set aside” from 30 days to none, in Funded",
       "Meg (meg@example.com) changed the lifetime of “A budget is set aside” from none to 30 days, in Funded",
     ]

@@ -7,7 +7,7 @@ import ../helpers/calendar { february, march, set_clock, skip_to }
 import ../helpers/deal_calls { confirm, confirm_on, leaving, seen_by, summary_of }
 import ../helpers/lifetimes { Budgeted, set_up_budget }
 import ../helpers/playbook_calls { all_facts, budget, fact_at, give_lifetime }
-import ./confirming { stage_shown }
+import ../helpers/screens { stage_shown }
 
 with scenarios, test_tabs
 

@@ -11,6 +11,7 @@ import ../helpers/calendar { march, skip_to }
 import ../helpers/deal_calls { seen_by }
 import ../helpers/lifetimes { Budgeted, set_up_two_lifetimes }
 import ../helpers/playbook_calls { stage_at }
+import ../helpers/screens { entries_shown }
 
 with scenarios, test_tabs
 
@@ -43,7 +44,7 @@ test "a handover's entry keeps a Hebrew name apart from a Hebrew address" {
     anonymous().send(Server.reset.set_password(code, "a-password"))
     rep = meg.send(Server.people.colleagues()).first_where(it => it.name == name) else never
     meg.send(Server.deals.hand_over(seen_by(meg, fleet), rep.id))
-    expect meg.open_tab("/deals/{fleet}").texts(css(".timeline p"))[0]
+    expect entries_shown(meg.open_tab("/deals/{fleet}"))[0]
       == "Meg (meg@example.com) handed the deal to {name}\u{200e} ({address})\u{200e}"
   })
 }

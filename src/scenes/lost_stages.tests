@@ -1,5 +1,5 @@
 // What a ladder says of the stages that a deal doesn't hold.
-import test_tabs { BrowserTab, css }
+import test_tabs { css }
 import server/scenarios
 import ../confirmations
 import ../dossier
@@ -8,15 +8,9 @@ import ../helpers/calendar { february, march, skip_to }
 import ../helpers/deal_calls { confirm_on, leaving }
 import ../helpers/lifetimes { Budgeted, set_up_two_lifetimes }
 import ../helpers/playbook_calls { all_facts, signing_date }
-import ./confirming { stage_shown }
+import ../helpers/screens { footings, not_reached, stage_shown, to_departure, to_expiry }
 
 with scenarios, test_tabs
-
-pub const to_expiry = "Lost to expiry"
-const to_departure = "Lost to a departure"
-
-// What the deal's screen says under Funded, Chosen and Committed.
-pub fn later_stages(tab: BrowserTab) -> List<Text> { tab.texts(css(".track small"))[1..] }
 
 test "a stage that's lost to expiry says so on every ladder, and in the key" {
   play(() => {
@@ -24,7 +18,7 @@ test "a stage that's lost to expiry says so on every ladder, and in the key" {
     skip_to(march(15))
     tab = ann.open_tab("/deals/{fleet}")
     expect stage_shown(tab) == "Qualified"
-    expect later_stages(tab) == [to_expiry, to_expiry, to_expiry]
+    expect footings(tab)[1..] == [to_expiry, to_expiry, to_expiry]
     expect tab.count(css(".track .expired")) == 3
 
     for screen in ["Pipeline", "Risk"] {
@@ -44,11 +38,11 @@ test "a departure wins where a stage is lost to both" {
     ann.send(leaving(fleet, eli))
     tab = ann.open_tab("/deals/{fleet}")
     expect stage_shown(tab) == "Qualified"
-    expect later_stages(tab) == [to_departure, to_departure, to_departure]
+    expect footings(tab)[1..] == [to_departure, to_departure, to_departure]
 
     skip_to(march(17))
     tab.reload()
-    expect later_stages(tab) == [to_departure, to_departure, to_expiry]
+    expect footings(tab)[1..] == [to_departure, to_departure, to_expiry]
   })
 }
 
@@ -60,13 +54,13 @@ test "supposing that someone left shows the ladder that their leaving then gives
     confirm_on(february(20), ann, fleet, eli, all_facts)
     skip_to(march(17))
     tab = ann.open_tab("/deals/{fleet}")
-    expect later_stages(tab)[2] == to_expiry
+    expect footings(tab)[3] == to_expiry
 
     // Only Eli gave a signing date, so without him no lifetime would make the deal Committed.
     tab.click("What if Eli left?")
-    expect later_stages(tab) == [to_departure, to_departure, "Not reached"]
+    expect footings(tab)[1..] == [to_departure, to_departure, not_reached]
     ann.send(leaving(fleet, eli))
     tab.reload()
-    expect later_stages(tab) == [to_departure, to_departure, "Not reached"]
+    expect footings(tab)[1..] == [to_departure, to_departure, not_reached]
   })
 }

@@ -1,8 +1,8 @@
 import test_tabs { css }
 import server/scenarios { becomes_true }
 import ../main { play }
+import ../helpers/screens { stage_shown }
 import ../helpers/team { Team, set_up_team }
-import ./confirming { stage_shown }
 
 with scenarios, test_tabs
 

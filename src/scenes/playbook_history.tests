@@ -1,5 +1,5 @@
 import calls { Edit, Seen }
-import test_tabs { BrowserTab, css }
+import test_tabs { css }
 import server/scenarios { TestClient, kill, start, wait }
 import ../deals
 import ../main { play }
@@ -7,10 +7,9 @@ import ../playbook
 import ../helpers/deal_calls { confirm, seen_by }
 import ../helpers/northwind { Northwind, set_up_northwind }
 import ../helpers/playbook_calls { fact_at, stage_at }
+import ../helpers/screens { entries_shown }
 
 with scenarios, test_tabs
-
-fn entries_shown(tab: BrowserTab) -> List<Text> { tab.texts(css(".timeline p")) }
 
 fn by_meg(actions: [Str]) -> List<Text> {
   actions.map(action => Text("Meg (meg@example.com) {action}"))

@@ -4,6 +4,9 @@ import server/scenarios
 import ../main { play }
 import ../playbook
 import ../helpers/playbook_calls { fact_at }
+import ../helpers/screens {
+  entries_shown, footings, not_reached, resting, stage_shown, to_departure,
+}
 import ../helpers/team { Team, set_up_team }
 
 with scenarios, test_tabs
@@ -13,9 +16,8 @@ test "a deal that has slipped shows which facts fell, who took them, and who it 
     Team { meg, portal, .. } = set_up_team()
     tab = meg.open_tab("/deals/{portal}")
     expect tab.is_visible("Halcyon Health · $85,000 · Ann's deal")
-    expect tab.texts(css("[aria-current=step] strong")) == ["Qualified"]
-    expect tab.texts(css(".track small"))
-      == ["Rests on the key contact", "Lost to a departure", "Lost to a departure", "Not reached"]
+    expect stage_shown(tab) == "Qualified"
+    expect footings(tab) == [resting, to_departure, to_departure, not_reached]
     expect tab.texts(css(".alert")) == [
       "Set back 2 stages. Had nobody left, this deal would be at Chosen.",
       "If Tom Becker left, it would fall 1 stage, to Unconfirmed.",
@@ -26,8 +28,7 @@ test "a deal that has slipped shows which facts fell, who took them, and who it 
     expect tab.count(css(".fallen .says", text: "Says Ruth Alvarez, Feb 10, 2027 Has left")) == 3
     expect tab.texts(css(".weight")) == ["Leaving would cost 1 stage", "Left on Feb 20, 2027"]
 
-    expect tab.texts(css(".timeline p"))[0]
-      == "Ann (ann@example.com) marked Ruth Alvarez as having left"
+    expect entries_shown(tab)[0] == "Ann (ann@example.com) marked Ruth Alvarez as having left"
     tab.click("Show all 9 entries")
     expect tab.texts(css(".timeline .danger")) == ["Chosen → Qualified"]
     expect tab.texts(css(".timeline .success")) == ["Qualified → Chosen", "Unconfirmed → Qualified"]
@@ -52,7 +53,7 @@ test "supposing that people leave shows the fall, and saves nothing" {
     )
     expect tab.count(css(".fallen")) == 14 and tab.count(css(".track .lost")) == 4
     tab.click("Back to today")
-    expect tab.texts(css("[aria-current=step] strong")) == ["Committed"]
+    expect stage_shown(tab) == "Committed"
   })
 }
 

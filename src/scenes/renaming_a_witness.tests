@@ -6,7 +6,7 @@ import ../dossier
 import ../main { play }
 import ../helpers/deal_calls { confirm }
 import ../helpers/northwind { Northwind, set_up_northwind }
-import ./confirming { stage_shown }
+import ../helpers/screens { stage_shown }
 
 with scenarios, test_tabs
 

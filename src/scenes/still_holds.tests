@@ -12,9 +12,7 @@ import ../helpers/lifetimes { Budgeted, set_up_two_lifetimes }
 import ../helpers/playbook_calls {
   budget, fact_at, give_lifetime, need, signer, signing_date, stage_at,
 }
-import ./confirming { stage_shown }
-import ./lost_stages { later_stages, to_expiry }
-import ./warning { to_ask }
+import ../helpers/screens { footings, stage_shown, to_ask, to_expiry }
 
 with scenarios, test_tabs
 
@@ -78,7 +76,7 @@ test "one entry gives the whole recovery, and its confirmations are withdrawn on
     skip_to(march(15))
     tab = ann.open_tab("/deals/{fleet}")
     expect stage_shown(tab) == "Qualified"
-    expect later_stages(tab) == [to_expiry, to_expiry, to_expiry]
+    expect footings(tab)[1..] == [to_expiry, to_expiry, to_expiry]
     tab.click("Still holds: Dana")
     tab.click("Record it")
     expect stage_shown(tab) == "Committed"
@@ -107,7 +105,7 @@ test "just the ticked facts are recorded" {
       == ["Dana, 2027-03-15, {budget_text}: ", "Dana, 2027-03-15, {signer_text}: "]
     expect new_entries(ann, fleet)[2..]
       == ["{danas_entry} “{budget_text}” and “{signer_text}”: Qualified → Chosen"]
-    expect later_stages(tab)[2] == to_expiry
+    expect footings(tab)[3] == to_expiry
   })
 }
 

@@ -10,15 +10,10 @@ import ../helpers/calendar { february, march, skip_to }
 import ../helpers/deal_calls { add_contact, confirm_on, dossier_of, leaving, seen_by }
 import ../helpers/lifetimes { Budgeted, set_up_two_lifetimes }
 import ../helpers/playbook_calls { all_facts, budget, give_lifetime, manager_with_playbook }
-import ./confirming { stage_shown }
+import ../helpers/screens { footings, reached, resting, stage_shown, to_departure }
 
 with scenarios, test_tabs
 
-const reached = "Reached"
-const resting = "Rests on the key contact"
-const lost = "Lost to a departure"
-
-fn footings(tab: BrowserTab) -> List<Text> { tab.texts(css(".track small")) }
 fn message(tab: BrowserTab) -> Text { tab.texts(css(".alert[role=status]")).join("") }
 
 test "without someone who has confirmed nothing, a deal still rests on its key contact" {
@@ -45,7 +40,7 @@ test "each supposed departure shows who the deal would then rest on" {
     expect message(tab).contains("stay at Committed. Its key contact would be Dana.")
 
     tab.click("What if Dana left?")
-    expect footings(tab) == [resting, resting, lost, lost]
+    expect footings(tab) == [resting, resting, to_departure, to_departure]
     expect message(tab).contains("fall to Funded. Its key contact would be Flo.")
 
     tab.click("Back to today")

@@ -7,11 +7,9 @@ import ../helpers/accounts { joined }
 import ../helpers/deal_calls { add_contact, confirm }
 import ../helpers/lifetimes { set_up_two_lifetimes }
 import ../helpers/playbook_calls { all_facts }
+import ../helpers/screens { ask_again_table, falls_table, risk_rows }
 
 with scenarios, test_tabs
-
-const to_ask = "table[aria-label='Ask again soon']"
-const falls = "table[aria-label='Falls']"
 
 // Meg's view of Ann's deal and two of Christopher's.
 fn open_risk() -> BrowserTab {
@@ -29,19 +27,15 @@ fn open_risk() -> BrowserTab {
   tab
 }
 
-fn rows(tab: BrowserTab, table: Str) -> List<Text> {
-  tab.texts(css("{table} td")).chunks(6).map(cells => cells.join(" | "))
-}
-
 test "on a tablet, Risk has each deal's move, with no stage's name split" {
   play(() => {
     tab = open_risk()
-    expect rows(tab, to_ask) == [
+    expect risk_rows(tab, ask_again_table) == [
       "Branch rollout Kestrel Bank | Christopher | $12,380,000 | Mar 7, 2027 | Committed → Chosen | Omar Haddad: A signing date is set",
       "Fleet tracking Northwind | Ann | $120,000 | Mar 7, 2027 | Committed → Chosen | Dana: A signing date is set",
       "Infrastructure modernization Halcyon Pharmaceuticals | Christopher | $85,000 | Mar 12, 2027 | Funded → Qualified | Ruth Alvarez: A budget is set aside",
     ]
-    expect rows(tab, falls) == [
+    expect risk_rows(tab, falls_table) == [
       "Branch rollout Kestrel Bank | $12,380,000 | Omar Haddad | 4 stages | Committed → Unconfirmed | ",
       "Fleet tracking Northwind | $120,000 | Dana | 4 stages | Committed → Unconfirmed | ",
       "Infrastructure modernization Halcyon Pharmaceuticals | $85,000 | Ruth Alvarez | 2 stages | Funded → Unconfirmed | ",
@@ -59,7 +53,7 @@ test "on a tablet, whom to ask and each whole ladder are in view, with no scroll
   play(() => {
     tab = open_risk()
     expect not tab.overflows_horizontally(css("html, .data-table, td"))
-    boxes = tab.bounding_boxes(css(".causes li, {falls} .rung"))
+    boxes = tab.bounding_boxes(css(".causes li, {falls_table} .rung"))
     expect boxes.size == 3 + 3 * 4
     expect boxes.all(box => box.width >= 20.0 and box.x + box.width <= 820.0)
   })
@@ -70,10 +64,11 @@ test "on a tablet, the falls can be sorted, and a deal opened from them" {
     tab = open_risk()
     tab.type(css("[aria-label='Falls'] select"), "Value, ascending")
     smallest = "Infrastructure modernization"
-    expect tab.texts(css("{falls} .row-link")) == [smallest, "Fleet tracking", "Branch rollout"]
+    expect tab.texts(css("{falls_table} .row-link"))
+      == [smallest, "Fleet tracking", "Branch rollout"]
     expect not tab.overflows_horizontally(css("html, .data-table"))
 
-    tab.click(css("{falls} .row-link", text: smallest))
+    tab.click(css("{falls_table} .row-link", text: smallest))
     expect tab.texts(css("h1")) == [smallest]
   })
 }

@@ -7,6 +7,7 @@ import ../helpers/calendar { february, march, skip_to }
 import ../helpers/deal_calls { confirm_on, leaving, seen_by, summary_of }
 import ../helpers/lifetimes { Budgeted, set_up_budget }
 import ../helpers/playbook_calls { budget, first_choice, give_lifetime, signing_date }
+import ../helpers/screens { to_ask }
 
 with scenarios, test_tabs
 
@@ -58,16 +59,6 @@ test "a closed deal has no day to slip" {
     ann.send(Server.deals.close(seen_by(ann, fleet), each(:won, :lost)))
     expect summary_of(ann, fleet).forecast is none
   })
-}
-
-// The rows of "Ask again soon", and then its total.
-pub fn to_ask(client: TestClient) -> List<Text> {
-  tab = client.open_tab("/risk")
-  rows = tab.texts(css(".ask-again-soon tbody td")).chunks(6).map(cells => cells.join(" | "))
-  total = tab.texts(css(".total b"))
-  expect rows.is_empty() == tab.has_text(css(".ask-again-soon"), "No deal will slip")
-  tab.close()
-  rows + total
 }
 
 test "the list is soonest first and then by value, and has just the deals that its reader may see" {

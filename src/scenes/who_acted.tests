@@ -10,6 +10,7 @@ import ../helpers/accounts { email_of, id_of, signed_in }
 import ../helpers/deal_calls { confirm, leaving, seen_by }
 import ../helpers/northwind { Northwind, set_up_northwind }
 import ../helpers/playbook_calls { all_facts }
+import ../helpers/screens { entries_shown }
 
 with scenarios, test_tabs
 
@@ -38,7 +39,7 @@ test "a handover's entry has the addresses of the manager and the new rep" {
     Northwind { meg, ann, bo, fleet, dana, .. } = set_up_northwind()
     confirm(ann, fleet, dana, all_facts)
     meg.send(Server.deals.hand_over(seen_by(meg, fleet), id_of(meg, "Bo")))
-    expect bo.open_tab("/deals/{fleet}").texts(css(".timeline p"))[0]
+    expect entries_shown(bo.open_tab("/deals/{fleet}"))[0]
       == "Meg (meg@example.com) handed the deal to Bo (bo@example.com)"
   })
 }

@@ -9,7 +9,7 @@ import ../helpers/accounts { id_of, signed_in }
 import ../helpers/deal_calls { confirm, leaving, seen_by, summary_of }
 import ../helpers/northwind { Northwind, set_up_northwind }
 import ../helpers/playbook_calls { all_facts }
-import ./confirming { stage_shown }
+import ../helpers/screens { stage_shown }
 
 with scenarios, test_tabs
 
