@@ -1,6 +1,6 @@
 import calls { Edit, Seen }
 import tasks
-import server/scenarios { TestClient }
+import server/scenarios
 import ./contacts { Profile }
 import ./customers
 import ./deals
@@ -10,18 +10,10 @@ import ./playbook
 import ./helpers/accounts { joined }
 import ./helpers/acme { Scene, set_scene }
 import ./helpers/deal_calls { confirm, confirming, leaving, seen_by }
+import ./helpers/histories { history_lines }
 import ./helpers/playbook_calls { fact_at, stage_at }
 
 with scenarios
-
-fn history_lines(client: TestClient, deal_id: Str) -> List<Text> {
-  client.send(Server.dossier.of_deal(deal_id)).history.map(entry => {
-    line: Text = "{entry.actor?.name else "Nobody"} {entry.action}"
-    move = entry.move else return line
-    direction = if move.is_slip { "down" } else { "up" }
-    "{line}: {direction} from {move.from} to {move.to}"
-  })
-}
 
 test "a rep can read who set their deal back, and why" {
   play(() => {

@@ -3,6 +3,7 @@ import server/scenarios { TestClient, anonymous }
 import ./main { play }
 import ./helpers/accounts { joined, signed_in }
 import ./helpers/acme { Scene, set_scene }
+import ./helpers/histories { playbook_lines }
 import ./helpers/playbook_calls { fact_at, give_lifetime, manager_with_playbook, stage_at }
 
 with scenarios
@@ -72,11 +73,6 @@ test "a stage can't pass for a closed deal, or for no stage" {
   })
 }
 
-fn history_lines(client: TestClient) -> List<Text> {
-  client.send(Server.playbook.changes())
-    .map(entry => Text("{entry.actor?.address else "Nobody"} {entry.action}"))
-}
-
 test "of two managers who make the same move at once, just one gets an entry" {
   play(() => {
     managers = [manager_with_playbook(), signed_in("admin")]
@@ -85,7 +81,7 @@ test "of two managers who make the same move at once, just one gets an entry" {
       expect tasks.map_index(2, i => managers[i].post_call(moving).status()) == [200, 200]
     })
 
-    lines = history_lines(managers[0])
+    lines = playbook_lines(managers[0])
     expect lines.size == 2 and lines[0].ends_with("moved the stage Qualified to the end")
   })
 }
@@ -98,10 +94,9 @@ test "a change and its entry are saved once, even if the server crashes or its d
     _ = simulate(() => same_sender.post_call(call))
     same_sender.send(call)
     expect stage_at(meg, 1).facts.size == 3
-    expect history_lines(meg) == [
-      "meg@example.com added “Finance agrees” to Funded",
-      "meg@example.com added the suggested stages",
-    ]
+    expect playbook_lines(meg)
+      == ["Meg added “Finance agrees” to Funded", "Meg added the suggested stages"]
+    expect meg.send(Server.playbook.changes()).all(it => it.actor?.address == "meg@example.com")
   })
 }
 
@@ -137,6 +132,6 @@ test "of two managers who set a lifetime at once, the second is told that it has
     winner = replies.find_where(reply => reply.status() == 200) else panic("both were refused")
     expect replies[1 - winner].contains("changed_elsewhere")
     expect fact_at(managers[0], 2).lifetime == lifetimes[winner]
-    expect history_lines(managers[0]).size == 2
+    expect playbook_lines(managers[0]).size == 2
   })
 }

@@ -12,6 +12,7 @@ import ../playbook
 import ../helpers/accounts { signed_in }
 import ../helpers/calendar { april, february, march, set_clock, skip_to }
 import ../helpers/deal_calls { confirm_on, leaving, seen_by, summary_of }
+import ../helpers/histories { news }
 import ../helpers/lifetimes { Budgeted, set_up_budget }
 import ../helpers/playbook_calls {
   all_facts, budget, fact_at, first_choice, give_lifetime, need, signing_date, stage_at,
@@ -19,20 +20,8 @@ import ../helpers/playbook_calls {
 
 with scenarios, test_tabs
 
-// The entries since the nine that the scene begins with, oldest first. A slip's has its exact time,
-// and anyone's has its day and their name.
-fn news(client: TestClient, deal_id: Str) -> List<Text> {
-  client.send(Server.dossier.of_deal(deal_id)).history.reversed()[9..].map(entry => {
-    move: Text = if entry.move is some(move) { "{move.from} → {move.to}" } else { "no move" }
-    match entry.actor {
-      some(actor) => Text("{time.date(entry.at)} {actor.name}: {move}")
-      none => Text("{entry.at} {entry.action}: {move}")
-    }
-  })
-}
-
-const budget_slip =
-  "2027-03-12T00:00:00.000Z Confirmation of “A budget is set aside” expired: Committed → Qualified"
+const budget_slip = "2027-03-12T00:00:00.000Z Confirmation of “A budget is set aside” expired: down from Committed to Qualified"
+const recovery = "2027-03-12 Ann recorded that Dana confirmed “A budget is set aside”: up from Qualified to Committed"
 
 fn slip_day(client: TestClient, deal_id: Str) -> time.Date? {
   summary_of(client, deal_id).forecast.map(slip => time.Date.from_day_number(slip.day))
@@ -65,7 +54,10 @@ test "withdrawing the word that put a slip off is the rep's move, and not time's
     newer = copy ann.send(Server.dossier.of_deal(fleet)).confirmations[8]
     ann.send(Server.confirmations.withdraw(fleet, newer.id))
     skip_to(march(21))
-    expect news(ann, fleet) == ["2027-03-01 Ann: no move", "2027-03-20 Ann: Committed → Qualified"]
+    expect news(ann, fleet) == [
+      "2027-03-01 Ann recorded that Dana confirmed “A budget is set aside”",
+      "2027-03-20 Ann withdrew Dana's confirmation of “A budget is set aside”: down from Committed to Qualified",
+    ]
   })
 }
 
@@ -76,7 +68,8 @@ test "an expiry that moves nothing gets no entry" {
     skip_to(march(12))
     ann.send(leaving(fleet, eli))
     skip_to(march(22))
-    expect news(ann, fleet)[8..] == ["2027-03-12 Ann: Committed → Qualified"]
+    expect news(ann, fleet)[8..]
+      == ["2027-03-12 Ann marked Eli as having left: down from Committed to Qualified"]
   })
 }
 
@@ -97,10 +90,10 @@ test "slips while the server was off get an entry each, before that of the next 
     confirm_on(april(1), later_ann, fleet, dana, [need])
 
     expected: List<Text> = [
-      "2027-03-07T00:00:00.000Z Confirmation of “A signing date is set” expired: Committed → Chosen",
-      "2027-03-12T00:00:00.000Z Confirmation of “A budget is set aside” and “We're their first choice” expired: Chosen → Qualified",
-      "2027-03-22T00:00:00.000Z Confirmation of “They agree that they have the need” expired: Qualified → Unconfirmed",
-      "2027-04-01 Ann: Unconfirmed → Qualified",
+      "2027-03-07T00:00:00.000Z Confirmation of “A signing date is set” expired: down from Committed to Chosen",
+      "2027-03-12T00:00:00.000Z Confirmation of “A budget is set aside” and “We're their first choice” expired: down from Chosen to Qualified",
+      "2027-03-22T00:00:00.000Z Confirmation of “They agree that they have the need” expired: down from Qualified to Unconfirmed",
+      "2027-04-01 Ann recorded that Dana confirmed “They agree that they have the need”: up from Unconfirmed to Qualified",
     ]
     expect news(later_ann, fleet) == expected
     start([])
@@ -126,8 +119,10 @@ test "a move that a new lifetime causes is the manager's" {
     expect slip_day(ann, fleet) is none
 
     skip_to(march(12))
-    expect news(ann, fleet)
-      == ["2027-03-01 Meg: Committed → Qualified", "2027-03-01 Meg: Qualified → Committed"]
+    expect news(ann, fleet) == [
+      "2027-03-01 Meg changed the lifetime of “A budget is set aside” from 30 days to 19 days: down from Committed to Qualified",
+      "2027-03-01 Meg changed the lifetime of “A budget is set aside” from 19 days to 20 days: up from Qualified to Committed",
+    ]
     expect meg.send(Server.playbook.changes()).size == entry_count + 4
   })
 }
@@ -147,10 +142,10 @@ test "a won deal stays won with no entry, and reopens where its confirmations th
     confirm_on(march(3), ann, fleet, eli, [budget])
     expect slip_day(ann, fleet) == april(2)
     expect news(ann, fleet) == [
-      "2027-03-01 Ann: no move",
-      "2027-04-01 Meg: no move",
-      "2027-04-01 Ann: no move",
-      "2027-04-01 Ann: Qualified → Committed",
+      "2027-03-01 Ann closed the deal as won, at Committed",
+      "2027-04-01 Meg reopened the deal",
+      "2027-04-01 Ann recorded that Eli confirmed “A budget is set aside”",
+      "2027-04-01 Ann recorded that Eli confirmed “A budget is set aside”: up from Qualified to Committed",
     ]
   })
 }
@@ -182,7 +177,10 @@ test "a slip is there once and in its place, even if the clock goes back and pas
     confirm_on(february(10), ann, fleet, eli, [need])
     skip_to(march(13))
     wait(1m)
-    expect news(ann, fleet) == [budget_slip, "2027-03-11 Ann: no move"]
+    expect news(ann, fleet) == [
+      budget_slip,
+      "2027-03-11 Ann recorded that Eli confirmed “They agree that they have the need”",
+    ]
   })
 }
 
@@ -199,8 +197,7 @@ test "a slip is there once when two people act at midnight" {
 
     lines = news(ann, fleet)
     expect lines[0] == budget_slip
-    expect lines[1..].sorted()
-      == ["2027-03-12 Ann: Qualified → Committed", "2027-03-12 Meg: no move"]
+    expect lines[1..].sorted() == [recovery, "2027-03-12 Meg marked Eli as having left"]
   })
 }
 
@@ -217,6 +214,6 @@ test "a slip is there once, even if the server crashes or its disk fails as it's
     same_sender.send(asking)
     power_loss()
     start([])
-    expect news(ann, fleet) == [budget_slip, "2027-03-12 Ann: Qualified → Committed"]
+    expect news(ann, fleet) == [budget_slip, recovery]
   })
 }

@@ -8,6 +8,7 @@ import ../main { play }
 import ../playbook
 import ../helpers/calendar { february, march, skip_to }
 import ../helpers/deal_calls { confirm, confirm_on, dossier_of, leaving, seen_by }
+import ../helpers/histories { news }
 import ../helpers/lifetimes { Budgeted, set_up_two_lifetimes }
 import ../helpers/playbook_calls {
   budget, fact_at, give_lifetime, need, signer, signing_date, stage_at,
@@ -36,15 +37,7 @@ fn new_words(client: TestClient, deal_id: Str) -> List<Text> {
   })
 }
 
-// The entries since the nine that it begins with, oldest first.
-fn new_entries(client: TestClient, deal_id: Str) -> List<Text> {
-  dossier_of(client, deal_id).history.reversed()[9..].map(entry => {
-    move: Text = if entry.move is some(move) { "{move.from} → {move.to}" } else { "no move" }
-    Text("{entry.actor?.name else "Time"}: {entry.action}: {move}")
-  })
-}
-
-const danas_entry = "Ann: recorded that Dana's word still holds on"
+const danas_entry = "Ann recorded that Dana's word still holds on"
 
 test "one call puts off a slip, with a confirmation for each fact that has a lifetime" {
   play(() => {
@@ -66,7 +59,7 @@ test "one call puts off a slip, with a confirmation for each fact that has a lif
       == ["Expires on Mar 31, 2027", "Expires on Mar 26, 2027"]
     expect stage_shown(tab) == "Committed" and tab.is_visible("Slips to Chosen on Mar 26, 2027")
     expect to_ask(ann).is_empty()
-    expect new_entries(ann, fleet) == ["{danas_entry} “{budget_text}” and “{date_text}”: no move"]
+    expect news(ann, fleet) == ["2027-03-01 {danas_entry} “{budget_text}” and “{date_text}”"]
   })
 }
 
@@ -80,10 +73,10 @@ test "one entry gives the whole recovery, and its confirmations are withdrawn on
     tab.click("Still holds: Dana")
     tab.click("Record it")
     expect stage_shown(tab) == "Committed"
-    expect new_entries(ann, fleet) == [
-      "Time: Confirmation of “{date_text}” expired: Committed → Chosen",
-      "Time: Confirmation of “{budget_text}” expired: Chosen → Qualified",
-      "{danas_entry} “{budget_text}” and “{date_text}”: Qualified → Committed",
+    expect news(ann, fleet) == [
+      "2027-03-07T00:00:00.000Z Confirmation of “{date_text}” expired: down from Committed to Chosen",
+      "2027-03-12T00:00:00.000Z Confirmation of “{budget_text}” expired: down from Chosen to Qualified",
+      "2027-03-15 {danas_entry} “{budget_text}” and “{date_text}”: up from Qualified to Committed",
     ]
 
     tab.click("Withdraw Dana: {date_text}")
@@ -103,8 +96,9 @@ test "just the ticked facts are recorded" {
     tab.click("Record it")
     expect new_words(ann, fleet)
       == ["Dana, 2027-03-15, {budget_text}: ", "Dana, 2027-03-15, {signer_text}: "]
-    expect new_entries(ann, fleet)[2..]
-      == ["{danas_entry} “{budget_text}” and “{signer_text}”: Qualified → Chosen"]
+    expect news(ann, fleet)[2..] == [
+      "2027-03-15 {danas_entry} “{budget_text}” and “{signer_text}”: up from Qualified to Chosen",
+    ]
     expect footings(tab)[3] == to_expiry
   })
 }
@@ -157,8 +151,8 @@ test "a contact's dialog has only their own facts on this deal, and changes no o
     tab.click("Record it")
     expect new_words(ann, fleet)
       == ["Eli, 2027-02-20, {budget_text}: ", "Eli, 2027-03-01, {budget_text}: "]
-    expect new_entries(ann, fleet)[1..]
-      == ["Ann: recorded that Eli's word still holds on “{budget_text}”: no move"]
+    expect news(ann, fleet)[1..]
+      == ["2027-03-01 Ann recorded that Eli's word still holds on “{budget_text}”"]
     expect dossier_of(ann, fleet).confirmations[..8] == danas and dossier_of(ann, vans) == other
   })
 }
