@@ -3,13 +3,12 @@ import tasks
 import server/scenarios { kill, start }
 import ./contacts { Profile }
 import ./deals
-import ./dossier
 import ./main { play }
 import ./helpers/accounts { joined, signed_in }
 import ./helpers/acme { Scene, set_scene }
 import ./helpers/calendar { march }
-import ./helpers/deal_calls { add_contact, confirm, confirming, leaving, summary_of }
-import ./helpers/playbook_calls { fact_at }
+import ./helpers/deal_calls { add_contact, confirm, confirming, dossier_of, leaving, summary_of }
+import ./helpers/playbook_calls { fact_at, reword_fact }
 
 with scenarios
 
@@ -58,7 +57,7 @@ test "a confirmation needs a current contact at this customer, a past day and to
     fact = fact_at(ann, 0)
     expect ann.send(Server.confirmations.add(anvils, Seen.of(fact), eli.id, march(3), "")) fails e
       and e.message == "That day hasn't come yet."
-    _ = meg.send(Server.playbook.reword_fact(fact.id, Edit.of(fact.text, "They've signed")))
+    reword_fact(meg, fact, "They've signed")
     expect ann.send(confirming(anvils, fact, eli)) fails e and e.message.contains("reworded")
     meg.send(Server.playbook.remove_fact(Seen.of(fact_at(meg, 0))))
     expect ann.send(confirming(anvils, fact, eli)) fails e and e.message.contains("no longer in")
@@ -105,7 +104,7 @@ test "a confirmation that races its witness's renaming holds the name that its e
       expect tasks.map_index(2, i => racing[i].send().status()) == [200, 200]
     })
 
-    saved = ann.send(Server.dossier.of_deal(anvils))
+    saved = dossier_of(ann, anvils)
     if saved.history[0].action.starts_with("recorded that Flo") {
       expect saved.confirmations[0].former_name is none
     } else {
@@ -125,6 +124,6 @@ test "of two tabs that record the same confirmation at once, just one is saved" 
       expect replies.count(reply => reply.contains("already confirmed")) == 1
     })
 
-    expect ann.send(Server.dossier.of_deal(anvils)).confirmations.size == 1
+    expect dossier_of(ann, anvils).confirmations.size == 1
   })
 }

@@ -4,12 +4,11 @@ import server/scenarios
 import ./contacts { Profile }
 import ./customers
 import ./deals
-import ./dossier
 import ./main { play }
 import ./playbook
 import ./helpers/accounts { joined }
 import ./helpers/acme { Scene, set_scene }
-import ./helpers/deal_calls { confirm, confirming, leaving, seen_by }
+import ./helpers/deal_calls { confirm, confirming, dossier_of, leaving, seen_by }
 import ./helpers/histories { history_lines }
 import ./helpers/playbook_calls { fact_at, stage_at }
 
@@ -62,7 +61,7 @@ test "a confirmation and its entry are saved once, even if the server crashes or
     same_sender = ann.with_header("idempotency-key", "first-try")
     _ = simulate(() => same_sender.post_call(call))
     same_sender.send(call)
-    saved = ann.send(Server.dossier.of_deal(anvils))
+    saved = dossier_of(ann, anvils)
     expect saved.confirmations.size == 1 and saved.history.size == 2
   })
 }
@@ -84,7 +83,7 @@ test "a deal has no moves while it's closed, and reopens at the stage that it ha
     ann.send(Server.deals.close(seen_by(ann, anvils), :lost))
     meg.send(leaving(anvils, dana))
     ann.send(Server.deals.reopen(seen_by(ann, anvils)))
-    departed = copy ann.send(Server.dossier.of_deal(anvils)).contacts[0]
+    departed = copy dossier_of(ann, anvils).contacts[0]
     ann.send(Server.contacts.mark_present(anvils, Seen.of(departed)))
     expect history_lines(ann, anvils)[..4] == [
       "Ann marked Dana as still there: up from Unconfirmed to Qualified",
@@ -100,7 +99,7 @@ test "a manager can't hide that they brought a witness back by closing the deal 
     Scene { meg, ann, anvils, dana, .. } = set_scene()
     confirm(ann, anvils, dana, [0, 1])
     ann.send(leaving(anvils, dana))
-    departed = copy meg.send(Server.dossier.of_deal(anvils)).contacts[0]
+    departed = copy dossier_of(meg, anvils).contacts[0]
     meg.send(Server.deals.close(seen_by(meg, anvils), :lost))
     meg.send(Server.contacts.mark_present(anvils, Seen.of(departed)))
     meg.send(Server.deals.reopen(seen_by(meg, anvils)))

@@ -5,12 +5,11 @@ import server/scenarios
 import ./contacts { Profile }
 import ./customers
 import ./deals
-import ./dossier
 import ./main { play }
 import ./playbook
 import ./helpers/acme { Scene, set_scene }
-import ./helpers/deal_calls { add_contact, confirm }
-import ./helpers/playbook_calls { stage_at }
+import ./helpers/deal_calls { add_contact, confirm, dossier_of }
+import ./helpers/playbook_calls { rename_stage, stage_at }
 
 with scenarios
 
@@ -75,15 +74,14 @@ test "a witness whose name is only disguised has no former name" (disguise: Disg
     confirm(ann, anvils, flo, [0])
     profile = Profile { name: disguise.apply("Flo Lee"), job: "" }
     _ = ann.send(Server.contacts.update(anvils, flo.id, Edit.of(flo.profile, profile)))
-    expect ann.send(Server.dossier.of_deal(anvils)).confirmations[0].former_name is none
+    expect dossier_of(ann, anvils).confirmations[0].former_name is none
   })
 }
 
 test "a stage can't take a disguised name" (disguise: Disguise) {
   play(() => {
     meg = set_scene().meg
-    (id, name) = (copy stage_at(meg, 0).id, disguise.apply("Funded"))
-    expect meg.send(Server.playbook.rename_stage(id, Edit.of("Qualified", name))) fails e
+    expect rename_stage(meg, stage_at(meg, 0), disguise.apply("Funded")) fails e
       and e.message == "Another stage has that name."
     expect meg.send(Server.playbook.add_stage(disguise.apply("Won"), "A fact")) fails e
       and e.message.contains("That name is kept")

@@ -3,10 +3,9 @@
 import calls { Seen }
 import server/scenarios
 import ./confirmations
-import ./dossier
 import ./main { play }
 import ./helpers/acme { Scene, set_scene }
-import ./helpers/deal_calls { add_contact, confirm, leaving, summary_of }
+import ./helpers/deal_calls { add_contact, confirm, dossier_of, leaving, summary_of }
 import ./helpers/playbook_calls { fact_at }
 
 type Buyer = Int where 0 <= it <= 2
@@ -31,7 +30,7 @@ fn toggle<T: Equal + Copy + Owned>(edit items: List<T>, item: T) {
 
 fn perform(scene: Scene, step: Step) {
   Scene { ann, anvils, .. } = scene
-  deal = ann.send(Server.dossier.of_deal(anvils))
+  deal = dossier_of(ann, anvils)
   match step {
     :confirms_or_retracts(buyer, number) => {
       (contact, fact) = (deal.contacts[buyer], fact_at(ann, number))

@@ -4,7 +4,9 @@ import ./main { play }
 import ./helpers/accounts { joined, signed_in }
 import ./helpers/acme { Scene, set_scene }
 import ./helpers/histories { playbook_lines }
-import ./helpers/playbook_calls { fact_at, give_lifetime, manager_with_playbook, stage_at }
+import ./helpers/playbook_calls {
+  fact_at, give_lifetime, manager_with_playbook, rename_stage, stage_at,
+}
 
 with scenarios
 
@@ -26,11 +28,12 @@ test "a manager adds, renames, moves and removes stages" {
   play(() => {
     meg = manager_with_playbook()
     meg.send(Server.playbook.add_stage("Legal", "Their lawyers are content"))
-    legal = stage_at(meg, 4).id
-    _ = meg.send(Server.playbook.rename_stage(legal, Edit.of("Legal", "Cleared")))
-    meg.send(Server.playbook.move_stage(legal, stage_at(meg, 1).id))
+    legal = stage_at(meg, 4)
+    expect legal.name == "Legal"
+    rename_stage(meg, legal, "Cleared")
+    meg.send(Server.playbook.move_stage(legal.id, stage_at(meg, 1).id))
     expect stage_names(meg) == "Qualified Cleared Funded Chosen Committed"
-    meg.send(Server.playbook.move_stage(legal, stage_at(meg, 4).id))
+    meg.send(Server.playbook.move_stage(legal.id, stage_at(meg, 4).id))
     meg.send(Server.playbook.remove_stage(Seen.of(stage_at(meg, 0))))
     expect stage_names(meg) == "Funded Chosen Cleared Committed"
   })
@@ -41,8 +44,8 @@ test "a stage's name is its own, and there are at most ten" {
     meg = manager_with_playbook()
     expect meg.send(Server.playbook.add_stage(" funded", "A fact")) fails e
       and e.message == "Another stage has that name."
-    renaming = Server.playbook.rename_stage(stage_at(meg, 0).id, Edit.of("Qualified", "Funded"))
-    expect meg.send(renaming) fails e and e.message == "Another stage has that name."
+    expect rename_stage(meg, stage_at(meg, 0), "Funded") fails e
+      and e.message == "Another stage has that name."
     expect meg.send(Server.playbook.use_suggested()) fails e and e.message.contains("already")
 
     for number in 5..=10 {

@@ -33,3 +33,12 @@ pub fn give_lifetime(manager: TestClient, number: Int, lifetime: Lifetime?) {
   fact = fact_at(manager, number)
   _ = manager.send(Server.playbook.set_lifetime(fact.id, Edit.of(fact.lifetime, lifetime)))
 }
+
+// The server refuses these two if the fact or the stage has changed since the test got it.
+pub fn reword_fact(manager: TestClient, fact: Fact, text: Str) {
+  _ = manager.send(Server.playbook.reword_fact(fact.id, Edit.of(fact.text, text)))
+}
+
+pub fn rename_stage(manager: TestClient, stage: Stage, name: Str) {
+  _ = manager.send(Server.playbook.rename_stage(stage.id, Edit.of(stage.name, name)))
+}

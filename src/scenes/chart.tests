@@ -4,12 +4,11 @@ import test_tabs { css }
 import server/scenarios
 import ../deals { Details, Dollars }
 import ../main { play }
-import ../playbook
 import ../helpers/accounts { joined }
 import ../helpers/calendar { february }
 import ../helpers/deal_calls { add_contact, confirm, confirm_on, seen_by }
 import ../helpers/lifetimes { Budgeted, set_up_two_lifetimes }
-import ../helpers/playbook_calls { all_facts, manager_with_playbook, stage_at }
+import ../helpers/playbook_calls { all_facts, manager_with_playbook, rename_stage, stage_at }
 
 with scenarios, test_tabs
 
@@ -55,8 +54,7 @@ test "the bars share one scale, and their figures are in view" (
   set_time_limit(2m)
   play(() => {
     (meg, ann) = (manager_with_playbook(), joined("Ann"))
-    (first, name) = (stage_at(meg, 0), "W".repeat(name_length))
-    _ = meg.send(Server.playbook.rename_stage(first.id, Edit.of(first.name, name)))
+    rename_stage(meg, stage_at(meg, 0), "W".repeat(name_length))
     for number, sale in sales {
       id = ann.send(Server.deals.open("Customer {number}", "A deal", sale.value))
       confirm(ann, id, add_contact(ann, id, "Dana"), all_facts[..2 * sale.reached])

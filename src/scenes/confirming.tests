@@ -1,10 +1,9 @@
 import test_tabs { css }
 import server/scenarios { becomes_true, wait }
 import ../confirmations
-import ../dossier
 import ../main { play }
 import ../helpers/acme { Scene, set_scene }
-import ../helpers/deal_calls { confirm, leaving }
+import ../helpers/deal_calls { confirm, dossier_of, leaving }
 import ../helpers/playbook_calls { give_lifetime }
 import ../helpers/screens { stage_shown }
 
@@ -80,7 +79,7 @@ test "a manager can correct a contact, but is offered no way to confirm or withd
     tab = meg.open_tab("/deals/{anvils}")
     expect tab.count(css(".fact button")) == 0
     expect tab.is_visible("Only Ann can add confirmations to this deal.")
-    id = copy meg.send(Server.dossier.of_deal(anvils)).confirmations[0].id
+    id = copy dossier_of(meg, anvils).confirmations[0].id
     expect meg.send(Server.confirmations.withdraw(anvils, id)) fails e and e.kind is :forbidden
 
     tab.click("More for Dana")

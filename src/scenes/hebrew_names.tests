@@ -1,16 +1,14 @@
 // test/typed_text.py checks where each letter is drawn, but only a scene can skip to a slip's day.
-import calls { Edit }
 import test_tabs { css }
 import server/scenarios { anonymous, becomes_true, checkpoint, last_as_reply }
 import ../deals
 import ../main { play }
 import ../people
-import ../playbook
 import ../reset
 import ../helpers/calendar { march, skip_to }
 import ../helpers/deal_calls { seen_by }
 import ../helpers/lifetimes { Budgeted, set_up_two_lifetimes }
-import ../helpers/playbook_calls { stage_at }
+import ../helpers/playbook_calls { rename_stage, stage_at }
 import ../helpers/screens { entries_shown }
 
 with scenarios, test_tabs
@@ -19,9 +17,8 @@ test "a slip between two stages with Hebrew names starts on the left, before and
   play(() => {
     Budgeted { meg, ann, fleet, .. } = set_up_two_lifetimes()
     (chosen, committed) = ("נבחר", "התחייבות סופית")
-    for (stage, name) in [(stage_at(meg, 2), chosen), (stage_at(meg, 3), committed)] {
-      _ = meg.send(Server.playbook.rename_stage(stage.id, Edit.of(stage.name, name)))
-    }
+    rename_stage(meg, stage_at(meg, 2), chosen)
+    rename_stage(meg, stage_at(meg, 3), committed)
 
     tab = ann.open_tab("/risk")
     for place in [".ask-again-soon", ".timeline .danger"] {

@@ -1,12 +1,11 @@
 import test_tabs { BrowserTab, css }
 import server/scenarios { TestClient, becomes_true, stored_rows }
 import ../deals
-import ../dossier
 import ../main { play }
 import ../playbook
 import ../helpers/accounts { joined }
 import ../helpers/calendar { march, skip_to }
-import ../helpers/deal_calls { add_contact, confirming, leaving }
+import ../helpers/deal_calls { add_contact, confirming, dossier_of, leaving }
 import ../helpers/playbook_calls { give_lifetime, manager_with_playbook, need, stage_at }
 
 with scenarios, test_tabs
@@ -48,7 +47,7 @@ test "a manager's pages have the right figures for 1,000 deals, and follow chang
 
     // That sets back deals 991 to 999, apart from 995.
     tab.click("Pipeline")
-    reps[1].send(leaving(last_id, meg.send(Server.dossier.of_deal(last_id)).contacts[0]))
+    reps[1].send(leaving(last_id, dossier_of(meg, last_id).contacts[0]))
     expect becomes_true(15s, () => tab.texts(css(".stats dd"))[6..] == ["$7,960,000", "8 deals"])
     expect cards_in_each_column(tab) == [208, 198, 198, 198, 198]
 

@@ -8,15 +8,15 @@ import ../confirmations
 import ../contacts { Profile }
 import ../customers
 import ../deals { Details }
-import ../dossier
 import ../main { play }
 import ../people
-import ../playbook
 import ../helpers/accounts { signed_in }
 import ../helpers/calendar { february }
-import ../helpers/deal_calls { confirm, leaving, seen_by }
+import ../helpers/deal_calls { confirm, dossier_of, leaving, seen_by }
 import ../helpers/lifetimes { Budgeted, set_up_two_lifetimes }
-import ../helpers/playbook_calls { budget, fact_at, signing_date, stage_at }
+import ../helpers/playbook_calls {
+  budget, fact_at, rename_stage, reword_fact, signing_date, stage_at,
+}
 
 with scenarios, test_tabs
 
@@ -83,16 +83,14 @@ fn set_up_words(percent: Int) -> Budgeted {
     for number in [budget, signing_date] {
       fact = fact_at(meg, number)
       text = word("{number + round}", 120, percent)
-      _ = meg.send(Server.playbook.reword_fact(fact.id, Edit.of(fact.text, text)))
+      reword_fact(meg, fact, text)
       (seen, note) = (Seen.of(Fact { ..fact, text }), word("N", 500, percent))
       ann.send(Server.confirmations.add(fleet, seen, dana.id, february(10 + round), note))
     }
   }
 
   for index in 0..4 {
-    stage = stage_at(meg, index)
-    name = word("{index}", 30, percent)
-    _ = meg.send(Server.playbook.rename_stage(stage.id, Edit.of(stage.name, name)))
+    rename_stage(meg, stage_at(meg, index), word("{index}", 30, percent))
   }
 
   details = Details { title: word("T", 100, percent), value: 1_000_000_000 }
@@ -146,7 +144,7 @@ fn open_at(client: TestClient, address: Str, width: Int) -> BrowserTab {
 
 fn look_everywhere(scene: Budgeted, width: Int) {
   Budgeted { meg, ann, fleet, .. } = scene
-  name = copy ann.send(Server.dossier.of_deal(fleet)).contacts[0].profile.name
+  name = copy dossier_of(ann, fleet).contacts[0].profile.name
   fact = copy fact_at(ann, budget).text
 
   desk = open_at(ann, "/deals/{fleet}", width)

@@ -2,10 +2,9 @@
 import test_tabs { css }
 import server/scenarios
 import ../confirmations
-import ../dossier
 import ../main { play }
 import ../helpers/calendar { february, march, skip_to }
-import ../helpers/deal_calls { confirm_on, leaving }
+import ../helpers/deal_calls { confirm_on, dossier_of, leaving }
 import ../helpers/lifetimes { Budgeted, set_up_two_lifetimes }
 import ../helpers/playbook_calls { all_facts, signing_date }
 import ../helpers/screens { footings, not_reached, stage_shown, to_departure, to_expiry }
@@ -49,7 +48,7 @@ test "a departure wins where a stage is lost to both" {
 test "supposing that someone left shows the ladder that their leaving then gives" {
   play(() => {
     Budgeted { ann, fleet, eli, .. } = set_up_two_lifetimes()
-    danas = ann.send(Server.dossier.of_deal(fleet)).confirmations
+    danas = dossier_of(ann, fleet).confirmations
     ann.send(Server.confirmations.withdraw(fleet, danas[signing_date].id))
     confirm_on(february(20), ann, fleet, eli, all_facts)
     skip_to(march(17))

@@ -1,12 +1,12 @@
-import calls { Edit, Seen }
+import calls { Seen }
 import test_tabs { css }
-import server/scenarios { TestClient, kill, start, wait }
+import server/scenarios { kill, start, wait }
 import ../deals
 import ../main { play }
 import ../playbook
 import ../helpers/deal_calls { confirm, seen_by }
 import ../helpers/northwind { Northwind, set_up_northwind }
-import ../helpers/playbook_calls { fact_at, stage_at }
+import ../helpers/playbook_calls { fact_at, rename_stage, reword_fact, stage_at }
 import ../helpers/screens { entries_shown }
 
 with scenarios, test_tabs
@@ -15,18 +15,12 @@ fn by_meg(actions: [Str]) -> List<Text> {
   actions.map(action => Text("Meg (meg@example.com) {action}"))
 }
 
-fn rename_stage(manager: TestClient, index: Size, name: Str) {
-  stage = stage_at(manager, index)
-  _ = manager.send(Server.playbook.rename_stage(stage.id, Edit.of(stage.name, name)))
-}
-
 test "a rep can read who renamed, reworded and moved what, and when, even after a restart" {
   play(() => {
     Northwind { meg, ann, .. } = set_up_northwind()
     wait(1h)
-    rename_stage(meg, 1, "Budgeted")
-    fact = fact_at(meg, 3)
-    _ = meg.send(Server.playbook.reword_fact(fact.id, Edit.of(fact.text, "The signer is named")))
+    rename_stage(meg, stage_at(meg, 1), "Budgeted")
+    reword_fact(meg, fact_at(meg, 3), "The signer is named")
     wait(1h)
     meg.send(Server.playbook.move_stage(stage_at(meg, 2).id, stage_at(meg, 1).id))
     if each(false, true) {
@@ -50,8 +44,8 @@ test "a request that's refused, or that changes nothing, gets no entry" {
   play(() => {
     Northwind { meg, ann, .. } = set_up_northwind()
     (funded, fact) = (stage_at(meg, 1), fact_at(meg, 0))
-    rename_stage(meg, 1, "Funded")
-    _ = meg.send(Server.playbook.reword_fact(fact.id, Edit.of(fact.text, fact.text)))
+    rename_stage(meg, stage_at(meg, 1), "Funded")
+    reword_fact(meg, fact, fact.text)
     meg.send(Server.playbook.move_stage(funded.id, stage_at(meg, 2).id))
     meg.send(Server.playbook.move_stage(stage_at(meg, 3).id, none))
     expect meg.send(Server.playbook.add_stage("Won", "A fact")) fails e and e.kind is :invalid
@@ -71,7 +65,7 @@ test "a win that rests on a shortened playbook names its stage, and the playbook
 
     meg.send(Server.deals.reopen(seen_by(meg, fleet)))
     ann.send(Server.deals.close(seen_by(ann, fleet), :won))
-    rename_stage(meg, 0, "Interested")
+    rename_stage(meg, stage_at(meg, 0), "Interested")
 
     expect entries_shown(ann.open_tab("/deals/{fleet}"))[..3] == [
       "Ann (ann@example.com) closed the deal as won, at Qualified",

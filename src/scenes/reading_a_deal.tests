@@ -1,9 +1,7 @@
-import calls { Edit }
 import test_tabs { css }
 import server/scenarios
 import ../main { play }
-import ../playbook
-import ../helpers/playbook_calls { fact_at }
+import ../helpers/playbook_calls { fact_at, reword_fact }
 import ../helpers/screens {
   entries_shown, footings, not_reached, resting, stage_shown, to_departure,
 }
@@ -60,8 +58,7 @@ test "supposing that people leave shows the fall, and saves nothing" {
 test "a confirmation keeps the words that the buyer confirmed" {
   play(() => {
     Team { meg, ann, fleet, .. } = set_up_team()
-    fact = fact_at(meg, 3)
-    _ = meg.send(Server.playbook.reword_fact(fact.id, Edit.of(fact.text, "We've met the signer")))
+    reword_fact(meg, fact_at(meg, 3), "We've met the signer")
     expect ann.open_tab("/deals/{fleet}").is_visible("Confirmed when it read “We know who signs”")
   })
 }

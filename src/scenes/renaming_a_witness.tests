@@ -2,16 +2,15 @@ import calls { Edit }
 import test_tabs { css }
 import server/scenarios { TestClient }
 import ../contacts { Profile }
-import ../dossier
 import ../main { play }
-import ../helpers/deal_calls { confirm }
+import ../helpers/deal_calls { confirm, dossier_of }
 import ../helpers/northwind { Northwind, set_up_northwind }
 import ../helpers/screens { stage_shown }
 
 with scenarios, test_tabs
 
 fn rename_the_contact(rep: TestClient, deal_id: Str, name: Str) {
-  contact = copy rep.send(Server.dossier.of_deal(deal_id)).contacts[0]
+  contact = copy dossier_of(rep, deal_id).contacts[0]
   renaming = Edit.of(contact.profile, Profile { ..contact.profile, name })
   _ = rep.send(Server.contacts.update(deal_id, contact.id, renaming))
 }

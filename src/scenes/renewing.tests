@@ -1,5 +1,5 @@
 // What the server does with "Still holds", whatever a page sends it.
-import calls { Edit, Seen }
+import calls { Seen }
 import tasks
 import server/scenarios { TestClient, power_loss, start }
 import ../../share/stages { Fact }
@@ -14,7 +14,7 @@ import ../helpers/deal_calls {
   add_contact, confirm, confirm_on, dossier_of, leaving, renewing, seen_by,
 }
 import ../helpers/lifetimes { Budgeted, set_up_two_lifetimes }
-import ../helpers/playbook_calls { budget, fact_at, give_lifetime, need, signing_date }
+import ../helpers/playbook_calls { budget, fact_at, give_lifetime, need, reword_fact, signing_date }
 
 with scenarios
 
@@ -85,7 +85,7 @@ test "a call is refused whole if its last fact can't be recorded" {
         "Dana has no confirmation of “A signing date is set” on this deal."
       }
       "reworded" => {
-        _ = meg.send(Server.playbook.reword_fact(last.id, Edit.of(last.text, "They've signed")))
+        reword_fact(meg, last, "They've signed")
         "A ticked fact has been reworded. Check that it's what they said."
       }
       else => {

@@ -1,21 +1,21 @@
 // What a deal's history says when time alone moves it.
-import calls { Edit }
+import calls
 import tasks
 import test_tabs { css }
 import time
 import server/scenarios { TestClient, kill, power_loss, start, wait }
 import ../confirmations
 import ../deals
-import ../dossier
 import ../main { play }
 import ../playbook
 import ../helpers/accounts { signed_in }
 import ../helpers/calendar { april, february, march, set_clock, skip_to }
-import ../helpers/deal_calls { confirm_on, leaving, seen_by, summary_of }
+import ../helpers/deal_calls { confirm_on, dossier_of, leaving, seen_by, summary_of }
 import ../helpers/histories { news }
 import ../helpers/lifetimes { Budgeted, set_up_budget }
 import ../helpers/playbook_calls {
-  all_facts, budget, fact_at, first_choice, give_lifetime, need, signing_date, stage_at,
+  all_facts, budget, fact_at, first_choice, give_lifetime, need, rename_stage, reword_fact,
+  signing_date, stage_at,
 }
 
 with scenarios, test_tabs
@@ -51,7 +51,7 @@ test "withdrawing the word that put a slip off is the rep's move, and not time's
     Budgeted { ann, fleet, dana, .. } = set_up_budget()
     confirm_on(march(1), ann, fleet, dana, [budget])
     skip_to(march(20))
-    newer = copy ann.send(Server.dossier.of_deal(fleet)).confirmations[8]
+    newer = copy dossier_of(ann, fleet).confirmations[8]
     ann.send(Server.confirmations.withdraw(fleet, newer.id))
     skip_to(march(21))
     expect news(ann, fleet) == [
@@ -112,8 +112,7 @@ test "a move that a new lifetime causes is the manager's" {
     expect summary_of(ann, fleet).level == 4 and slip_day(ann, fleet) == march(2)
 
     give_lifetime(meg, budget, 20)
-    fact = fact_at(meg, budget)
-    _ = meg.send(Server.playbook.reword_fact(fact.id, Edit.of(fact.text, "There's money for it")))
+    reword_fact(meg, fact_at(meg, budget), "There's money for it")
     expect fact_at(ann, budget).lifetime == 20
     give_lifetime(meg, budget, none)
     expect slip_day(ann, fleet) is none
@@ -156,9 +155,8 @@ test "a slip's entry is as things were, whatever the first change after it does"
     (fact, stage) = (fact_at(meg, budget), stage_at(meg, 3))
     skip_to(march(13))
     match each("rename", "reword", "clear", "close") {
-      "rename" =>
-        _ = meg.send(Server.playbook.rename_stage(stage.id, Edit.of(stage.name, "Signed")))
-      "reword" => _ = meg.send(Server.playbook.reword_fact(fact.id, Edit.of(fact.text, "Money")))
+      "rename" => rename_stage(meg, stage, "Signed")
+      "reword" => reword_fact(meg, fact, "Money")
       "clear" => give_lifetime(meg, budget, none)
       else => meg.send(Server.deals.close(seen_by(meg, fleet), :lost))
     }

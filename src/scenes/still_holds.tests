@@ -1,5 +1,5 @@
 // The "Still holds" dialog.
-import calls { Edit, Seen }
+import calls { Seen }
 import test_tabs { BrowserTab, css }
 import server/scenarios { TestClient, becomes_true, wait }
 import ../confirmations
@@ -11,7 +11,7 @@ import ../helpers/deal_calls { confirm, confirm_on, dossier_of, leaving, seen_by
 import ../helpers/histories { news }
 import ../helpers/lifetimes { Budgeted, set_up_two_lifetimes }
 import ../helpers/playbook_calls {
-  budget, fact_at, give_lifetime, need, signer, signing_date, stage_at,
+  budget, fact_at, give_lifetime, need, reword_fact, signer, signing_date, stage_at,
 }
 import ../helpers/screens { footings, stage_shown, to_ask, to_expiry }
 
@@ -162,8 +162,7 @@ test "each fact is listed once, in the playbook's order and in today's words" {
     Budgeted { meg, ann, fleet, eli, .. } = set_up_two_lifetimes()
     confirm(ann, fleet, eli, [budget, need, signing_date])
     confirm_on(february(20), ann, fleet, eli, [budget])
-    fact = fact_at(meg, budget)
-    _ = meg.send(Server.playbook.reword_fact(fact.id, Edit.of(fact.text, "There's money")))
+    reword_fact(meg, fact_at(meg, budget), "There's money")
     meg.send(Server.playbook.remove_fact(Seen.of(fact_at(meg, need))))
     meg.send(Server.playbook.move_stage(stage_at(meg, 1).id, none))
 
@@ -194,8 +193,7 @@ test "a new lifetime, or new words for an unticked fact, neither stops a call no
     tab = open_dialog(ann, fleet, "Dana")
     give_lifetime(meg, budget, none)
     give_lifetime(meg, signer, 90)
-    fact = fact_at(meg, need)
-    _ = meg.send(Server.playbook.reword_fact(fact.id, Edit.of(fact.text, "They need it")))
+    reword_fact(meg, fact_at(meg, need), "They need it")
     expect becomes_true(5s, () => listed(tab)[0] == "They need it")
     tab.click("Record it")
     expect new_words(ann, fleet)
@@ -209,8 +207,7 @@ test "a rep is stopped once if a ticked fact is reworded or withdrawn while the 
     tab = open_dialog(ann, fleet, "Dana")
     tab.type("Note", "A call")
     if each(true, false) {
-      fact = fact_at(meg, budget)
-      _ = meg.send(Server.playbook.reword_fact(fact.id, Edit.of(fact.text, "They've paid")))
+      reword_fact(meg, fact_at(meg, budget), "They've paid")
     } else {
       hers = dossier_of(ann, fleet).confirmations[budget].id
       ann.send(Server.confirmations.withdraw(fleet, hers))

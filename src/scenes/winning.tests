@@ -3,10 +3,9 @@ import test_tabs
 import server/scenarios
 import ../contacts
 import ../deals
-import ../dossier
 import ../main { play }
 import ../helpers/accounts { id_of, signed_in }
-import ../helpers/deal_calls { confirm, leaving, seen_by, summary_of }
+import ../helpers/deal_calls { confirm, dossier_of, leaving, seen_by, summary_of }
 import ../helpers/northwind { Northwind, set_up_northwind }
 import ../helpers/playbook_calls { all_facts }
 import ../helpers/screens { stage_shown }
@@ -18,10 +17,10 @@ test "a manager who brings a buyer back can't win the deal, but its rep can" {
     Northwind { meg, ann, fleet, dana, .. } = set_up_northwind()
     confirm(ann, fleet, dana, all_facts)
     ann.send(leaving(fleet, dana))
-    departed = copy meg.send(Server.dossier.of_deal(fleet)).contacts[0]
+    departed = copy dossier_of(meg, fleet).contacts[0]
     meg.send(Server.contacts.mark_present(fleet, Seen.of(departed)))
 
-    before = ann.send(Server.dossier.of_deal(fleet))
+    before = dossier_of(ann, fleet)
     for boss in [copy meg, signed_in("admin")] {
       expect boss.send(Server.deals.close(seen_by(boss, fleet), :won)) fails e
         and e.message == "Only the deal's rep can close it as won."
@@ -29,7 +28,7 @@ test "a manager who brings a buyer back can't win the deal, but its rep can" {
       expect stage_shown(office) == "Committed" and not office.is_visible("Close as won")
     }
 
-    expect ann.send(Server.dossier.of_deal(fleet)) == before
+    expect dossier_of(ann, fleet) == before
 
     desk = ann.open_tab("/deals/{fleet}")
     desk.click("Close as won")

@@ -15,6 +15,7 @@ import ../playbook
 import ../timeline
 import ../helpers/accounts { invited }
 import ../helpers/deal_calls { add_contact, leaving, renewing }
+import ../helpers/playbook_calls { rename_stage, reword_fact }
 import ./model {
   Days, DealStep, Model, Person, Pick, Shown, StageStep, Step, date_of, describe_forecast,
   describe_move, picked, ticked,
@@ -141,13 +142,13 @@ fn change_stage(client: TestClient, pick: Pick, change: StageStep, name: Str) {
   fact = stage.facts[0]
   match change {
     :add_fact => client.send(Server.playbook.add_fact(stage.id, name))
-    :reword_fact => _ = client.send(Server.playbook.reword_fact(fact.id, Edit.of(fact.text, name)))
+    :reword_fact => reword_fact(client, fact, name)
     :set_lifetime(days) => {
       lifetime = Edit.of(fact.lifetime, days.map(it => Lifetime(it)))
       _ = client.send(Server.playbook.set_lifetime(fact.id, lifetime))
     }
     :remove_fact => client.send(Server.playbook.remove_fact(Seen.of(fact)))
-    :rename => _ = client.send(Server.playbook.rename_stage(stage.id, Edit.of(stage.name, name)))
+    :rename => rename_stage(client, stage, name)
     :move_before(next) =>
       client.send(Server.playbook.move_stage(stage.id, stages[picked(stages, next)].id))
     :move_last => client.send(Server.playbook.move_stage(stage.id, none))
