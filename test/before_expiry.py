@@ -11,6 +11,7 @@ import pathlib
 import tarfile
 
 from built_server import ADMIN, call, server
+from helpers import facts, set_lifetime
 
 with tarfile.open(pathlib.Path(__file__).with_suffix(".tar.gz")) as saved:
     saved.extractall("earlier")
@@ -25,12 +26,12 @@ with server():
     assert (deal["level"], deal["heading"]["status"], deal.get("forecast")) == (4, "open", None), deal
     assert call("dossier/of_deal", id=deal_id)["history"] == histories["deal"]
     assert call("playbook/changes") == histories["playbook"]
-    facts = [fact for stage in call("playbook/list") for fact in stage["facts"]]
-    assert [fact.get("lifetime") for fact in facts] == [None] * 8
+    assert [fact.get("lifetime") for fact in facts()] == [None] * 8
+    budget = facts()[2]
 
     call("account/sign_in", email="meg@example.com", password=ADMIN["password"])
     began = datetime.datetime.now(datetime.timezone.utc) - datetime.timedelta(milliseconds=1)
-    call("playbook/set_lifetime", id=facts[2]["id"], lifetime={"was": None, "now": 730})
+    set_lifetime(budget, 730)
     ended = datetime.datetime.now(datetime.timezone.utc)
 
 with server():

@@ -1,12 +1,11 @@
 #!/usr/bin/env python3
 """Has one buyer's word still hold on a very long playbook, with the longest facts and note."""
-import datetime
 import time
 
 from built_server import call, server
+from helpers import add_witness, days_ago, facts
 
 STAGES, FACTS_EACH, CALLS = 10, 20, 12
-TODAY = datetime.date.today()
 NOTE = "é" * 500
 
 
@@ -21,21 +20,18 @@ with server():
         for fact in range(1, FACTS_EACH):
             call("playbook/add_fact", stage_id=stage["id"], text=wording(number, fact))
 
-    facts = [fact for stage in call("playbook/list") for fact in stage["facts"]]
+    all_facts = facts()
     deal = call("deals/open", customer="Northwind", title="A deal", value=1)
-    dana = call("contacts/add", deal_id=deal, profile={"name": "Dana", "job": ""})
-    for fact in facts:
-        call("confirmations/add", deal_id=deal, seen=fact, contact_id=dana, day="2020-01-01", note="")
+    dana = add_witness(deal, "Dana", all_facts, "2020-01-01")
 
-    for days_ago in reversed(range(CALLS)):
+    for age in reversed(range(CALLS)):
         began = time.monotonic()
-        day = TODAY - datetime.timedelta(days=days_ago)
-        call("confirmations/renew", deal_id=deal, contact_id=dana, ticked=facts, day=str(day), note=NOTE)
-        print(f"recorded {len(facts)} facts in {time.monotonic() - began:.2f} s")
+        call("confirmations/renew", deal_id=deal, contact_id=dana, ticked=all_facts, day=days_ago(age), note=NOTE)
+        print(f"recorded {len(all_facts)} facts in {time.monotonic() - began:.2f} s")
 
 with server():
     dossier = call("dossier/of_deal", id=deal)
-    assert [it["wording"] for it in dossier["confirmations"]] == [it["text"] for it in facts] * (CALLS + 1)
-    assert all(it["note"] == NOTE for it in dossier["confirmations"][len(facts) :])
-    assert len(dossier["history"]) == 1 + len(facts) + CALLS
-    assert all(fact["text"] in dossier["history"][0]["action"] for fact in facts)
+    assert [it["wording"] for it in dossier["confirmations"]] == [it["text"] for it in all_facts] * (CALLS + 1)
+    assert all(it["note"] == NOTE for it in dossier["confirmations"][len(all_facts) :])
+    assert len(dossier["history"]) == 1 + len(all_facts) + CALLS
+    assert all(fact["text"] in dossier["history"][0]["action"] for fact in all_facts)

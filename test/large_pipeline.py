@@ -1,21 +1,18 @@
 #!/usr/bin/env python3
 """Fills the built server with a large team's deals, and checks the pipeline before and after a restart."""
 import collections
-import datetime
 import time
 
 from built_server import call, server
+from helpers import add_witness, days_ago, facts, set_lifetime
 
 DEALS = 1000
-CONFIRMED_ON = datetime.date.today() - datetime.timedelta(days=10)
 
 
-def add_deal(number, facts):
+def add_deal(number, confirmed):
     """Adds a deal with its own contact, at a customer that has ten such deals."""
     deal = call("deals/open", customer=f"Customer {number // 10}", title="A deal", value=1_000_000_000)
-    contact = call("contacts/add", deal_id=deal, profile={"name": f"Buyer {number}", "job": ""})
-    for fact in facts:
-        call("confirmations/add", deal_id=deal, seen=fact, contact_id=contact, day=str(CONFIRMED_ON), note="")
+    add_witness(deal, f"Buyer {number}", confirmed, days_ago(10))
 
 
 def deals_at_each_level():
@@ -32,8 +29,8 @@ with server():
         add_deal(number, [fact for stage in stages[: number % 5] for fact in stage["facts"]])
     assert deals_at_each_level() == {level: DEALS // 5 for level in range(5)}
 
-    for fact in (fact for stage in stages for fact in stage["facts"]):
-        call("playbook/set_lifetime", id=fact["id"], lifetime={"was": None, "now": 20})
+    for fact in facts():
+        set_lifetime(fact, 20)
     assert deals_at_each_level() == {level: DEALS // 5 for level in range(5)}
     for deal in call("pipeline/list")["deals"]:
         assert len(deal.get("forecast", {"causes": []})["causes"]) == 2 * deal["level"], deal

@@ -2,7 +2,6 @@
 """Checks in Chromium that Risk's tables can be read at any width, whatever is in them."""
 import bisect
 import contextlib
-import datetime
 import os
 import pathlib
 import random
@@ -10,32 +9,17 @@ import tempfile
 
 from built_server import URL, call, cookies, server
 from chromium import open_tab
+from helpers import add_witness, days_ago, facts, rename_me, rename_stage, set_lifetime
 
 TABLES = pathlib.Path(__file__).with_name("tables.js").read_text()
-CONFIRMED_ON = datetime.datetime.now(datetime.timezone.utc).date() - datetime.timedelta(days=19)
 WIDTHS = [*range(360, 1301, 10), 768, 834, 1024, 1920]
-
-
-def facts():
-    return [fact for stage in call("playbook/list") for fact in stage["facts"]]
-
-
-def set_lifetime(fact, days):
-    call("playbook/set_lifetime", id=fact["id"], lifetime={"was": None, "now": days})
-
-
-def rename_stage(index, name):
-    stage = call("playbook/list")[index]
-    call("playbook/rename_stage", id=stage["id"], name={"was": stage["name"], "now": name})
 
 
 def add_deal(title, customer, value, witnesses):
     """`witnesses` has the facts that each contact confirms."""
     deal = call("deals/open", customer=customer, title=title, value=value)
     for name, confirmed in witnesses.items():
-        contact = call("contacts/add", deal_id=deal, profile={"name": name, "job": ""})
-        for fact in confirmed:
-            call("confirmations/add", deal_id=deal, seen=fact, contact_id=contact, day=str(CONFIRMED_ON), note="")
+        add_witness(deal, name, confirmed, days_ago(19))
 
 
 def look_at(width):
@@ -65,7 +49,7 @@ def fresh_server(rep):
     os.environ["DATA"] = os.path.join(tempfile.mkdtemp(dir="."), "data")
     with server():
         tab.set_cookies(URL, cookies)
-        call("account/rename", name={"was": "Admin", "now": rep})
+        rename_me(rep)
         yield
         tab.send("Page.navigate", url="about:blank")
 

@@ -1,6 +1,5 @@
 #!/usr/bin/env python3
 """Checks in Chromium that what people type doesn't turn other words around or cover them."""
-import datetime
 import itertools
 import json
 import os
@@ -8,33 +7,13 @@ import pathlib
 
 from built_server import URL, call, cookies, server
 from chromium import open_tab
+from helpers import add_witness, days_ago, facts, rename_me, rename_stage, set_lifetime
 
 LETTERS = pathlib.Path(__file__).with_name("letters.js").read_text()
-TODAY = datetime.datetime.now(datetime.timezone.utc).date()
-
-
-def days_ago(count):
-    return str(TODAY - datetime.timedelta(days=count))
-
-
-def facts():
-    return [fact for stage in call("playbook/list") for fact in stage["facts"]]
-
-
-def set_lifetime(fact, days):
-    call("playbook/set_lifetime", id=fact["id"], lifetime={"was": fact.get("lifetime"), "now": days})
-
-
-def rename_stage(stage, name):
-    call("playbook/rename_stage", id=stage["id"], name={"was": stage["name"], "now": name})
 
 
 def rename_contact(contact, name, job=""):
     call("contacts/update", deal_id=deal, id=contact["id"], change={"was": contact["profile"], "now": {"name": name, "job": job}})
-
-
-def rename_me(name):
-    call("account/rename", name={"was": call("account/my_name"), "now": name})
 
 
 def dana():
@@ -54,8 +33,8 @@ def expect_nothing_too_tall():
 
 def a_slip_between_hebrew_names_points_at_where_it_ends():
     chosen, committed = "נבחר", "התחייבות סופית"
-    for stage, name in zip(call("playbook/list")[2:], [chosen, committed]):
-        rename_stage(stage, name)
+    rename_stage(2, chosen)
+    rename_stage(3, committed)
     slip = f"{committed[::-1]} → {chosen[::-1]}"
     tab.visit(f"{URL}/risk")
     expect_drawn(".ask-again-soon td:nth-child(5)", slip)
@@ -96,8 +75,8 @@ STYLES = [
 
 def type_everything(texts, day):
     """Gives each thing that can be typed a new text, and makes every kind of entry that quotes one."""
-    for stage in call("playbook/list"):
-        rename_stage(stage, next(texts))
+    for index in range(4):
+        rename_stage(index, next(texts))
     for fact in facts()[2], facts()[3], facts()[7]:
         call("playbook/reword_fact", id=fact["id"], text={"was": fact["text"], "now": next(texts)})
     heading = call("dossier/of_deal", id=deal)["summary"]["heading"]
@@ -183,9 +162,7 @@ def look_at_someone_elses_edit(texts):
 
 
 def nothing_typed_disturbs_other_words():
-    eli = call("contacts/add", deal_id=deal, profile={"name": "Eli", "job": ""})
-    for fact in facts()[:2]:
-        call("confirmations/add", deal_id=deal, seen=fact, contact_id=eli, day=days_ago(19), note="")
+    add_witness(deal, "Eli", facts()[:2], days_ago(19))
     letters = {alphabet: itertools.cycle(alphabet) for alphabet, _ in STYLES}
     for number, (alphabet, pattern) in enumerate(STYLES):
         day = days_ago(17 - number)
@@ -209,7 +186,5 @@ for check in (
         set_lifetime(facts()[2], 30)
         set_lifetime(facts()[7], 25)
         deal = call("deals/open", customer="Northwind", title="Fleet tracking", value=120_000)
-        dana_id = call("contacts/add", deal_id=deal, profile={"name": "Dana", "job": ""})
-        for fact in facts():
-            call("confirmations/add", deal_id=deal, seen=fact, contact_id=dana_id, day=days_ago(19), note="")
+        add_witness(deal, "Dana", facts(), days_ago(19))
         check()
