@@ -1,6 +1,6 @@
 // Reads and changes a deal, its contacts and its confirmations, as the page would. A name that ends
 // in "ing" returns a call, for the test to send when it likes.
-import calls { ExportCall, Seen }
+import calls { Edit, ExportCall, Seen }
 import time
 import server/scenarios { TestClient }
 import ../../share/stages { Fact }
@@ -28,6 +28,11 @@ pub fn seen_by(client: TestClient, id: Str) -> Seen<Heading> {
 pub fn add_contact(rep: TestClient, deal_id: Str, name: Str, job: Str = "Buyer") -> Contact {
   profile = Profile { name, job }
   Contact { id: rep.send(Server.contacts.add(deal_id, profile)), profile, left_on: none }
+}
+
+pub fn rename_contact(rep: TestClient, deal_id: Str, contact: Contact, name: Str) -> Contact {
+  renaming = Edit.of(contact.profile, Profile { ..contact.profile, name })
+  Contact { ..contact, profile: rep.send(Server.contacts.update(deal_id, contact.id, renaming)) }
 }
 
 pub fn leaving(deal_id: Str, contact: Contact) -> ExportCall<()> {

@@ -17,6 +17,9 @@ pub const to_departure = "Lost to a departure"
 pub const to_expiry = "Lost to expiry"
 pub const not_reached = "Not reached"
 
+// What each stage's card says of it, such as "Waiting on Funded".
+pub fn stage_cards(tab: BrowserTab) -> List<Text> { tab.texts(css(".stage > .row .badge")) }
+
 // The history there or on Playbook, newest first.
 pub fn entries_shown(tab: BrowserTab) -> List<Text> { tab.texts(css(".timeline p")) }
 

@@ -5,9 +5,10 @@ import ../confirmations
 import ../main { play }
 import ../helpers/calendar { february, march, skip_to }
 import ../helpers/deal_calls { confirm_on, dossier_of, leaving }
+import ../helpers/histories { history_lines }
 import ../helpers/lifetimes { Budgeted, set_up_two_lifetimes }
 import ../helpers/playbook_calls { all_facts, signing_date }
-import ../helpers/screens { footings, not_reached, stage_shown, to_departure, to_expiry }
+import ../helpers/screens { footings, not_reached, resting, stage_shown, to_departure, to_expiry }
 
 with scenarios, test_tabs
 
@@ -61,5 +62,23 @@ test "supposing that someone left shows the ladder that their leaving then gives
     ann.send(leaving(fleet, eli))
     tab.reload()
     expect footings(tab)[1..] == [to_departure, to_departure, not_reached]
+  })
+}
+
+test "a stage that needs both a departure and an expiry undone reads as not reached" {
+  play(() => {
+    Budgeted { ann, fleet, dana, .. } = set_up_two_lifetimes()
+    skip_to(march(15))
+    ann.send(leaving(fleet, dana))
+    tab = ann.open_tab("/deals/{fleet}")
+    expect footings(tab) == [to_departure, not_reached, not_reached, not_reached]
+    expect history_lines(ann, fleet)[0]
+      == "Ann marked Dana as having left: down from Qualified to Unconfirmed"
+
+    tab.click("More for Dana")
+    tab.click("They're still there")
+    expect footings(tab) == [resting, to_expiry, to_expiry, to_expiry]
+    expect history_lines(ann, fleet)[0]
+      == "Ann marked Dana as still there: up from Unconfirmed to Qualified"
   })
 }

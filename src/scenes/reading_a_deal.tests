@@ -3,7 +3,7 @@ import server/scenarios
 import ../main { play }
 import ../helpers/playbook_calls { fact_at, reword_fact }
 import ../helpers/screens {
-  entries_shown, footings, not_reached, resting, stage_shown, to_departure,
+  entries_shown, footings, not_reached, resting, stage_cards, stage_shown, to_departure,
 }
 import ../helpers/team { Team, set_up_team }
 
@@ -20,7 +20,7 @@ test "a deal that has slipped shows which facts fell, who took them, and who it 
       "Set back 2 stages. Had nobody left, this deal would be at Chosen.",
       "If Tom Becker left, it would fall 1 stage, to Unconfirmed.",
     ]
-    expect tab.texts(css(".stage > .row .badge"))
+    expect stage_cards(tab)
       == ["Reached", "0 of 2 confirmed", "Waiting on Funded", "0 of 2 confirmed"]
     expect tab.count(css(".fact > .success")) == 4 and tab.count(css(".fact > .danger")) == 2
     expect tab.count(css(".fallen .says", text: "Says Ruth Alvarez, Feb 10, 2027 Has left")) == 3

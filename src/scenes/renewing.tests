@@ -11,7 +11,7 @@ import ../playbook
 import ../helpers/accounts { invited, joined, signed_in }
 import ../helpers/calendar { february, march }
 import ../helpers/deal_calls {
-  add_contact, confirm, confirm_on, dossier_of, leaving, renewing, seen_by,
+  add_contact, confirm, confirm_on, confirming, dossier_of, leaving, renewing, seen_by,
 }
 import ../helpers/lifetimes { Budgeted, set_up_two_lifetimes }
 import ../helpers/playbook_calls { budget, fact_at, give_lifetime, need, reword_fact, signing_date }
@@ -145,5 +145,23 @@ test "a call is saved once and whole, even if the server crashes or its disk fai
     start([])
     deal = dossier_of(ann, fleet)
     expect deal.confirmations.size == 10 and deal.history.size == 10
+  })
+}
+
+test "a call is told first that its contact has left, and a single confirmation is told last" {
+  play(() => {
+    Budgeted { meg, ann, fleet, dana, .. } = set_up_two_lifetimes()
+    fact = fact_at(ann, budget)
+    call = renewing(fleet, dana, [copy fact], march(9))
+    has_left = "Dana has left, so their word no longer counts."
+    meg.send(leaving(fleet, dana))
+    expect confirm_on(march(9), ann, fleet, dana, [budget]) fails e
+      and e.message == "That day hasn't come yet."
+    expect ann.send(call) fails e and e.message == has_left
+
+    reword_fact(meg, fact, "They've paid")
+    expect ann.send(confirming(fleet, fact, dana)) fails e and e.message.contains("reworded")
+    expect ann.send(call) fails e and e.message == has_left
+    expect dossier_of(ann, fleet).confirmations.size == 8
   })
 }

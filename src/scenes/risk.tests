@@ -1,7 +1,12 @@
 import test_tabs { css }
 import server/scenarios
+import ../deals
 import ../main { play }
 import ../helpers/accounts { joined }
+import ../helpers/deal_calls { confirm }
+import ../helpers/lifetimes { Budgeted, set_up_two_lifetimes }
+import ../helpers/playbook_calls { all_facts }
+import ../helpers/screens { ask_again_table, falls_table }
 import ../helpers/team { set_up_team }
 
 with scenarios, test_tabs
@@ -17,6 +22,25 @@ test "open deals are ranked by how far they'd fall, and then by value" {
       "District license Juniper Schools | $96,000 |  |  | Stays at Qualified",
       "Cold chain pilot Brightwater Foods | $24,000 |  |  | Stays at Unconfirmed",
     ]
+  })
+}
+
+test "each table keeps its own order" {
+  play(() => {
+    Budgeted { meg, ann, dana, .. } = set_up_two_lifetimes()
+    confirm(ann, ann.send(Server.deals.open("Northwind", "Vans", 200_000)), dana, all_facts[..4])
+    tab = meg.open_tab("/risk")
+    (to_ask_again, falls) = (css("{ask_again_table} .row-link"), css("{falls_table} .row-link"))
+    expect tab.texts(to_ask_again) == ["Fleet tracking", "Vans"]
+    expect tab.texts(falls) == ["Fleet tracking", "Vans"]
+
+    // The first press puts the least first.
+    for _ in 0..2 {
+      tab.click(css("{ask_again_table} th button", showing: "Value"))
+    }
+
+    expect tab.texts(to_ask_again) == ["Vans", "Fleet tracking"]
+    expect tab.texts(falls) == ["Fleet tracking", "Vans"]
   })
 }
 

@@ -17,6 +17,7 @@ import ../helpers/screens { footings, stage_shown, to_ask, to_expiry }
 
 with scenarios, test_tabs
 
+const need_text = "They agree that they have the need"
 const budget_text = "A budget is set aside"
 const signer_text = "We know who signs"
 const date_text = "A signing date is set"
@@ -256,5 +257,34 @@ test "what was entered for one contact doesn't turn up under another" {
     if each(true, false) { tab.reload() } else { tab.click("Cancel") }
     tab.click("Still holds: Eli")
     expect ticked(tab) == [budget_text] and tab.value("Note") == ""
+  })
+}
+
+test "a slip's entry joins its facts with “and”, and a call's entry with commas" {
+  play(() => {
+    Budgeted { meg, ann, fleet, .. } = set_up_two_lifetimes()
+    for number in [need, signer] { give_lifetime(meg, number, 25) }
+    skip_to(march(7))
+    open_dialog(ann, fleet, "Dana").click("Record it")
+    expect news(ann, fleet) == [
+      "2027-03-07T00:00:00.000Z Confirmation of “{need_text}” and “{signer_text}” and “{date_text}” expired: down from Committed to Unconfirmed",
+      "2027-03-07 {danas_entry} “{need_text}”, “{budget_text}”, “{signer_text}” and “{date_text}”: up from Unconfirmed to Committed",
+    ]
+  })
+}
+
+test "a day before 2000 is refused here, just as it is for one fact" {
+  play(() => {
+    Budgeted { ann, fleet, .. } = set_up_two_lifetimes()
+    tab = ann.open_tab("/deals/{fleet}")
+    for label in ["Ask again: Dana, {budget_text}", "Still holds: Dana"] {
+      tab.click(label)
+      tab.type("When", "1999-12-31")
+      tab.click("Record it")
+      expect tab.is_visible("Enter a year from 2000 on.")
+      tab.click("Cancel")
+    }
+
+    expect new_words(ann, fleet).is_empty()
   })
 }

@@ -5,12 +5,16 @@ import server/scenarios { becomes_true, wait }
 import ../contacts { Contact }
 import ../deals { Details, Outcome }
 import ../main { play }
-import ../helpers/accounts { joined }
+import ../helpers/accounts { invited, joined }
 import ../helpers/calendar { february, march, skip_to }
-import ../helpers/deal_calls { add_contact, confirm_on, dossier_of, leaving, seen_by }
+import ../helpers/deal_calls {
+  add_contact, confirm_on, dossier_of, leaving, rename_contact, seen_by,
+}
 import ../helpers/lifetimes { Budgeted, set_up_two_lifetimes }
 import ../helpers/playbook_calls { all_facts, budget, give_lifetime, manager_with_playbook }
-import ../helpers/screens { footings, reached, resting, stage_shown, to_departure }
+import ../helpers/screens {
+  entries_shown, footings, reached, resting, stage_cards, stage_shown, to_departure,
+}
 
 with scenarios, test_tabs
 
@@ -46,6 +50,22 @@ test "each supposed departure shows who the deal would then rest on" {
     tab.click("Back to today")
     expect footings(tab) == [reached, reached, reached, reached]
     expect dossier_of(ann, fleet) == before
+  })
+}
+
+test "the stages' cards and their confirmations are as they'd be too" {
+  play(() => {
+    Budgeted { ann, fleet, eli, .. } = set_up_two_lifetimes()
+    confirm_on(february(20), ann, fleet, eli, [0, 1, 4, 5])
+    tab = ann.open_tab("/deals/{fleet}")
+    tab.click("What if Dana left?")
+    expect stage_cards(tab)
+      == ["Reached", "0 of 2 confirmed", "Waiting on Funded", "0 of 2 confirmed"]
+    expect tab.texts(css(".fallen b")) == List.filled(8, Text("Dana"))
+    expect tab.count(css(".lone")) == 4
+
+    tab.click("Back to today")
+    expect stage_cards(tab) == ["Reached", "Reached", "Reached", "Reached"]
   })
 }
 
@@ -133,6 +153,29 @@ test "closing a deal ends the supposing on each screen, and reopening doesn't br
       expect becomes_true(5s, () => stage_shown(tab) == "Committed")
       expect_no_supposing(tab)
     }
+  })
+}
+
+test "a renaming or a handover doesn't end it, but really leaving does" {
+  play(() => {
+    Budgeted { meg, ann, fleet, dana, eli } = set_up_two_lifetimes()
+    (_, bo_id) = invited("Bo")
+    tab = meg.open_tab("/deals/{fleet}")
+    tab.click("What if Dana left?")
+    without_dana = "Just supposing: without Dana, it would fall to Unconfirmed. Back to today"
+
+    // This entry ends with the words that a reopening's consists of.
+    _ = rename_contact(ann, fleet, eli, "reopened the deal")
+    expect becomes_true(5s, () => entries_shown(tab)[0].ends_with("Eli to reopened the deal"))
+    expect message(tab) == without_dana
+
+    meg.send(Server.deals.hand_over(seen_by(meg, fleet), bo_id))
+    expect becomes_true(5s, () => entries_shown(tab)[0].contains("handed the deal to Bo"))
+    expect message(tab) == without_dana
+
+    meg.send(leaving(fleet, dana))
+    expect becomes_true(5s, () => message(tab) == "")
+    expect tab.is_visible("Set back 4 stages. Had nobody left, this deal would be at Committed.")
   })
 }
 

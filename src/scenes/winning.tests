@@ -1,13 +1,16 @@
 import calls { Seen }
-import test_tabs
+import test_tabs { css }
 import server/scenarios
 import ../contacts
 import ../deals
 import ../main { play }
+import ../playbook
 import ../helpers/accounts { id_of, signed_in }
 import ../helpers/deal_calls { confirm, dossier_of, leaving, seen_by, summary_of }
+import ../helpers/histories { history_lines }
+import ../helpers/lifetimes { Budgeted, set_up_two_lifetimes }
 import ../helpers/northwind { Northwind, set_up_northwind }
-import ../helpers/playbook_calls { all_facts }
+import ../helpers/playbook_calls { all_facts, budget, fact_at }
 import ../helpers/screens { stage_shown }
 
 with scenarios, test_tabs
@@ -63,5 +66,20 @@ test "a manager can win a deal of their own" {
     tab.click("Close as won")
     tab.click("Close it")
     expect tab.is_visible("This deal was won.")
+  })
+}
+
+test "a fact that's removed is hidden on a won deal, which reopens with no move" {
+  play(() => {
+    Budgeted { meg, ann, fleet, .. } = set_up_two_lifetimes()
+    ann.send(Server.deals.close(seen_by(ann, fleet), :won))
+    meg.send(Server.playbook.remove_fact(Seen.of(fact_at(meg, budget))))
+    tab = ann.open_tab("/deals/{fleet}")
+    expect tab.is_visible("This deal was won.") and tab.count(css(".testimony")) == 7
+    expect history_lines(ann, fleet)[0] == "Ann closed the deal as won, at Committed"
+
+    tab.click("Reopen")
+    expect stage_shown(tab) == "Committed" and tab.is_visible("Slips to Chosen on Mar 7, 2027")
+    expect history_lines(ann, fleet)[0] == "Ann reopened the deal"
   })
 }

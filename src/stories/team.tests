@@ -5,7 +5,7 @@ import time
 import server/scenarios { TestClient, move_clock }
 import ../../share/stages { Lifetime }
 import ../confirmations
-import ../contacts { Profile }
+import ../contacts
 import ../customers
 import ../deals { Details }
 import ../dossier { Dossier }
@@ -14,7 +14,7 @@ import ../pipeline { Summary }
 import ../playbook
 import ../timeline
 import ../helpers/accounts { invited }
-import ../helpers/deal_calls { add_contact, leaving, renewing }
+import ../helpers/deal_calls { add_contact, leaving, rename_contact, renewing }
 import ../helpers/playbook_calls { rename_stage, reword_fact }
 import ./model {
   Days, DealStep, Model, Person, Pick, Shown, StageStep, Step, date_of, describe_forecast,
@@ -120,8 +120,7 @@ fn Story.change_deal(self, client: TestClient, deal: Dossier, change: DealStep) 
     :add_contact => _ = add_contact(client, id, name)
     :rename_contact(buyer) => {
       contact = deal.contacts[picked(deal.contacts, buyer)]
-      renaming = Edit.of(contact.profile, Profile { ..contact.profile, name })
-      _ = client.send(Server.contacts.update(id, contact.id, renaming))
+      _ = rename_contact(client, id, contact, name)
     }
     :rename_customer =>
       _ = client.send(Server.customers.rename(id, Edit.of(heading.customer, name)))
