@@ -54,7 +54,7 @@ export mutation add(
 
   before = history.mark(db, deal_id, db.today(tx.now))
   insert(edit db, (deal_id, tx.new_id()), confirmation)
-  history.record(edit db, edit tx, [before], "recorded that {name} confirmed “{fact.text}”")
+  history.record(edit db, edit tx, :each([before]), "recorded that {name} confirmed “{fact.text}”")
 }
 
 // "Still holds": records a contact's word again on facts that they've already confirmed here.
@@ -122,7 +122,7 @@ export mutation renew(
   before = history.mark(db, deal_id, db.today(tx.now))
   insert_all(edit db, edit tx, deal_id, words)
   action: Text = "recorded that {name}'s word still holds on {in_words(facts)}"
-  history.record_one(edit db, edit tx, before, action)
+  history.record(edit db, edit tx, :each([before]), action)
 
   // The store's rules need these spelled out.
   spec today = (old db).today(tx.now)
@@ -299,5 +299,5 @@ export mutation withdraw(user: User, edit db: State, edit tx: Tx, deal_id: Text,
 
   before = history.mark(db, deal_id, db.today(tx.now))
   db.confirmations.remove((deal_id, id))
-  history.record(edit db, edit tx, [before], "withdrew {name}'s confirmation of “{wording}”")
+  history.record(edit db, edit tx, :each([before]), "withdrew {name}'s confirmation of “{wording}”")
 }

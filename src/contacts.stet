@@ -167,9 +167,9 @@ fn save(edit db: State, edit tx: Tx, file: DealFile, contact: Contact) {
   before = history.mark_customers_deals(db, file.deal.customer_id, today)
   db.contacts.put(key, row)
   match news {
-    some(action) => history.record(edit db, edit tx, before, action)
+    some(action) => history.record(edit db, edit tx, :each(before), action)
     // Nothing moves here unless a new id has been used before, which a proof can't rule out.
-    none => history.record_moves(edit db, edit tx, before, "saved the contact {name}")
+    none => history.record(edit db, edit tx, :moved(before), "saved the contact {name}")
   }
 
   // This customer's deals were all marked, and no other deal has been touched.

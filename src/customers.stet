@@ -38,7 +38,7 @@ export mutation rename(
 
   before = history.mark_customers_deals(db, id, db.today(tx.now))
   db.customers.put(id, Customer { name: new_name })
-  history.record(edit db, edit tx, before, "renamed the customer {old_name} to {new_name}")
+  history.record(edit db, edit tx, :each(before), "renamed the customer {old_name} to {new_name}")
   new_name
 }
 

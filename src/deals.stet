@@ -48,7 +48,7 @@ export mutation open(
   customer_id = customers.find_or_add(edit db, edit tx, customer)
   id = tx.new_id()
   db.deals.insert(id, Private(user.id, Deal { customer_id, title, value }))
-  history.note(edit db, edit tx, id, "opened the deal")
+  history.record(edit db, edit tx, :unmoved(id), "opened the deal")
   id
 }
 
@@ -65,7 +65,7 @@ export mutation update(
   db.deals.put(id, Private(file.rep_id, edited))
   if edited.value != file.deal.value {
     (from, to) = (file.deal.value.with_commas(), edited.value.with_commas())
-    history.note(edit db, edit tx, id, "changed the value from ${from} to ${to}")
+    history.record(edit db, edit tx, :unmoved(id), "changed the value from ${from} to ${to}")
   }
 
   proof state.no_deal_moves(old db, db, db.today(tx.now))
@@ -97,10 +97,16 @@ export mutation close(
   }
 
   db.deals.put(file.id, Private(file.rep_id, Deal { ..file.deal, status }))
-  history.note(edit db, edit tx, file.id, "closed the deal as {ending}")
+  history.record(edit db, edit tx, :unmoved(file.id), "closed the deal as {ending}")
   proof state.no_deal_moves(old db, db, today)
 
-  // The store's rule about wins reads the evidence afresh, and finds the same.
+  // The store's rules about wins look at just this deal, whose evidence they find the same.
+  prove every id: Text {
+    if db.deal(id)?.status == :won and (old db).deal(id)?.status != :won {
+      outcome is :won and id == seen.value.id
+    }
+  }
+
   prove if outcome is :won { db.is_at_last_stage(seen.value.id, today) } by {
     state.evidence_agrees(db, seen.value.id, :current, evidence)
   }
@@ -113,7 +119,7 @@ export mutation reopen(user: User, edit db: State, edit tx: Tx, seen: Seen<Headi
   file = access.deal(db, user, seen.value.id, :reopen)
   seen.check_unchanged(heading(db, file))
   db.deals.put(file.id, Private(file.rep_id, Deal { ..file.deal, status: :open }))
-  history.note(edit db, edit tx, file.id, reopening)
+  history.record(edit db, edit tx, :unmoved(file.id), reopening)
 }
 
 export mutation hand_over(
@@ -133,7 +139,7 @@ export mutation hand_over(
 
   db.deals.put(file.id, Private(rep_id, file.deal))
   (name, address) = (account.name_of(db, rep_id), account.address_of(tx.members, rep_id))
-  history.note(edit db, edit tx, file.id, "handed the deal to {name} ({address})")
+  history.record(edit db, edit tx, :unmoved(file.id), "handed the deal to {name} ({address})")
 
   // The store's rules about wins need to be told that this is none.
   prove every id: Text { db.deal(id)?.status == (old db).deal(id)?.status }

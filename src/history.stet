@@ -5,6 +5,8 @@ import ../share/expiry { Day }
 import ../share/standing
 import ./state { Entry, Move, State }
 
+// ## Before a change
+
 // Where a deal stood just before a change. One rep's change can move another's deal, so the fields
 // are private, and all that a caller can do with a Mark is pass it to `record`.
 pub type Mark {
@@ -14,13 +16,6 @@ pub type Mark {
   level: Size,
   stage_id: Text?,
   stage_name: Text,
-}
-
-spec fn Mark.is_from(self, db: State) -> Bool {
-  @is_open == (db.deal(@deal_id)?.status == :open)
-    and @level == db.level(@deal_id, :current, @today)
-    and @stage_id == db.stage(@deal_id, @today)?.id
-    and @stage_name == db.stage_name(@deal_id, @today)
 }
 
 pub fn mark(db: State, deal_id: Str, today: Day) -> Mark {
@@ -63,26 +58,71 @@ pub fn mark_open_deals(db: State, today: Day) -> List<Mark> {
   db.deals.all_by(it => it.open_with).keys().map(id => mark(db, id, today))
 }
 
-// Adds an entry to each marked deal's history. `action` follows the user's name, as in "opened the
-// deal".
-pub fn record(edit db: State, edit tx: Tx, marks: [Mark], action: Str) {
-  add_entries(edit db, edit tx, marks, action, only_moves: false)
-}
+// ## After it
 
-// The same, for only those deals whose stage has moved.
-pub fn record_moves(edit db: State, edit tx: Tx, marks: [Mark], action: Str) {
-  add_entries(edit db, edit tx, marks, action, only_moves: true)
-}
+// Which deals get an entry.
+pub type Deals =
+  // Each of these, with its move since it was marked, if it has made one.
+  | each(List<Mark>)
+  // Only those that have moved, for a change that's no news to the rest.
+  | moved(List<Mark>)
+  // One deal that the change can't have moved. That saves working out its stage for a Mark.
+  | unmoved(Text)
 
-// The same as `record`, for just one deal.
-pub fn record_one(edit db: State, edit tx: Tx, before: Mark, action: Str) {
+// The one way into a deal's history. `action` follows the user's name, as in "opened the deal".
+pub fn record(edit db: State, edit tx: Tx, deals: Deals, action: Str) {
   claim tx.user_id == old tx.user_id and tx.now == old tx.now
-  claim has_gained_one_entry(old db, db, before.deal_id)
   claim has_only_gained_entries(old db, db, tx.user_id, tx.now)
-  claim before.is_recorded(old db, db)
+  claim if deals is :each(marks) | :moved(marks) {
+    every before in marks { before.is_recorded(old db, db) }
+  }
 
-  move = move_since(db, before)
-  add_entry(edit db, edit tx, before.deal_id, action, move)
+  claim if deals is :each(marks) {
+    every before in marks { state.has_new_entry(old db, db, before.deal_id) }
+  }
+
+  claim if deals is :each([before]) { has_gained_one_entry(old db, db, before.deal_id) }
+
+  due = entries_due(db, deals)
+  for done, (deal_id, move) in due {
+    invariant has_only_gained_entries(old db, db, tx.user_id, tx.now)
+    invariant every i in 0..done { has_gained_entry(old db, db, due[i].0, due[i].1) }
+    invariant if done == 0 { identical(db.history, (old db).history) }
+    invariant if done == 1 { has_gained_one_entry(old db, db, due[0].0) }
+
+    entry = Entry { at: tx.now, user_id: tx.user_id, action, move }
+    db.history.insert((deal_id, tx.new_id()), Private(deal_id, entry))
+  }
+}
+
+// The id and the move of each deal that gets an entry.
+fn entries_due(db: State, deals: Deals) -> List<(Text, Move?)> {
+  match deals {
+    :each(marks) => marks.map(before => (before.deal_id, move_since(db, before)))
+    :moved(marks) => marks.filter_map(before => (before.deal_id, some(try move_since(db, before))))
+    :unmoved(deal_id) => [(deal_id, none)]
+  }
+}
+
+// A deal hasn't moved if it's closed, or if its stage was only renamed or renumbered.
+fn move_since(db: State, before: Mark) -> Move? {
+  claim (result is not none) == before.has_moved(db)
+  claim if result is some(move) { before.leads_to(db, move) }
+
+  if not before.is_open { return none }
+
+  after = mark(db, before.deal_id, before.today)
+  if after.stage_id == before.stage_id { return none }
+  Move { from: before.stage_name, to: after.stage_name, is_slip: after.level < before.level }
+}
+
+// ## For proofs
+
+spec fn Mark.is_from(self, db: State) -> Bool {
+  @is_open == (db.deal(@deal_id)?.status == :open)
+    and @level == db.level(@deal_id, :current, @today)
+    and @stage_id == db.stage(@deal_id, @today)?.id
+    and @stage_name == db.stage_name(@deal_id, @today)
 }
 
 // Whether all that's new in anyone's history is one entry for this deal.
@@ -124,44 +164,10 @@ spec fn has_only_gained_entries(before: State, after: State, user_id: Str, now: 
   }
 }
 
-fn add_entries(edit db: State, edit tx: Tx, marks: [Mark], action: Str, only_moves: Bool) {
-  claim tx.user_id == old tx.user_id and tx.now == old tx.now
-  claim has_only_gained_entries(old db, db, tx.user_id, tx.now)
-  claim every before in marks { before.is_recorded(old db, db) }
-  claim only_moves or every before in marks { state.has_new_entry(old db, db, before.deal_id) }
-
-  moves = marks.map(before => move_since(db, before))
-  for done, move in moves {
-    invariant has_only_gained_entries(old db, db, tx.user_id, tx.now)
-    invariant every i in 0..done { marks[i].is_recorded(old db, db) }
-
-    // `record` gives a deal an entry even if it hasn't moved.
-    invariant only_moves or every i in 0..done { state.has_new_entry(old db, db, marks[i].deal_id) }
-
-    if move is not none or not only_moves {
-      add_entry(edit db, edit tx, marks[done].deal_id, action, move)
-    }
+spec fn has_gained_entry(before: State, after: State, deal_id: Str, move: Move?) -> Bool {
+  any id: Text {
+    before.history.row((deal_id, id)) is none
+      and after.entry(deal_id, id) is some(entry)
+      and entry.move == move
   }
-}
-
-// Adds an entry for something that can't move a deal's stage.
-pub fn note(edit db: State, edit tx: Tx, deal_id: Str, action: Str) {
-  add_entry(edit db, edit tx, deal_id, action, none)
-}
-
-// A deal hasn't moved if it's closed, or if its stage was only renamed or renumbered.
-fn move_since(db: State, before: Mark) -> Move? {
-  claim (result is not none) == before.has_moved(db)
-  claim if result is some(move) { before.leads_to(db, move) }
-
-  if not before.is_open { return none }
-
-  after = mark(db, before.deal_id, before.today)
-  if after.stage_id == before.stage_id { return none }
-  Move { from: before.stage_name, to: after.stage_name, is_slip: after.level < before.level }
-}
-
-fn add_entry(edit db: State, edit tx: Tx, deal_id: Str, action: Str, take move: Move?) {
-  entry = Entry { at: tx.now, user_id: tx.user_id, action, move }
-  db.history.insert((deal_id, tx.new_id()), Private(deal_id, entry))
 }

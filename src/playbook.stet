@@ -18,7 +18,7 @@ export query changes(request: Request, _user: User) -> List<Entry> {
 }
 
 // Adds an entry to the playbook's own history. `action` follows the user's name.
-fn record(edit db: State, edit tx: Tx, action: Str) {
+fn add_playbook_entry(edit db: State, edit tx: Tx, action: Str) {
   db.playbook_history.insert(tx.new_id(), PlaybookEntry { at: tx.now, user_id: tx.user_id, action })
 }
 
@@ -41,8 +41,8 @@ export mutation add_stage(
   // No deal has confirmed a new fact, but a proof can't know that its id has never been used.
   marks = history.mark_open_deals(db, db.today(tx.now))
   db.playbook.push(stage)
-  record(edit db, edit tx, "added the stage {name}, which requires “{first_fact}”")
-  history.record_moves(edit db, edit tx, marks, "added the stage {name}")
+  add_playbook_entry(edit db, edit tx, "added the stage {name}, which requires “{first_fact}”")
+  history.record(edit db, edit tx, :moved(marks), "added the stage {name}")
 }
 
 export mutation rename_stage(
@@ -59,7 +59,7 @@ export mutation rename_stage(
   if new_name == old_name { return new_name }
 
   db.playbook[index].name = new_name
-  record(edit db, edit tx, "renamed the stage {old_name} to {new_name}")
+  add_playbook_entry(edit db, edit tx, "renamed the stage {old_name} to {new_name}")
   new_name
 }
 
@@ -80,8 +80,8 @@ export mutation move_stage(_: Staff, edit db: State, edit tx: Tx, id: Text, befo
 
   marks = history.mark_open_deals(db, db.today(tx.now))
   db.playbook = reordered
-  record(edit db, edit tx, "moved the stage {stage.name} to {place}")
-  history.record_moves(edit db, edit tx, marks, "reordered the stages")
+  add_playbook_entry(edit db, edit tx, "moved the stage {stage.name} to {place}")
+  history.record(edit db, edit tx, :moved(marks), "reordered the stages")
 }
 
 // allow(mass-assignment): the stage that's sent is only compared.
@@ -90,8 +90,8 @@ export mutation remove_stage(_: Staff, edit db: State, edit tx: Tx, seen: Seen<S
   seen.check_unchanged(db.playbook[index])
   marks = history.mark_open_deals(db, db.today(tx.now))
   removed = db.playbook.remove(index)
-  record(edit db, edit tx, "removed the stage {removed.name}")
-  history.record_moves(edit db, edit tx, marks, "removed the stage {removed.name}")
+  add_playbook_entry(edit db, edit tx, "removed the stage {removed.name}")
+  history.record(edit db, edit tx, :moved(marks), "removed the stage {removed.name}")
 }
 
 fn find_stage(playbook: [Stage], id: Str) -> Size {
@@ -117,8 +117,8 @@ export mutation add_fact(_: Staff, edit db: State, edit tx: Tx, stage_id: Text, 
   index = find_stage(db.playbook, stage_id)
   marks = history.mark_open_deals(db, db.today(tx.now))
   db.playbook[index].facts.push(Fact { id: tx.new_id(), text })
-  record(edit db, edit tx, "added “{text}” to {db.playbook[index].name}")
-  history.record_moves(edit db, edit tx, marks, "added “{text}” to the playbook")
+  add_playbook_entry(edit db, edit tx, "added “{text}” to {db.playbook[index].name}")
+  history.record(edit db, edit tx, :moved(marks), "added “{text}” to the playbook")
 }
 
 export mutation reword_fact(
@@ -134,7 +134,11 @@ export mutation reword_fact(
   if new_text == old_text { return new_text }
 
   db.playbook[stage].facts[fact].text = new_text
-  record(edit db, edit tx, "reworded “{old_text}” to “{new_text}”, in {db.playbook[stage].name}")
+  add_playbook_entry(
+    edit db,
+    edit tx,
+    "reworded “{old_text}” to “{new_text}”, in {db.playbook[stage].name}",
+  )
   new_text
 }
 
@@ -154,8 +158,8 @@ export mutation set_lifetime(
   action: Text = "changed the lifetime of “{fact.text}” from {from} to {to}"
   marks = history.mark_open_deals(db, db.today(tx.now))
   db.playbook[stage].facts[index].lifetime = new_lifetime
-  record(edit db, edit tx, "{action}, in {db.playbook[stage].name}")
-  history.record_moves(edit db, edit tx, marks, action)
+  add_playbook_entry(edit db, edit tx, "{action}, in {db.playbook[stage].name}")
+  history.record(edit db, edit tx, :moved(marks), action)
   new_lifetime
 }
 
@@ -173,8 +177,8 @@ export mutation remove_fact(_: Staff, edit db: State, edit tx: Tx, seen: Seen<Fa
 
   marks = history.mark_open_deals(db, db.today(tx.now))
   removed = db.playbook[stage].facts.remove(fact)
-  record(edit db, edit tx, "removed “{removed.text}” from {db.playbook[stage].name}")
-  history.record_moves(edit db, edit tx, marks, "removed “{removed.text}” from the playbook")
+  add_playbook_entry(edit db, edit tx, "removed “{removed.text}” from {db.playbook[stage].name}")
+  history.record(edit db, edit tx, :moved(marks), "removed “{removed.text}” from the playbook")
 }
 
 pub fn fact_with_id(db: State, id: Str) -> Fact {
@@ -213,6 +217,6 @@ export mutation use_suggested(_: Staff, edit db: State, edit tx: Tx) {
     db.playbook.push(Stage { id: tx.new_id(), name, facts })
   }
 
-  record(edit db, edit tx, "added the suggested stages")
-  history.record_moves(edit db, edit tx, marks, "added the suggested stages")
+  add_playbook_entry(edit db, edit tx, "added the suggested stages")
+  history.record(edit db, edit tx, :moved(marks), "added the suggested stages")
 }
