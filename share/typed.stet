@@ -27,17 +27,6 @@ pub fn shown(text: Str) -> Text {
   drawn
 }
 
-// An entry in a history is saved as a whole sentence. Its own words keep the typed texts in it
-// apart, except in a list of facts, and before the address that ends a handover.
-pub fn shown_entry(action: Str) -> Text {
-  if action.starts_with("handed") and action.cut_last(' ') is (start, some(end)) and end.has('@') {
-    return "{shown(start)} {shown(end)}"
-  }
-
-  between_facts = "”, “"
-  action.split_text(between_facts).list().map(shown).join(between_facts)
-}
-
 // Unicode's embeddings, overrides and isolates, which can last to the end of the paragraph.
 fn sets_direction(char: Char) -> Bool { char is '\u{202a}'..='\u{202e}' | '\u{2066}'..='\u{2069}' }
 

@@ -14,7 +14,3 @@ test "ordinary accents are all drawn" {
 }
 
 expect shown("a{"\u{301}".repeat(50)}e\u{301}") == "a{"\u{301}".repeat(4)}e\u{301}"
-expect shown_entry("holds on “א”, “ב” and “C”") == "holds on “א\u{200e}”, “ב” and “C”\u{200e}"
-
-// An earlier release saved no address.
-expect shown_entry("handed the deal to דנה כהן") == "handed the deal to דנה כהן\u{200e}"

@@ -3,6 +3,7 @@ import calls { Seen }
 import time
 import server/backend { Tx, User }
 import server/private_rows { Private }
+import ../share/entry_words
 import ../share/stages { Fact }
 import ../share/typed
 import ./access { DealFile }
@@ -121,8 +122,7 @@ export mutation renew(
 
   before = history.mark(db, deal_id, db.today(tx.now))
   insert_all(edit db, edit tx, deal_id, words)
-  action: Text = "recorded that {name}'s word still holds on {in_words(facts)}"
-  history.record(edit db, edit tx, :each([before]), action)
+  history.record(edit db, edit tx, :each([before]), entry_words.still_holds(name, facts))
 
   // The store's rules need these spelled out.
   spec today = (old db).today(tx.now)
@@ -217,13 +217,6 @@ spec fn have_distinct_ids(facts: [Fact]) -> Bool {
   every i in 0..facts.size {
     every j in 0..i { facts[i].id != facts[j].id }
   }
-}
-
-// As in: “A”, “B” and “C”
-fn in_words(facts: [Fact]) -> Text {
-  var quoted = facts.map(fact => Text("“{fact.text}”"))
-  last = quoted.pop() else panic("a call has at least one fact")
-  if quoted.is_empty() { last } else { "{quoted.join(", ")} and {last}" }
 }
 
 // The store's rule about asking again needs this spelled out.

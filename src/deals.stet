@@ -2,6 +2,7 @@
 import calls { Edit, Seen }
 import server/backend { Tx, User }
 import server/private_rows { Private }
+import ../share/entry_words
 import ../share/standing
 import ./access { DealFile }
 import ./account
@@ -112,14 +113,11 @@ export mutation close(
   }
 }
 
-// What a deal's history says each time that it's reopened.
-pub const reopening = "reopened the deal"
-
 export mutation reopen(user: User, edit db: State, edit tx: Tx, seen: Seen<Heading>) {
   file = access.deal(db, user, seen.value.id, :reopen)
   seen.check_unchanged(heading(db, file))
   db.deals.put(file.id, Private(file.rep_id, Deal { ..file.deal, status: :open }))
-  history.record(edit db, edit tx, :unmoved(file.id), reopening)
+  history.record(edit db, edit tx, :unmoved(file.id), entry_words.reopening)
 }
 
 export mutation hand_over(
@@ -139,7 +137,7 @@ export mutation hand_over(
 
   db.deals.put(file.id, Private(rep_id, file.deal))
   (name, address) = (account.name_of(db, rep_id), account.address_of(tx.members, rep_id))
-  history.record(edit db, edit tx, :unmoved(file.id), "handed the deal to {name} ({address})")
+  history.record(edit db, edit tx, :unmoved(file.id), entry_words.handover(name, address))
 
   // The store's rules about wins need to be told that this is none.
   prove every id: Text { db.deal(id)?.status == (old db).deal(id)?.status }

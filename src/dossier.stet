@@ -2,11 +2,11 @@
 import time
 import server/backend { Now, Request, User }
 import server/members { Members }
+import ../share/entry_words
 import ../share/stages { Stage }
 import ../share/standing { Evidence }
 import ./access { DealFile }
 import ./contacts { Contact }
-import ./deals
 import ./naming
 import ./pipeline { Summary }
 import ./state { database, State }
@@ -66,7 +66,7 @@ fn compile(db: State, accounts: Members, user: User, now: Moment, id: Str) -> Do
     evidence: file.evidence(db, today),
     contacts: contacts.all_for(db, file),
     confirmations: confirmations_of(db, file),
-    times_reopened: history.count(entry => entry.action == deals.reopening),
+    times_reopened: history.count(entry => entry_words.is_reopening(entry.action)),
     history,
     may_change: access.deal_refusal(user, file, :change) is none,
     may_confirm: access.deal_refusal(user, file, :confirm) is none,

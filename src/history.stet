@@ -70,6 +70,7 @@ pub type Deals =
   | unmoved(Text)
 
 // The one way into a deal's history. `action` follows the user's name, as in "opened the deal".
+// share/entry_words.stet says what depends on how it's worded.
 pub fn record(edit db: State, edit tx: Tx, deals: Deals, action: Str) {
   claim tx.user_id == old tx.user_id and tx.now == old tx.now
   claim has_only_gained_entries(old db, db, tx.user_id, tx.now)

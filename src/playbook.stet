@@ -17,7 +17,8 @@ export query changes(request: Request, _user: User) -> List<Entry> {
   database.read(request, db => timeline.of_playbook(db, accounts))
 }
 
-// Adds an entry to the playbook's own history. `action` follows the user's name.
+// Adds an entry to the playbook's own history. `action` follows the user's name, and is worded as
+// share/entry_words.stet says.
 fn add_playbook_entry(edit db: State, edit tx: Tx, action: Str) {
   db.playbook_history.insert(tx.new_id(), PlaybookEntry { at: tx.now, user_id: tx.user_id, action })
 }

@@ -1,7 +1,8 @@
 // What has happened to a deal or to the playbook, newest first.
 import locale
 import time
-import ../../share/typed { shown, shown_entry }
+import ../../share/entry_words { shown_entry }
+import ../../share/typed { shown }
 import ../../src/timeline { Entry }
 import ./deal_parts { Move }
 
