@@ -155,7 +155,12 @@ spec fn Mark.leads_to(self, db: State, move: Move) -> Bool {
 }
 
 // Whether all that's new in the history is entries that this user made at this time.
-spec fn has_only_gained_entries(before: State, after: State, user_id: Str, now: Moment) -> Bool {
+pub spec fn has_only_gained_entries(
+  before: State,
+  after: State,
+  user_id: Str,
+  now: Moment,
+) -> Bool {
   every key: (Text, Text) {
     identical(after.history.row(key), before.history.row(key))
       or (before.history.row(key) is none
