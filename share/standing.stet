@@ -129,6 +129,29 @@ pub fn key_contact(playbook: [Stage], evidence: Evidence) -> Text? {
   tied.min_by(id => -facts_resting_on(playbook, evidence, id))
 }
 
+// Where a deal stands, and where else it might. That's all that its ladder is drawn from.
+pub data Standing {
+  level: Size,
+  level_had_nobody_left: Size,
+  level_had_nothing_expired: Size,
+  key_contact_id: Text?,
+  level_without_key_contact: Size,
+}
+
+// The server gives this today's evidence, and "What if" gives it what departures would leave.
+// `everyone` has the ids of the customer's contacts, past and present.
+pub fn assess(playbook: [Stage], evidence: Evidence, take everyone: List<Text>) -> Standing {
+  reached = level(playbook, evidence)
+  key_id = key_contact(playbook, evidence)
+  Standing {
+    level: reached,
+    level_had_nobody_left: level(playbook, Evidence { ..evidence, current_contacts: everyone }),
+    level_had_nothing_expired: level(playbook, evidence.as_of(expiry.first_day)),
+    level_without_key_contact: key_id.map(id => level_without(playbook, evidence, id)) else reached,
+    key_contact_id: key_id,
+  }
+}
+
 // ## Harm that must never happen
 
 // Recording what a buyer said never costs a rep a stage.

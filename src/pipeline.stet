@@ -106,31 +106,24 @@ pub fn summarize(db: State, file: DealFile, today: Day) -> Summary {
   claim succeeds and result.heading.id == file.id and result.is_true_of(db, today)
 
   evidence = file.evidence(db, today)
-  level = standing.level(db.playbook, evidence)
-  next_facts = db.playbook.get(level)?.facts else []
-  had_nobody_left = Evidence {
-    ..evidence,
-    current_contacts: contacts.ids_at(db, file.deal.customer_id),
-  }
-
-  had_nothing_expired = evidence.as_of(expiry.first_day)
-  key_id = standing.key_contact(db.playbook, evidence)
-
+  everyone = contacts.ids_at(db, file.deal.customer_id)
+  spec had_nobody_left = Evidence { ..evidence, current_contacts: everyone }
   proof state.evidence_agrees(db, file.id, :current, evidence)
   proof state.evidence_agrees(db, file.id, :past_and_present, had_nobody_left)
-  proof state.evidence_agrees(db, file.id, :current, had_nothing_expired)
+  proof state.evidence_agrees(db, file.id, :current, evidence.as_of(expiry.first_day))
   proof state.falls_agree(db, file.id, evidence)
   proof state.days_agree(db, file.id, evidence)
 
+  stands = standing.assess(db.playbook, evidence, everyone)
+  next_facts = db.playbook.get(stands.level)?.facts else []
   Summary {
     heading: deals.heading(db, file),
-    level,
+    level: stands.level,
     missing: next_facts.filter(fact => not evidence.confirms(fact)),
-    level_had_nobody_left: standing.level(db.playbook, had_nobody_left),
-    level_had_nothing_expired: standing.level(db.playbook, had_nothing_expired),
-    key_contact: key_id.map(id => contacts.find(db, file, id)),
-    level_without_key_contact: key_id.map(id => standing.level_without(db.playbook, evidence, id))
-      else level,
+    level_had_nobody_left: stands.level_had_nobody_left,
+    level_had_nothing_expired: stands.level_had_nothing_expired,
+    key_contact: stands.key_contact_id.map(id => contacts.find(db, file, id)),
+    level_without_key_contact: stands.level_without_key_contact,
     forecast: forecast(db, file, evidence),
   }
 }

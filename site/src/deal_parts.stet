@@ -3,7 +3,7 @@ import locale
 import time
 import ../../share/expiry { Day }
 import ../../share/stages { Stage }
-import ../../share/standing { level_name }
+import ../../share/standing { Standing, level_name }
 import ../../share/typed { shown }
 import ../../src/pipeline { Forecast, Summary }
 
@@ -38,7 +38,17 @@ pub table Footing | label: Str {
   ahead           | "Not reached"
 }
 
-pub fn footing(deal: Summary, stage_index: Int) -> Footing {
+pub fn standing_of(deal: Summary) -> Standing {
+  Standing {
+    level: deal.level,
+    level_had_nobody_left: deal.level_had_nobody_left,
+    level_had_nothing_expired: deal.level_had_nothing_expired,
+    key_contact_id: deal.key_contact?.id,
+    level_without_key_contact: deal.level_without_key_contact,
+  }
+}
+
+pub fn footing(deal: Standing, stage_index: Int) -> Footing {
   if stage_index < deal.level_without_key_contact { return :firm }
   if stage_index < deal.level { return :shaky }
   if stage_index < deal.level_had_nobody_left { return :lost }
@@ -47,9 +57,11 @@ pub fn footing(deal: Summary, stage_index: Int) -> Footing {
 
 // A small drawing of a deal, with a rung for each stage.
 pub view Ladder(playbook: List<Stage>, deal: Summary) {
+  stands = standing_of(deal)
+
   <span class="ladder" role="img" aria-label="At {level_name(playbook, deal.level)}">
     for index, stage in playbook {
-      hold = footing(deal, index)
+      hold = footing(stands, index)
       <span class="rung {hold.name}" data-tip="{shown(stage.name)}: {hold.label}"></span>
     }
   </span>

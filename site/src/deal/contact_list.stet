@@ -8,18 +8,11 @@ import ../../../src/dossier { Dossier }
 import ../deal_parts { count_stages }
 import ./contact_forms { ContactMenu, NewContactDialog }
 import ./still_holds { StillHoldsButton, StillHoldsDialog }
+import ./what_if { WhatIfButton, what_if_state }
 
-pub view ContactList(deal: Dossier, edit imagined_ids: List<Text>) {
+pub view ContactList(deal: Dossier, what_if: what_if_state) {
   var is_adding = false
   var renewing_id: Text? = none
-
-  fn toggle(id: Str) {
-    if @imagined_ids.has(id) {
-      @imagined_ids.retain(it => it != id)
-    } else {
-      @imagined_ids.push(id)
-    }
-  }
 
   <section>
     <header>
@@ -39,8 +32,7 @@ pub view ContactList(deal: Dossier, edit imagined_ids: List<Text>) {
         <ContactRow
           deal={deal}
           contact={contact}
-          is_imagined={@imagined_ids.has(contact.id)}
-          on.imagine={toggle(contact.id)}
+          what_if={what_if}
           on.renew={@renewing_id = contact.id}
         />
       }
@@ -53,7 +45,7 @@ pub view ContactList(deal: Dossier, edit imagined_ids: List<Text>) {
   </section>
 }
 
-view ContactRow(deal: Dossier, contact: Contact, is_imagined: Bool, on.imagine, on.renew) {
+view ContactRow(deal: Dossier, contact: Contact, what_if: what_if_state, on.renew) {
   live name = contact.profile.name
   live is_open = deal.summary.heading.status is :open
 
@@ -73,15 +65,7 @@ view ContactRow(deal: Dossier, contact: Contact, is_imagined: Bool, on.imagine, 
       <StillHoldsButton deal={deal} contact={contact} on.press={on.renew()}/>
     </div>
     if @is_open and contact.left_on is none {
-      <button
-        class="small"
-        aria-label="What if {@name} left?"
-        aria-pressed={is_imagined}
-        class.primary={is_imagined}
-        on.click={on.imagine()}
-      >
-        "What if"
-      </button>
+      <WhatIfButton contact={contact} what_if={what_if}/>
     }
     <ContactMenu deal={deal} contact={contact}/>
   </li>

@@ -3,7 +3,7 @@ import icons { Icon }
 import locale
 import ../../../share/expiry { Day }
 import ../../../share/stages { Fact, Stage }
-import ../../../share/standing { Evidence }
+import ../../../share/standing { Evidence, Statement }
 import ../../../share/typed { shown }
 import ../../../src/dossier { Confirmation, Dossier }
 import ../deal_parts { day_name }
@@ -61,8 +61,7 @@ view FactRow(deal: Dossier, fact: Fact, evidence: Evidence) {
       </h4>
       if @given.is_empty() { <small class="muted">"Nobody has said so yet."</small> }
       for confirmation in @given {
-        stands = evidence.current_contacts.has(confirmation.contact.id)
-          and not expiry.has_expired(fact, confirmation.day.day_number(), evidence.today)
+        stands = evidence.backs(fact, statement_of(confirmation))
         is_latest = @latest_ids.get(confirmation.contact.id) == confirmation.id
         <div class="testimony" class.fallen={not stands} class.earlier={not is_latest}>
           <Testimony confirmation={confirmation} fact={fact} today={evidence.today}>
@@ -82,6 +81,14 @@ view FactRow(deal: Dossier, fact: Fact, evidence: Evidence) {
     </div>
     if deal.may_confirm { <ConfirmButton deal={deal} fact={fact}/> }
   </div>
+}
+
+fn statement_of(confirmation: Confirmation) -> Statement {
+  Statement {
+    fact_id: confirmation.fact_id,
+    contact_id: confirmation.contact.id,
+    day: confirmation.day.day_number(),
+  }
 }
 
 view Testimony(confirmation: Confirmation, fact: Fact, today: Day, children: view()) {

@@ -1,21 +1,19 @@
 // A deal's stage, as a drawing and in words.
 import icons { Icon }
-import locale
-import ../../../share/expiry
 import ../../../share/stages { Stage }
-import ../../../share/standing { Evidence }
+import ../../../share/standing { Standing }
 import ../../../share/typed { shown }
-import ../../../src/contacts { Contact }
 import ../../../src/dossier { Dossier }
 import ../../../src/pipeline { Summary }
 import ../deal_parts {
   count_stages, footing, slip_warning, stage_name, stages_at_risk, stages_expired, stages_lost,
+  standing_of,
 }
 
 pub view Verdict(deal: Dossier) {
   match deal.summary.heading.status {
     :open => {
-      <Track playbook={deal.playbook} summary={deal.summary}/>
+      <Track playbook={deal.playbook} stands={standing_of(deal.summary)}/>
       <div class="row"><Warnings playbook={deal.playbook} summary={deal.summary}/></div>
     }
     :won => <p class="alert success"><Icon name={icons.trophy}/>"This deal was won."</p>
@@ -62,38 +60,11 @@ view Warnings(playbook: List<Stage>, summary: Summary) {
   }
 }
 
-pub view WhatIf(deal: Dossier, leavers: List<Contact>, evidence: Evidence, on.end) {
-  level = standing.level(deal.playbook, evidence)
-  names = locale.list(leavers.map(contact => shown(contact.profile.name)))
-  verb = if level < deal.summary.level { "fall to" } else { "stay at" }
-  key_id = standing.key_contact(deal.playbook, evidence)
-  supposed = Summary {
-    ..deal.summary,
-    level,
-    key_contact: deal.contacts.first_where(contact => contact.id == key_id),
-    level_without_key_contact: key_id.map(id => standing.level_without(deal.playbook, evidence, id))
-      else level,
-    level_had_nothing_expired: standing.level(deal.playbook, evidence.as_of(expiry.first_day)),
-  }
-
-  <Track playbook={deal.playbook} summary={supposed}/>
-  <p class="alert primary" role="status">
-    <Icon name={icons.flask_conical}/>
-    <span>
-      "Just supposing: without {names}, it would {verb} {stage_name(deal.playbook, level)}. "
-      if supposed.key_contact is some(contact) {
-        "Its key contact would be {shown(contact.profile.name)}. "
-      }
-      <button class="link" on.click={on.end()}>"Back to today"</button>
-    </span>
-  </p>
-}
-
-view Track(playbook: List<Stage>, summary: Summary) {
+pub view Track(playbook: List<Stage>, stands: Standing) {
   <ol class="track" aria-label="Stages">
     for index, stage in playbook {
-      hold = footing(summary, index)
-      is_current = index + 1 == summary.level
+      hold = footing(stands, index)
+      is_current = index + 1 == stands.level
       <li aria-current={if is_current { "step" }}>
         <span class="rung {hold.name}"></span>
         <div class="row">
