@@ -91,7 +91,7 @@ Those say what can't be saved. All of them are checked on each save too, apart f
 - The name and address beside an entry are those of the account that's saved in it. A rep isn't told the address of someone who is only in other reps' histories.
 - Which facts "Still holds" lists, ticks and sends, and that it refuses one that has been reworded, or that the contact hasn't confirmed on that deal.
 - What a ladder says of each stage, such as "Lost to expiry".
-- "What if" shows the ladder and the key contact that those departures then really give, and ends when the deal is closed, even on a screen that missed the closing (src/scenes/supposing.tests).
+- "What if" shows the ladder and the key contact that those departures then really give, and ends when the deal is closed, even on a screen that missed the closing (src/scenes/what_if.tests).
 - The bars in Risk's chart are in proportion, for generated deals and widths (src/scenes/chart.tests).
 - With long words in everything that can be typed, the screens and dialogs fit windows of 360, 800 and 1280 pixels (src/scenes/long_words.tests).
 - Risk's tables don't scroll sideways, cut anything off or split an everyday word or a sum, for generated playbooks and deals, at widths from 360 to 1920 pixels (test/risk_tables.py).

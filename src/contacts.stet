@@ -95,7 +95,7 @@ export mutation mark_left(
   spec leaver = seen.value.id
   spec today = (old db).today(old tx.now)
 
-  // What a deal's screen supposes with `without` is the evidence that the deal then has.
+  // What "What if" works out with `without` is the evidence that the deal then has.
   claim every id: Text {
     every evidence: Evidence {
       if succeeds

@@ -1,13 +1,12 @@
 // What a ladder says of the stages that a deal doesn't hold.
 import test_tabs { css }
 import server/scenarios
-import ../confirmations
 import ../main { play }
 import ../helpers/calendar { february, march, skip_to }
-import ../helpers/deal_calls { confirm_on, dossier_of, leaving }
+import ../helpers/deal_calls { confirm_on, leaving }
 import ../helpers/histories { history_lines }
 import ../helpers/lifetimes { Budgeted, set_up_two_lifetimes }
-import ../helpers/playbook_calls { all_facts, signing_date }
+import ../helpers/playbook_calls { all_facts }
 import ../helpers/screens { footings, not_reached, resting, stage_shown, to_departure, to_expiry }
 
 with scenarios, test_tabs
@@ -43,25 +42,6 @@ test "a departure wins where a stage is lost to both" {
     skip_to(march(17))
     tab.reload()
     expect footings(tab)[1..] == [to_departure, to_departure, to_expiry]
-  })
-}
-
-test "supposing that someone left shows the ladder that their leaving then gives" {
-  play(() => {
-    Budgeted { ann, fleet, eli, .. } = set_up_two_lifetimes()
-    danas = dossier_of(ann, fleet).confirmations
-    ann.send(Server.confirmations.withdraw(fleet, danas[signing_date].id))
-    confirm_on(february(20), ann, fleet, eli, all_facts)
-    skip_to(march(17))
-    tab = ann.open_tab("/deals/{fleet}")
-    expect footings(tab)[3] == to_expiry
-
-    // Only Eli gave a signing date, so without him no lifetime would make the deal Committed.
-    tab.click("What if Eli left?")
-    expect footings(tab)[1..] == [to_departure, to_departure, not_reached]
-    ann.send(leaving(fleet, eli))
-    tab.reload()
-    expect footings(tab)[1..] == [to_departure, to_departure, not_reached]
   })
 }
 

@@ -33,28 +33,6 @@ test "a deal that has slipped shows which facts fell, who took them, and who it 
   })
 }
 
-test "supposing that people leave shows the fall, and saves nothing" {
-  play(() => {
-    Team { bo, rollout, .. } = set_up_team()
-    tab = bo.open_tab("/deals/{rollout}")
-    expect tab.texts(css(".weight"))
-      == ["Leaving would cost no stage", "Leaving would cost 1 stage"]
-    expect tab.texts(css(".contacts li:has(.badge) b")) == ["Omar Haddad"]
-    expect tab.count(css(".lone")) == 2
-    tab.click("What if Lena Fischer left?")
-    expect tab.count(css(".lone")) == 8
-    expect tab.has_text(css(".alert"), "without Lena Fischer, it would stay at Committed.")
-    tab.click("What if Omar Haddad left?")
-    expect tab.has_text(
-      css(".alert"),
-      "Lena Fischer and Omar Haddad, it would fall to Unconfirmed.",
-    )
-    expect tab.count(css(".fallen")) == 14 and tab.count(css(".track .lost")) == 4
-    tab.click("Back to today")
-    expect stage_shown(tab) == "Committed"
-  })
-}
-
 test "a confirmation keeps the words that the buyer confirmed" {
   play(() => {
     Team { meg, ann, fleet, .. } = set_up_team()

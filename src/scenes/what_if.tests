@@ -1,7 +1,8 @@
-// "What if" on a deal's screen.
+// "What if" on a deal's screen, which is the "it" of these tests' titles.
 import calls { Edit }
 import test_tabs { BrowserTab, css }
 import server/scenarios { becomes_true, wait }
+import ../confirmations
 import ../contacts { Contact }
 import ../deals { Details, Outcome }
 import ../main { play }
@@ -11,14 +12,40 @@ import ../helpers/deal_calls {
   add_contact, confirm_on, dossier_of, leaving, rename_contact, seen_by,
 }
 import ../helpers/lifetimes { Budgeted, set_up_two_lifetimes }
-import ../helpers/playbook_calls { all_facts, budget, give_lifetime, manager_with_playbook }
-import ../helpers/screens {
-  entries_shown, footings, reached, resting, stage_cards, stage_shown, to_departure,
+import ../helpers/playbook_calls {
+  all_facts, budget, give_lifetime, manager_with_playbook, signing_date,
 }
+import ../helpers/screens {
+  entries_shown, footings, not_reached, reached, resting, stage_cards, stage_shown, to_departure,
+  to_expiry,
+}
+import ../helpers/team { Team, set_up_team }
 
 with scenarios, test_tabs
 
 fn message(tab: BrowserTab) -> Text { tab.texts(css(".alert[role=status]")).join("") }
+
+test "it shows the fall as more people leave, and saves nothing" {
+  play(() => {
+    Team { bo, rollout, .. } = set_up_team()
+    tab = bo.open_tab("/deals/{rollout}")
+    expect tab.texts(css(".weight"))
+      == ["Leaving would cost no stage", "Leaving would cost 1 stage"]
+    expect tab.texts(css(".contacts li:has(.badge) b")) == ["Omar Haddad"]
+    expect tab.count(css(".lone")) == 2
+    tab.click("What if Lena Fischer left?")
+    expect tab.count(css(".lone")) == 8
+    expect tab.has_text(css(".alert"), "without Lena Fischer, it would stay at Committed.")
+    tab.click("What if Omar Haddad left?")
+    expect tab.has_text(
+      css(".alert"),
+      "Lena Fischer and Omar Haddad, it would fall to Unconfirmed.",
+    )
+    expect tab.count(css(".fallen")) == 14 and tab.count(css(".track .lost")) == 4
+    tab.click("Back to today")
+    expect stage_shown(tab) == "Committed"
+  })
+}
 
 test "without someone who has confirmed nothing, a deal still rests on its key contact" {
   play(() => {
@@ -31,7 +58,7 @@ test "without someone who has confirmed nothing, a deal still rests on its key c
   })
 }
 
-test "each supposed departure shows who the deal would then rest on" {
+test "each press shows who the deal would then rest on" {
   play(() => {
     Budgeted { ann, fleet, eli, .. } = set_up_two_lifetimes()
     confirm_on(february(20), ann, fleet, eli, all_facts)
@@ -69,9 +96,28 @@ test "the stages' cards and their confirmations are as they'd be too" {
   })
 }
 
+test "a stage isn't lost to expiry if nobody who is left ever confirmed it" {
+  play(() => {
+    Budgeted { ann, fleet, eli, .. } = set_up_two_lifetimes()
+    danas = dossier_of(ann, fleet).confirmations
+    ann.send(Server.confirmations.withdraw(fleet, danas[signing_date].id))
+    confirm_on(february(20), ann, fleet, eli, all_facts)
+    skip_to(march(17))
+    tab = ann.open_tab("/deals/{fleet}")
+    expect footings(tab)[3] == to_expiry
+
+    // Only Eli gave a signing date, so without him no lifetime would make the deal Committed.
+    tab.click("What if Eli left?")
+    expect footings(tab)[1..] == [to_departure, to_departure, not_reached]
+    ann.send(leaving(fleet, eli))
+    tab.reload()
+    expect footings(tab)[1..] == [to_departure, to_departure, not_reached]
+  })
+}
+
 type FactNumber = Int where 0 <= it <= 7
 type Gaps = List<FactNumber> where it.size <= 3
-type Fate = stays | supposed_gone | gone
+type Fate = stays | pressed | gone
 
 // A contact who confirms every fact but their gaps. An early word on the budget has expired.
 data Witness { gaps: Gaps, is_early: Bool, fate: Fate }
@@ -85,9 +131,9 @@ fn ladder(tab: BrowserTab) -> List<(Text, Text?)> {
   })
 }
 
-test "supposing shows the ladder and the key contact that really leaving then gives" (
+test "it shows the ladder and the key contact that really leaving then gives" (
   witnesses: Witnesses,
-  first_supposed: u8,
+  first_pressed: u8,
 ) {
   set_time_limit(2m)
   play(() => {
@@ -105,7 +151,7 @@ test "supposing shows the ladder and the key contact that really leaving then gi
         contact,
         all_facts.filter(it => not witness.gaps.any(gap => gap == it)),
       )
-      if witness.fate is :supposed_gone or index == Int(first_supposed) % witnesses.size {
+      if witness.fate is :pressed or index == Int(first_pressed) % witnesses.size {
         leavers.push(contact)
       } else if witness.fate is :gone {
         ann.send(leaving(fleet, contact))
@@ -116,12 +162,12 @@ test "supposing shows the ladder and the key contact that really leaving then gi
     tab = ann.open_tab("/deals/{fleet}")
     contacts_today = tab.texts(css(".contacts li"))
     for contact in leavers { tab.click("What if {contact.profile.name} left?") }
-    (supposed, said) = (ladder(tab), message(tab))
+    (foretold, said) = (ladder(tab), message(tab))
     expect tab.texts(css(".contacts li")) == contacts_today
 
     for contact in leavers { ann.send(leaving(fleet, contact)) }
     tab.reload()
-    expect supposed == ladder(tab)
+    expect foretold == ladder(tab)
     match tab.texts(css(".contacts li:has(.badge) b")).first() {
       some(name) => expect said.contains("Its key contact would be {name}.")
       none => expect not said.contains("key contact")
@@ -129,11 +175,11 @@ test "supposing shows the ladder and the key contact that really leaving then gi
   })
 }
 
-fn expect_no_supposing(tab: BrowserTab) {
+fn expect_it_is_off(tab: BrowserTab) {
   expect message(tab) == "" and tab.count(css(".fallen, [aria-pressed=true]")) == 0
 }
 
-test "closing a deal ends the supposing on each screen, and reopening doesn't bring it back" {
+test "closing a deal ends it on each screen, and reopening doesn't bring it back" {
   play(() => {
     Budgeted { meg, ann, fleet, .. } = set_up_two_lifetimes()
     outcome = each(Outcome.won, Outcome.lost)
@@ -145,13 +191,13 @@ test "closing a deal ends the supposing on each screen, and reopening doesn't br
     desk.click("Close it")
     for tab in [copy desk, copy office] {
       expect becomes_true(5s, () => tab.is_visible("This deal was {outcome.name}."))
-      expect_no_supposing(tab)
+      expect_it_is_off(tab)
     }
 
     desk.click("Reopen")
     for tab in [copy desk, copy office] {
       expect becomes_true(5s, () => stage_shown(tab) == "Committed")
-      expect_no_supposing(tab)
+      expect_it_is_off(tab)
     }
   })
 }
@@ -184,20 +230,18 @@ test "a renaming or a handover doesn't end it, but really leaving does" {
 type Step = press | switch_tabs | reprice | close(Outcome) | reopen | close_and_reopen(Outcome)
 type Steps = List<Step> where it.size <= 8
 
-test "a screen supposes just while its deal has stayed open since the button was pressed" (
-  steps: Steps,
-) {
+test "it's on just while the deal has stayed open since the button was pressed" (steps: Steps) {
   set_time_limit(2m)
   play(() => {
     Budgeted { meg, ann, fleet, .. } = set_up_two_lifetimes()
     tab = meg.open_tab("/deals/{fleet}")
     tab.click("What if Dana left?")
-    var is_supposing = true, is_hidden = false, ending: Outcome? = none
+    var is_on = true, is_hidden = false, ending: Outcome? = none
     for number, step in steps {
       match step {
         :press => if ending is none and not is_hidden {
           tab.click("What if Dana left?")
-          is_supposing = not is_supposing
+          is_on = not is_on
         }
         :switch_tabs => {
           if is_hidden { tab.show() } else { tab.hide() }
@@ -209,7 +253,7 @@ test "a screen supposes just while its deal has stayed open since the button was
         }
         :close(outcome) | :close_and_reopen(outcome) => if ending is none {
           ann.send(Server.deals.close(seen_by(ann, fleet), outcome))
-          (ending, is_supposing) = (outcome, false)
+          (ending, is_on) = (outcome, false)
         }
         :reopen => {}
       }
@@ -221,10 +265,10 @@ test "a screen supposes just while its deal has stayed open since the button was
 
       wait(3s)
       if is_hidden { continue }
-      if is_supposing {
+      if is_on {
         expect message(tab).contains("without Dana, it would fall to Unconfirmed.")
       } else {
-        expect_no_supposing(tab)
+        expect_it_is_off(tab)
       }
 
       if ending is some(outcome) { expect tab.is_visible("This deal was {outcome.name}.") }
