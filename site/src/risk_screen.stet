@@ -1,17 +1,11 @@
 // How far each open deal would fall if its key contact left, and which will soon slip anyway.
 import avatar { Avatar }
-import fields
-import extra/data_table
 import ../../share/stages { Stage }
-import ../../share/standing { level_name }
 import ../../share/typed { shown }
 import ../../src/pipeline { Summary }
-import ./ask_again { AskAgainSoon }
-import ./deal_parts {
-  Ladder, LadderKey, Move, count_deals, count_stages, dollars, only_open, stage_name,
-  stages_at_risk, total_value,
-}
+import ./deal_parts { count_deals, dollars, only_open, stage_name, total_value }
 import ./layout { Shell }
+import ./risk_tables { AskAgainSoon, KeyContactFalls }
 
 view RiskScreen() at "/risk" in Shell {
   live listed = await Server.pipeline.list()
@@ -32,7 +26,7 @@ view RiskScreen() at "/risk" in Shell {
       <KeyPeople deals={@deals}/>
     </div>
     <AskAgainSoon playbook={@listed.playbook} deals={@deals}/>
-    <Falls playbook={@listed.playbook} deals={@deals}/>
+    <KeyContactFalls playbook={@listed.playbook} deals={@deals}/>
   </main>
 }
 
@@ -119,76 +113,5 @@ view KeyPeople(deals: List<Summary>) {
         </li>
       }
     </ul>
-  </section>
-}
-
-data Fall {
-  id: Text,
-  title: Text,
-  customer: Text,
-  value: Int,
-  contact: Text,
-  stages: Int,
-  from: Text,
-  to: Text,
-}
-
-Fall is fields.Fields
-
-fn fall_of(playbook: [Stage], deal: Summary) -> Fall {
-  Fall {
-    id: deal.heading.id,
-    title: deal.heading.details.title,
-    customer: deal.heading.customer,
-    value: deal.heading.details.value,
-    contact: deal.key_contact.map(it => Text(it.profile.name)) else "",
-    stages: stages_at_risk(deal),
-    from: level_name(playbook, deal.level),
-    to: level_name(playbook, deal.level_without_key_contact),
-  }
-}
-
-view Falls(playbook: List<Stage>, deals: List<Summary>) {
-  live columns = [
-    data_table.column("title", "Deal", cell_class: "wrap"),
-    data_table.column("value", "Value"),
-    data_table.column("contact", "Key contact", cell_class: "wrap"),
-    data_table.column("stages", "Would fall"),
-    data_table.column("path", "From and to", cell_class: "wrap", has_data: false),
-    data_table.column("ladder", "Stages", has_data: false),
-  ]
-  live falls = deals.map(deal => fall_of(playbook, deal))
-  live table = data_table.table(@falls, fall => fall.id, @columns, default_sort: "-stages,-value")
-
-  <section>
-    <h2>"How far each deal would fall"</h2>
-    <data_table.Table
-      table={@table}
-      label="Falls"
-      empty="There are no open deals."
-      class="risk-table in-pane"
-    >
-      view cell(fall, field) {
-        match field {
-          "title" => {
-            <a class="row-link" href="/deals/{fall.id}">{shown(fall.title)}</a>
-            <small class="muted">" {shown(fall.customer)}"</small>
-          }
-          "value" => "{dollars(fall.value)}"
-          "stages" => if fall.stages > 0 { {count_stages(fall.stages)} }
-          "path" => if fall.stages > 0 {
-            <Move from={fall.from} to={fall.to}/>
-          } else {
-            "Stays at {shown(fall.from)}"
-          }
-          "ladder" => if deals.first_where(it => it.heading.id == fall.id) is some(deal) {
-            <Ladder playbook={playbook} deal={deal}/>
-          }
-          else => "{shown(@table.cell_text(fall, field))}"
-        }
-      }
-    </data_table.Table>
-    <data_table.Footer table={@table}/>
-    <LadderKey/>
   </section>
 }
