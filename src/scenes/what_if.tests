@@ -58,6 +58,15 @@ test "without someone who has confirmed nothing, a deal still rests on its key c
   })
 }
 
+test "its message is as wide as the ladder above it" {
+  play(() => {
+    Budgeted { ann, fleet, .. } = set_up_two_lifetimes()
+    tab = ann.open_tab("/deals/{fleet}")
+    tab.click("What if Dana left?")
+    expect tab.bounding_box(css(".alert")).width == tab.bounding_box(css(".track")).width
+  })
+}
+
 test "each press shows who the deal would then rest on" {
   play(() => {
     Budgeted { ann, fleet, eli, .. } = set_up_two_lifetimes()

@@ -1,0 +1,1 @@
+.alert { max-width: none }
