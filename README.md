@@ -97,7 +97,7 @@ Those say what can't be saved. All of them are checked on each save too, apart f
 - Risk's tables don't scroll sideways, cut anything off or split an everyday word or a sum, for generated playbooks and deals, at widths from 360 to 1920 pixels (test/risk_tables.py).
 - Hebrew, Arabic, invisible characters and piles of accents don't turn other words around or cover them (test/typed_text.py). That and all other layout is measured in Chromium alone.
 - When a confirmation shows the name that it was recorded under.
-- Data that the two previous releases saved opens with its deals and entries as they were (test/before_expiry.py and test/earlier_release.py).
+- Data that the two previous releases saved opens with its deals and entries as they were (test/before_expiry.py and test/before_playbook_history.py).
 - Which days and names are accepted, which names count as the same, and who wins a tie for key contact or for whom to ask.
 - A key contact, a slip and whom to ask are found promptly among 50,000 people.
 - Out-of-date screens, two people acting at once, lost replies, crashes, restarts and a clock that's put back.

@@ -17,13 +17,13 @@ pub type Job = state.Job
 pub data Profile { name: ContactName, job: Job }
 pub data Contact { key id: Text, profile: Profile, left_on: time.Date? }
 
-fn shown(id: Str, saved: state.Contact) -> Contact {
+fn contact_of(id: Str, saved: state.Contact) -> Contact {
   Contact { id, profile: Profile { name: saved.name, job: saved.job }, left_on: saved.left_on }
 }
 
 // Everyone at the deal's customer, past and present, in the order that they were added.
 pub fn all_for(db: State, file: DealFile) -> List<Contact> {
-  db.contacts.all().under(file.deal.customer_id).map(row => shown(row.key().1, row.value()))
+  db.contacts.all().under(file.deal.customer_id).map(row => contact_of(row.key().1, row.value()))
 }
 
 pub fn ids_at(db: State, customer_id: Str) -> List<Text> {
@@ -43,7 +43,7 @@ pub fn ids_at(db: State, customer_id: Str) -> List<Text> {
 pub fn find(db: State, file: DealFile, id: Str) -> Contact {
   saved = db.contacts.get((file.deal.customer_id, id))
     else fail calls.not_found("That person isn't a contact at this customer.")
-  shown(id, saved)
+  contact_of(id, saved)
 }
 
 export mutation add(

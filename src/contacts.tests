@@ -64,6 +64,6 @@ test "someone whom an earlier release listed twice can still be marked as gone" 
   twin = state.Contact { name: "Dana  Lee", job: "" }
   db.contacts.insert((acme, "dana"), state.Contact { name: "Dana Lee", job: "" })
   db.contacts.insert((acme, "twin"), twin)
-  mark_left(ann, edit db, edit tx, anvils, Seen.of(shown("twin", twin)), february(9))
+  mark_left(ann, edit db, edit tx, anvils, Seen.of(contact_of("twin", twin)), february(9))
   expect db.contacts.get((acme, "twin"))?.left_on == february(9)
 }

@@ -155,7 +155,7 @@ export mutation set_lifetime(
   new_lifetime = lifetime.over(fact.lifetime)
   if new_lifetime == fact.lifetime { return new_lifetime }
 
-  (from, to) = (in_words(fact.lifetime), in_words(new_lifetime))
+  (from, to) = (lifetime_name(fact.lifetime), lifetime_name(new_lifetime))
   action: Text = "changed the lifetime of “{fact.text}” from {from} to {to}"
   marks = history.mark_open_deals(db, db.today(tx.now))
   db.playbook[stage].facts[index].lifetime = new_lifetime
@@ -164,7 +164,7 @@ export mutation set_lifetime(
   new_lifetime
 }
 
-fn in_words(lifetime: Lifetime?) -> Text {
+fn lifetime_name(lifetime: Lifetime?) -> Text {
   if lifetime is some(count) { count.with_noun("day", "days") } else { "none" }
 }
 

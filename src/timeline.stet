@@ -20,7 +20,7 @@ pub fn of_deal(db: State, accounts: Members, file: DealFile, today: Day) -> List
     at: saved.at,
     actor: actor(db, accounts, saved.user_id),
     action: saved.action,
-    move: saved.move.map(shown),
+    move: saved.move.map(move_of),
   })
 
   // The latest goes in first, so that the places of the rest stay as they were.
@@ -38,7 +38,7 @@ fn slip_entry(day: Day, slip: SlipEntry) -> Entry {
     at: time.Date.from_day_number(day).start_of_day(),
     actor: none,
     action: "Confirmation of {facts} expired",
-    move: shown(slip.move),
+    move: move_of(slip.move),
   }
 }
 
@@ -55,4 +55,6 @@ fn actor(db: State, accounts: Members, user_id: Str) -> Actor {
   Actor { name: account.name_of(db, user_id), address: account.address_of(accounts, user_id) }
 }
 
-fn shown(move: state.Move) -> Move { Move { from: move.from, to: move.to, is_slip: move.is_slip } }
+fn move_of(move: state.Move) -> Move {
+  Move { from: move.from, to: move.to, is_slip: move.is_slip }
+}

@@ -159,7 +159,7 @@ fn Story.expect_agreement(self) {
   for person in Person.all {
     listed = @people[Int(person)].0.send(Server.pipeline.list())
     theirs = @model.deals.filter(deal => deal.rep == person or person is :meg)
-    expect listed.deals.map(shown) == theirs.map(deal => @model.shown(deal))
+    expect listed.deals.map(in_models_terms) == theirs.map(deal => @model.shown(deal))
     expect listed.playbook.map(it => (Text(it.name), it.facts.map(fact => Text(fact.text))))
       == @model.playbook.map(it => (it.name, it.facts.map(fact => fact.text)))
   }
@@ -170,14 +170,14 @@ fn Story.expect_agreement(self) {
 
   for index, deal in @model.deals {
     Dossier { summary, confirmations, history, .. } = @dossier(index)
-    expect shown(summary) == @model.shown(deal)
+    expect in_models_terms(summary) == @model.shown(deal)
     expect confirmations.map(it => (Text(it.contact.profile.name), it.former_name, it.wording))
       == deal.words.map(word => @model.testimony(deal, word))
     expect history.reversed().map(entry_line) == deal.history
   }
 }
 
-fn shown(summary: Summary) -> Shown {
+fn in_models_terms(summary: Summary) -> Shown {
   heading = summary.heading
   Shown {
     heading: "{heading.customer}, ${heading.details.value}, {heading.rep}, {heading.status.name}",

@@ -38,7 +38,7 @@ pub view ContactList(deal: Dossier, what_if: what_if_state) {
       }
     </ul>
 
-    // Inside the list, its small print would be cut to one line.
+    // Its button goes if the contact leaves or the deal is closed, but this stays filled in.
     for contact in deal.contacts if contact.id == @renewing_id {
       <StillHoldsDialog deal={deal} contact={contact} on.close={@renewing_id = none}/>
     }
