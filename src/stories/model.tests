@@ -1,5 +1,5 @@
-// A plain model of a whole team's pipeline, written from SPEC.md and NOTES.md. It imports nothing
-// from the server, so that they can't share a mistake.
+// A plain model of a whole team's pipeline, written from SPEC.md, README.md and NOTES.md. It
+// imports nothing from the server, so that they can't share a mistake.
 import time
 
 // Meg is the manager.
