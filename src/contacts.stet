@@ -9,6 +9,7 @@ import ./access { DealFile }
 import ./days
 import ./history
 import ./naming
+import ./roles
 import ./state { State }
 
 pub type ContactName = state.Name
@@ -117,9 +118,17 @@ export mutation mark_left(
     }
   }
 
-  // The store's rule about moves needs this spelled out.
+  // The store's rules about moves and about contacts need these spelled out.
   claim every id: Text {
     if succeeds { state.is_any_move_recorded(old db, db, id, today) }
+  }
+
+  claim if succeeds {
+    db.deal(deal_id) is some(deal)
+      and db.contacts.differs_only_at((old db).contacts, (deal.customer_id, leaver))
+      and db.contacts.row((deal.customer_id, leaver)) is not none
+      and (roles.is_manager(user.role)
+        or db.deals.count_by(it => it.rep_and_customer, (user.id, deal.customer_id)) > 0)
   }
 
   file = access.deal(db, user, deal_id, :keep_contacts)

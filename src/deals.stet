@@ -118,6 +118,12 @@ export mutation reopen(user: User, edit db: State, edit tx: Tx, seen: Seen<Headi
   seen.check_unchanged(heading(db, file))
   db.deals.put(file.id, Private(file.rep_id, Deal { ..file.deal, status: :open }))
   history.record(edit db, edit tx, :unmoved(file.id), entry_words.reopening)
+
+  // The store's rules about closed deals and wins need to be told that just this has changed.
+  spec id = seen.value.id
+  prove db.deals.differs_only_at((old db).deals, id)
+  prove (old db).deal(id) is some(closed) and db.deal(id) == Deal { ..closed, status: :open }
+  prove db.deals.row(id)?.owner == (old db).deals.row(id)?.owner
 }
 
 export mutation hand_over(
